@@ -1,0 +1,57 @@
+// Dates are counted in days from 1 January 1970, so that rules about them are plain arithmetic.
+import json { Json }
+import time
+
+pub const earliest = -25_567  // 1 January 1900
+pub const latest = 84_005     // 31 December 2199
+
+pub type Day = Int where earliest <= it <= latest
+
+pub table Weekday | label: Str {
+  monday          | "Monday"
+  tuesday         | "Tuesday"
+  wednesday       | "Wednesday"
+  thursday        | "Thursday"
+  friday          | "Friday"
+  saturday        | "Saturday"
+  sunday          | "Sunday"
+}
+
+pub Weekday is Json
+
+pub const workdays: List<Weekday> = [:monday, :tuesday, :wednesday, :thursday, :friday]
+
+// Both ends are included.
+pub data Period is Json { first: Day, last: Day }
+
+pub const all_time = Period { first: earliest, last: latest }
+
+pub fn Period.has(self, day: Int) -> Bool { @first <= day <= @last }
+
+pub fn Period.length(self) -> Int { @last - @first + 1 }
+
+pub fn Period.widened(self, margin: u8) -> Period {
+  Period { first: max(@first - margin, earliest), last: min(@last + margin, latest) }
+}
+
+pub fn of(year: Int, month: Int, day_of_month: Int) -> Day? {
+  from_date(try time.Date.of(year, month, day_of_month))
+}
+
+pub fn from_date(given: time.Date) -> Day? { Day.of(given.day_number()) }
+
+pub fn date(day: Day) -> time.Date { time.Date.from_day_number(day) }
+
+// Day 0 was a Thursday.
+pub fn weekday(day: Day) -> Weekday { Weekday.all[(day + 3).floor_mod(7)] }
+
+// Weeks are numbered consecutively, without starting over each year.
+pub fn week_number(day: Day, week_start: Weekday) -> Int {
+  (day + 3 - Int(week_start)).floor_div(7)
+}
+
+// Months are numbered consecutively too.
+pub fn month_number(day: Day) -> Int {
+  found = date(day)
+  found.year * 12 + found.month
+}
