@@ -1,0 +1,147 @@
+// Compares two calendars by the meetings that they produce.
+import ./days { Day, Period }
+import ./dispute { Dispute, Version }
+import ./pairing
+import ./series { Meeting, Series, expand, produces }
+import ./sides { Both, Side }
+
+pub type Calendars = Both<List<Series>>
+
+pub data Comparison { agreed: List<Meeting>, disputes: List<Dispute> }
+
+spec fn is_only_in(calendars: Calendars, side: Side, meeting: Meeting) -> Bool {
+  produces(calendars.of(side), meeting) and not produces(calendars.of(side.other()), meeting)
+}
+
+pub fn cancels(calendar: [Series], title: Str, day: Day) -> Bool {
+  calendar.any(series => series.title == title and series.cancels(day))
+}
+
+pub fn compare(calendars: Calendars, period: Period) -> Comparison {
+  // The agreed meetings are those that both calendars produce.
+  claim every meeting: Meeting {
+    result.agreed.has(meeting)
+      == (period.has(meeting.day)
+        and produces(calendars.director, meeting)
+        and produces(calendars.team, meeting))
+  }
+
+  // Each of the others is in a dispute, on the side that produces it, and nothing else is.
+  claim every side: Side {
+    every meeting: Meeting {
+      if period.has(meeting.day) {
+        is_only_in(calendars, side, meeting)
+          == any found in result.disputes { found.meeting(side) == meeting }
+      }
+    }
+  }
+
+  claim every found in result.disputes {
+    any side: Side { found.versions.of(side).is_held_in(period) }
+  }
+
+  // A meeting is marked if the other calendar cancels its date, or the date that it was moved from.
+  claim every found in result.disputes {
+    every side: Side {
+      if is_canceled_in(calendars.of(side.other()), found.versions.of(side)) {
+        found.is_revival.of(side)
+      }
+    }
+  }
+
+  // A meeting near the edge of the period may have been shifted to just outside it.
+  window = period.widened(pairing.reach)
+  director = Set.of(expand(calendars.director, window))
+  team = Set.of(expand(calendars.team, window))
+  agreed = director.keys().filter(meeting => period.has(meeting.day) and team.has(meeting))
+
+  unmatched = Both {
+    director: unmatched_versions(calendars.director, team, window),
+    team: unmatched_versions(calendars.team, director, window),
+  }
+
+  pairs = pair_up(unmatched, pairing.propose(unmatched, period))
+  disputes = pairs
+    .filter(pair => pair.director.is_held_in(period) or pair.team.is_held_in(period))
+    .map(pair => dispute_over(pair, calendars))
+  Comparison { agreed: agreed.sorted(), disputes: disputes.sorted_by(found => found.day()) }
+}
+
+// However two calendars are written, they have no disputes exactly if they hold the same meetings.
+pub proof fn equal_however_written(calendars: Calendars, period: Period) {
+  claim compare(calendars, period).disputes.is_empty() == every meeting: Meeting {
+    if period.has(meeting.day) {
+      produces(calendars.director, meeting) == produces(calendars.team, meeting)
+    }
+  }
+}
+
+// Returns a calendar's cancellations, and those of its meetings that aren't among `others`.
+fn unmatched_versions(calendar: [Series], others: Set<Meeting>, window: Period) -> List<Version> {
+  claim every meeting: Meeting {
+    if window.has(meeting.day) {
+      (produces(calendar, meeting) and not others.has(meeting))
+        == any version in result { version.meeting() == meeting }
+    }
+  }
+
+  // A meeting that two overlapping series both produce counts once.
+  occurrences = calendar.flat_map(series => series.occurrences(window))
+  planned = Map.of(occurrences, found => (found.meeting, found.planned))
+  meetings = planned.keys().filter(meeting => not others.has(meeting)).sorted()
+  meetings.map(meeting => Version.held(meeting, planned[meeting])) + cancellations(calendar, window)
+}
+
+fn cancellations(calendar: [Series], window: Period) -> List<Version> {
+  claim every version in result { version is :canceled(_, _) }
+
+  var found = Set<Version>()
+  for series in calendar {
+    for day in series.planned_days(window) {
+      if series.cancels(day) { found.add(:canceled(series.title, day)) }
+    }
+  }
+
+  found.keys()
+}
+
+// Puts each version in a pair, with its proposed partner if that one is still free.
+fn pair_up(unmatched: Both<List<Version>>, partners: Map<Version, Version>) -> List<Both<Version>> {
+  claim every side: Side {
+    every version in unmatched.of(side) {
+      any pair in result { pair.of(side) == version }
+    }
+  }
+
+  claim every side: Side {
+    every pair in result {
+      pair.of(side) == :absent or unmatched.of(side).has(pair.of(side))
+    }
+  }
+
+  var free = Set.of(unmatched.team), pairs = List<Both<Version>>()
+  for director in unmatched.director {
+    partner = partners.get(director) else Version.absent
+    pairs.push(Both { director, team: if free.swap_remove(partner) { partner } else { :absent } })
+  }
+
+  pairs + free.keys().map(team => Both { director: Version.absent, team })
+}
+
+fn dispute_over(versions: Both<Version>, calendars: Calendars) -> Dispute {
+  Dispute {
+    title: versions.director.title() else versions.team.title() else "",
+    versions,
+    is_revival: Both {
+      director: versions.team is :canceled(_, _)
+        or is_canceled_in(calendars.team, versions.director),
+      team: versions.director is :canceled(_, _)
+        or is_canceled_in(calendars.director, versions.team),
+    },
+  }
+}
+
+pub fn is_canceled_in(calendar: [Series], version: Version) -> Bool {
+  :held(meeting, planned) = version else return false
+  cancels(calendar, meeting.title, planned) or cancels(calendar, meeting.title, meeting.day)
+}

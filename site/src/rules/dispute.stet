@@ -1,0 +1,55 @@
+// A dispute is one date on which the two calendars disagree about a meeting.
+import json { Json }
+import ./days { Day, Period }
+import ./series { Meeting }
+import ./sides { Both, Side }
+
+// What one calendar says about that meeting.
+pub type Version = held(meeting: Meeting, planned: Day) | canceled(title: Text, day: Day) | absent
+pub Version is Json
+
+pub fn Version.meeting(self) -> Meeting? {
+  if self is :held(meeting, _) { meeting } else { none }
+}
+
+pub fn Version.title(self) -> Text? {
+  match self {
+    :held(meeting, _) => meeting.title
+    :canceled(title, _) => title
+    :absent => none
+  }
+}
+
+pub fn Version.planned(self) -> Day? {
+  match self {
+    :held(_, day) | :canceled(_, day) => day
+    :absent => none
+  }
+}
+
+pub fn Version.is_held_in(self, period: Period) -> Bool {
+  self is :held(meeting, _) and period.has(meeting.day)
+}
+
+pub data Dispute is Json {
+  title: Text,
+  versions: Both<Version>,
+  // Whether each side's meeting is one that the other calendar has canceled.
+  is_revival: Both<Bool>,
+}
+
+pub fn Dispute.meeting(self, side: Side) -> Meeting? { @versions.of(side).meeting() }
+
+// A dispute is dated by the earlier of its meetings. So one that's dated after some day can't
+// reach back before it, however far a meeting was moved.
+pub fn Dispute.day(self) -> Day {
+  claim every side: Side {
+    if @meeting(side) is some(meeting) { result <= meeting.day }
+  }
+
+  min(day_held(@versions.director), day_held(@versions.team))
+}
+
+fn day_held(version: Version) -> Day {
+  if version is :held(meeting, _) { meeting.day } else { days.latest }
+}
