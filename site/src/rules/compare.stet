@@ -36,9 +36,7 @@ pub fn compare(calendars: Calendars, period: Period) -> Comparison {
     }
   }
 
-  claim every found in result.disputes {
-    any side: Side { found.versions.of(side).is_held_in(period) }
-  }
+  claim every found in result.disputes { is_held_in(found.versions, period) }
 
   // A meeting is marked if the other calendar cancels its date, or the date that it was moved from.
   claim every found in result.disputes {
@@ -61,10 +59,7 @@ pub fn compare(calendars: Calendars, period: Period) -> Comparison {
   }
 
   pairs = pair_up(unmatched, pairing.propose(unmatched, period))
-  disputes = pairs
-    .filter(pair => pair.director.is_held_in(period) or pair.team.is_held_in(period))
-    .map(pair => dispute_over(pair, calendars))
-  Comparison { agreed: agreed.sorted(), disputes: disputes.sorted_by(found => found.day()) }
+  Comparison { agreed: agreed.sorted(), disputes: disputes_among(pairs, calendars, period) }
 }
 
 // However two calendars are written, they have no disputes exactly if they hold the same meetings.
@@ -72,6 +67,18 @@ pub proof fn equal_however_written(calendars: Calendars, period: Period) {
   claim compare(calendars, period).disputes.is_empty() == every meeting: Meeting {
     if period.has(meeting.day) {
       produces(calendars.director, meeting) == produces(calendars.team, meeting)
+    }
+  }
+
+  disputes = compare(calendars, period).disputes
+  if disputes.first() is some(found) {
+    side: Side = if found.versions.director.is_held_in(period) { :director } else { :team }
+    if found.meeting(side) is some(meeting) { prove is_only_in(calendars, side, meeting) }
+  } else {
+    prove every meeting: Meeting {
+      if period.has(meeting.day) {
+        not is_only_in(calendars, :director, meeting) and not is_only_in(calendars, :team, meeting)
+      }
     }
   }
 }
@@ -85,11 +92,27 @@ fn unmatched_versions(calendar: [Series], others: Set<Meeting>, window: Period) 
     }
   }
 
-  // A meeting that two overlapping series both produce counts once.
-  occurrences = calendar.flat_map(series => series.occurrences(window))
-  planned = Map.of(occurrences, found => (found.meeting, found.planned))
+  held_versions(planned_days(calendar, window), others) + cancellations(calendar, window)
+}
+
+fn held_versions(planned: Map<Meeting, Day>, others: Set<Meeting>) -> List<Version> {
+  claim every meeting, day in planned { others.has(meeting) or result.has(:held(meeting, day)) }
+  claim every version in result {
+    version is :held(meeting, _) and planned.has(meeting) and not others.has(meeting)
+  }
+
   meetings = planned.keys().filter(meeting => not others.has(meeting)).sorted()
-  meetings.map(meeting => Version.held(meeting, planned[meeting])) + cancellations(calendar, window)
+  meetings.map(meeting => Version.held(meeting, planned[meeting]))
+}
+
+// A meeting that two overlapping series both produce has just one entry.
+fn planned_days(calendar: [Series], window: Period) -> Map<Meeting, Day> {
+  claim every meeting: Meeting {
+    if window.has(meeting.day) { result.has(meeting) == produces(calendar, meeting) }
+  }
+
+  occurrences = calendar.flat_map(series => series.occurrences(window))
+  Map.of(occurrences, found => (found.meeting, found.planned))
 }
 
 fn cancellations(calendar: [Series], window: Period) -> List<Version> {
@@ -120,12 +143,44 @@ fn pair_up(unmatched: Both<List<Version>>, partners: Map<Version, Version>) -> L
   }
 
   var free = Set.of(unmatched.team), pairs = List<Both<Version>>()
-  for director in unmatched.director {
+  for done, director in unmatched.director {
+    invariant every version in unmatched.director[..done] {
+      any pair in pairs { pair.director == version }
+    }
+
+    invariant every version in unmatched.team {
+      free.has(version) or any pair in pairs { pair.team == version }
+    }
+
+    invariant every version in free { unmatched.team.has(version) }
+
     partner = partners.get(director) else Version.absent
     pairs.push(Both { director, team: if free.swap_remove(partner) { partner } else { :absent } })
   }
 
   pairs + free.keys().map(team => Both { director: Version.absent, team })
+}
+
+// Returns the disputes in order of date, leaving out the pairs that hold no meeting in the period.
+fn disputes_among(pairs: [Both<Version>], calendars: Calendars, period: Period) -> List<Dispute> {
+  claim every pair in pairs {
+    if is_held_in(pair, period) {
+      any found in result { found.versions == pair }
+    }
+  }
+
+  claim every found in result {
+    pairs.has(found.versions)
+      and is_held_in(found.versions, period)
+      and found == dispute_over(found.versions, calendars)
+  }
+
+  in_period = pairs.filter(pair => is_held_in(pair, period))
+  in_period.map(pair => dispute_over(pair, calendars)).sorted_by(found => found.day())
+}
+
+fn is_held_in(pair: Both<Version>, period: Period) -> Bool {
+  pair.director.is_held_in(period) or pair.team.is_held_in(period)
 }
 
 fn dispute_over(versions: Both<Version>, calendars: Calendars) -> Dispute {
