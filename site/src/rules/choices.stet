@@ -1,0 +1,128 @@
+// How disputes are settled, and which meetings that leaves.
+import json { Json }
+import ./compare { Comparison }
+import ./dispute { Dispute }
+import ./series { Meeting }
+import ./sides { Side }
+
+// Whose meeting to keep. Choosing a calendar that has no meeting keeps none.
+pub type Choice = director | team | both | neither
+pub Choice is Json
+
+pub table keeps(choice: Choice?, side: Side) -> Bool {
+  some(:both)     | _         => true
+  some(:director) | :director => true
+  some(:team)     | :team     => true
+  _               | _         => false
+}
+
+pub table Scope | label: Str {
+  date          | "This date"
+  following     | "This and following"
+  series        | "Whole series"
+}
+
+pub data Selection { dispute: Dispute, scope: Scope }
+
+pub fn Selection.covers(self, other: Dispute) -> Bool {
+  match @scope {
+    :date => other == @dispute
+    :following => other.title == @dispute.title and other.day() >= @dispute.day()
+    :series => other.title == @dispute.title
+  }
+}
+
+// A choice is filed under all that the two calendars said. So if either changes its mind about a
+// date, as by canceling it, that date is open again, and the other choices stand.
+pub type Choices { made: Map<Dispute, Choice> }
+pub Choices is Json
+
+pub fn Choices.new() -> Choices { Choices { made: Map() } }
+
+pub fn Choices.get(self, dispute: Dispute) -> Choice? { @made.get(dispute) }
+
+pub fn Choices.count_open(self, disputes: [Dispute]) -> Int {
+  disputes.count(dispute => @get(dispute) is none)
+}
+
+// Whether this choice would bring back a canceled meeting that isn't kept already.
+pub fn Choices.would_revive(self, dispute: Dispute, choice: Choice?) -> Bool {
+  revives(dispute, :director, @get(dispute), choice)
+    or revives(dispute, :team, @get(dispute), choice)
+}
+
+fn revives(dispute: Dispute, side: Side, before: Choice?, after: Choice?) -> Bool {
+  dispute.is_revival.of(side) and keeps(after, side) and not keeps(before, side)
+}
+
+// Makes a choice for the selected dates, or reopens them if it's none. A date on which that would
+// bring back a canceled meeting stays as it was, since only `revive` may do that.
+pub fn Choices.settle(edit self, comparison: Comparison, selection: Selection, choice: Choice?) {
+  claim every dispute: Dispute {
+    is_settled = comparison.disputes.has(dispute)
+      and selection.covers(dispute)
+      and not (old self).would_revive(dispute, choice)
+    @get(dispute) == if is_settled { choice } else { (old self).get(dispute) }
+  }
+
+  // Unless the whole series is settled, no meeting before the selected date comes or goes.
+  claim every meeting: Meeting {
+    if selection.scope != :series and meeting.day < selection.dispute.day() {
+      is_chosen(self, comparison, meeting) == is_chosen(old self, comparison, meeting)
+    }
+  }
+
+  // No canceled meeting comes back.
+  claim every dispute: Dispute {
+    every side: Side {
+      if dispute.is_revival.of(side) and keeps(@get(dispute), side) {
+        keeps((old self).get(dispute), side)
+      }
+    }
+  }
+
+  settled = comparison.disputes.filter(
+    dispute => selection.covers(dispute) and not @would_revive(dispute, choice)
+  )
+  for done, dispute in settled {
+    invariant every other: Dispute {
+      @get(other) == if settled[..done].has(other) { choice } else { (old self).get(other) }
+    }
+
+    if choice is some(made) { @made[dispute] = made } else { @made.swap_remove(dispute) }
+  }
+}
+
+// Makes a choice for one date, even if that brings back a canceled meeting.
+pub fn Choices.revive(edit self, dispute: Dispute, choice: Choice) {
+  claim every other: Dispute {
+    @get(other) == if other == dispute { some(choice) } else { (old self).get(other) }
+  }
+
+  @made[dispute] = choice
+}
+
+pub spec fn is_chosen(choices: Choices, comparison: Comparison, meeting: Meeting) -> Bool {
+  comparison.agreed.has(meeting) or any dispute in comparison.disputes {
+    any side: Side {
+      keeps(choices.get(dispute), side) and dispute.meeting(side) == meeting
+    }
+  }
+}
+
+// Returns the meetings that were agreed or chosen. A date that's still open has none.
+pub fn Choices.chosen(self, comparison: Comparison) -> List<Meeting> {
+  claim every meeting: Meeting { result.has(meeting) == is_chosen(self, comparison, meeting) }
+
+  comparison.agreed + comparison.disputes.flat_map(dispute => @kept(dispute))
+}
+
+pub fn Choices.kept(self, dispute: Dispute) -> List<Meeting> {
+  claim every meeting: Meeting {
+    result.has(meeting) == any side: Side {
+      keeps(@get(dispute), side) and dispute.meeting(side) == meeting
+    }
+  }
+
+  Side.all.filter(side => keeps(@get(dispute), side)).filter_map(side => dispute.meeting(side))
+}
