@@ -1,6 +1,7 @@
 import time
 import ./rules/compare { Comparison, compare }
 import ./rules/days { Day, Period }
+import ./rules/repeat
 import ./rules/series { Series, Slot }
 import ./rules/sides { Both }
 
@@ -39,3 +40,54 @@ pub fn moving(take series: Series, from: Str, to: Str, at: Int = 9) -> Series {
   series.exceptions[day(from)] = :move(day(to), hour(at))
   series
 }
+
+type Offset = Int where 0 <= it < 60
+type Few = Int where 1 <= it <= 3
+type Pattern = once | daily | weekly | twice_weekly(days.Weekday) | monthly(repeat.MonthDay)
+
+// A generated series. Its ranges are small, so that two of them often overlap.
+pub type Sketch {
+  is_lunch: Bool,
+  start: Few,
+  first: Offset,
+  weeks: Offset?,
+  pattern: Pattern,
+  interval: Few,
+  skips: List<Offset>,
+  moves: List<(Offset, Offset, Few)>,
+}
+
+pub fn Sketch.series(self) -> Series {
+  first = day("2026-12-20") + @first
+  var made = Series {
+    title: if @is_lunch { "Lunch" } else { "Sync" },
+    slot: hour(8 + @start),
+    first,
+    repeat: @repeat(first),
+    last: if @pattern is :once { none } else { @weeks.map(weeks => first + 7 * weeks) },
+  }
+
+  planned = made.planned_days(Period { first, last: first + 250 })
+  if planned.is_empty() { return made }
+  for index in @skips { made.exceptions[planned[index % planned.size]] = :skip }
+  for (index, shift, start) in @moves {
+    from = planned[index % planned.size]
+    made.exceptions[from] = :move(from + shift - 20, hour(8 + start))
+  }
+
+  made
+}
+
+fn Sketch.repeat(self, first: Day) -> repeat.Repeat {
+  weekday = days.weekday(first)
+  match @pattern {
+    :once => :once
+    :daily => :daily(@interval)
+    :weekly => :weekly(@interval, [weekday], :monday)
+    :twice_weekly(other) =>
+      :weekly(@interval, days.Weekday.all.filter(it => it == weekday or it == other), other)
+    :monthly(month_day) => :monthly(@interval, [month_day])
+  }
+}
+
+pub fn drawn(sketches: [Sketch]) -> List<Series> { sketches.map(sketch => sketch.series()) }

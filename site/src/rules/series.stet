@@ -112,3 +112,9 @@ pub fn expand(calendar: [Series], period: Period) -> List<Meeting> {
 pub fn Series.meetings(self, period: Period) -> List<Meeting> {
   @occurrences(period).map(found => found.meeting).filter(meeting => period.has(meeting.day))
 }
+
+pub fn single_event(meeting: Meeting) -> Series {
+  claim result.meeting_for(meeting.day) == meeting
+
+  Series { title: meeting.title, slot: meeting.slot, first: meeting.day }
+}
