@@ -6,7 +6,7 @@ import ./repeat { Repeat }
 pub const minutes_a_day = 1440
 
 pub type MinuteOfDay = Int where 0 <= it < minutes_a_day
-pub type Minutes = Int where 0 <= it <= 1000 * minutes_a_day
+pub type Minutes = Int where 0 <= it < 1000 * minutes_a_day
 
 // When in the day a meeting is held, for how long, and where.
 pub data Slot is Json { start: MinuteOfDay, minutes: Minutes, place: Text = "" }
