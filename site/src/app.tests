@@ -19,3 +19,17 @@ test "the example opens with its differences in words" {
   expect tab.is_visible("5 differences")
     and tab.is_visible("67 meetings match, and 29 dates differ.")
 }
+
+test "a timeline draws each calendar's meetings in its own lane" {
+  tab = open_tab("/")
+  sync = `[aria-label="Leadership sync"]`
+  expect tab.count(css("{sync} .lane-director .from-agreed")) == 8
+  expect tab.count(css("{sync} .lane-director .from-director")) == 17
+  expect tab.count(css("{sync} .lane-director .canceled")) == 1
+  expect tab.count(css("{sync} .lane-team .from-team")) == 18
+  expect tab.count(css("{sync} .lane-merged .open")) == 18
+
+  // 17 June is the 168th of 181 days.
+  offsite = tab.attribute(css(`[aria-label="Summer offsite"] .lane-team svg`), "x") else ""
+  expect offsite.starts_with("92.54")
+}

@@ -3,6 +3,7 @@ import icons { Icon }
 import ../desk
 import ../formats/summary
 import ../rules/differences { Difference, Subject }
+import ./timeline { Legend, Timeline }
 
 pub view Overview() {
   live differing = desk.subjects.filter(subject => not subject.disputes.is_empty())
@@ -35,6 +36,7 @@ view Headline() {
         <p>"{@agreed}, and {@disputed}."</p>
       }
     </hgroup>
+    if @count > 0 { <Legend/> }
   </header>
 }
 
@@ -46,6 +48,7 @@ view SubjectCard(subject: Subject) {
         <li><DifferenceLine difference={difference} subject={subject}/></li>
       }
     </ul>
+    <Timeline subject={subject}/>
   </section>
 }
 

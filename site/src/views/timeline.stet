@@ -1,0 +1,80 @@
+// Draws a subject's meetings along the period. It says nothing that the sentences and the settling
+// panel don't, so it's hidden from screen readers.
+import ../desk
+import ../formats/words
+import ../rules/days { Day }
+import ../rules/differences { Subject }
+import ../rules/marks { Mark }
+
+// These are the heights of the lanes' middles, in pixels. timeline.css spaces the labels to match.
+table Lane | label: Str | y: Int {
+  director | "Director" | 30
+  team     | "Team"     | 56
+  merged   | "Merged"   | 82
+}
+
+fn position(day: Day) -> F64 { marks.position(day, desk.period) }
+
+pub view Timeline(subject: Subject) {
+  live is_dense = subject.agreed.size + subject.disputes.size > 55
+
+  <div class="timeline" class.dense={@is_dense} aria-hidden="true">
+    <div class="labels">
+      for lane in Lane.all { <span class="side-{lane.name}">{lane.label}</span> }
+    </div>
+    <svg class="plot" height="98">
+      for day in marks.month_starts(desk.period) {
+        <line class="month" x1="{position(day)}%" x2="{position(day)}%" y1="2" y2="96"/>
+        <text x="{position(day)}%" dx="5" y="11">{words.month(day)[..3]}</text>
+      }
+      for dispute in subject.disputes key dispute {
+        if dispute.meeting(:director) is some(from) and dispute.meeting(:team) is some(to) {
+          <line
+            class="pair"
+            x1="{position(from.day)}%"
+            y1={Lane.director.y}
+            x2="{position(to.day)}%"
+            y2={Lane.team.y}
+          />
+        }
+      }
+      <Marks lane={:director} shown={marks.calendar_lane(subject, :director)}/>
+      <Marks lane={:team} shown={marks.calendar_lane(subject, :team)}/>
+      <Marks lane={:merged} shown={marks.merged_lane(subject, desk.choices)}/>
+    </svg>
+  </div>
+}
+
+view Marks(lane: Lane, shown: List<Mark>) {
+  <g class="lane-{lane.name}">
+    for index, mark in shown key index {
+      <svg x="{position(mark.day)}%" y={lane.y + 4 * mark.lean}><Shape look={mark.look}/></svg>
+    }
+  </g>
+}
+
+view Shape(look: marks.Look) {
+  match look {
+    :canceled => <path class="mark canceled" d="M-4 -4 4 4M-4 4 4 -4"/>
+    :open => <circle class="mark open" r="3"/>
+    else => <path class="mark meeting from-{look.name}" d="M0 -4V4"/>
+  }
+}
+
+pub view Legend() {
+  <ul class="legend" aria-hidden="true">
+    for look in marks.Look.all {
+      <li>
+        <svg viewBox="-8 -8 16 16" width="16" height="16"><Shape look={look}/></svg>{meaning(look)}
+      </li>
+    }
+  </ul>
+}
+
+table meaning(look: marks.Look) -> Str {
+  :agreed   => "Same in both"
+  :director => "Director's"
+  :team     => "Team's"
+  :canceled => "Canceled"
+  :open     => "To settle"
+}
