@@ -2,7 +2,10 @@
 import icons { Icon }
 import ../desk
 import ../formats/summary
+import ../rules/choices { Selection }
 import ../rules/differences { Difference, Subject }
+import ../rules/stepping
+import ./settling { SettlePanel }
 import ./timeline { Legend, Timeline }
 
 pub view Overview() {
@@ -11,9 +14,18 @@ pub view Overview() {
 
   <Headline/>
   <div class="overview">
-    for subject in @differing { <SubjectCard subject={subject}/> }
+    for subject in @differing {
+      <SubjectCard subject={subject}/>
+      if selection_in(subject) is some(selection) {
+        <SettlePanel selection={selection} disputes={subject.disputes}/>
+      }
+    }
     if not @matching.is_empty() { <Matches subjects={@matching}/> }
   </div>
+}
+
+fn selection_in(subject: Subject) -> Selection? {
+  if desk.selection?.dispute.title == subject.title { desk.selection } else { none }
 }
 
 view Headline() {
@@ -41,26 +53,39 @@ view Headline() {
 }
 
 view SubjectCard(subject: Subject) {
-  <section class="card subject" aria-label={subject.title}>
+  live selection = selection_in(subject)
+
+  <section
+    class="card subject"
+    aria-label={subject.title}
+    id={if @selection is none { none } else { "selected" }}
+  >
     <h3>{subject.title}</h3>
     <ul class="differences">
       for difference in subject.differences key difference.change {
         <li><DifferenceLine difference={difference} subject={subject}/></li>
       }
     </ul>
-    <Timeline subject={subject}/>
+    <Timeline subject={subject} selection={@selection}/>
   </section>
 }
 
 view DifferenceLine(difference: Difference, subject: Subject) {
   live open = desk.choices.count_open(difference.disputes)
+  live is_current = desk.selection is some(selection) and difference.disputes.has(selection.dispute)
 
-  <span class="sentence">{summary.describe(difference, subject, desk.period)}</span>
-  if @open == 0 {
-    <span class="badge success">"Settled"</span>
-  } else {
-    <span class="badge">"{@open} to settle"</span>
-  }
+  <button
+    class="plain difference"
+    aria-current={@is_current}
+    on.click={desk.select(stepping.start_of(difference, subject, desk.choices))}
+  >
+    <span class="sentence">{summary.describe(difference, subject, desk.period)}</span>
+    if @open == 0 {
+      <span class="badge success">"Settled"</span>
+    } else {
+      <span class="badge">"{@open} to settle"</span>
+    }
+  </button>
 }
 
 view Matches(subjects: List<Subject>) {

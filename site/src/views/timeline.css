@@ -27,3 +27,7 @@ text { fill: var(--muted-foreground); font-size: 0.7rem; }
   .timeline { --thickness: 4px; }
   .dense { --thickness: 1px; }
 }
+
+.plot { cursor: pointer; }
+.band { fill: var(--selected); }
+.cursor { fill: var(--foreground); }

@@ -2,6 +2,7 @@
 // panel don't, so it's hidden from screen readers.
 import ../desk
 import ../formats/words
+import ../rules/choices { Selection }
 import ../rules/days { Day }
 import ../rules/differences { Subject }
 import ../rules/marks { Mark }
@@ -15,14 +16,25 @@ table Lane | label: Str | y: Int {
 
 fn position(day: Day) -> F64 { marks.position(day, desk.period) }
 
-pub view Timeline(subject: Subject) {
+pub view Timeline(subject: Subject, selection: Selection?) {
   live is_dense = subject.agreed.size + subject.disputes.size > 55
+
+  fn pick(percent: F64) {
+    dispute = marks.nearest(subject, percent, desk.period) else return
+    desk.select(Selection { dispute, scope: selection?.scope else :date })
+  }
 
   <div class="timeline" class.dense={@is_dense} aria-hidden="true">
     <div class="labels">
       for lane in Lane.all { <span class="side-{lane.name}">{lane.label}</span> }
     </div>
-    <svg class="plot" height="98">
+    <svg
+      class="plot"
+      role="presentation"
+      height="98"
+      on.click={pick(100.0 * event.x / event.width)}
+    >
+      if selection is some(selected) { <Highlight subject={subject} selection={selected}/> }
       for day in marks.month_starts(desk.period) {
         <line class="month" x1="{position(day)}%" x2="{position(day)}%" y1="2" y2="96"/>
         <text x="{position(day)}%" dx="5" y="11">{words.month(day)[..3]}</text>
@@ -43,6 +55,15 @@ pub view Timeline(subject: Subject) {
       <Marks lane={:merged} shown={marks.merged_lane(subject, desk.choices)}/>
     </svg>
   </div>
+}
+
+view Highlight(subject: Subject, selection: Selection) {
+  live covered = subject.disputes.filter(dispute => selection.covers(dispute))
+  live from = position(@covered.first()?.day() else selection.dispute.day())
+  live to = position(@covered.last()?.day() else selection.dispute.day())
+
+  <rect class="band" x="{@from - 1.8}%" width="{@to - @from + 3.6}%" y="17" height="78" rx="6"/>
+  <svg x="{position(selection.dispute.day())}%"><path class="cursor" d="M-4 102 0 97 4 102Z"/></svg>
 }
 
 view Marks(lane: Lane, shown: List<Mark>) {

@@ -1,0 +1,181 @@
+// The panel in which the selected dates are settled.
+import icons { Icon }
+import widgets/dialog
+import widgets/toasts
+import ../desk
+import ../formats/words
+import ../rules/choices { Choice, Scope, Selection }
+import ../rules/dispute { Dispute, Version }
+import ../rules/sides { Side }
+import ../rules/stepping
+
+live covered: List<Dispute> = match desk.selection {
+  some(selection) => desk.comparison.disputes.filter(dispute => selection.covers(dispute))
+  none => []
+}
+
+fn held_back(choice: Choice) -> List<Dispute> {
+  @covered.filter(dispute => desk.choices.would_revive(dispute, choice))
+}
+
+fn is_made(choice: Choice) -> Bool {
+  made = @covered.count(dispute => desk.choices.get(dispute) == choice)
+  made > 0 and made + held_back(choice).size == @covered.size
+}
+
+action choose(choice: Choice) {
+  skip if running
+
+  selection = desk.selection else return
+  if held_back(choice).size < @covered.size { return desk.settle(selection, choice) }
+  if @covered.size > 1 {
+    return toasts.show("All of these were canceled. To bring one back, choose “This date”.")
+  }
+
+  dispute = selection.dispute
+  detail = "“{dispute.title}” on {words.full_date(dispute.day())} is canceled in one of the calendars. It would be held in the merged one."
+  if await dialog.confirm(
+    "Bring back a canceled meeting?",
+    detail: detail,
+    accept: "Bring it back",
+    decline: "Leave it",
+  ) {
+    desk.revive(selection, choice)
+  }
+}
+
+pub view SettlePanel(selection: Selection, disputes: List<Dispute>) {
+  <aside class="card panel" aria-label="Settle" id="settle" tabindex="-1">
+    <Stepper selection={selection} disputes={disputes}/>
+    <div class="segmented scopes" role="group" aria-label="Dates to settle">
+      for scope in Scope.all {
+        <button
+          aria-pressed={scope == selection.scope}
+          on.click={desk.select(Selection { ..selection, scope })}
+        >
+          {scope.label}
+        </button>
+      }
+    </div>
+    <Reach scope={selection.scope}/>
+    for side in Side.all {
+      <SideButton side={side} version={selection.dispute.versions.of(side)}/>
+    }
+    <div class="others">
+      <button class="small" aria-pressed={is_made(:both)} on.click={choose(:both)}>
+        "Keep both"
+      </button>
+      <button class="small" aria-pressed={is_made(:neither)} on.click={choose(:neither)}>
+        "Keep neither"
+      </button>
+      <button
+        class="small ghost"
+        disabled={desk.choices.count_open(@covered) == @covered.size}
+        on.click={desk.settle(selection, none)}
+      >
+        "Reopen"
+      </button>
+    </div>
+    <Progress current={selection.dispute}/>
+  </aside>
+}
+
+view Stepper(selection: Selection, disputes: List<Dispute>) {
+  live index = disputes.find(selection.dispute) else 0
+
+  fn step(by: Int) {
+    dispute = disputes.get(@index + by) else return
+    desk.select(Selection { ..selection, dispute })
+  }
+
+  <header class="stepper">
+    <hgroup>
+      <p>{selection.dispute.title}</p>
+      <h3>{words.full_date(selection.dispute.day())}</h3>
+    </hgroup>
+    <button class="icon ghost" aria-label="Earlier date" disabled={@index == 0} on.click={step(-1)}>
+      <Icon name={icons.chevron_left}/>
+    </button>
+    <button
+      class="icon ghost"
+      aria-label="Later date"
+      disabled={@index == disputes.size - 1}
+      on.click={step(1)}
+    >
+      <Icon name={icons.chevron_right}/>
+    </button>
+  </header>
+}
+
+// Says which dates a choice will reach, before it's made.
+view Reach(scope: Scope) {
+  live dates = @covered.map(dispute => words.day_and_month(dispute.day()))
+  live canceled = held_back(:both).map(dispute => words.day_and_month(dispute.day()))
+  live settled = @covered.size - desk.choices.count_open(@covered)
+
+  <p class="reach muted">
+    if @dates.size > 1 {
+      "{@dates.size} dates differ, from {@dates[0]} to {@dates[@dates.size - 1]}."
+      if scope == :following { " Earlier ones stay as they are." }
+      if @settled > 0 {
+        " Choosing again replaces what you chose for {@settled} of them."
+      }
+    } else {
+      "Only this date changes."
+    }
+  </p>
+  if @dates.size > 1 and not @canceled.is_empty() {
+    <p class="guard">
+      <Icon name={icons.shield_check}/>
+      if @canceled.size == 1 {
+        "{@canceled[0]} was canceled, and comes back only if you choose it by itself."
+      } else {
+        "{@canceled.size} dates were canceled, and come back only if you choose them one by one."
+      }
+    </p>
+  }
+}
+
+view SideButton(side: Side, version: Version) {
+  live choice: Choice = if side == :director { :director } else { :team }
+
+  <button
+    class="plain option side-{side.name}"
+    aria-pressed={is_made(@choice)}
+    on.click={choose(@choice)}
+  >
+    <strong>
+      "Use the {side.name}'s" if is_made(@choice) { <Icon name={icons.circle_check}/> }
+    </strong>
+    match version {
+      :held(meeting, _) => {
+        <span>"{words.full_date(meeting.day)}, {words.hours(meeting.slot)}"</span>
+        if not meeting.slot.place.is_empty() { <span class="muted">{meeting.slot.place}</span> }
+      }
+      :canceled(_, day) => <span>"Canceled on {words.full_date(day)}"</span>
+      :absent => <span>"No meeting"</span>
+    }
+  </button>
+}
+
+view Progress(current: Dispute) {
+  live total = desk.comparison.disputes.size
+  live next = stepping.next_open(desk.subjects, desk.choices, current)
+
+  <footer class="progress">
+    <progress aria-label="Dates settled" max={@total} value={@total - desk.open_count}></progress>
+    <span class="muted" role="status">"{@total - desk.open_count} of {@total} settled"</span>
+    if @next is some(next) {
+      <button class.primary={desk.choices.get(current) is not none} on.click={go_to(next)}>
+        "Next difference" <Icon name={icons.arrow_right}/>
+      </button>
+    }
+  </footer>
+}
+
+// The panel is drawn afresh after another card, so the focus has to follow it.
+fn go_to(selection: Selection) {
+  desk.select(selection)
+  Window.scroll_into_view("selected")
+  Window.focus("settle")
+}
