@@ -1,15 +1,20 @@
 // The page's state, and every way of changing it.
+import storage
+import extra/undo { History }
 import ./example
 import ./rules/choices { Choice, Choices, Selection }
 import ./rules/differences
 import ./rules/stepping
-import ./rules/workspace { comparison_of }
+import ./rules/workspace { ComparedPeriod, Workspace, comparison_of }
 
-var current = example.workspace()
+var history = History<Workspace>.new(max_steps: 100)
 
-pub live calendars = @current.calendars
-pub live period = @current.period
-pub live choices = @current.choices
+// Undo would erase what another tab has done, so its change clears the history here.
+live saved = storage.slot("workspace", example.workspace(), on.outside_change: @history.clear())
+
+pub live calendars = @saved.value.calendars
+pub live period = @saved.value.period
+pub live choices = @saved.value.choices
 pub live comparison = comparison_of(@calendars, @period)
 pub live subjects = differences.subjects(@comparison)
 pub live open_count = @choices.count_open(@comparison.disputes)
@@ -32,10 +37,31 @@ pub fn select(selected: Selection) { @picked = selected }
 pub fn settle(selected: Selection, choice: Choice?) {
   select(selected)
   compared = copy @comparison
-  @current.choices.settle(compared, selected, choice)
+  change(it => it.choices.settle(compared, selected, choice))
 }
 
 pub fn revive(selected: Selection, choice: Choice) {
   select(selected)
-  @current.choices.revive(selected.dispute, choice)
+  change(it => it.choices.revive(selected.dispute, choice))
+}
+
+pub fn set_period(chosen: ComparedPeriod) { change(it => it.period = chosen) }
+
+pub live can_undo = @history.can_undo()
+pub live can_redo = @history.can_redo()
+
+fn change(make_change: fn(edit Workspace)) {
+  var current = copy @saved.value
+  @history.change(edit current, it => make_change(edit it))
+  @saved.set(current)
+}
+
+pub fn undo() {
+  var current = copy @saved.value
+  if @history.undo(edit current) { @saved.set(current) }
+}
+
+pub fn redo() {
+  var current = copy @saved.value
+  if @history.redo(edit current) { @saved.set(current) }
 }

@@ -1,0 +1,19 @@
+h1, .tools, .period, .period label { display: flex; align-items: center; gap: 0.5rem; }
+h1 :global(svg) { color: var(--director); }
+
+.period { position: relative; max-width: none; flex-direction: row; }
+.period label { color: var(--muted-foreground); font-weight: normal; white-space: nowrap; }
+.period input { width: auto; background: var(--card); color: var(--foreground); }
+.period small { position: absolute; inset: 100% 0 auto; }
+
+@media (width < 40rem) {
+  .tools { display: contents; }
+  .masthead { column-gap: 0; }
+  .masthead h1 { flex: 1; font-size: 1rem; }
+  .period { order: 1; }
+  .period { display: grid; flex: 1; grid-template-columns: repeat(2, minmax(0, 1fr)) auto; }
+  .period { flex-basis: 100%; align-items: end; }
+  .period label { display: grid; gap: 0.1rem; }
+  .period input { width: 100%; min-width: 0; padding-inline: 0.4rem; }
+  .period small { position: static; grid-column: 1 / -1; }
+}

@@ -1,0 +1,42 @@
+import test_tabs { css, open_tab, role }
+
+with test_tabs
+
+test "only the chosen period is compared, and choices outside it are kept" {
+  tab = open_tab("/")
+  tab.click(css(".option.side-team"))
+  tab.type("through", "2027-02-28")
+  tab.press("enter")
+  expect tab.is_visible("The calendars agree")
+  expect tab.is_visible("30 meetings match.")  // 8 + 4 + 8 + 8 + 2
+  tab.type("through", "2027-03-31")
+  tab.press("enter")
+  expect tab.is_visible("5 of 6 settled")
+  tab.click("Undo")
+  expect tab.value("through") == "2027-02-28"
+}
+
+test "a period that's backward, too long or blank isn't used" {
+  tab = open_tab("/")
+  tab.type("through", each("2026-12-31", "2029-01-01", ""))
+  tab.press("enter")
+  expect tab.has_text(role(:alert), "Choose from one day to two years.")
+  expect tab.is_visible("5 differences") and tab.is_disabled("Undo")
+}
+
+test "a choice can be undone and redone, and outlasts a reload" {
+  tab = open_tab("/")
+  tab.double_click(css(".option.side-team"))
+  tab.press("ctrl+z")
+  expect tab.is_visible("0 of 29 settled") and tab.is_disabled("Undo")
+  tab.click("Redo")
+  tab.reload()
+  expect tab.is_visible("17 of 29 settled")
+}
+
+test "two tabs add to each other's choices, and neither can undo the other's" {
+  (one, two) = (open_tab("/"), open_tab("/"))
+  one.click(css(".option.side-team"))
+  two.click(css(".option.side-director"))
+  expect one.is_visible("18 of 29 settled") and one.is_disabled("Undo")
+}
