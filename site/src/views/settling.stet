@@ -45,6 +45,8 @@ action choose(choice: Choice) {
 }
 
 pub view SettlePanel(selection: Selection, disputes: List<Dispute>) {
+  live settled = @covered.size - desk.choices.count_open(@covered)
+
   <aside class="card panel" aria-label="Settle" id="settle" tabindex="-1">
     <Stepper selection={selection} disputes={disputes}/>
     <div class="segmented scopes" role="group" aria-label="Dates to settle">
@@ -68,14 +70,16 @@ pub view SettlePanel(selection: Selection, disputes: List<Dispute>) {
       <button class="small" aria-pressed={is_made(:neither)} on.click={choose(:neither)}>
         "Keep neither"
       </button>
-      <button
-        class="small ghost"
-        disabled={desk.choices.count_open(@covered) == @covered.size}
-        on.click={desk.settle(selection, none)}
-      >
+      <button class="small ghost" disabled={@settled == 0} on.click={desk.settle(selection, none)}>
         "Reopen"
       </button>
     </div>
+    // This comes after the buttons, so that they don't move under a double click.
+    if @covered.size > 1 and @settled > 0 {
+      <p class="reach muted">
+        "Choosing again replaces what you chose for {@settled} of these dates."
+      </p>
+    }
     <Progress current={selection.dispute}/>
   </aside>
 }
@@ -111,15 +115,11 @@ view Stepper(selection: Selection, disputes: List<Dispute>) {
 view Reach(scope: Scope) {
   live dates = @covered.map(dispute => words.day_and_month(dispute.day()))
   live canceled = held_back(:both).map(dispute => words.day_and_month(dispute.day()))
-  live settled = @covered.size - desk.choices.count_open(@covered)
 
   <p class="reach muted">
     if @dates.size > 1 {
       "{@dates.size} dates differ, from {@dates[0]} to {@dates[@dates.size - 1]}."
       if scope == :following { " Earlier ones stay as they are." }
-      if @settled > 0 {
-        " Choosing again replaces what you chose for {@settled} of them."
-      }
     } else {
       "Only this date changes."
     }

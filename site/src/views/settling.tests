@@ -1,4 +1,4 @@
-import test_tabs { BrowserTab, browser_only, css, open_tab }
+import test_tabs { BrowserTab, css, open_tab }
 
 with test_tabs
 
@@ -57,7 +57,7 @@ test "the scope decides how many dates are settled or reopened" {
   tab.click("Reopen")
   expect badges(tab) == "3, Settled, 1, 9, 1"
   tab.click("Whole series")
-  expect tab.has_text(css(".reach"), "Choosing again replaces what you chose for 15 of them.")
+  expect tab.is_visible("Choosing again replaces what you chose for 15 of these dates.")
   tab.click("Keep neither")
   expect tab.count(css(".lane-merged .canceled")) == 18
 }
@@ -72,9 +72,10 @@ test "Next passes over what's settled, and goes round" {
 }
 
 test "a click on a timeline picks the nearest date that differs" {
-  browser_only()
   tab = open_tab("/")
   plot = css(`[aria-label="Leadership sync"] .plot`)
-  tab.click(plot)
-  expect date_shown(tab) == "Mon 29 Mar 2027"  // The middle of the period is 1 April.
+  tab.point_at(plot, 0.75 * tab.bounding_box(plot).width, 50.0)  // That's 16 May.
+  tab.pointer_down()
+  tab.pointer_up()
+  expect date_shown(tab) == "Mon 17 May 2027"
 }
