@@ -31,3 +31,22 @@ body { background: var(--paper); }
 
 .headline { margin-block: 1.5rem 1rem; }
 .headline h2 { font-size: 1.9rem; }
+
+.steps {
+  display: flex;
+  flex-wrap: wrap-reverse;
+  align-items: center;
+  justify-content: space-between;
+  gap: 0.25rem 1rem;
+  margin-block-start: 1rem;
+  border-block-end: 1px solid var(--border);
+}
+
+.steps p { margin: 0; }
+.steps [role="tablist"] { margin: 0; border: 0; box-shadow: none; }
+.steps [role="tab"] { font-size: 1rem; }
+
+.halves { display: grid; grid-template-columns: repeat(auto-fit, minmax(min(26rem, 100%), 1fr)); gap: 0 1.5rem; }
+.halves > * { min-width: 0; }
+.events { display: grid; gap: 0.6rem; margin: 0; padding: 0; list-style: none; outline: none; }
+dialog.roomy { width: 42rem; max-width: calc(100vw - 1.5rem); }

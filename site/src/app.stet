@@ -1,9 +1,11 @@
 import widgets/dialog
 import widgets/shortcuts { Command }
+import widgets/tabs
 import widgets/toasts
 import widgets/tooltips
 import ./desk
 import ./rules/choices { Choices }
+import ./views/calendars { Calendars }
 import ./views/masthead { Masthead }
 import ./views/overview { Overview }
 
@@ -30,9 +32,39 @@ fn press(event: KeyEvent) {
 view Page() {
   <div class="page" on.keydown={press(event)}>
     <Masthead/>
-    <main><Overview/></main>
+    <Steps/>
+    <main>
+      <tabs.Panel id="steps">
+        match desk.step {
+          :calendars => <Calendars/>
+          :differences => <Overview/>
+        }
+      </tabs.Panel>
+    </main>
     <dialog.ConfirmDialog/>
     <toasts.ToastList/>
     <tooltips.Tooltips/>
+  </div>
+}
+
+view Steps() {
+  <div class="steps">
+    <tabs.Tabs
+      id="steps"
+      aria-label="Steps"
+      items={desk.Step.all}
+      selected={desk.step}
+      on.select={desk.show(value)}
+    >
+      view label(step) { {step.label} }
+    </tabs.Tabs>
+    if desk.is_example {
+      <p class="muted">
+        "This is an example. "
+        <button class="link" on.click={desk.start_afresh()}>"Start with your own calendars"</button>
+      </p>
+    } else if desk.calendars.director.is_empty() and desk.calendars.team.is_empty() {
+      <button class="link" on.click={desk.load_example()}>"Load the example"</button>
+    }
   </div>
 }

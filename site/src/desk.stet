@@ -1,9 +1,13 @@
 // The page's state, and every way of changing it.
+import locale
 import storage
 import extra/undo { History }
 import ./example
 import ./rules/choices { Choice, Choices, Selection }
+import ./rules/days
 import ./rules/differences
+import ./rules/series { Series }
+import ./rules/sides { Side }
 import ./rules/stepping
 import ./rules/workspace { ComparedPeriod, Workspace, comparison_of }
 
@@ -18,6 +22,17 @@ pub live choices = @saved.value.choices
 pub live comparison = comparison_of(@calendars, @period)
 pub live subjects = differences.subjects(@comparison)
 pub live open_count = @choices.count_open(@comparison.disputes)
+
+pub live is_example = @calendars == example.workspace().calendars
+
+pub table Step | label: Str {
+  calendars    | "Calendars"
+  differences  | "Differences"
+}
+
+pub var step = Step.differences
+
+pub fn show(shown: Step) { @step = shown }
 
 var picked: Selection? = none
 
@@ -46,6 +61,19 @@ pub fn revive(selected: Selection, choice: Choice) {
 }
 
 pub fn set_period(chosen: ComparedPeriod) { change(it => it.period = chosen) }
+
+pub fn set_calendar(side: Side, calendar: List<Series>) {
+  change(it => it.set_calendar(side, calendar))
+}
+
+pub fn load_example() { change(it => it = example.workspace()) }
+
+pub fn start_afresh() {
+  today = locale.local_date(Clock.now()).map(date => days.from_date(date)) else none
+  blank = Workspace.blank(today else @period.first)
+  change(it => it = blank)
+  show(:calendars)
+}
 
 pub live can_undo = @history.can_undo()
 pub live can_redo = @history.can_redo()

@@ -102,6 +102,10 @@ pub fn Choices.revive(edit self, dispute: Dispute, choice: Choice) {
   @made[dispute] = choice
 }
 
+pub fn Choices.forget(edit self, disputes: Set<Dispute>) {
+  @made.retain((dispute, _) => not disputes.has(dispute))
+}
+
 pub spec fn is_chosen(choices: Choices, comparison: Comparison, meeting: Meeting) -> Bool {
   comparison.agreed.has(meeting) or any dispute in comparison.disputes {
     any side: Side {

@@ -1,4 +1,4 @@
-import ../helpers { hour, period, weekly }
+import ../helpers { day, hour, period, skipping, weekly }
 import ./series { Series, Slot }
 import ./sides { Both }
 
@@ -11,4 +11,21 @@ test "capitals and spacing make no difference, and the director's spelling is ke
   comparison = comparison_of(calendars, period("01-01", "01-05"))
   expect comparison.disputes.is_empty()
   expect comparison.agreed.map(it => "{it.title}, {it.slot.place}") == ["Café chat, Room 2"]
+}
+
+expect Workspace.blank(day("09-17")).period == period("09-01", "2028-02-29")
+
+test "a meeting that's canceled a second time has to be brought back a second time" {
+  canceled = [skipping(weekly("01-04"), "01-11")]
+  january = period("01-01", "01-31")
+  var workspace = Workspace {
+    calendars: Both { director: canceled.list(), team: [weekly("01-04")] },
+    period: january,
+  }
+
+  dispute = comparison_of(workspace.calendars, january).disputes[0]
+  workspace.choices.revive(dispute, :team)
+  workspace.set_calendar(:director, [weekly("01-04")])
+  workspace.set_calendar(:director, canceled.list())
+  expect workspace.choices.get(dispute) is none
 }

@@ -1,0 +1,1 @@
+.headline h2 { color: var(--side); }

@@ -1,0 +1,79 @@
+import test_tabs { BrowserTab, css, open_tab }
+
+with test_tabs
+
+fn paste(tab: BrowserTab, side: Str, text: Str) {
+  tab.click("Paste into the {side}'s calendar")
+  tab.paste("Events", text)
+}
+
+test "each event is shown as it's written" {
+  tab = open_tab("/")
+  tab.click("Calendars")
+  expect tab.texts(css("hgroup p")) == ["5 events", "9 events"]
+  expect tab.texts(css(".side-director .event p"))[..6] == [
+    "Every Monday from 4 Jan 2027",
+    "09:00–10:00 in Boardroom",
+    "Skips 12 Apr 2027",
+    "Every 2 weeks on Thursday from 14 Jan 2027",
+    "15:00–15:30",
+    "Moves 11 Mar 2027 to 12 Mar 2027 at 11:00–11:30",
+  ]
+}
+
+test "pasted calendars that are written differently agree" {
+  tab = open_tab("/")
+  tab.click("Calendars")
+  paste(tab, "director", "Yoga\nevery Tuesday from 5 Jan 2027 for 4 times\n8am-9am")
+  tab.click("Replace calendar")
+  paste(
+    tab,
+    "team",
+    "yoga\nevery 7 days from 2027-01-05 until 2027-02-02\n8:00-9:00\nskip 2 Feb 2027",
+  )
+  tab.click("Replace calendar")
+  tab.click("Differences")
+  expect tab.is_visible("The calendars agree") and tab.is_visible("4 meetings match.")
+}
+
+test "a mistake is pointed out, and only the other events are added" {
+  tab = open_tab("/")
+  tab.click("Calendars")
+  paste(tab, "team", "Yoga\non 30 Feb 2027\n8am-9am")
+  expect tab.texts(css(".problems li"))
+    == ["Line 2: “30 feb 2027” isn't a date such as 9 Mar 2027."]
+  expect tab.is_disabled("Add to calendar") and tab.is_disabled("Replace calendar")
+  tab.click("Cancel")
+  paste(tab, "team", "Yoga\n\nLunch\non 3 Feb 2027\n12:00-13:00")
+  expect tab.is_visible("1 event found")
+    and tab.is_visible("1 event can't be read, and would be left out.")
+  tab.click("Add to calendar")
+  expect tab.texts(css("hgroup p")) == ["5 events", "10 events"]
+}
+
+test "deleting an event ends its difference, and keeps the other choices" {
+  tab = open_tab("/")
+  tab.click(css(".option.side-team"))
+  tab.click(css(".sentence", text: "Only the team has it on 17 Jun"))
+  tab.click("Calendars")
+  tab.click("Delete Summer offsite")
+  tab.click("Differences")
+  expect tab.is_visible("17 of 28 settled") and tab.is_visible("Mon 12 Apr 2027")
+}
+
+test "a double click deletes just one event" {
+  tab = open_tab("/")
+  tab.click("Calendars")
+  tab.double_click(css(`.side-director [aria-label="Delete Product review"]`))
+  expect tab.texts(css("hgroup p")) == ["4 events", "9 events"]
+}
+
+test "the example can be cleared away and brought back" {
+  tab = open_tab("/")
+  tab.click("Start with your own calendars")
+  expect tab.count(css(".empty")) == 2
+  tab.click("Differences")
+  expect tab.is_visible("Nothing to compare")
+  tab.click("Load the example")
+  expect tab.is_visible("5 differences")
+}

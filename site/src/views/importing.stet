@@ -1,0 +1,70 @@
+// The dialog into which events are pasted.
+import extra/code_view
+import widgets/dialog
+import ../desk
+import ../formats/plain_text
+import ../rules/series { Series }
+import ../rules/sides { Side }
+
+const sample = """
+  Leadership sync
+    every Monday from 4 Jan 2027 until 28 Jun 2027
+    9:00-10:00 in Boardroom
+    skip 15 Feb 2027
+    move 1 Mar 2027 to 2 Mar 2027 at 14:00-15:00
+
+  All hands
+    every month on the last Friday from 29 Jan 2027
+    4pm-5pm
+  """
+
+pub view ImportDialog(side: Side, on.close) {
+  var text = ""
+  live reading = plain_text.read(@text)
+  live lines = @text.lines().map(line => line.size)
+  live marks = @reading.problems.map(it => code_view.Mark {
+    line: it.line,
+    start: 0,
+    end: @lines[it.line - 1],
+  })
+
+  live has_none = @reading.calendar.is_empty()
+
+  fn finish(kept: List<Series>) {
+    desk.set_calendar(side, kept + @reading.calendar)
+    on.close()
+  }
+
+  <dialog.AlertDialog class="roomy" aria-label="Paste events" on.close={on.close()}>
+    <div class="stack">
+      <h2>"Paste into the {side.name}'s calendar"</h2>
+      <code_view.CodeField aria-label="Events" value={edit @text} marks={@marks} autofocus/>
+      <details open>
+        <summary>"How to write events"</summary>
+        <code_view.Lines text={sample} line_numbers={false}/>
+      </details>
+      if not @reading.problems.is_empty() {
+        <div class="alert warning problems">
+          <strong>
+            "{@reading.problems.size.with_noun("event", "events")} can't be read, and would be left out."
+          </strong>
+          <ul>
+            for index, problem in @reading.problems key index {
+              <li>"Line {problem.line}: {problem.message}"</li>
+            }
+          </ul>
+        </div>
+      }
+      <footer class="row">
+        <span class="muted found" role="status">
+          "{@reading.calendar.size.with_noun("event", "events")} found"
+        </span>
+        <button class="ghost" on.click={on.close()}>"Cancel"</button>
+        <button disabled={@has_none} on.click={finish([])}>"Replace calendar"</button>
+        <button class="primary" disabled={@has_none} on.click={finish(desk.calendars.of(side))}>
+          "Add to calendar"
+        </button>
+      </footer>
+    </div>
+  </dialog.AlertDialog>
+}
