@@ -7,6 +7,7 @@ import ./desk
 import ./rules/choices { Choices }
 import ./views/calendars { Calendars }
 import ./views/masthead { Masthead }
+import ./views/merged { Merged }
 import ./views/overview { Overview }
 
 // A canceled meeting never comes back without a yes.
@@ -38,6 +39,7 @@ view Page() {
         match desk.step {
           :calendars => <Calendars/>
           :differences => <Overview/>
+          :merged => <Merged/>
         }
       </tabs.Panel>
     </main>

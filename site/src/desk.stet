@@ -28,6 +28,7 @@ pub live is_example = @calendars == example.workspace().calendars
 pub table Step | label: Str {
   calendars    | "Calendars"
   differences  | "Differences"
+  merged       | "Merged"
 }
 
 pub var step = Step.differences

@@ -27,7 +27,7 @@ pub fn write(calendar: [Series], now: Moment) -> Text {
     lines += heading + held_at(series.first, series.slot) + recurrence(series) + ["END:VEVENT"]
     for planned, exception in series.exceptions {
       :move(day, slot) = exception else continue
-      lines += heading
+      lines += (copy heading)
         + ["RECURRENCE-ID{start_value(planned, series.slot)}"]
         + held_at(day, slot)
         + ["END:VEVENT"]

@@ -169,6 +169,8 @@ view Progress(current: Dispute) {
       <button class.primary={desk.choices.get(current) is not none} on.click={go_to(next)}>
         "Next difference" <Icon name={icons.arrow_right}/>
       </button>
+    } else {
+      <button class="primary" on.click={desk.show(:merged)}>"See the merged calendar"</button>
     }
   </footer>
 }
