@@ -67,6 +67,23 @@ pub fn set_calendar(side: Side, calendar: List<Series>) {
   change(it => it.set_calendar(side, calendar))
 }
 
+// An event is found by its value, since another tab may have moved it or changed it meanwhile.
+pub fn put_event(side: Side, before: Series?, after: Series) {
+  var calendar = copy @calendars.of(side)
+  match calendar.find_where(series => before == series) {
+    some(index) => calendar[index] = after
+    none => calendar.push(after)
+  }
+
+  set_calendar(side, calendar)
+}
+
+pub fn remove_event(side: Side, series: Series) {
+  var calendar = copy @calendars.of(side)
+  calendar.remove(calendar.find(series) else return)
+  set_calendar(side, calendar)
+}
+
 pub fn load_example() { change(it => it = example.workspace()) }
 
 pub fn start_afresh() {

@@ -39,6 +39,8 @@ fn ordinal(word: Str) -> Int? {
   word.trim_suffix("st").trim_suffix("nd").trim_suffix("rd").trim_suffix("th").to_int()
 }
 
+pub const hours_advice = `Write hours such as "14:00-15:30", "2pm-3:30pm" or "all day".`
+
 // Reads "9:00-10:30", "9am–1:30pm", "22:00-01:00 plus 2 days", "all day" or "all day for 3 days".
 pub fn hours(text: Str) -> Slot? {
   if text == "all day" { return Slot { start: 0, minutes: minutes_a_day } }

@@ -173,6 +173,5 @@ fn read_date(line: Line, text: Str) -> Day {
 }
 
 fn read_hours(line: Line, text: Str) -> Slot {
-  phrases.hours(text.trim())
-    else fail line.problem(`Write hours such as "14:00-15:30", "2pm-3:30pm" or "all day".`)
+  phrases.hours(text.trim()) else fail line.problem(phrases.hours_advice)
 }

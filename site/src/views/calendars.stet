@@ -1,9 +1,10 @@
 // The Calendars tab, where the two calendars are entered.
 import icons { Icon }
 import ../desk
-import ../rules/series { Series }
+import ../rules/series { Series, Slot }
 import ../rules/sides { Side }
 import ./event_card { EventCard }
+import ./event_form { EventForm }
 import ./importing { ImportDialog }
 
 pub view Calendars() {
@@ -12,14 +13,15 @@ pub view Calendars() {
   </div>
 }
 
+type OpenDialog = nothing | importing | adding | editing(Series)
+
 view Calendar(side: Side) {
-  var is_importing = false
+  var open = OpenDialog.nothing
   live calendar = desk.calendars.of(side)
 
-  fn remove(series: Series) {
-    var rest = copy @calendar
-    rest.remove(rest.find(series) else return)
-    desk.set_calendar(side, rest)
+  fn save(before: Series?, after: Series) {
+    desk.put_event(side, before, after)
+    @open = :nothing
   }
 
   <section class="side-{side.name}">
@@ -29,8 +31,15 @@ view Calendar(side: Side) {
         <p>{@calendar.size.with_noun("event", "events")}</p>
       </hgroup>
       <div class="row">
-        <button aria-label="Paste into the {side.name}'s calendar" on.click={@is_importing = true}>
+        <button aria-label="Paste into the {side.name}'s calendar" on.click={@open = :importing}>
           <Icon name={icons.clipboard_paste}/>"Paste"
+        </button>
+        <button
+          class="primary"
+          aria-label="Add event for the {side.name}"
+          on.click={@open = :adding}
+        >
+          <Icon name={icons.plus}/>"Add event"
         </button>
       </div>
     </header>
@@ -39,21 +48,50 @@ view Calendar(side: Side) {
     }
     <ul class="events" tabindex="-1">
       for index, series in @calendar key index {
-        <EventCard series={series}>
-          // The next event slides under the pointer, where a double click would delete it too.
-          <button
-            class="icon ghost"
-            aria-label="Delete {series.title}"
-            data-tip="Delete"
-            on.click={if event.click_count < 2 { remove(series) }}
-          >
-            <Icon name={icons.trash}/>
-          </button>
-        </EventCard>
+        <Event side={side} series={series} on.change={@open = :editing(series)}/>
       }
     </ul>
-    if @is_importing {
-      <ImportDialog side={side} on.close={@is_importing = false}/>
+    match @open {
+      :nothing => {}
+      :importing => <ImportDialog side={side} on.close={@open = :nothing}/>
+      :adding => <EventForm
+        heading="Add to the {side.name}'s calendar"
+        original={new_event()}
+        on.save={save(none, value)}
+        on.close={@open = :nothing}
+      />
+      :editing(series) => <EventForm
+        heading="Edit the {side.name}'s event"
+        original={series}
+        on.save={save(series, value)}
+        on.close={@open = :nothing}
+      />
     }
   </section>
+}
+
+fn new_event() -> Series {
+  Series { title: "", slot: Slot { start: 9 * 60, minutes: 60 }, first: desk.period.first }
+}
+
+view Event(side: Side, series: Series, on.change) {
+  <EventCard series={series}>
+    <button
+      class="icon ghost"
+      aria-label="Edit {series.title}"
+      data-tip="Edit"
+      on.click={on.change()}
+    >
+      <Icon name={icons.pencil}/>
+    </button>
+    // The next event slides under the pointer, where a double click would delete it too.
+    <button
+      class="icon ghost"
+      aria-label="Delete {series.title}"
+      data-tip="Delete"
+      on.click={if event.click_count < 2 { desk.remove_event(side, series) }}
+    >
+      <Icon name={icons.trash}/>
+    </button>
+  </EventCard>
 }

@@ -1,0 +1,86 @@
+import test_tabs { BrowserTab, css, open_tab, role }
+
+with test_tabs
+
+fn calendars_tab() -> BrowserTab {
+  tab = open_tab("/")
+  tab.click("Calendars")
+  tab
+}
+
+fn last_event(tab: BrowserTab) -> List<Text> { tab.texts(css(".side-team .event:last-child p")) }
+
+test "a weekly event is entered with a skip and a move" {
+  tab = calendars_tab()
+  tab.click("Add event for the team")
+  tab.type("Title", "Yoga")
+  tab.type("Repeats", "Weekly")
+  tab.type("First date", "2027-02-02")
+  tab.type("Hours", "8am-8:45am")
+  tab.type("Weeks apart", "2")
+  tab.type("Until (optional)", "2027-03-02")
+  tab.click("Thu")
+  expect tab.texts(css(".dates button")) == ["2 Feb", "4 Feb", "16 Feb", "18 Feb", "2 Mar"]
+  tab.click("16 Feb")
+  tab.type("What happens on 16 Feb 2027", "Move")
+  tab.type("New date", "2027-02-17")
+  tab.click("4 Feb")
+  tab.type("New place", "Park")
+  tab.click("Save")
+  expect last_event(tab) == [
+    "Every 2 weeks on Tuesday and Thursday from 2 Feb 2027 until 2 Mar 2027",
+    "08:00–08:45",
+    "Skips 4 Feb 2027",
+    "Moves 16 Feb 2027 to 17 Feb 2027 in Park",
+  ]
+}
+
+test "a monthly event offers each name that its date has" {
+  tab = calendars_tab()
+  tab.click("Add event for the team")
+  tab.type("First date", "2027-01-25")
+  tab.type("Repeats", "Monthly")
+  expect tab.texts(css(`[aria-label="Day of the month"] button`))
+    == ["On the 25th", "On the fourth Monday", "On the last Monday"]
+  tab.click("On the last Monday")
+  tab.click("Save")
+  expect tab.texts(css("form .alert")) == ["Give the event a title."]
+  tab.type("Title", "Payroll")
+  tab.click("Save")
+  expect last_event(tab) == ["Every month on the last Monday from 25 Jan 2027", "09:00–10:00"]
+}
+
+test "a form that's abandoned changes nothing, and the next starts afresh" {
+  tab = calendars_tab()
+  tab.click("Edit Summer offsite")
+  tab.type("Title", "Winter offsite")
+  tab.press("escape")
+  expect tab.is_disabled("Undo")
+  tab.click("Add event for the team")
+  expect tab.value("Title") == ""
+}
+
+test "changing the weekday doesn't quietly drop a skip" {
+  tab = calendars_tab()
+  tab.click(css(`.side-director [aria-label="Edit Leadership sync"]`))
+  tab.click("Mon")
+  tab.click("Tue")
+  tab.click("Save")
+  expect tab.is_visible("Mon 12 Apr 2027 is no longer one of this event's dates. Remove its skip.")
+  tab.click("Remove the change on 12 Apr 2027")
+  tab.click("Save")
+  expect tab.texts(css(".side-director .event p"))[0] == "Every Tuesday from 4 Jan 2027"
+  expect tab.texts(css("hgroup p")) == ["5 events", "9 events"]
+}
+
+test "an event that's canceled as a whole can't be brought back in one click" {
+  tab = calendars_tab()
+  tab.click(css(`.side-director [aria-label="Edit All hands"]`))
+  tab.click("The whole event is canceled")
+  tab.click("Save")
+  tab.click(role(:tab, "Differences"))
+  tab.click(css(".sentence", text: "The director canceled it throughout"))
+  tab.click(css(".option.side-team"))
+  expect tab.is_visible("All of these were canceled. To bring one back, choose “This date”.")
+  expect tab.is_visible("0 of 35 settled")
+}
