@@ -10,6 +10,13 @@ import ./rules/series { Series }
 import ./rules/sides { Side }
 import ./rules/stepping
 import ./rules/workspace { ComparedPeriod, Workspace, comparison_of }
+import ./rules/zones
+
+var device_zone: Text = if locale.zone_name() is some(name) and zones.is_known(name) {
+  name
+} else {
+  "UTC"
+}
 
 var history = History<Workspace>.new(max_steps: 100)
 
@@ -19,7 +26,8 @@ live saved = storage.slot("workspace", example.workspace(), on.outside_change: @
 pub live calendars = @saved.value.calendars
 pub live period = @saved.value.period
 pub live choices = @saved.value.choices
-pub live comparison = comparison_of(@calendars, @period)
+pub live home_zone = @saved.value.home_zone else @device_zone
+pub live comparison = comparison_of(@calendars, @period, @home_zone)
 pub live subjects = differences.subjects(@comparison)
 pub live open_count = @choices.count_open(@comparison.disputes)
 
@@ -64,7 +72,8 @@ pub fn revive(selected: Selection, choice: Choice) {
 pub fn set_period(chosen: ComparedPeriod) { change(it => it.period = chosen) }
 
 pub fn set_calendar(side: Side, calendar: List<Series>) {
-  change(it => it.set_calendar(side, calendar))
+  home = copy @home_zone
+  change(it => it.set_calendar(side, calendar, home))
 }
 
 // An event is found by its value, since another tab may have moved it or changed it meanwhile.

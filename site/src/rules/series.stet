@@ -35,6 +35,9 @@ pub data Series is Json {
   last: Day? = none,
   exceptions: Map<Day, Exception> = Map(),
   is_canceled: Bool = false,
+  // If its dates and times are in another zone, `zones.localized` converts them before they're
+  // used.
+  zone: Text? = none,
 }
 
 // Whether the repeat names this day, before skips and moves.

@@ -3,9 +3,11 @@ import json { Json }
 import ./choices { Choices }
 import ./compare { Calendars, Comparison, compare }
 import ./days { Day, Period }
+import ./pairing
 import ./series { Series }
 import ./sides { Both, Side }
 import ./spelling
+import ./zones
 
 // Two years is as much as a timeline can show.
 pub type ComparedPeriod = Period where 0 <= it.last - it.first < 731
@@ -14,6 +16,8 @@ pub data Workspace is Json {
   calendars: Calendars,
   period: ComparedPeriod,
   choices: Choices = Choices(),
+  // The device's zone is kept once there are events, so that traveling doesn't move any.
+  home_zone: Text? = none,
 }
 
 // Two empty calendars, to be compared over the six months from the start of this one.
@@ -28,12 +32,20 @@ pub fn Workspace.blank(today: Day) -> Workspace {
 
 // The choices for disputes that the change ends are forgotten. Otherwise a meeting that was once
 // brought back would come back unasked if it were canceled a second time.
-pub fn Workspace.set_calendar(edit self, side: Side, take calendar: List<Series>) {
-  before = Set.of(comparison_of(@calendars, @period).disputes)
+pub fn Workspace.set_calendar(edit self, side: Side, take calendar: List<Series>, home: Str) {
+  @home_zone = home
+  before = Set.of(comparison_of(@calendars, @period, home).disputes)
   @calendars.of(side) = calendar
-  @choices.forget(before.difference(Set.of(comparison_of(@calendars, @period).disputes)))
+  @choices.forget(before.difference(Set.of(comparison_of(@calendars, @period, home).disputes)))
 }
 
-pub fn comparison_of(calendars: Calendars, period: Period) -> Comparison {
-  compare(spelling.unified(calendars), period)
+pub fn comparison_of(calendars: Calendars, period: Period, home: Str) -> Comparison {
+  // Two zones' dates can be two days apart.
+  window = period.widened(pairing.reach + 2)
+  local = Both {
+    director: zones.localized(calendars.director, home, window),
+    team: zones.localized(calendars.team, home, window),
+  }
+
+  compare(spelling.unified(local), period)
 }

@@ -8,7 +8,7 @@ fn named(title: Str, place: Str) -> List<Series> {
 
 test "capitals and spacing make no difference, and the director's spelling is kept" {
   calendars = Both { director: named("Café chat", "Room 2"), team: named("CAFÉ  Chat", "room 2") }
-  comparison = comparison_of(calendars, period("01-01", "01-05"))
+  comparison = comparison_of(calendars, period("01-01", "01-05"), "UTC")
   expect comparison.disputes.is_empty()
   expect comparison.agreed.map(it => "{it.title}, {it.slot.place}") == ["Café chat, Room 2"]
 }
@@ -23,9 +23,9 @@ test "a meeting that's canceled a second time has to be brought back a second ti
     period: january,
   }
 
-  dispute = comparison_of(workspace.calendars, january).disputes[0]
+  dispute = comparison_of(workspace.calendars, january, "UTC").disputes[0]
   workspace.choices.revive(dispute, :team)
-  workspace.set_calendar(:director, [weekly("01-04")])
-  workspace.set_calendar(:director, canceled.list())
+  workspace.set_calendar(:director, [weekly("01-04")], "UTC")
+  workspace.set_calendar(:director, canceled.list(), "UTC")
   expect workspace.choices.get(dispute) is none
 }

@@ -21,6 +21,7 @@ pub view EventCard(series: Series, children: view()) {
         {words.capitalized(words.schedule(series))}
       </p>
       <p><Icon name={icons.clock}/>{words.capitalized(words.hours_and_place(series.slot))}</p>
+      if series.zone is some(zone) { <p><Icon name={icons.globe}/>"By the clock in {zone}"</p> }
       if not @skipped.is_empty() {
         <p><Icon name={icons.x}/>"Skips {words.list(@skipped)}"</p>
       }

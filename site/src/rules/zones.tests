@@ -1,0 +1,23 @@
+import ../helpers { day, moving, period, skipping, weekly }
+
+const march = period("03-01", "03-31")
+
+fn held(calendar: [Series]) -> Text {
+  series.expand(calendar, march)
+    .sorted()
+    .map(it => "{days.date(it.day).day}@{it.slot.start / 60}")
+    .join(" ")
+}
+
+test "a New York meeting is an hour earlier in London until its clocks change too" {
+  abroad = Series { ..weekly("01-04"), zone: "America/New_York" }
+  expect held(localized([abroad], "Europe/London", march)) == "1@14 8@14 15@13 22@13 29@14"
+  expect localized([weekly("01-04")], "Europe/London", march) == [weekly("01-04")]
+}
+
+test "skips and moves cross the date line with their series" {
+  written = moving(skipping(weekly("01-04"), "03-08"), "06-07", "03-17", at: 8)
+  local = localized([Series { ..written, zone: "Asia/Tokyo" }], "Pacific/Honolulu", march)
+  expect held(local) == "14@14 16@13 21@14 28@14"
+  expect local.any(event => event.cancels(day("03-07")))
+}
