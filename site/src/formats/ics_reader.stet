@@ -1,0 +1,163 @@
+// Reads the iCalendar (.ics) text that calendar apps export.
+import ../rules/days { Day }
+import ../rules/series { Meeting, Minutes, Series, Slot, minutes_a_day, single_event }
+import ./ics_events { Event, Property }
+import ./ics_times { Stamp }
+import ./reading { Problem, Reading }
+import ./rrule
+
+pub fn is_ics(text: Str) -> Bool { text.upper_ascii().contains("BEGIN:V") }
+
+pub fn read(text: Str, home: Str) -> Reading {
+  var reading = Reading {}
+  families =
+    ics_events.events(text).group_by(event => event.get("UID")?.value else "line {event.line}")
+  for _, family in families {
+    found = read_family(family, home) catch problem {
+      reading.problems.push(Problem { ..problem, message: "{title(family[0])}. {problem.message}" })
+      continue
+    }
+
+    reading.calendar.append(found)
+  }
+
+  reading
+}
+
+// A family is the events that share a UID: a series, and one more for each date that was changed.
+fn read_family(family: [Event], home: Str) -> List<Series> {
+  var parts = List<Series>()
+  for event in family {
+    check_supported(event)
+    if event.get("RECURRENCE-ID") is none { parts.append(read_series(event, home)) }
+  }
+
+  for event in family {
+    if event.get("RECURRENCE-ID") is some(id) { apply_change(edit parts, event, id, home) }
+  }
+
+  parts
+}
+
+fn check_supported(event: Event) {
+  if not event.is_complete {
+    fail Problem { line: event.line, message: "It's cut off before its END." }
+  }
+
+  for property in event.properties {
+    if property.name == "EXRULE" or property.parameters.has("RANGE") {
+      fail property.problem("EXRULE and RANGE aren't supported.")
+    }
+  }
+}
+
+// Returns the repeat, if there is one, and a single event for each date that it doesn't cover.
+fn read_series(event: Event, home: Str) -> List<Series> {
+  start = start_of(event, home)
+  var parts = List<Series>()
+  if event.get("RRULE") is some(rule) { parts.push(read_repeating(event, rule, home)) }
+  if not parts.any(part => part.is_planned(start.day)) { parts.push(single_at(event, start, home)) }
+  for extra in event.each_value("RDATE") {
+    parts.push(single_at(event, ics_times.read(extra, start.zone), home))
+  }
+
+  for skipped in event.each_value("EXDATE") {
+    for edit part in parts {
+      if planned_day(part, skipped, home) is some(day) { part.exceptions[day] = :skip }
+    }
+  }
+
+  parts
+}
+
+fn read_repeating(event: Event, property: Property, home: Str) -> Series {
+  start = start_of(event, home)
+  rule = rrule.read(property.value, start.day)
+    else fail property.problem("This kind of repeat isn't supported.")
+  Series {
+    ..single_at(event, start, start.zone),
+    repeat: rule.repeat,
+    last: last_day(rule, start, property),
+    zone: if start.zone == home { none } else { start.zone },
+  }
+}
+
+fn last_day(rule: rrule.Rule, start: Stamp, property: Property) -> Day? {
+  if rule.count is some(count) {
+    // The start counts as the first time, even if the rule doesn't name it.
+    times = if rule.repeat.falls_on(start.day, start.day) { count } else { count - 1 }
+    return if times == 0 { start.day } else { rule.repeat.nth_day(start.day, times) }
+  }
+
+  until =
+    ics_times.read(Property { ..property, value: try rule.until }, start.zone).in_zone(start.zone)
+  is_too_early = until.minute is some(minute) and minute < (start.minute else 0)
+  max(if is_too_early { until.day - 1 } else { until.day }, start.day)
+}
+
+// A changed date that has a title of its own, or no series to belong to, becomes a single event.
+fn apply_change(edit parts: List<Series>, event: Event, id: Property, home: Str) {
+  start = start_of(event, home)
+  index = parts.find_where(part => planned_day(part, id, home) is not none)
+    else return parts.push(single_at(event, start, home))
+
+  edit part = parts[index]
+  planned = planned_day(part, id, home) else panic("it was just found")
+  if part.cancels(planned) { return }
+  moved = meeting_at(event, start, part.zone else home)
+  is_renamed = event.get("SUMMARY") is not none and moved.title != part.title
+  part.exceptions[planned] = if is_canceled(event) or is_renamed {
+    :skip
+  } else {
+    :move(moved.day, moved.slot)
+  }
+
+  if is_renamed { parts.push(single_at(event, start, home)) }
+}
+
+// Returns the date of a series that an EXDATE or a RECURRENCE-ID names.
+fn planned_day(series: Series, property: Property, home: Str) -> Day? {
+  zone = series.zone else home
+  day = ics_times.read(property, zone).in_zone(zone).day
+  if series.is_planned(day) { day } else { none }
+}
+
+fn single_at(event: Event, start: Stamp, zone: Str) -> Series {
+  Series { ..single_event(meeting_at(event, start, zone)), is_canceled: is_canceled(event) }
+}
+
+fn meeting_at(event: Event, start: Stamp, zone: Str) -> Meeting {
+  local = start.in_zone(zone)
+  minutes = length(event, zone)
+    else fail Problem { line: event.line, message: "Its end or its duration can't be right." }
+  Meeting {
+    title: title(event),
+    day: local.day,
+    slot: Slot { start: local.minute else 0, minutes, place: event.text("LOCATION") },
+  }
+}
+
+fn length(event: Event, zone: Str) -> Minutes? {
+  start = start_of(event, zone)
+  if event.get("DTEND") is some(end) {
+    return Minutes.of(start.minutes_until(ics_times.read(end, start.zone)))
+  }
+
+  if event.get("DURATION") is some(duration) { return ics_times.duration(duration.value) }
+  if start.minute is none { minutes_a_day } else { 0 }
+}
+
+// A canceled date often has nothing but its RECURRENCE-ID.
+fn start_of(event: Event, zone: Str) -> Stamp {
+  start = event.get("DTSTART")
+    else event.get("RECURRENCE-ID")
+    else fail Problem { line: event.line, message: "It has no DTSTART." }
+  ics_times.read(start, zone)
+}
+
+fn title(event: Event) -> Text {
+  summary = event.text("SUMMARY")
+  if summary.is_empty() { "Untitled" } else { summary }
+}
+
+fn is_canceled(event: Event) -> Bool { event.text("STATUS").upper_ascii() == "CANCELLED" }

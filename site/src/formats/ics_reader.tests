@@ -1,0 +1,83 @@
+import ../helpers { Sketch, compared, drawn }
+import ../rules/choices { Choices }
+import ../rules/merge { merge }
+import ./ics_writer
+import ./plain_text
+
+// Each event is given as its lines with spaces between, and is read in London.
+fn reading_of(events: [Str]) -> Reading {
+  blocks = events.map(lines => "BEGIN:VEVENT {lines} UID:1 SUMMARY:Sync END:VEVENT ")
+  read(blocks.join("").replace(" ", "\r\n").replace("~", " "), "Europe/London")
+}
+
+fn told(events: [Str]) -> Text {
+  plain_text.write(reading_of(events).calendar).trim().replace("\n  ", "; ").replace("\n\n", " | ")
+}
+
+const mondays = "DTSTART;TZID=Europe/London:20270104T090000 DURATION:PT1H RRULE:FREQ=WEEKLY"
+const in_words = "Sync; every Monday from 4 Jan 2027; 09:00–10:00"
+
+test "skips and moves that are given in UTC land on the right local dates" {
+  moved = "RECURRENCE-ID:20270607T080000Z DTSTART:20270608T233000Z DTEND:20270609T000000Z"
+  canceled = "RECURRENCE-ID;TZID=Europe/London:20270614T090000 STATUS:CANCELLED"
+  expect told([moved, "{mondays} EXDATE:20270111T090000Z,20270118T090000Z", canceled])
+    == "{in_words}; skip 11 Jan 2027; skip 18 Jan 2027; move 7 Jun 2027 to 9 Jun 2027 at 00:30–01:00; skip 14 Jun 2027"
+}
+
+test "a series ends by its count, or at the instant of its UNTIL" {
+  (ending, last) = each(
+    ("COUNT=3", "18 Jan"),
+    ("UNTIL=20270607T080000Z", "7 Jun"),
+    ("UNTIL=20270607T075959Z", "6 Jun"),
+    ("UNTIL=20270607", "7 Jun"),
+  )
+  expect told(["{mondays};{ending}"])
+    == "Sync; every Monday from 4 Jan 2027 until {last} 2027; 09:00–10:00"
+}
+
+test "extra dates, renamed dates and a start that's off the rule become single events" {
+  renamed = "RECURRENCE-ID:20270111T090000 DTSTART:20270111T090000 DURATION:PT90M SUMMARY:Kickoff"
+  expect told(["{mondays} RDATE:20270106T120000", renamed])
+    == "{in_words}; skip 11 Jan 2027 | Sync; on 6 Jan 2027; 12:00–13:00 | Kickoff; on 11 Jan 2027; 09:00–10:30"
+  expect told(["{mondays};BYDAY=FR;COUNT=3"])
+    == "Sync; every Friday from 4 Jan 2027 until 15 Jan 2027; 09:00–10:00 | Sync; on 4 Jan 2027; 09:00–10:00"
+}
+
+test "folds and escapes are undone, and an alarm is passed over" {
+  alarm = "BEGIN:VALARM SUMMARY:Wake DURATION:PT5M END:VALARM"
+  place = `LOCATION;ALTREP="a:b":Hall\, ~\nA\\n`
+  expect told(["{alarm} DTSTART;VALUE=DATE:20270104 {place}"])
+    == `Sync; on 4 Jan 2027; all day in Hall, A\n`
+}
+
+test "a repeat keeps its own zone, and a single event is converted" {
+  start = `DTSTART;TZID="Eastern~Standard~Time":20270104T220000`
+  expect reading_of(["{start} RRULE:FREQ=DAILY"]).calendar.map(it => (it.zone, it.slot.start))
+    == [(some("America/New_York"), 1320)]
+  expect told([start]) == "Sync; on 5 Jan 2027; 03:00–03:00"
+}
+
+test "an event that can't be read exactly is left out and reported" {
+  reading = reading_of([
+    each(
+      "{mondays};BYHOUR=9,10",
+      "{mondays} EXRULE:FREQ=MONTHLY",
+      "{mondays} EXDATE:soon",
+      "LOCATION:Hall",
+      "DTSTART;TZID=Mars:20270104T090000",
+      "DTSTART:20270104T090000 DTEND:20270104T080000",
+      "{mondays} BEGIN:VALARM",
+    ),
+  ])
+  expect reading.calendar.is_empty() and reading.problems.size == 1
+}
+
+test "a merged calendar reads back as it was written" (sketches: [Sketch; 3]) {
+  calendar = merge(compared(drawn(sketches), drawn(sketches)), Choices())
+  expect read(ics_writer.write(calendar, Moment.epoch()), "Asia/Tokyo") == Reading { calendar }
+}
+
+test "damaged text never panics" (at: u8, junk: Text) {
+  start = mondays.first_bytes(at)
+  _ = reading_of([start + junk + mondays[start.size..]])
+}
