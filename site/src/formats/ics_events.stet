@@ -7,18 +7,23 @@ pub fn Property.problem(self, message: Str) -> Problem { Problem { line: @line, 
 
 pub data Event { line: Size, properties: List<Property> = [], is_complete: Bool = false }
 
-pub fn Event.get(self, name: Str) -> Property? { @properties.first_where(property => property.name == name) }
+pub fn Event.get(self, name: Str) -> Property? {
+  @properties.first_where(property => property.name == name)
+}
 
 // Returns a property for each value in lists such as EXDATE's, of which there may be several.
 pub fn Event.each_value(self, name: Str) -> List<Property> {
   named = @properties.filter(property => property.name == name)
-  named.flat_map(property => property.value.split(',').list().map(value => Property { ..property, value }))
+  named.flat_map(property => property.value.split(',')
+    .list()
+    .map(value => Property { ..property, value }))
 }
 
 // Returns a text property without its escapes, and on one line.
 pub fn Event.text(self, name: Str) -> Text {
   property = @get(name) else return ""
-  parts = property.value.split_text(`\\`).map(part => part.replace(`\n`, " ").replace(`\N`, " ").replace(`\`, ""))
+  parts = property.value.split_text(`\\`)
+    .map(part => part.replace(`\n`, " ").replace(`\N`, " ").replace(`\`, ""))
   parts.join(`\`).trim()
 }
 
@@ -37,6 +42,7 @@ pub fn events(text: Str) -> List<Event> {
         "END" => depth -= 1
         else => if depth == 1 { event.properties.push(property) }
       }
+
       event.is_complete = depth == 0
     }
   }

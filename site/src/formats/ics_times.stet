@@ -10,10 +10,13 @@ pub data Stamp { day: Day, minute: MinuteOfDay?, zone: Text }
 
 // A value that names no zone is taken to be in `usual_zone`.
 pub fn read(property: Property, usual_zone: Str) -> Stamp {
-  (day, minute) = read_digits(property.value.trim_suffix("Z")) else {
-    fail property.problem("“{property.value}” isn't a date from 1900 to 2199.")
+  (day, minute) = read_digits(property.value.trim_suffix("Z"))
+    else fail property.problem("“{property.value}” isn't a date from 1900 to 2199.")
+  Stamp {
+    day,
+    minute,
+    zone: if minute is none { usual_zone } else { zone_of(property) else usual_zone },
   }
-  Stamp { day, minute, zone: if minute is none { usual_zone } else { zone_of(property) else usual_zone } }
 }
 
 fn read_digits(text: Str) -> (Day, MinuteOfDay?)? {
@@ -32,7 +35,9 @@ fn zone_of(property: Property) -> Text? {
   given = try property.parameters.get("TZID")
   name = windows_zone(given.strip_suffix(" Standard Time") else "") else given
   if not zones.is_known(name) {
-    fail property.problem("The time zone “{given}” isn't known. Put a name such as Europe/London in its place.")
+    fail property.problem(
+      "The time zone “{given}” isn't known. Put a name such as Europe/London in its place."
+    )
   }
 
   name
@@ -40,25 +45,25 @@ fn zone_of(property: Property) -> Text? {
 
 // Outlook calls zones by Windows' names. These are the commonest.
 table windows_zone(name: Str) -> Str? {
-  "Pacific" => "America/Los_Angeles"
-  "Mountain" => "America/Denver"
-  "Central" => "America/Chicago"
-  "Eastern" => "America/New_York"
+  "Pacific"          => "America/Los_Angeles"
+  "Mountain"         => "America/Denver"
+  "Central"          => "America/Chicago"
+  "Eastern"          => "America/New_York"
   "E. South America" => "America/Sao_Paulo"
-  "GMT" => "Europe/London"
-  "W. Europe" => "Europe/Berlin"
-  "Romance" => "Europe/Paris"
-  "Central Europe" => "Europe/Budapest"
+  "GMT"              => "Europe/London"
+  "W. Europe"        => "Europe/Berlin"
+  "Romance"          => "Europe/Paris"
+  "Central Europe"   => "Europe/Budapest"
   "Central European" => "Europe/Warsaw"
-  "FLE" => "Europe/Helsinki"
-  "GTB" => "Europe/Bucharest"
-  "India" => "Asia/Kolkata"
-  "China" => "Asia/Shanghai"
-  "Singapore" => "Asia/Singapore"
-  "Tokyo" => "Asia/Tokyo"
-  "AUS Eastern" => "Australia/Sydney"
-  "New Zealand" => "Pacific/Auckland"
-  else => none
+  "FLE"              => "Europe/Helsinki"
+  "GTB"              => "Europe/Bucharest"
+  "India"            => "Asia/Kolkata"
+  "China"            => "Asia/Shanghai"
+  "Singapore"        => "Asia/Singapore"
+  "Tokyo"            => "Asia/Tokyo"
+  "AUS Eastern"      => "Australia/Sydney"
+  "New Zealand"      => "Pacific/Auckland"
+  else               => none
 }
 
 pub fn Stamp.in_zone(self, zone: Str) -> Stamp {
@@ -89,10 +94,10 @@ pub fn duration(text: Str) -> Minutes? {
 }
 
 table seconds_in(unit: u8) -> Int? {
-  'W' => 604_800
-  'D' => 86_400
-  'H' => 3600
-  'M' => 60
-  'S' => 1
+  'W'  => 604_800
+  'D'  => 86_400
+  'H'  => 3600
+  'M'  => 60
+  'S'  => 1
   else => none
 }

@@ -77,3 +77,29 @@ test "the example can be cleared away and brought back" {
   tab.click("Load the example")
   expect tab.is_visible("5 differences")
 }
+
+test "an .ics file from another zone is compared by the clock at home, even after a journey" {
+  tab = test_tabs.open_blank_tab()
+  tab.set_time_zone("Europe/London")
+  tab.visit("/")
+  tab.click("Calendars")
+  paste(tab, "director", "Call\nevery Monday from 4 Jan 2027\n14:00-15:00")
+  tab.click("Replace calendar")
+  exported = """
+    BEGIN:VEVENT
+    SUMMARY:Call
+    DTSTART;TZID=America/New_York:20270104T090000
+    DURATION:PT1H
+    RRULE:FREQ=WEEKLY
+    END:VEVENT
+    """
+  tab.add_file("team.ics", "text/calendar", exported.bytes)
+  tab.click("Paste into the team's calendar")
+  tab.drop_files("Events", ["team.ics"])
+  tab.click("Replace calendar")
+
+  abroad = test_tabs.open_blank_tab()
+  abroad.set_time_zone("Asia/Tokyo")
+  abroad.visit("/")
+  expect abroad.texts(css(".sentence")) == ["The team has it an hour earlier on 15 Mar and 22 Mar"]
+}

@@ -1,7 +1,10 @@
 // The dialog into which events are pasted.
+import uploads
 import extra/code_view
 import widgets/dialog
+import widgets/toasts
 import ../desk
+import ../formats/ics_reader
 import ../formats/plain_text
 import ../rules/series { Series }
 import ../rules/sides { Side }
@@ -20,7 +23,12 @@ const sample = """
 
 pub view ImportDialog(side: Side, on.close) {
   var text = ""
-  live reading = plain_text.read(@text)
+  live reading = if ics_reader.is_ics(@text) {
+    ics_reader.read(@text, desk.home_zone)
+  } else {
+    plain_text.read(@text)
+  }
+
   live lines = @text.lines().map(line => line.size)
   live marks = @reading.problems.map(it => code_view.Mark {
     line: it.line,
@@ -30,6 +38,15 @@ pub view ImportDialog(side: Side, on.close) {
 
   live has_none = @reading.calendar.is_empty()
 
+  action open(files: List<File>) {
+    restart if running
+
+    match await Files.read_text(files.first() else return) {
+      some(contents) => @text = contents
+      none => toasts.show("That file isn't UTF-8 text.", kind: :error)
+    }
+  }
+
   fn finish(kept: List<Series>) {
     desk.set_calendar(side, kept + @reading.calendar)
     on.close()
@@ -38,7 +55,22 @@ pub view ImportDialog(side: Side, on.close) {
   <dialog.AlertDialog class="roomy" aria-label="Paste events" on.close={on.close()}>
     <div class="stack">
       <h2>"Paste into the {side.name}'s calendar"</h2>
-      <code_view.CodeField aria-label="Events" value={edit @text} marks={@marks} autofocus/>
+      <div class="row">
+        <span class="muted hint">
+          "Type events, or paste an .ics export. Times are compared as in {desk.home_zone}."
+        </span>
+        <uploads.FileButton
+          class="small"
+          accept=".ics,.txt"
+          multiple={false}
+          on.files={open(value)}
+        >
+          "Open a file"
+        </uploads.FileButton>
+      </div>
+      <uploads.DropZone on.files={open(value)}>
+        <code_view.CodeField aria-label="Events" value={edit @text} marks={@marks} autofocus/>
+      </uploads.DropZone>
       <details open>
         <summary>"How to write events"</summary>
         <code_view.Lines text={sample} line_numbers={false}/>
