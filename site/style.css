@@ -48,5 +48,5 @@ body { background: var(--paper); }
 
 .halves { display: grid; grid-template-columns: repeat(auto-fit, minmax(min(26rem, 100%), 1fr)); gap: 0 1.5rem; }
 .halves > * { min-width: 0; }
-.events { display: grid; gap: 0.6rem; margin: 0; padding: 0; list-style: none; outline: none; }
+.events { margin: 0; padding: 0; list-style: none; outline: none; }
 dialog.roomy { width: 42rem; max-width: calc(100vw - 1.5rem); }

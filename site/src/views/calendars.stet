@@ -47,7 +47,7 @@ view Calendar(side: Side) {
       <p class="empty">"The {side.name}'s calendar is empty. Add an event, or paste several."</p>
     }
     <ul class="events" tabindex="-1">
-      for index, series in @calendar key index {
+      for index, series in @calendar key index row_height 112 {
         <Event side={side} series={series} on.change={@open = :editing(series)}/>
       }
     </ul>

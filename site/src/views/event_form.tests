@@ -8,7 +8,9 @@ fn calendars_tab() -> BrowserTab {
   tab
 }
 
-fn last_event(tab: BrowserTab) -> List<Text> { tab.texts(css(".side-team .event:last-child p")) }
+fn last_event(tab: BrowserTab) -> List<Text> {
+  tab.texts(css(".side-team .event:not(:has(+ .event)) p"))
+}
 
 test "a weekly event is entered with a skip and a move" {
   tab = calendars_tab()

@@ -47,7 +47,7 @@ pub view Merged() {
     <div class="halves">
       <div>
         <ul class="events">
-          for index, series in @calendar key index { <EventCard series={series}/> }
+          for index, series in @calendar key index row_height 112 { <EventCard series={series}/> }
         </ul>
       </div>
       <section class="card expansion"><h3>"What these expand to"</h3><Expansion/></section>
