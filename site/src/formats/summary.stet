@@ -11,7 +11,7 @@ const few = 3
 
 pub fn describe(difference: Difference, subject: Subject, period: Period) -> Text {
   dates = Dates {
-    own: difference.disputes.map(dispute => dispute.day()),
+    own: own_days(difference),
     others: other_days(difference, subject),
     period,
     // A change of weekday has named the weekdays already.
@@ -108,6 +108,11 @@ fn length(minutes: Int) -> Text {
   } else {
     "{minutes / 60} hours {length(minutes % 60)}"
   }
+}
+
+fn own_days(difference: Difference) -> List<Day> {
+  :canceled_by(side) = difference.change else return difference.disputes.map(it => it.day())
+  difference.disputes.filter_map(dispute => dispute.versions.of(side).planned()).sorted()
 }
 
 // Returns the dates that a difference stands out from. A long one is taken to run on through a

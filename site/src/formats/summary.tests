@@ -98,3 +98,8 @@ test "every dispute is in just one difference, which has a sentence" (
   expect listed.size == comparison.disputes.size and Set.of(listed) == Set.of(comparison.disputes)
   expect told(drawn(director), drawn(team)).all(sentence => not sentence.contains("  "))
 }
+
+test "a cancellation is named by its own date, and not by the other calendar's" {
+  expect told([skipping(mondays, "04-05")], [moving(mondays, "04-05", "04-07")])
+    == ["The director canceled it on 5 Apr"]
+}

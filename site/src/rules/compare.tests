@@ -66,3 +66,19 @@ test "a meeting that was moved into the period from a canceled date is a revival
     compared([skipping(weekly("01-04"), "10-04")], [moving(weekly("01-04"), "10-04", "03-03")])
   expect found.disputes.map(it => (it.day(), it.is_revival.team)) == [(day("03-03"), true)]
 }
+
+test "a canceled meeting is marked even if its move is written as a skip and a single event" {
+  canceled = skipping(weekly("01-05"), "03-09")
+  found = compared([canceled], [canceled, once("03-10")]).disputes
+  expect found.map(it => (it.day(), it.is_revival.team)) == [(day("03-10"), true)]
+}
+
+test "a cancellation follows any shift of up to six days, wherever in the shift it falls" {
+  (shift, weeks) = (each(-6..=6), each(0, 1, 8, 16))
+  first = day("03-01") + shift
+  shifted = Series { ..once("03-01", at: 10), first, repeat: :daily(7) }
+  var director = weekly("01-04")
+  director.exceptions[day("03-01") + 7 * weeks] = :skip
+  found = compared([director], [weekly("01-04", until: "02-22"), shifted]).disputes
+  expect found.filter(it => it.is_revival.team).map(it => it.day()) == [first + 7 * weeks]
+}

@@ -52,28 +52,39 @@ fn Pairing.pair_by<K: Key + Copy + Owned>(
   for version in @director.take() {
     clue = director_clue(version)
     edit candidates = waiting.get_or_insert(clue, [])
-    if clue is none or candidates.is_empty() {
-      @director.push(version)
+    if clue is not none and candidates.find_where(it => may_pair(version, it)) is some(index) {
+      @pairs.push((version, candidates.remove(index)))
     } else {
-      @pairs.push((version, candidates.remove(0)))
+      @director.push(version)
     }
   }
 
   @team = waiting.values().flatten()
 }
 
-// Returns the shift, in days, that explains the most meetings in the period, so that a series that
+// Two cancellations stay free, since one may be half of a move that's written as a skip and a
+// single event. That event would then bring back what the other calendar really canceled.
+fn may_pair(director: Version, team: Version) -> Bool {
+  director is :held(_, _) or team is :held(_, _)
+}
+
+// Returns the shift, in days, that explains the most dates in the period, so that a series that
 // went from Mondays to Fridays is paired as a whole, and not by nearest dates.
 fn Pairing.best_shift(self, period: Period) -> Int? {
-  team_by_day = Map.of(@team, version => (planned_plus(version, 0), version.is_held_in(period)))
+  team_by_day = @team.group_by(version => planned_plus(version, 0))
   var votes = Map<Int, Int>()
   for version in @director {
     for shift in -reach..=reach {
-      partner_counts = team_by_day.get(planned_plus(version, shift)) else continue
-      if version.is_held_in(period) { votes.increment(shift) }
-      if partner_counts { votes.increment(shift) }
+      candidates = team_by_day.get(planned_plus(version, shift)) else continue
+      partner = candidates.first_where(it => may_pair(version, it)) else continue
+      if has_vote(version, period) { votes.increment(shift) }
+      if has_vote(partner, period) { votes.increment(shift) }
     }
   }
 
   votes.keys().max_by(shift => (votes[shift], -shift.abs(), shift))
+}
+
+fn has_vote(version: Version, period: Period) -> Bool {
+  version.is_held_in(period) or (version is :canceled(_, day) and period.has(day))
 }
