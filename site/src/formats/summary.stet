@@ -175,9 +175,8 @@ fn Dates.stretch(self) -> Text {
 }
 
 fn Dates.year(self, day: Day) -> Text {
-  spans_years = days.date(@period.first).year != days.date(@period.last).year
-  if spans_years { " {days.date(day).year}" } else { "" }
+  if @period.spans_years() { " {days.date(day).year}" } else { "" }
 }
 
-fn Dates.name(self, day: Day) -> Text { words.day_and_month(day) + @year(day) }
+fn Dates.name(self, day: Day) -> Text { words.date_in(@period, day) }
 fn Dates.with_weekday(self, day: Day) -> Text { "{words.short_weekday(day)} {@name(day)}" }

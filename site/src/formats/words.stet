@@ -1,6 +1,6 @@
 // Dates, times and repeats in English. `plain_text` reads back what these write.
 import time
-import ../rules/days { Day, Weekday }
+import ../rules/days { Day, Period, Weekday }
 import ../rules/repeat { MonthDay, Repeat }
 import ../rules/series { Series, Slot, minutes_a_day }
 
@@ -9,10 +9,15 @@ pub const week_names: List<Text> = ["first", "second", "third", "fourth", "fifth
 pub fn month(day: Day) -> Text { time.month_names[days.date(day).month - 1] }
 
 // As in "9 Mar".
-pub fn day_and_month(day: Day) -> Text { "{days.date(day).day} {month(day)[..3]}" }
+fn day_and_month(day: Day) -> Text { "{days.date(day).day} {month(day)[..3]}" }
 
 // As in "9 Mar 2027".
 pub fn date(day: Day) -> Text { "{day_and_month(day)} {days.date(day).year}" }
+
+// Leaves out the year if the period makes it plain.
+pub fn date_in(period: Period, day: Day) -> Text {
+  if period.spans_years() { date(day) } else { day_and_month(day) }
+}
 
 pub fn short_weekday(day: Day) -> Text { days.weekday(day).label[..3] }
 

@@ -30,6 +30,8 @@ pub fn Period.has(self, day: Int) -> Bool { @first <= day <= @last }
 
 pub fn Period.length(self) -> Int { @last - @first + 1 }
 
+pub fn Period.spans_years(self) -> Bool { date(@first).year != date(@last).year }
+
 pub fn Period.widened(self, margin: u8) -> Period {
   Period { first: max(@first - margin, earliest), last: min(@last + margin, latest) }
 }

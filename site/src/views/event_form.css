@@ -12,6 +12,7 @@ form { max-width: none; }
   overflow-y: auto;
 }
 
+.with-years { grid-template-columns: repeat(auto-fill, minmax(6rem, 1fr)); }
 .dates button { padding-inline: 0; }
 
 .exception {

@@ -29,6 +29,9 @@ pub view EventForm(heading: Str, original: Series, on.save: Series, on.close) {
         <label>"Hours" <input value={edit @draft.hours} placeholder="9am-10am, or all day"/></label>
         <label>"Place" <input value={edit @draft.place}/></label>
       </div>
+      if original.zone is some(zone) {
+        <p class="muted">"Its dates and hours are by the clock in {zone}."</p>
+      }
       <RepeatFields draft={edit @draft}/>
       <Exceptions draft={edit @draft}/>
       <label>
@@ -98,7 +101,7 @@ view Exceptions(edit draft: Draft) {
       if @planned.is_empty() {
         <p class="muted">"It has no dates in the period that's compared."</p>
       }
-      <div class="chips dates">
+      <div class="chips dates" class.with-years={desk.period.spans_years()}>
         for day in @planned {
           <button
             type="button"
@@ -106,7 +109,7 @@ view Exceptions(edit draft: Draft) {
             aria-pressed={@draft.exceptions.any(it => it.planned == day)}
             on.click={@draft.toggle_exception(day)}
           >
-            {words.day_and_month(day)}
+            {words.date_in(desk.period, day)}
           </button>
         }
       </div>

@@ -40,3 +40,11 @@ test "two tabs add to each other's choices, and neither can undo the other's" {
   two.click(css(".option.side-director"))
   expect one.is_visible("18 of 29 settled") and one.is_disabled("Undo")
 }
+
+test "dates get their years when the period has more than one" {
+  tab = open_tab("/")
+  tab.type("through", "2028-12-31")
+  tab.click("Compare")
+  expect tab.has_text(css(".reach"), "96 dates differ, from 1 Mar 2027 to 25 Dec 2028.")
+  expect tab.texts(css("#selected text")).join(" ") == "2027 Apr Jul Oct 2028 Apr Jul Oct"
+}

@@ -113,8 +113,8 @@ view Stepper(selection: Selection, disputes: List<Dispute>) {
 
 // Says which dates a choice will reach, before it's made.
 view Reach(scope: Scope) {
-  live dates = @covered.map(dispute => words.day_and_month(dispute.day()))
-  live canceled = held_back(:both).map(dispute => words.day_and_month(dispute.day()))
+  live dates = @covered.map(dispute => words.date_in(desk.period, dispute.day()))
+  live canceled = held_back(:both).map(dispute => words.date_in(desk.period, dispute.day()))
 
   <p class="reach muted">
     if @dates.size > 1 {

@@ -16,6 +16,11 @@ table Lane | label: Str | y: Int {
 
 fn position(day: Day) -> F64 { marks.position(day, desk.period) }
 
+fn tick_label(day: Day) -> Text {
+  date = days.date(day)
+  if date.month == 1 and desk.period.spans_years() { "{date.year}" } else { words.month(day)[..3] }
+}
+
 pub view Timeline(subject: Subject, selection: Selection?) {
   live is_dense = subject.agreed.size + subject.disputes.size > 55
 
@@ -37,7 +42,7 @@ pub view Timeline(subject: Subject, selection: Selection?) {
       if selection is some(selected) { <Highlight subject={subject} selection={selected}/> }
       for day in marks.month_starts(desk.period) {
         <line class="month" x1="{position(day)}%" x2="{position(day)}%" y1="2" y2="96"/>
-        <text x="{position(day)}%" dx="5" y="11">{words.month(day)[..3]}</text>
+        <text x="{position(day)}%" dx="5" y="11">{tick_label(day)}</text>
       }
       for dispute in subject.disputes key dispute {
         if dispute.meeting(:director) is some(from) and dispute.meeting(:team) is some(to) {
