@@ -30,7 +30,7 @@ body { background: var(--paper); }
 }
 
 .headline { margin-block: 1.5rem 1rem; }
-.headline h2 { font-size: 1.9rem; }
+.headline h2 { font-family: var(--font-heading); font-size: 1.9rem; }
 
 .steps {
   display: flex;

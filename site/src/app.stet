@@ -35,6 +35,11 @@ view Page() {
     <Masthead/>
     <Steps/>
     <main>
+      if desk.is_unreadable {
+        <p class="alert warning">
+          "What this browser had saved couldn't be read, so the example is shown."
+        </p>
+      }
       <tabs.Panel id="steps">
         match desk.step {
           :calendars => <Calendars/>

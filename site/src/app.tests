@@ -33,3 +33,26 @@ test "a timeline draws each calendar's meetings in its own lane" {
   offsite = tab.attribute(css(`[aria-label="Summer offsite"] .lane-team svg`), "x") else ""
   expect offsite.starts_with("92.54")
 }
+
+test "damaged storage is reported, and the page still opens" {
+  tab = open_tab("/")
+  tab.store(:local, "workspace", `{"calendars": 7}`)
+  tab.reload()
+  expect tab.has_text(css("main .alert"), "couldn't be read") and tab.is_visible("5 differences")
+}
+
+test "every tab fits a phone" {
+  tab = open_tab("/")
+  tab.resize(360, 740)
+  for step in desk.Step.all {
+    tab.click(test_tabs.role(:tab, step.label))
+    expect not tab.overflows_horizontally(css("html"))
+  }
+}
+
+test "random use never breaks the page" {
+  set_time_limit(120s)
+  tab = open_tab("/")
+  tab.click(test_tabs.role(:tab, each("Calendars", "Differences")))
+  tab.run_random_steps(80)
+}

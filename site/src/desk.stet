@@ -31,6 +31,7 @@ pub live comparison = comparison_of(@calendars, @period, @home_zone)
 pub live subjects = differences.subjects(@comparison)
 pub live open_count = @choices.count_open(@comparison.disputes)
 
+pub live is_unreadable = @saved.is_unreadable
 pub live is_example = @calendars == example.workspace().calendars
 
 pub table Step | label: Str {

@@ -28,3 +28,4 @@ ul { list-style: none; margin: 0.4rem 0 0; padding: 0; }
 .difference:hover { background: var(--muted); }
 .difference[aria-current="true"] { background: var(--selected); }
 .difference .badge { flex: none; }
+.difference[aria-current="true"] .badge:not(.success) { background: var(--card); }

@@ -5,7 +5,7 @@ import ../formats/summary
 import ../rules/choices { Selection }
 import ../rules/differences { Difference, Subject }
 import ../rules/stepping
-import ./settling { SettlePanel }
+import ./settling { SettlePanel, go_to }
 import ./timeline { Legend, Timeline }
 
 pub view Overview() {
@@ -77,7 +77,7 @@ view DifferenceLine(difference: Difference, subject: Subject) {
   <button
     class="plain difference"
     aria-current={@is_current}
-    on.click={desk.select(stepping.start_of(difference, subject, desk.choices))}
+    on.click={go_to(stepping.start_of(difference, subject, desk.choices))}
   >
     <span class="sentence">{summary.describe(difference, subject, desk.period)}</span>
     if @open == 0 {

@@ -176,7 +176,7 @@ view Progress(current: Dispute) {
 }
 
 // The panel is drawn afresh after another card, so the focus has to follow it.
-fn go_to(selection: Selection) {
+pub fn go_to(selection: Selection) {
   desk.select(selection)
   Window.scroll_into_view("selected")
   Window.focus("settle")

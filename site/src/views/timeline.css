@@ -1,5 +1,5 @@
-.timeline { display: flex; gap: 0.75rem; margin-block-start: 0.6rem; }
-.plot { flex: 1; min-width: 0; height: 98px; }
+.timeline { display: flex; gap: 1rem; margin-block-start: 0.6rem; }
+.plot { flex: 1; min-width: 0; height: 98px; cursor: pointer; }
 svg { overflow: visible; }
 
 .labels { display: grid; grid-auto-rows: 26px; align-items: center; padding-block-start: 17px; }
@@ -28,6 +28,5 @@ text { fill: var(--muted-foreground); font-size: 0.7rem; }
   .dense { --thickness: 1px; }
 }
 
-.plot { cursor: pointer; }
 .band { fill: var(--selected); }
 .cursor { fill: var(--foreground); }
