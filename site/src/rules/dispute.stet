@@ -47,6 +47,8 @@ pub fn Dispute.day(self) -> Day {
     if @meeting(side) is some(meeting) { result <= meeting.day }
   }
 
+  claim result == days.latest or any side: Side { @meeting(side)?.day == result }
+
   min(day_held(@versions.director), day_held(@versions.team))
 }
 
