@@ -70,16 +70,11 @@ pub proof fn equal_however_written(calendars: Calendars, period: Period) {
     }
   }
 
+  // Any dispute holds a meeting that tells the two apart.
   disputes = compare(calendars, period).disputes
   if disputes.first() is some(found) {
     side: Side = if found.versions.director.is_held_in(period) { :director } else { :team }
     if found.meeting(side) is some(meeting) { prove is_only_in(calendars, side, meeting) }
-  } else {
-    prove every meeting: Meeting {
-      if period.has(meeting.day) {
-        not is_only_in(calendars, :director, meeting) and not is_only_in(calendars, :team, meeting)
-      }
-    }
   }
 }
 
@@ -112,6 +107,12 @@ fn planned_days(calendar: [Series], window: Period) -> Map<Meeting, Day> {
   }
 
   occurrences = calendar.flat_map(series => series.occurrences(window))
+  prove every meeting: Meeting {
+    if window.has(meeting.day) and produces(calendar, meeting) {
+      any found in occurrences { found.meeting == meeting }
+    }
+  }
+
   Map.of(occurrences, found => (found.meeting, found.planned))
 }
 
