@@ -81,3 +81,8 @@ test "damaged text never panics" (at: u8, junk: Text) {
   start = mondays.first_bytes(at)
   _ = reading_of([start + junk + mondays[start.size..]])
 }
+
+test "a date that's both excluded and moved stays canceled" {
+  moved = "RECURRENCE-ID:20270111T090000 DTSTART:20270112T090000"
+  expect told(["{mondays} EXDATE:20270111T090000", moved]) == "{in_words}; skip 11 Jan 2027"
+}

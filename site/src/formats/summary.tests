@@ -103,3 +103,10 @@ test "a cancellation is named by its own date, and not by the other calendar's" 
   expect told([skipping(mondays, "04-05")], [moving(mondays, "04-05", "04-07")])
     == ["The director canceled it on 5 Apr"]
 }
+
+test "a change of place names the team's first" {
+  hall = Series { ..mondays, slot: Slot { ..hour(9), place: "Hall" } }
+  annex = Series { ..mondays, slot: Slot { ..hour(9), place: "Annex" } }
+  expect told([hall], [annex]) == ["The team has it in Annex instead of Hall throughout"]
+  expect told([hall], [mondays]) == ["The team has it with no place throughout"]
+}

@@ -29,3 +29,10 @@ test "a meeting that's canceled a second time has to be brought back a second ti
   workspace.set_calendar(:director, canceled.list(), "UTC")
   expect workspace.choices.get(dispute) is none
 }
+
+test "the place of a moved meeting is respelled too" {
+  var team = named("Chat", "Annex")
+  team[0].exceptions[day("01-04")] = :move(day("01-04"), Slot { ..hour(9), place: "ROOM 2" })
+  calendars = Both { director: named("Chat", "Room 2"), team }
+  expect comparison_of(calendars, period("01-01", "01-05"), "UTC").agreed.size == 1
+}
