@@ -93,7 +93,7 @@ view Expansion() {
   ]
   live table = data_table.table(@lines, line => "{line.number}", @columns)
 
-  <DataTable table={@table} label="Merged meetings" cards={false}/>
+  <DataTable table={@table} label="Merged meetings"/>
 }
 
 fn may_export() -> Bool {
