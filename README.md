@@ -31,9 +31,9 @@ The page opens on an example. Set the period at the top, of up to two years.
 
 **Settling future dates never alters earlier ones.** It's proved that settling a date, or a date and those that follow, adds and removes no meeting before it, even if a later one was moved back.
 
-**Settling never silently revives a canceled meeting.** It's proved that a differing meeting is marked if the other calendar cancels that title on its date, that settling never brings a marked meeting back, and that the page calls the one function that can only after a yes in a dialog. Following a cancellation through a move or a shifted series is a guess, and is only tested.
+**Settling never silently revives a canceled meeting.** It's proved that a differing meeting is marked if the other calendar cancels that title on its date, that settling never brings a marked meeting back, and that the page revives one only after a yes in a dialog. Following a cancellation through a move or a shifted series is a guess, and is only tested.
 
-The proofs take the meaning of a repeat (`Repeat.falls_on`, `Series.meeting_for`), of a scope and of a choice as definitions, which are tested against dates worked out by hand. All that comes before and after is only tested too: reading and writing text and .ics, the form, time zones, matching capitals, saving, and what's drawn. The .ics tests use hand-written events, and no calendar app has been tried.
+The proofs take the meaning of a repeat (`Repeat.falls_on`, `Series.meeting_for`), a cancellation, a scope and a choice as definitions, which are tested against dates worked out by hand. All that comes before and after is only tested too: reading and writing text and .ics, the form, time zones, matching capitals, saving, and what's drawn. The .ics tests use hand-written events, and no calendar app has been tried.
 
 ## Where the brief was silent
 
