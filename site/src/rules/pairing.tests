@@ -1,0 +1,149 @@
+import ../helpers { compared, day, hour, period, skipping, weekly }
+import ./compare { Comparison }
+import ./days { Day }
+import ./differences
+import ./series { Series }
+import ./sides { Side }
+
+const half_year = period("01-01", "06-30")
+
+// A week of a series, with the date that each calendar plans in it, and whether it cancels that.
+data Round { planned: Both<Day>, is_canceled: Both<Bool> }
+
+// A dispute's planned dates, and whether each needs a yes.
+type Pair = (Day?, Day?, Both<Bool>)
+
+fn pairs_in(comparison: Comparison) -> Set<Pair> {
+  Set.of(
+    comparison.disputes.map(
+      it => (it.versions.director.planned(), it.versions.team.planned(), it.is_revival)
+    )
+  )
+}
+
+// A round's two dates stand for each other, and one needs a yes just if the other was canceled.
+fn pairs_of(rounds: [Round], within: Period) -> Set<Pair> {
+  var pairs = Set<Pair>()
+  for Round { planned, is_canceled } in rounds {
+    is_held = Side.all.any(side => within.has(planned.of(side)) and not is_canceled.of(side))
+    is_agreed = planned.director == planned.team and is_canceled.director == is_canceled.team
+    needs_yes = Both { director: is_canceled.team, team: is_canceled.director }
+    if is_held and not is_agreed { pairs.put((planned.director, planned.team, needs_yes)) }
+  }
+
+  pairs
+}
+
+fn with_skips(take calendar: List<Series>, side: Side, rounds: [Round]) -> List<Series> {
+  for edit event in calendar {
+    for round in rounds {
+      if round.is_canceled.of(side) { event.exceptions[round.planned.of(side)] = :skip }
+    }
+  }
+
+  calendar
+}
+
+// Counts the differences other than cancellations.
+fn change_count(comparison: Comparison) -> Int {
+  differences.subjects(comparison)
+    .sum(subject => subject.differences.count(it => it.change is not :canceled_by(_)))
+}
+
+// The rounds that both calendars cancel, and those that one does.
+data Skips<T> { both: List<T> = [], director: List<T> = [], team: List<T> = [] }
+
+fn canceling<T: Equal>(skips: Skips<T>, round: T) -> Both<Bool> {
+  Both {
+    director: skips.both.has(round) or skips.director.has(round),
+    team: skips.both.has(round) or skips.team.has(round),
+  }
+}
+
+type Week = Int where -5 <= it <= 25  // Week 0 begins on 4 January, and week 25 on 28 June.
+type Workday = Int where 0 <= it <= 4
+
+// The team goes to another workday in the week `since`. Both stop after June if `ends` is set.
+data WeeklyChange { from: Workday, to: Workday, since: Week, ends: Bool, skips: Skips<Week> }
+
+fn in_week(week: Int, workday: Int) -> Day { day("01-04") + 7 * week + workday }
+
+fn every_week(first: Day, last: Day? = none) -> Series {
+  Series { ..weekly("01-04"), first, last, repeat: :weekly(1, [days.weekday(first)], :monday) }
+}
+
+fn expect_paired_by_week(change: WeeklyChange) {
+  WeeklyChange { from, to, since, ends, skips } = change
+  rounds = List.filled_by(31, index => {
+    week = Week(index - 5)
+    team = in_week(week, if week < since { from } else { to })
+    Round {
+      planned: Both { director: in_week(week, from), team },
+      is_canceled: canceling(skips, week),
+    }
+  })
+
+  last: Day? = if ends { day("07-04") } else { none }
+  director = [every_week(in_week(-5, from), last: last)]
+  team = [
+    every_week(in_week(-5, from), last: in_week(since - 1, from)),
+    every_week(in_week(since, to), last: last),
+  ]
+
+  found =
+    compared(with_skips(director.list(), :director, rounds), with_skips(team.list(), :team, rounds))
+  expect pairs_in(found) == pairs_of(rounds, half_year)
+  expect change_count(found) <= 1
+}
+
+test "a change of workday is paired week by week, whoever cancels which" (change: WeeklyChange) {
+  expect_paired_by_week(change)
+}
+
+test "every change of workday survives a week off before it, at it, within it or at the end" {
+  (from, to, off) = (each(0..=4), each(0..=4), each(7, 8, 14, 25))
+  skips = Skips<Week> { both: [off], director: [18] }
+  expect_paired_by_week(WeeklyChange { from, to, since: 8, ends: false, skips })
+}
+
+test "a shift into another week is one difference, if both calendars cancel the same meeting" {
+  shift = each(-6..=6)
+  var director = weekly("01-06"), team = every_week(day("03-03") + shift)
+  director.exceptions[day("04-14")] = :skip
+  team.exceptions[day("04-14") + shift] = :skip
+  team.slot = hour(10)
+  found = compared([director], [weekly("01-06", until: "02-24"), team])
+  expect differences.subjects(found)[0].differences.size == 1
+}
+
+// Returns the days of the team's meetings that need a yes.
+fn held_back(director: List<Series>, team: List<Series>) -> List<Day> {
+  marked = compared(director, team).disputes.filter(it => it.is_revival.team)
+  marked.filter_map(it => it.meeting(:team)?.day)
+}
+
+test "a cancellation keeps to its week if both series stop midweek" {
+  director = skipping(weekly("01-04", until: "06-30"), "05-10")
+  team: List<Series> = [weekly("01-04", until: "02-22"), weekly("03-05", until: "06-30")]
+  expect held_back([director], team) == [day("05-14")]
+}
+
+test "a cancellation keeps to its week if the new day starts after a gap" {
+  team: List<Series> = [weekly("01-04", until: "02-22"), weekly("03-10")]
+  expect held_back([skipping(weekly("01-04"), "03-01")], team) == []
+  expect held_back([skipping(weekly("01-04"), "05-10")], team) == [day("05-12")]
+}
+
+test "a week off in both holds back no other week of a repeat" {
+  mondays = skipping(weekly("01-04"), "04-12")
+  expect held_back([Series { ..mondays, last: day("04-12") }], [mondays]) == []
+  expect held_back([mondays], [mondays, skipping(weekly("01-08"), "04-16")]) == []
+}
+
+test "what takes the place of a meeting that both canceled needs a yes, even as a repeat" {
+  mondays = skipping(weekly("01-04"), "04-12")
+  expect held_back([mondays], [mondays, Series { ..weekly("04-20"), repeat: :once }])
+    == [day("04-20")]
+  expect held_back([mondays], [Series { ..mondays, last: day("04-12") }, weekly("04-14")])
+    == [day("04-14")]
+}
