@@ -35,6 +35,12 @@ The page opens on an example. Set the period at the top, of up to two years.
 
 The proofs take the meaning of a repeat (`Repeat.falls_on`, `Series.meeting_for`), a cancellation, a scope and a choice as definitions, which are tested against dates worked out by hand. All that comes before and after is only tested too: reading and writing text and .ics, the form, time zones, matching capitals, saving, and what's drawn. The .ics tests use hand-written events, and no calendar app has been tried.
 
+## Which meetings stand for each other
+
+Meetings of one title are paired by the shift, of up to 14 days, that explains the most dates. If two explain as many, a repeat's meetings keep to their weeks. That's a guess: a series that ends on a Friday and starts again ten days later is taken to have moved to the following Monday, and a cancellation follows it there.
+
+**A week that both calendars cancel is no difference,** and doesn't change which of the other meetings stand for each other. A single event within 14 days of it may be the canceled meeting under another date, so it needs a yes. This is only tested, with drawn changes of workday and drawn cancellations.
+
 ## Where the brief was silent
 
 - Meetings are equal if their title, date, hours and place are, apart from capitals and spacing. A series is all that shares a title, so a renamed one shows as two differences. Guests and notes are neither compared nor merged.

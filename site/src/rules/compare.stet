@@ -58,7 +58,7 @@ pub fn compare(calendars: Calendars, period: Period) -> Comparison {
     team: unmatched_versions(calendars.team, director, window),
   }
 
-  pairs = pair_up(unmatched, pairing.propose(unmatched, period))
+  pairs = pair_up(unmatched, pairing.propose(calendars, unmatched, period))
   Comparison { agreed: agreed.sorted(), disputes: disputes_among(pairs, calendars, period) }
 }
 

@@ -52,6 +52,11 @@ pub fn week_number(day: Day, week_start: Weekday) -> Int {
   (day + 3 - Int(week_start)).floor_div(7)
 }
 
+// Some people begin the week on Monday, and some on Sunday.
+pub fn share_week(a: Day, b: Day) -> Bool {
+  [Weekday.monday, :sunday].any(start => week_number(a, start) == week_number(b, start))
+}
+
 // Months are numbered consecutively too.
 pub fn month_number(day: Day) -> Int {
   found = date(day)

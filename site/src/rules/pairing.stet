@@ -1,19 +1,25 @@
 // Guesses which of one calendar's unmatched meetings stands for which of the other's. A bad guess
 // makes for a clumsy description, but can't lose a meeting, since `compare` builds the disputes.
-import ./days { Period }
+import ./days { Day, Period }
 import ./dispute { Version }
+import ./series { Meeting, Series }
 import ./sides { Both }
 
 // Meetings that were planned more than this many days apart are taken to be different ones.
 pub const reach = 14
 
 // Returns a partner from the team's calendar for some of the director's versions.
-pub fn propose(unmatched: Both<List<Version>>, period: Period) -> Map<Version, Version> {
+pub fn propose(
+  calendars: Both<List<Series>>,
+  unmatched: Both<List<Version>>,
+  period: Period,
+) -> Map<Version, Version> {
   var partners = Map<Version, Version>()
+  singles = Set.of(single_meetings(calendars.director) + single_meetings(calendars.team))
   team_by_title = unmatched.team.group_by(version => version.title())
   for title, director in unmatched.director.group_by(version => version.title()) {
     team = team_by_title.get(title) else continue
-    var pairing = Pairing { director, team }
+    var pairing = Pairing { director, team, singles }
     pairing.pair_all(period)
     for (left, right) in pairing.pairs { partners[left] = right }
   }
@@ -21,8 +27,20 @@ pub fn propose(unmatched: Both<List<Version>>, period: Period) -> Map<Version, V
   partners
 }
 
+fn single_meetings(calendar: [Series]) -> List<Meeting> {
+  calendar.filter_map(it => if it.repeat is :once { it.meeting_for(it.first) } else { none })
+}
+
 // `director` and `team` hold the versions of one title that have no partner yet.
-type Pairing { director: List<Version>, team: List<Version>, pairs: List<(Version, Version)> = [] }
+type Pairing {
+  director: List<Version>,
+  team: List<Version>,
+  // The meetings that are written as single events.
+  singles: read Set<Meeting>,
+  // The cancellations in weeks that both calendars take off.
+  time_off: Set<Version> = Set(),
+  pairs: List<(Version, Version)> = [],
+}
 
 // The surest clues come first.
 fn Pairing.pair_all(edit self, period: Period) {
@@ -30,7 +48,34 @@ fn Pairing.pair_all(edit self, period: Period) {
   @pair_alike(version => if version is :held(_, planned) { some(planned) } else { none })
   @pair_alike(version => version.meeting()?.day)
   @pair_shifted(0)
+  @find_weeks_off()
   while @best_shift(period) is some(shift) { @pair_shifted(shift) }
+}
+
+// A week is off if each calendar cancels a date in it, and no repeat has a meeting left there.
+fn Pairing.find_weeks_off(edit self) {
+  versions = @director + @team
+  for version in versions {
+    if version is not :canceled(_, _) { continue }
+    is_off = cancels_week_of(@director, version)
+      and cancels_week_of(@team, version)
+      and not versions.any(
+        it => it is :held(_, _) and share_week(version, it) and not @is_single(it)
+      )
+    if is_off { @time_off.add(version) }
+  }
+}
+
+fn cancels_week_of(versions: [Version], version: Version) -> Bool {
+  versions.any(it => it is :canceled(_, _) and share_week(version, it))
+}
+
+fn share_week(a: Version, b: Version) -> Bool {
+  a.planned() is some(one) and b.planned() is some(other) and days.share_week(one, other)
+}
+
+fn Pairing.is_single(self, version: Version) -> Bool {
+  version is :held(meeting, _) and @singles.has(meeting)
 }
 
 fn Pairing.pair_alike<K: Key + Copy + Owned>(edit self, clue: readonly fn(Version) -> K?) {
@@ -52,7 +97,7 @@ fn Pairing.pair_by<K: Key + Copy + Owned>(
   for version in @director.take() {
     clue = director_clue(version)
     edit candidates = waiting.get_or_insert(clue, [])
-    if clue is not none and candidates.find_where(it => may_pair(version, it)) is some(index) {
+    if clue is not none and candidates.find_where(it => @may_pair(version, it)) is some(index) {
       @pairs.push((version, candidates.remove(index)))
     } else {
       @director.push(version)
@@ -63,28 +108,66 @@ fn Pairing.pair_by<K: Key + Copy + Owned>(
 }
 
 // Two cancellations stay free, since one may be half of a move that's written as a skip and a
-// single event. That event would then bring back what the other calendar really canceled.
-fn may_pair(director: Version, team: Version) -> Bool {
-  director is :held(_, _) or team is :held(_, _)
+// single event. That event would then bring back what the other calendar really canceled. Time off
+// can stand for such an event, but not for a repeat's meeting, which belongs to another week.
+fn Pairing.may_pair(self, director: Version, team: Version) -> Bool {
+  match (director, team) {
+    (:canceled(_, _), :canceled(_, _)) => false
+    (:canceled(_, _), _) => not @time_off.has(director) or @is_single(team)
+    (_, :canceled(_, _)) => not @time_off.has(team) or @is_single(director)
+    else => true
+  }
 }
 
+// `dates` is how many dates a shift explains, and `keeps_week` is whether it leaves a repeat's
+// meetings in their weeks. A shift that only lines up cancellations makes no pair.
+data Support { dates: Int = 0, keeps_week: Bool = false, makes_pair: Bool = false }
+
 // Returns the shift, in days, that explains the most dates in the period, so that a series that
-// went from Mondays to Fridays is paired as a whole, and not by nearest dates.
+// went from Mondays to Fridays is paired as a whole, and not by nearest dates. Dates that mayn't be
+// paired count as if they were held, or a week off would favor any shift but the true one.
 fn Pairing.best_shift(self, period: Period) -> Int? {
+  director_by_day = @director.group_by(version => planned_plus(version, 0))
   team_by_day = @team.group_by(version => planned_plus(version, 0))
-  var votes = Map<Int, Int>()
+
+  // These are canceled on the same day in both. If they were held, they'd speak for no shift.
+  unshifted = Set.of(@director).intersection(Set.of(@team))
+  var found = Map<Int, Support>()
   for version in @director {
     for shift in -reach..=reach {
       candidates = team_by_day.get(planned_plus(version, shift)) else continue
-      partner = candidates.first_where(it => may_pair(version, it)) else continue
-      if has_vote(version, period) { votes.increment(shift) }
-      if has_vote(partner, period) { votes.increment(shift) }
+      partner = candidates.first_where(it => @may_pair(version, it)) else candidates[0]
+      makes_pair = @may_pair(version, partner)
+      if not makes_pair and (unshifted.has(version) or unshifted.has(partner)) { continue }
+      votes = Int(@has_vote(version, shift, director_by_day, period))
+        + Int(@has_vote(partner, -shift, team_by_day, period))
+      if votes == 0 { continue }
+
+      edit support = found.get_or_insert(shift, Support {})
+      support.dates += votes
+      support.makes_pair = support.makes_pair or makes_pair
+      support.keeps_week = support.keeps_week or @keeps_week(version, partner)
     }
   }
 
-  votes.keys().max_by(shift => (votes[shift], -shift.abs(), shift))
+  found.retain((_, support) => support.makes_pair)
+  found.keys().max_by(shift => (found[shift].dates, found[shift].keeps_week, -shift.abs(), shift))
 }
 
-fn has_vote(version: Version, period: Period) -> Bool {
-  version.is_held_in(period) or (version is :canceled(_, day) and period.has(day))
+fn Pairing.keeps_week(self, director: Version, team: Version) -> Bool {
+  share_week(director, team) and not @is_single(director) and not @is_single(team)
+}
+
+// A date that one calendar cancels has no vote for a shift past that calendar's next week, which
+// would hold back the wrong one.
+fn Pairing.has_vote(
+  self,
+  version: Version,
+  shift: Int,
+  own_by_day: Map<Int?, List<Version>>,
+  period: Period,
+) -> Bool {
+  :canceled(_, day) = version else return version.is_held_in(period)
+  passes_a_week = shift.abs() > 7 and own_by_day.has(day + 7 * shift.sign())
+  period.has(day) and (not passes_a_week or @time_off.has(version))
 }

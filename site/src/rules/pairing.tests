@@ -4,6 +4,7 @@ import ./days { Day }
 import ./differences
 import ./series { Series }
 import ./sides { Side }
+import ./workspace
 
 const half_year = period("01-01", "06-30")
 
@@ -116,6 +117,26 @@ test "a shift into another week is one difference, if both calendars cancel the 
   expect differences.subjects(found)[0].differences.size == 1
 }
 
+test "a week off in both leaves the other pairs as they were, even if they span two weeks" {
+  // These take a Wednesday to a workday in its own week, the one before or the one after.
+  shift = each(-6, -5, -2, -1, 1, 2, 5, 6, 8, 9)
+  (director, winter) = (weekly("01-06"), weekly("01-06", until: "02-24"))
+  shifted = every_week(day("03-03") + shift)
+  week_off = ["04-12", "04-13", "04-14", "04-15", "04-16"]
+  var resting = Both { director, team: shifted }
+  for date in week_off {
+    resting = Both {
+      director: skipping(resting.director, date),
+      team: skipping(resting.team, date),
+    }
+  }
+
+  others = pairs_in(compared([director], [winter, shifted]))
+    .filter(pair => week_off.all(date => pair.0 != day(date) and pair.1 != day(date)))
+  expect others.size >= 15
+  expect pairs_in(compared([resting.director], [winter, resting.team])).has_all(others)
+}
+
 // Returns the days of the team's meetings that need a yes.
 fn held_back(director: List<Series>, team: List<Series>) -> List<Day> {
   marked = compared(director, team).disputes.filter(it => it.is_revival.team)
@@ -146,4 +167,20 @@ test "what takes the place of a meeting that both canceled needs a yes, even as 
     == [day("04-20")]
   expect held_back([mondays], [Series { ..mondays, last: day("04-12") }, weekly("04-14")])
     == [day("04-14")]
+}
+
+test "a repeat from another zone is paired as one at home is" {
+  director: List<Series> = [skipping(weekly("01-04"), "02-22")]
+  team: List<Series> = [skipping(weekly("01-04", until: "02-22"), "02-22"), weekly("03-03")]
+  expect compared_from_iceland(director, team, half_year) == compared(director, team)
+}
+
+// Iceland's clocks show UTC all year.
+fn compared_from_iceland(director: [Series], team: [Series], within: Period) -> Comparison {
+  calendars = Both {
+    director: director.map(it => Series { ..it, zone: "Atlantic/Reykjavik" }),
+    team: team.map(it => Series { ..it, zone: "Atlantic/Reykjavik" }),
+  }
+
+  workspace.comparison_of(calendars, within, "UTC")
 }

@@ -21,7 +21,7 @@ pub fn convert(day: Day, minute: MinuteOfDay, from: Zone, to: Zone) -> (Day, Min
   (days.from_date(local.date) else day, local.time.hour * 60 + local.time.minute)
 }
 
-// Replaces each series of another zone with single events at home, for its dates in the window.
+// Replaces each series of another zone with an event at home for each date in the window.
 pub fn localized(calendar: [Series], home: Str, window: Period) -> List<Series> {
   calendar.flat_map(series => {
     name = series.zone else return [series]
@@ -39,6 +39,10 @@ pub fn is_known(name: Str) -> Bool { tzdata.load(name) is not none }
 
 fn local_event(series: Series, planned: Day, from: Zone, to: Zone) -> Series {
   var event = single_event(local_meeting(series.title, planned, series.slot, from, to))
+
+  // Pairing tells a repeat's dates from single events, so this is a repeat with just one date.
+  if series.repeat is not :once { event.repeat = :daily(1) }
+  event.last = event.first
   event.is_canceled = series.cancels(planned)
   if series.exceptions.get(planned) is some(:move(day, slot)) {
     moved = local_meeting(series.title, day, slot, from, to)
