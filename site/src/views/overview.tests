@@ -94,3 +94,69 @@ test "a single event in a week that both calendars skip needs a yes" {
   bring_back(tab, "12 Apr")
   expect merged_days(tab).has(day("04-14"))
 }
+
+fn dates(texts: [Str]) -> List<Day> { texts.map(text => day(text)) }
+
+const first_mondays = "every month on the first Monday from 4 Jan 2027"
+
+fn team_board(from_march: Str) -> Text {
+  event("Board", "{first_mondays} until 1 Feb 2027") + event("Board", "every month on {from_march}")
+}
+
+const third_thursdays = team_board("the third Thursday from 18 Mar 2027")
+
+test "a monthly series that moves to another part of the month is one difference" {
+  set_time_limit(120s)
+  tab = comparing(event("Board", first_mondays), third_thursdays)
+  expect sentences(tab)
+    == ["The team has it on the third Thursday instead of the first Monday from March onward"]
+  expect badges(tab) == ["4 to settle"]
+  use(tab, "director")
+  tab.click("Later date")
+  tab.click("Later date")
+  expect tab.texts(css(".stepper h3")) == ["Mon 3 May 2027"]
+  use(tab, "team", scope: "This and following")
+  expect merged_days(tab) == dates(["01-04", "02-01", "03-01", "04-05", "05-20", "06-17"])
+}
+
+test "just the month that the director canceled needs a yes, however far the team's date is" {
+  set_time_limit(120s)
+  (team, held, may) = each(
+    (third_thursdays, ["01-04", "02-01", "03-18", "04-15", "06-17"], "05-20"),
+    (
+      team_board("the last Friday from 26 Mar 2027"),
+      ["01-04", "02-01", "03-26", "04-30", "06-25"],
+      "05-28",
+    ),
+  )
+  tab = comparing(event("Board", first_mondays, skips: ["3 May"]), team)
+  expect sentences(tab)[1..] == ["The director canceled it on 3 May"]
+  expect badges(tab) == ["3 to settle", "1 to settle"]
+  use(tab, "team")
+  expect merged_days(tab) == dates(held)
+  bring_back(tab, "3 May")
+  expect merged_days(tab) == (dates(held) + [day(may)]).sorted()
+}
+
+test "the 5th and the 20th of a month stand for each other" {
+  set_time_limit(120s)
+  tab = comparing(
+    event("Pay", "every month on the 5th from 5 Jan 2027", skips: ["5 Apr"]),
+    event("Pay", "every month on the 20th from 20 Jan 2027"),
+  )
+  expect sentences(tab)
+    == ["The team has it 15 days later throughout", "The director canceled it on 5 Apr"]
+  expect badges(tab) == ["5 to settle", "1 to settle"]
+  use(tab, "team")
+  expect merged_days(tab) == dates(["01-20", "02-20", "03-20", "05-20", "06-20"])
+}
+
+test "a month's last day and the next one's first are a shift of a day" {
+  set_time_limit(120s)
+  tab = comparing(
+    event("Pay", "every month on the last day from 31 Jan 2027"),
+    event("Pay", "every month on the 1st from 1 Feb 2027"),
+  )
+  expect sentences(tab) == ["The team has it a day later throughout"]
+  expect badges(tab) == ["6 to settle"]
+}
