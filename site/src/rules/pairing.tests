@@ -1,14 +1,15 @@
-import ../helpers { compared, day, hour, period, skipping, weekly }
+import ../helpers { compared, day, hour, moving, period, skipping, weekly }
 import ./compare { Comparison }
 import ./days { Day }
 import ./differences
+import ./repeat { MonthDay }
 import ./series { Series }
 import ./sides { Side }
 import ./workspace
 
 const half_year = period("01-01", "06-30")
 
-// A week of a series, with the date that each calendar plans in it, and whether it cancels that.
+// A week or a month, with the date that each calendar plans in it, and whether it cancels that.
 data Round { planned: Both<Day>, is_canceled: Both<Bool> }
 
 // A dispute's planned dates, and whether each needs a yes.
@@ -183,4 +184,121 @@ fn compared_from_iceland(director: [Series], team: [Series], within: Period) -> 
   }
 
   workspace.comparison_of(calendars, within, "UTC")
+}
+
+fn monthly(first: Day, name: MonthDay, last: Day? = none) -> Series {
+  Series { ..weekly("01-04"), first, last, repeat: :monthly(1, [name]) }
+}
+
+type Month = Int where 1 <= it <= 8
+type Margin = Int where 0 <= it <= 85
+type DayOfEveryMonth = MonthDay where it is not :date(29..=31) | :nth(5, _)
+
+// The team goes to another day in the month `since`. Both stop after June if `ends` is set, and the
+// margins are cut from the period.
+data MonthlyChange {
+  from: DayOfEveryMonth,
+  to: DayOfEveryMonth,
+  since: Month,
+  ends: Bool,
+  skips: Skips<Month>,
+  margins: (Margin, Margin) = (0, 0),
+}
+
+fn in_month(month: Int, name: MonthDay) -> Day {
+  dates = List.filled_by(31, index => days.of(2027, month, index + 1)).filter_map(it => it)
+  dates.first_where(it => name.matches(it)) else panic("the month has no such day")
+}
+
+fn expect_paired_by_month(change: MonthlyChange) {
+  MonthlyChange { from, to, since, ends, skips, margins } = change
+  rounds = List.filled_by(8, index => {
+    month = Month(index + 1)
+    planned = Both {
+      director: in_month(month, from),
+      team: in_month(month, if month < since { from } else { to }),
+    }
+
+    Round { planned, is_canceled: canceling(skips, month) }
+  })
+
+  last: Day? = if ends { day("06-30") } else { none }
+  changed = in_month(since, :date(1))
+  director: List<Series> = [monthly(day("01-01"), from, last: last)]
+  team: List<Series> = [
+    monthly(day("01-01"), from, last: changed - 1),
+    monthly(changed, to, last: last),
+  ]
+  within = Period { first: half_year.first + margins.0, last: half_year.last - margins.1 }
+  calendars = Both {
+    director: with_skips(director, :director, rounds),
+    team: with_skips(team, :team, rounds),
+  }
+
+  found = compare.compare(calendars, within)
+  expect pairs_in(found) == pairs_of(rounds, within)
+  expect change_count(found) <= 1
+}
+
+test "a monthly change is paired month by month, whoever cancels which" (change: MonthlyChange) {
+  // These two are the rule's exception once the change is out of sight, and have their own test.
+  is_a_day_away = Set.of([change.from, change.to]) == Set.of([MonthDay.last_day, :date(1)])
+  if is_a_day_away and change.margins.0 > 0 { return }
+  expect_paired_by_month(change)
+}
+
+const usual_days: List<MonthDay> =
+  days.workdays.flat_map(it => [MonthDay.nth(1, it), :nth(2, it), :nth(3, it), :last(it)])
+
+test "so is every change between the first, second, third and last of each workday" {
+  (from, ends) = (each(0..usual_days.size), each(false, true))
+  skips = Skips<Month> { both: [4], director: [5] }
+  for to in usual_days {
+    expect_paired_by_month(MonthlyChange { from: usual_days[from], to, since: 3, ends, skips })
+  }
+}
+
+test "a series that's always a day away is that shift, wherever either starts or stops" {
+  first = each("2026-01-01", "02-01", "03-01")
+  ends: List<Day?> = [none, day("04-30"), day("06-30")]
+  director = monthly(day(each("2026-01-31", "01-31")), :last_day, last: ends[each(0..3)])
+  team = monthly(day(first), :date(1), last: ends[each(0..3)])
+  expect held_back([skipping(director, "03-31")], [team]) == [day("04-01")]
+  expect held_back([skipping(team, "04-01")], [director]) == [day("03-31")]
+}
+
+test "a series that's six days away only for now is paired by month" {
+  // The first Tuesday is six days after the last Wednesday until September.
+  director = skipping(monthly(day("2026-01-01"), :last(:wednesday)), "04-28")
+  expect held_back([director], [monthly(day("2026-01-01"), :nth(1, :tuesday))]) == [day("04-06")]
+}
+
+const first_mondays = monthly(day("01-04"), :nth(1, :monday))
+const third_thursdays = monthly(day("01-21"), :nth(3, :thursday))
+
+test "a moved meeting stands for the month that it was planned in" {
+  (canceled, planned) = each(("05-03", "05-20"), ("10-04", "10-21"))
+
+  // The director holds another month's meeting on 7 June.
+  team = moving(third_thursdays, planned, "06-07", at: 14)
+  expect held_back([skipping(first_mondays, canceled)], [team]) == [day("06-07")]
+}
+
+test "a month that both cancel holds back a single event, but no other month" {
+  director = skipping(monthly(day("01-29"), :last(:friday), last: day("04-30")), "04-30")
+  team = skipping(first_mondays, "04-05")
+  expect held_back([director], [team]) == []
+  expect held_back([director], [team, Series { ..weekly("04-28"), repeat: :once }])
+    == [day("04-28")]
+}
+
+test "a monthly repeat from another zone is paired as one at home is" {
+  (director, team) = each(
+    (skipping(first_mondays, "10-04"), moving(third_thursdays, "10-21", "03-10")),
+    (skipping(monthly(day("01-31"), :last_day), "10-31"), monthly(day("02-01"), :date(1))),
+    (monthly(day("01-27"), :last(:wednesday)), monthly(day("02-02"), :nth(1, :tuesday))),
+  )
+  within = period("01-20", "05-04")
+  expect compared_from_iceland([director], [team], within)
+    == compare.compare(Both { director: [director], team: [team] }, within)
 }
