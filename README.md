@@ -31,15 +31,22 @@ The page opens on an example. Set the period at the top, of up to two years.
 
 **Settling future dates never alters earlier ones.** It's proved that settling a date, or a date and those that follow, adds and removes no meeting before it, even if a later one was moved back.
 
-**Settling never silently revives a canceled meeting.** It's proved that a differing meeting is marked if the other calendar cancels that title on its date, that settling never brings a marked meeting back, and that the page revives one only after a yes in a dialog. Following a cancellation through a move or a shifted series is a guess, and is only tested.
+**Settling never silently revives a canceled meeting.** It's proved that a differing meeting is marked if the other calendar cancels that title on its date, that settling never brings a marked meeting back, and that the page revives one only after a yes in a dialog. Following a cancellation through a move or a change of day depends on the pairing below, and is only tested.
 
 The proofs take the meaning of a repeat (`Repeat.falls_on`, `Series.meeting_for`), a cancellation, a scope and a choice as definitions, which are tested against dates worked out by hand. All that comes before and after is only tested too: reading and writing text and .ics, the form, time zones, matching capitals, saving, and what's drawn. The .ics tests use hand-written events, and no calendar app has been tried.
 
 ## Which meetings stand for each other
 
-Meetings of one title are paired by the shift, of up to 14 days, that explains the most dates. If two explain as many, a repeat's meetings keep to their weeks. That's a guess: a series that ends on a Friday and starts again ten days later is taken to have moved to the following Monday, and a cancellation follows it there.
+**Between monthly repeats of one title, the dates planned for the same calendar month stand for each other,** however far apart, whether held or canceled, and even if one is outside the period.
 
-**A week that both calendars cancel is no difference,** and doesn't change which of the other meetings stand for each other. A single event within 14 days of it may be the canceled meeting under another date, so it needs a yes. This is only tested, with drawn changes of workday and drawn cancellations.
+- The one exception is a series that's always the same number of days away, fewer than seven, such as the last day and the 1st. That's a shift, even across a month's end. "Always" covers each planned date that the calendars don't share, while both are running, up to a year either side of the period. Two series that start in the same month of the period go by month.
+- The limit is a month in which either calendar plans that title more than once. That may stay a guess.
+
+Other meetings of one title are paired by the shift, of up to 14 days, that explains the most dates. If two explain as many, a repeat's meetings keep to their weeks. That's a guess: a series that ends on a Friday and starts again ten days later is taken to have moved to the following Monday, and a cancellation follows it there.
+
+**A week or a month that both calendars cancel is no difference,** and doesn't change which of the other meetings stand for each other. A single event within 14 days of it may be the canceled meeting under another date, so it needs a yes.
+
+These rules are only tested. Generated changes of day, with cancellations in either calendar or both, are compared with a plain list of weeks or months.
 
 ## Where the brief was silent
 

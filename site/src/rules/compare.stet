@@ -47,8 +47,7 @@ pub fn compare(calendars: Calendars, period: Period) -> Comparison {
     }
   }
 
-  // A meeting near the edge of the period may have been shifted to just outside it.
-  window = period.widened(pairing.reach)
+  window = pairing.window(calendars, period)
   director = Set.of(expand(calendars.director, window))
   team = Set.of(expand(calendars.team, window))
   agreed = director.keys().filter(meeting => period.has(meeting.day) and team.has(meeting))
@@ -58,7 +57,7 @@ pub fn compare(calendars: Calendars, period: Period) -> Comparison {
     team: unmatched_versions(calendars.team, director, window),
   }
 
-  pairs = pair_up(unmatched, pairing.propose(calendars, unmatched, period))
+  pairs = pair_up(unmatched, pairing.propose(calendars, unmatched, window, period))
   Comparison { agreed: agreed.sorted(), disputes: disputes_among(pairs, calendars, period) }
 }
 

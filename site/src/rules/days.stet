@@ -32,8 +32,16 @@ pub fn Period.length(self) -> Int { @last - @first + 1 }
 
 pub fn Period.spans_years(self) -> Bool { date(@first).year != date(@last).year }
 
-pub fn Period.widened(self, margin: u8) -> Period {
+pub fn Period.widened(self, margin: u16) -> Period {
   Period { first: max(@first - margin, earliest), last: min(@last + margin, latest) }
+}
+
+// Stretches a period to take in the whole of a day's month.
+pub fn Period.with_month_of(self, day: Day) -> Period {
+  found = date(day)
+  first = day - found.day + 1
+  last = day - found.day + time.days_in_month(found.year, found.month)
+  Period { first: min(@first, first), last: max(@last, last) }
 }
 
 pub fn of(year: Int, month: Int, day_of_month: Int) -> Day? {

@@ -1,26 +1,52 @@
-// Guesses which of one calendar's unmatched meetings stands for which of the other's. A bad guess
-// makes for a clumsy description, but can't lose a meeting, since `compare` builds the disputes.
+// Works out which of one calendar's unmatched meetings stands for which of the other's. Monthly
+// repeats have a rule, and the rest is a guess. `compare` offers every meeting whatever the answer,
+// but a wrong one asks for a yes on the wrong date.
 import ./days { Day, Period }
 import ./dispute { Version }
+import ./months
 import ./series { Meeting, Series }
 import ./sides { Both }
 
-// Meetings that were planned more than this many days apart are taken to be different ones.
+// A guess pairs no meetings that were planned more than this many days apart.
 pub const reach = 14
+
+// Returns the whole months in which a partner may be found. A meeting may have been shifted out of
+// the period, and a monthly one may have been moved into it from any month.
+pub fn window(calendars: Both<List<Series>>, period: Period) -> Period {
+  claim result.first <= period.first and period.last <= result.last
+
+  near = period.widened(reach)
+  var found = near.with_month_of(near.first).with_month_of(near.last)
+  for series in monthly_repeats(calendars.director) + monthly_repeats(calendars.team) {
+    for planned, exception in series.exceptions {
+      if exception is :move(day, _) and period.has(day) { found = found.with_month_of(planned) }
+    }
+  }
+
+  found
+}
+
+fn monthly_repeats(calendar: [Series]) -> List<Series> {
+  calendar.filter(it => it.repeat is :monthly(_, _))
+}
 
 // Returns a partner from the team's calendar for some of the director's versions.
 pub fn propose(
   calendars: Both<List<Series>>,
   unmatched: Both<List<Version>>,
+  within: Period,
   period: Period,
 ) -> Map<Version, Version> {
   var partners = Map<Version, Version>()
   singles = Set.of(single_meetings(calendars.director) + single_meetings(calendars.team))
+  repeats =
+    calendars.map(calendar => monthly_repeats(calendar).group_by(series => some(series.title)))
   team_by_title = unmatched.team.group_by(version => version.title())
   for title, director in unmatched.director.group_by(version => version.title()) {
     team = team_by_title.get(title) else continue
     var pairing = Pairing { director, team, singles }
-    pairing.pair_all(period)
+    counterparts = months.counterparts(repeats.map(it => it.get(title) else []), within, period)
+    pairing.pair_all(counterparts, period)
     for (left, right) in pairing.pairs { partners[left] = right }
   }
 
@@ -37,19 +63,43 @@ type Pairing {
   team: List<Version>,
   // The meetings that are written as single events.
   singles: read Set<Meeting>,
-  // The cancellations in weeks that both calendars take off.
+  // The cancellations in weeks and months that both calendars take off.
   time_off: Set<Version> = Set(),
   pairs: List<(Version, Version)> = [],
 }
 
 // The surest clues come first.
-fn Pairing.pair_all(edit self, period: Period) {
+fn Pairing.pair_all(edit self, counterparts: Map<Day, Day>, period: Period) {
+  near = period.widened(reach)
+  @director.retain(version => is_in_play(version, near, counterparts.keys()))
+  @team.retain(version => is_in_play(version, near, counterparts.values()))
+
   @pair_alike(version => (try version.planned(), (try version.meeting()).slot.start))
   @pair_alike(version => if version is :held(_, planned) { some(planned) } else { none })
+  @pair_months(counterparts)
   @pair_alike(version => version.meeting()?.day)
   @pair_shifted(0)
   @find_weeks_off()
   while @best_shift(period) is some(shift) { @pair_shifted(shift) }
+}
+
+// Only the monthly rule looks further than a guess reaches.
+fn is_in_play(version: Version, near: Period, monthly_days: [Day]) -> Bool {
+  planned = version.planned() else return false
+  near.has(planned) or version.is_held_in(near) or monthly_days.has(planned)
+}
+
+fn Pairing.pair_months(edit self, counterparts: Map<Day, Day>) {
+  for director_day, team_day in counterparts {
+    left =
+      @director.find_where(it => it.planned() == director_day and not @is_single(it)) else continue
+    right = @team.find_where(it => it.planned() == team_day and not @is_single(it)) else continue
+    if @may_pair(@director[left], @team[right]) {
+      @pairs.push((@director.remove(left), @team.remove(right)))
+    } else {
+      @time_off.extend([@director[left], @team[right]])
+    }
+  }
 }
 
 // A week is off if each calendar cancels a date in it, and no repeat has a meeting left there.

@@ -240,10 +240,18 @@ fn expect_paired_by_month(change: MonthlyChange) {
   expect change_count(found) <= 1
 }
 
+// Whether one day of the month is always the same few days before another in the next month.
+fn is_just_before(early: MonthDay, late: MonthDay, count: Int) -> Bool {
+  gaps = List.filled_by(count - 1, index => in_month(index + 2, late) - in_month(index + 1, early))
+  gaps.all(gap => gap == gaps[0] and gap < 7)
+}
+
 test "a monthly change is paired month by month, whoever cancels which" (change: MonthlyChange) {
-  // These two are the rule's exception once the change is out of sight, and have their own test.
-  is_a_day_away = Set.of([change.from, change.to]) == Set.of([MonthDay.last_day, :date(1)])
-  if is_a_day_away and change.margins.0 > 0 { return }
+  // The rule's exception has its own tests. It applies here only if the period leaves out January.
+  count = if change.ends { 6 } else { 12 }
+  is_shift =
+    is_just_before(change.from, change.to, count) or is_just_before(change.to, change.from, count)
+  if is_shift and change.since == 1 and change.margins.0 >= 31 { return }
   expect_paired_by_month(change)
 }
 
@@ -265,6 +273,24 @@ test "a series that's always a day away is that shift, wherever either starts or
   team = monthly(day(first), :date(1), last: ends[each(0..3)])
   expect held_back([skipping(director, "03-31")], [team]) == [day("04-01")]
   expect held_back([skipping(team, "04-01")], [director]) == [day("03-31")]
+}
+
+test "two series that start in the same month of the period are paired by month" {
+  (from, to) = each((MonthDay.nth(1, :tuesday), MonthDay.last(:wednesday)), (:last_day, :date(2)))
+  expect_paired_by_month(MonthlyChange {
+    from,
+    to,
+    since: 1,
+    ends: true,
+    skips: Skips {},
+    margins: (5, 0),
+  })
+}
+
+test "the exception reaches six days, and not seven" {
+  (date, expected) = each((2, "04-02"), (6, "04-06"), (7, "03-07"))
+  director = skipping(monthly(day("2026-01-01"), :last_day), "03-31")
+  expect held_back([director], [monthly(day("2026-01-01"), :date(date))]) == [day(expected)]
 }
 
 test "a series that's six days away only for now is paired by month" {

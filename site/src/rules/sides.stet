@@ -18,3 +18,7 @@ pub Both<T: Json> is Json
 pub fn Both.of(self, side: Side) -> edit T {
   if side == :director { @director } else { @team }
 }
+
+pub fn Both.map<T, U>(self, change: fn(T) -> U) -> Both<U> {
+  Both { director: change(@director), team: change(@team) }
+}

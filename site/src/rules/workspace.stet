@@ -3,6 +3,7 @@ import json { Json }
 import ./choices { Choices }
 import ./compare { Calendars, Comparison, compare }
 import ./days { Day, Period }
+import ./months
 import ./pairing
 import ./series { Series }
 import ./sides { Both, Side }
@@ -42,10 +43,11 @@ pub fn Workspace.set_calendar(edit self, side: Side, take calendar: List<Series>
 pub fn comparison_of(calendars: Calendars, period: Period, home: Str) -> Comparison {
   // Two zones' dates can be two days apart.
   window = period.widened(pairing.reach + 2)
-  local = Both {
-    director: zones.localized(calendars.director, home, window),
-    team: zones.localized(calendars.team, home, window),
-  }
+  monthly_window = pairing.window(calendars, period.widened(2)).widened(months.horizon)
+  local = calendars.map(calendar => calendar.flat_map(series => {
+    is_monthly = series.repeat is :monthly(_, _)
+    zones.localized([series], home, if is_monthly { monthly_window } else { window })
+  }))
 
   compare(spelling.unified(local), period)
 }

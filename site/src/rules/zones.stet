@@ -41,7 +41,12 @@ fn local_event(series: Series, planned: Day, from: Zone, to: Zone) -> Series {
   var event = single_event(local_meeting(series.title, planned, series.slot, from, to))
 
   // Pairing tells a repeat's dates from single events, so this is a repeat with just one date.
-  if series.repeat is not :once { event.repeat = :daily(1) }
+  event.repeat = match series.repeat {
+    :once => :once
+    :daily(_) | :weekly(_, _, _) => :daily(1)
+    :monthly(_, _) => :monthly(1, [:date(days.date(event.first).day)])
+  }
+
   event.last = event.first
   event.is_canceled = series.cancels(planned)
   if series.exceptions.get(planned) is some(:move(day, slot)) {

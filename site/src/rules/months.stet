@@ -1,0 +1,74 @@
+// Between monthly repeats of one title, the dates that are planned for the same month stand for
+// each other, unless one calendar's are always a few days from the other's.
+import ./days { Day, Period, month_number }
+import ./series { Series }
+import ./sides { Both, Side }
+
+const max_shift = 6
+
+// "Always" is judged over this many days on each side of the period. A shorter look is misled, as
+// the first Tuesday can be six days after the last Wednesday for over a year.
+pub const horizon = 366
+
+// Takes one title's monthly repeats, and returns the team's date for some of the director's.
+// The window has to be of whole months.
+pub fn counterparts(repeats: Both<List<Series>>, window: Period, period: Period) -> Map<Day, Day> {
+  planned = planned_days(repeats, window)
+  shift = steady_shift(repeats, period) else return by_month(planned)
+  shifted = planned.director.filter(day => planned.team.any(it => it == day + shift))
+  Map.of(shifted, day => (day, Day(day + shift)))
+}
+
+// Leaves out a month in which either calendar plans several dates.
+fn by_month(planned: Both<List<Day>>) -> Map<Day, Day> {
+  team_by_month = planned.team.group_by(day => month_number(day))
+  var found = Map<Day, Day>()
+  for month, dates in planned.director.group_by(day => month_number(day)) {
+    if dates is [director] and team_by_month.get(month) is some([team]) { found[director] = team }
+  }
+
+  found
+}
+
+// A meeting that's written twice counts once.
+fn planned_days(repeats: Both<List<Series>>, within: Period) -> Both<List<Day>> {
+  repeats.map(calendar => {
+    plans = calendar.flat_map(series => series.planned_days(within).map(day => (day, series.slot)))
+    Set.of(plans).map(plan => plan.0)
+  })
+}
+
+// Returns how many days later the team's dates always are, if that takes one across a month's end.
+fn steady_shift(repeats: Both<List<Series>>, period: Period) -> Int? {
+  planned = planned_days(repeats, period.widened(max_shift))
+  var shifts = Set<Int>()
+  for director in planned.director {
+    for team in planned.team {
+      if (team - director).abs() <= max_shift and month_number(team) != month_number(director) {
+        shifts.add(team - director)
+      }
+    }
+  }
+
+  shifts.keys().first_where(shift => is_always_away(repeats, shift, period))
+}
+
+// Whether each date that the calendars don't share has its partner, wherever both are running.
+fn is_always_away(repeats: Both<List<Series>>, shift: Int, period: Period) -> Bool {
+  judged = period.widened(horizon)
+  planned = planned_days(repeats, judged)
+  running = planned.map(dates => dates.map(day => month_number(day)))
+  start = running.director.min() else return false
+  // If both start in one month of the period, neither's first date may be left alone.
+  start_together = running.team.min() == start and start >= month_number(period.first)
+  Side.all.all(side => {
+    (own, others) = (planned.of(side), planned.of(side.other()))
+    own.filter(day => not others.has(day)).all(day => {
+      partner = if side == :director { day + shift } else { day - shift }
+      if not judged.has(partner) { return true }
+      is_due = running.of(side.other()).has(month_number(partner))
+        or (start_together and month_number(day) == start)
+      not is_due or (others.has(partner) and not own.has(partner))
+    })
+  })
+}
