@@ -56,3 +56,14 @@ test "random use never breaks the page" {
   tab.click(test_tabs.role(:tab, each("Calendars", "Differences")))
   tab.run_random_steps(80)
 }
+
+test "the background fills a window that's taller than the page" {
+  tab = open_tab("/")
+  tab.resize(1100, 900)
+  tab.click("Start with your own calendars")
+  for step in desk.Step.all {
+    tab.click(test_tabs.role(:tab, step.label))
+    expect tab.bounding_box(css("body"))
+      == test_tabs.BoundingBox { x: 0.0, y: 0.0, width: 1100.0, height: 900.0 }
+  }
+}
