@@ -10,7 +10,7 @@
   --agreed: light-dark(#c3bdb1, #57534c);
 }
 
-body { background: var(--paper); }
+body { min-height: 100dvh; background: var(--paper); }
 
 /* Whatever belongs to one calendar takes its color from --side. */
 .side-director { --side: var(--director); }
