@@ -60,9 +60,10 @@ pub fn week_number(day: Day, week_start: Weekday) -> Int {
   (day + 3 - Int(week_start)).floor_div(7)
 }
 
-// Some people begin the week on Monday, and some on Sunday.
-pub fn share_week(a: Day, b: Day) -> Bool {
-  [Weekday.monday, :sunday].any(start => week_number(a, start) == week_number(b, start))
+// Some people begin the week on Monday and some on Sunday, so a day is in two weeks. This returns
+// the first day of each.
+pub fn weeks_of(day: Day) -> List<Int> {
+  [Weekday.monday, :sunday].map(start => day - (day + 3 - Int(start)).floor_mod(7))
 }
 
 // Months are numbered consecutively too.

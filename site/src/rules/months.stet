@@ -50,13 +50,13 @@ fn steady_shift(repeats: Both<List<Series>>, period: Period) -> Int? {
     }
   }
 
-  shifts.keys().first_where(shift => is_always_away(repeats, shift, period))
+  if shifts.is_empty() { return none }
+  judged = planned_days(repeats, period.widened(horizon))
+  shifts.keys().first_where(shift => is_always_away(judged, shift, period))
 }
 
 // Whether each date that the calendars don't share has its partner, wherever both are running.
-fn is_always_away(repeats: Both<List<Series>>, shift: Int, period: Period) -> Bool {
-  judged = period.widened(horizon)
-  planned = planned_days(repeats, judged)
+fn is_always_away(planned: Both<List<Day>>, shift: Int, period: Period) -> Bool {
   running = planned.map(dates => dates.map(day => month_number(day)))
   start = running.director.min() else return false
   // If both start in one month of the period, neither's first date may be left alone.
@@ -65,7 +65,7 @@ fn is_always_away(repeats: Both<List<Series>>, shift: Int, period: Period) -> Bo
     (own, others) = (planned.of(side), planned.of(side.other()))
     own.filter(day => not others.has(day)).all(day => {
       partner = if side == :director { day + shift } else { day - shift }
-      if not judged.has(partner) { return true }
+      if not period.widened(horizon).has(partner) { return true }
       is_due = running.of(side.other()).has(month_number(partner))
         or (start_together and month_number(day) == start)
       not is_due or (others.has(partner) and not own.has(partner))

@@ -5,7 +5,7 @@ import ./days { Day, Period }
 import ./dispute { Version }
 import ./months
 import ./series { Meeting, Series }
-import ./sides { Both }
+import ./sides { Both, Side }
 
 // A guess pairs no meetings that were planned more than this many days apart.
 pub const reach = 14
@@ -105,24 +105,22 @@ fn Pairing.pair_months(edit self, counterparts: Map<Day, Day>) {
 // A week is off if each calendar cancels a date in it, and no repeat has a meeting left there.
 fn Pairing.find_weeks_off(edit self) {
   versions = @director + @team
-  for version in versions {
-    if version is not :canceled(_, _) { continue }
-    is_off = cancels_week_of(@director, version)
-      and cancels_week_of(@team, version)
-      and not versions.any(
-        it => it is :held(_, _) and share_week(version, it) and not @is_single(it)
-      )
-    if is_off { @time_off.add(version) }
+  canceled = Both { director: @director, team: @team }.map(
+    own => weeks_with(own, it => it is :canceled(_, _))
+  )
+  busy = weeks_with(versions, it => it is :held(_, _) and not @is_single(it))
+  for version in versions.filter(it => it is :canceled(_, _)) {
+    own = weeks_of(version)
+    is_shared = Side.all.all(side => own.any(week => canceled.of(side).has(week)))
+    if is_shared and not own.any(week => busy.has(week)) { @time_off.add(version) }
   }
 }
 
-fn cancels_week_of(versions: [Version], version: Version) -> Bool {
-  versions.any(it => it is :canceled(_, _) and share_week(version, it))
+fn weeks_with(versions: [Version], is_wanted: fn(Version) -> Bool) -> Set<Int> {
+  Set.of(versions.filter(it => is_wanted(it)).flat_map(it => weeks_of(it)))
 }
 
-fn share_week(a: Version, b: Version) -> Bool {
-  a.planned() is some(one) and b.planned() is some(other) and days.share_week(one, other)
-}
+fn weeks_of(version: Version) -> List<Int> { days.weeks_of(version.planned() else return []) }
 
 fn Pairing.is_single(self, version: Version) -> Bool {
   version is :held(meeting, _) and @singles.has(meeting)
@@ -205,7 +203,8 @@ fn Pairing.best_shift(self, period: Period) -> Int? {
 }
 
 fn Pairing.keeps_week(self, director: Version, team: Version) -> Bool {
-  share_week(director, team) and not @is_single(director) and not @is_single(team)
+  shares_week = weeks_of(director).any(week => weeks_of(team).has(week))
+  shares_week and not @is_single(director) and not @is_single(team)
 }
 
 // A date that one calendar cancels has no vote for a shift past that calendar's next week, which
