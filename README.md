@@ -37,14 +37,14 @@ The proofs take the meaning of a repeat (`Repeat.falls_on`, `Series.meeting_for`
 
 ## Which meetings stand for each other
 
-**Between monthly repeats of one title, the dates planned for the same calendar month stand for each other,** however far apart, whether held or canceled, and even if one is outside the period.
+**Between monthly repeats of one title, the dates planned for the same calendar month stand for each other,** however far apart, whether held or canceled, and even if one is outside the period. Months go by the device's zone.
 
 - The one exception is a series that's always the same number of days away, fewer than seven, such as the last day and the 1st. That's a shift, even across a month's end. "Always" covers each planned date that the calendars don't share, while both are running, up to a year either side of the period. Two series that start in the same month of the period go by month.
 - The limit is a month in which either calendar plans that title more than once. That may stay a guess.
 
 Other meetings of one title are paired by the shift, of up to 14 days, that explains the most dates. If two explain as many, a repeat's meetings keep to their weeks. That's a guess: a series that ends on a Friday and starts again ten days later is taken to have moved to the following Monday, and a cancellation follows it there.
 
-**A week or a month that both calendars cancel is no difference,** and doesn't change which of the other meetings stand for each other. A single event within 14 days of it may be the canceled meeting under another date, so it needs a yes.
+**A week or a month that both calendars cancel is no difference,** and doesn't change which of the other meetings stand for each other. Each of its canceled dates can still stand for a single event within 14 days in the other calendar, which then needs a yes.
 
 These rules are only tested. Generated changes of day, with cancellations in either calendar or both, are compared with a plain list of weeks or months.
 
