@@ -59,6 +59,7 @@ fn steady_shift(repeats: Both<List<Series>>, period: Period) -> Int? {
 fn is_always_away(planned: Both<List<Day>>, shift: Int, period: Period) -> Bool {
   running = planned.map(dates => dates.map(day => month_number(day)))
   start = running.director.min() else return false
+
   // If both start in one month of the period, neither's first date may be left alone.
   start_together = running.team.min() == start and start >= month_number(period.first)
   Side.all.all(side => {
