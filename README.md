@@ -46,7 +46,9 @@ Other meetings of one title are paired by the shift, of up to 14 days, that expl
 
 **A week or a month that both calendars cancel is no difference,** and doesn't change which of the other meetings stand for each other. Each of its canceled dates can still stand for a single event within 14 days in the other calendar, which then needs a yes.
 
-These rules are only tested. Generated changes of day, with cancellations in either calendar or both, are compared with a plain list of weeks or months.
+**A moved meeting needs a yes if the other calendar canceled its week or month, however the move is written.** A single event counts as a move from the nearest date that its own calendar skips, within 14 days or, for a monthly repeat, in the same month. Any other is an extra meeting, which nothing ties to a cancellation. If both calendars put a single event in place of that date, both have moved it, and a yes may not be asked for.
+
+These rules are only tested. Generated changes of day and moves in both forms, with cancellations in either calendar or both, are compared with a plain list of weeks or months.
 
 ## Where the brief was silent
 

@@ -4,6 +4,7 @@
 import ./days { Day, Period }
 import ./dispute { Version }
 import ./months
+import ./moves
 import ./series { Meeting, Series }
 import ./sides { Both, Side }
 
@@ -45,7 +46,9 @@ pub fn propose(
   for title, director in unmatched.director.group_by(version => version.title()) {
     team = team_by_title.get(title) else continue
     var pairing = Pairing { director, team, singles }
-    counterparts = months.counterparts(repeats.map(it => it.get(title) else []), within, period)
+    monthly: Both<List<Series>> = repeats.map(it => it.get(title) else [])
+    counterparts = months.counterparts(monthly, within, period)
+    pairing.pair_as_if_moved(monthly, counterparts, period)
     pairing.pair_all(counterparts, period)
     for (left, right) in pairing.pairs { partners[left] = right }
   }
@@ -63,9 +66,54 @@ type Pairing {
   team: List<Version>,
   // The meetings that are written as single events.
   singles: read Set<Meeting>,
+  // Those of them that are being tried as a repeat's moved meetings.
+  moved: Set<Meeting> = Set(),
   // The cancellations in weeks and months that both calendars take off.
   time_off: Set<Version> = Set(),
   pairs: List<(Version, Version)> = [],
+}
+
+// A move may be written as a skip and a single event. So this tries the pairing with those written
+// as moves, and keeps the partners that the other cancellations get there.
+fn Pairing.pair_as_if_moved(
+  edit self,
+  monthly: Both<List<Series>>,
+  counterparts: Map<Day, Day>,
+  period: Period,
+) {
+  origins = Both {
+    director: moves.origins(@director, @singles, monthly.director),
+    team: moves.origins(@team, @singles, monthly.team),
+  }
+
+  if origins.director.is_empty() and origins.team.is_empty() { return }
+  var trial = Pairing {
+    director: moves.rewritten(@director, origins.director),
+    team: moves.rewritten(@team, origins.team),
+    singles: @singles,
+    moved: Set.of(origins.director.keys() + origins.team.keys()),
+  }
+
+  trial.pair_all(counterparts, period)
+  for (left, right) in trial.pairs {
+    if left is :held(_, _) and right is :held(_, _) { continue }
+    director = @withdraw(:director, left, origins.director)
+    team = @withdraw(:team, right, origins.team)
+    @pairs.push((director, team))
+  }
+}
+
+// Takes out a version of the trial's, and returns it as it's really written. If that's as a single
+// event, its skip is left in a week or a month that both calendars cancel.
+fn Pairing.withdraw(edit self, side: Side, tried: Version, origins: Map<Meeting, Day>) -> Version {
+  meeting = tried.meeting()
+  if meeting is some(held) and origins.get(held) is some(day) {
+    @time_off.add(:canceled(held.title, day))
+  }
+
+  edit own = if side == :director { @director } else { @team }
+  index = own.find_where(it => it == tried or (it is :held(written, _) and meeting == written))
+  own.remove(index else panic("the trial has the same meetings"))
 }
 
 // The surest clues come first.
@@ -77,10 +125,19 @@ fn Pairing.pair_all(edit self, counterparts: Map<Day, Day>, period: Period) {
   @pair_alike(version => (try version.planned(), (try version.meeting()).slot.start))
   @pair_alike(version => if version is :held(_, planned) { some(planned) } else { none })
   @pair_months(counterparts)
-  @pair_alike(version => version.meeting()?.day)
+  @pair_singles_by_day()
   @pair_shifted(0)
   @find_weeks_off()
   while @best_shift(period) is some(shift) { @pair_shifted(shift) }
+
+  // This comes last, since a meeting may have been moved onto the day of another week's.
+  @pair_alike(version => version.meeting()?.day)
+}
+
+// A single event doesn't say what date it was planned for, so its day is the best clue to it.
+fn Pairing.pair_singles_by_day(edit self) {
+  dates = Set.of((@director + @team).filter(it => @is_single(it)).map(it => it.meeting()?.day))
+  @pair_alike(it => if dates.has(it.meeting()?.day) { it.meeting()?.day } else { none })
 }
 
 // Only the monthly rule looks further than a guess reaches.
@@ -123,7 +180,7 @@ fn weeks_with(versions: [Version], is_wanted: fn(Version) -> Bool) -> Set<Int> {
 fn weeks_of(version: Version) -> List<Int> { days.weeks_of(version.planned() else return []) }
 
 fn Pairing.is_single(self, version: Version) -> Bool {
-  version is :held(meeting, _) and @singles.has(meeting)
+  version is :held(meeting, _) and @singles.has(meeting) and not @moved.has(meeting)
 }
 
 fn Pairing.pair_alike<K: Key + Copy + Owned>(edit self, clue: readonly fn(Version) -> K?) {

@@ -160,3 +160,21 @@ test "a month's last day and the next one's first are a shift of a day" {
   expect sentences(tab) == ["The team has it a day later throughout"]
   expect badges(tab) == ["6 to settle"]
 }
+
+test "a canceled month's meeting needs a yes, whichever way its move is written" {
+  set_time_limit(120s)
+  last_fridays = "every month on the last Friday from 29 Jan 2027"
+  team = each(
+    event("Board", last_fridays) + "  move 30 Apr 2027 to 29 Apr 2027",
+    event("Board", last_fridays, skips: ["30 Apr"]) + event("Board", "on 29 Apr 2027"),
+  )
+  tab = comparing(event("Board", first_mondays, skips: ["5 Apr"]), team)
+  expect sentences(tab) == [
+    "The team has it on the last Friday instead of the first Monday throughout",
+    "The director canceled it on 5 Apr",
+  ]
+  use(tab, "team")
+  expect merged_days(tab) == dates(["01-29", "02-26", "03-26", "05-28", "06-25"])
+  bring_back(tab, "5 Apr")
+  expect merged_days(tab) == dates(["01-29", "02-26", "03-26", "04-29", "05-28", "06-25"])
+}

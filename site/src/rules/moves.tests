@@ -1,0 +1,163 @@
+import ../helpers { compared, day, hour, period, skipping, weekly }
+import ./repeat { MonthDay, Repeat }
+import ./series { single_event }
+import ./sides { Side }
+
+// One of a series' dates, and the meeting that it's moved to.
+data Move { from: Day, to: Meeting }
+
+fn move(from: Day, to: Day, at: Int = 9) -> Move {
+  Move { from, to: Meeting { title: "Sync", day: to, slot: hour(at) } }
+}
+
+fn as_moves(take series: Series, moves: [Move]) -> List<Series> {
+  for Move { from, to } in moves { series.exceptions[from] = :move(to.day, to.slot) }
+  [series]
+}
+
+fn as_singles(take series: Series, moves: [Move]) -> List<Series> {
+  for Move { from, .. } in moves { series.exceptions[from] = :skip }
+  moves.map(it => single_event(it.to)) + [series]
+}
+
+// Returns each of `own`'s meetings that needs a yes, with the cancellation that's shown beside it.
+fn held_back(side: Side, own: List<Series>, other: List<Series>) -> Map<Meeting, Day?> {
+  comparison = if side == :director { compared(own, other) } else { compared(other, own) }
+  var found = Map<Meeting, Day?>()
+  for dispute in comparison.disputes.filter(it => it.is_revival.of(side)) {
+    meeting = dispute.meeting(side) else panic("only a meeting is marked")
+    found[meeting] = if dispute.versions.of(side.other()) is :canceled(_, date) {
+      date
+    } else {
+      none
+    }
+  }
+
+  found
+}
+
+type Workday = Int where 0 <= it <= 4
+type DayOfEveryMonth = MonthDay where it is not :date(29..=31) | :nth(5, _)
+type Rhythm = weeks(Workday, Workday) | months(DayOfEveryMonth, DayOfEveryMonth)
+
+// Returns two series that start in the same week or month.
+fn Rhythm.series(self) -> (Series, Series) {
+  match self {
+    :weeks(own, other) => (every_week(own), every_week(other))
+    :months(own, other) => (every_month(own), every_month(other))
+  }
+}
+
+fn every_week(workday: Workday) -> Series {
+  Series { ..weekly("01-04"), repeat: :weekly(1, [days.workdays[workday]], :monday) }
+}
+
+fn every_month(name: MonthDay) -> Series {
+  Series { ..weekly("01-01"), repeat: :monthly(1, [name]) }
+}
+
+fn nth_date(series: Series, round: Int) -> Day {
+  series.repeat.nth_day(series.first, round) else panic("it never ends")
+}
+
+type Round = Int where 2 <= it <= 5
+type Distance = Int where -30 <= it <= 30
+
+// One calendar moves its meeting in a week or a month, which the other may have canceled.
+data Case { side: Side, rhythm: Rhythm, round: Round, by: Distance, is_canceled: Bool }
+
+fn expect_held_back_alike(case: Case) {
+  var (own, other) = case.rhythm.series()
+  (from, canceled) = (nth_date(own, case.round), nth_date(other, case.round))
+  moved = move(from, from + case.by, at: 14)
+  var expected = Map<Meeting, Day?>()
+  if case.is_canceled {
+    other.exceptions[canceled] = :skip
+    if period("01-01", "06-30").has(moved.to.day) { expected[moved.to] = canceled }
+  }
+
+  expect held_back(case.side, as_moves(own, [moved]), [other]) == expected
+
+  // Beyond this, README.md doesn't count a single event as a move.
+  keeps_month = case.rhythm is :months(_, _) and month_number(moved.to.day) == month_number(from)
+  if case.by.abs() <= 14 or keeps_month {
+    expect held_back(case.side, as_singles(own, [moved]), [other]) == expected
+  }
+}
+
+test "a move is held back alike, however it's written" (case: Case) { expect_held_back_alike(case) }
+
+test "so is every move of up to 14 days, between any two workdays" {
+  (side, rhythm) = (each(Side.director, :team), Rhythm.weeks(each(0..=4), each(0..=4)))
+  for by in -14..=14 {
+    expect_held_back_alike(Case { side, rhythm, round: 4, by, is_canceled: true })
+  }
+}
+
+test "so is every move of a monthly meeting, within its month or out of it" {
+  (early, late) = (MonthDay.nth(1, :monday), MonthDay.last(:friday))
+  rhythm = each(Rhythm.months(late, early), :months(early, late), :months(early, early))
+  (side, is_canceled) = (each(Side.director, :team), each(true, false))
+  for by in -30..=30 {
+    expect_held_back_alike(Case { side, rhythm, round: 4, by, is_canceled })
+  }
+}
+
+type AnyRound = Int where 1 <= it <= 6
+
+test "among other cancellations too, no meeting of a canceled week or month goes unmarked" (
+  case: Case,
+  own_skips: List<AnyRound>,
+  other_skips: List<AnyRound>,
+) {
+  var (own, other) = case.rhythm.series()
+  from = nth_date(own, case.round)
+  moved = move(from, from + case.by % 15, at: 14)
+  if moved.to.day < day("01-01") { return }
+
+  var expected = Set.of([moved.to])
+  for round in other_skips + [case.round] { other.exceptions[nth_date(other, round)] = :skip }
+  for round in 1..=6 {
+    if round == case.round { continue }
+
+    // A single event counts as a move from the nearest skip.
+    date = nth_date(own, round)
+    if own_skips.has(round) and (moved.to.day - date).abs() > (moved.to.day - from).abs() {
+      own.exceptions[date] = :skip
+    } else if other_skips.has(round) {
+      expected.add(Meeting { title: "Sync", day: date, slot: hour(9) })
+    }
+  }
+
+  for written in [as_moves(own, [moved]), as_singles(own, [moved])] {
+    expect Set.of(held_back(case.side, written, [other]).keys()) == expected
+  }
+}
+
+test "of two moves in a row, just the canceled week's is held back" {
+  // 16 April is nearer to the second skip than to its own.
+  moves = [move(day("04-12"), day("04-16")), move(day("04-19"), day("04-23"))]
+  team = each(as_moves(weekly("01-04"), moves), as_singles(weekly("01-04"), moves))
+  (canceled, index) = each(("04-13", 0), ("04-20", 1))
+  expect held_back(:team, team, [skipping(weekly("01-05"), canceled)]).keys() == [moves[index].to]
+}
+
+test "a move onto a canceled date leaves that week's own meeting held back too" {
+  moves = [move(day("04-07"), day("04-12"))]
+  team = each(as_moves(weekly("01-06"), moves), as_singles(weekly("01-06"), moves))
+  found = held_back(:team, team, [skipping(weekly("01-04"), "04-12")])
+  expect found.keys().map(it => it.day).sorted() == [day("04-12"), day("04-14")]
+}
+
+test "a single event in another month, over 14 days from a month off, is no move" {
+  (team, director) = Rhythm.months(:last(:friday), :nth(1, :monday)).series()
+  singles = as_singles(team, [move(day("04-30"), day("05-15"))])
+  expect held_back(:team, singles, [skipping(director, "04-05")]).is_empty()
+}
+
+test "a date that both move to one day, by a skip and a single event, needs no yes" {
+  director = as_singles(weekly("01-04"), [move(day("04-12"), day("04-13"))])
+  team = as_singles(weekly("01-04", at: 10), [move(day("04-12"), day("04-13"), at: 10)])
+  expect held_back(:team, team, director).is_empty()
+  expect held_back(:director, director, team).is_empty()
+}
