@@ -99,7 +99,7 @@ fn held_versions(planned: Map<Meeting, Day>, others: Set<Meeting>) -> List<Versi
   meetings.map(meeting => Version.held(meeting, planned[meeting]))
 }
 
-// A meeting that two overlapping series both produce has just one entry.
+// A meeting that's written twice has just one entry, with the furthest date that it was moved from.
 fn planned_days(calendar: [Series], window: Period) -> Map<Meeting, Day> {
   claim every meeting: Meeting {
     if window.has(meeting.day) { result.has(meeting) == produces(calendar, meeting) }
@@ -112,7 +112,8 @@ fn planned_days(calendar: [Series], window: Period) -> Map<Meeting, Day> {
     }
   }
 
-  Map.of(occurrences, found => (found.meeting, found.planned))
+  by_distance = occurrences.sorted_by(found => (found.days_moved().abs(), found.days_moved()))
+  Map.of(by_distance, found => (found.meeting, found.planned))
 }
 
 fn cancellations(calendar: [Series], window: Period) -> List<Version> {

@@ -36,6 +36,11 @@ pub fn Period.widened(self, margin: u16) -> Period {
   Period { first: max(@first - margin, earliest), last: min(@last + margin, latest) }
 }
 
+// Stretches a period to take in some days.
+pub fn Period.with_days(self, others: [Day]) -> Period {
+  Period { first: min(@first, others.min() else @first), last: max(@last, others.max() else @last) }
+}
+
 // Stretches a period to take in the whole of a day's month.
 pub fn Period.with_month_of(self, day: Day) -> Period {
   found = date(day)

@@ -24,6 +24,8 @@ pub Meeting is Ordered
 // `planned` is the date that the repeat gave the meeting, before any move.
 pub data Occurrence { meeting: Meeting, planned: Day }
 
+pub fn Occurrence.days_moved(self) -> Int { @meeting.day - @planned }
+
 pub type Exception = skip | move(day: Day, slot: Slot)
 pub Exception is Json
 

@@ -8,7 +8,7 @@ import ./pairing
 import ./series { Series }
 import ./sides { Both, Side }
 import ./spelling
-import ./zones
+import ./zones { max_days_apart }
 
 // Two years is as much as a timeline can show.
 pub type ComparedPeriod = Period where 0 <= it.last - it.first < 731
@@ -41,13 +41,27 @@ pub fn Workspace.set_calendar(edit self, side: Side, take calendar: List<Series>
 }
 
 pub fn comparison_of(calendars: Calendars, period: Period, home: Str) -> Comparison {
-  // Two zones' dates can be two days apart.
-  window = period.widened(pairing.reach + 2)
-  monthly_window = pairing.window(calendars, period.widened(2)).widened(months.horizon)
-  local = calendars.map(calendar => calendar.flat_map(series => {
-    is_monthly = series.repeat is :monthly(_, _)
-    zones.localized([series], home, if is_monthly { monthly_window } else { window })
-  }))
+  compare(at_home(spelling.unified(calendars), period, home), period)
+}
 
-  compare(spelling.unified(local), period)
+// Converts as much of each series from another zone as comparing the period could look at.
+fn at_home(calendars: Calendars, period: Period, home: Str) -> Calendars {
+  near = period.widened(max_days_apart)
+  paired = pairing.window(calendars, near).widened(max_days_apart)
+
+  // A move's date may shift one way, and the date that cancels it the other.
+  with_origins = paired.with_days(moved_into(near, calendars)).widened(2 * max_days_apart)
+  calendars.map(calendar => calendar.flat_map(series => {
+    window = if series.is_canceled { with_origins } else { paired }
+    is_monthly = series.repeat is :monthly(_, _)
+    zones.localized([series], home, window.widened(if is_monthly { months.horizon } else { 0 }))
+  }))
+}
+
+// Returns the dates from which meetings were moved into a period.
+fn moved_into(period: Period, calendars: Calendars) -> List<Day> {
+  (calendars.director + calendars.team).flat_map(
+    series => series.exceptions.keys()
+      .filter(planned => series.exceptions[planned] is :move(day, _) and period.has(day))
+  )
 }

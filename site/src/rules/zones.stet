@@ -6,6 +6,9 @@ import zone { Zone }
 import ./days { Day, Period }
 import ./series { Meeting, MinuteOfDay, Series, Slot, single_event }
 
+// Two zones' clocks can be 26 hours apart.
+pub const max_days_apart = 2
+
 pub fn convert(day: Day, minute: MinuteOfDay, from: Zone, to: Zone) -> (Day, MinuteOfDay) {
   wall = zone.LocalTime {
     date: days.date(day),
