@@ -56,7 +56,7 @@ These rules are only tested. Generated changes of day and moves in both forms, w
 - The merged repeats stop at the last meeting compared, even if the originals run on, since nothing later was chosen. A chosen meeting that was moved out of the period is kept.
 - A date that isn't settled is left out of the merged calendar, and the page asks before exporting one like that.
 - A skipped date or a canceled event is a cancellation. A series that just ends sooner isn't. A skip with a single event on another day equals a move, but against an unmoved meeting it shows as a cancellation and an extra meeting.
-- If an edit changes what either calendar says about a date, that date has to be settled again.
+- If an edit changes what either calendar says about a date, that date has to be settled again, even if it's outside the period at the time. A yes lasts only as long as the cancellation that it answered.
 - Times are compared in the device's zone, as it was when the calendars were entered. The download's times name no zone.
 - A pasted event that can't be read exactly, such as one that repeats hourly, is reported and left out.
 

@@ -41,6 +41,8 @@ pub fn Choices.new() -> Choices { Choices { made: Map() } }
 
 pub fn Choices.get(self, dispute: Dispute) -> Choice? { @made.get(dispute) }
 
+pub fn Choices.settled(self) -> List<Dispute> { @made.keys() }
+
 pub fn Choices.count_open(self, disputes: [Dispute]) -> Int {
   disputes.count(dispute => @get(dispute) is none)
 }

@@ -1,8 +1,8 @@
 // Compares two calendars by the meetings that they produce.
 import ./days { Day, Period }
-import ./dispute { Dispute, Version }
+import ./dispute { Dispute, Version, says }
 import ./pairing
-import ./series { Meeting, Series, expand, produces }
+import ./series { Meeting, Series, expand, holds, produces }
 import ./sides { Both, Side }
 
 pub type Calendars = Both<List<Series>>
@@ -189,15 +189,31 @@ fn dispute_over(versions: Both<Version>, calendars: Calendars) -> Dispute {
     title: versions.director.title() else versions.team.title() else "",
     versions,
     is_revival: Both {
-      director: versions.team is :canceled(_, _)
-        or is_canceled_in(calendars.team, versions.director),
-      team: versions.director is :canceled(_, _)
-        or is_canceled_in(calendars.director, versions.team),
+      director: is_revival(:director, versions, calendars),
+      team: is_revival(:team, versions, calendars),
     },
   }
+}
+
+fn is_revival(side: Side, versions: Both<Version>, calendars: Calendars) -> Bool {
+  versions.of(side.other()) is :canceled(_, _)
+    or is_canceled_in(calendars.of(side.other()), versions.of(side))
 }
 
 pub fn is_canceled_in(calendar: [Series], version: Version) -> Bool {
   :held(meeting, planned) = version else return false
   cancels(calendar, meeting.title, planned) or cancels(calendar, meeting.title, meeting.day)
+}
+
+// Whether the calendars still give grounds for a dispute, which doesn't depend on any period. Each
+// has to say what it said, lack the other's meeting, and have the cancellation that marked that.
+pub fn stands(dispute: Dispute, calendars: Calendars) -> Bool {
+  stands_for(:director, dispute, calendars) and stands_for(:team, dispute, calendars)
+}
+
+fn stands_for(side: Side, dispute: Dispute, calendars: Calendars) -> Bool {
+  version = dispute.versions.of(side)
+  if version is :held(meeting, _) and holds(calendars.of(side.other()), meeting) { return false }
+  says(calendars.of(side), version)
+    and dispute.is_revival.of(side) == is_revival(side, dispute.versions, calendars)
 }

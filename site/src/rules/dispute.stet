@@ -1,12 +1,24 @@
 // A dispute is one date on which the two calendars disagree about a meeting.
 import json { Json }
 import ./days { Day, Period }
-import ./series { Meeting }
+import ./series { Meeting, Series }
 import ./sides { Both, Side }
 
 // What one calendar says about that meeting.
 pub type Version = held(meeting: Meeting, planned: Day) | canceled(title: Text, day: Day) | absent
 pub Version is Json
+
+// What a series says about one of its planned dates.
+pub fn Version.of(series: Series, planned: Day) -> Version {
+  if series.meeting_for(planned) is some(meeting) { return :held(meeting, planned) }
+  if series.cancels(planned) { :canceled(series.title, planned) } else { :absent }
+}
+
+// Whether one of a calendar's series says this. It takes none to say that a meeting is absent.
+pub fn says(calendar: [Series], version: Version) -> Bool {
+  (some(title), some(planned)) = (version.title(), version.planned()) else return true
+  calendar.any(series => series.title == title and Version.of(series, planned) == version)
+}
 
 pub fn Version.meeting(self) -> Meeting? {
   if self is :held(meeting, _) { meeting } else { none }
@@ -39,6 +51,14 @@ pub data Dispute is Json {
 }
 
 pub fn Dispute.meeting(self, side: Side) -> Meeting? { @versions.of(side).meeting() }
+
+// Returns the days that its meetings are held on, planned for or canceled on.
+pub fn Dispute.dates(self) -> List<Day> {
+  Both { director, team } = @versions
+  [director.planned(), director.meeting()?.day, team.planned(), team.meeting()?.day].filter_map(
+    it => it
+  )
+}
 
 // A dispute is dated by the earlier of its meetings. So one that's dated after some day can't
 // reach back before it, however far a meeting was moved.

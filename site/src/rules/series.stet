@@ -105,6 +105,11 @@ pub spec fn produces(calendar: [Series], meeting: Meeting) -> Bool {
   }
 }
 
+pub fn holds(calendar: [Series], meeting: Meeting) -> Bool {
+  that_day = Period { first: meeting.day, last: meeting.day }
+  calendar.any(series => series.title == meeting.title and series.meetings(that_day).has(meeting))
+}
+
 // Returns every meeting that a calendar holds in a period.
 pub fn expand(calendar: [Series], period: Period) -> List<Meeting> {
   claim every meeting: Meeting {

@@ -1,8 +1,9 @@
 // All that the page keeps. The rest is worked out from this.
 import json { Json }
 import ./choices { Choices }
-import ./compare { Calendars, Comparison, compare }
+import ./compare { Calendars, Comparison, compare, stands }
 import ./days { Day, Period }
+import ./dispute { Dispute }
 import ./months
 import ./pairing
 import ./series { Series }
@@ -31,13 +32,26 @@ pub fn Workspace.blank(today: Day) -> Workspace {
   }
 }
 
-// The choices for disputes that the change ends are forgotten. Otherwise a meeting that was once
-// brought back would come back unasked if it were canceled a second time.
+// The choices for disputes that the change ends are forgotten, in the period or out of it.
+// Otherwise a meeting that was once brought back would come back unasked if it were canceled again.
 pub fn Workspace.set_calendar(edit self, side: Side, take calendar: List<Series>, home: Str) {
   @home_zone = home
   before = Set.of(comparison_of(@calendars, @period, home).disputes)
+  unseen = @choices.settled().filter(dispute => not before.has(dispute))
+
+  // A yes can come after another tab has ended its dispute, and this change may start that again.
+  @choices.forget(ended(unseen, @calendars, home))
   @calendars.of(side) = calendar
+  @choices.forget(ended(unseen, @calendars, home))
   @choices.forget(before.difference(Set.of(comparison_of(@calendars, @period, home).disputes)))
+}
+
+// Returns those of the disputes that the calendars give no grounds for.
+fn ended(disputes: [Dispute], calendars: Calendars, home: Str) -> Set<Dispute> {
+  dates = disputes.flat_map(dispute => dispute.dates())
+  first = dates.first() else return Set()
+  local = at_home(spelling.unified(calendars), Period { first, last: first }.with_days(dates), home)
+  Set.of(disputes.filter(dispute => not stands(dispute, local)))
 }
 
 pub fn comparison_of(calendars: Calendars, period: Period, home: Str) -> Comparison {

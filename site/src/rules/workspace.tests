@@ -118,3 +118,87 @@ test "a title's spelling doesn't depend on the period" {
   within = period("01-01", each("01-31", "12-31"))
   expect comparison_of(calendars, within, "UTC").disputes[0].title == "SYNC"
 }
+
+// What a calendar does with its Sync of 12 April.
+type Plan = held | skipped | skipped_and_single | moved
+
+fn sync_with(plan: Plan, is_abroad: Bool) -> List<Series> {
+  // Nine o'clock UTC is eleven on Sunday night in Honolulu.
+  (first, date, at) = if is_abroad { ("01-03", "04-11", 23) } else { ("01-04", "04-12", 9) }
+  sync = Series { ..weekly(first, at: at), zone: if is_abroad { "Pacific/Honolulu" } else { none } }
+  match plan {
+    :held => [sync]
+    :skipped => [skipping(sync, date)]
+    :skipped_and_single => [skipping(sync, date), Series { ..weekly("04-12"), repeat: :once }]
+    :moved => [moving(sync, date, "04-14")]
+  }
+}
+
+// Whether the director has canceled it and the team holds it that day, however that's written.
+fn is_canceled(plans: Both<Plan>) -> Bool {
+  plans.director == :skipped and plans.team is :held | :skipped_and_single
+}
+
+type Step = plan(Side, Plan) | narrow | widen | say_yes
+type Steps = List<Step> where it.size <= 12
+
+// The director has canceled 12 April, and it's been brought back, before the steps begin.
+fn expect_yes_to_last_as_long(steps: [Step], is_abroad: Both<Bool>) {
+  var workspace = Workspace { calendars: Both { director: [], team: [] }, period: half_year }
+  var plans = Both { director: Plan.held, team: Plan.held }, has_yes = false
+  start: List<Step> = [:plan(:team, :held), :plan(:director, :skipped), :say_yes]
+  for step in start + steps {
+    match step {
+      :plan(side, plan) => {
+        workspace.set_calendar(side, sync_with(plan, is_abroad.of(side)), "UTC")
+        plans.of(side) = plan
+        has_yes = has_yes and is_canceled(plans)
+      }
+      :narrow => workspace.period = period("01-01", "01-31")
+      :widen => workspace.period = half_year
+      :say_yes => for dispute in comparison_of(
+        workspace.calendars,
+        workspace.period,
+        "UTC",
+      ).disputes {
+        workspace.choices.revive(dispute, :team)
+        has_yes = is_canceled(plans)
+      }
+    }
+
+    if is_canceled(plans) {
+      chosen = workspace.choices.chosen(comparison_of(workspace.calendars, half_year, "UTC"))
+      expect chosen.any(meeting => meeting.day == day("04-12")) == has_yes
+    }
+  }
+}
+
+test "a yes lasts just as long as its cancellation, whatever the period" (
+  steps: Steps,
+  is_abroad: Both<Bool>,
+) {
+  expect_yes_to_last_as_long(steps, is_abroad)
+}
+
+test "so it does through each edit that's made and taken back outside the period" {
+  (side, usual) = each((Side.director, Plan.skipped), (:team, :held))
+  steps: List<Step> = [:narrow, :plan(side, Plan.all[each(0..4)]), :plan(side, usual), :widen]
+  expect_yes_to_last_as_long(steps, Both { director: each(false, true), team: each(false, true) })
+}
+
+test "an edit to one title keeps every choice for another, in the period or out of it" (
+  sketches: Both<[Sketch; 2]>,
+  start: u8,
+) {
+  team = drawn(sketches.team).map(it => Series { ..it, zone: "Pacific/Kiritimati" })
+  calendars = Both { director: drawn(sketches.director), team }
+  first = day("01-01") + start
+  var workspace = Workspace { calendars, period: Period { first, last: first + 6 } }
+  for dispute in comparison_of(calendars, half_year, "UTC").disputes {
+    workspace.choices.revive(dispute, :both)
+  }
+
+  before = copy workspace.choices
+  workspace.set_calendar(:director, calendars.director + named("Chat", "Annex"), "UTC")
+  expect workspace.choices == before
+}

@@ -13,15 +13,19 @@ fn event(title: Str, schedule: Str, skips: [Str] = []) -> Text {
 // Pastes two calendars over the example, whose period is the first half of 2027.
 fn comparing(director: Str, team: Str) -> BrowserTab {
   tab = open_tab("/")
+  paste_over(tab, [("director", director), ("team", team)])
+  tab
+}
+
+fn paste_over(tab: BrowserTab, calendars: [(Str, Str)]) {
   tab.click(role(:tab, "Calendars"))
-  for (side, text) in [("director", director), ("team", team)] {
+  for (side, text) in calendars {
     tab.click("Paste into the {side}'s calendar")
     tab.paste("Events", text)
     tab.click("Replace calendar")
   }
 
   tab.click(role(:tab, "Differences"))
-  tab
 }
 
 fn sentences(tab: BrowserTab) -> List<Text> { tab.texts(css(".sentence")) }
@@ -177,4 +181,32 @@ test "a canceled month's meeting needs a yes, whichever way its move is written"
   expect merged_days(tab) == dates(["01-29", "02-26", "03-26", "05-28", "06-25"])
   bring_back(tab, "5 Apr")
   expect merged_days(tab) == dates(["01-29", "02-26", "03-26", "04-29", "05-28", "06-25"])
+}
+
+const held_sync = event("Sync", mondays)
+const canceled_sync = event("Sync", mondays, skips: ["12 Apr"])
+
+test "a date that's canceled again while it's outside the period needs another yes" {
+  set_time_limit(120s)
+  tab = comparing(canceled_sync, held_sync)
+  bring_back(tab, "12 Apr")
+  expect badges(tab) == ["Settled"]
+  tab.type("through", "2027-01-31")
+  tab.click("Compare")
+  paste_over(tab, [("director", held_sync), ("director", canceled_sync)])
+  tab.type("through", "2027-06-30")
+  tab.click("Compare")
+  expect badges(tab) == ["1 to settle"]
+  expect merged_days(tab) == weeks("01-04", "06-28", without: ["04-12"])
+}
+
+test "a yes that comes after another tab has removed the skip doesn't count for the next one" {
+  set_time_limit(120s)
+  one = comparing(canceled_sync, held_sync)
+  two = open_tab("/")
+  use(one, "team")
+  paste_over(two, [("director", held_sync)])
+  one.click("Bring it back")
+  paste_over(two, [("director", canceled_sync)])
+  expect badges(one) == ["1 to settle"] and badges(two) == ["1 to settle"]
 }
