@@ -7,6 +7,8 @@ It's written in Stet, whose pages are experimental. It has only been tried in Ch
     stet run --watch    # serves the page
     stet prove --thorough && stet test --thorough --scripts
 
+With `--scripts`, the tests need python3 and python-dateutil.
+
 ## Using it
 
 The page opens on an example. Set the period at the top, of up to two years.
@@ -33,7 +35,7 @@ The page opens on an example. Set the period at the top, of up to two years.
 
 **Settling never silently revives a canceled meeting.** It's proved that a differing meeting is marked if the other calendar cancels that title on its date, that settling never brings a marked meeting back, and that the page revives one only after a yes in a dialog. Following a cancellation through a move or a change of day depends on the pairing below, and is only tested.
 
-The proofs take the meaning of a repeat (`Repeat.falls_on`, `Series.meeting_for`), a cancellation, a scope and a choice as definitions, which are tested against dates worked out by hand. All that comes before and after is only tested too: reading and writing text and .ics, the form, time zones, matching capitals, saving, and what's drawn. The .ics tests use hand-written events, and no calendar app has been tried.
+The proofs take the meaning of a repeat (`Repeat.falls_on`, `Series.meeting_for`), a cancellation, a scope and a choice as definitions, which are tested against dates worked out by hand. All that comes before and after is only tested too: reading and writing text and .ics, the form, time zones, matching capitals, saving, and what's drawn. test/download.py takes generated .ics calendars from pasting to downloading, and has python-dateutil expand both ends. No calendar app has been tried.
 
 ## Which meetings stand for each other
 
@@ -57,7 +59,7 @@ These rules are only tested. Generated changes of day and moves in both forms, w
 - A date that isn't settled is left out of the merged calendar, and the page asks before exporting one like that.
 - A skipped date or a canceled event is a cancellation. A series that just ends sooner isn't. A skip with a single event on another day equals a move, but against an unmoved meeting it shows as a cancellation and an extra meeting.
 - If an edit changes what either calendar says about a date, that date has to be settled again, even if it's outside the period at the time. A yes lasts only as long as the cancellation that it answered.
-- Times are compared in the device's zone, as it was when the calendars were entered. The download's times name no zone.
+- Times are compared in the device's zone, as it was when the calendars were entered. The download's times name no zone, and a control character in a title or a place becomes a space there.
 - A pasted event that can't be read exactly, such as one that repeats hourly, is reported and left out.
 
 ## The code

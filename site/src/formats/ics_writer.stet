@@ -93,8 +93,15 @@ fn start_of(day: Day, slot: Slot) -> Text {
   if slot.is_all_day() { date } else { "{date}T{words.clock(slot.start).replace(":", "")}00" }
 }
 
+// A control character that was pasted becomes a space, since an app may take it for a line's end.
 fn escaped(text: Str) -> Text {
-  text.replace(`\`, `\\`).replace(";", `\;`).replace(",", `\,`)
+  var written = ""
+  for char in text.chars {
+    if char is '\\' | ';' | ',' { written.push('\\') }
+    written.push_char(if char < ' ' or char == '\u{7f}' { ' ' } else { char })
+  }
+
+  written
 }
 
 fn folded(line: Str) -> Text {

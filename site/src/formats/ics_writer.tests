@@ -36,3 +36,8 @@ test "whole days are dates, and a long title is escaped and folded" {
   expect text.lines().all(line => line.size <= 75)
   expect text.replace("\r\n ", "").contains(`é\,`.repeat(40))
 }
+
+test "a pasted title can't add a line to the download" {
+  series = Series { ..weekly("01-04"), title: "Sync\rSTATUS:CANCELLED" }
+  expect write([series], Moment.epoch()).contains("\r\nSUMMARY:Sync STATUS:CANCELLED\r\n")
+}
