@@ -35,13 +35,22 @@ pub fn Selection.covers(self, other: Dispute) -> Bool {
 // A choice is filed under all that the two calendars said. So if either changes its mind about a
 // date, as by canceling it, that date is open again, and the other choices stand.
 pub type Choices { made: Map<Dispute, Choice> }
+  // Nothing else brings a canceled meeting back, even a method that's added later.
+  claim every method except [revive] {
+    every dispute: Dispute { not (old self).would_revive(dispute, @get(dispute)) }
+  }
+
 pub Choices is Json
 
 pub fn Choices.new() -> Choices { Choices { made: Map() } }
 
 pub fn Choices.get(self, dispute: Dispute) -> Choice? { @made.get(dispute) }
 
-pub fn Choices.settled(self) -> List<Dispute> { @made.keys() }
+pub fn Choices.settled(self) -> List<Dispute> {
+  claim every dispute: Dispute { result.has(dispute) == (@get(dispute) is not none) }
+
+  @made.keys()
+}
 
 pub fn Choices.count_open(self, disputes: [Dispute]) -> Int {
   disputes.count(dispute => @get(dispute) is none)
@@ -105,6 +114,10 @@ pub fn Choices.revive(edit self, dispute: Dispute, choice: Choice) {
 }
 
 pub fn Choices.forget(edit self, disputes: Set<Dispute>) {
+  claim every dispute: Dispute {
+    @get(dispute) == if disputes.has(dispute) { none } else { (old self).get(dispute) }
+  }
+
   @made.retain((dispute, _) => not disputes.has(dispute))
 }
 

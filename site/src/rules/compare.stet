@@ -47,6 +47,11 @@ pub fn compare(calendars: Calendars, period: Period) -> Comparison {
     }
   }
 
+  // What a dispute shows is what the calendars say, and a mark always has a cancellation behind it.
+  claim every found in result.disputes {
+    every side: Side { is_true_of(side, found, calendars) }
+  }
+
   window = pairing.window(calendars, period)
   director = Set.of(expand(calendars.director, window))
   team = Set.of(expand(calendars.team, window))
@@ -63,15 +68,16 @@ pub fn compare(calendars: Calendars, period: Period) -> Comparison {
 
 // However two calendars are written, they have no disputes exactly if they hold the same meetings.
 pub proof fn equal_however_written(calendars: Calendars, period: Period) {
-  claim compare(calendars, period).disputes.is_empty() == every meeting: Meeting {
-    if period.has(meeting.day) {
-      produces(calendars.director, meeting) == produces(calendars.team, meeting)
+  claim if compare(calendars, period) returns comparison {
+    comparison.disputes.is_empty() == every meeting: Meeting {
+      if period.has(meeting.day) {
+        produces(calendars.director, meeting) == produces(calendars.team, meeting)
+      }
     }
   }
 
   // Any dispute holds a meeting that tells the two apart.
-  disputes = compare(calendars, period).disputes
-  if disputes.first() is some(found) {
+  if compare(calendars, period) returns comparison and comparison.disputes.first() is some(found) {
     side: Side = if found.versions.director.is_held_in(period) { :director } else { :team }
     if found.meeting(side) is some(meeting) { prove is_only_in(calendars, side, meeting) }
   }
@@ -86,13 +92,15 @@ fn unmatched_versions(calendar: [Series], others: Set<Meeting>, window: Period) 
     }
   }
 
+  claim every version in result { says(calendar, version) }
+
   held_versions(planned_days(calendar, window), others) + cancellations(calendar, window)
 }
 
 fn held_versions(planned: Map<Meeting, Day>, others: Set<Meeting>) -> List<Version> {
   claim every meeting, day in planned { others.has(meeting) or result.has(:held(meeting, day)) }
   claim every version in result {
-    version is :held(meeting, _) and planned.has(meeting) and not others.has(meeting)
+    version is :held(meeting, day) and planned.get(meeting) == day and not others.has(meeting)
   }
 
   meetings = planned.keys().filter(meeting => not others.has(meeting)).sorted()
@@ -104,6 +112,8 @@ fn planned_days(calendar: [Series], window: Period) -> Map<Meeting, Day> {
   claim every meeting: Meeting {
     if window.has(meeting.day) { result.has(meeting) == produces(calendar, meeting) }
   }
+
+  claim every meeting, day in result { says(calendar, :held(meeting, day)) }
 
   occurrences = calendar.flat_map(series => series.occurrences(window))
   prove every meeting: Meeting {
@@ -117,7 +127,7 @@ fn planned_days(calendar: [Series], window: Period) -> Map<Meeting, Day> {
 }
 
 fn cancellations(calendar: [Series], window: Period) -> List<Version> {
-  claim every version in result { version is :canceled(_, _) }
+  claim every version in result { version is :canceled(_, _) and says(calendar, version) }
 
   var found = Set<Version>()
   for series in calendar {
@@ -205,15 +215,18 @@ pub fn is_canceled_in(calendar: [Series], version: Version) -> Bool {
   cancels(calendar, meeting.title, planned) or cancels(calendar, meeting.title, meeting.day)
 }
 
-// Whether the calendars still give grounds for a dispute, which doesn't depend on any period. Each
-// has to say what it said, lack the other's meeting, and have the cancellation that marked that.
+// Whether a calendar says what a dispute shows for it, and its meeting is rightly marked.
+pub fn is_true_of(side: Side, dispute: Dispute, calendars: Calendars) -> Bool {
+  says(calendars.of(side), dispute.versions.of(side))
+    and dispute.is_revival.of(side) == is_revival(side, dispute.versions, calendars)
+}
+
+// Whether the calendars give grounds for a dispute, which doesn't depend on any period.
 pub fn stands(dispute: Dispute, calendars: Calendars) -> Bool {
   stands_for(:director, dispute, calendars) and stands_for(:team, dispute, calendars)
 }
 
 fn stands_for(side: Side, dispute: Dispute, calendars: Calendars) -> Bool {
-  version = dispute.versions.of(side)
-  if version is :held(meeting, _) and holds(calendars.of(side.other()), meeting) { return false }
-  says(calendars.of(side), version)
-    and dispute.is_revival.of(side) == is_revival(side, dispute.versions, calendars)
+  is_agreed = dispute.meeting(side) is some(meeting) and holds(calendars.of(side.other()), meeting)
+  not is_agreed and is_true_of(side, dispute, calendars)
 }

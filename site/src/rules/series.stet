@@ -106,6 +106,8 @@ pub spec fn produces(calendar: [Series], meeting: Meeting) -> Bool {
 }
 
 pub fn holds(calendar: [Series], meeting: Meeting) -> Bool {
+  claim result == produces(calendar, meeting)
+
   that_day = Period { first: meeting.day, last: meeting.day }
   calendar.any(series => series.title == meeting.title and series.meetings(that_day).has(meeting))
 }
