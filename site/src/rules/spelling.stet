@@ -1,24 +1,157 @@
 // "Team Lunch" and "team lunch" are the same meeting, and likewise for places.
 import unicode
 import ./compare { Calendars }
-import ./sides { Side }
+import ./days { Day }
+import ./series { Exception, Meeting, Series, Slot }
+import ./sides { Both, Side }
 
-// Spells each title and each place as it's first written, with the director's calendar first.
-pub fn unified(take calendars: Calendars) -> Calendars {
-  var titles = Map<Text, Text>(), places = Map<Text, Text>()
-  for side in Side.all {
-    for edit series in calendars.of(side) {
-      respell(edit series.title, edit titles)
-      respell(edit series.slot.place, edit places)
-      for _, edit exception in series.exceptions {
-        if edit exception is :move(_, slot) { respell(edit slot.place, edit places) }
+// Two names are the same if their keys are.
+fn key(name: Str) -> Text { unicode.name_key(name.words().list().join(" ")) }
+
+// Whether two meetings differ at most in how their titles and places are spelled.
+pub spec fn is_same(a: Meeting, b: Meeting) -> Bool {
+  (a.day, a.slot.start, a.slot.minutes) == (b.day, b.slot.start, b.slot.minutes)
+    and key(a.title) == key(b.title)
+    and key(a.slot.place) == key(b.slot.place)
+}
+
+// Whether two series have the same meetings and cancellations, in the same zone.
+spec fn says_the_same(a: Series, b: Series) -> Bool {
+  opaque
+
+  key(a.title) == key(b.title)
+    and (a.zone, a.slot.start, a.slot.minutes) == (b.zone, b.slot.start, b.slot.minutes)
+    and every planned: Day {
+      a.cancels(planned) == b.cancels(planned)
+        and match (a.meeting_for(planned), b.meeting_for(planned)) {
+          (some(left), some(right)) => is_same(left, right)
+          (left, right) => left == right
+        }
+    }
+}
+
+// Whether what's the same in two series is also spelled alike.
+spec fn are_spelled_alike(a: Series, b: Series) -> Bool {
+  (a.title == b.title or key(a.title) != key(b.title)) and every first: Day {
+    every second: Day {
+      if a.meeting_for(first) is some(left) and b.meeting_for(second) is some(right) {
+        left.slot.place == right.slot.place or key(left.slot.place) != key(right.slot.place)
       }
     }
   }
-
-  calendars
 }
 
-fn respell(edit name: Text, edit seen: Map<Text, Text>) {
-  name = seen.get_or_insert(unicode.name_key(name.words().list().join(" ")), name)
+// Spells each title and each place as it's first written, with the director's calendar first.
+pub fn unified(calendars: Calendars) -> Calendars {
+  // No meeting or cancellation is lost, added or changed.
+  claim every side: Side {
+    result.of(side).size == calendars.of(side).size and every index in 0..calendars.of(side).size {
+      says_the_same(calendars.of(side)[index], result.of(side)[index])
+    }
+  }
+
+  // No difference of spelling is left.
+  claim every a in result.director + result.team {
+    every b in result.director + result.team { are_spelled_alike(a, b) }
+  }
+
+  all = calendars.director + calendars.team
+  titles = Spellings.among(all.map(series => series.title))
+  places = Spellings.among(all.flat_map(series => places_in(series)))
+  Both {
+    director: all_respelled(calendars.director, titles, places),
+    team: all_respelled(calendars.team, titles, places),
+  }
+}
+
+fn all_respelled(calendar: [Series], titles: Spellings, places: Spellings) -> List<Series> {
+  proved require every series in calendar { has_spellings(series, titles, places) }
+  claim result.size == calendar.size
+  claim every index in 0..calendar.size { says_the_same(calendar[index], result[index]) }
+  claim every series in result { keeps_to(series, titles, places) }
+
+  calendar.map(series => respelled(series, titles, places))
+}
+
+spec fn has_spellings(series: Series, titles: Spellings, places: Spellings) -> Bool {
+  titles.chosen.has(series.title) and every planned: Day {
+    if series.meeting_for(planned) is some(meeting) { places.chosen.has(meeting.slot.place) }
+  }
+}
+
+spec fn keeps_to(series: Series, titles: Spellings, places: Spellings) -> Bool {
+  titles.is_chosen(series.title) and every planned: Day {
+    if series.meeting_for(planned) is some(meeting) { places.is_chosen(meeting.slot.place) }
+  }
+}
+
+fn places_in(series: Series) -> List<Text> {
+  claim every planned: Day {
+    if series.meeting_for(planned) is some(meeting) { result.has(meeting.slot.place) }
+  }
+
+  moved = series.exceptions.values()
+    .filter_map(it => if it is :move(_, slot) { some(slot.place) } else { none })
+  [series.slot.place] + moved
+}
+
+// The spelling to use in place of each name.
+type Spellings { chosen: Map<Text, Text> }
+  claim every name, spelled in @chosen { key(spelled) == key(name) }
+  claim every _, a in @chosen {
+    every _, b in @chosen {
+      if key(a) == key(b) { a == b }
+    }
+  }
+
+fn Spellings.among(names: [Text]) -> Spellings {
+  claim every name in names { result.chosen.has(name) }
+
+  var first = Map<Text, Text>(), chosen = Map<Text, Text>()
+  for name in names {
+    invariant every named, spelled in first { key(spelled) == named }
+    invariant every given, spelled in chosen { first.get(key(given)) == spelled }
+
+    chosen[name] = first.get_or_insert(key(name), name)
+  }
+
+  Spellings { chosen }
+}
+
+spec fn Spellings.is_chosen(self, name: Str) -> Bool {
+  any _, spelled in @chosen { spelled == name }
+}
+
+fn Spellings.of(self, name: Str) -> Text { @chosen.get(name) else name }
+
+fn Spellings.in_slot(self, slot: Slot) -> Slot { Slot { ..slot, place: @of(slot.place) } }
+
+fn Spellings.in_exception(self, exception: Exception) -> Exception {
+  if exception is :move(day, slot) { :move(day, @in_slot(slot)) } else { :skip }
+}
+
+fn respelled(series: Series, titles: Spellings, places: Spellings) -> Series {
+  claim says_the_same(series, result)
+  claim if has_spellings(series, titles, places) { keeps_to(result, titles, places) }
+
+  var changed = Series {
+    ..series,
+    title: titles.of(series.title),
+    slot: places.in_slot(series.slot),
+  }
+
+  for planned, exception in series.exceptions {
+    invariant every day: Day {
+      changed.exceptions.get(day)
+        == if _rest.has(day) {
+          series.exceptions.get(day)
+        } else {
+          series.exceptions.get(day).map(it => places.in_exception(it))
+        }
+    }
+
+    changed.exceptions[planned] = places.in_exception(exception)
+  }
+
+  changed
 }

@@ -1,0 +1,5 @@
+// The claims take `key` as the definition of the same name.
+test "only capitals, spacing and how an accent is typed are ignored" {
+  expect key("Café 2") == key(each("CAFÉ 2", " café \t 2 ", "Cafe\u{301} 2"))
+  expect key("Café 2") != key(each("Cafe 2", "Café2", "Café 3", "Café 2.", "Café", ""))
+}
