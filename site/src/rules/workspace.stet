@@ -68,7 +68,7 @@ fn at_home(calendars: Calendars, period: Period, home: Str) -> Calendars {
   calendars.map(calendar => calendar.flat_map(series => {
     window = if series.is_canceled { with_origins } else { paired }
     is_monthly = series.repeat is :monthly(_, _)
-    zones.localized([series], home, window.widened(if is_monthly { months.horizon } else { 0 }))
+    zones.localized(series, home, window.widened(if is_monthly { months.horizon } else { 0 }))
   }))
 }
 

@@ -4,12 +4,15 @@ import time
 import tzdata
 import zone { Zone }
 import ./days { Day, Period }
+import ./dispute { Version, says }
 import ./series { Meeting, MinuteOfDay, Series, Slot, single_event }
 
 // Two zones' clocks can be 26 hours apart.
 pub const max_days_apart = 2
 
 pub fn convert(day: Day, minute: MinuteOfDay, from: Zone, to: Zone) -> (Day, MinuteOfDay) {
+  claim (result.0 - day).abs() <= max_days_apart
+
   wall = zone.LocalTime {
     date: days.date(day),
     time: time.TimeOfDay.from_ms_since_midnight(minute * 60_000),
@@ -21,17 +24,82 @@ pub fn convert(day: Day, minute: MinuteOfDay, from: Zone, to: Zone) -> (Day, Min
   }
 
   local = to.to_local(moment)
-  (days.from_date(local.date) else day, local.time.hour * 60 + local.time.minute)
+  local_day = days.from_date(local.date) else day
+  if (local_day - day).abs() > max_days_apart { panic("no two zones are that far apart") }
+  (local_day, local.time.hour * 60 + local.time.minute)
 }
 
-// Replaces each series of another zone with an event at home for each date in the window.
-pub fn localized(calendar: [Series], home: Str, window: Period) -> List<Series> {
-  calendar.flat_map(series => {
-    name = series.zone else return [series]
-    (from, to) = (load(name), load(home))
-    far = series.exceptions.keys().filter(day => not window.has(day) and series.is_planned(day))
-    (series.planned_days(window) + far).map(day => local_event(series, day, from, to))
-  })
+// What a series says about one of its planned dates, by the clock at home. This is the definition
+// of a series from another zone.
+pub fn version_at_home(series: Series, planned: Day, home: Str) -> Version? {
+  if not series.is_planned(planned) { return none }
+  name = series.zone else return Version.of(series, planned)
+  local_version(series, planned, load(name), load(home))
+}
+
+fn local_version(series: Series, planned: Day, from: Zone, to: Zone) -> Version? {
+  local_day = local_meeting(series.title, planned, series.slot, from, to).day
+  match series.meeting_for(planned) {
+    some(held) => :held(local_meeting(held.title, held.day, held.slot, from, to), local_day)
+    none => :canceled(series.title, local_day)
+  }
+}
+
+// Replaces a series of another zone with an event at home for each date in the window.
+pub fn localized(series: Series, home: Str, window: Period) -> List<Series> {
+  // No date in the window is lost, and no skip or move anywhere.
+  claim every planned: Day {
+    if version_at_home(series, planned, home) is some(version)
+        and (window.has(planned) or series.exceptions.has(planned)) {
+      says(result, version)
+    }
+  }
+
+  // Nothing is added.
+  claim every version: Version {
+    if version != :absent and says(result, version) {
+      any planned: Day { version_at_home(series, planned, home) == version }
+    }
+  }
+
+  name = series.zone else return [series]
+  (from, to) = (load(name), load(home))
+  far = series.exceptions.keys().filter(day => not window.has(day) and series.is_planned(day))
+  dates = series.planned_days(window) + far
+  prove every day: Day {
+    dates.has(day) == (series.is_planned(day) and (window.has(day) or series.exceptions.has(day)))
+  }
+
+  prove every day in dates {
+    version_at_home(series, day, home) == local_version(series, day, from, to)
+  }
+
+  local_events(series, dates, from, to)
+}
+
+fn local_events(series: Series, dates: [Day], from: Zone, to: Zone) -> List<Series> {
+  proved require every day in dates { series.is_planned(day) }
+  claim every day in dates {
+    local_version(series, day, from, to) is some(version) and says(result, version)
+  }
+
+  claim every version: Version {
+    if version != :absent and says(result, version) {
+      any day in dates { local_version(series, day, from, to) == version }
+    }
+  }
+
+  events = dates.map(day => local_event(series, day, from, to))
+  prove every index in 0..dates.size {
+    local_version(series, dates[index], from, to) == Version.of(events[index], events[index].first)
+  }
+
+  prove every event in events { says(events, Version.of(event, event.first)) }
+  prove every event in events {
+    every day: Day { day == event.first or Version.of(event, day) == :absent }
+  }
+
+  events
 }
 
 pub fn load(name: Str) -> Zone {
@@ -41,6 +109,10 @@ pub fn load(name: Str) -> Zone {
 pub fn is_known(name: Str) -> Bool { tzdata.load(name) is not none }
 
 fn local_event(series: Series, planned: Day, from: Zone, to: Zone) -> Series {
+  proved require series.is_planned(planned)
+  claim local_version(series, planned, from, to) == Version.of(result, result.first)
+  claim every day: Day { result.is_planned(day) == (day == result.first) }
+
   var event = single_event(local_meeting(series.title, planned, series.slot, from, to))
 
   // Pairing tells a repeat's dates from single events, so this is a repeat with just one date.
