@@ -38,6 +38,9 @@ pub fn Period.widened(self, margin: u16) -> Period {
 
 // Stretches a period to take in some days.
 pub fn Period.with_days(self, others: [Day]) -> Period {
+  claim result.first <= @first and @last <= result.last
+  claim every day in others { result.has(day) }
+
   Period { first: min(@first, others.min() else @first), last: max(@last, others.max() else @last) }
 }
 

@@ -43,6 +43,11 @@ pub fn Version.is_held_in(self, period: Period) -> Bool {
   self is :held(meeting, _) and period.has(meeting.day)
 }
 
+// Whether it's held in a period, was planned for it or is canceled in it.
+pub spec fn Version.touches(self, period: Period) -> Bool {
+  @is_held_in(period) or (@planned() is some(day) and period.has(day))
+}
+
 pub data Dispute is Json {
   title: Text,
   versions: Both<Version>,

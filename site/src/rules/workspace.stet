@@ -4,12 +4,10 @@ import ./choices { Choices }
 import ./compare { Calendars, Comparison, compare, stands }
 import ./days { Day, Period }
 import ./dispute { Dispute }
-import ./months
-import ./pairing
-import ./series { Series }
+import ./home_time { cancels_at_home, holds_at_home, says_at_home }
+import ./series { Meeting, Series }
 import ./sides { Both, Side }
 import ./spelling
-import ./zones { max_days_apart }
 
 // Two years is as much as a timeline can show.
 pub type ComparedPeriod = Period where 0 <= it.last - it.first < 731
@@ -50,32 +48,65 @@ pub fn Workspace.set_calendar(edit self, side: Side, take calendar: List<Series>
 fn ended(disputes: [Dispute], calendars: Calendars, home: Str) -> Set<Dispute> {
   dates = disputes.flat_map(dispute => dispute.dates())
   first = dates.first() else return Set()
-  local = at_home(spelling.unified(calendars), Period { first, last: first }.with_days(dates), home)
+  local = home_time.converted(
+    spelling.unified(calendars),
+    Period { first, last: first }.with_days(dates),
+    home,
+  )
   Set.of(disputes.filter(dispute => not stands(dispute, local)))
 }
 
+// This is what the page shows. Its claims are those of `compare`, about the calendars as entered.
 pub fn comparison_of(calendars: Calendars, period: Period, home: Str) -> Comparison {
-  compare(at_home(spelling.unified(calendars), period, home), period)
+  spec spelled = spelling.unified(calendars)
+
+  // The agreed meetings are those that both calendars hold.
+  claim every meeting: Meeting {
+    result.agreed.has(meeting)
+      == (period.has(meeting.day)
+        and holds_at_home(spelled.director, meeting, home)
+        and holds_at_home(spelled.team, meeting, home))
+  }
+
+  // Each of the others is in a dispute, on the side that holds it, and nothing else is.
+  claim every side: Side {
+    every meeting: Meeting {
+      is_only_here = holds_at_home(spelled.of(side), meeting, home)
+        and not holds_at_home(spelled.of(side.other()), meeting, home)
+      if period.has(meeting.day) {
+        is_only_here == any found in result.disputes { found.meeting(side) == meeting }
+      }
+    }
+  }
+
+  // One of the period's meetings is marked if the other calendar cancels it, in whatever zone.
+  claim every found in result.disputes {
+    every side: Side {
+      version = found.versions.of(side)
+      if version.touches(period) and cancels_at_home(spelled.of(side.other()), version, home) {
+        found.is_revival.of(side)
+      }
+    }
+  }
+
+  claim every found in result.disputes { is_true(found, spelled, home) }
+
+  local = home_time.converted(spelling.unified(calendars), period, home)
+  proof home_time.means_the_same(local.director, spelled.director, period, home)
+  proof home_time.means_the_same(local.team, spelled.team, period, home)
+  compare(local, period)
 }
 
-// Converts as much of each series from another zone as comparing the period could look at.
-fn at_home(calendars: Calendars, period: Period, home: Str) -> Calendars {
-  near = period.widened(max_days_apart)
-  paired = pairing.window(calendars, near).widened(max_days_apart)
-
-  // A move's date may shift one way, and the date that cancels it the other.
-  with_origins = paired.with_days(moved_into(near, calendars)).widened(2 * max_days_apart)
-  calendars.map(calendar => calendar.flat_map(series => {
-    window = if series.is_canceled { with_origins } else { paired }
-    is_monthly = series.repeat is :monthly(_, _)
-    zones.localized(series, home, window.widened(if is_monthly { months.horizon } else { 0 }))
-  }))
+// Whether the calendars say what a dispute shows, and have a cancellation for each of its marks.
+spec fn is_true(dispute: Dispute, calendars: Calendars, home: Str) -> Bool {
+  every side: Side {
+    version = dispute.versions.of(side)
+    (version == :absent or says_at_home(calendars.of(side), version, home))
+      and if dispute.is_revival.of(side) { needs_yes(side, dispute, calendars, home) }
+  }
 }
 
-// Returns the dates from which meetings were moved into a period.
-fn moved_into(period: Period, calendars: Calendars) -> List<Day> {
-  (calendars.director + calendars.team).flat_map(
-    series => series.exceptions.keys()
-      .filter(planned => series.exceptions[planned] is :move(day, _) and period.has(day))
-  )
+spec fn needs_yes(side: Side, dispute: Dispute, calendars: Calendars, home: Str) -> Bool {
+  dispute.versions.of(side.other()) is :canceled(_, _)
+    or cancels_at_home(calendars.of(side.other()), dispute.versions.of(side), home)
 }

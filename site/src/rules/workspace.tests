@@ -75,6 +75,17 @@ test "a series that's canceled in another zone holds back a move from far away" 
   expect marks(Both { director: [canceled], team: [team] }, "UTC") == [(day("03-03"), true)]
 }
 
+test "it holds back a move to one of its far dates too" {
+  canceled = Series { ..weekly("09-06"), is_canceled: true, zone: "America/New_York" }
+  march = weekly("03-01", until: "03-01")
+  calendars: Calendars = Both {
+    director: [march, canceled],
+    team: [moving(march, "03-01", "10-04")],
+  }
+
+  expect marks(calendars, "UTC") == [(day("03-01"), true)]
+}
+
 test "a moved meeting that's also written as a single event is held back, in either order" {
   moved = moving(weekly("10-04"), "10-04", "03-03")
   single = Series { ..weekly("03-03"), repeat: :once }

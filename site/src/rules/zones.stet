@@ -10,8 +10,10 @@ import ./series { Meeting, MinuteOfDay, Series, Slot, single_event }
 // Two zones' clocks can be 26 hours apart.
 pub const max_days_apart = 2
 
+fn is_near(day: Day, other: Day) -> Bool { (other - day).abs() <= max_days_apart }
+
 pub fn convert(day: Day, minute: MinuteOfDay, from: Zone, to: Zone) -> (Day, MinuteOfDay) {
-  claim (result.0 - day).abs() <= max_days_apart
+  claim is_near(day, result.0)
 
   wall = zone.LocalTime {
     date: days.date(day),
@@ -25,13 +27,23 @@ pub fn convert(day: Day, minute: MinuteOfDay, from: Zone, to: Zone) -> (Day, Min
 
   local = to.to_local(moment)
   local_day = days.from_date(local.date) else day
-  if (local_day - day).abs() > max_days_apart { panic("no two zones are that far apart") }
+  if not is_near(day, local_day) { panic("no two zones are that far apart") }
   (local_day, local.time.hour * 60 + local.time.minute)
 }
 
 // What a series says about one of its planned dates, by the clock at home. This is the definition
 // of a series from another zone.
 pub fn version_at_home(series: Series, planned: Day, home: Str) -> Version? {
+  // A meeting stays a meeting and a cancellation a cancellation, and neither goes far.
+  claim match result {
+    some(:held(meeting, day)) => series.meeting_for(planned) is some(written)
+      and is_near(written.day, meeting.day)
+      and is_near(planned, day)
+    some(:canceled(_, day)) => series.cancels(planned) and is_near(planned, day)
+    some(:absent) => false
+    none => not series.is_planned(planned)
+  }
+
   if not series.is_planned(planned) { return none }
   name = series.zone else return Version.of(series, planned)
   local_version(series, planned, load(name), load(home))
