@@ -57,13 +57,12 @@ const team = """
   """
 
 pub fn workspace() -> Workspace {
-  Workspace {
-    calendars: Both {
-      director: plain_text.read(director).calendar,
-      team: plain_text.read(team).calendar,
-    },
-    period: Period { first: in_2027(1, 1), last: in_2027(6, 30) },
+  calendars = Both {
+    director: plain_text.read(director).calendar,
+    team: plain_text.read(team).calendar,
   }
+
+  Workspace(calendars, Period { first: in_2027(1, 1), last: in_2027(6, 30) })
 }
 
 fn in_2027(month: Int, day: Int) -> Day { days.of(2027, month, day) else panic("no such date") }

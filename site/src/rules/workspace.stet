@@ -1,9 +1,9 @@
 // All that the page keeps. The rest is worked out from this.
 import json { Json }
 import ./choices { Choices }
-import ./compare { Calendars, Comparison, compare, stands }
+import ./compare { Calendars, Comparison, compare, is_canceled_in, stands }
 import ./days { Day, Period }
-import ./dispute { Dispute }
+import ./dispute { Dispute, says }
 import ./home_time { cancels_at_home, holds_at_home, says_at_home }
 import ./series { Meeting, Series }
 import ./sides { Both, Side }
@@ -12,12 +12,19 @@ import ./spelling
 // Two years is as much as a timeline can show.
 pub type ComparedPeriod = Period where 0 <= it.last - it.first < 731
 
-pub data Workspace is Json {
-  calendars: Calendars,
-  period: ComparedPeriod,
-  choices: Choices = Choices(),
+pub type Workspace {
+  // Other files have to go through `set_calendar`, so that no edit leaves a yes behind.
+  pub readonly calendars: Calendars,
+  pub period: ComparedPeriod,
+  pub choices: Choices = Choices(),
   // The device's zone is kept once there are events, so that traveling doesn't move any.
-  home_zone: Text? = none,
+  pub readonly home_zone: Text? = none,
+}
+
+pub Workspace is Json
+
+pub fn Workspace.new(take calendars: Calendars, period: ComparedPeriod) -> Workspace {
+  Workspace { calendars, period }
 }
 
 // Two empty calendars, to be compared over the six months from the start of this one.
@@ -33,6 +40,28 @@ pub fn Workspace.blank(today: Day) -> Workspace {
 // The choices for disputes that the change ends are forgotten, in the period or out of it.
 // Otherwise a meeting that was once brought back would come back unasked if it were canceled again.
 pub fn Workspace.set_calendar(edit self, side: Side, take calendar: List<Series>, home: Str) {
+  spec was = spelling.unified(old @calendars)
+  claim identical(@calendars.of(side), old calendar) and @period == old @period
+  claim identical(@calendars.of(side.other()), old @calendars.of(side.other()))
+
+  // No yes outlives its cancellation, and none from earlier counts for a new one.
+  claim every dispute: Dispute {
+    if @choices.get(dispute) is not none {
+      is_true(dispute, was, home) and is_true(dispute, spelling.unified(@calendars), home)
+    }
+  }
+
+  // The choices for the disputes that last are kept, and none is made or changed.
+  claim every dispute: Dispute {
+    lasts = if comparison_of(old @calendars, @period, home).disputes.has(dispute) {
+      comparison_of(@calendars, @period, home).disputes.has(dispute)
+    } else {
+      has_grounds(dispute, was, home) and has_grounds(dispute, spelling.unified(@calendars), home)
+    }
+
+    @choices.get(dispute) == if lasts { (old @choices).get(dispute) } else { none }
+  }
+
   @home_zone = home
   before = Set.of(comparison_of(@calendars, @period, home).disputes)
   unseen = @choices.settled().filter(dispute => not before.has(dispute))
@@ -46,13 +75,22 @@ pub fn Workspace.set_calendar(edit self, side: Side, take calendar: List<Series>
 
 // Returns those of the disputes that the calendars give no grounds for.
 fn ended(disputes: [Dispute], calendars: Calendars, home: Str) -> Set<Dispute> {
-  dates = disputes.flat_map(dispute => dispute.dates())
-  first = dates.first() else return Set()
-  local = home_time.converted(
-    spelling.unified(calendars),
-    Period { first, last: first }.with_days(dates),
-    home,
-  )
+  spec spelled = spelling.unified(calendars)
+  claim every dispute: Dispute {
+    result.has(dispute) == (disputes.has(dispute) and not has_grounds(dispute, spelled, home))
+  }
+
+  if disputes.is_empty() { return Set() }
+  first = disputes[0].day()
+  span = Period { first, last: first }.with_days(disputes.flat_map(dispute => dispute.dates()))
+  local = home_time.converted(spelling.unified(calendars), span, home)
+  prove every dispute in disputes {
+    stands(dispute, local) == has_grounds(dispute, spelled, home)
+  } by {
+    prove every day in dispute.dates() { span.has(day) }
+    stands_at_home(dispute, local, spelled, span, home)
+  }
+
   Set.of(disputes.filter(dispute => not stands(dispute, local)))
 }
 
@@ -109,4 +147,49 @@ spec fn is_true(dispute: Dispute, calendars: Calendars, home: Str) -> Bool {
 spec fn needs_yes(side: Side, dispute: Dispute, calendars: Calendars, home: Str) -> Bool {
   dispute.versions.of(side.other()) is :canceled(_, _)
     or cancels_at_home(calendars.of(side.other()), dispute.versions.of(side), home)
+}
+
+// This is what `stands` says, by the clock at home.
+spec fn has_grounds(dispute: Dispute, calendars: Calendars, home: Str) -> Bool {
+  is_true(dispute, calendars, home) and every side: Side {
+    is_agreed = dispute.meeting(side) is some(meeting)
+      and holds_at_home(calendars.of(side.other()), meeting, home)
+    not is_agreed and dispute.is_revival.of(side) == needs_yes(side, dispute, calendars, home)
+  }
+}
+
+proof fn stands_at_home(
+  dispute: Dispute,
+  local: Calendars,
+  calendars: Calendars,
+  span: Period,
+  home: Str,
+) {
+  require every day in dispute.dates() { span.has(day) }
+  require every side: Side {
+    home_time.adds_nothing(local.of(side), calendars.of(side), home)
+      and home_time.loses_nothing(local.of(side), calendars.of(side), span, home)
+  }
+
+  claim stands(dispute, local) == has_grounds(dispute, calendars, home)
+
+  home_time.means_the_same(local.director, calendars.director, span, home)
+  home_time.means_the_same(local.team, calendars.team, span, home)
+  prove every side: Side {
+    if dispute.versions.of(side) is :held(meeting, planned) {
+      span.has(meeting.day) and span.has(planned)
+    }
+  }
+
+  prove every side: Side {
+    version = dispute.versions.of(side)
+    says(local.of(side), version)
+      == (version == :absent or says_at_home(calendars.of(side), version, home))
+  }
+
+  prove every side: Side {
+    version = dispute.versions.of(side)
+    is_canceled_in(local.of(side.other()), version)
+      == cancels_at_home(calendars.of(side.other()), version, home)
+  }
 }
