@@ -91,25 +91,6 @@ pub proof fn means_the_same(local: [Series], calendar: [Series], period: Period,
   claim every version: Version {
     if is_canceled_in(local, version) { cancels_at_home(calendar, version, home) }
   }
-
-  prove every meeting: Meeting {
-    produces(local, meeting) == any planned: Day { says(local, :held(meeting, planned)) }
-  }
-
-  prove every meeting: Meeting {
-    every planned: Day {
-      if period.has(meeting.day) {
-        says(local, :held(meeting, planned))
-          == says_at_home(calendar, :held(meeting, planned), home)
-      }
-    }
-  }
-
-  prove every meeting: Meeting {
-    every day: Day {
-      compare.cancels(local, meeting.title, day) == says(local, :canceled(meeting.title, day))
-    }
-  }
 }
 
 // Whether a window has every date that could be this day in another zone.

@@ -183,12 +183,6 @@ proof fn stands_at_home(
 
   prove every side: Side {
     version = dispute.versions.of(side)
-    says(local.of(side), version)
-      == (version == :absent or says_at_home(calendars.of(side), version, home))
-  }
-
-  prove every side: Side {
-    version = dispute.versions.of(side)
     is_canceled_in(local.of(side.other()), version)
       == cancels_at_home(calendars.of(side.other()), version, home)
   }

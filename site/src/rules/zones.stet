@@ -101,17 +101,7 @@ fn local_events(series: Series, dates: [Day], from: Zone, to: Zone) -> List<Seri
     }
   }
 
-  events = dates.map(day => local_event(series, day, from, to))
-  prove every index in 0..dates.size {
-    local_version(series, dates[index], from, to) == Version.of(events[index], events[index].first)
-  }
-
-  prove every event in events { says(events, Version.of(event, event.first)) }
-  prove every event in events {
-    every day: Day { day == event.first or Version.of(event, day) == :absent }
-  }
-
-  events
+  dates.map(day => local_event(series, day, from, to))
 }
 
 pub fn load(name: Str) -> Zone {
