@@ -1,4 +1,4 @@
-import ../helpers { Sketch, drawn, moving, period, skipping, weekly }
+import ../helpers { Sketch, day, drawn, moving, period, skipping, weekly }
 
 const sample = """
   Sync
@@ -64,4 +64,16 @@ test "an event with a mistake is left out, and its line is named" {
 test "damaged text never panics" (at: u8, junk: Text) {
   start = sample.first_bytes(at)
   _ = read(start + junk + sample[start.size..])
+}
+
+test "a repeat that names no day gives the dates that it should, and is copied with them" {
+  (schedule, dates) = each(
+    ("every weekday from 8 Jan 2027", ["01-08", "01-11", "01-12"]),
+    ("every month from 31 Jan 2027", ["01-31", "03-31", "05-31"]),
+    ("every 2 months from 6 Jan 2027", ["01-06", "03-06", "05-06"]),
+  )
+  calendar = read("Trip\n{schedule} for 3 times\nall day for 2 days").calendar
+  expect series.expand(calendar, days.all_time).map(it => (it.day, Int(it.slot.minutes)))
+    == dates.map(date => (day(date), 2880))
+  expect read(write(calendar)).calendar == calendar
 }

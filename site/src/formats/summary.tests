@@ -110,3 +110,9 @@ test "a change of place names the team's first" {
   expect told([hall], [annex]) == ["The team has it in Annex instead of Hall throughout"]
   expect told([hall], [mondays]) == ["The team has it with no place throughout"]
 }
+
+test "against an unmoved meeting, a skip and a single event are a cancellation and an extra" {
+  single = Series { ..weekly("04-07"), repeat: :once }
+  expect told([mondays], [skipping(mondays, "04-05"), single])
+    == ["The team canceled it on 5 Apr", "Only the team has it on 7 Apr"]
+}

@@ -86,3 +86,14 @@ test "a download with dates unsettled asks first" {
   expect tab.downloads()[0].body
     .contains("RRULE:FREQ=MONTHLY;INTERVAL=1;BYDAY=-1WE;UNTIL=20270630T160000")
 }
+
+test "so does a copy" {
+  tab = open_tab("/")
+  tab.click(test_tabs.role(:tab, "Merged"))
+  tab.click("Copy as text")
+  tab.click("Cancel")
+  expect tab.copied() is none
+  tab.click("Copy as text")
+  tab.click("Continue anyway")
+  expect tab.copied() is some(text) and text.starts_with("Leadership sync\n")
+}
