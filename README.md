@@ -29,13 +29,24 @@ The page opens on an example. Set the period at the top, of up to two years.
 
 **The merged repeats expand to exactly what was chosen.** It's proved that they produce the agreed and the chosen meetings, and no others. The search for short repeats isn't proved: its answer is checked on every call, and a wrong one would be replaced by single events. That the repeats are short is only tested.
 
-**Series that produce the same meetings are equal, however they're written.** It's proved that no date differs exactly when the two calendars produce the same meetings in the period, and that each meeting there that only one produces is offered for settling. Which meetings are paired, and that a shift becomes one sentence, is only tested.
+**Series that produce the same meetings are equal, however they're written.** It's proved that the meetings in the period that both calendars produce are agreed, that just those that only one produces are offered for settling, and that what a difference shows is in that calendar. Which meetings are paired, and that a shift becomes one sentence, is only tested.
 
 **Settling future dates never alters earlier ones.** It's proved that settling a date, or a date and those that follow, adds and removes no meeting before it, even if a later one was moved back.
 
-**Settling never silently revives a canceled meeting.** It's proved that a differing meeting is marked if the other calendar cancels that title on its date, that settling never brings a marked meeting back, and that the page revives one only after a yes in a dialog. Following a cancellation through a move or a change of day depends on the pairing below, and is only tested.
+**Settling never silently revives a canceled meeting.** It's proved that a differing meeting that's held in or planned for the period is marked if the other calendar cancels that title on its date or on the date that it was moved from, that settling never brings a marked meeting back, and that the page revives one only after a yes in a dialog. That the dialog asked about that meeting is only tested. So is following a cancellation through a change of day, or through a move that's written as a single event, since that depends on the pairing below.
 
-The proofs take the meaning of a repeat (`Repeat.falls_on`, `Series.meeting_for`), a cancellation, a scope and a choice as definitions, which are tested against dates worked out by hand. All that comes before and after is only tested too: reading and writing text and .ics, the form, time zones, matching capitals, saving, and what's drawn. test/download.py takes generated .ics calendars from pasting to downloading, and has python-dateutil expand both ends. No calendar app has been tried.
+**A yes lasts only as long as its cancellation.** It's proved that a choice survives an edit, in the period or out of it, only if its meetings and cancellations are there both before and after, and that the choices for differences that last are kept. Undo and a second tab are only tested.
+
+### Where the proofs stop
+
+They're about the calendars as they were entered. It's proved that matching capitals changes only spelling, and that converting zones adds nothing and loses no meeting or cancellation in the period. That a date moves by at most two days between zones is checked on every call.
+
+They take these as definitions, which are only tested:
+
+- A repeat (`Repeat.falls_on`, `Series.meeting_for`) and a time in another zone (`zones.version_at_home`), against dates worked out by hand and against Python's dateutil and zoneinfo.
+- The same name (`spelling.key`), a cancellation, a scope and a choice, against cases worked out by hand.
+
+They say nothing of a call that panics. All that comes before and after is only tested too: reading and writing text and .ics, the form, saving, and what's drawn. test/download.py takes 500 generated .ics calendars from reading to writing, reads each download with a strict reader of its own, and has dateutil expand both ends. No calendar app has been tried.
 
 ## Which meetings stand for each other
 
@@ -58,12 +69,13 @@ These rules are only tested. Generated changes of day and moves in both forms, w
 - The merged repeats stop at the last meeting compared, even if the originals run on, since nothing later was chosen. A chosen meeting that was moved out of the period is kept.
 - A date that isn't settled is left out of the merged calendar, and the page asks before exporting one like that.
 - A skipped date or a canceled event is a cancellation. A series that just ends sooner isn't. A skip with a single event on another day equals a move, but against an unmoved meeting it shows as a cancellation and an extra meeting.
-- If an edit changes what either calendar says about a date, that date has to be settled again, even if it's outside the period at the time. A yes lasts only as long as the cancellation that it answered.
+- A meeting that's written twice counts once, and as moved from the furthest of its dates.
+- If an edit changes what either calendar says about a date, that date has to be settled again, even if it's outside the period at the time.
 - Times are compared in the device's zone, as it was when the calendars were entered. The download's times name no zone, and a control character in a title or a place becomes a space there.
 - A pasted event that can't be read exactly, such as one that repeats hourly, is reported and left out.
 
 ## The code
 
-In site/src, rules/ has the rules and their claims, formats/ reads and writes calendars and sentences, desk.stet holds the state, and views/ draws it.
+In site/src, rules/ has the rules and their claims, formats/ reads and writes calendars and sentences, desk.stet holds the state, and views/ draws it. harness/ lets test/download.py run the page's code.
 
 The page uses Stet's look, tabs, dialogs, toasts, tooltips, shortcuts, icons, uploads, undo, data_table and code_view. It leaves diff_view, which compares how two texts are written, and that's just what mustn't count here. It leaves panes, since the settling panel has to follow its card on a phone.
