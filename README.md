@@ -29,7 +29,7 @@ The page opens on an example. Set the period at the top, of up to two years.
 
 **The merged repeats expand to exactly what was chosen.** It's proved that they produce the agreed and the chosen meetings, and no others. The search for short repeats isn't proved: its answer is checked on every call, and a wrong one would be replaced by single events. That the repeats are short is only tested.
 
-**Series that produce the same meetings are equal, however they're written.** It's proved that the meetings in the period that both calendars produce are agreed, that just those that only one produces are offered for settling, and that what a difference shows is in that calendar. Which meetings are paired, and that a shift becomes one sentence, is only tested.
+**Series that produce the same meetings are equal, however they're written.** It's proved that the meetings in the period that both calendars produce are agreed, that just those that only one produces are offered for settling, and that each meeting or cancellation in a difference is really in its calendar. Which meetings are paired, and that a shift becomes one sentence, is only tested.
 
 **Settling future dates never alters earlier ones.** It's proved that settling a date, or a date and those that follow, adds and removes no meeting before it, even if a later one was moved back.
 
@@ -53,13 +53,13 @@ They say nothing of a call that panics. All that comes before and after is only 
 **Between monthly repeats of one title, the dates planned for the same calendar month stand for each other,** however far apart, whether held or canceled, and even if one is outside the period. Months go by the device's zone.
 
 - The one exception is a series that's always the same number of days away, fewer than seven, such as the last day and the 1st. That's a shift, even across a month's end. "Always" covers each planned date that the calendars don't share, while both are running, up to a year either side of the period. Two series that start in the same month of the period go by month.
-- The limit is a month in which either calendar plans that title more than once. That may stay a guess.
+- The limit is a month in which either calendar plans that title more than once. That may stay a guess, as may a calendar that lists every month as a single event.
 
 Other meetings of one title are paired by the shift, of up to 14 days, that explains the most dates. If two explain as many, a repeat's meetings keep to their weeks. That's a guess: a series that ends on a Friday and starts again ten days later is taken to have moved to the following Monday, and a cancellation follows it there.
 
 **A week or a month that both calendars cancel is no difference,** and doesn't change which of the other meetings stand for each other. Each of its canceled dates can still stand for a single event within 14 days in the other calendar, which then needs a yes.
 
-**A moved meeting needs a yes if the other calendar canceled its week or month, however the move is written.** A single event counts as a move from the nearest date that its own calendar skips, within 14 days or, for a monthly repeat, in the same month. Any other is an extra meeting, which nothing ties to a cancellation. If both calendars put a single event in place of that date, both have moved it, and a yes may not be asked for.
+**A moved meeting needs a yes if the other calendar canceled its week or month, however the move is written.** A single event counts as a move from the nearest date that its own calendar skips, within 14 days or, for a monthly repeat, in the same month. With no such skip, one that has no other partner still needs a yes if the other calendar's monthly repeat canceled its month. If both calendars put a single event in place of a date, and those two are paired, both have moved it, and a yes may not be asked for.
 
 These rules are only tested. Generated changes of day and moves in both forms, with cancellations in either calendar or both, are compared with a plain list of weeks or months.
 

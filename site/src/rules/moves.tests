@@ -149,6 +149,18 @@ test "a move onto a canceled date leaves that week's own meeting held back too" 
   expect found.keys().map(it => it.day).sorted() == [day("04-12"), day("04-14")]
 }
 
+test "a canceled month's single event is held back even if no skip goes with it" {
+  (fridays, mondays) = Rhythm.months(:last(:friday), :nth(1, :monday)).series()
+  april = move(day("04-30"), day("04-29")).to
+  around: List<Series> = [
+    Series { ..fridays, last: day("03-31") },
+    Series { ..fridays, first: day("05-01") },
+  ]
+  found =
+    held_back(each(:director, :team), around + [single_event(april)], [skipping(mondays, "04-05")])
+  expect found == Map.of_pairs([(april, some(day("04-05")))])
+}
+
 test "a single event in another month, over 14 days from a month off, is no move" {
   (team, director) = Rhythm.months(:last(:friday), :nth(1, :monday)).series()
   singles = as_singles(team, [move(day("04-30"), day("05-15"))])

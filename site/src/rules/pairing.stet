@@ -50,6 +50,7 @@ pub fn propose(
     counterparts = months.counterparts(monthly, within, period)
     pairing.pair_as_if_moved(monthly, counterparts, period)
     pairing.pair_all(counterparts, period)
+    pairing.pair_canceled_months(monthly)
     for (left, right) in pairing.pairs { partners[left] = right }
   }
 
@@ -157,6 +158,23 @@ fn Pairing.pair_months(edit self, counterparts: Map<Day, Day>) {
       @time_off.extend([@director[left], @team[right]])
     }
   }
+}
+
+// A single event that's still alone may be the meeting of a month that the other calendar canceled,
+// even if its own calendar has no skip to say so.
+fn Pairing.pair_canceled_months(edit self, monthly: Both<List<Series>>) {
+  alone = Set.of((@director + @team).filter(it => @is_single(it)))
+  @pair_by(it => month_canceled(it, monthly.director), it => month_held(it, alone))
+  @pair_by(it => month_held(it, alone), it => month_canceled(it, monthly.team))
+}
+
+fn month_canceled(version: Version, monthly: [Series]) -> Int? {
+  :canceled(_, day) = version else return none
+  if monthly.any(series => series.cancels(day)) { days.month_number(day) } else { none }
+}
+
+fn month_held(version: Version, among: Set<Version>) -> Int? {
+  if among.has(version) { days.month_number((try version.meeting()).day) } else { none }
 }
 
 // A week is off if each calendar cancels a date in it, and no repeat has a meeting left there.
