@@ -7,7 +7,7 @@ It's written in Stet, whose pages are experimental. It has only been tried in Ch
     stet run --watch    # serves the page
     stet prove --thorough && stet test --thorough --scripts
 
-With `--scripts`, the tests need python3 and python-dateutil.
+test/download.py needs python3, and is reported as skipped if that lacks python-dateutil.
 
 ## Using it
 

@@ -5,6 +5,7 @@ The page's code reads, converts, merges and writes each generated calendar. It h
 working out what's expected, or in reading the download. Pass a number to try another seed.
 """
 import json
+import os
 import random
 import re
 import subprocess
@@ -13,7 +14,12 @@ from collections import namedtuple
 from datetime import datetime, timedelta
 from zoneinfo import ZoneInfo
 
-from dateutil.rrule import rrulestr
+try:
+    from dateutil.rrule import rrulestr
+except ImportError:
+    with open(os.environ["SKIP_FILE"], "w") as reason:
+        reason.write("It needs python-dateutil.")
+    sys.exit()
 
 sys.dont_write_bytecode = True
 from support import strict_reader
