@@ -210,3 +210,12 @@ test "a yes that comes after another tab has removed the skip doesn't count for 
   paste_over(two, [("director", canceled_sync)])
   expect badges(one) == ["1 to settle"] and badges(two) == ["1 to settle"]
 }
+
+test "a canceled month needs a yes, though the team lists each month as a single event" {
+  set_time_limit(120s)
+  listed = ["29 Jan", "25 Feb", "26 Mar", "30 Apr", "28 May", "25 Jun"]
+  team = listed.map(date => event("Board", "on {date} 2027")).join("")
+  tab = comparing(event("Board", first_mondays, skips: ["5 Apr"]), team)
+  use(tab, "team")
+  expect merged_days(tab) == dates(["01-29", "02-25", "03-26", "05-28", "06-25"])
+}
