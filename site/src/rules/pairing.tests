@@ -46,6 +46,28 @@ fn with_skips(take calendar: List<Series>, side: Side, rounds: [Round]) -> List<
   calendar
 }
 
+// Writes each of a calendar's dates as a single event, which is canceled if the date was.
+fn listed(calendar: [Series]) -> List<Series> {
+  calendar.flat_map(series => {
+    dates = series.planned_days(period("2026-11-01", "12-31"))
+    dates.map(first => Series {
+      title: series.title,
+      slot: series.slot,
+      first,
+      is_canceled: series.cancels(first),
+    })
+  })
+}
+
+fn written(calendars: Both<List<Series>>, is_listed: Both<Bool>) -> Both<List<Series>> {
+  Both {
+    director: if is_listed.director { listed(calendars.director) } else { calendars.director },
+    team: if is_listed.team { listed(calendars.team) } else { calendars.team },
+  }
+}
+
+const as_repeats = Both { director: false, team: false }
+
 // Counts the differences other than cancellations.
 fn change_count(comparison: Comparison) -> Int {
   differences.subjects(comparison)
@@ -203,6 +225,7 @@ data MonthlyChange {
   ends: Bool,
   skips: Skips<Month>,
   margins: (Margin, Margin) = (0, 0),
+  is_listed: Both<Bool> = as_repeats,
 }
 
 fn in_month(month: Int, name: MonthDay) -> Day {
@@ -211,7 +234,7 @@ fn in_month(month: Int, name: MonthDay) -> Day {
 }
 
 fn expect_paired_by_month(change: MonthlyChange) {
-  MonthlyChange { from, to, since, ends, skips, margins } = change
+  MonthlyChange { from, to, since, ends, skips, margins, is_listed } = change
   rounds = List.filled_by(8, index => {
     month = Month(index + 1)
     planned = Both {
@@ -235,7 +258,7 @@ fn expect_paired_by_month(change: MonthlyChange) {
     team: with_skips(team, :team, rounds),
   }
 
-  found = compare.compare(calendars, within)
+  found = compare.compare(written(calendars, is_listed), within)
   expect pairs_in(found) == pairs_of(rounds, within)
   expect change_count(found) <= 1
 }
