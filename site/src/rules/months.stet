@@ -10,9 +10,42 @@ const max_shift = 6
 // the first Tuesday can be six days after the last Wednesday for over a year.
 pub const horizon = 366
 
-// Takes one title's monthly repeats, and returns the team's date for some of the director's.
-// The window has to be of whole months.
-pub fn counterparts(repeats: Both<List<Series>>, window: Period, period: Period) -> Map<Day, Day> {
+// A calendar may list a monthly meeting date by date. This takes one title's events, and returns
+// the single ones that have a month to themselves.
+pub fn listed(calendar: [Series]) -> List<Series> {
+  singles = calendar.filter(it => it.repeat is :once).group_by(it => month_number(it.first))
+  repeats = calendar.filter(it => it.repeat is not :once)
+  singles.values().filter_map(events => {
+    [event] = events else return none
+    month = Period { first: event.first, last: event.first }.with_month_of(event.first)
+    if repeats.all(it => it.planned_days(month).is_empty()) { some(event) } else { none }
+  })
+}
+
+// Takes one title's monthly repeats and listed events, and returns the team's date for some of the
+// director's. The window has to be of whole months.
+pub fn counterparts(
+  repeats: Both<List<Series>>,
+  events: Both<List<Series>>,
+  window: Period,
+  period: Period,
+) -> Map<Day, Day> {
+  var found = matched(repeats, window, period)
+  is_monthly = Side.all.any(side => not repeats.of(side).is_empty())
+    or Side.all.all(side => events.of(side).size > 1)
+  if not is_monthly or Side.all.all(side => events.of(side).is_empty()) { return found }
+
+  // The repeats keep their partners, so that one stray event can't undo a steady shift.
+  all = Both { director: repeats.director + events.director, team: repeats.team + events.team }
+  taken = Set.of(found.values())
+  for director, team in matched(all, window, period) {
+    if not found.has(director) and not taken.has(team) { found[director] = team }
+  }
+
+  found
+}
+
+fn matched(repeats: Both<List<Series>>, window: Period, period: Period) -> Map<Day, Day> {
   planned = planned_days(repeats, window)
   shift = steady_shift(repeats, period) else return by_month(planned)
   shifted = planned.director.filter(day => planned.team.any(it => it == day + shift))

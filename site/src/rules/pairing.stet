@@ -40,14 +40,21 @@ pub fn propose(
 ) -> Map<Version, Version> {
   var partners = Map<Version, Version>()
   singles = Set.of(single_meetings(calendars.director) + single_meetings(calendars.team))
-  repeats =
-    calendars.map(calendar => monthly_repeats(calendar).group_by(series => some(series.title)))
+  by_title = calendars.map(calendar => calendar.group_by(series => some(series.title)))
   team_by_title = unmatched.team.group_by(version => version.title())
   for title, director in unmatched.director.group_by(version => version.title()) {
     team = team_by_title.get(title) else continue
-    var pairing = Pairing { director, team, singles }
-    monthly: Both<List<Series>> = repeats.map(it => it.get(title) else [])
-    counterparts = months.counterparts(monthly, within, period)
+    events: Both<List<Series>> = by_title.map(it => it[title])
+    monthly = events.map(it => monthly_repeats(it))
+    listed = events.map(it => months.listed(it))
+    counterparts = months.counterparts(monthly, listed, within, period)
+    var pairing = Pairing {
+      director,
+      team,
+      singles,
+      listed: Set.of(single_meetings(listed.director + listed.team)),
+    }
+
     pairing.pair_as_if_moved(monthly, counterparts, period)
     pairing.pair_all(counterparts, period)
     pairing.pair_canceled_months(monthly)
@@ -67,6 +74,8 @@ type Pairing {
   team: List<Version>,
   // The meetings that are written as single events.
   singles: read Set<Meeting>,
+  // Those of them that have a month to themselves.
+  listed: Set<Meeting>,
   // Those of them that are being tried as a repeat's moved meetings.
   moved: Set<Meeting> = Set(),
   // The cancellations in weeks and months that both calendars take off.
@@ -92,6 +101,7 @@ fn Pairing.pair_as_if_moved(
     director: moves.rewritten(@director, origins.director),
     team: moves.rewritten(@team, origins.team),
     singles: @singles,
+    listed: @listed,
     moved: Set.of(origins.director.keys() + origins.team.keys()),
   }
 
@@ -149,15 +159,19 @@ fn is_in_play(version: Version, near: Period, monthly_days: [Day]) -> Bool {
 
 fn Pairing.pair_months(edit self, counterparts: Map<Day, Day>) {
   for director_day, team_day in counterparts {
-    left =
-      @director.find_where(it => it.planned() == director_day and not @is_single(it)) else continue
-    right = @team.find_where(it => it.planned() == team_day and not @is_single(it)) else continue
+    left = @director.find_where(it => @is_monthly_on(it, director_day)) else continue
+    right = @team.find_where(it => @is_monthly_on(it, team_day)) else continue
     if @may_pair(@director[left], @team[right]) {
       @pairs.push((@director.remove(left), @team.remove(right)))
     } else {
       @time_off.extend([@director[left], @team[right]])
     }
   }
+}
+
+fn Pairing.is_monthly_on(self, version: Version, day: Day) -> Bool {
+  if version.planned() != day { return false }
+  not @is_single(version) or (version is :held(meeting, _) and @listed.has(meeting))
 }
 
 // A single event that's still alone may be the meeting of a month that the other calendar canceled,

@@ -245,6 +245,15 @@ fn expect_paired_by_month(change: MonthlyChange) {
     Round { planned, is_canceled: canceling(skips, month) }
   })
 
+  // A single event this near its own calendar's cancellation is a move, which moves.tests checks.
+  is_move = rounds.any(
+    off => off.is_canceled.team
+      and rounds.any(
+        held => not held.is_canceled.team and (held.planned.team - off.planned.team).abs() <= 14
+      )
+  )
+  if is_listed.team and is_move { return }
+
   last: Day? = if ends { day("06-30") } else { none }
   changed = in_month(since, :date(1))
   director: List<Series> = [monthly(day("01-01"), from, last: last)]
