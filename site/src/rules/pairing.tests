@@ -360,3 +360,8 @@ test "a monthly repeat from another zone is paired as one at home is" {
   expect compared_from_iceland([director], [team], within)
     == compare.compare(Both { director: [director], team: [team] }, within)
 }
+
+test "a series that only begins in March keeps to its weeks" {
+  expect held_back([skipping(weekly("01-08"), "05-07")], [weekly("03-01")]) == [day("05-03")]
+  expect held_back([skipping(weekly("03-03"), "03-03")], [weekly("01-04")]) == [day("03-01")]
+}
