@@ -130,6 +130,39 @@ test "every change of workday survives a week off before it, at it, within it or
   expect_paired_by_week(WeeklyChange { from, to, since: 8, ends: false, skips })
 }
 
+type WeekInPeriod = Week where it >= 0
+
+test "a series that runs for only some of the other's weeks is paired week by week" (
+  workdays: Both<Workday>,
+  shorter: Side,
+  start: WeekInPeriod,
+  length: WeekInPeriod?,
+  is_fortnightly: Bool,
+  skips: Skips<Week>,
+) {
+  interval: repeat.Interval = if is_fortnightly { 2 } else { 1 }
+  var series = workdays.map(workday => Series {
+    ..every_week(in_week(start - 40, workday)),
+    repeat: :weekly(interval, [days.workdays[workday]], :monday),
+  })
+
+  series.of(shorter).first = in_week(start, 0)
+  series.of(shorter).last = length.map(weeks => in_week(start + weeks, 4))
+  for side in Side.all {
+    for week in -5..=25 {
+      if canceling(skips, week).of(side) {
+        series.of(side).exceptions[in_week(week, workdays.of(side))] = :skip
+      }
+    }
+  }
+
+  for dispute in compared([series.director], [series.team]).disputes {
+    own = dispute.versions.of(shorter).planned() else continue
+    expect dispute.versions.of(shorter.other()).planned()
+      == own + workdays.of(shorter.other()) - workdays.of(shorter)
+  }
+}
+
 test "a shift into another week is one difference, if both calendars cancel the same meeting" {
   shift = each(-6..=6)
   var director = weekly("01-06"), team = every_week(day("03-03") + shift)
