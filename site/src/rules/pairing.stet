@@ -139,7 +139,7 @@ fn Pairing.pair_all(edit self, counterparts: Map<Day, Day>, period: Period) {
   @pair_singles_by_day()
   @pair_shifted(0)
   @find_weeks_off()
-  while @best_shift(period) is some(shift) { @pair_shifted(shift) }
+  while @best_shift(period, near) is some(shift) { @pair_shifted(shift) }
 
   // This comes last, since a meeting may have been moved onto the day of another week's.
   @pair_alike(version => version.meeting()?.day)
@@ -263,7 +263,7 @@ data Support { dates: Int = 0, keeps_week: Bool = false, makes_pair: Bool = fals
 // Returns the shift, in days, that explains the most dates in the period, so that a series that
 // went from Mondays to Fridays is paired as a whole, and not by nearest dates. Dates that mayn't be
 // paired count as if they were held, or a week off would favor any shift but the true one.
-fn Pairing.best_shift(self, period: Period) -> Int? {
+fn Pairing.best_shift(self, period: Period, near: Period) -> Int? {
   director_by_day = @director.group_by(version => planned_plus(version, 0))
   team_by_day = @team.group_by(version => planned_plus(version, 0))
 
@@ -278,7 +278,6 @@ fn Pairing.best_shift(self, period: Period) -> Int? {
       if not makes_pair and (unshifted.has(version) or unshifted.has(partner)) { continue }
       votes = Int(@has_vote(version, shift, director_by_day, period))
         + Int(@has_vote(partner, -shift, team_by_day, period))
-      if votes == 0 { continue }
 
       edit support = found.get_or_insert(shift, Support {})
       support.dates += votes
@@ -288,7 +287,31 @@ fn Pairing.best_shift(self, period: Period) -> Int? {
   }
 
   found.retain((_, support) => support.makes_pair)
-  found.keys().max_by(shift => (found[shift].dates, found[shift].keeps_week, -shift.abs(), shift))
+  ranked = found.keys()
+    .sorted_by(shift => (found[shift].dates, found[shift].keeps_week, -shift.abs(), shift))
+  best = try ranked.last()
+
+  // If one series runs longer, a shift can explain more dates just by reaching further into it.
+  in_week =
+    ranked.last_where(shift => (shift - best) % 7 == 0 and found[shift].keeps_week) else return best
+  if @loose_ends(best, near) < @loose_ends(in_week, near) { best } else { in_week }
+}
+
+fn Pairing.loose_ends(self, shift: Int, near: Period) -> Int {
+  planned = Both { director: @director, team: @team }.map(
+    own => Set.of(own.filter_map(it => planned_plus(it, 0)))
+  )
+  loose_ends_of(planned.director, planned.team, shift, near)
+    + loose_ends_of(planned.team, planned.director, -shift, near)
+}
+
+// Counts the ends of a run of paired dates at which more are left over, on the same weekdays.
+fn loose_ends_of(own: Set<Int>, others: Set<Int>, shift: Int, near: Period) -> Int {
+  paired = own.keys().filter(day => others.has(day + shift))
+  (some(first), some(last)) = (paired.min(), paired.max()) else panic("the shift makes a pair")
+  weekdays = Set.of(paired.map(day => day.floor_mod(7)))
+  due = own.keys().filter(day => weekdays.has(day.floor_mod(7)) and near.has(day + shift))
+  Int(due.any(day => day < first)) + Int(due.any(day => day > last))
 }
 
 fn Pairing.keeps_week(self, director: Version, team: Version) -> Bool {
