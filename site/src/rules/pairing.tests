@@ -398,3 +398,8 @@ test "a series that only begins in March keeps to its weeks" {
   expect held_back([skipping(weekly("01-08"), "05-07")], [weekly("03-01")]) == [day("05-03")]
   expect held_back([skipping(weekly("03-03"), "03-03")], [weekly("01-04")]) == [day("03-01")]
 }
+
+test "a canceled week is held back in a calendar that lists each week" {
+  mondays = listed([weekly("03-01", until: "04-19")])
+  expect held_back([skipping(weekly("01-08"), "04-09")], mondays) == [day("04-05")]
+}
