@@ -88,7 +88,14 @@ type Week = Int where -5 <= it <= 25  // Week 0 begins on 4 January, and week 25
 type Workday = Int where 0 <= it <= 4
 
 // The team goes to another workday in the week `since`. Both stop after June if `ends` is set.
-data WeeklyChange { from: Workday, to: Workday, since: Week, ends: Bool, skips: Skips<Week> }
+data WeeklyChange {
+  from: Workday,
+  to: Workday,
+  since: Week,
+  ends: Bool,
+  skips: Skips<Week>,
+  is_listed: Both<Bool> = as_repeats,
+}
 
 fn in_week(week: Int, workday: Int) -> Day { day("01-04") + 7 * week + workday }
 
@@ -97,7 +104,7 @@ fn every_week(first: Day, last: Day? = none) -> Series {
 }
 
 fn expect_paired_by_week(change: WeeklyChange) {
-  WeeklyChange { from, to, since, ends, skips } = change
+  WeeklyChange { from, to, since, ends, skips, is_listed } = change
   rounds = List.filled_by(31, index => {
     week = Week(index - 5)
     team = in_week(week, if week < since { from } else { to })
@@ -114,8 +121,12 @@ fn expect_paired_by_week(change: WeeklyChange) {
     every_week(in_week(since, to), last: last),
   ]
 
-  found =
-    compared(with_skips(director.list(), :director, rounds), with_skips(team.list(), :team, rounds))
+  calendars = Both {
+    director: with_skips(director.list(), :director, rounds),
+    team: with_skips(team.list(), :team, rounds),
+  }
+
+  found = compare.compare(written(calendars, is_listed), half_year)
   expect pairs_in(found) == pairs_of(rounds, half_year)
   expect change_count(found) <= 1
 }
@@ -138,9 +149,13 @@ test "a series that runs for only some of the other's weeks is paired week by we
   start: WeekInPeriod,
   length: WeekInPeriod?,
   is_fortnightly: Bool,
+  is_listed: Both<Bool>,
   skips: Skips<Week>,
 ) {
   interval: repeat.Interval = if is_fortnightly { 2 } else { 1 }
+
+  // One or two single events are no series, and stand for the nearest dates.
+  if is_listed.of(shorter) and length is some(weeks) and weeks < 2 * interval { return }
   var series = workdays.map(workday => Series {
     ..every_week(in_week(start - 40, workday)),
     repeat: :weekly(interval, [days.workdays[workday]], :monday),
@@ -156,7 +171,8 @@ test "a series that runs for only some of the other's weeks is paired week by we
     }
   }
 
-  for dispute in compared([series.director], [series.team]).disputes {
+  calendars = written(Both { director: [series.director], team: [series.team] }, is_listed)
+  for dispute in compare.compare(calendars, half_year).disputes {
     own = dispute.versions.of(shorter).planned() else continue
     expect dispute.versions.of(shorter.other()).planned()
       == own + workdays.of(shorter.other()) - workdays.of(shorter)
