@@ -1,8 +1,26 @@
 // A move can be written as a skip and a single event. This finds which of those belong together.
-import ./days { Day, month_number }
+import ./days { Day, Period, month_number }
 import ./dispute { Version }
 import ./pairing { reach }
 import ./series { Meeting, Series }
+
+// Takes one title's events, and returns the single ones. Three or more that are alike, and a week
+// or two apart, are left out as a repeat that's listed date by date, unless they may be another's
+// moves.
+pub fn single_events(calendar: [Series]) -> List<Series> {
+  (events, repeats) =
+    (calendar.filter(it => it.repeat is :once), calendar.filter(it => it.repeat is not :once))
+  plans = Set.of(events.map(it => (Int(it.first), it.slot)))
+  events.filter(event => {
+    is_listed = other_two.any(gaps => gaps.all(gap => plans.has((event.first + gap, event.slot))))
+    near = Period { first: event.first, last: event.first }.widened(reach)
+    not is_listed
+      or repeats.any(series => series.planned_days(near).any(day => series.cancels(day)))
+  })
+}
+
+// How many days from one of three such events the others may be.
+const other_two = [[-14, -7], [-7, 7], [7, 14], [-28, -14], [-14, 14], [14, 28]]
 
 // Takes one calendar's versions of a title, and its monthly repeats of that title. Returns the
 // canceled date that each single event takes the place of, if there's one near enough.

@@ -39,7 +39,6 @@ pub fn propose(
   period: Period,
 ) -> Map<Version, Version> {
   var partners = Map<Version, Version>()
-  singles = Set.of(single_meetings(calendars.director) + single_meetings(calendars.team))
   by_title = calendars.map(calendar => calendar.group_by(series => some(series.title)))
   team_by_title = unmatched.team.group_by(version => version.title())
   for title, director in unmatched.director.group_by(version => version.title()) {
@@ -48,13 +47,8 @@ pub fn propose(
     monthly = events.map(it => monthly_repeats(it))
     listed = events.map(it => months.listed(it))
     counterparts = months.counterparts(monthly, listed, within, period)
-    var pairing = Pairing {
-      director,
-      team,
-      singles,
-      listed: Set.of(single_meetings(listed.director + listed.team)),
-    }
-
+    singles = meetings_of(events.map(it => moves.single_events(it)))
+    var pairing = Pairing { director, team, singles, listed: meetings_of(listed) }
     pairing.pair_as_if_moved(monthly, counterparts, period)
     pairing.pair_all(counterparts, period)
     pairing.pair_canceled_months(monthly)
@@ -64,8 +58,8 @@ pub fn propose(
   partners
 }
 
-fn single_meetings(calendar: [Series]) -> List<Meeting> {
-  calendar.filter_map(it => if it.repeat is :once { it.meeting_for(it.first) } else { none })
+fn meetings_of(singles: Both<List<Series>>) -> Set<Meeting> {
+  Set.of((singles.director + singles.team).filter_map(it => it.meeting_for(it.first)))
 }
 
 // `director` and `team` hold the versions of one title that have no partner yet.

@@ -105,6 +105,9 @@ fn every_week(first: Day, last: Day? = none) -> Series {
 
 fn expect_paired_by_week(change: WeeklyChange) {
   WeeklyChange { from, to, since, ends, skips, is_listed } = change
+
+  // One or two single events are no series, and may be moves, which moves.tests checks.
+  if is_listed.team and ends and since >= 24 { return }
   rounds = List.filled_by(31, index => {
     week = Week(index - 5)
     team = in_week(week, if week < since { from } else { to })
