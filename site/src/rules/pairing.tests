@@ -422,3 +422,8 @@ test "a canceled week is held back in a calendar that lists each week" {
   mondays = listed([weekly("03-01", until: "04-19")])
   expect held_back([skipping(weekly("01-08"), "04-09")], mondays) == [day("04-05")]
 }
+
+test "a date after the period doesn't take another week's meeting" {
+  (director, team) = (skipping(weekly("06-24"), "06-24"), skipping(weekly("01-08"), "06-25"))
+  expect compared([director], [team]).disputes.all(it => it.versions.director is :absent)
+}
