@@ -173,3 +173,9 @@ test "a date that both move to one day, by a skip and a single event, needs no y
   expect held_back(:team, team, director).is_empty()
   expect held_back(:director, director, team).is_empty()
 }
+
+test "a meeting that's moved in from a canceled week needs a yes, though the weekdays differ" {
+  team = as_moves(weekly("01-06"), [move(day("07-21"), day("06-25"))])
+  expect held_back(:team, team, [skipping(weekly("01-04"), "07-19")]).values()
+    == [some(day("07-19"))]
+}
