@@ -103,6 +103,29 @@ test "so is every move of a monthly meeting, within its month or out of it" {
   }
 }
 
+type DayOfPeriod = Int where 0 <= it <= 180
+
+test "a move into the period is held back just if its round was canceled, however far off" (
+  side: Side,
+  rhythm: Rhythm,
+  seed: u8,
+  to: DayOfPeriod,
+  is_canceled: [Bool; 3],
+) {
+  var (own, other) = rhythm.series()
+  (own.first, other.first) = (day("2026-06-01"), day("2026-06-01"))
+
+  // The other calendar may cancel that week or month, and those on each side of it.
+  round = 2 + Int(seed) % (if rhythm is :weeks(_, _) { 80 } else { 20 })
+  for index in 0..3 {
+    if is_canceled[index] { other.exceptions[nth_date(other, round + index - 1)] = :skip }
+  }
+
+  moved = move(nth_date(own, round), day("01-01") + to, at: 14)
+  expect held_back(side, as_moves(own, [moved]), [other]).has(moved.to)
+    == (is_canceled[1] or other.cancels(moved.to.day))
+}
+
 type AnyRound = Int where 1 <= it <= 6
 
 test "among other cancellations too, no meeting of a canceled week or month goes unmarked" (
