@@ -122,6 +122,10 @@ test "a move into the period is held back just if its round was canceled, howeve
   }
 
   moved = move(nth_date(own, round), day("01-01") + to, at: 14)
+
+  // The monthly rule's exception has its own tests.
+  is_shift = [-1, 1].any(step => (nth_date(other, round + step) - moved.from).abs() < 7)
+  if rhythm is :months(_, _) and is_shift { return }
   expect held_back(side, as_moves(own, [moved]), [other]).has(moved.to)
     == (is_canceled[1] or other.cancels(moved.to.day))
 }

@@ -12,19 +12,22 @@ import ./sides { Both, Side }
 pub const reach = 14
 
 // Returns the whole months in which a partner may be found. A meeting may have been shifted out of
-// the period, and a monthly one may have been moved into it from any month.
+// the period, or moved into it from any date. A single event's skip, and that skip's partner, may
+// each be a guess's reach further out.
 pub fn window(calendars: Both<List<Series>>, period: Period) -> Period {
   claim result.first <= period.first and period.last <= result.last
 
-  near = period.widened(reach)
-  var found = near.with_month_of(near.first).with_month_of(near.last)
-  for series in monthly_repeats(calendars.director) + monthly_repeats(calendars.team) {
-    for planned, exception in series.exceptions {
-      if exception is :move(day, _) and period.has(day) { found = found.with_month_of(planned) }
+  var moved_from = List<Day>()
+  for side in Side.all {
+    for series in calendars.of(side) {
+      for planned, exception in series.exceptions {
+        if exception is :move(day, _) and period.has(day) { moved_from.push(planned) }
+      }
     }
   }
 
-  found
+  near = period.with_days(moved_from).widened(2 * reach)
+  near.with_month_of(near.first).with_month_of(near.last)
 }
 
 fn monthly_repeats(calendar: [Series]) -> List<Series> {
@@ -123,7 +126,8 @@ fn Pairing.withdraw(edit self, side: Side, tried: Version, origins: Map<Meeting,
 
 // The surest clues come first.
 fn Pairing.pair_all(edit self, counterparts: Map<Day, Day>, period: Period) {
-  near = period.widened(reach)
+  held = (@director + @team).filter(version => version.is_held_in(period))
+  near = period.with_days(held.filter_map(version => version.planned())).widened(reach)
   @director.retain(version => is_in_play(version, near, counterparts.keys()))
   @team.retain(version => is_in_play(version, near, counterparts.values()))
 
