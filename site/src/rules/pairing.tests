@@ -427,3 +427,9 @@ test "a date after the period doesn't take another week's meeting" {
   (director, team) = (skipping(weekly("06-24"), "06-24"), skipping(weekly("01-08"), "06-25"))
   expect compared([director], [team]).disputes.all(it => it.versions.director is :absent)
 }
+
+test "of two meetings a day, each that was canceled is held back on its new day" {
+  team: List<Series> = [weekly("01-05"), weekly("01-05", at: 16)]
+  director = [weekly("01-04"), weekly("01-04", at: 16)].map(it => skipping(it, "04-12"))
+  expect held_back(director, team) == [day("04-13"), day("04-13")]
+}
