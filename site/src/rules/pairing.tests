@@ -182,6 +182,37 @@ test "a series that runs for only some of the other's weeks is paired week by we
   }
 }
 
+test "of several meetings a day, just those that were canceled are held back on another" (
+  workdays: Both<Workday>,
+  is_later: Bool,
+  week: WeekInPeriod,
+  skips: Both<[Bool; 3]>,
+) {
+  // On one day, the claims have a cancellation mark all of that title's meetings.
+  if workdays.director == workdays.team { return }
+  var calendars: Both<List<Series>> = Both { director: [], team: [] }
+  var expected = Set<series.Meeting>()
+  for side in Side.all {
+    for index, start in [15, 9, 12] {
+      slot = hour(start + 2 * Int(is_later and side == :team))
+      date = in_week(week, workdays.of(side))
+      var event = Series { ..every_week(in_week(-5, workdays.of(side))), slot }
+      if skips.of(side)[index] {
+        event.exceptions[date] = :skip
+      } else if skips.of(side.other())[index] and half_year.has(date) {
+        expected.add(series.Meeting { title: "Sync", day: date, slot })
+      }
+
+      calendars.of(side).push(event)
+    }
+  }
+
+  marked = compare.compare(calendars, half_year).disputes.flat_map(
+    it => Side.all.filter(side => it.is_revival.of(side)).filter_map(side => it.meeting(side))
+  )
+  expect Set.of(marked) == expected
+}
+
 test "a shift into another week is one difference, if both calendars cancel the same meeting" {
   shift = each(-6..=6)
   var director = weekly("01-06"), team = every_week(day("03-03") + shift)
