@@ -2,7 +2,7 @@
 import ./days { Day, Period }
 import ./dispute { Dispute, Version, says }
 import ./pairing
-import ./series { Meeting, Series, expand, holds, produces }
+import ./series { Meeting, Series, Slot, expand, holds, produces }
 import ./sides { Both, Side }
 
 pub type Calendars = Both<List<Series>>
@@ -126,21 +126,26 @@ fn planned_days(calendar: [Series], window: Period) -> Map<Meeting, Day> {
   Map.of(by_distance, found => (found.meeting, found.planned))
 }
 
+// A day is listed once for each meeting that's canceled on it.
 fn cancellations(calendar: [Series], window: Period) -> List<Version> {
   claim every version in result { version is :canceled(_, _) and says(calendar, version) }
 
-  var found = Set<Version>()
+  var found = Set<(Version, Slot)>()
   for series in calendar {
     for day in series.planned_days(window) {
-      if series.cancels(day) { found.add(:canceled(series.title, day)) }
+      if series.cancels(day) { found.add((:canceled(series.title, day), series.slot)) }
     }
   }
 
-  found.keys()
+  found.keys().map(it => it.0)
 }
 
-// Puts each version in a pair, with its proposed partner if that one is still free.
-fn pair_up(unmatched: Both<List<Version>>, partners: Map<Version, Version>) -> List<Both<Version>> {
+// Puts each version in a pair, with its proposed partner if that one is still free. Only a
+// cancellation can be in several.
+fn pair_up(
+  unmatched: Both<List<Version>>,
+  take partners: Map<Version, List<Version>>,
+) -> List<Both<Version>> {
   claim every side: Side {
     every version in unmatched.of(side) {
       any pair in result { pair.of(side) == version }
@@ -165,8 +170,10 @@ fn pair_up(unmatched: Both<List<Version>>, partners: Map<Version, Version>) -> L
 
     invariant every version in free { unmatched.team.has(version) }
 
-    partner = partners.get(director) else Version.absent
-    pairs.push(Both { director, team: if free.swap_remove(partner) { partner } else { :absent } })
+    partner = partners.get_or_insert(director, []).pop() else Version.absent
+    is_free =
+      free.swap_remove(partner) or (partner is :canceled(_, _) and unmatched.team.has(partner))
+    pairs.push(Both { director, team: if is_free { partner } else { :absent } })
   }
 
   pairs + free.keys().map(team => Both { director: Version.absent, team })

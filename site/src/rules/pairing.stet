@@ -34,14 +34,15 @@ fn monthly_repeats(calendar: [Series]) -> List<Series> {
   calendar.filter(it => it.repeat is :monthly(_, _))
 }
 
-// Returns a partner from the team's calendar for some of the director's versions.
+// Returns a partner from the team's calendar for some of the director's versions. A day's
+// cancellation may have one for each meeting that was canceled.
 pub fn propose(
   calendars: Both<List<Series>>,
   unmatched: Both<List<Version>>,
   within: Period,
   period: Period,
-) -> Map<Version, Version> {
-  var partners = Map<Version, Version>()
+) -> Map<Version, List<Version>> {
+  var partners = Map<Version, List<Version>>()
   by_title = calendars.map(calendar => calendar.group_by(series => some(series.title)))
   team_by_title = unmatched.team.group_by(version => version.title())
   for title, director in unmatched.director.group_by(version => version.title()) {
@@ -51,11 +52,11 @@ pub fn propose(
     listed = events.map(it => months.listed(it))
     counterparts = months.counterparts(monthly, listed, within, period)
     singles = meetings_of(events.map(it => moves.single_events(it)))
-    var pairing = Pairing { director, team, singles, listed: meetings_of(listed) }
+    var pairing = Pairing { director, team, events, singles, listed: meetings_of(listed) }
     pairing.pair_as_if_moved(monthly, counterparts, period)
     pairing.pair_all(counterparts, period)
     pairing.pair_canceled_months(monthly)
-    for (left, right) in pairing.pairs { partners[left] = right }
+    for (left, right) in pairing.pairs { partners.get_or_insert(left, []).push(right) }
   }
 
   partners
@@ -69,6 +70,7 @@ fn meetings_of(singles: Both<List<Series>>) -> Set<Meeting> {
 type Pairing {
   director: List<Version>,
   team: List<Version>,
+  events: read Both<List<Series>>,
   // The meetings that are written as single events.
   singles: read Set<Meeting>,
   // Those of them that have a month to themselves.
@@ -97,6 +99,7 @@ fn Pairing.pair_as_if_moved(
   var trial = Pairing {
     director: moves.rewritten(@director, origins.director),
     team: moves.rewritten(@team, origins.team),
+    events: @events,
     singles: @singles,
     listed: @listed,
     moved: Set.of(origins.director.keys() + origins.team.keys()),
@@ -132,6 +135,7 @@ fn Pairing.pair_all(edit self, counterparts: Map<Day, Day>, period: Period) {
   @team.retain(version => is_in_play(version, near, counterparts.values()))
 
   @pair_alike(version => (try version.planned(), (try version.meeting()).slot.start))
+  @pair_busy_days(0)
   @pair_alike(version => if version is :held(_, planned) { some(planned) } else { none })
   @pair_months(counterparts)
   @pair_singles_by_day()
@@ -218,7 +222,32 @@ fn Pairing.pair_alike<K: Key + Copy + Owned>(edit self, clue: readonly fn(Versio
 }
 
 fn Pairing.pair_shifted(edit self, shift: Int) {
+  @pair_busy_days(shift)
   @pair_by(version => planned_plus(version, shift), version => planned_plus(version, 0))
+}
+
+// If repeats plan several meetings on two days, as many on each, they're paired in order.
+fn Pairing.pair_busy_days(edit self, shift: Int) {
+  repeating =
+    Both { director: @director, team: @team }.map(own => own.filter(it => not @is_single(it)))
+  team_by_day = repeating.team.group_by(version => planned_plus(version, 0))
+  for day, director in repeating.director.group_by(version => planned_plus(version, shift)) {
+    team = team_by_day.get(day) else continue
+    if director.size == 1 or director.size != team.size { continue }
+    partners = by_hour(team, @events.team)
+    for index, left in by_hour(director, @events.director) {
+      right = partners.get(index) else break
+      (some(from), some(to)) = (@director.find(left), @team.find(right)) else continue
+      if @may_pair(left, right) { @pairs.push((@director.remove(from), @team.remove(to))) }
+    }
+  }
+}
+
+// Sorts one day's versions. A cancellation doesn't say its hour, so that comes from the events.
+fn by_hour(versions: [Version], events: [Series]) -> List<Version> {
+  day = versions[0].planned() else panic("an absent meeting is never paired")
+  plans = Set.of(events.map(series => (series.slot, Version.of(series, day))))
+  plans.keys().sorted_by(plan => plan.0).map(plan => plan.1).filter(it => versions.has(it))
 }
 
 fn planned_plus(version: Version, shift: Int) -> Int? { (try version.planned()) + shift }
