@@ -86,3 +86,14 @@ test "a date that's both excluded and moved stays canceled" {
   moved = "RECURRENCE-ID:20270111T090000 DTSTART:20270112T090000"
   expect told(["{mondays} EXDATE:20270111T090000", moved]) == "{in_words}; skip 11 Jan 2027"
 }
+
+test "an all-day series keeps a skip that's given as midnight in its organizer's zone" {
+  skip = "EXDATE;TZID=W.~Europe~Standard~Time:20270111T000000"
+  expect told(["DTSTART;VALUE=DATE:20270104 RRULE:FREQ=WEEKLY {skip}"])
+    == "Sync; every Monday from 4 Jan 2027; all day; skip 11 Jan 2027"
+}
+
+test "a skip leaves an extra meeting at another hour of its day" {
+  expect told(["{mondays} EXDATE:20270111T090000 RDATE:20270111T140000"])
+    == "{in_words}; skip 11 Jan 2027 | Sync; on 11 Jan 2027; 14:00–15:00"
+}
