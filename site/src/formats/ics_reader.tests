@@ -3,6 +3,7 @@ import ../rules/choices { Choices }
 import ../rules/merge { merge }
 import ./ics_writer
 import ./plain_text
+import ./words
 
 // Each event is given as its lines with spaces between, and is read in London.
 fn reading_of(events: [Str]) -> Reading {
@@ -96,4 +97,67 @@ test "an all-day series keeps a skip that's given as midnight in its organizer's
 test "a skip leaves an extra meeting at another hour of its day" {
   expect told(["{mondays} EXDATE:20270111T090000 RDATE:20270111T140000"])
     == "{in_words}; skip 11 Jan 2027 | Sync; on 11 Jan 2027; 14:00–15:00"
+}
+
+table Place | zone: Str {
+  london    | "Europe/London"
+  berlin    | "Europe/Berlin"
+  new_york  | "America/New_York"
+  tokyo     | "Asia/Tokyo"
+}
+
+type DayOf2027 = Day where 20_819 <= it <= 21_183
+type Hour = Int where 4 <= it <= 23  // No clocks change in these hours.
+
+fn digits(day: Day) -> Text { "{days.date(day)}".replace("-", "") }
+
+// Writes a time in a place, for a property's name to go before.
+fn stamp(day: Day, hour: Int, place: Place, in_utc: Bool = false) -> Text {
+  given = Stamp { day, minute: 60 * hour, zone: place.zone }
+  shown = if in_utc { given.in_zone("UTC") } else { given }
+  text = "{digits(shown.day)}T{words.clock(shown.minute else 0).replace(":", "")}00"
+  if in_utc { ":{text}Z" } else { ";TZID={shown.zone}:{text}" }
+}
+
+// Returns what's left of an event when a time is excluded, or canceled by a second event.
+fn without(event: Str, time: Str, is_excluded: Bool) -> Set<Meeting> {
+  if is_excluded { return held_by(["{event} EXDATE{time}"]) }
+  held_by([event, "RECURRENCE-ID{time} STATUS:CANCELLED"])
+}
+
+fn held_by(events: [Str]) -> Set<Meeting> {
+  reading = reading_of(events)
+  expect reading.problems.is_empty()
+  Set.of(series.expand(reading.calendar, days.all_time))
+}
+
+test "canceling a time takes away just that meeting, however it's written" (
+  day: DayOf2027,
+  usual: Hour,
+  extra: Hour,
+  place: Place,
+  in_utc: Bool,
+  cancels_extra: Bool,
+  is_excluded: Bool,
+) {
+  start = "DTSTART{stamp(day - 1, usual, place)}"
+  event = "{start} RRULE:FREQ=DAILY;COUNT=3 RDATE{stamp(day, extra, place)}"
+  time = stamp(day, if cancels_extra { extra } else { usual }, place, in_utc: in_utc)
+  expect without(event, time, is_excluded)
+    == held_by([event]).difference(held_by(["DTSTART{time}"]))
+}
+
+test "canceling a midnight takes away just that whole day, in whatever zone" (
+  day: DayOf2027,
+  place: Place,
+  is_excluded: Bool,
+) {
+  event = "DTSTART;VALUE=DATE:{digits(day - 1)} RRULE:FREQ=DAILY;COUNT=3"
+  for time in [
+    stamp(day, 0, place),
+    stamp(day, 0, :london, in_utc: true),
+    ":{digits(day)}T000000Z",
+  ] {
+    expect without(event, time, is_excluded).map(it => it.day - day) == [-1, 1]
+  }
 }
