@@ -62,9 +62,7 @@ fn read_series(event: Event, home: Str) -> List<Series> {
   }
 
   for skipped in event.each_value("EXDATE") {
-    for edit part in parts {
-      if planned_day(part, skipped, home) is some(day) { part.exceptions[day] = :skip }
-    }
+    for (index, day) in named(parts, skipped, home) { parts[index].exceptions[day] = :skip }
   }
 
   parts
@@ -89,8 +87,9 @@ fn last_day(rule: rrule.Rule, start: Stamp, property: Property) -> Day? {
     return if times == 0 { start.day } else { rule.repeat.nth_day(start.day, times) }
   }
 
-  until =
-    ics_times.read(Property { ..property, value: try rule.until }, start.zone).in_zone(start.zone)
+  given = ics_times.read(Property { ..property, value: try rule.until }, start.zone)
+  names_whole_day = start.minute is none and given.minute == 0
+  until = if names_whole_day { given } else { given.in_zone(start.zone) }
   is_too_early = until.minute is some(minute) and minute < (start.minute else 0)
   max(if is_too_early { until.day - 1 } else { until.day }, start.day)
 }
@@ -98,28 +97,50 @@ fn last_day(rule: rrule.Rule, start: Stamp, property: Property) -> Day? {
 // A changed date that has a title of its own, or no series to belong to, becomes a single event.
 fn apply_change(edit parts: List<Series>, event: Event, id: Property, home: Str) {
   start = start_of(event, home)
-  index = parts.find_where(part => planned_day(part, id, home) is not none)
-    else return parts.push(single_at(event, start, home))
+  changed = named(parts, id, home)
+  if changed.is_empty() { return parts.push(single_at(event, start, home)) }
 
-  edit part = parts[index]
-  planned = planned_day(part, id, home) else panic("it was just found")
-  if part.cancels(planned) { return }
-  moved = meeting_at(event, start, part.zone else home)
-  is_renamed = event.get("SUMMARY") is not none and moved.title != part.title
-  part.exceptions[planned] = if is_canceled(event) or is_renamed {
-    :skip
-  } else {
-    :move(moved.day, moved.slot)
+  for (index, planned) in changed {
+    edit part = parts[index]
+    if part.cancels(planned) { continue }
+    moved = meeting_at(event, start, part.zone else home)
+    is_renamed = event.get("SUMMARY") is not none and moved.title != part.title
+    part.exceptions[planned] = if is_canceled(event) or is_renamed {
+      :skip
+    } else {
+      :move(moved.day, moved.slot)
+    }
+
+    if is_renamed { parts.push(single_at(event, start, home)) }
   }
-
-  if is_renamed { parts.push(single_at(event, start, home)) }
 }
 
-// Returns the date of a series that an EXDATE or a RECURRENCE-ID names.
-fn planned_day(series: Series, property: Property, home: Str) -> Day? {
-  zone = series.zone else home
-  day = ics_times.read(property, zone).in_zone(zone).day
-  if series.is_planned(day) { day } else { none }
+// Returns each part that an EXDATE or a RECURRENCE-ID names, with its date. If none starts at that
+// very time, the day will do, so that a cancellation isn't lost for being an hour out.
+fn named(parts: [Series], property: Property, home: Str) -> List<(Int, Day)> {
+  given = ics_times.read(property, parts.first()?.zone else home)
+  var exact = List<(Int, Day)>(), near = List<(Int, Day)>()
+  for index, part in parts {
+    local = given.in_zone(part.zone else home)
+    day = if part.slot.is_all_day() { whole_day(property, given, local) } else { local.day }
+    if not part.is_planned(day) { continue }
+    if local.minute == part.slot.start { exact.push((index, day)) } else { near.push((index, day)) }
+  }
+
+  if exact.is_empty() { near } else { exact }
+}
+
+// Some apps name a whole day by its midnight in the organizer's zone, which needn't be the home
+// one.
+fn whole_day(property: Property, given: Stamp, local: Stamp) -> Day {
+  if given.minute != 0 and local.minute == 0 { return local.day }
+  if given.minute != 0 and property.value.ends_with("Z") {
+    fail property.problem(
+      "“{property.value}” could be either of two days. Put a date in its place."
+    )
+  }
+
+  given.day
 }
 
 fn single_at(event: Event, start: Stamp, zone: Str) -> Series {

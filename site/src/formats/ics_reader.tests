@@ -4,6 +4,7 @@ import ../rules/merge { merge }
 import ./ics_writer
 import ./plain_text
 import ./words
+import ../rules/zones
 
 // Each event is given as its lines with spaces between, and is read in London.
 fn reading_of(events: [Str]) -> Reading {
@@ -64,6 +65,7 @@ test "an event that can't be read exactly is left out and reported" {
       "{mondays};BYHOUR=9,10",
       "{mondays} EXRULE:FREQ=MONTHLY",
       "{mondays} EXDATE:soon",
+      "DTSTART;VALUE=DATE:20270104 RRULE:FREQ=DAILY EXDATE:20270110T230000Z",
       "LOCATION:Hall",
       "DTSTART;TZID=Mars:20270104T090000",
       "DTSTART:20270104T090000 DTEND:20270104T080000",
@@ -128,7 +130,8 @@ fn without(event: Str, time: Str, is_excluded: Bool) -> Set<Meeting> {
 fn held_by(events: [Str]) -> Set<Meeting> {
   reading = reading_of(events)
   expect reading.problems.is_empty()
-  Set.of(series.expand(reading.calendar, days.all_time))
+  local = reading.calendar.flat_map(it => zones.localized(it, "Europe/London", days.all_time))
+  Set.of(series.expand(local, days.all_time))
 }
 
 test "canceling a time takes away just that meeting, however it's written" (
@@ -160,4 +163,9 @@ test "canceling a midnight takes away just that whole day, in whatever zone" (
   ] {
     expect without(event, time, is_excluded).map(it => it.day - day) == [-1, 1]
   }
+}
+
+test "an all-day series ends on the day of its last midnight, even in the west" {
+  text = "BEGIN:VEVENT\nDTSTART:20270104\nRRULE:FREQ=WEEKLY;UNTIL=20270111T000000Z\nEND:VEVENT"
+  expect series.expand(read(text, "America/New_York").calendar, days.all_time).size == 2
 }
