@@ -169,3 +169,7 @@ test "an all-day series ends on the day of its last midnight, even in the west" 
   text = "BEGIN:VEVENT\nDTSTART:20270104\nRRULE:FREQ=WEEKLY;UNTIL=20270111T000000Z\nEND:VEVENT"
   expect series.expand(read(text, "America/New_York").calendar, days.all_time).size == 2
 }
+
+test "an invitation that's pasted with its cancellation is canceled" {
+  expect told([mondays, "{mondays} SEQUENCE:1 STATUS:CANCELLED"]) == "{in_words}; canceled"
+}
