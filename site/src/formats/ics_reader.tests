@@ -173,3 +173,26 @@ test "an all-day series ends on the day of its last midnight, even in the west" 
 test "an invitation that's pasted with its cancellation is canceled" {
   expect told([mondays, "{mondays} SEQUENCE:1 STATUS:CANCELLED"]) == "{in_words}; canceled"
 }
+
+const changed_date = "RECURRENCE-ID:20270111T090000Z"
+
+table Revision  | lines: Str {
+  plain         | mondays
+  skipping      | "{mondays} EXDATE:20270118T090000Z"
+  later         | "DTSTART:20270104T100000Z RRULE:FREQ=WEEKLY"
+  canceled      | "{mondays} STATUS:CANCELLED"
+  date_moved    | "{changed_date} DTSTART:20270112T090000Z"
+  date_canceled | "{changed_date} STATUS:CANCELLED"
+}
+
+test "only the latest revision of an event or a date counts, in any order" (
+  history: [Revision; 4],
+  positions: [u8; 4],
+) {
+  events = List.filled_by(4, index => "{history[index].lines} SEQUENCE:{8 + index}")
+  latest = [false, true].filter_map(
+    is_date => events.last_where(it => it.starts_with(changed_date) == is_date)
+  )
+  pasted = [0, 1, 2, 3].sorted_by(index => positions[index]).map(index => events[index][..])
+  expect reading_of(pasted) == reading_of(latest.map(it => it[..]))
+}
