@@ -10,9 +10,8 @@ pub fn is_ics(text: Str) -> Bool { text.upper_ascii().contains("BEGIN:V") }
 
 pub fn read(text: Str, home: Str) -> Reading {
   var reading = Reading {}
-  families =
-    ics_events.events(text).group_by(event => event.get("UID")?.value else "line {event.line}")
-  for _, family in families {
+  for _, revisions in ics_events.events(text).group_by(event => family_name(event)) {
+    family = latest(revisions)
     found = read_family(family, home) catch problem {
       reading.problems.push(Problem { ..problem, message: "{title(family[0])}. {problem.message}" })
       continue
@@ -23,6 +22,21 @@ pub fn read(text: Str, home: Str) -> Reading {
 
   reading
 }
+
+fn family_name(event: Event) -> Text {
+  uid = event.text("UID")
+  if uid.is_empty() { "line {event.line}" } else { uid }
+}
+
+// An event, or one of its dates, is replaced by a revision with a higher SEQUENCE.
+fn latest(revisions: [Event]) -> List<Event> {
+  revisions.group_by(event => event.text("RECURRENCE-ID")).values().flat_map(group => {
+    highest = group.map(event => sequence(event)).max()
+    group.filter(event => highest == sequence(event))
+  })
+}
+
+fn sequence(event: Event) -> Int { event.text("SEQUENCE").to_int() else 0 }
 
 // A family is the events that share a UID: a series, and one more for each date that was changed.
 fn read_family(family: [Event], home: Str) -> List<Series> {
