@@ -196,3 +196,14 @@ test "only the latest revision of an event or a date counts, in any order" (
   pasted = [0, 1, 2, 3].sorted_by(index => positions[index]).map(index => events[index][..])
   expect reading_of(pasted) == reading_of(latest.map(it => it[..]))
 }
+
+test "a second repeat, or a duration that makes no sense, is reported" {
+  reading = reading_of([
+    each(
+      "{mondays} RRULE:FREQ=MONTHLY",
+      "DTSTART:20270104T090000 DURATION:PT90",
+      "DTSTART:20270104T090000 DURATION:P{"4294967295W".repeat(4000)}",
+    ),
+  ])
+  expect reading.calendar.is_empty() and reading.problems.size == 1
+}
