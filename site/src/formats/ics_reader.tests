@@ -207,3 +207,31 @@ test "a second repeat, or a duration that makes no sense, is reported" {
   ])
   expect reading.calendar.is_empty() and reading.problems.size == 1
 }
+
+test "whatever is given twice, in ways that disagree, is reported" {
+  second = each(
+    ";FREQ=DAILY",
+    ";COUNT=4",
+    ";UNTIL=20270105",
+    " DTSTART:20270105T090000",
+    " DURATION:PT2H",
+    " RRULE:FREQ=DAILY",
+    " STATUS:CONFIRMED STATUS:CANCELLED",
+    " DTEND:20270104T100000 DTEND:20270104T110000",
+    " RECURRENCE-ID:20270104 RECURRENCE-ID:20270111",
+  )
+  expect reading_of(["{mondays};COUNT=3 DURATION:PT1H"]).problems.is_empty()
+  expect reading_of(["{mondays};COUNT=3{second}"]).problems.size == 1
+}
+
+test "a duration is read just if each of its numbers has a unit, in order" {
+  pieces = [("2W", 20_160), ("3D", 4320), ("T", 0), ("4H", 240), ("5M", 5), ("60S", 1), ("7", 0)]
+  chosen = [each(0..7), each(-1..7), each(-1..7), each(-1..7)].filter(index => index >= 0)
+  if chosen[..chosen.size - 1].has(6) { return }  // That would only lengthen the next number.
+
+  is_in_months = chosen.has(4) and not chosen.has(2)
+  is_valid = chosen == Set.of(chosen).keys().sorted() and not chosen.has(6) and not is_in_months
+  minutes = ics_times.duration("P" + chosen.map(index => pieces[index].0).join(""))
+  expect minutes.map(it => Int(it))
+    == if is_valid { some(chosen.sum(index => pieces[index].1)) } else { none }
+}
