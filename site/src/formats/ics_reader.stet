@@ -53,6 +53,8 @@ fn read_family(family: [Event], home: Str) -> List<Series> {
   parts
 }
 
+const given_once: List<Text> = ["DTSTART", "DTEND", "DURATION", "RRULE", "RECURRENCE-ID", "STATUS"]
+
 fn check_supported(event: Event) {
   if not event.is_complete {
     fail Problem { line: event.line, message: "It's cut off before its END." }
@@ -61,6 +63,10 @@ fn check_supported(event: Event) {
   for property in event.properties {
     if property.name == "EXRULE" or property.parameters.has("RANGE") {
       fail property.problem("EXRULE and RANGE aren't supported.")
+    }
+
+    if given_once.has(property.name) and event.get(property.name)?.value != property.value {
+      fail property.problem("It has more than one {property.name}.")
     }
   }
 }

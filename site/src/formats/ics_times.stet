@@ -80,24 +80,16 @@ pub fn Stamp.minutes_until(self, end: Stamp) -> Int {
 
 // Reads a duration such as "PT1H30M" or "P2D".
 pub fn duration(text: Str) -> Minutes? {
-  var seconds = 0, number = 0
-  for byte in (try text.strip_prefix("P")).bytes {
-    if byte.to_digit(10) is some(digit) {
-      number = Int(try u32.of(number * 10 + digit))
-    } else if byte != 'T' {
-      seconds += number * (try seconds_in(byte))
-      number = 0
-    }
+  var rest = try text.strip_prefix("P"), seconds = 0
+  for (unit, length) in units {
+    if unit == 'H' { rest = rest.trim_prefix("T") }
+    (digits, some(after)) = rest.cut(unit) else continue
+    seconds += length * (try u32.of(try digits.parse_digits(10)))
+    rest = after
   }
 
-  Minutes.of(seconds / 60)
+  is_in_months = text.has('M') and not text.has('T')
+  if rest.is_empty() and not is_in_months { Minutes.of(seconds / 60) } else { none }
 }
 
-table seconds_in(unit: u8) -> Int? {
-  'W'  => 604_800
-  'D'  => 86_400
-  'H'  => 3600
-  'M'  => 60
-  'S'  => 1
-  else => none
-}
+const units: List<(u8, Int)> = [('W', 604_800), ('D', 86_400), ('H', 3600), ('M', 60), ('S', 1)]

@@ -25,6 +25,7 @@ pub fn read(text: Str, first: Day) -> Rule? {
 
   count = if parts.swap_remove("COUNT") is some(given) { some(try given.to_int()) } else { none }
   until = parts.swap_remove("UNTIL")
+  if count is not none and until is not none { return none }
   if parts.is_empty() and (count else 1) > 0 { Rule { repeat, count, until } } else { none }
 }
 
@@ -32,6 +33,7 @@ fn split_parts(text: Str) -> Parts? {
   var parts: Parts = Map()
   for part in text.trim_suffix(";").split(';') {
     (name, value) = part.cut('=')
+    if parts.has(name) { return none }
     parts[name] = try value
   }
 
