@@ -235,3 +235,8 @@ test "a duration is read just if each of its numbers has a unit, in order" {
   expect minutes.map(it => Int(it))
     == if is_valid { some(chosen.sum(index => pieces[index].1)) } else { none }
 }
+
+test "a trip that's given in UTC ends at its own hour, though the clocks change" {
+  expect told(["DTSTART:20270326T090000Z DTEND:20270329T160000Z"])
+    == "Sync; on 26 Mar 2027; 09:00–17:00 plus 3 days"
+}
