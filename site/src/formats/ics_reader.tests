@@ -240,3 +240,19 @@ test "a trip that's given in UTC ends at its own hour, though the clocks change"
   expect told(["DTSTART:20270326T090000Z DTEND:20270329T160000Z"])
     == "Sync; on 26 Mar 2027; 09:00–17:00 plus 3 days"
 }
+
+test "an event reads the same in UTC as by the clock at home" (
+  day: DayOf2027,
+  nights: u8,
+  from: Hour,
+  to: Hour,
+) {
+  written = [false, true].map(in_utc => {
+    start = stamp(day, from, :london, in_utc: in_utc)
+    "DTSTART{start} DTEND{stamp(day + 1 + nights, to, :london, in_utc: in_utc)}"
+  })
+
+  expect told([written[1]]) == told([written[0]])
+  expect told([mondays, "{changed_date} {written[1]}"])
+    == told([mondays, "{changed_date} {written[0]}"])
+}
