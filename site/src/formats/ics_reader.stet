@@ -181,7 +181,11 @@ fn meeting_at(event: Event, start: Stamp, zone: Str) -> Meeting {
 fn length(event: Event, zone: Str) -> Minutes? {
   start = start_of(event, zone)
   if event.get("DTEND") is some(end) {
-    return Minutes.of(start.minutes_until(ics_times.read(end, start.zone)))
+    // An app that writes UTC means the local clock, unless that goes back past the event's start.
+    finish = ics_times.read(end, start.zone)
+    local = if start.zone == "UTC" { start.in_zone(zone) } else { start }
+    by_clock = local.minutes_until(finish)
+    return Minutes.of(if by_clock > 0 { by_clock } else { start.minutes_until(finish) })
   }
 
   if event.get("DURATION") is some(duration) { return ics_times.duration(duration.value) }

@@ -256,3 +256,8 @@ test "an event reads the same in UTC as by the clock at home" (
   expect told([mondays, "{changed_date} {written[1]}"])
     == told([mondays, "{changed_date} {written[0]}"])
 }
+
+test "a meeting in the hour that's repeated keeps its length" {
+  expect told(["DTSTART:20271031T004500Z DTEND:20271031T011500Z"])
+    == "Sync; on 31 Oct 2027; 01:45–02:15"
+}
