@@ -261,3 +261,9 @@ test "a meeting in the hour that's repeated keeps its length" {
   expect told(["DTSTART:20271031T004500Z DTEND:20271031T011500Z"])
     == "Sync; on 31 Oct 2027; 01:45–02:15"
 }
+
+test "a moved date is a move, however its title is spelled" {
+  summary = each("SYNC", "sync", "Sync\u{a0}")
+  moved = "{changed_date} DTSTART:20270212T090000 DURATION:PT1H SUMMARY:{summary}"
+  expect told([mondays, moved]) == "{in_words}; move 11 Jan 2027 to 12 Feb 2027"
+}
