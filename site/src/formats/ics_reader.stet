@@ -1,6 +1,7 @@
 // Reads the iCalendar (.ics) text that calendar apps export.
 import ../rules/days { Day }
 import ../rules/series { Meeting, Minutes, Series, Slot, minutes_a_day, single_event }
+import ../rules/spelling
 import ./ics_events { Event, Property }
 import ./ics_times { Stamp }
 import ./reading { Problem, Reading }
@@ -124,7 +125,8 @@ fn apply_change(edit parts: List<Series>, event: Event, id: Property, home: Str)
     edit part = parts[index]
     if part.cancels(planned) { continue }
     moved = meeting_at(event, start, part.zone else home)
-    is_renamed = event.get("SUMMARY") is not none and moved.title != part.title
+    is_renamed =
+      event.get("SUMMARY") is not none and spelling.key(moved.title) != spelling.key(part.title)
     part.exceptions[planned] = if is_canceled(event) or is_renamed {
       :skip
     } else {

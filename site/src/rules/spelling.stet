@@ -6,7 +6,7 @@ import ./series { Exception, Meeting, Series, Slot }
 import ./sides { Both, Side }
 
 // Two names are the same if their keys are.
-fn key(name: Str) -> Text { unicode.name_key(unicode.words(name).join(" ")) }
+pub fn key(name: Str) -> Text { unicode.name_key(unicode.words(name).join(" ")) }
 
 // Whether two meetings differ at most in how their titles and places are spelled.
 pub spec fn is_same(a: Meeting, b: Meeting) -> Bool {
