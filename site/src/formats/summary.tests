@@ -116,3 +116,8 @@ test "against an unmoved meeting, a skip and a single event are a cancellation a
   expect told([mondays], [skipping(mondays, "04-05"), single])
     == ["The team canceled it on 5 Apr", "Only the team has it on 7 Apr"]
 }
+
+test "an extra Friday a month isn't each Friday" {
+  expect told([mondays], [mondays, repeating(:monthly(1, [:last(:friday)]))])
+    == ["Only the team has it on 6 dates between 29 Jan and 25 Jun"]
+}
