@@ -121,3 +121,10 @@ test "an extra Friday a month isn't each Friday" {
   expect told([mondays], [mondays, repeating(:monthly(1, [:last(:friday)]))])
     == ["Only the team has it on 6 dates between 29 Jan and 25 Jun"]
 }
+
+test "extra meetings are each Friday just if no week between them lacks one" (weeks: [Bool; 7]) {
+  held = List.filled_by(7, week => week).filter(week => weeks[week])
+  extras = held.map(week => Series { ..repeating(:once), first: weekly("03-05").first + 7 * week })
+  is_weekly = held.size > few and held[held.size - 1] - held[0] == held.size - 1
+  expect told([mondays], extras + [mondays]).any(it => it.contains("each Friday")) == is_weekly
+}
