@@ -142,11 +142,9 @@ fn Dates.phrase(self) -> Text {
   weekday = days.weekday(@first())
   on_weekday = Dates { ..self, others: @others.filter(day => days.weekday(day) == weekday) }
   if @own.all(day => days.weekday(day) == weekday) and on_weekday.is_unbroken() {
-    return if @names_weekday {
-      "each {weekday.label} {on_weekday.stretch()}"
-    } else {
-      on_weekday.stretch()
-    }
+    if not @names_weekday { return on_weekday.stretch() }
+    is_weekly = @own.all(day => day == @last() or @own.any(next => next == day + 7))
+    if is_weekly { return "each {weekday.label} {on_weekday.stretch()}" }
   }
 
   "on {@own.size} dates between {@name(@first())} and {@name(@last())}"
