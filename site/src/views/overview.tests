@@ -219,3 +219,10 @@ test "a canceled month needs a yes, though the team lists each month as a single
   use(tab, "team")
   expect merged_days(tab) == dates(["01-29", "02-25", "03-26", "05-28", "06-25"])
 }
+
+test "the question names the meeting that would come back" {
+  set_time_limit(120s)
+  tab = comparing(canceled_sync, canceled_sync + "  move 5 Apr 2027 to 12 Apr 2027")
+  use(tab, "team")
+  expect tab.has_text(css("dialog"), "Mon 12 Apr 2027")
+}
