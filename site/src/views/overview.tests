@@ -1,5 +1,6 @@
 import test_tabs { BrowserTab, css, open_tab, role }
 import ../formats/plain_text
+import ../formats/words
 import ../helpers { day }
 import ../rules/days { Day }
 import ../rules/series
@@ -225,4 +226,24 @@ test "the question names the meeting that would come back" {
   tab = comparing(canceled_sync, canceled_sync + "  move 5 Apr 2027 to 12 Apr 2027")
   use(tab, "team")
   expect tab.has_text(css("dialog"), "Mon 12 Apr 2027")
+}
+
+test "a yes adds just the meetings that it was asked about" {
+  set_time_limit(120s)
+  moved = canceled_sync + "  move 5 Apr 2027 to 12 Apr 2027"
+  (director, team, button) = each(
+    (canceled_sync, moved, css(".option.side-team")),
+    (moved, canceled_sync, css(".option.side-director")),
+    (canceled_sync, held_sync + "  move 12 Apr 2027 to 14 Apr 2027", css(".option.side-team")),
+    (canceled_sync, held_sync, css("button", text: "Keep both")),
+  )
+  tab = comparing(director, team)
+  before = merged_days(tab)
+  tab.click("This date")
+  tab.click(button)
+  question = tab.texts(css("dialog")).join("")
+  tab.click("Bring it back")
+  april = List.filled_by(30, index => Day(day("04-01") + index))
+  expect april.filter(it => question.contains(words.full_date(it)))
+    == merged_days(tab).filter(it => not before.has(it))
 }
