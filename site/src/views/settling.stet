@@ -5,6 +5,7 @@ import widgets/toasts
 import ../desk
 import ../formats/words
 import ../rules/choices { Choice, Scope, Selection }
+import ../rules/days { Day }
 import ../rules/dispute { Dispute, Version }
 import ../rules/sides { Side }
 import ../rules/stepping
@@ -16,6 +17,12 @@ live covered: List<Dispute> = match desk.selection {
 
 fn held_back(choice: Choice) -> List<Dispute> {
   @covered.filter(dispute => desk.choices.would_revive(dispute, choice))
+}
+
+// A dispute is dated by its earlier meeting, which may not be the one that was canceled.
+fn days_held_back(choice: Choice) -> List<Day> {
+  meetings = @covered.flat_map(dispute => desk.choices.revived_by(dispute, choice))
+  Set.of(meetings.map(meeting => meeting.day)).keys().sorted()
 }
 
 fn is_made(choice: Choice) -> Bool {
@@ -32,8 +39,8 @@ action choose(choice: Choice) {
     return toasts.show("All of these were canceled. To bring one back, choose “This date”.")
   }
 
-  dispute = selection.dispute
-  detail = "“{dispute.title}” on {words.full_date(dispute.day())} is canceled in one of the calendars. It would be held in the merged one."
+  dates = words.list(days_held_back(choice).map(day => words.full_date(day)))
+  detail = "“{selection.dispute.title}” on {dates} is canceled in one of the calendars. It would be held in the merged one."
   if await dialog.confirm(
     "Bring back a canceled meeting?",
     detail: detail,
@@ -114,7 +121,7 @@ view Stepper(selection: Selection, disputes: List<Dispute>) {
 // Says which dates a choice will reach, before it's made.
 view Reach(scope: Scope) {
   live dates = @covered.map(dispute => words.date_in(desk.period, dispute.day()))
-  live canceled = held_back(:both).map(dispute => words.date_in(desk.period, dispute.day()))
+  live canceled = days_held_back(:both).map(day => words.date_in(desk.period, day))
 
   <p class="reach muted">
     if @dates.size > 1 {
