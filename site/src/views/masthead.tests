@@ -48,3 +48,15 @@ test "dates get their years when the period has more than one" {
   expect tab.has_text(css(".reach"), "96 dates differ, from 1 Mar 2027 to 25 Dec 2028.")
   expect tab.texts(css("#selected text")).join(" ") == "2027 Apr Jul Oct 2028 Apr Jul Oct"
 }
+
+test "a tab that hasn't heard of another's choices doesn't erase them" {
+  tab = open_tab("/")
+  tab.click(css(".option.side-team"))
+  theirs = tab.stored(:local, "workspace")
+  tab.click("Undo")
+  tab.store(:local, "workspace", theirs, is_heard: false)
+  tab.click(css(".sentence", text: "Only the team has it on 17 Jun"))
+  tab.click(css(".option.side-team"))
+  tab.reload()
+  expect tab.is_visible("18 of 29 settled")
+}
