@@ -60,3 +60,36 @@ test "a tab that hasn't heard of another's choices doesn't erase them" {
   tab.reload()
   expect tab.is_visible("18 of 29 settled")
 }
+
+test "nor does any other change of its own erase an event that it hasn't heard of" {
+  set_time_limit(120s)
+  tab = open_tab("/")
+  tab.click("Calendars")
+  tab.click("Delete Summer offsite")
+  tab.click(css(`.side-director [aria-label="Delete All hands"]`))
+  tab.click("Undo")
+  theirs = tab.stored(:local, "workspace").map(text => text.replace("Budget check", "Audit"))
+  tab.store(:local, "workspace", theirs, is_heard: false)
+  match each("Undo", "Redo", "Compare", "Delete", "Edit", "Paste") {
+    "Undo" => tab.click("Undo")
+    "Redo" => tab.click("Redo")
+    "Compare" => {
+      tab.type("through", "2027-02-28")
+      tab.click("Compare")
+    }
+    "Delete" => tab.click(css(`.side-director [aria-label="Delete Product review"]`))
+    "Edit" => {
+      tab.click(css(`.side-director [aria-label="Edit Product review"]`))
+      tab.click("Save")
+    }
+    else => {
+      tab.click("Paste into the director's calendar")
+      tab.paste("Events", "Yoga\non 5 Jan 2027\n8am-9am")
+      tab.click("Add to calendar")
+    }
+  }
+
+  tab.reload()
+  tab.click("Calendars")
+  expect tab.texts(css(".side-director h3")).has("Audit")
+}
