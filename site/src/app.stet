@@ -70,7 +70,7 @@ view Steps() {
         "This is an example. "
         <button class="link" on.click={desk.start_afresh()}>"Start with your own calendars"</button>
       </p>
-    } else if desk.calendars.director.is_empty() and desk.calendars.team.is_empty() {
+    } else if desk.is_blank {
       <button class="link" on.click={desk.load_example()}>"Load the example"</button>
     }
   </div>

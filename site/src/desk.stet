@@ -32,6 +32,7 @@ pub live subjects = differences.subjects(@comparison)
 pub live open_count = @choices.count_open(@comparison.disputes)
 
 pub live is_unreadable = @saved.is_unreadable
+pub live is_blank = @calendars.director.is_empty() and @calendars.team.is_empty()
 pub live is_example = @calendars == example.workspace().calendars
 
 pub table Step | label: Str {
@@ -72,52 +73,66 @@ pub fn revive(selected: Selection, choice: Choice) {
 
 pub fn set_period(chosen: ComparedPeriod) { change(it => it.period = chosen) }
 
-pub fn set_calendar(side: Side, calendar: List<Series>) {
+fn change_calendar(side: Side, make_change: fn(edit List<Series>)) {
+  @saved.read_again()
   home = copy @home_zone
+  var calendar = copy @calendars.of(side)
+  make_change(edit calendar)
   change(it => it.set_calendar(side, calendar, home))
 }
 
+pub fn set_calendar(side: Side, calendar: List<Series>) { change_calendar(side, it => it = calendar) }
+
+pub fn add_events(side: Side, events: [Series]) { change_calendar(side, it => it.extend(events)) }
+
 // An event is found by its value, since another tab may have moved it or changed it meanwhile.
 pub fn put_event(side: Side, before: Series?, after: Series) {
-  var calendar = copy @calendars.of(side)
-  match calendar.find_where(series => before == series) {
+  change_calendar(side, calendar => match calendar.find_where(series => before == series) {
     some(index) => calendar[index] = after
     none => calendar.push(after)
-  }
-
-  set_calendar(side, calendar)
+  })
 }
 
 pub fn remove_event(side: Side, series: Series) {
-  var calendar = copy @calendars.of(side)
-  calendar.remove(calendar.find(series) else return)
-  set_calendar(side, calendar)
+  change_calendar(side, calendar => {
+    if calendar.find(series) is some(index) { calendar.remove(index) }
+  })
 }
 
-pub fn load_example() { change(it => it = example.workspace()) }
+pub fn load_example() {
+  @saved.read_again()
+  if @is_blank { change(it => it = example.workspace()) }
+}
 
 pub fn start_afresh() {
   today = locale.local_date(Clock.now()).map(date => days.from_date(date)) else none
   blank = Workspace.blank(today else @period.first)
-  change(it => it = blank)
+  @saved.read_again()
+  if @is_example { change(it => it = blank) }
   show(:calendars)
 }
 
 pub live can_undo = @history.can_undo()
 pub live can_redo = @history.can_redo()
 
+// A tab that was frozen may not have heard what another has saved.
+fn newest() -> Workspace {
+  @saved.read_again()
+  @saved.value
+}
+
 fn change(make_change: fn(edit Workspace)) {
-  var current = copy @saved.value
+  var current = newest()
   @history.change(edit current, it => make_change(edit it))
   @saved.set(current)
 }
 
 pub fn undo() {
-  var current = copy @saved.value
+  var current = newest()
   if @history.undo(edit current) { @saved.set(current) }
 }
 
 pub fn redo() {
-  var current = copy @saved.value
+  var current = newest()
   if @history.redo(edit current) { @saved.set(current) }
 }

@@ -6,7 +6,6 @@ import widgets/toasts
 import ../desk
 import ../formats/ics_reader
 import ../formats/plain_text
-import ../rules/series { Series }
 import ../rules/sides { Side }
 
 const sample = """
@@ -47,8 +46,13 @@ pub view ImportDialog(side: Side, on.close) {
     }
   }
 
-  fn finish(kept: List<Series>) {
-    desk.set_calendar(side, kept + @reading.calendar)
+  fn replace_calendar() {
+    desk.set_calendar(side, @reading.calendar)
+    on.close()
+  }
+
+  fn add_to_calendar() {
+    desk.add_events(side, @reading.calendar)
     on.close()
   }
 
@@ -92,8 +96,8 @@ pub view ImportDialog(side: Side, on.close) {
           "{@reading.calendar.size.with_noun("event", "events")} found"
         </span>
         <button class="ghost" on.click={on.close()}>"Cancel"</button>
-        <button disabled={@has_none} on.click={finish([])}>"Replace calendar"</button>
-        <button class="primary" disabled={@has_none} on.click={finish(desk.calendars.of(side))}>
+        <button disabled={@has_none} on.click={replace_calendar()}>"Replace calendar"</button>
+        <button class="primary" disabled={@has_none} on.click={add_to_calendar()}>
           "Add to calendar"
         </button>
       </footer>

@@ -93,3 +93,14 @@ test "nor does any other change of its own erase an event that it hasn't heard o
   tab.click("Calendars")
   expect tab.texts(css(".side-director h3")).has("Audit")
 }
+
+test "a tab that still shows the example doesn't clear away calendars that were entered since" {
+  tab = open_tab("/")
+  tab.click(css(".option.side-team"))
+  theirs = tab.stored(:local, "workspace").map(text => text.replace("Budget check", "Audit"))
+  button = each("Start with your own calendars", "Load the example")
+  if button == "Load the example" { tab.click("Start with your own calendars") }
+  tab.store(:local, "workspace", theirs, is_heard: false)
+  tab.click(button)
+  expect tab.stored(:local, "workspace") == theirs and tab.texts(css("h3")).has("Audit")
+}
