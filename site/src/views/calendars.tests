@@ -103,3 +103,14 @@ test "an .ics file from another zone is compared by the clock at home, even afte
   abroad.visit("/")
   expect abroad.texts(css(".sentence")) == ["The team has it an hour earlier on 15 Mar and 22 Mar"]
 }
+
+test "an event that spells a place another way leaves the other titles' choices" {
+  tab = open_tab("/")
+  tab.click(css(".sentence", text: "Only the team has it on 17 Jun"))
+  tab.click(css(".option.side-team"))
+  tab.click("Calendars")
+  paste(tab, "director", "Yoga\non 5 Jan 2027\n8am-9am in lake house")
+  tab.click("Add to calendar")
+  tab.click("Differences")
+  expect tab.is_visible("1 of 30 settled")
+}
