@@ -213,3 +213,41 @@ test "an edit to one title keeps every choice for another, in the period or out 
   workspace.set_calendar(:director, calendars.director + named("Chat", "Annex"), "UTC")
   expect workspace.choices == before
 }
+
+// Returns each choice for the half year, in order of its dispute's dates.
+fn choices_in(workspace: Workspace) -> List<(List<Day>, Int)> {
+  disputes = comparison_of(workspace.calendars, half_year, "UTC").disputes
+  disputes.filter_map(it => (it.dates(), Int(try workspace.choices.get(it)))).sorted()
+}
+
+fn spelled_as(calendar: [Series], is_loud: Bool) -> List<Series> {
+  calendar.map(it => Series {
+    ..it,
+    title: if is_loud { it.title.upper_ascii() } else { it.title },
+    slot: Slot { ..it.slot, place: if is_loud { "ROOM  2" } else { "Room 2" } },
+  })
+}
+
+test "an edit of spelling alone changes no choice, in the period or out of it" (
+  sketches: Both<[Sketch; 2]>,
+  was_loud: Both<Bool>,
+  side: Side,
+  length: u8,
+) {
+  calendars = Both {
+    director: spelled_as(drawn(sketches.director), was_loud.director),
+    team: spelled_as(drawn(sketches.team), was_loud.team),
+  }
+
+  first = day("01-01")
+  var workspace = Workspace { calendars, period: Period { first, last: first + length } }
+  for index, dispute in comparison_of(calendars, half_year, "UTC").disputes {
+    if choices.Choice.all.get(index % 5) is some(choice) {
+      workspace.choices.revive(dispute, choice)
+    }
+  }
+
+  before = choices_in(workspace)
+  workspace.set_calendar(side, spelled_as(drawn(sketches.of(side)), not was_loud.of(side)), "UTC")
+  expect choices_in(workspace) == before
+}
