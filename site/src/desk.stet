@@ -81,7 +81,9 @@ fn change_calendar(side: Side, make_change: fn(edit List<Series>)) {
   change(it => it.set_calendar(side, calendar, home))
 }
 
-pub fn set_calendar(side: Side, calendar: List<Series>) { change_calendar(side, it => it = calendar) }
+pub fn set_calendar(side: Side, calendar: List<Series>) {
+  change_calendar(side, it => it = calendar)
+}
 
 pub fn add_events(side: Side, events: [Series]) { change_calendar(side, it => it.extend(events)) }
 

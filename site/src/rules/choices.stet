@@ -4,6 +4,7 @@ import ./compare { Comparison }
 import ./dispute { Dispute }
 import ./series { Meeting }
 import ./sides { Side }
+import ./spelling { Respelling }
 
 // Whose meeting to keep. Choosing a calendar that has no meeting keeps none.
 pub type Choice = director | team | both | neither
@@ -35,8 +36,9 @@ pub fn Selection.covers(self, other: Dispute) -> Bool {
 // A choice is filed under all that the two calendars said. So if either changes its mind about a
 // date, as by canceling it, that date is open again, and the other choices stand.
 pub type Choices { made: Map<Dispute, Choice> }
-  // Nothing else brings a canceled meeting back, even a method that's added later.
-  claim every method except [revive] {
+  // Nothing else brings a canceled meeting back, even a method that's added later. `respell` only
+  // files the same choices under new spellings.
+  claim every method except [revive, respell] {
     every dispute: Dispute { not (old self).would_revive(dispute, @get(dispute)) }
   }
 
@@ -125,6 +127,22 @@ pub fn Choices.forget(edit self, disputes: Set<Dispute>) {
   }
 
   @made.retain((dispute, _) => not disputes.has(dispute))
+}
+
+pub fn Choices.respell(edit self, respelling: Respelling) {
+  claim every dispute: Dispute {
+    if (old self).get(dispute) is not none { @get(respelling.of(dispute)) is not none }
+  }
+
+  claim every dispute: Dispute {
+    if @get(dispute) is not none {
+      any earlier: Dispute {
+        respelling.of(earlier) == dispute and (old self).get(earlier) == @get(dispute)
+      }
+    }
+  }
+
+  @made = Map.of(@settled(), dispute => (respelling.of(dispute), @made[dispute]))
 }
 
 pub spec fn is_chosen(choices: Choices, comparison: Comparison, meeting: Meeting) -> Bool {

@@ -2,6 +2,7 @@
 import unicode
 import ./compare { Calendars }
 import ./days { Day }
+import ./dispute { Dispute, Version }
 import ./series { Exception, Meeting, Series, Slot }
 import ./sides { Both, Side }
 
@@ -56,8 +57,7 @@ pub fn unified(calendars: Calendars) -> Calendars {
   }
 
   all = calendars.director + calendars.team
-  titles = Spellings.among(all.map(series => series.title))
-  places = Spellings.among(all.flat_map(series => places_in(series)))
+  Respelling { titles, places } = Respelling.among(all)
   Both {
     director: all_respelled(calendars.director, titles, places),
     team: all_respelled(calendars.team, titles, places),
@@ -154,4 +154,54 @@ fn respelled(series: Series, titles: Spellings, places: Spellings) -> Series {
   }
 
   changed
+}
+
+pub type Respelling { titles: Spellings, places: Spellings }
+
+fn Respelling.among(all: [Series]) -> Respelling {
+  Respelling {
+    titles: Spellings.among(all.map(series => series.title)),
+    places: Spellings.among(all.flat_map(series => places_in(series))),
+  }
+}
+
+// Gives the names from before an edit the spelling that `unified` uses after it.
+pub fn Respelling.between(before: Calendars, after: Calendars) -> Respelling {
+  Respelling.among(after.director + after.team + before.director + before.team)
+}
+
+pub fn Respelling.of(self, dispute: Dispute) -> Dispute {
+  claim is_same_dispute(dispute, result)
+
+  Dispute {
+    title: @titles.of(dispute.title),
+    versions: Both {
+      director: @in_version(dispute.versions.director),
+      team: @in_version(dispute.versions.team),
+    },
+    is_revival: dispute.is_revival,
+  }
+}
+
+fn Respelling.in_version(self, version: Version) -> Version {
+  match version {
+    :held(Meeting { day, slot, title }, planned) =>
+      :held(Meeting { day, slot: @places.in_slot(slot), title: @titles.of(title) }, planned)
+    :canceled(title, day) => :canceled(@titles.of(title), day)
+    :absent => :absent
+  }
+}
+
+// Whether two disputes differ at most in spelling.
+pub spec fn is_same_dispute(a: Dispute, b: Dispute) -> Bool {
+  opaque
+
+  key(a.title) == key(b.title) and a.is_revival == b.is_revival and every side: Side {
+    match (a.versions.of(side), b.versions.of(side)) {
+      (:held(left, first), :held(right, second)) => is_same(left, right) and first == second
+      (:canceled(left, first), :canceled(right, second)) =>
+        key(left) == key(right) and first == second
+      (left, right) => left == right
+    }
+  }
 }

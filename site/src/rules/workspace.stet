@@ -7,7 +7,7 @@ import ./dispute { Dispute, says }
 import ./home_time { cancels_at_home, holds_at_home, says_at_home }
 import ./series { Meeting, Series }
 import ./sides { Both, Side }
-import ./spelling
+import ./spelling { Respelling, is_same_dispute }
 
 // Two years is as much as a timeline can show.
 pub type ComparedPeriod = Period where 0 <= it.last - it.first < 731
@@ -44,33 +44,93 @@ pub fn Workspace.set_calendar(edit self, side: Side, take calendar: List<Series>
   claim identical(@calendars.of(side), old calendar) and @period == old @period
   claim identical(@calendars.of(side.other()), old @calendars.of(side.other()))
 
-  // No yes outlives its cancellation, and none from earlier counts for a new one.
+  // No yes outlives its cancellation.
+  claim every dispute: Dispute {
+    if @choices.get(dispute) is not none { is_true(dispute, spelling.unified(@calendars), home) }
+  }
+
+  // No choice is made or changed, and none from earlier counts for a new cancellation.
   claim every dispute: Dispute {
     if @choices.get(dispute) is not none {
-      is_true(dispute, was, home) and is_true(dispute, spelling.unified(@calendars), home)
+      any earlier: Dispute {
+        (old @choices).get(earlier) == @choices.get(dispute)
+          and is_same_dispute(earlier, dispute)
+          and is_true(earlier, was, home)
+          and lasts(earlier, old @calendars, dispute, @calendars, @period, home)
+      }
     }
   }
 
-  // The choices for the disputes that last are kept, and none is made or changed.
-  claim every dispute: Dispute {
-    lasts = if comparison_of(old @calendars, @period, home).disputes.has(dispute) {
-      comparison_of(@calendars, @period, home).disputes.has(dispute)
-    } else {
-      has_grounds(dispute, was, home) and has_grounds(dispute, spelling.unified(@calendars), home)
+  // The disputes that last stay settled, even if they're now spelled another way.
+  claim every earlier: Dispute {
+    dispute = Respelling.between(old @calendars, @calendars).of(earlier)
+    if (old @choices).get(earlier) is not none
+        and lasts(earlier, old @calendars, dispute, @calendars, @period, home) {
+      @choices.get(dispute) is not none
     }
-
-    @choices.get(dispute) == if lasts { (old @choices).get(dispute) } else { none }
   }
 
   @home_zone = home
-  before = Set.of(comparison_of(@calendars, @period, home).disputes)
-  unseen = @choices.settled().filter(dispute => not before.has(dispute))
-
-  // A yes can come after another tab has ended its dispute, and this change may start that again.
-  @choices.forget(ended(unseen, @calendars, home))
+  before = copy @calendars
   @calendars.of(side) = calendar
-  @choices.forget(ended(unseen, @calendars, home))
-  @choices.forget(before.difference(Set.of(comparison_of(@calendars, @period, home).disputes)))
+  respelling = Respelling.between(before, @calendars)
+  @choices.forget(ended_by_edit(@choices.settled(), before, @calendars, respelling, @period, home))
+  @choices.respell(respelling)
+}
+
+fn ended_by_edit(
+  disputes: [Dispute],
+  before: Calendars,
+  after: Calendars,
+  respelling: Respelling,
+  period: Period,
+  home: Str,
+) -> Set<Dispute> {
+  claim every dispute in disputes {
+    result.has(dispute) != lasts(dispute, before, respelling.of(dispute), after, period, home)
+  }
+
+  claim every dispute in disputes {
+    if not result.has(dispute) {
+      is_true(dispute, spelling.unified(before), home)
+        and is_true(respelling.of(dispute), spelling.unified(after), home)
+    }
+  }
+
+  was_shown = Set.of(comparison_of(before, period, home).disputes)
+  is_shown = Set.of(comparison_of(after, period, home).disputes)
+  unseen = disputes.filter(dispute => not was_shown.has(dispute))
+
+  // A yes can come after another tab has ended its dispute, and this edit may start that again.
+  was_over = ended(unseen, before, home)
+  is_over = ended(unseen.map(dispute => respelling.of(dispute)), after, home)
+  Set.of(disputes.filter(dispute => {
+    later = respelling.of(dispute)
+    if was_shown.has(dispute) {
+      not is_shown.has(later)
+    } else {
+      was_over.has(dispute) or is_over.has(later)
+    }
+  }))
+}
+
+// Whether a dispute from before an edit goes on as one after it, in the period or out of it.
+spec fn lasts(
+  earlier: Dispute,
+  before: Calendars,
+  later: Dispute,
+  after: Calendars,
+  period: Period,
+  home: Str,
+) -> Bool {
+  opaque
+
+  if comparison_of(before, period, home).disputes.has(earlier) {
+    comparison_of(after, period, home).disputes.has(later)
+  } else {
+    has_grounds(earlier, spelling.unified(before), home)
+      and has_grounds(later, spelling.unified(after), home)
+  }
 }
 
 // Returns those of the disputes that the calendars give no grounds for.
