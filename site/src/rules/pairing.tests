@@ -464,3 +464,10 @@ test "of two meetings a day, each that was canceled is held back on its new day"
   director = [weekly("01-04"), weekly("01-04", at: 16)].map(it => skipping(it, "04-12"))
   expect held_back(director, team) == [day("04-13"), day("04-13")]
 }
+
+test "occasional single events aren't taken for a monthly meeting" {
+  director =
+    listed([skipping(weekly("03-30", until: "03-30"), "03-30"), weekly("04-20", until: "04-20")])
+  team = listed([weekly("04-01", until: "04-01"), weekly("06-01", until: "06-01")])
+  expect held_back(director, team) == [day("04-01")]
+}
