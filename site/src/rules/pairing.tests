@@ -471,3 +471,24 @@ test "occasional single events aren't taken for a monthly meeting" {
   team = listed([weekly("04-01", until: "04-01"), weekly("06-01", until: "06-01")])
   expect held_back(director, team) == [day("04-01")]
 }
+
+test "two lists are paired by month just if each has three months in a row" (
+  has_month: Both<[Bool; 6]>,
+) {
+  var calendars: Both<List<Series>> = Both { director: [], team: [] }
+  for (side, date) in [(Side.director, 1), (:team, 16)] {
+    for index, is_held in has_month.of(side) {
+      first = in_month(index + 7, :date(date))
+      if is_held {
+        calendars.of(side).push(Series { title: "Sync", slot: hour(9), first })
+      }
+    }
+  }
+
+  is_monthly =
+    Side.all.all(side => [0, 1, 2, 3].any(at => not has_month.of(side)[at..at + 3].has(false)))
+  shared = [0, 1, 2, 3, 4, 5].count(index => has_month.director[index] and has_month.team[index])
+  pairs = pairs_in(compare.compare(calendars, period("07-01", "12-31")))
+  expect pairs.count(pair => pair.0 is not none and pair.1 is not none)
+    == if is_monthly { shared } else { 0 }
+}
