@@ -32,7 +32,7 @@ pub fn counterparts(
 ) -> Map<Day, Day> {
   var found = matched(repeats, window, period)
   is_monthly = Side.all.any(side => not repeats.of(side).is_empty())
-    or Side.all.all(side => events.of(side).size > 1)
+    or Side.all.all(side => has_three_in_a_row(events.of(side)))
   if not is_monthly or Side.all.all(side => events.of(side).is_empty()) { return found }
 
   // The repeats keep their partners, so that one stray event can't undo a steady shift.
@@ -43,6 +43,11 @@ pub fn counterparts(
   }
 
   found
+}
+
+fn has_three_in_a_row(events: [Series]) -> Bool {
+  months = Set.of(events.map(event => month_number(event.first)))
+  months.any(month => months.has(month + 1) and months.has(month + 2))
 }
 
 fn matched(repeats: Both<List<Series>>, window: Period, period: Period) -> Map<Day, Day> {
