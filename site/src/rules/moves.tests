@@ -206,3 +206,8 @@ test "a meeting that's moved in from a canceled week needs a yes, though the wee
   expect held_back(:team, team, [skipping(weekly("01-04"), "07-19")]).values()
     == [some(day("07-19"))]
 }
+
+test "two dates that are moved to one meeting need a yes if the nearer was canceled" {
+  team = as_moves(weekly("01-04"), ["04-12", "04-19"].map(from => move(day(from), day("04-14"))))
+  expect held_back(:team, team, [skipping(weekly("01-04"), "04-12")]).size == 1
+}
