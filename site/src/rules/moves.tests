@@ -211,3 +211,16 @@ test "two dates that are moved to one meeting need a yes if the nearer was cance
   team = as_moves(weekly("01-04"), ["04-12", "04-19"].map(from => move(day(from), day("04-14"))))
   expect held_back(:team, team, [skipping(weekly("01-04"), "04-12")]).size == 1
 }
+
+test "a meeting that several dates were moved to needs a yes if any of them was canceled" (
+  side: Side,
+  rounds: [AnyRound; 3],
+  canceled: AnyRound,
+  to: DayOfPeriod,
+) {
+  var (own, other) = Rhythm.weeks(0, 0).series()
+  other.exceptions[nth_date(other, canceled)] = :skip
+  moves = rounds.map(round => move(nth_date(own, round), day("01-01") + to, at: 14))
+  expect held_back(side, as_moves(own, moves), [other]).has(moves[0].to)
+    == (rounds.has(canceled) or other.cancels(moves[0].to.day))
+}
