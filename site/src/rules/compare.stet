@@ -58,8 +58,8 @@ pub fn compare(calendars: Calendars, period: Period) -> Comparison {
   agreed = director.keys().filter(meeting => period.has(meeting.day) and team.has(meeting))
 
   unmatched = Both {
-    director: unmatched_versions(calendars.director, team, window),
-    team: unmatched_versions(calendars.team, director, window),
+    director: unmatched_versions(calendars.director, calendars.team, team, window),
+    team: unmatched_versions(calendars.team, calendars.director, director, window),
   }
 
   pairs = pair_up(unmatched, pairing.propose(calendars, unmatched, window, period))
@@ -83,8 +83,14 @@ pub proof fn equal_however_written(calendars: Calendars, period: Period) {
   }
 }
 
-// Returns a calendar's cancellations, and those of its meetings that aren't among `others`.
-fn unmatched_versions(calendar: [Series], others: Set<Meeting>, window: Period) -> List<Version> {
+// Returns a calendar's cancellations, and those of its meetings that aren't among `others`, which
+// are the other calendar's.
+fn unmatched_versions(
+  calendar: [Series],
+  other: [Series],
+  others: Set<Meeting>,
+  window: Period,
+) -> List<Version> {
   claim every meeting: Meeting {
     if window.has(meeting.day) {
       (produces(calendar, meeting) and not others.has(meeting))
@@ -94,7 +100,7 @@ fn unmatched_versions(calendar: [Series], others: Set<Meeting>, window: Period) 
 
   claim every version in result { says(calendar, version) }
 
-  held_versions(planned_days(calendar, window), others) + cancellations(calendar, window)
+  held_versions(planned_days(calendar, other, window), others) + cancellations(calendar, window)
 }
 
 fn held_versions(planned: Map<Meeting, Day>, others: Set<Meeting>) -> List<Version> {
@@ -108,7 +114,8 @@ fn held_versions(planned: Map<Meeting, Day>, others: Set<Meeting>) -> List<Versi
 }
 
 // A meeting that's written twice has just one entry, with the furthest date that it was moved from.
-fn planned_days(calendar: [Series], window: Period) -> Map<Meeting, Day> {
+// One that the other calendar cancels comes first.
+fn planned_days(calendar: [Series], other: [Series], window: Period) -> Map<Meeting, Day> {
   claim every meeting: Meeting {
     if window.has(meeting.day) { result.has(meeting) == produces(calendar, meeting) }
   }
@@ -122,8 +129,11 @@ fn planned_days(calendar: [Series], window: Period) -> Map<Meeting, Day> {
     }
   }
 
-  by_distance = occurrences.sorted_by(found => (found.days_moved().abs(), found.days_moved()))
-  Map.of(by_distance, found => (found.meeting, found.planned))
+  canceled = Set.of(
+    occurrences.filter(it => it.days_moved() != 0 and cancels(other, it.meeting.title, it.planned))
+  )
+  ranked = occurrences.sorted_by(it => (canceled.has(it), it.days_moved().abs(), it.days_moved()))
+  Map.of(ranked, found => (found.meeting, found.planned))
 }
 
 // A day is listed once for each meeting that's canceled on it.
