@@ -267,3 +267,9 @@ test "a moved date is a move, however its title is spelled" {
   moved = "{changed_date} DTSTART:20270212T090000 DURATION:PT1H SUMMARY:{summary}"
   expect told([mondays, moved]) == "{in_words}; move 11 Jan 2027 to 12 Feb 2027"
 }
+
+test "a changed date without its series isn't changed again by the next" {
+  first = "{changed_date} DTSTART:20270118T090000Z"
+  second = "RECURRENCE-ID:20270118T090000Z DTSTART:20270125T090000Z"
+  expect held_by([first, second]).size == 2
+}
