@@ -273,3 +273,22 @@ test "a changed date without its series isn't changed again by the next" {
   second = "RECURRENCE-ID:20270118T090000Z DTSTART:20270125T090000Z"
   expect held_by([first, second]).size == 2
 }
+
+test "each changed date holds its own meeting, whatever the others were changed to" (
+  has_series: Bool,
+  is_renamed: [Bool; 3],
+  is_all_day: [Bool; 3],
+) {
+  var events: List<Text> = if has_series { ["{mondays};COUNT=3"] } else { [] }
+  var expected = Set<Meeting>()
+  for week in 0..3 {
+    planned = Day(20_822 + 7 * week)  // That's from 4 January.
+    start = digits(planned + 7) + if is_all_day[week] { "" } else { "T090000Z" }
+    summary = if is_renamed[week] { "Offsite" } else { "Sync" }
+    change = "RECURRENCE-ID:{digits(planned)}T090000Z DTSTART:{start} SUMMARY:{summary}"
+    expected.extend(held_by([change]).keys())
+    events.push(change)
+  }
+
+  expect held_by(events.map(it => it[..])) == expected
+}
