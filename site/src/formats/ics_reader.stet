@@ -47,11 +47,13 @@ fn read_family(family: [Event], home: Str) -> List<Series> {
     if event.get("RECURRENCE-ID") is none { parts.append(read_series(event, home)) }
   }
 
+  var singles = List<Series>()
   for event in family {
-    if event.get("RECURRENCE-ID") is some(id) { apply_change(edit parts, event, id, home) }
+    id = event.get("RECURRENCE-ID") else continue
+    if apply_change(edit parts, event, id, home) is some(single) { singles.push(single) }
   }
 
-  parts
+  parts + singles
 }
 
 const given_once: List<Text> = ["DTSTART", "DTEND", "DURATION", "RRULE", "RECURRENCE-ID", "STATUS"]
@@ -115,12 +117,13 @@ fn last_day(rule: rrule.Rule, start: Stamp, property: Property) -> Day? {
   max(if is_too_early { until.day - 1 } else { until.day }, start.day)
 }
 
-// A changed date that has a title of its own, or no series to belong to, becomes a single event.
-fn apply_change(edit parts: List<Series>, event: Event, id: Property, home: Str) {
+// Returns a single event for a changed date that has a title of its own, or no series.
+fn apply_change(edit parts: List<Series>, event: Event, id: Property, home: Str) -> Series? {
   start = start_of(event, home)
   changed = named(parts, id, home)
-  if changed.is_empty() { return parts.push(single_at(event, start, home)) }
+  if changed.is_empty() { return single_at(event, start, home) }
 
+  var single: Series? = none
   for (index, planned) in changed {
     edit part = parts[index]
     if part.cancels(planned) { continue }
@@ -133,8 +136,10 @@ fn apply_change(edit parts: List<Series>, event: Event, id: Property, home: Str)
       :move(moved.day, moved.slot)
     }
 
-    if is_renamed { parts.push(single_at(event, start, home)) }
+    if is_renamed { single = single_at(event, start, home) }
   }
+
+  single
 }
 
 // Returns each part that an EXDATE or a RECURRENCE-ID names, with its date. If none starts at that
