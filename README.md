@@ -9,6 +9,17 @@ It's written in Stet, whose pages are experimental. It has only been tried in Ch
 
 test/download.py needs python3, and is reported as skipped if that lacks python-dateutil.
 
+## Questions for the owner
+
+In each of the first five, a meeting that she may think of as canceled can be merged without a yes.
+
+1. **Does a change of day across a weekend go by the shift, or by the week?** The team's Fridays end on 26 Feb and its Mondays begin on 8 Mar. That's one difference, and the director's canceled 7 May holds back 10 May. Going by the week would hold back 3 May, and make 5 Mar a second difference. Both could be held back.
+2. **If both calendars skip a date and add a single event, have both moved it?** With 12 Apr skipped, and single events on the 15th and the 16th, neither needs a yes. Both could.
+3. **How far can a single event be from its skip?** Both skip a weekly 12 Apr, and the team has a single event on 28 Apr. That's over 14 days, so it needs no yes. The reach could be longer.
+4. **Should one or two single events keep to their weeks too?** Against Fridays without 9 Apr, single events on 5 and 12 Apr stand for the nearest dates, so it's the 12th that's held back.
+5. **Does a canceled event cancel its own calendar's repeat?** If a cancellation is added after its series, the calendar still holds that date. It could win, but a series that was canceled and set up again would then vanish.
+6. **Should the event form and the paste dialog ask before dropping what was typed?** Escape drops it, and so does opening a file in the paste dialog.
+
 ## Using it
 
 The page opens on an example. Set the period at the top, of up to two years.
@@ -33,9 +44,9 @@ The page opens on an example. Set the period at the top, of up to two years.
 
 **Settling future dates never alters earlier ones.** It's proved that settling a date, or a date and those that follow, adds and removes no meeting before it, even if a later one was moved back.
 
-**Settling never silently revives a canceled meeting.** It's proved that a differing meeting that's held in or planned for the period is marked if the other calendar cancels that title on its date or on the date that it was moved from, that settling never brings a marked meeting back, and that the page revives one only after a yes in a dialog. That the dialog asked about that meeting is only tested. So is following a cancellation through a change of day, or through a move that's written as a single event, since that depends on the pairing below.
+**Settling never silently revives a canceled meeting.** It's proved that a differing meeting that's held in or planned for the period is marked if the other calendar cancels that title on its date or on the date that it counts as moved from, that settling never brings a marked meeting back, and that the page revives one only after a yes in a dialog. That the dialog asked about that meeting is only tested. So is picking the canceled date if several were moved to one meeting, and following a cancellation through a change of day, or through a move that's written as a single event, since that depends on the pairing below.
 
-**A yes lasts only as long as its cancellation.** It's proved that a choice survives an edit, in the period or out of it, only if its meetings and cancellations are there both before and after, and that the choices for differences that last are kept. Undo and a second tab are only tested.
+**A yes lasts only as long as its cancellation.** It's proved that a choice survives an edit, in the period or out of it, only if its meetings and cancellations are there both before and after, apart from their spelling. It's also proved that an edit makes no choice, and that a difference that lasts stays settled. That it's found again under a new spelling is only tested, as are Undo and a second tab.
 
 ### Where the proofs stop
 
@@ -52,10 +63,11 @@ They say nothing of a call that panics. All that comes before and after is only 
 
 **Between monthly repeats of one title, the dates planned for the same calendar month stand for each other,** however far apart, whether held or canceled, and even if one is outside the period. Months go by the device's zone.
 
+- A single event that has a month to itself counts as such a date, if either calendar has a monthly repeat of its title, or each lists three months in a row.
 - The one exception is a series that's always the same number of days away, fewer than seven, such as the last day and the 1st. That's a shift, even across a month's end. "Always" covers each planned date that the calendars don't share, while both are running, up to a year either side of the period. Two series that start in the same month of the period go by month.
-- The limit is a month in which either calendar plans that title more than once. That may stay a guess, as may a calendar that lists every month as a single event.
+- The limit is a month in which either calendar plans that title more than once. That may stay a guess.
 
-Other meetings of one title are paired by the shift, of up to 14 days, that explains the most dates. If two explain as many, a repeat's meetings keep to their weeks. That's a guess: a series that ends on a Friday and starts again ten days later is taken to have moved to the following Monday, and a cancellation follows it there.
+Other meetings of one title are paired by the shift, of up to 14 days, that explains the most dates. That's a guess. A repeat's meetings keep to their weeks, unless a shift into another week explains more and leaves dates over at fewer of the two series' ends. Three or more like events, a week or two apart, count as a repeat. If two days have several meetings, as many on each, they're paired in order of their hours.
 
 **A week or a month that both calendars cancel is no difference,** and doesn't change which of the other meetings stand for each other. Each of its canceled dates can still stand for a single event within 14 days in the other calendar, which then needs a yes.
 
@@ -69,10 +81,11 @@ These rules are only tested. Generated changes of day and moves in both forms, w
 - The merged repeats stop at the last meeting compared, even if the originals run on, since nothing later was chosen. A chosen meeting that was moved out of the period is kept.
 - A date that isn't settled is left out of the merged calendar, and the page asks before exporting one like that.
 - A skipped date or a canceled event is a cancellation. A series that just ends sooner isn't. A skip with a single event on another day equals a move, but against an unmoved meeting it shows as a cancellation and an extra meeting.
-- A meeting that's written twice counts once, and as moved from the furthest of its dates.
+- A meeting that's written twice counts once, and as moved from a date that the other calendar cancels, or else from the furthest of its dates.
 - If an edit changes what either calendar says about a date, that date has to be settled again, even if it's outside the period at the time.
 - Times are compared in the device's zone, as it was when the calendars were entered. The download's times name no zone, and a control character in a title or a place becomes a space there.
-- A pasted event that can't be read exactly, such as one that repeats hourly, is reported and left out.
+- A pasted event that can't be read exactly, such as one that repeats hourly, is reported and left out. Of an event's revisions in one paste, only the latest counts.
+- A meeting's length is by the clock that it was written in, or by the home clock for a single event in UTC. So one that spans a change of the clocks can end an hour out, here or in the download. A repeat from midnight to midnight in any zone counts as all day.
 
 ## The code
 
