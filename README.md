@@ -9,17 +9,6 @@ It's written in Stet, whose pages are experimental. It has only been tried in Ch
 
 test/download.py needs python3, and is reported as skipped if that lacks python-dateutil.
 
-## Questions for the owner
-
-In each of the first five, a meeting that she may think of as canceled can be merged without a yes.
-
-1. **Does a change of day across a weekend go by the shift, or by the week?** The team's Fridays end on 26 Feb and its Mondays begin on 8 Mar. That's one difference, and the director's canceled 7 May holds back 10 May. Going by the week would hold back 3 May, and make 5 Mar a second difference. Both could be held back.
-2. **If both calendars skip a date and add a single event, have both moved it?** With 12 Apr skipped, and single events on the 15th and the 16th, neither needs a yes. Both could.
-3. **How far can a single event be from its skip?** Both skip a weekly 12 Apr, and the team has a single event on 28 Apr. That's over 14 days, so it needs no yes. The reach could be longer.
-4. **Should one or two single events keep to their weeks too?** Against Fridays without 9 Apr, single events on 5 and 12 Apr stand for the nearest dates, so it's the 12th that's held back.
-5. **Does a canceled event cancel its own calendar's repeat?** If a cancellation is added after its series, the calendar still holds that date. It could win, but a series that was canceled and set up again would then vanish.
-6. **Should the event form and the paste dialog ask before dropping what was typed?** Escape drops it, and so does opening a file in the paste dialog.
-
 ## Using it
 
 The page opens on an example. Set the period at the top, of up to two years.
@@ -69,9 +58,12 @@ They say nothing of a call that panics. All that comes before and after is only 
 
 Other meetings of one title are paired by the shift, of up to 14 days, that explains the most dates. That's a guess. A repeat's meetings keep to their weeks, unless a shift into another week explains more and leaves dates over at fewer of the two series' ends. Three or more like events, a week or two apart, count as a repeat. If two days have several meetings, as many on each, they're paired in order of their hours.
 
+- A change of day across a weekend goes by the shift. If the team's Fridays end on 26 Feb and its Mondays begin on 8 Mar, that's one difference, and the director's canceled 7 May holds back 10 May. So 3 May needs no yes.
+- One or two single events go by the nearest date. Against Fridays without 9 Apr, single events on 5 and 12 Apr stand for the nearest dates, so it's the 12th that needs a yes, and not the 5th.
+
 **A week or a month that both calendars cancel is no difference,** and doesn't change which of the other meetings stand for each other. Each of its canceled dates can still stand for a single event within 14 days in the other calendar, which then needs a yes.
 
-**A moved meeting needs a yes if the other calendar canceled its week or month, however the move is written.** A single event counts as a move from the nearest date that its own calendar skips, within 14 days or, for a monthly repeat, in the same month. With no such skip, one that has no other partner still needs a yes if the other calendar's monthly repeat canceled its month. If both calendars put a single event in place of a date, and those two are paired, both have moved it, and a yes may not be asked for.
+**A moved meeting needs a yes if the other calendar canceled its week or month, however the move is written.** A single event counts as a move from the nearest date that its own calendar skips, within 14 days or, for a monthly repeat, in the same month. So if both skip a weekly 12 Apr, a single event on 28 Apr needs no yes. With no such skip, one that has no other partner still needs a yes if the other calendar's monthly repeat canceled its month. If both calendars put a single event in place of a date, and those two are paired, both have moved it, and a yes may not be asked for.
 
 These rules are only tested. Generated changes of day and moves in both forms, with cancellations in either calendar or both, are compared with a plain list of weeks or months.
 
