@@ -292,3 +292,32 @@ test "each changed date holds its own meeting, whatever the others were changed 
 
   expect held_by(events.map(it => it[..])) == expected
 }
+
+// With no place, it's midnight in UTC.
+fn midnight(day: Day, place: Place?) -> Text {
+  stamp(day, 0, place else return ":{digits(day)}T000000Z")
+}
+
+test "midnight to midnight in its own zone is all day, wherever an event can give a date" (
+  day: DayOf2027,
+  more_nights: u8,
+  place: Place?,
+  has_end: Bool,
+) {
+  nights = 1 + more_nights % 3
+  (before, start, end) =
+    (midnight(day - 7, place), midnight(day, place), midnight(day + nights, place))
+  event = "DTSTART{start} " + if has_end { "DTEND{end}" } else { "DURATION:P{nights}D" }
+  extra = "DTSTART{before} DURATION:P{nights}D RDATE{start} EXDATE{before}"
+  all_day = Meeting { title: "Sync", day, slot: Slot { start: 0, minutes: nights * minutes_a_day } }
+  expect held_by([event]).keys() == [all_day]
+  expect held_by(["{event} RRULE:FREQ=DAILY;COUNT=1"]).keys() == [all_day]
+  expect held_by([extra]).keys() == [all_day]
+  expect held_by(["{changed_date} {event}"]).keys() == [all_day]
+  expect held_by(["DTSTART:20270111T090000Z", "{changed_date} {event}"]).keys() == [all_day]
+
+  // It can still be canceled by its start in UTC.
+  if place is some(known) {
+    expect without(event, stamp(day, 0, known, in_utc: true), has_end).is_empty()
+  }
+}
