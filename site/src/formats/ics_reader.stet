@@ -170,11 +170,22 @@ fn whole_day(property: Property, given: Stamp, local: Stamp) -> Day {
   given.day
 }
 
-fn single_at(event: Event, start: Stamp, zone: Str) -> Series {
-  Series { ..single_event(meeting_at(event, start, zone)), is_canceled: is_canceled(event) }
+// A whole day keeps its zone, as a repeat does, so that its midnight in UTC still names it.
+fn single_at(event: Event, start: Stamp, home: Str) -> Series {
+  Series {
+    ..single_event(meeting_at(event, start, home)),
+    is_canceled: is_canceled(event),
+    zone: if start.zone != home and is_all_day(event, start) { start.zone } else { none },
+  }
 }
 
-fn meeting_at(event: Event, start: Stamp, zone: Str) -> Meeting {
+// Whether it runs from midnight to midnight in the zone that it's written in.
+fn is_all_day(event: Event, start: Stamp) -> Bool {
+  start.minute == 0 and Slot { start: 0, minutes: length(event, start.zone) else 0 }.is_all_day()
+}
+
+fn meeting_at(event: Event, start: Stamp, wanted_zone: Str) -> Meeting {
+  zone = if is_all_day(event, start) { start.zone[..] } else { wanted_zone }
   local = start.in_zone(zone)
   minutes = length(event, zone)
     else fail Problem { line: event.line, message: "Its end or its duration can't be right." }
