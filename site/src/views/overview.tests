@@ -247,3 +247,15 @@ test "a yes adds just the meetings that it was asked about" {
   expect april.filter(it => question.contains(words.full_date(it)))
     == merged_days(tab).filter(it => not before.has(it))
 }
+
+test "a date that both move, by a skip and a single event, is one difference and needs no yes" {
+  set_time_limit(120s)
+  tab = comparing(
+    canceled_sync + event("Sync", "on 13 Apr 2027"),
+    canceled_sync + event("Sync", "on 15 Apr 2027"),
+  )
+  expect sentences(tab) == ["The director has it on Tue 13 Apr instead of Thu 15 Apr"]
+  use(tab, "team")
+  expect badges(tab) == ["Settled"]
+  expect merged_days(tab) == weeks("01-04", "04-05") + [day("04-15")] + weeks("04-19", "06-28")
+}
