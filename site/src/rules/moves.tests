@@ -1,7 +1,9 @@
+import ../formats/summary
 import ../helpers { compared, day, hour, period, skipping, weekly }
+import ./differences
 import ./repeat { MonthDay, Repeat }
 import ./series { single_event }
-import ./sides { Side }
+import ./sides { Both, Side }
 
 // One of a series' dates, and the meeting that it's moved to.
 data Move { from: Day, to: Meeting }
@@ -223,4 +225,79 @@ test "a meeting that several dates were moved to needs a yes if any of them was 
   moves = rounds.map(round => move(nth_date(own, round), day("01-01") + to, at: 14))
   expect held_back(side, as_moves(own, moves), [other]).has(moves[0].to)
     == (rounds.has(canceled) or other.cancels(moves[0].to.day))
+}
+
+// Returns the sentences, and each dispute's meetings with whether they need a yes.
+fn shown(calendars: Both<List<Series>>) -> (List<Text>, List<(Both<Meeting?>, Both<Bool>)>) {
+  comparison = compared(calendars.director, calendars.team)
+  sentences = differences.subjects(comparison).flat_map(
+    subject => subject.differences.map(
+      it => summary.describe(it, subject, period("01-01", "06-30"))
+    )
+  )
+  (sentences, comparison.disputes.map(it => (it.versions.map(own => own.meeting()), it.is_revival)))
+}
+
+fn expect_both_moved_alike(series: Both<Series>, moves: Both<List<Move>>) {
+  expected = shown(Both {
+    director: as_moves(series.director, moves.director),
+    team: as_moves(series.team, moves.team),
+  })
+
+  found = shown(Both {
+    director: as_singles(series.director, moves.director),
+    team: as_singles(series.team, moves.team),
+  })
+
+  expect found == expected
+}
+
+test "a date that both move reads the same as single events, wherever each moves it" {
+  (from, director_by, at) = (day("04-12"), each(-14..=14), each(14, 15))
+  for team_by in -14..=14 {
+    expect_both_moved_alike(
+      Both { director: weekly("01-04"), team: weekly("01-04") },
+      Both {
+        director: [move(from, from + director_by, at: 14)],
+        team: [move(from, from + team_by, at: at)],
+      },
+    )
+  }
+}
+
+type Near = Int where -3 <= it <= 3
+
+// What the calendars do with one week's or month's meeting.
+type Fate = held | canceled(Side) | canceled_by_both | moved(Both<Near>)
+
+test "so do several, among cancellations that still need a yes" (
+  fates: [Fate; 5],
+  is_monthly: Bool,
+) {
+  usual = if is_monthly { every_month(:nth(2, :monday)) } else { every_week(0) }
+  var series = Both { director: usual, team: usual }
+  var moves: Both<List<Move>> = Both { director: [], team: [] }
+  for index, fate in fates {
+    from = nth_date(usual, index + 2)
+    for side in Side.all {
+      if fate is :moved(by) {
+        moves.of(side).push(move(from, from + by.of(side), at: 14 + Int(side)))
+      } else if fate == :canceled_by_both or fate == :canceled(side) {
+        series.of(side).exceptions[from] = :skip
+      }
+    }
+  }
+
+  expect_both_moved_alike(series, moves)
+}
+
+test "a date that both move still needs a yes on a day that the other calendar really canceled" {
+  (from, side) = (day("04-12"), each(Side.director, :team))
+  (to, canceled) = each(
+    (from, skipping(weekly("04-12", at: 16, until: "04-12"), "04-12")),
+    (day("04-13"), skipping(weekly("04-13", at: 16, until: "04-13"), "04-13")),
+  )
+  moved = move(from, to, at: 14)
+  other = as_singles(weekly("01-04"), [move(from, day("04-11"))]) + [canceled]
+  expect held_back(side, as_singles(weekly("01-04"), [moved]), other).keys() == [moved.to]
 }
