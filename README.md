@@ -33,7 +33,9 @@ The page opens on an example. Set the period at the top, of up to two years.
 
 **Settling future dates never alters earlier ones.** It's proved that settling a date, or a date and those that follow, adds and removes no meeting before it, even if a later one was moved back.
 
-**Settling never silently revives a canceled meeting.** It's proved that a differing meeting that's held in or planned for the period is marked if the other calendar cancels that title on its date or on the date that it counts as moved from, that settling never brings a marked meeting back, and that the page revives one only after a yes in a dialog. That the dialog asked about that meeting is only tested. So is picking the canceled date if several were moved to one meeting, and following a cancellation through a change of day, or through a move that's written as a single event, since that depends on the pairing below.
+**Settling never silently revives a canceled meeting.** It's proved that a differing meeting that's held in or planned for the period is marked if the other calendar cancels that title on its date or on the date that it counts as moved from (with the exception below), that settling never brings a marked meeting back, and that the page revives one only after a yes in a dialog. That the dialog asked about that meeting is only tested. So is picking the canceled date if several were moved to one meeting, and following a cancellation through a change of day, or through a move that's written as a single event, since that depends on the pairing below.
+
+The proof lets a meeting go unmarked if both calendars cancel its date and it's paired with another meeting. That this happens only where both have moved that date is only tested.
 
 **A yes lasts only as long as its cancellation.** It's proved that a choice survives an edit, in the period or out of it, only if its meetings and cancellations are there both before and after, apart from their spelling. It's also proved that an edit makes no choice, and that a difference that lasts stays settled. That it's found again under a new spelling is only tested, as are Undo and a second tab.
 
@@ -63,7 +65,9 @@ Other meetings of one title are paired by the shift, of up to 14 days, that expl
 
 **A week or a month that both calendars cancel is no difference,** and doesn't change which of the other meetings stand for each other. Each of its canceled dates can still stand for a single event within 14 days in the other calendar, which then needs a yes.
 
-**A moved meeting needs a yes if the other calendar canceled its week or month, however the move is written.** A single event counts as a move from the nearest date that its own calendar skips, within 14 days or, for a monthly repeat, in the same month. So if both skip a weekly 12 Apr, a single event on 28 Apr needs no yes. With no such skip, one that has no other partner still needs a yes if the other calendar's monthly repeat canceled its month. If both calendars put a single event in place of a date, and those two are paired, both have moved it, and a yes may not be asked for.
+**A moved meeting needs a yes if the other calendar canceled its week or month, however the move is written.** A single event counts as a move from the nearest date that its own calendar skips, within 14 days or, for a monthly repeat, in the same month. So if both skip a weekly 12 Apr, a single event on 28 Apr needs no yes. With no such skip, one that has no other partner still needs a yes if the other calendar's monthly repeat canceled its month.
+
+**If each calendar's single event counts as a move from the same date, both have moved it.** That's one difference and needs no yes, as when they're written as moves. If just one is written as a move, the other's skip is still a cancellation. If they skip different dates, such as a Monday and a Wednesday, it's a guess whether a yes is asked for.
 
 These rules are only tested. Generated changes of day and moves in both forms, with cancellations in either calendar or both, are compared with a plain list of weeks or months.
 

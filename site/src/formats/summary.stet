@@ -22,7 +22,7 @@ pub fn describe(difference: Difference, subject: Subject, period: Period) -> Tex
     :only_in(side) => "Only the {side.name} has it {dates.phrase()}"
     :canceled_by(side) => "The {side.name} canceled it {dates.phrase()}"
     :altered(:later_by(shift), _) if shift != 0 and dates.own.size == 1 =>
-      one_move(difference.disputes[0], dates)
+      one_move(difference.disputes[0], subject, dates)
     :altered(day_change, _) => {
       first = difference.disputes[0]
       changes = day_phrases(day_change, difference.disputes)
@@ -37,13 +37,10 @@ fn held(dispute: Dispute, side: Side) -> Meeting {
 }
 
 // A single move is told from the side that made it.
-fn one_move(dispute: Dispute, dates: Dates) -> Text {
-  side: Side = if dispute.versions.director.planned() == held(dispute, :director).day {
-    :team
-  } else {
-    :director
-  }
-
+fn one_move(dispute: Dispute, subject: Subject, dates: Dates) -> Text {
+  director = held(dispute, :director)
+  planned = subject.moved_from.get(director) else dispute.versions.director.planned()
+  side: Side = if planned == director.day { :team } else { :director }
   (from, to) = (held(dispute, side.other()), held(dispute, side))
   move = "on {dates.with_weekday(to.day)} instead of {dates.with_weekday(from.day)}"
   "The {side.name} has it {([move] + slot_phrases(from.slot, to.slot)).join(", ")}"

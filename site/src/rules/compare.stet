@@ -1,13 +1,18 @@
 // Compares two calendars by the meetings that they produce.
 import ./days { Day, Period }
 import ./dispute { Dispute, Version, says }
-import ./pairing
+import ./pairing { Proposal }
 import ./series { Meeting, Series, Slot, expand, holds, produces }
 import ./sides { Both, Side }
 
 pub type Calendars = Both<List<Series>>
 
-pub data Comparison { agreed: List<Meeting>, disputes: List<Dispute> }
+pub data Comparison {
+  agreed: List<Meeting>,
+  disputes: List<Dispute>,
+  // If both calendars move a date by a skip and a single event, this is that date for each event.
+  moved_from: Map<Meeting, Day>,
+}
 
 spec fn is_only_in(calendars: Calendars, side: Side, meeting: Meeting) -> Bool {
   produces(calendars.of(side), meeting) and not produces(calendars.of(side.other()), meeting)
@@ -38,11 +43,12 @@ pub fn compare(calendars: Calendars, period: Period) -> Comparison {
 
   claim every found in result.disputes { is_held_in(found.versions, period) }
 
-  // A meeting is marked if the other calendar cancels its date, or the date that it was moved from.
+  // A meeting is marked if the other calendar cancels its date, or the date that it was moved from,
+  // unless both may have moved that date.
   claim every found in result.disputes {
     every side: Side {
       if is_canceled_in(calendars.of(side.other()), found.versions.of(side)) {
-        found.is_revival.of(side)
+        found.is_revival.of(side) or may_both_have_moved(side, found.versions, calendars)
       }
     }
   }
@@ -62,8 +68,9 @@ pub fn compare(calendars: Calendars, period: Period) -> Comparison {
     team: unmatched_versions(calendars.team, calendars.director, director, window),
   }
 
-  pairs = pair_up(unmatched, pairing.propose(calendars, unmatched, window, period))
-  Comparison { agreed: agreed.sorted(), disputes: disputes_among(pairs, calendars, period) }
+  Proposal { partners, moved_from, excused } = pairing.propose(calendars, unmatched, window, period)
+  disputes = disputes_among(pair_up(unmatched, partners), excused, calendars, period)
+  Comparison { agreed: agreed.sorted(), disputes, moved_from }
 }
 
 // However two calendars are written, they have no disputes exactly if they hold the same meetings.
@@ -190,7 +197,12 @@ fn pair_up(
 }
 
 // Returns the disputes in order of date, leaving out the pairs that hold no meeting in the period.
-fn disputes_among(pairs: [Both<Version>], calendars: Calendars, period: Period) -> List<Dispute> {
+fn disputes_among(
+  pairs: [Both<Version>],
+  excused: Set<Meeting>,
+  calendars: Calendars,
+  period: Period,
+) -> List<Dispute> {
   claim every pair in pairs {
     if is_held_in(pair, period) {
       any found in result { found.versions == pair }
@@ -200,26 +212,45 @@ fn disputes_among(pairs: [Both<Version>], calendars: Calendars, period: Period) 
   claim every found in result {
     pairs.has(found.versions)
       and is_held_in(found.versions, period)
-      and found == dispute_over(found.versions, calendars)
+      and found == dispute_over(found.versions, excused, calendars)
   }
 
   in_period = pairs.filter(pair => is_held_in(pair, period))
-  in_period.map(pair => dispute_over(pair, calendars)).sorted_by(found => found.day())
+  in_period.map(pair => dispute_over(pair, excused, calendars)).sorted_by(found => found.day())
 }
 
 fn is_held_in(pair: Both<Version>, period: Period) -> Bool {
   pair.director.is_held_in(period) or pair.team.is_held_in(period)
 }
 
-fn dispute_over(versions: Both<Version>, calendars: Calendars) -> Dispute {
+fn dispute_over(versions: Both<Version>, excused: Set<Meeting>, calendars: Calendars) -> Dispute {
   Dispute {
     title: versions.director.title() else versions.team.title() else "",
     versions,
     is_revival: Both {
-      director: is_revival(:director, versions, calendars),
-      team: is_revival(:team, versions, calendars),
+      director: is_marked(:director, versions, excused, calendars),
+      team: is_marked(:team, versions, excused, calendars),
     },
   }
+}
+
+fn is_marked(
+  side: Side,
+  versions: Both<Version>,
+  excused: Set<Meeting>,
+  calendars: Calendars,
+) -> Bool {
+  is_excused = versions.of(side).meeting() is some(meeting)
+    and excused.has(meeting)
+    and may_both_have_moved(side, versions, calendars)
+  not is_excused and is_revival(side, versions, calendars)
+}
+
+// Whether a meeting is on a date that its own calendar cancels, and has a meeting for its partner.
+fn may_both_have_moved(side: Side, versions: Both<Version>, calendars: Calendars) -> Bool {
+  (:held(meeting, planned), :held(_, _)) =
+    (versions.of(side), versions.of(side.other())) else return false
+  meeting.day == planned and cancels(calendars.of(side), meeting.title, planned)
 }
 
 fn is_revival(side: Side, versions: Both<Version>, calendars: Calendars) -> Bool {
@@ -234,8 +265,13 @@ pub fn is_canceled_in(calendar: [Series], version: Version) -> Bool {
 
 // Whether a calendar says what a dispute shows for it, and its meeting is rightly marked.
 pub fn is_true_of(side: Side, dispute: Dispute, calendars: Calendars) -> Bool {
+  is_due = is_revival(side, dispute.versions, calendars)
   says(calendars.of(side), dispute.versions.of(side))
-    and dispute.is_revival.of(side) == is_revival(side, dispute.versions, calendars)
+    and if dispute.is_revival.of(side) {
+      is_due
+    } else {
+      not is_due or may_both_have_moved(side, dispute.versions, calendars)
+    }
 }
 
 // Whether the calendars give grounds for a dispute, which doesn't depend on any period.

@@ -1,5 +1,6 @@
 // Gathers disputes into differences, so that a shifted series is one change and not one a date.
 import ./compare { Comparison }
+import ./days { Day }
 import ./dispute { Dispute }
 import ./repeat { MonthDay, month_days_of }
 import ./series { Meeting }
@@ -21,6 +22,8 @@ pub data Subject {
   agreed: List<Meeting> = [],
   disputes: List<Dispute> = [],
   differences: List<Difference> = [],
+  // This is its part of the Comparison's.
+  moved_from: Map<Meeting, Day> = Map(),
 }
 
 // Those with a dispute come first, in the order of their first disputes.
@@ -32,6 +35,10 @@ pub fn subjects(comparison: Comparison) -> List<Subject> {
 
   for meeting in comparison.agreed {
     found.get_or_insert(meeting.title, Subject { title: meeting.title }).agreed.push(meeting)
+  }
+
+  for meeting, day in comparison.moved_from {
+    if edit found.get(meeting.title) is some(subject) { subject.moved_from[meeting] = day }
   }
 
   found.map((_, subject) => Subject { ..subject, differences: gather(subject.disputes) })

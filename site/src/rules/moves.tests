@@ -301,3 +301,9 @@ test "a date that both move still needs a yes on a day that the other calendar r
   other = as_singles(weekly("01-04"), [move(from, day("04-11"))]) + [canceled]
   expect held_back(side, as_singles(weekly("01-04"), [moved]), other).keys() == [moved.to]
 }
+
+test "repeats that are set up again on dates that both canceled are no moves" {
+  canceled = Series { ..weekly("01-04"), is_canceled: true }
+  found = held_back(:team, [canceled, weekly("01-04", at: 11)], [canceled, weekly("01-04", at: 10)])
+  expect found.size == 26
+}

@@ -34,15 +34,23 @@ fn monthly_repeats(calendar: [Series]) -> List<Series> {
   calendar.filter(it => it.repeat is :monthly(_, _))
 }
 
-// Returns a partner from the team's calendar for some of the director's versions. A day's
-// cancellation may have one for each meeting that was canceled.
+pub data Proposal {
+  // A partner from the team's calendar for some of the director's versions. A day's cancellation
+  // may have one for each meeting that was canceled.
+  partners: Map<Version, List<Version>> = Map(),
+  // If both calendars move a date by a skip and a single event, this is that date for each event.
+  moved_from: Map<Meeting, Day> = Map(),
+  // Those of the events that are on such a date, where the other calendar's skip is just its move.
+  excused: Set<Meeting> = Set(),
+}
+
 pub fn propose(
   calendars: Both<List<Series>>,
   unmatched: Both<List<Version>>,
   within: Period,
   period: Period,
-) -> Map<Version, List<Version>> {
-  var partners = Map<Version, List<Version>>()
+) -> Proposal {
+  var proposal = Proposal {}
   by_title = calendars.map(calendar => calendar.group_by(series => some(series.title)))
   team_by_title = unmatched.team.group_by(version => version.title())
   for title, director in unmatched.director.group_by(version => version.title()) {
@@ -53,13 +61,19 @@ pub fn propose(
     counterparts = months.counterparts(monthly, listed, within, period)
     singles = meetings_of(events.map(it => moves.single_events(it)))
     var pairing = Pairing { director, team, events, singles, listed: meetings_of(listed) }
-    pairing.pair_as_if_moved(monthly, counterparts, period)
+    var origins = Both {
+      director: moves.origins(director, singles, monthly.director),
+      team: moves.origins(team, singles, monthly.team),
+    }
+
+    pairing.pair_both_moved(edit origins, edit proposal)
+    pairing.pair_as_if_moved(origins, counterparts, period)
     pairing.pair_all(counterparts, period)
     pairing.pair_canceled_months(monthly)
-    for (left, right) in pairing.pairs { partners.get_or_insert(left, []).push(right) }
+    for (left, right) in pairing.pairs { proposal.partners.get_or_insert(left, []).push(right) }
   }
 
-  partners
+  proposal
 }
 
 fn meetings_of(singles: Both<List<Series>>) -> Set<Meeting> {
@@ -82,19 +96,48 @@ type Pairing {
   pairs: List<(Version, Version)> = [],
 }
 
+// Pairs the single events that are moves from the same date, and takes them out of `origins`. Their
+// skips are then no cancellations.
+fn Pairing.pair_both_moved(
+  edit self,
+  edit origins: Both<Map<Meeting, Day>>,
+  edit proposal: Proposal,
+) {
+  by_day = origins.map(own => Map.of(own.keys(), meeting => (own[meeting], meeting)))
+  shared = by_day.director.keys().filter(day => by_day.team.has(day))
+  for day in shared {
+    events = by_day.map(own => own[day])
+    @pairs.push((@take_move(:director, events.director, day), @take_move(:team, events.team, day)))
+  }
+
+  for side in Side.all {
+    others = if side == :director { @team } else { @director }
+    for day in shared {
+      event = by_day.of(side)[day]
+      origins.of(side).swap_remove(event)
+      proposal.moved_from[event] = day
+      if shared.has(event.day) and not others.has(:canceled(event.title, event.day)) {
+        proposal.excused.add(event)
+      }
+    }
+  }
+}
+
+// Takes out a single event and its skip, and returns the event's version.
+fn Pairing.take_move(edit self, side: Side, event: Meeting, from: Day) -> Version {
+  edit own = if side == :director { @director } else { @team }
+  own.remove(own.find(:canceled(event.title, from)) else panic("an origin is canceled"))
+  own.remove(own.find_where(it => it.meeting() == event) else panic("a moved event is held"))
+}
+
 // A move may be written as a skip and a single event. So this tries the pairing with those written
 // as moves, and keeps the partners that the other cancellations get there.
 fn Pairing.pair_as_if_moved(
   edit self,
-  monthly: Both<List<Series>>,
+  origins: Both<Map<Meeting, Day>>,
   counterparts: Map<Day, Day>,
   period: Period,
 ) {
-  origins = Both {
-    director: moves.origins(@director, @singles, monthly.director),
-    team: moves.origins(@team, @singles, monthly.team),
-  }
-
   if origins.director.is_empty() and origins.team.is_empty() { return }
   var trial = Pairing {
     director: moves.rewritten(@director, origins.director),

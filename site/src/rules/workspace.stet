@@ -177,12 +177,13 @@ pub fn comparison_of(calendars: Calendars, period: Period, home: Str) -> Compari
     }
   }
 
-  // One of the period's meetings is marked if the other calendar cancels it, in whatever zone.
+  // One of the period's meetings is marked if the other calendar cancels it, in whatever zone,
+  // unless both may have moved that date.
   claim every found in result.disputes {
     every side: Side {
       version = found.versions.of(side)
       if version.touches(period) and cancels_at_home(spelled.of(side.other()), version, home) {
-        found.is_revival.of(side)
+        found.is_revival.of(side) or may_be_moved(side, found, spelled, home)
       }
     }
   }
@@ -209,12 +210,24 @@ spec fn needs_yes(side: Side, dispute: Dispute, calendars: Calendars, home: Str)
     or cancels_at_home(calendars.of(side.other()), dispute.versions.of(side), home)
 }
 
+// Whether a meeting is on a date that its own calendar cancels, and has a meeting for its partner.
+spec fn may_be_moved(side: Side, dispute: Dispute, calendars: Calendars, home: Str) -> Bool {
+  version = dispute.versions.of(side)
+  version is :held(meeting, planned)
+    and meeting.day == planned
+    and dispute.versions.of(side.other()) is :held(_, _)
+    and cancels_at_home(calendars.of(side), version, home)
+}
+
 // This is what `stands` says, by the clock at home.
 spec fn has_grounds(dispute: Dispute, calendars: Calendars, home: Str) -> Bool {
   is_true(dispute, calendars, home) and every side: Side {
     is_agreed = dispute.meeting(side) is some(meeting)
       and holds_at_home(calendars.of(side.other()), meeting, home)
-    not is_agreed and dispute.is_revival.of(side) == needs_yes(side, dispute, calendars, home)
+    not is_agreed
+      and if needs_yes(side, dispute, calendars, home) {
+        dispute.is_revival.of(side) or may_be_moved(side, dispute, calendars, home)
+      }
   }
 }
 
@@ -244,6 +257,8 @@ proof fn stands_at_home(
   prove every side: Side {
     version = dispute.versions.of(side)
     is_canceled_in(local.of(side.other()), version)
-      == cancels_at_home(calendars.of(side.other()), version, home)
+        == cancels_at_home(calendars.of(side.other()), version, home)
+      and is_canceled_in(local.of(side), version)
+        == cancels_at_home(calendars.of(side), version, home)
   }
 }
