@@ -76,7 +76,7 @@ These rules are only tested. Generated changes of day and moves in both forms, w
 - Meetings are equal if their title, date, hours and place are, apart from capitals and spacing. A series is all that shares a title, so a renamed one shows as two differences. Guests and notes are neither compared nor merged.
 - The merged repeats stop at the last meeting compared, even if the originals run on, since nothing later was chosen. A chosen meeting that was moved out of the period is kept.
 - A date that isn't settled is left out of the merged calendar, and the page asks before exporting one like that.
-- A skipped date or a canceled event is a cancellation. A series that just ends sooner isn't. A skip with a single event on another day equals a move, but against an unmoved meeting it shows as a cancellation and an extra meeting.
+- A skipped date or a canceled event is a cancellation. In an .ics, that's marked by STATUS:CANCELLED, by METHOD:CANCEL, or by "Canceled:" or "Cancelled:" at the start of a title, which isn't part of the title. A series that just ends sooner isn't. A skip with a single event on another day equals a move, but against an unmoved meeting it shows as a cancellation and an extra meeting.
 - A meeting that's written twice counts once, and as moved from a date that the other calendar cancels, or else from the furthest of its dates.
 - If an edit changes what either calendar says about a date, that date has to be settled again, even if it's outside the period at the time.
 - Times are compared in the device's zone, as it was when the calendars were entered. The download's times name no zone, and a control character in a title or a place becomes a space there.

@@ -27,13 +27,14 @@ pub fn Event.text(self, name: Str) -> Text {
   parts.join(`\`).trim()
 }
 
+// Each event also gets the METHOD of the calendar that it's in.
 pub fn events(text: Str) -> List<Event> {
   // An alarm inside an event has a SUMMARY and a DURATION of its own, at a depth of 2.
-  var found = List<Event>(), depth = 0
+  var found = List<Event>(), depth = 0, inherited = List<Property>()
   for (line, content) in unfolded(text) {
     property = read_property(line, content) else continue
     if property.name == "BEGIN" and property.value.upper_ascii() == "VEVENT" {
-      found.push(Event { line })
+      found.push(Event { line, properties: inherited })
       depth = 1
     } else if depth > 0 {
       edit event = found[found.size - 1]
@@ -44,6 +45,10 @@ pub fn events(text: Str) -> List<Event> {
       }
 
       event.is_complete = depth == 0
+    } else if property.name == "METHOD" {
+      inherited = [property]
+    } else if property.value.upper_ascii() == "VCALENDAR" {
+      inherited = []
     }
   }
 

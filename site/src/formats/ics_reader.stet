@@ -219,8 +219,19 @@ fn start_of(event: Event, zone: Str) -> Stamp {
 }
 
 fn title(event: Event) -> Text {
-  summary = event.text("SUMMARY")
+  var summary = event.text("SUMMARY")
+  while after_canceled(summary) is some(rest) { summary = rest }
   if summary.is_empty() { "Untitled" } else { summary }
 }
 
-fn is_canceled(event: Event) -> Bool { event.text("STATUS").upper_ascii() == "CANCELLED" }
+// Returns the rest of a title that begins with "Canceled:".
+fn after_canceled(summary: Str) -> Text? {
+  (word, rest) = summary.cut(':')
+  if word.lower_ascii() is "canceled" | "cancelled" { (try rest).trim() } else { none }
+}
+
+fn is_canceled(event: Event) -> Bool {
+  event.text("STATUS").upper_ascii() == "CANCELLED"
+    or event.each_value("METHOD").any(method => method.value.upper_ascii() == "CANCEL")
+    or after_canceled(event.text("SUMMARY")) is not none
+}

@@ -321,3 +321,30 @@ test "midnight to midnight in its own zone is all day, wherever an event can giv
     expect without(event, stamp(day, 0, known, in_utc: true), has_end).is_empty()
   }
 }
+
+test "a method or a title marks a cancellation, as a status does" {
+  mark = each(
+    "METHOD:CANCEL",
+    "SUMMARY:Canceled:~Sync",
+    "SUMMARY:CANCELLED:Sync",
+    "SUMMARY:Canceled:~Cancelled:~Sync",
+  )
+  expect told(["{mondays} {mark}"]) == "{in_words}; canceled"
+  expect told([mondays, "{changed_date} {mark}"]) == "{in_words}; skip 11 Jan 2027"
+}
+
+test "a title that only mentions canceling is held" {
+  summary = each("Canceled", "Canceled~orders:~review", "Not~canceled:~Sync")
+  expect held_by(["DTSTART:20270104 SUMMARY:{summary}"]).map(it => it.title)
+    == [summary.replace("~", " ")]
+}
+
+test "a calendar's method cancels its own events, and no others" {
+  event = "BEGIN:VEVENT DTSTART:20270104 END:VEVENT"
+  text = [
+    "{event} BEGIN:VCALENDAR METHOD:CANCEL BEGIN:VTIMEZONE END:VTIMEZONE {event} {event}",
+    "END:VCALENDAR {event} BEGIN:VCALENDAR METHOD:REQUEST {event} END:VCALENDAR",
+  ].join(" ")
+  expect read(text.replace(" ", "\n"), "UTC").calendar.map(it => it.is_canceled)
+    == [false, true, true, false, false]
+}
