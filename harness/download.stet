@@ -14,7 +14,7 @@ const home = "Europe/London"
 const period = Period { first: 20_819, last: 21_549 }  // 2027 and 2028
 
 fn download_of(pasted: Str) -> Text {
-  calendar = ics_reader.read(pasted, home).calendar
+  calendar = ics_reader.read(pasted, home).calendar()
   comparison = comparison_of(Both { director: calendar, team: calendar }, period, home)
   ics_writer.write(merge(comparison, Choices()), Moment.epoch())
 }

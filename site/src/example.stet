@@ -58,8 +58,8 @@ const team = """
 
 pub fn workspace() -> Workspace {
   calendars = Both {
-    director: plain_text.read(director).calendar,
-    team: plain_text.read(team).calendar,
+    director: plain_text.read(director).calendar(),
+    team: plain_text.read(team).calendar(),
   }
 
   Workspace(calendars, Period { first: in_2027(1, 1), last: in_2027(6, 30) })

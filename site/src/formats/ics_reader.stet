@@ -1,5 +1,6 @@
 // Reads the iCalendar (.ics) text that calendar apps export.
 import ../rules/days { Day }
+import ../rules/notices { Entry }
 import ../rules/series { Meeting, Minutes, Series, Slot, minutes_a_day, single_event }
 import ../rules/spelling
 import ./ics_events { Event, Property }
@@ -18,7 +19,7 @@ pub fn read(text: Str, home: Str) -> Reading {
       continue
     }
 
-    reading.calendar.append(found)
+    reading.entries.append(found)
   }
 
   reading
@@ -40,20 +41,21 @@ fn latest(revisions: [Event]) -> List<Event> {
 fn sequence(event: Event) -> Int { event.text("SEQUENCE").to_int() else 0 }
 
 // A family is the events that share a UID: a series, and one more for each date that was changed.
-fn read_family(family: [Event], home: Str) -> List<Series> {
+fn read_family(family: [Event], home: Str) -> List<Entry> {
   var parts = List<Series>()
   for event in family {
     check_supported(event)
     if event.get("RECURRENCE-ID") is none { parts.append(read_series(event, home)) }
   }
 
-  var singles = List<Series>()
+  var changes = List<Entry>()
   for event in family {
     id = event.get("RECURRENCE-ID") else continue
-    if apply_change(edit parts, event, id, home) is some(single) { singles.push(single) }
+    changes.append(apply_change(edit parts, event, id, home))
   }
 
-  parts + singles
+  parts.map(series => Entry { series, role: if series.is_canceled { :notice } else { :event } })
+    + changes
 }
 
 const given_once: List<Text> = ["DTSTART", "DTEND", "DURATION", "RRULE", "RECURRENCE-ID", "STATUS"]
@@ -117,26 +119,56 @@ fn last_day(rule: rrule.Rule, start: Stamp, property: Property) -> Day? {
   max(if is_too_early { until.day - 1 } else { until.day }, start.day)
 }
 
-// Returns a single event for a changed date that has a title of its own, or no series.
-fn apply_change(edit parts: List<Series>, event: Event, id: Property, home: Str) -> Series? {
+// Changes a date of its series, and returns the notices that say so. A changed date that has a
+// title of its own, or no series, stands by itself.
+fn apply_change(edit parts: List<Series>, event: Event, id: Property, home: Str) -> List<Entry> {
   start = start_of(event, home)
   changed = named(parts, id, home)
-  if changed.is_empty() { return single_at(event, start, home) }
-
-  var single: Series? = none
+  var found = List<Entry>(), is_alone = changed.is_empty()
   for (index, planned) in changed {
     edit part = parts[index]
-    if part.cancels(planned) { continue }
-    moved = meeting_at(event, start, part.zone else home)
-    is_renamed =
-      event.get("SUMMARY") is not none and spelling.key(moved.title) != spelling.key(part.title)
-    part.exceptions[planned] = if is_canceled(event) or is_renamed {
-      :skip
-    } else {
-      :move(moved.day, moved.slot)
+    if part.is_canceled { continue }
+    if not part.cancels(planned) {
+      moved = meeting_at(event, start, part.zone else home)
+      is_renamed =
+        event.get("SUMMARY") is not none and spelling.key(moved.title) != spelling.key(part.title)
+      part.exceptions[planned] = if is_canceled(event) or is_renamed {
+        :skip
+      } else {
+        :move(moved.day, moved.slot)
+      }
+
+      is_alone = is_alone or is_renamed
     }
 
-    if is_renamed { single = single_at(event, start, home) }
+    found.push(Entry { series: one_date(part, planned), role: :repeated_notice })
+  }
+
+  if is_alone {
+    found.push(Entry { series: changed_date_alone(event, id, home), role: :notice })
+  }
+
+  found
+}
+
+fn one_date(part: Series, planned: Day) -> Series {
+  exceptions = Map.of_pairs([(planned, part.exceptions[planned])])
+  Series { title: part.title, slot: part.slot, first: planned, exceptions, zone: part.zone }
+}
+
+// It keeps its planned date and start, by which it finds its meeting and a later notice finds it. A
+// midnight keeps its zone too, since it may name a whole day.
+fn changed_date_alone(event: Event, id: Property, home: Str) -> Series {
+  planned = ics_times.read(id, home)
+  zone = if planned.minute == 0 { planned.zone[..] } else { home }
+  var single = Series {
+    ..single_at(event, planned, zone),
+    zone: if zone == home { none } else { zone },
+  }
+
+  moved = meeting_at(event, start_of(event, home), zone)
+  if moved != meeting_at(event, planned, zone) {
+    single.exceptions[single.first] = :move(moved.day, moved.slot)
   }
 
   single

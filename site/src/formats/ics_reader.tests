@@ -13,7 +13,10 @@ fn reading_of(events: [Str]) -> Reading {
 }
 
 fn told(events: [Str]) -> Text {
-  plain_text.write(reading_of(events).calendar).trim().replace("\n  ", "; ").replace("\n\n", " | ")
+  plain_text.write(reading_of(events).calendar())
+    .trim()
+    .replace("\n  ", "; ")
+    .replace("\n\n", " | ")
 }
 
 const mondays = "DTSTART;TZID=Europe/London:20270104T090000 DURATION:PT1H RRULE:FREQ=WEEKLY"
@@ -54,7 +57,7 @@ test "folds and escapes are undone, and an alarm is passed over" {
 
 test "a repeat keeps its own zone, and a single event is converted" {
   start = `DTSTART;TZID="Eastern~Standard~Time":20270104T220000`
-  expect reading_of(["{start} RRULE:FREQ=DAILY"]).calendar.map(it => (it.zone, it.slot.start))
+  expect reading_of(["{start} RRULE:FREQ=DAILY"]).calendar().map(it => (it.zone, it.slot.start))
     == [(some("America/New_York"), 1320)]
   expect told([start]) == "Sync; on 5 Jan 2027; 03:00–03:00"
 }
@@ -72,12 +75,13 @@ test "an event that can't be read exactly is left out and reported" {
       "{mondays} BEGIN:VALARM",
     ),
   ])
-  expect reading.calendar.is_empty() and reading.problems.size == 1
+  expect reading.calendar().is_empty() and reading.problems.size == 1
 }
 
 test "a merged calendar reads back as it was written" (sketches: [Sketch; 3]) {
   calendar = merge(compared(drawn(sketches), drawn(sketches)), Choices())
-  expect read(ics_writer.write(calendar, Moment.epoch()), "Asia/Tokyo") == Reading { calendar }
+  reading = read(ics_writer.write(calendar, Moment.epoch()), "Asia/Tokyo")
+  expect reading.calendar() == calendar and reading.problems.is_empty()
 }
 
 test "damaged text never panics" (at: u8, junk: Text) {
@@ -130,7 +134,7 @@ fn without(event: Str, time: Str, is_excluded: Bool) -> Set<Meeting> {
 fn held_by(events: [Str]) -> Set<Meeting> {
   reading = reading_of(events)
   expect reading.problems.is_empty()
-  local = reading.calendar.flat_map(it => zones.localized(it, "Europe/London", days.all_time))
+  local = reading.calendar().flat_map(it => zones.localized(it, "Europe/London", days.all_time))
   Set.of(series.expand(local, days.all_time))
 }
 
@@ -167,7 +171,7 @@ test "canceling a midnight takes away just that whole day, in whatever zone" (
 
 test "an all-day series ends on the day of its last midnight, even in the west" {
   text = "BEGIN:VEVENT\nDTSTART:20270104\nRRULE:FREQ=WEEKLY;UNTIL=20270111T000000Z\nEND:VEVENT"
-  expect series.expand(read(text, "America/New_York").calendar, days.all_time).size == 2
+  expect series.expand(read(text, "America/New_York").calendar(), days.all_time).size == 2
 }
 
 test "an invitation that's pasted with its cancellation is canceled" {
@@ -205,7 +209,7 @@ test "a second repeat, or a duration that makes no sense, is reported" {
       "DTSTART:20270104T090000 DURATION:P{"4294967295W".repeat(4000)}",
     ),
   ])
-  expect reading.calendar.is_empty() and reading.problems.size == 1
+  expect reading.calendar().is_empty() and reading.problems.size == 1
 }
 
 test "whatever is given twice, in ways that disagree, is reported" {
@@ -345,6 +349,22 @@ test "a calendar's method cancels its own events, and no others" {
     "{event} BEGIN:VCALENDAR METHOD:CANCEL BEGIN:VTIMEZONE END:VTIMEZONE {event} {event}",
     "END:VCALENDAR {event} BEGIN:VCALENDAR METHOD:REQUEST {event} END:VCALENDAR",
   ].join(" ")
-  expect read(text.replace(" ", "\n"), "UTC").calendar.map(it => it.is_canceled)
+  expect read(text.replace(" ", "\n"), "UTC").calendar().map(it => it.is_canceled)
     == [false, true, true, false, false]
+}
+
+test "a changed date without its series keeps the date that it was planned for" {
+  expect told(["{changed_date} DTSTART:20270112T140000 DURATION:PT1H"])
+    == "Sync; on 11 Jan 2027; 09:00–10:00; move 11 Jan 2027 to 12 Jan 2027 at 14:00–15:00"
+}
+
+test "canceled events and changed dates are notices" {
+  (events, roles): (List<Text>, List<notices.Role>) = each(
+    (["{mondays} EXDATE:20270111T090000"], [:event]),
+    (["{mondays} STATUS:CANCELLED", changed_date], [:notice]),
+    ([changed_date], [:notice]),
+    ([mondays, changed_date], [:event, :repeated_notice]),
+    ([mondays, "{changed_date} SUMMARY:Kickoff"], [:event, :repeated_notice, :notice]),
+  )
+  expect reading_of(events.map(it => it[..])).entries.map(it => it.role) == roles
 }

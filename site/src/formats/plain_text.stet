@@ -6,6 +6,7 @@
 //       skip 15 Feb 2027
 //       move 1 Mar 2027 to 2 Mar 2027 at 14:00-15:00
 import ../rules/days { Day }
+import ../rules/notices { Entry }
 import ../rules/series { Exception, Series, Slot }
 import ./phrases
 import ./reading { Problem, Reading }
@@ -40,7 +41,7 @@ pub fn read(text: Str) -> Reading {
       continue
     }
 
-    reading.calendar.push(series)
+    reading.entries.push(Entry.typed(series))
   }
 
   reading

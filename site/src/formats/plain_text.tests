@@ -12,21 +12,21 @@ const sample = """
 test "a series is written a line at a time, and read back" {
   series = skipping(moving(weekly("01-04", until: "06-28"), "03-01", "03-02", at: 14), "02-15")
   expect write([series]) == sample
-  expect read(sample) == Reading { calendar: [series] }
+  expect read(sample) == Reading { entries: [Entry { series, role: :event }] }
 }
 
 test "any calendar reads back with the same meetings" (sketches: [Sketch; 2]) {
   reading = read(write(drawn(sketches)))
   year = period("2026-12-01", "12-31")
   expect reading.problems.is_empty()
-  expect series.expand(reading.calendar, year).sorted()
+  expect series.expand(reading.calendar(), year).sorted()
     == series.expand(drawn(sketches), year).sorted()
 }
 
 test "indents, capitals and the order of lines don't matter" {
   text =
     "Sync\r\nSkip Jan 11, 2027 and 2027-01-18\r\n9AM-10AM\r\nEvery Mon from 2027-01-04 for 4 times"
-  expect read(text).calendar
+  expect read(text).calendar()
     == [skipping(skipping(weekly("01-04", until: "01-25"), "01-11"), "01-18")]
 }
 
@@ -44,7 +44,7 @@ test "a title or a place may use the format's own words" {
       canceled
 
     """
-  expect write(read(text).calendar) == text
+  expect write(read(text).calendar()) == text
   expect read(text.replace("\n\n", "\n")) == read(text)
 }
 
@@ -58,7 +58,7 @@ test "an event with a mistake is left out, and its line is named" {
   )
   reading = read(sample.replace(right, wrong) + "\nLunch\non 5 Jan 2027\n12:00-13:00")
   expect reading.problems == [Problem { line, message }]
-  expect reading.calendar.map(it => it.title) == ["Lunch"]
+  expect reading.calendar().map(it => it.title) == ["Lunch"]
 }
 
 test "damaged text never panics" (at: u8, junk: Text) {
@@ -72,8 +72,8 @@ test "a repeat that names no day gives the dates that it should, and is copied w
     ("every month from 31 Jan 2027", ["01-31", "03-31", "05-31"]),
     ("every 2 months from 6 Jan 2027", ["01-06", "03-06", "05-06"]),
   )
-  calendar = read("Trip\n{schedule} for 3 times\nall day for 2 days").calendar
+  calendar = read("Trip\n{schedule} for 3 times\nall day for 2 days").calendar()
   expect series.expand(calendar, days.all_time).map(it => (it.day, Int(it.slot.minutes)))
     == dates.map(date => (day(date), 2880))
-  expect read(write(calendar)).calendar == calendar
+  expect read(write(calendar)).calendar() == calendar
 }

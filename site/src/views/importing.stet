@@ -35,7 +35,7 @@ pub view ImportDialog(side: Side, on.close) {
     end: @lines[it.line - 1],
   })
 
-  live has_none = @reading.calendar.is_empty()
+  live has_none = @reading.calendar().is_empty()
 
   action open(files: List<File>) {
     restart if running
@@ -47,12 +47,12 @@ pub view ImportDialog(side: Side, on.close) {
   }
 
   fn replace_calendar() {
-    desk.set_calendar(side, @reading.calendar)
+    desk.set_calendar(side, @reading.calendar())
     on.close()
   }
 
   fn add_to_calendar() {
-    desk.add_events(side, @reading.calendar)
+    desk.add_events(side, @reading.calendar())
     on.close()
   }
 
@@ -93,7 +93,7 @@ pub view ImportDialog(side: Side, on.close) {
       }
       <footer class="row">
         <span class="muted found" role="status">
-          "{@reading.calendar.size.with_noun("event", "events")} found"
+          "{@reading.calendar().size.with_noun("event", "events")} found"
         </span>
         <button class="ghost" on.click={on.close()}>"Cancel"</button>
         <button disabled={@has_none} on.click={replace_calendar()}>"Replace calendar"</button>

@@ -48,7 +48,7 @@ fn merged_days(tab: BrowserTab) -> List<Day> {
   tab.click(role(:tab, "Merged"))
   tab.click("Copy as text")
   if tab.is_visible("Continue anyway") { tab.click("Continue anyway") }
-  merged = plain_text.read(tab.copied() else panic("nothing was copied")).calendar
+  merged = plain_text.read(tab.copied() else panic("nothing was copied")).calendar()
   tab.click(role(:tab, "Differences"))
   series.expand(merged, days.all_time).map(meeting => meeting.day).sorted()
 }
