@@ -21,3 +21,7 @@ pub fn Entry.typed(series: Series) -> Entry {
 pub fn listed(entries: [Entry]) -> List<Series> {
   entries.filter(entry => entry.role != :repeated_notice).map(entry => entry.series)
 }
+
+pub fn add(calendar: [Series], entries: [Entry], _home: Str) -> List<Series> {
+  calendar + listed(entries)
+}
