@@ -50,6 +50,24 @@ They take these as definitions, which are only tested:
 
 They say nothing of a call that panics. All that comes before and after is only tested too: reading and writing text and .ics, the form, saving, and what's drawn. test/download.py takes 500 generated .ics calendars from reading to writing, reads each download with a strict reader of its own, and has dateutil expand both ends. No calendar app has been tried.
 
+## Notices that are added later
+
+A notice is a canceled event or a changed date, whether it's pasted, typed or entered in the form. A changed date is typed as a single event with a `skip` or a `move` line.
+
+- **A canceled event or a changed date applies to the meeting that the calendar already has with that title, planned date and start,** even if it has since been moved.
+- **A canceled repeat cancels a repeat of that title that plans the same dates and start.** That's judged over all its dates, in the period or not, and before skips and moves.
+- Events in the same paste, or added afterwards, aren't canceled by this, so a series that's set up again is held. Within a paste, a changed date goes with the series that has its UID.
+- An added move never brings back a date that its calendar has canceled. It can take another date's meeting onto that day.
+- A notice that names no meeting is listed as an event of its own. A move isn't, if the calendar cancels that title on either of its days.
+
+The limits of this matching:
+
+- No UID is kept. So a notice finds nothing if it has no title or a new one, and it changes every series that has that title, date and start.
+- The start has to be exact, though within one paste the day will do. A time that names no zone is by the home clock, and a midnight in any zone also names that day's all-day meeting.
+- A moved meeting isn't found by its new time. If its move was written as a skip and a single event, that event has to be canceled by its own date.
+- A canceled repeat that starts or ends elsewhere, such as one "from March on", cancels nothing. Nor does it cancel a list of single events.
+- No SEQUENCE is kept, so the move that's added last wins. A series or a single event that's added again with other hours or skips is a new event, and the old one stays.
+
 ## Which meetings stand for each other
 
 **Between monthly repeats of one title, the dates planned for the same calendar month stand for each other,** however far apart, whether held or canceled, and even if one is outside the period. Months go by the device's zone.

@@ -6,6 +6,7 @@ import ./example
 import ./rules/choices { Choice, Choices, Selection }
 import ./rules/days
 import ./rules/differences
+import ./rules/notices { Entry }
 import ./rules/series { Series }
 import ./rules/sides { Side }
 import ./rules/stepping
@@ -85,11 +86,11 @@ pub fn set_calendar(side: Side, calendar: List<Series>) {
   change_calendar(side, it => it = calendar)
 }
 
-pub fn add_events(side: Side, events: [Series]) { change_calendar(side, it => it.extend(events)) }
+pub fn add_events(side: Side, entries: [Entry]) { change_calendar(side, it => it = notices.add(it, entries, @home_zone)) }
 
 // An event is found by its value, since another tab may have moved it or changed it meanwhile.
-pub fn put_event(side: Side, before: Series?, after: Series) {
-  change_calendar(side, calendar => match calendar.find_where(series => before == series) {
+pub fn put_event(side: Side, before: Series, after: Series) {
+  change_calendar(side, calendar => match calendar.find(before) {
     some(index) => calendar[index] = after
     none => calendar.push(after)
   })

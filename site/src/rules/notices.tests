@@ -3,9 +3,7 @@ import ../formats/ics_times { Stamp }
 import ../formats/plain_text
 import ../formats/words
 import ../helpers { Sketch, day, drawn, period }
-import ./days { Day }
-import ./series { Meeting, expand }
-import ./zones
+import ./series { expand }
 
 const london = "Europe/London"
 const year = period("01-01", "12-31")
@@ -152,4 +150,92 @@ test "a canceled repeat takes away just the series that plan the same dates and 
   named = (notice.title, notice.slot.start, notice.planned_days(decade))
   left = [0, 1, 2].filter(index => plans[index] != named).map(index => calendar[index])
   expect held_after(calendar, notice) == held(left)
+}
+
+const mondays: Text = "SUMMARY:Sync DTSTART:20270405T090000 DURATION:PT1H RRULE:FREQ=WEEKLY;COUNT=3"
+const of_12_april = "SUMMARY:Sync RECURRENCE-ID:20270412T090000"
+const cancel: Text = "{of_12_april} STATUS:CANCELLED"
+const move: Text = "{of_12_april} DTSTART:20270413T140000"
+
+// Returns the dates and hours of a calendar's meetings, as in "5@9 13@14".
+fn told(calendar: [Series]) -> Text {
+  held(calendar).keys().sorted().map(it => "{days.date(it.day).day}@{it.slot.start / 60}").join(" ")
+}
+
+// Adds these to an empty calendar, one paste each.
+fn in_turn(events: [Text]) -> List<Series> {
+  var calendar = List<Series>()
+  for event in events { calendar = adding(calendar, [event]) }
+  calendar
+}
+
+test "events in the same paste, or added afterwards, aren't canceled" {
+  notice = each(cancel, "{mondays} STATUS:CANCELLED")
+  expect told(adding([], [mondays, notice])) == "5@9 12@9 19@9"
+  expect told(in_turn([notice, mondays])) == "5@9 12@9 19@9"
+  expect told(adding(in_turn([mondays]), [notice, mondays])) == "5@9 12@9 19@9"
+}
+
+test "a series that's set up again can be moved, and the canceled one stays canceled" {
+  calendar = in_turn([mondays, "{mondays} STATUS:CANCELLED", mondays, move])
+  expect told(calendar) == "5@9 13@14 19@9" and told(calendar[..1]) == ""
+}
+
+test "of a move and a cancellation in one paste, the cancellation wins" {
+  expect told(adding(in_turn([mondays]), each([move, cancel], [cancel, move]))) == "5@9 19@9"
+}
+
+test "a date that came without its series is moved and canceled by its planned start" {
+  expect told(in_turn([move])) == "13@14"
+  expect told(in_turn([move, move.replace("0413", "0414")])) == "14@14"
+  expect told(in_turn([move, cancel, move])) == ""
+  expect told(in_turn(["{move} STATUS:CANCELLED", move])) == ""
+}
+
+test "a move that names no meeting is held, unless it's from a canceled day or onto one" {
+  an_hour_out = move.replace("T090000", "T100000")
+  onto_12_april = "SUMMARY:Sync RECURRENCE-ID:20270409T090000 DTSTART:20270412T090000"
+  expect told(in_turn([mondays, an_hour_out])) == "5@9 12@9 13@14 19@9"
+  expect told(in_turn([mondays, cancel, each(an_hour_out, onto_12_april)])) == "5@9 19@9"
+}
+
+test "a notice for another start, title or day cancels nothing, and is listed once" {
+  notice = each(
+    cancel.replace("T09", "T10"),
+    cancel.replace("Sync", "Lunch"),
+    cancel.replace("0412", "0413"),
+  )
+  calendar = in_turn([mondays, notice, notice])
+  expect told(calendar) == "5@9 12@9 19@9" and calendar.map(it => it.is_canceled) == [false, true]
+}
+
+test "a canceled repeat is matched by its dates and starts, however they're written" {
+  (written, is_same) = each(
+    ("DTSTART:20270405T090000 RRULE:FREQ=DAILY;INTERVAL=7;UNTIL=20270425", true),
+    ("DTSTART:20270405T080000Z RRULE:FREQ=WEEKLY;COUNT=3 EXDATE:20270412T080000Z", true),
+    ("DTSTART;TZID=Pacific/Honolulu:20270404T220000 RRULE:FREQ=WEEKLY;COUNT=3", true),
+    ("DTSTART:20270405T090000Z RRULE:FREQ=WEEKLY;COUNT=3", false),
+    ("DTSTART:20270405T090000 RRULE:FREQ=WEEKLY;COUNT=2", false),
+    ("DTSTART:20270405T090000 RRULE:FREQ=WEEKLY", false),
+    ("DTSTART:20270405T090000 RRULE:FREQ=DAILY;COUNT=3", false),
+  )
+  calendar = in_turn([mondays, move, "SUMMARY:Sync {written} STATUS:CANCELLED"])
+  expect told(calendar) == if is_same { "" } else { "5@9 13@14 19@9" }
+}
+
+test "a whole day is named by its midnight in any zone" {
+  all_day = "SUMMARY:Sync DTSTART;VALUE=DATE:20270405 RRULE:FREQ=WEEKLY;COUNT=3"
+  id = each(";TZID=Europe/Berlin:20270412T000000", ":20270411T230000Z", ":20270412T000000Z")
+  notice = "SUMMARY:Sync RECURRENCE-ID{id}"
+  expect told(in_turn([all_day, "{notice} STATUS:CANCELLED"])) == "5@0 19@0"
+  expect told(in_turn([all_day, "{notice} DTSTART:20270413T140000"])) == "5@0 13@14 19@0"
+}
+
+test "a changed date can be typed, as a single event that's skipped or moved" {
+  (line, expected) = each(
+    ("skip 12 Apr 2027", "5@9 19@9"),
+    ("move 12 Apr 2027 to 14 Apr 2027 at 11:00-12:00", "5@9 14@11 19@9"),
+  )
+  entries = plain_text.read("Sync\non 12 Apr 2027\n9:00-10:00\n{line}").entries
+  expect told(add(in_turn([mondays]), entries, london)) == expected
 }

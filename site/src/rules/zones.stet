@@ -134,6 +134,11 @@ fn local_event(series: Series, planned: Day, from: Zone, to: Zone) -> Series {
   event
 }
 
+pub fn meeting_in(meeting: Meeting, from: Str, to: Str) -> Meeting {
+  if from == to { return meeting }
+  local_meeting(meeting.title, meeting.day, meeting.slot, load(from), load(to))
+}
+
 fn local_meeting(title: Str, day: Day, slot: Slot, from: Zone, to: Zone) -> Meeting {
   if slot.is_all_day() { return Meeting { title, day, slot } }
   (local_day, start) = convert(day, slot.start, from, to)

@@ -1,6 +1,7 @@
 // The Calendars tab, where the two calendars are entered.
 import icons { Icon }
 import ../desk
+import ../rules/notices { Entry }
 import ../rules/series { Series, Slot }
 import ../rules/sides { Side }
 import ./event_card { EventCard }
@@ -19,7 +20,12 @@ view Calendar(side: Side) {
   var open = OpenDialog.nothing
   live calendar = desk.calendars.of(side)
 
-  fn save(before: Series?, after: Series) {
+  fn add(series: Series) {
+    desk.add_events(side, [Entry.typed(series)])
+    @open = :nothing
+  }
+
+  fn save(before: Series, after: Series) {
     desk.put_event(side, before, after)
     @open = :nothing
   }
@@ -57,7 +63,7 @@ view Calendar(side: Side) {
       :adding => <EventForm
         heading="Add to the {side.name}'s calendar"
         original={new_event()}
-        on.save={save(none, value)}
+        on.save={add(value)}
         on.close={@open = :nothing}
       />
       :editing(series) => <EventForm

@@ -52,7 +52,7 @@ pub view ImportDialog(side: Side, on.close) {
   }
 
   fn add_to_calendar() {
-    desk.add_events(side, @reading.calendar())
+    desk.add_events(side, @reading.entries)
     on.close()
   }
 

@@ -104,3 +104,14 @@ test "a canceled series that's added cancels it, and one that's set up again is 
   expect verdict(tab)
     == ["18 meetings match, and 8 dates differ.", "The director canceled it until 22 Feb"]
 }
+
+test "a canceled event that's entered in the form cancels its date too" {
+  set_time_limit(120s)
+  tab = in_london(sync, sync)
+  tab.click("Add event for the director")
+  tab.type("Title", "Sync")
+  tab.type("First date", "2027-04-12")
+  tab.click("The whole event is canceled")
+  tab.click("Save")
+  expect verdict(tab) == canceled_date
+}
