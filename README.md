@@ -58,6 +58,7 @@ A notice is a canceled event or a changed date, whether it's pasted, typed or en
 - **A canceled repeat cancels a repeat of that title that plans the same dates and start.** That's judged over all its dates, in the period or not, and before skips and moves.
 - Events in the same paste, or added afterwards, aren't canceled by this, so a series that's set up again is held. Within a paste, a changed date goes with the series that has its UID.
 - An added move never brings back a date that its calendar has canceled. It can take another date's meeting onto that day.
+- Before you add, the dialog says what would be canceled or moved. It warns of each notice that would change no existing meeting, apart from a changed date that comes with its series.
 - A notice that names no meeting is listed as an event of its own. A move isn't, if the calendar cancels that title on either of its days.
 
 The limits of this matching:

@@ -86,7 +86,9 @@ pub fn set_calendar(side: Side, calendar: List<Series>) {
   change_calendar(side, it => it = calendar)
 }
 
-pub fn add_events(side: Side, entries: [Entry]) { change_calendar(side, it => it = notices.add(it, entries, @home_zone)) }
+pub fn add_events(side: Side, entries: [Entry]) {
+  change_calendar(side, it => it = notices.add(it, entries, @home_zone).calendar)
+}
 
 // An event is found by its value, since another tab may have moved it or changed it meanwhile.
 pub fn put_event(side: Side, before: Series, after: Series) {

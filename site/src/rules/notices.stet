@@ -1,7 +1,7 @@
 // A notice is a canceled event or a changed date. It's written as the event that it's about, as
 // that should now be: a changed date is a single event on its planned date, which is moved.
 import ./days { Day, Period, all_time }
-import ./series { Meeting, MinuteOfDay, Series }
+import ./series { Meeting, MinuteOfDay, Occurrence, Series }
 import ./spelling { key }
 import ./zones { max_days_apart, version_at_home }
 
@@ -26,30 +26,66 @@ pub fn listed(entries: [Entry]) -> List<Series> {
   entries.filter(entry => entry.role != :repeated_notice).map(entry => entry.series)
 }
 
+// What a notice does to a meeting or a repeat. Meetings are by the clock at home.
+pub type Change = cancel(Occurrence) | move(Occurrence, to: Meeting) | cancel_repeat(Series)
+
+// Why a notice changes no meeting that's there.
+pub type Reason = names_none | would_revive | done_already
+
+pub data Addition {
+  calendar: List<Series>,
+  changes: List<Change> = [],
+  warnings: List<(Series, Reason)> = [],
+}
+
 // Notices apply to what the calendar has already, and not to the other entries. One that names
 // nothing there is listed as it is, unless that would bring back a canceled date.
-pub fn add(calendar: [Series], entries: [Entry], home: Str) -> List<Series> {
+pub fn add(calendar: [Series], entries: [Entry], home: Str) -> Addition {
   namesakes =
     List.filled_by(calendar.size, index => index).group_by(index => key(calendar[index].title))
-  var changed = calendar.list(), added = List<Series>()
-  for entry in entries {
-    if entry.role == :event {
-      added.push(entry.series)
+  var addition = Addition { calendar: calendar.list() }
+  for Entry { series: notice, role } in entries {
+    if role == :event {
+      addition.calendar.push(notice)
       continue
     }
 
-    notice = entry.series
     indexes = namesakes.get(key(notice.title)) else []
     targets = indexes.filter_map(index => (index, try target(notice, calendar[index], home)))
-    for (index, found) in targets { apply(notice, edit changed[index], found, home) }
-    if entry.role == :notice
-        and targets.is_empty()
-        and not indexes.any(index => would_revive(notice, changed[index], home)) {
-      added.push(notice)
+    var changes = List<Change>()
+    for (index, found) in targets {
+      if apply(notice, edit addition.calendar[index], found, home) is some(change) {
+        changes.push(change)
+      }
     }
+
+    if changes.is_empty() and role == :notice {
+      reason = why_idle(notice, targets, indexes, addition.calendar, home)
+      addition.warnings.push((notice, reason))
+      if reason == :names_none { addition.calendar.push(notice) }
+    }
+
+    addition.changes.append(changes)
   }
 
-  changed + added
+  addition
+}
+
+fn why_idle(
+  notice: Series,
+  targets: [(Int, Target)],
+  namesakes: [Int],
+  calendar: [Series],
+  home: Str,
+) -> Reason {
+  if targets.is_empty() {
+    is_canceled = namesakes.any(index => would_revive(notice, calendar[index], home))
+    return if is_canceled { :would_revive } else { :names_none }
+  }
+
+  is_held =
+    targets.any(((index, found)) => found is :date(day) and not calendar[index].cancels(day))
+  if is_held or notice.meeting_for(notice.first) is none { :done_already } else { :would_revive }
 }
 
 // What a notice names in a series of its title.
@@ -101,22 +137,30 @@ fn plan_alike(notice: Series, series: Series, home: Str) -> Bool {
   true
 }
 
-fn apply(notice: Series, edit series: Series, found: Target, home: Str) {
+fn apply(notice: Series, edit series: Series, found: Target, home: Str) -> Change? {
+  if series.is_canceled { return none }
   :date(planned) = found else {
     series.is_canceled = true
-    return
+    return :cancel_repeat(series)
   }
 
-  held = series.meeting_for(planned) else return
-  match notice.meeting_for(notice.first) {
-    none if series.repeat is :once => series.is_canceled = true
-    none => series.exceptions[planned] = :skip
-    some(wanted) => {
-      Meeting { day, slot, .. } =
-        zones.meeting_in(wanted, notice.zone else home, series.zone else home)
-      if (day, slot) != (held.day, held.slot) { series.exceptions[planned] = :move(day, slot) }
+  some(:held(meeting, planned_at_home)) = version_at_home(series, planned, home) else return none
+  before = Occurrence { meeting, planned: planned_at_home }
+  wanted = notice.meeting_for(notice.first) else {
+    if series.repeat is :once {
+      series.is_canceled = true
+    } else {
+      series.exceptions[planned] = :skip
     }
+
+    return :cancel(before)
   }
+
+  moved = zones.meeting_in(wanted, notice.zone else home, series.zone else home)
+  after = Meeting { ..zones.meeting_in(moved, series.zone else home, home), title: series.title }
+  if after == meeting { return none }
+  series.exceptions[planned] = :move(moved.day, moved.slot)
+  :move(before, after)
 }
 
 // Whether a notice holds a meeting that's from a day which the series cancels, or on one.

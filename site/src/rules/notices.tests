@@ -1,6 +1,7 @@
 import ../formats/ics_reader
 import ../formats/ics_times { Stamp }
 import ../formats/plain_text
+import ../formats/preview
 import ../formats/words
 import ../helpers { Sketch, day, drawn, period }
 import ./series { expand }
@@ -17,7 +18,7 @@ fn pasted(events: [Text]) -> List<Entry> {
 }
 
 fn adding(calendar: [Series], events: [Text]) -> List<Series> {
-  add(calendar, pasted(events), london)
+  add(calendar, pasted(events), london).calendar
 }
 
 fn held(calendar: [Series]) -> Set<Meeting> {
@@ -67,6 +68,21 @@ fn Sent.lines(self, usual: Timing, planned: Day) -> Text {
   }
 }
 
+// One notice is either warned of and changes nothing, or its change names what goes and comes.
+fn expect_previewed(before: [Series], addition: Addition) {
+  (was, is_now) = (held(before), held(addition.calendar))
+  (gone, come) = (was.difference(is_now), is_now.difference(was))
+  match addition.changes {
+    [] => expect addition.warnings.size == 1 and addition.calendar == before
+    [:cancel(canceled)] => expect gone.all(it => it == canceled.meeting) and come.is_empty()
+    [:move(moved, to)] =>
+      expect gone.all(it => it == moved.meeting) and come.all(it => it == to) and is_now.has(to)
+    else => panic("a notice names one meeting here")
+  }
+
+  expect addition.changes.size + addition.warnings.size == 1
+}
+
 type Start = Int where 10 <= it <= 300
 type AFew = List<Sent> where it.size <= 5
 
@@ -90,7 +106,9 @@ test "notices that come one at a time leave each date canceled, or where it was 
   var calendar = adding([], others + [sync]), deciding = Map<Round, Sent>()
   for notice in sent {
     for _ in 0..=Int(notice.is_added_twice) {
-      calendar = adding(calendar, [notice.lines(usual, dates[notice.round])])
+      addition = add(calendar, pasted([notice.lines(usual, dates[notice.round])]), london)
+      expect_previewed(calendar, addition)
+      calendar = addition.calendar
     }
 
     if deciding.get(notice.round)?.deed is none | some(:move(_, _)) {
@@ -118,7 +136,7 @@ test "notices that come one at a time leave each date canceled, or where it was 
 
 // Returns a calendar's meetings after a notice is typed into it.
 fn held_after(calendar: [Series], notice: Series) -> Set<Meeting> {
-  held(add(calendar, plain_text.read(plain_text.write([notice])).entries, london))
+  held(add(calendar, plain_text.read(plain_text.write([notice])).entries, london).calendar)
 }
 
 test "a canceled event takes away just the meetings that were planned for its start" (
@@ -237,5 +255,26 @@ test "a changed date can be typed, as a single event that's skipped or moved" {
     ("move 12 Apr 2027 to 14 Apr 2027 at 11:00-12:00", "5@9 14@11 19@9"),
   )
   entries = plain_text.read("Sync\non 12 Apr 2027\n9:00-10:00\n{line}").entries
-  expect told(add(in_turn([mondays]), entries, london)) == expected
+  expect told(add(in_turn([mondays]), entries, london).calendar) == expected
+}
+
+fn warnings_of(calendar: [Series], events: [Text]) -> List<Text> {
+  add(calendar, pasted(events), london).warnings.map(it => preview.warning(it.0, it.1, london))
+}
+
+test "each notice that changes nothing is warned of, by the clock at home" {
+  canceled: Text = "{mondays} STATUS:CANCELLED"
+  repeat = "“Sync” every Monday from 5 Apr 2027 until 19 Apr 2027 at 09:00"
+  in_utc: Text =
+    "SUMMARY:Sync RECURRENCE-ID:20270412T000000Z DTSTART:20270413T130000Z DURATION:PT1H"
+  expect warnings_of(in_turn([canceled]), [canceled, cancel])
+    == ["{repeat} is canceled already.", "“Sync” on Mon 12 Apr 2027 at 09:00 is canceled already."]
+  expect warnings_of([], [canceled, in_utc]) == [
+    "No repeat matches {repeat}. It would only be listed as canceled.",
+    "No meeting matches “Sync” on Mon 12 Apr 2027 at 01:00. A new one would be added on Tue 13 Apr 2027, 14:00–15:00.",
+  ]
+}
+
+test "a changed date that comes with its own series isn't warned of" {
+  expect warnings_of([], ["UID:1 {mondays}", "UID:1 {move}"]).is_empty()
 }

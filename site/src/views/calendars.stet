@@ -63,6 +63,7 @@ view Calendar(side: Side) {
       :adding => <EventForm
         heading="Add to the {side.name}'s calendar"
         original={new_event()}
+        adding_to={side}
         on.save={add(value)}
         on.close={@open = :nothing}
       />

@@ -5,11 +5,22 @@ import ../desk
 import ../formats/draft { Draft, ExceptionDraft, Frequency }
 import ../formats/words
 import ../rules/days { Weekday }
+import ../rules/notices { Entry }
 import ../rules/series { Series }
+import ../rules/sides { Side }
+import ./notice_preview { NoticePreview }
 
-pub view EventForm(heading: Str, original: Series, on.save: Series, on.close) {
+// `adding_to` is none if the event is in a calendar already.
+pub view EventForm(
+  heading: Str,
+  original: Series,
+  adding_to: Side? = none,
+  on.save: Series,
+  on.close,
+) {
   var draft = Draft.of(original)
   var advice = ""
+  live entries: List<Entry> = [Entry.typed(@draft.series())] catch _ { [] }
 
   fn save() {
     series = @draft.series() catch mistake {
@@ -37,6 +48,7 @@ pub view EventForm(heading: Str, original: Series, on.save: Series, on.close) {
       <label>
         <input type="checkbox" checked={edit @draft.is_canceled}/>"The whole event is canceled"
       </label>
+      if adding_to is some(side) { <NoticePreview side={side} entries={@entries}/> }
       if not @advice.is_empty() { <p class="alert danger" role="alert">{@advice}</p> }
       <footer>
         <button type="button" class="ghost" on.click={on.close()}>"Discard"</button>

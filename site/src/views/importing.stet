@@ -7,6 +7,7 @@ import ../desk
 import ../formats/ics_reader
 import ../formats/plain_text
 import ../rules/sides { Side }
+import ./notice_preview { NoticePreview }
 
 const sample = """
   Leadership sync
@@ -91,6 +92,7 @@ pub view ImportDialog(side: Side, on.close) {
           </ul>
         </div>
       }
+      <NoticePreview side={side} entries={@reading.entries}/>
       <footer class="row">
         <span class="muted found" role="status">
           "{@reading.calendar().size.with_noun("event", "events")} found"

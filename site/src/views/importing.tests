@@ -51,10 +51,21 @@ const to_13_april = "RECURRENCE-ID:20270412T090000 DTSTART:20270413T140000 DURAT
 const one_differs = "25 meetings match, and 1 date differs."
 const canceled_date: List<Text> = [one_differs, "The director canceled it on 12 Apr"]
 
-fn add(tab: BrowserTab, text: Str) {
-  paste(tab, text)
-  tab.click("Add to calendar")
+// What the dialog says would change, and what it warns of.
+data Preview { changes: List<Text> = [], warnings: List<Text> = [] }
+
+fn preview_in(tab: BrowserTab) -> Preview {
+  Preview { changes: tab.texts(css(".changes li")), warnings: tab.texts(css(".idle li")) }
 }
+
+fn add(tab: BrowserTab, text: Str) -> Preview {
+  paste(tab, text)
+  shown = preview_in(tab)
+  tab.click("Add to calendar")
+  shown
+}
+
+const cancels_12_april = Preview { changes: ["Cancels “Sync” on Mon 12 Apr 2027, 09:00–10:00."] }
 
 test "a canceled date that's added after its series cancels it, until Undo" {
   set_time_limit(120s)
@@ -65,7 +76,7 @@ test "a canceled date that's added after its series cancels it, until Undo" {
     ics("SUMMARY:Canceled:~Sync {on_12_april}"),
     "sync\non 12 Apr 2027\n9:00-10:00\ncanceled",
   )
-  add(tab, notice)
+  expect add(tab, notice) == cancels_12_april
   expect verdict(tab) == canceled_date
   tab.click(css(".option.side-team"))
   tab.click("Leave it")
@@ -81,26 +92,31 @@ test "a move that's added moves its date once, and never after it's canceled" {
     one_differs,
     "The director has it on Tue 13 Apr instead of Mon 12 Apr, 5 hours later",
   ]
-  add(tab, move)
+  (planned, new) = ("“Sync” on Mon 12 Apr 2027", "Tue 13 Apr 2027, 14:00–15:00")
+  expect add(tab, move) == Preview { changes: ["Moves {planned}, 09:00–10:00 to {new}."] }
   expect verdict(tab) == moved
-  add(tab, move)
+  expect add(tab, move) == Preview { warnings: ["{planned} at 09:00 is already held on {new}."] }
   expect verdict(tab) == moved
-  add(tab, ics("SUMMARY:Sync {to_13_april} STATUS:CANCELLED"))
+  expect add(tab, ics("SUMMARY:Sync {to_13_april} STATUS:CANCELLED"))
+    == Preview { changes: ["Cancels “Sync” on {new} (planned for Mon 12 Apr 2027)."] }
   expect verdict(tab) == canceled_date
-  add(tab, move)
+  expect add(tab, move) == Preview {
+    warnings: ["{planned} at 09:00 isn't moved, since that would bring back a canceled date."],
+  }
+
   expect verdict(tab) == canceled_date
 }
 
 test "a canceled series that's added cancels it, and one that's set up again is held" {
   set_time_limit(120s)
   tab = in_london(sync, sync)
-  add(
-    tab,
-    ics("SUMMARY:Sync DTSTART:20270104T090000 DURATION:PT1H RRULE:FREQ=WEEKLY STATUS:CANCELLED"),
-  )
+  notice =
+    ics("SUMMARY:Sync DTSTART:20270104T090000 DURATION:PT1H RRULE:FREQ=WEEKLY STATUS:CANCELLED")
+  expect add(tab, notice)
+    == Preview { changes: ["Cancels “Sync” every Monday from 4 Jan 2027 at 09:00."] }
   expect verdict(tab)
     == ["0 meetings match, and 26 dates differ.", "The director canceled it throughout"]
-  add(tab, sync.replace("4 Jan", "1 Mar"))
+  expect add(tab, sync.replace("4 Jan", "1 Mar")) == Preview {}
   expect verdict(tab)
     == ["18 meetings match, and 8 dates differ.", "The director canceled it until 22 Feb"]
 }
@@ -112,6 +128,20 @@ test "a canceled event that's entered in the form cancels its date too" {
   tab.type("Title", "Sync")
   tab.type("First date", "2027-04-12")
   tab.click("The whole event is canceled")
+  expect preview_in(tab) == cancels_12_april
   tab.click("Save")
   expect verdict(tab) == canceled_date
+}
+
+test "a notice for a day with no meeting gets a warning, and cancels nothing" {
+  set_time_limit(120s)
+  tab = in_london(sync, sync)
+  notice = ics("SUMMARY:Sync {on_12_april.replace("0412", "0413")} STATUS:CANCELLED")
+  expect add(tab, notice) == Preview {
+    warnings: [
+      "No meeting matches “Sync” on Tue 13 Apr 2027 at 09:00. It would only be listed as canceled.",
+    ],
+  }
+
+  expect verdict(tab) == ["26 meetings match."]
 }

@@ -1,0 +1,3 @@
+.previews { display: contents; }
+.alert { display: block; max-height: 9rem; overflow-y: auto; overflow-wrap: anywhere; }
+.alert ul { margin: 0.25rem 0 0; }
