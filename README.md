@@ -22,6 +22,8 @@ The page opens on an example. Set the period at the top, of up to two years.
          move 1 Mar 2027 to 2 Mar 2027 at 14:00-15:00
 
    The second line may also be `on 4 Jan 2027`, `every other Tue and Thu from …`, or `every month on the last Friday from … for 6 times`.
+
+   Escape asks before it drops what you typed or pasted, and so does opening or dropping a file over it. Cancel and Discard close at once.
 2. **Differences.** Pick a sentence, or a date on a timeline. Choose this date, this and following, or the whole series, and then whose meeting to keep. Undo takes back any change.
 3. **Merged.** Read the repeats beside what they expand to, and download them as .ics or copy them as text.
 

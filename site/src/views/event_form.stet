@@ -1,6 +1,5 @@
 // The dialog in which one event is entered or edited.
 import icons { Icon }
-import widgets/dialog
 import ../desk
 import ../formats/draft { Draft, ExceptionDraft, Frequency }
 import ../formats/words
@@ -9,6 +8,7 @@ import ../rules/notices { Entry }
 import ../rules/series { Series }
 import ../rules/sides { Side }
 import ./notice_preview { NoticePreview }
+import ./typed_work { TypingDialog }
 
 // `adding_to` is none if the event is in a calendar already.
 pub view EventForm(
@@ -31,7 +31,7 @@ pub view EventForm(
     on.save(series)
   }
 
-  <dialog.AlertDialog class="roomy" aria-label={heading} on.close={on.close()}>
+  <TypingDialog label={heading} is_typed={@draft != Draft.of(original)} on.close={on.close()}>
     <form on.submit={save()}>
       <h2>{heading}</h2>
       <label>"Title" <input value={edit @draft.title} autofocus/></label>
@@ -55,7 +55,7 @@ pub view EventForm(
         <button class="primary">"Save"</button>
       </footer>
     </form>
-  </dialog.AlertDialog>
+  </TypingDialog>
 }
 
 view RepeatFields(edit draft: Draft) {

@@ -57,6 +57,7 @@ test "a form that's abandoned changes nothing, and the next starts afresh" {
   tab.click("Edit Summer offsite")
   tab.type("Title", "Winter offsite")
   tab.press("escape")
+  tab.click("Drop it")
   expect tab.is_disabled("Undo")
   tab.click("Add event for the team")
   expect tab.value("Title") == ""
@@ -85,4 +86,33 @@ test "an event that's canceled as a whole can't be brought back in one click" {
   tab.click(css(".option.side-team"))
   expect tab.is_visible("All of these were canceled. To bring one back, choose “This date”.")
   expect tab.is_visible("0 of 35 settled")
+}
+
+test "Escape asks before it drops anything that was entered in the form" {
+  tab = calendars_tab()
+  tab.click("Add event for the team")
+  (field, text) = each(("Title", "Yoga"), ("Repeats", "Weekly"))
+  tab.type(field, text)
+  entered = tab.value(field)
+  tab.press("escape")
+  tab.click("Keep it")
+  expect tab.value(field) == entered
+  tab.click("Discard")
+  expect tab.count(css("dialog[open]")) == 0
+}
+
+test "Escape closes an untouched form at once" {
+  tab = calendars_tab()
+  tab.click(each("Add event for the team", "Edit Summer offsite"))
+  expect tab.count(css("dialog[open]")) == 1
+  tab.press("escape")
+  expect tab.count(css("dialog[open]")) == 0
+}
+
+test "Escape still asks after the control that had the focus has gone" {
+  tab = calendars_tab()
+  tab.click(css(`.side-director [aria-label="Edit Leadership sync"]`))
+  tab.click("Remove the change on 12 Apr 2027")
+  tab.press("escape")
+  expect tab.is_visible("Drop what you typed?")
 }

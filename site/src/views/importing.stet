@@ -1,13 +1,13 @@
 // The dialog into which events are pasted.
 import uploads
 import extra/code_view
-import widgets/dialog
 import widgets/toasts
 import ../desk
 import ../formats/ics_reader
 import ../formats/plain_text
 import ../rules/sides { Side }
 import ./notice_preview { NoticePreview }
+import ./typed_work { TypingDialog, may_drop }
 
 const sample = """
   Leadership sync
@@ -23,6 +23,8 @@ const sample = """
 
 pub view ImportDialog(side: Side, on.close) {
   var text = ""
+  var file_text = ""
+  live is_typed = not @text.is_blank() and @text != @file_text
   live reading = if ics_reader.is_ics(@text) {
     ics_reader.read(@text, desk.home_zone)
   } else {
@@ -41,9 +43,11 @@ pub view ImportDialog(side: Side, on.close) {
   action open(files: List<File>) {
     restart if running
 
-    match await Files.read_text(files.first() else return) {
-      some(contents) => @text = contents
-      none => toasts.show("That file isn't UTF-8 text.", kind: :error)
+    contents = (await Files.read_text(files.first() else return))
+      else return toasts.show("That file isn't UTF-8 text.", kind: :error)
+    if await may_drop(@is_typed, "The file would take its place.") {
+      @file_text = contents
+      @text = contents
     }
   }
 
@@ -57,7 +61,7 @@ pub view ImportDialog(side: Side, on.close) {
     on.close()
   }
 
-  <dialog.AlertDialog class="roomy" aria-label="Paste events" on.close={on.close()}>
+  <TypingDialog label="Paste events" is_typed={@is_typed} on.close={on.close()}>
     <div class="stack">
       <h2>"Paste into the {side.name}'s calendar"</h2>
       <div class="row">
@@ -104,5 +108,5 @@ pub view ImportDialog(side: Side, on.close) {
         </button>
       </footer>
     </div>
-  </dialog.AlertDialog>
+  </TypingDialog>
 }

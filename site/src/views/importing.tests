@@ -145,3 +145,60 @@ test "a notice for a day with no meeting gets a warning, and cancels nothing" {
 
   expect verdict(tab) == ["26 meetings match."]
 }
+
+fn pasting() -> BrowserTab {
+  tab = test_tabs.open_tab("/")
+  tab.add_file("one.txt", "text/plain", "One".bytes)
+  tab.add_file("two.txt", "text/plain", "Two".bytes)
+  tab.click("Calendars")
+  tab.click("Paste into the director's calendar")
+  tab
+}
+
+fn open_dialogs(tab: BrowserTab) -> Int { tab.count(css("dialog[open]")) }
+
+test "Escape asks before it drops what was typed, however often it's pressed" {
+  set_time_limit(120s)
+  tab = pasting()
+  tab.type("Events", sync)
+  for _ in 0..3 {
+    tab.press("escape")
+    expect tab.is_visible("Drop what you typed?")
+    tab.press("escape")
+    expect tab.value("Events") == sync and open_dialogs(tab) == 1
+  }
+
+  tab.press("escape")
+  tab.click("Drop it")
+  expect open_dialogs(tab) == 0 and tab.is_disabled("Undo")
+}
+
+test "Cancel closes the dialog at once, and so does Escape if nothing was typed" {
+  set_time_limit(120s)
+  tab = pasting()
+  tab.press("escape")
+  expect open_dialogs(tab) == 0
+  paste(tab, sync)
+  tab.click("Cancel")
+  expect open_dialogs(tab) == 0
+}
+
+test "a file that's opened or dropped asks before it replaces typing, but not another file" {
+  set_time_limit(120s)
+  tab = pasting()
+  is_dropped = each(false, true)
+  tab.type("Events", sync)
+  for (answer, expected) in [("Keep it", sync), ("Drop it", "One")] {
+    if is_dropped {
+      tab.drop_files("Events", ["one.txt"])
+    } else {
+      tab.type(css("input[type=file]"), "one.txt")
+    }
+
+    tab.click(answer)
+    expect tab.value("Events") == expected
+  }
+
+  tab.drop_files("Events", ["two.txt"])
+  expect tab.value("Events") == "Two" and open_dialogs(tab) == 1
+}
