@@ -116,3 +116,12 @@ test "Escape still asks after the control that had the focus has gone" {
   tab.press("escape")
   expect tab.is_visible("Drop what you typed?")
 }
+
+test "a file that's dropped on the form leaves what was typed" {
+  tab = calendars_tab()
+  tab.add_file("one.txt", "text/plain", "One".bytes)
+  tab.click("Add event for the team")
+  tab.type("Title", "Yoga")
+  tab.drop_files("Title", ["one.txt"])
+  expect tab.value("Title") == "Yoga"
+}

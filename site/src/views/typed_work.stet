@@ -26,6 +26,8 @@ pub view TypingDialog(label: Str, is_typed: Bool, on.close, children: view()) {
     aria-label={label}
     on.keydown.escape.prevent={escape()}
     on.close={if not is_typed { on.close() }}
+    // A browser may leave the page to open a file that nothing takes.
+    on.drop={if not event.files.is_empty() { event.prevent_default() }}
   >
     children()
   </dialog.AlertDialog>
