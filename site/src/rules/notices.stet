@@ -96,45 +96,48 @@ fn target(notice: Series, series: Series, home: Str) -> Target? {
     return if plan_alike(notice, series, home) { :whole } else { none }
   }
 
-  near = Period { first: notice.first, last: notice.first }.widened(max_days_apart)
-  :date(
-    try series.planned_days(near)
-      .first_where(day => start_together(notice, notice.first, series, day, home))
-  )
+  near = planned_near(series, notice.first)
+  :date(try near.first_where(day => start_together(notice, [notice.first], series, [day], home)))
 }
 
-fn start_together(notice: Series, named: Day, series: Series, planned: Day, home: Str) -> Bool {
+// Returns the dates that could be this day in another zone.
+fn planned_near(series: Series, day: Day) -> List<Day> {
+  series.planned_days(Period { first: day, last: day }.widened(max_days_apart))
+}
+
+// Whether some of a notice's dates start just when some of a series' do.
+fn start_together(notice: Series, named: [Day], series: Series, planned: [Day], home: Str) -> Bool {
   // Some apps name a whole day by its midnight in the organizer's zone.
   if notice.zone == series.zone or (series.slot.is_all_day() and notice.slot.start == 0) {
-    return (named, notice.slot.start) == (planned, series.slot.start)
+    return notice.slot.start == series.slot.start and named == planned
   }
 
-  start_at_home(notice, named, home) == start_at_home(series, planned, home)
+  named.size == planned.size
+    and starts_at_home(notice, named, home) == starts_at_home(series, planned, home)
 }
 
-fn start_at_home(series: Series, day: Day, home: Str) -> (Day, MinuteOfDay) {
-  zone = series.zone else return (day, series.slot.start)
-  zones.convert(day, series.slot.start, zones.load(zone), zones.load(home))
+fn starts_at_home(series: Series, dates: [Day], home: Str) -> List<(Day, MinuteOfDay)> {
+  zone = series.zone else return dates.map(day => (day, series.slot.start))
+  (from, to) = (zones.load(zone), zones.load(home))
+  dates.map(day => zones.convert(day, series.slot.start, from, to))
 }
 
 // Whether they plan the same dates and starts, however those are written.
 fn plan_alike(notice: Series, series: Series, home: Str) -> Bool {
-  // An endless repeat's dates take a while to list, and the first usually decides.
-  named_first = notice.repeat.nth_day(notice.first, 1) else return false
-  planned_first = series.repeat.nth_day(series.first, 1) else return false
-  if not start_together(notice, named_first, series, planned_first, home) { return false }
-  if (notice.first, notice.repeat, notice.last, notice.zone)
-      == (series.first, series.repeat, series.last, series.zone) {
-    return true
-  }
-
-  (named, planned) = (notice.planned_days(all_time), series.planned_days(all_time))
-  if named.size != planned.size { return false }
-  for index, day in named {
-    if not start_together(notice, day, series, planned[index], home) { return false }
-  }
-
-  true
+  // An endless repeat's dates take a while to list, and it seldom comes to that.
+  named = notice.repeat.nth_day(notice.first, 1) else return false
+  planned = series.repeat.nth_day(series.first, 1) else return false
+  if not start_together(notice, [named], series, [planned], home) { return false }
+  is_written_alike = (notice.first, notice.repeat, notice.last, notice.zone)
+    == (series.first, series.repeat, series.last, series.zone)
+  is_written_alike
+    or start_together(
+      notice,
+      notice.planned_days(all_time),
+      series,
+      series.planned_days(all_time),
+      home,
+    )
 }
 
 fn apply(notice: Series, edit series: Series, found: Target, home: Str) -> Change? {
@@ -166,9 +169,8 @@ fn apply(notice: Series, edit series: Series, found: Target, home: Str) -> Chang
 // Whether a notice holds a meeting that's from a day which the series cancels, or on one.
 fn would_revive(notice: Series, series: Series, home: Str) -> Bool {
   some(:held(meeting, planned)) = version_at_home(notice, notice.first, home) else return false
-  [planned, meeting.day].any(day => {
-    near = Period { first: day, last: day }.widened(max_days_apart)
-    series.planned_days(near)
-      .any(it => version_at_home(series, it, home) == :canceled(series.title, day))
-  })
+  [planned, meeting.day].any(
+    day => planned_near(series, day)
+      .any(it => series.cancels(it) and version_at_home(series, it, home)?.planned() == day)
+  )
 }
