@@ -41,6 +41,8 @@ The proof lets a meeting go unmarked if both calendars cancel its date and it's 
 
 **A yes lasts only as long as its cancellation.** It's proved that a choice survives an edit, in the period or out of it, only if its meetings and cancellations are there both before and after, apart from their spelling. It's also proved that an edit makes no choice, and that a difference that lasts stays settled. That it's found again under a new spelling is only tested, as are Undo and a second tab.
 
+**A notice changes only what it names, and brings nothing back.** It's proved that after adding, each series that was there cancels just the dates that it canceled before and those that a cancellation names, that its other dates keep their meetings unless a notice names them, and that the other events are added as they are. Which meeting a notice names, where a move puts it, when a notice is listed by itself, and what the dialog says are only tested. So is that a date gives the same meetings whether its notice comes with its series or later, once or twice.
+
 ### Where the proofs stop
 
 They're about the calendars as they were entered. It's proved that matching capitals changes only spelling, and that converting zones adds nothing and loses no meeting or cancellation in the period. That a date moves by at most two days between zones is checked on every call.

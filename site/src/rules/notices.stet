@@ -34,41 +34,143 @@ pub type Reason = names_none | would_revive | done_already
 
 pub data Addition {
   calendar: List<Series>,
-  changes: List<Change> = [],
-  warnings: List<(Series, Reason)> = [],
+  changes: List<Change>,
+  warnings: List<(Series, Reason)>,
 }
 
 // Notices apply to what the calendar has already, and not to the other entries. One that names
 // nothing there is listed as it is, unless that would bring back a canceled date.
 pub fn add(calendar: [Series], entries: [Entry], home: Str) -> Addition {
-  namesakes =
-    List.filled_by(calendar.size, index => index).group_by(index => key(calendar[index].title))
-  var addition = Addition { calendar: calendar.list() }
-  for Entry { series: notice, role } in entries {
-    if role == :event {
-      addition.calendar.push(notice)
+  claim result.calendar.size >= calendar.size
+  claim every index in 0..calendar.size {
+    obeys(calendar[index], result.calendar[index], entries, home)
+  }
+
+  // The events are added as they are, and so is anything else that's added.
+  claim every entry in entries {
+    if entry.role == :event { result.calendar[calendar.size..].has(entry.series) }
+  }
+
+  claim every series in result.calendar[calendar.size..] {
+    any entry in entries { entry.series == series }
+  }
+
+  by_title = indexes_by_title(calendar)
+  var changed = calendar.list(), added = List<Series>()
+  var changes = List<Change>(), warnings = List<(Series, Reason)>()
+  for done, entry in entries {
+    invariant changed.size == calendar.size
+    invariant every index in 0..calendar.size {
+      obeys(calendar[index], changed[index], entries[..done], home)
+    }
+
+    if entry.role == :event {
+      added.push(entry.series)
       continue
     }
 
-    indexes = namesakes.get(key(notice.title)) else []
-    targets = indexes.filter_map(index => (index, try target(notice, calendar[index], home)))
-    var changes = List<Change>()
-    for (index, found) in targets {
-      if apply(notice, edit addition.calendar[index], found, home) is some(change) {
-        changes.push(change)
-      }
+    notice = entry.series
+    namesakes = by_title.get(key(notice.title)) else []
+    targets = namesakes.filter_map(index => (index, try target(notice, calendar[index], home)))
+    made = apply_all(notice, edit changed, targets, home)
+    if made.is_empty() and entry.role == :notice {
+      reason = why_idle(notice, targets, namesakes, changed, home)
+      warnings.push((notice, reason))
+      if reason == :names_none { added.push(notice) }
     }
 
-    if changes.is_empty() and role == :notice {
-      reason = why_idle(notice, targets, indexes, addition.calendar, home)
-      addition.warnings.push((notice, reason))
-      if reason == :names_none { addition.calendar.push(notice) }
-    }
-
-    addition.changes.append(changes)
+    changes.append(made)
   }
 
-  addition
+  Addition { calendar: changed + added, changes, warnings }
+}
+
+spec fn obeys(before: Series, after: Series, entries: [Entry], home: Str) -> Bool {
+  has_same_plan(before, after) and every day: Day {
+    // No canceled date comes back, and one that a cancellation names is canceled.
+    is_canceled = before.cancels(day) or any entry in entries {
+      names(entry, before, day, home) and is_cancellation(entry.series)
+    }
+
+    // Nothing changes that no notice names.
+    is_named = any entry in entries { names(entry, before, day, home) }
+    after.cancels(day) == is_canceled
+      and (is_named or after.meeting_for(day) == before.meeting_for(day))
+  }
+}
+
+spec fn has_same_plan(a: Series, b: Series) -> Bool {
+  (a.title, a.slot, a.first, a.repeat, a.last, a.zone)
+    == (b.title, b.slot, b.first, b.repeat, b.last, b.zone)
+}
+
+spec fn names(entry: Entry, series: Series, day: Day, home: Str) -> Bool {
+  entry.role != :event
+    and key(entry.series.title) == key(series.title)
+    and series.is_planned(day)
+    and target(entry.series, series, home) is some(found)
+    and found.has(day)
+}
+
+fn is_cancellation(notice: Series) -> Bool { notice.meeting_for(notice.first) is none }
+
+fn indexes_by_title(calendar: [Series]) -> Map<Text, List<Int>> {
+  claim every index in 0..calendar.size {
+    result.get(key(calendar[index].title)) is some(indexes) and indexes.has(index)
+  }
+
+  claim every name, indexes in result {
+    every index in indexes {
+      0 <= index < calendar.size and key(calendar[index].title) == name
+    }
+  }
+
+  var found = Map<Text, List<Int>>()
+  for index, series in calendar { found.get_or_insert(key(series.title), []).push(index) }
+  found
+}
+
+fn apply_all(
+  notice: Series,
+  edit calendar: List<Series>,
+  targets: [(Int, Target)],
+  home: Str,
+) -> List<Change> {
+  proved require every pair in targets {
+    0 <= pair.0 < calendar.size and (pair.1 != :whole or is_cancellation(notice))
+  }
+
+  claim calendar.size == old calendar.size
+  claim every index in 0..calendar.size {
+    is_applied(notice, (old calendar)[index], calendar[index], index, targets)
+  }
+
+  var changes = List<Change>()
+  for done, (index, found) in targets {
+    invariant calendar.size == old calendar.size
+    invariant every at in 0..calendar.size {
+      is_applied(notice, (old calendar)[at], calendar[at], at, targets[..done])
+    }
+
+    if apply(notice, edit calendar[index], found, home) is some(change) { changes.push(change) }
+  }
+
+  changes
+}
+
+spec fn is_applied(
+  notice: Series,
+  before: Series,
+  after: Series,
+  index: Int,
+  targets: [(Int, Target)],
+) -> Bool {
+  has_same_plan(before, after) and every day: Day {
+    is_named = before.is_planned(day)
+      and any pair in targets { pair.0 == index and pair.1.has(day) }
+    after.cancels(day) == (before.cancels(day) or (is_named and is_cancellation(notice)))
+      and (is_named or after.meeting_for(day) == before.meeting_for(day))
+  }
 }
 
 fn why_idle(
@@ -85,11 +187,13 @@ fn why_idle(
 
   is_held =
     targets.any(((index, found)) => found is :date(day) and not calendar[index].cancels(day))
-  if is_held or notice.meeting_for(notice.first) is none { :done_already } else { :would_revive }
+  if is_held or is_cancellation(notice) { :done_already } else { :would_revive }
 }
 
 // What a notice names in a series of its title.
 type Target = date(Day) | whole
+
+spec fn Target.has(self, day: Day) -> Bool { self == :whole or self == :date(day) }
 
 fn target(notice: Series, series: Series, home: Str) -> Target? {
   if notice.repeat is not :once {
@@ -141,6 +245,18 @@ fn plan_alike(notice: Series, series: Series, home: Str) -> Bool {
 }
 
 fn apply(notice: Series, edit series: Series, found: Target, home: Str) -> Change? {
+  proved require found != :whole or is_cancellation(notice)
+  claim has_same_plan(old series, series)
+  claim every day: Day {
+    series.cancels(day)
+      == ((old series).cancels(day)
+        or (series.is_planned(day) and found.has(day) and is_cancellation(notice)))
+  }
+
+  claim every day: Day {
+    found.has(day) or series.meeting_for(day) == (old series).meeting_for(day)
+  }
+
   if series.is_canceled { return none }
   :date(planned) = found else {
     series.is_canceled = true
