@@ -39,7 +39,9 @@ The page opens on an example. Set the period at the top, of up to two years.
 
 The proof lets a meeting go unmarked if both calendars cancel its date and it's paired with another meeting. That this happens only where both have moved that date is only tested.
 
-**A yes lasts only as long as its cancellation.** It's proved that a choice survives an edit, in the period or out of it, only if its meetings and cancellations are there both before and after, apart from their spelling. It's also proved that an edit makes no choice, and that a difference that lasts stays settled. That it's found again under a new spelling is only tested, as are Undo and a second tab.
+**A yes lasts only as long as its cancellation.** It's proved that a choice survives an edit, in the period or out of it, only if its meetings and cancellations are there both before and after, apart from their spelling. It's also proved that an edit makes no choice. Undo and a second tab are only tested.
+
+**An edit keeps the choice for each difference that it leaves as it was.** That's proved for a difference that's exactly the same afterwards. If the edit changes how it's spelled, it's proved that the same choice is carried over wherever the respelled difference is found, but that it's found is only tested.
 
 **A notice changes only what it names, and brings nothing back.** It's proved that after adding, each series that was there cancels just the dates that it canceled before and those that a cancellation names, that its other dates keep their meetings unless a notice names them, and that the other events are added as they are. Which meeting a notice names, where a move puts it, when a notice is listed by itself, and what the dialog says are only tested. So is that a date gives the same meetings whether its notice comes with its series or later, once or twice.
 

@@ -55,7 +55,7 @@ pub fn compare(calendars: Calendars, period: Period) -> Comparison {
 
   // What a dispute shows is what the calendars say, and a mark always has a cancellation behind it.
   claim every found in result.disputes {
-    every side: Side { is_true_of(side, found, calendars) }
+    found.has_own_title() and every side: Side { is_true_of(side, found, calendars) }
   }
 
   window = pairing.window(calendars, period)
@@ -276,7 +276,9 @@ pub fn is_true_of(side: Side, dispute: Dispute, calendars: Calendars) -> Bool {
 
 // Whether the calendars give grounds for a dispute, which doesn't depend on any period.
 pub fn stands(dispute: Dispute, calendars: Calendars) -> Bool {
-  stands_for(:director, dispute, calendars) and stands_for(:team, dispute, calendars)
+  dispute.has_own_title()
+    and stands_for(:director, dispute, calendars)
+    and stands_for(:team, dispute, calendars)
 }
 
 fn stands_for(side: Side, dispute: Dispute, calendars: Calendars) -> Bool {

@@ -57,6 +57,11 @@ pub data Dispute is Json {
 
 pub fn Dispute.meeting(self, side: Side) -> Meeting? { @versions.of(side).meeting() }
 
+// Whether it has the title of its first version.
+pub fn Dispute.has_own_title(self) -> Bool {
+  (@versions.director.title() else @versions.team.title()) == @title
+}
+
 // Returns the days that its meetings are held on, planned for or canceled on.
 pub fn Dispute.dates(self) -> List<Day> {
   Both { director, team } = @versions

@@ -56,6 +56,13 @@ pub fn unified(calendars: Calendars) -> Calendars {
     every b in result.director + result.team { are_spelled_alike(a, b) }
   }
 
+  // Each name is the first of its spellings.
+  claim every side: Side {
+    every series in result.of(side) {
+      is_spelled_first(series, calendars.director + calendars.team)
+    }
+  }
+
   all = calendars.director + calendars.team
   Respelling { titles, places } = Respelling.among(all)
   Both {
@@ -63,6 +70,25 @@ pub fn unified(calendars: Calendars) -> Calendars {
     team: all_respelled(calendars.team, titles, places),
   }
 }
+
+spec fn is_spelled_first(series: Series, all: [Series]) -> Bool {
+  is_first(series.title, titles_in(all)) and every planned: Day {
+    if series.meeting_for(planned) is some(meeting) {
+      is_first(meeting.slot.place, all_places_in(all))
+    }
+  }
+}
+
+// Whether a name is among these, and no other spelling of it comes before it.
+spec fn is_first(name: Str, names: [Text]) -> Bool {
+  any index in 0..names.size {
+    names[index] == name and every earlier in 0..index { key(names[earlier]) != key(name) }
+  }
+}
+
+fn titles_in(all: [Series]) -> List<Text> { all.map(series => series.title) }
+
+fn all_places_in(all: [Series]) -> List<Text> { all.flat_map(series => places_in(series)) }
 
 fn all_respelled(calendar: [Series], titles: Spellings, places: Spellings) -> List<Series> {
   proved require every series in calendar { has_spellings(series, titles, places) }
@@ -106,9 +132,12 @@ type Spellings { chosen: Map<Text, Text> }
 
 fn Spellings.among(names: [Text]) -> Spellings {
   claim every name in names { result.chosen.has(name) }
+  claim every _, spelled in result.chosen { is_first(spelled, names) }
 
   var first = Map<Text, Text>(), chosen = Map<Text, Text>()
-  for name in names {
+  for done, name in names {
+    invariant every earlier in names[..done] { first.has(key(earlier)) }
+    invariant every _, spelled in first { is_first(spelled, names) }
     invariant every named, spelled in first { key(spelled) == named }
     invariant every given, spelled in chosen { first.get(key(given)) == spelled }
 
@@ -160,13 +189,21 @@ pub type Respelling { titles: Spellings, places: Spellings }
 
 fn Respelling.among(all: [Series]) -> Respelling {
   Respelling {
-    titles: Spellings.among(all.map(series => series.title)),
-    places: Spellings.among(all.flat_map(series => places_in(series))),
+    titles: Spellings.among(titles_in(all)),
+    places: Spellings.among(all_places_in(all)),
   }
 }
 
 // Gives the names from before an edit the spelling that `unified` uses after it.
 pub fn Respelling.between(before: Calendars, after: Calendars) -> Respelling {
+  claim every name: Text {
+    if is_first(name, titles_in(after.director + after.team)) { result.titles.of(name) == name }
+  }
+
+  claim every name: Text {
+    if is_first(name, all_places_in(after.director + after.team)) { result.places.of(name) == name }
+  }
+
   Respelling.among(after.director + after.team + before.director + before.team)
 }
 
@@ -204,4 +241,33 @@ pub spec fn is_same_dispute(a: Dispute, b: Dispute) -> Bool {
       (left, right) => left == right
     }
   }
+}
+
+// Whether each of a dispute's names is spelled as a series of that side spells it.
+pub spec fn is_spelled_as_in(dispute: Dispute, calendars: Calendars) -> Bool {
+  dispute.has_own_title() and every side: Side {
+    version = dispute.versions.of(side)
+    version == :absent or any series in calendars.of(side) {
+      version.title() == series.title and any planned: Day {
+        version.meeting()?.slot.place == series.meeting_for(planned)?.slot.place
+      }
+    }
+  }
+}
+
+// A dispute that's spelled as it would be after an edit isn't respelled by that edit.
+pub proof fn keeps_spelling(dispute: Dispute, before: Calendars, after: Calendars) {
+  require is_spelled_as_in(dispute, unified(after))
+  claim Respelling.between(before, after).of(dispute) == dispute
+}
+
+pub proof fn has_one_spelling(a: Dispute, b: Dispute, calendars: Calendars) {
+  require is_spelled_as_in(a, unified(calendars)) and is_spelled_as_in(b, unified(calendars))
+  require is_same_dispute(a, b)
+  claim a == b
+}
+
+pub proof fn are_same_through(a: Dispute, b: Dispute, shared: Dispute) {
+  require is_same_dispute(a, shared) and is_same_dispute(b, shared)
+  claim is_same_dispute(a, b)
 }

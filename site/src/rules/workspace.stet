@@ -61,12 +61,19 @@ pub fn Workspace.set_calendar(edit self, side: Side, take calendar: List<Series>
     }
   }
 
-  // The disputes that last stay settled, even if they're now spelled another way.
+  // A dispute that the edit leaves exactly as it was keeps its choice, or stays open.
+  claim every dispute: Dispute {
+    if lasts(dispute, old @calendars, dispute, @calendars, @period, home) {
+      @choices.get(dispute) == (old @choices).get(dispute)
+    }
+  }
+
+  // So does one that lasts, and is now spelled another way.
   claim every earlier: Dispute {
     dispute = Respelling.between(old @calendars, @calendars).of(earlier)
     if (old @choices).get(earlier) is not none
         and lasts(earlier, old @calendars, dispute, @calendars, @period, home) {
-      @choices.get(dispute) is not none
+      @choices.get(dispute) == (old @choices).get(earlier)
     }
   }
 
@@ -75,7 +82,40 @@ pub fn Workspace.set_calendar(edit self, side: Side, take calendar: List<Series>
   @calendars.of(side) = calendar
   respelling = Respelling.between(before, @calendars)
   @choices.forget(ended_by_edit(@choices.settled(), before, @calendars, respelling, @period, home))
+  prove every dispute: Dispute {
+    if lasts(dispute, before, dispute, @calendars, @period, home) {
+      is_true(dispute, was, home) and respelling.of(dispute) == dispute
+    }
+  } by {
+    is_spelled_in(dispute, spelling.unified(@calendars), home)
+    spelling.keeps_spelling(dispute, before, @calendars)
+  }
+
+  // No two choices end up under one dispute.
+  prove every a: Dispute {
+    every b: Dispute {
+      if is_true(a, was, home) and is_true(b, was, home) and is_same_dispute(a, b) { a == b }
+    }
+  } by {
+    is_spelled_in(a, was, home)
+    is_spelled_in(b, was, home)
+    spelling.has_one_spelling(a, b, before)
+  }
+
+  prove every a in @choices.settled() {
+    every b in @choices.settled() {
+      if respelling.of(a) == respelling.of(b) { a == b }
+    }
+  } by {
+    spelling.are_same_through(a, b, respelling.of(a))
+  }
+
   @choices.respell(respelling)
+}
+
+proof fn is_spelled_in(dispute: Dispute, calendars: Calendars, home: Str) {
+  require is_true(dispute, calendars, home)
+  claim spelling.is_spelled_as_in(dispute, calendars)
 }
 
 fn ended_by_edit(
@@ -90,10 +130,12 @@ fn ended_by_edit(
     result.has(dispute) != lasts(dispute, before, respelling.of(dispute), after, period, home)
   }
 
-  claim every dispute in disputes {
-    if not result.has(dispute) {
-      is_true(dispute, spelling.unified(before), home)
-        and is_true(respelling.of(dispute), spelling.unified(after), home)
+  claim every earlier: Dispute {
+    every later: Dispute {
+      if lasts(earlier, before, later, after, period, home) {
+        is_true(earlier, spelling.unified(before), home)
+          and is_true(later, spelling.unified(after), home)
+      }
     }
   }
 
@@ -198,7 +240,7 @@ pub fn comparison_of(calendars: Calendars, period: Period, home: Str) -> Compari
 
 // Whether the calendars say what a dispute shows, and have a cancellation for each of its marks.
 spec fn is_true(dispute: Dispute, calendars: Calendars, home: Str) -> Bool {
-  every side: Side {
+  dispute.has_own_title() and every side: Side {
     version = dispute.versions.of(side)
     (version == :absent or says_at_home(calendars.of(side), version, home))
       and if dispute.is_revival.of(side) { needs_yes(side, dispute, calendars, home) }

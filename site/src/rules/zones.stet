@@ -44,6 +44,12 @@ pub fn version_at_home(series: Series, planned: Day, home: Str) -> Version? {
     none => not series.is_planned(planned)
   }
 
+  // Its title and its place stay as they're written.
+  claim if result is some(version) {
+    version.title() == series.title
+      and version.meeting()?.slot.place == series.meeting_for(planned)?.slot.place
+  }
+
   if not series.is_planned(planned) { return none }
   name = series.zone else return Version.of(series, planned)
   local_version(series, planned, load(name), load(home))

@@ -202,3 +202,15 @@ test "a file that's opened or dropped asks before it replaces typing, but not an
   tab.drop_files("Events", ["two.txt"])
   expect tab.value("Events") == "Two" and open_dialogs(tab) == 1
 }
+
+test "an added event keeps the choices for a title that the team spells another way" {
+  set_time_limit(120s)
+  tab = in_london(sync, "SYNC\nevery Monday from 4 Jan 2027\n10:00-11:00")
+  tab.click(role(:tab, "Differences"))
+  tab.click("Whole series")
+  tab.click(css(".option.side-team"))
+  _ = add(tab, "Lunch\non 5 Jan 2027\n12:00-13:00")
+  tab.click(role(:tab, "Differences"))
+  expect tab.is_visible("26 of 27 settled")
+  expect tab.count(css(`[aria-label="Sync"] .lane-merged .from-team`)) == 26
+}
