@@ -59,7 +59,6 @@ pub fn add(calendar: [Series], entries: [Entry], home: Str) -> Addition {
   var changed = calendar.list(), added = List<Series>()
   var changes = List<Change>(), warnings = List<(Series, Reason)>()
   for done, entry in entries {
-    invariant changed.size == calendar.size
     invariant every index in 0..calendar.size {
       obeys(calendar[index], changed[index], entries[..done], home)
     }
@@ -147,7 +146,6 @@ fn apply_all(
 
   var changes = List<Change>()
   for done, (index, found) in targets {
-    invariant calendar.size == old calendar.size
     invariant every at in 0..calendar.size {
       is_applied(notice, (old calendar)[at], calendar[at], at, targets[..done])
     }

@@ -139,7 +139,6 @@ fn Spellings.among(names: [Text]) -> Spellings {
     invariant every earlier in names[..done] { first.has(key(earlier)) }
     invariant every _, spelled in first { is_first(spelled, names) }
     invariant every named, spelled in first { key(spelled) == named }
-    invariant every given, spelled in chosen { first.get(key(given)) == spelled }
 
     chosen[name] = first.get_or_insert(key(name), name)
   }
