@@ -70,7 +70,7 @@ A notice is a canceled event or a changed date, whether it's pasted, typed or en
 The limits of this matching:
 
 - No UID is kept. So a notice finds nothing if it has no title or a new one, and it changes every series that has that title, date and start.
-- The start has to be exact, though within one paste the day will do. A time that names no zone is by the home clock, and a midnight in any zone also names that day's all-day meeting.
+- The start has to be exact, so a notice that's an hour out, or gives only the date of a meeting with hours, finds nothing. If it's pasted with its series, the day will do. A time that names no zone is by the home clock, and a midnight in any zone also names that day's all-day meeting.
 - A moved meeting isn't found by its new time. If its move was written as a skip and a single event, that event has to be canceled by its own date.
 - A canceled repeat that starts or ends elsewhere, such as one "from March on", cancels nothing. Nor does it cancel a list of single events.
 - No SEQUENCE is kept, so the move that's added last wins. A series or a single event that's added again with other hours or skips is a new event, and the old one stays.
@@ -101,7 +101,8 @@ These rules are only tested. Generated changes of day and moves in both forms, w
 - Meetings are equal if their title, date, hours and place are, apart from capitals and spacing. A series is all that shares a title, so a renamed one shows as two differences. Guests and notes are neither compared nor merged.
 - The merged repeats stop at the last meeting compared, even if the originals run on, since nothing later was chosen. A chosen meeting that was moved out of the period is kept.
 - A date that isn't settled is left out of the merged calendar, and the page asks before exporting one like that.
-- A skipped date or a canceled event is a cancellation. In an .ics, that's marked by STATUS:CANCELLED, by METHOD:CANCEL, or by "Canceled:" or "Cancelled:" at the start of a title, which isn't part of the title. A series that just ends sooner isn't. A skip with a single event on another day equals a move, but against an unmoved meeting it shows as a cancellation and an extra meeting.
+- A skipped date or a canceled event is a cancellation. A series that just ends sooner isn't. A skip with a single event on another day equals a move, but against an unmoved meeting it shows as a cancellation and an extra meeting.
+- In an .ics, a cancellation is marked by STATUS:CANCELLED, by METHOD:CANCEL, or by "Canceled:" or "Cancelled:" at the start of a title, which isn't part of the title.
 - A meeting that's written twice counts once, and as moved from a date that the other calendar cancels, or else from the furthest of its dates.
 - If an edit changes what either calendar says about a date, that date has to be settled again, even if it's outside the period at the time.
 - Times are compared in the device's zone, as it was when the calendars were entered. The download's times name no zone, and a control character in a title or a place becomes a space there.
