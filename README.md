@@ -26,6 +26,7 @@ The page opens on an example. Set the period at the top, of up to two years.
    Escape asks before it drops what you typed or pasted, and so does opening or dropping a file over it. Cancel and Discard close at once.
 2. **Differences.** Pick a sentence, or a date on a timeline. Choose this date, this and following, or the whole series, and then whose meeting to keep. Undo takes back any change.
 3. **Merged.** Read the repeats beside what they expand to, and download them as .ics or copy them as text.
+4. **Changes.** See what to do to each real calendar, and copy that as text. Read each corrected calendar as repeats, download it as .ics, or apply both to the page.
 
 ## Its rules
 
@@ -55,6 +56,29 @@ They take these as definitions, which are only tested:
 - The same name (`spelling.key`), a cancellation, a scope and a choice, against cases worked out by hand.
 
 They say nothing of a call that panics. All that comes before and after is only tested too: reading and writing text and .ics, the form, saving, and what's drawn. test/download.py takes 500 generated .ics calendars from reading to writing, reads each download with a strict reader of its own, and has dateutil expand both ends. No calendar app has been tried.
+
+## Correcting each calendar
+
+A corrected calendar is the whole calendar with the choices made in it. Three rules must hold:
+
+- Once all is settled, both corrected calendars have exactly the merged meetings within the period.
+- Correcting changes no meeting, however early or late, unless its date was settled or its calendar follows the other.
+- Correcting never brings back a canceled meeting without a yes.
+
+How it's written:
+
+- A settled date has just the chosen meetings, even where its difference reaches outside the period. An open date keeps the calendar's own meeting or cancellation.
+- Endless repeats stay endless, a repeat from another zone keeps that zone, and an event that no choice affects stays as written.
+- A change to one date is a skip or a move. A lasting change ends the repeat and starts another, and is one line of the list, which names its exceptions.
+- A meeting that's dropped because the other calendar canceled it is written as canceled.
+
+**After the period,** each calendar keeps its own meetings. For a series that differs both in the period and in the year after it, one calendar may follow the other instead.
+
+- The follower gets the other's meetings of that title after the period, however far they run. A meeting that's part of a difference in the period goes by that difference's choice.
+- A date that the follower canceled stays canceled, also through a change of day, and its list names it. So a calendar that has a canceled endless repeat of that title can't follow.
+- The choice is saved and can be undone. It's forgotten if the period or an event of that title changes.
+
+**Apply to both** replaces the page's calendars with the corrected ones, as one step for Undo. Settled dates then agree. Open ones stay open, and one that needed a yes still does.
 
 ## Notices that are added later
 
