@@ -12,6 +12,7 @@ const few = 3
 pub fn describe(difference: Difference, subject: Subject, period: Period) -> Text {
   dates = Dates {
     own: own_days(difference),
+    named: named_days(difference),
     others: other_days(difference, subject),
     period,
     // A change of weekday has named the weekdays already.
@@ -112,6 +113,12 @@ fn own_days(difference: Difference) -> List<Day> {
   difference.disputes.filter_map(dispute => dispute.versions.of(side).planned()).sorted()
 }
 
+// A sentence that begins "The team has it" has to name the team's dates.
+fn named_days(difference: Difference) -> List<Day> {
+  if difference.change is not :altered(_, _) { return own_days(difference) }
+  difference.disputes.map(dispute => held(dispute, :team).day).sorted()
+}
+
 // Returns the dates that a difference stands out from. A long one is taken to run on through a
 // cancellation or an odd date, since those get sentences of their own.
 fn other_days(difference: Difference, subject: Subject) -> List<Day> {
@@ -123,28 +130,43 @@ fn other_days(difference: Difference, subject: Subject) -> List<Day> {
 }
 
 fn is_long(difference: Difference) -> Bool {
-  difference.disputes.size > few and difference.change is not :canceled_by(_)
+  match difference.change {
+    :canceled_by(_) => false
+    // A monthly series has few dates in a period, even if it has changed its day for good.
+    :altered(day_change, _) if day_change != :later_by(0) => difference.disputes.size >= few
+    else => difference.disputes.size > few
+  }
 }
 
-// `own` is in order, and isn't empty.
-data Dates { own: List<Day>, others: List<Day>, period: Period, names_weekday: Bool }
+// `own` is in order, and isn't empty. `named` has the date to name for each of them.
+data Dates {
+  own: List<Day>,
+  named: List<Day>,
+  others: List<Day>,
+  period: Period,
+  names_weekday: Bool,
+}
 
 fn Dates.first(self) -> Day { @own[0] }
 fn Dates.last(self) -> Day { @own[@own.size - 1] }
+fn Dates.first_name(self) -> Text { @name(@named[0]) }
+fn Dates.last_name(self) -> Text { @name(@named[@named.size - 1]) }
 
 fn Dates.phrase(self) -> Text {
   if @own.size >= few and @is_unbroken() { return @stretch() }
-  if @own.size <= few { return "on {words.list(@own.map(day => @name(day)))}" }
+  if @own.size <= few { return "on {words.list(@named.map(day => @name(day)))}" }
 
   weekday = days.weekday(@first())
   on_weekday = Dates { ..self, others: @others.filter(day => days.weekday(day) == weekday) }
   if @own.all(day => days.weekday(day) == weekday) and on_weekday.is_unbroken() {
     if not @names_weekday { return on_weekday.stretch() }
     is_weekly = @own.all(day => day == @last() or @own.any(next => next == day + 7))
-    if is_weekly { return "each {weekday.label} {on_weekday.stretch()}" }
+    if is_weekly {
+      return "each {days.weekday(@named[0]).label} {on_weekday.stretch()}"
+    }
   }
 
-  "on {@own.size} dates between {@name(@first())} and {@name(@last())}"
+  "on {@own.size} dates between {@first_name()} and {@last_name()}"
 }
 
 fn Dates.is_unbroken(self) -> Bool { not @others.any(day => @first() <= day <= @last()) }
@@ -162,10 +184,10 @@ fn Dates.stretch(self) -> Text {
     and earlier.all(day => days.month_number(day) < days.month_number(first))
   match (reaches_start, reaches_end) {
     (true, true) => "throughout"
-    (true, false) => "until {@name(last)}"
+    (true, false) => "until {@last_name()}"
     (false, true) if starts_month => "from {words.month(first)}{@year(first)} onward"
-    (false, true) => "from {@name(first)} onward"
-    (false, false) => "from {@name(first)} to {@name(last)}"
+    (false, true) => "from {@first_name()} onward"
+    (false, false) => "from {@first_name()} to {@last_name()}"
   }
 }
 

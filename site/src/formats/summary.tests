@@ -49,7 +49,7 @@ test "a cancellation doesn't split a shift" {
 
 test "a monthly series on another day of the month is one change" {
   expect told([repeating(:monthly(1, [:date(15)]))], [repeating(:monthly(1, [:nth(3, :tuesday)]))])
-    == ["The team has it on the third Tuesday instead of the 15th until 15 May"]
+    == ["The team has it on the third Tuesday instead of the 15th until 18 May"]
   expect told(
     [repeating(:monthly(1, [:nth(1, :monday)]))],
     [repeating(:monthly(1, [:nth(2, :monday)]))],
@@ -127,4 +127,16 @@ test "extra meetings are each Friday just if no week between them lacks one" (we
   extras = held.map(week => Series { ..repeating(:once), first: weekly("03-05").first + 7 * week })
   is_weekly = held.size > few and held[held.size - 1] - held[0] == held.size - 1
   expect told([mondays], extras + [mondays]).any(it => it.contains("each Friday")) == is_weekly
+}
+
+test "a sentence about the team names the team's dates" {
+  first_mondays = Series { ..weekly("01-04"), repeat: :monthly(1, [:nth(1, :monday)]) }
+  third_thursdays = Series { ..weekly("03-18"), repeat: :monthly(1, [:nth(3, :thursday)]) }
+  team = [Series { ..first_mondays, last: weekly("02-01").first }, third_thursdays]
+  change = "The team has it on the third Thursday instead of the first Monday"
+  expect told([skipping(first_mondays, "05-03")], team)
+    == ["{change} from March onward", "The director canceled it on 3 May"]
+  expect told([first_mondays], team, last: "04-30") == ["{change} on 18 Mar and 15 Apr"]
+  expect told([mondays], [winter, weekly("03-03", until: "03-31"), weekly("04-05")])
+    == ["The team has it on Wednesdays instead of Mondays from 3 Mar to 31 Mar"]
 }
