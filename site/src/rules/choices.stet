@@ -64,10 +64,11 @@ pub fn Choices.would_revive(self, dispute: Dispute, choice: Choice?) -> Bool {
     or revives(dispute, :team, @get(dispute), choice)
 }
 
-// Returns the canceled meetings that this choice would bring back.
-pub fn Choices.revived_by(self, dispute: Dispute, choice: Choice) -> List<Meeting> {
-  sides = Side.all.filter(side => revives(dispute, side, @get(dispute), choice))
-  sides.filter_map(side => dispute.meeting(side))
+// Returns the sides whose canceled meetings this choice would bring back.
+pub fn Choices.revived_by(self, dispute: Dispute, choice: Choice) -> List<Side> {
+  Side.all
+    .filter(side => revives(dispute, side, @get(dispute), choice))
+    .filter(side => dispute.meeting(side) is not none)
 }
 
 fn revives(dispute: Dispute, side: Side, before: Choice?, after: Choice?) -> Bool {

@@ -39,6 +39,11 @@ pub fn Version.planned(self) -> Day? {
   }
 }
 
+// The day on which it's held or canceled.
+pub fn Version.day(self) -> Day? {
+  if self is :held(meeting, _) { meeting.day } else { @planned() }
+}
+
 pub fn Version.is_held_in(self, period: Period) -> Bool {
   self is :held(meeting, _) and period.has(meeting.day)
 }

@@ -283,8 +283,5 @@ fn apply(notice: Series, edit series: Series, found: Target, home: Str) -> Chang
 // Whether a notice holds a meeting that's from a day which the series cancels, or on one.
 fn would_revive(notice: Series, series: Series, home: Str) -> Bool {
   some(:held(meeting, planned)) = version_at_home(notice, notice.first, home) else return false
-  [planned, meeting.day].any(
-    day => planned_near(series, day)
-      .any(it => series.cancels(it) and version_at_home(series, it, home)?.planned() == day)
-  )
+  [planned, meeting.day].any(day => zones.cancels_on(series, day, home))
 }

@@ -63,6 +63,12 @@ fn local_version(series: Series, planned: Day, from: Zone, to: Zone) -> Version?
   }
 }
 
+// Whether a series cancels a meeting on this day at home.
+pub fn cancels_on(series: Series, day: Day, home: Str) -> Bool {
+  series.planned_days(Period { first: day, last: day }.widened(max_days_apart))
+    .any(it => series.cancels(it) and version_at_home(series, it, home)?.planned() == day)
+}
+
 // Replaces a series of another zone with an event at home for each date in the window.
 pub fn localized(series: Series, home: Str, window: Period) -> List<Series> {
   // No date in the window is lost, and no skip or move anywhere.

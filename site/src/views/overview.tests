@@ -143,6 +143,23 @@ test "just the month that the director canceled needs a yes, however far the tea
   expect merged_days(tab) == (dates(held) + [day(may)]).sorted()
 }
 
+test "a canceled date is named with the date that it holds back, and joined to it" {
+  set_time_limit(120s)
+  tab = comparing(event("Board", first_mondays, skips: ["3 May"]), third_thursdays)
+  expect sentences(tab)[0]
+    == "The team has it on the third Thursday instead of the first Monday from March onward"
+  expect tab.texts(css(".guard"))
+    == ["3 May was canceled, so 20 May is held back unless you choose it by itself."]
+
+  // They're the 123rd and the 140th of 181 days.
+  expect tab.count(css(".pair")) == 4 and tab.count(css(`.pair[x1^="67.6"][x2^="77.0"]`)) == 1
+  tab.click(css(".sentence", text: "The director canceled it on 3 May"))
+  use(tab, "team", scope: "This date")
+  expect tab.is_visible(
+    "“Board” on Thu 20 May 2027 stands for 3 May, which is canceled in one of the calendars. It would be held in the merged one."
+  )
+}
+
 test "the 5th and the 20th of a month stand for each other" {
   set_time_limit(120s)
   tab = comparing(

@@ -5,8 +5,8 @@ import widgets/toasts
 import ../desk
 import ../formats/words
 import ../rules/choices { Choice, Scope, Selection }
-import ../rules/days { Day }
 import ../rules/dispute { Dispute, Version }
+import ../rules/revivals { Revival }
 import ../rules/sides { Side }
 import ../rules/stepping
 
@@ -20,9 +20,12 @@ fn held_back(choice: Choice) -> List<Dispute> {
 }
 
 // A dispute is dated by its earlier meeting, which may not be the one that was canceled.
-fn days_held_back(choice: Choice) -> List<Day> {
-  meetings = @covered.flat_map(dispute => desk.choices.revived_by(dispute, choice))
-  Set.of(meetings.map(meeting => meeting.day)).keys().sorted()
+fn revivals_by(choice: Choice) -> List<Revival> {
+  found = @covered.flat_map(
+    dispute => desk.choices.revived_by(dispute, choice)
+      .map(side => Revival.of(dispute, side, desk.calendars.of(side.other()), desk.home_zone))
+  )
+  Map.of(found, it => (it.held, it)).values().sorted()
 }
 
 fn is_made(choice: Choice) -> Bool {
@@ -39,8 +42,11 @@ action choose(choice: Choice) {
     return toasts.show("All of these were canceled. To bring one back, choose “This date”.")
   }
 
-  dates = words.list(days_held_back(choice).map(day => words.full_date(day)))
-  detail = "“{selection.dispute.title}” on {dates} is canceled in one of the calendars. It would be held in the merged one."
+  revived = revivals_by(choice)
+  dates = words.list(revived.map(it => words.full_date(it.held)))
+  canceled = words.list(revived.map(it => words.date_in(desk.period, it.canceled)))
+  origin = if revived.all(it => it.held == it.canceled) { "" } else { " stands for {canceled}, which" }
+  detail = "“{selection.dispute.title}” on {dates}{origin} is canceled in one of the calendars. It would be held in the merged one."
   if await dialog.confirm(
     "Bring back a canceled meeting?",
     detail: detail,
@@ -121,7 +127,7 @@ view Stepper(selection: Selection, disputes: List<Dispute>) {
 // Says which dates a choice will reach, before it's made.
 view Reach(scope: Scope) {
   live dates = @covered.map(dispute => words.date_in(desk.period, dispute.day()))
-  live canceled = days_held_back(:both).map(day => words.date_in(desk.period, day))
+  live canceled = revivals_by(:both)
 
   <p class="reach muted">
     if @dates.size > 1 {
@@ -134,13 +140,22 @@ view Reach(scope: Scope) {
   if @dates.size > 1 and not @canceled.is_empty() {
     <p class="guard">
       <Icon name={icons.shield_check}/>
-      if @canceled.size == 1 {
-        "{@canceled[0]} was canceled, and comes back only if you choose it by itself."
+      if @canceled is [only] {
+        {guard(only)}
       } else {
         "{@canceled.size} dates were canceled, and come back only if you choose them one by one."
       }
     </p>
   }
+}
+
+fn guard(revival: Revival) -> Text {
+  canceled = words.date_in(desk.period, revival.canceled)
+  if revival.held == revival.canceled {
+    return "{canceled} was canceled, and comes back only if you choose it by itself."
+  }
+
+  "{canceled} was canceled, so {words.date_in(desk.period, revival.held)} is held back unless you choose it by itself."
 }
 
 view SideButton(side: Side, version: Version) {

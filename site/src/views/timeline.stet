@@ -6,6 +6,7 @@ import ../rules/choices { Selection }
 import ../rules/days { Day }
 import ../rules/differences { Subject }
 import ../rules/marks { Mark }
+import ../rules/sides { Both }
 
 // These are the heights of the lanes' middles, in pixels. timeline.css spaces the labels to match.
 table Lane | label: Str | y: Int {
@@ -45,12 +46,12 @@ pub view Timeline(subject: Subject, selection: Selection?) {
         <text x="{position(day)}%" dx="5" y="11">{tick_label(day)}</text>
       }
       for dispute in subject.disputes key dispute {
-        if dispute.meeting(:director) is some(from) and dispute.meeting(:team) is some(to) {
+        if dispute.versions.map(it => it.day()) is Both { director: some(from), team: some(to) } {
           <line
             class="pair"
-            x1="{position(from.day)}%"
+            x1="{position(from)}%"
             y1={Lane.director.y}
-            x2="{position(to.day)}%"
+            x2="{position(to)}%"
             y2={Lane.team.y}
           />
         }
