@@ -55,7 +55,7 @@ pub view Merged() {
   }
 }
 
-pub data Line { number: Int, date: Text, hours: Text, title: Text, source: Text }
+pub data Line { number: Int, date: Text, hours: Text, title: Text, place: Text, source: Text }
 pub Line is fields.Fields
 
 // The lines come from the merged repeats themselves, so they show what a calendar app will.
@@ -81,6 +81,7 @@ view Expansion() {
       date: words.full_date(meeting.day),
       hours: words.hours(meeting.slot),
       title: meeting.title,
+      place: meeting.slot.place,
       source: source(meeting),
     }
   })
@@ -89,6 +90,7 @@ view Expansion() {
     data_table.column("date", "Date", sortable: false),
     data_table.column("hours", "Time"),
     data_table.column("title", "Meeting"),
+    data_table.column("place", "Place"),
     data_table.column("source", "Source", filter: true),
   ]
   live table = data_table.table(@lines, line => "{line.number}", @columns)

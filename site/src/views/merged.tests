@@ -56,18 +56,18 @@ test "settling every difference gives the chosen meetings, as repeats" {
     """
 }
 
-test "the table lists each meeting, and whose it was" {
+test "the table lists each meeting, its place, and whose it was" {
   tab = open_tab("/")
   tab.type("From", "2027-03-08")
   tab.type("through", "2027-03-12")
   tab.click("Compare")
   tab.click("Keep both")
   tab.click(test_tabs.role(:tab, "Merged"))
-  expect tab.texts(css("tbody td")).chunks(4).list().map(cells => cells.join(" | ")) == [
-    "Mon 8 Mar 2027 | 09:00–10:00 | Leadership sync | Director",
-    "Mon 8 Mar 2027 | 10:00–11:00 | Leadership sync | Team",
-    "Tue 9 Mar 2027 | 14:00–15:00 | Product review | Both",
-    "Fri 12 Mar 2027 | 11:00–11:30 | Budget check | Both",
+  expect tab.texts(css("tbody td")).chunks(5).list().map(cells => cells.join(" | ")) == [
+    "Mon 8 Mar 2027 | 09:00–10:00 | Leadership sync | Boardroom | Director",
+    "Mon 8 Mar 2027 | 10:00–11:00 | Leadership sync | Boardroom | Team",
+    "Tue 9 Mar 2027 | 14:00–15:00 | Product review | Studio | Both",
+    "Fri 12 Mar 2027 | 11:00–11:30 | Budget check |  | Both",
   ]
   expect tab.texts(css(".unsettled span"))
     == ["1 date isn't settled. Until a date is, it's left out."]
