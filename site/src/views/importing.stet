@@ -62,7 +62,7 @@ pub view ImportDialog(side: Side, on.close) {
   }
 
   <TypingDialog label="Paste events" is_typed={@is_typed} on.close={on.close()}>
-    <div class="stack">
+    <div class="stack pasting">
       <h2>"Paste into the {side.name}'s calendar"</h2>
       <div class="row">
         <span class="muted hint">
@@ -77,13 +77,15 @@ pub view ImportDialog(side: Side, on.close) {
           "Open a file"
         </uploads.FileButton>
       </div>
-      <uploads.DropZone on.files={open(value)}>
-        <code_view.CodeField aria-label="Events" value={edit @text} marks={@marks} autofocus/>
-      </uploads.DropZone>
-      <details open>
-        <summary>"How to write events"</summary>
-        <code_view.Lines text={sample} line_numbers={false}/>
-      </details>
+      <div class="stack entry">
+        <uploads.DropZone on.files={open(value)}>
+          <code_view.CodeField aria-label="Events" value={edit @text} marks={@marks} autofocus/>
+        </uploads.DropZone>
+        <details open>
+          <summary>"How to write events"</summary>
+          <code_view.Lines text={sample} line_numbers={false}/>
+        </details>
+      </div>
       if not @reading.problems.is_empty() {
         <div class="alert warning problems">
           <strong>

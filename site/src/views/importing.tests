@@ -214,3 +214,19 @@ test "an added event keeps the choices for a title that the team spells another 
   expect tab.is_visible("26 of 27 settled")
   expect tab.count(css(`[aria-label="Sync"] .lane-merged .from-team`)) == 26
 }
+
+test "a paste's warnings and buttons stay in view in a 1280 by 800 window" {
+  set_time_limit(120s)
+  tab = in_london(sync, sync)
+  tab.resize(1280, 800)
+  notices = ["Sync", "Lunch"].flat_map(
+    title => [4, 11, 18, 25].map(date => "{title}\non {date} Jan 2027\n9:00-10:00\ncanceled\n\n")
+  )
+  paste(tab, notices.join("") + "Unreadable\n\n".repeat(6))
+  frame = tab.bounding_box(css("dialog"))
+  expect frame.y >= 0.0 and frame.y + frame.height <= 800.0
+  for part in [css(".problems"), css(".changes"), css(".idle"), css("dialog footer")] {
+    box = tab.bounding_box(part)
+    expect box.y >= frame.y and box.y + box.height <= frame.y + frame.height and box.height >= 30.0
+  }
+}
