@@ -47,7 +47,7 @@ pub fn Series.is_planned(self, day: Day) -> Bool {
   @first <= day <= @final_day() and @repeat.falls_on(@first, day)
 }
 
-fn Series.final_day(self) -> Day {
+pub fn Series.final_day(self) -> Day {
   if @repeat is :once { @first } else { @last else days.latest }
 }
 
@@ -74,6 +74,14 @@ pub fn Series.meeting_for(self, planned: Day) -> Meeting? {
 
 pub fn Series.cancels(self, day: Day) -> Bool {
   @is_planned(day) and (@is_canceled or @exceptions.get(day) is some(:skip))
+}
+
+// Returns the days that its dates are moved from, and those that they're moved to.
+pub fn Series.moved_days(self) -> List<Day> {
+  @exceptions.keys().flat_map(planned => match @exceptions[planned] {
+    :move(day, _) => [planned, day]
+    :skip => []
+  })
 }
 
 // Returns the meetings that are held in a period or were planned for it. So it includes those that
