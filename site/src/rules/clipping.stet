@@ -12,6 +12,14 @@ pub fn clipped(series: Series, period: Period) -> Series? {
   part
 }
 
+pub fn before(series: Series, day: Day) -> Series? {
+  clipped(series, Period { first: days.earliest, last: try Day.of(day - 1) })
+}
+
+pub fn after(series: Series, day: Day) -> Series? {
+  clipped(series, Period { first: try Day.of(day + 1), last: days.latest })
+}
+
 fn first_planned(series: Series, period: Period) -> Day? {
   for day in max(series.first, period.first)..=min(series.final_day(), period.last) {
     if series.is_planned(day) { return day }

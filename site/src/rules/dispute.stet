@@ -62,6 +62,8 @@ pub data Dispute is Json {
 
 pub fn Dispute.meeting(self, side: Side) -> Meeting? { @versions.of(side).meeting() }
 
+pub fn Dispute.meetings(self) -> List<Meeting> { Side.all.filter_map(side => @meeting(side)) }
+
 // Whether it has the title of its first version.
 pub fn Dispute.has_own_title(self) -> Bool {
   (@versions.director.title() else @versions.team.title()) == @title

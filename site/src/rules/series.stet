@@ -138,3 +138,14 @@ pub fn single_event(meeting: Meeting) -> Series {
 
   Series { title: meeting.title, slot: meeting.slot, first: meeting.day }
 }
+
+// A Series holds a Map, so it can't go in a Set.
+pub type SeriesSet { by_start: Map<(Text, Day), List<Series>> }
+
+pub fn SeriesSet.of(calendar: [Series]) -> SeriesSet {
+  SeriesSet { by_start: calendar.group_by(series => (copy series.title, series.first)) }
+}
+
+pub fn SeriesSet.has(self, series: Series) -> Bool {
+  @by_start.get((series.title, series.first)) is some(alike) and alike.has(series)
+}

@@ -3,7 +3,7 @@ import unicode
 import ./compare { Calendars }
 import ./days { Day }
 import ./dispute { Dispute, Version }
-import ./series { Exception, Meeting, Series, Slot }
+import ./series { Exception, Meeting, Series, SeriesSet, Slot }
 import ./sides { Both, Side }
 
 // Two names are the same if their keys are.
@@ -69,6 +69,24 @@ pub fn unified(calendars: Calendars) -> Calendars {
     director: all_respelled(calendars.director, titles, places),
     team: all_respelled(calendars.team, titles, places),
   }
+}
+
+// Undoes `unified` for a calendar that has been corrected since. An event that's still there is as it
+// was written and in its place. The others follow their title's events, and are spelled like them.
+pub fn restored(corrected: [Series], written: [Series], spelled: [Series]) -> List<Series> {
+  (was, is_now) = (SeriesSet.of(spelled), SeriesSet.of(corrected))
+  indexes = List.filled_by(written.size, index => index)
+  staying = indexes.filter(index => is_now.has(spelled[index])).map(index => (index, written[index]))
+
+  namesakes = indexes.group_by(index => spelled[index].title)
+  fresh = corrected.filter(series => not was.has(series)).map(series => {
+    own = namesakes.get(series.title) else []
+    models = own.sorted_by(index => is_now.has(spelled[index])).map(index => written[index])
+    Respelling { titles, places } = Respelling.among(models + [series])
+    (own.last() else written.size, respelled(series, titles, places))
+  })
+
+  (staying + fresh).sorted_by(pair => pair.0).map(pair => pair.1)
 }
 
 spec fn is_spelled_first(series: Series, all: [Series]) -> Bool {

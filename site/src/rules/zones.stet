@@ -63,6 +63,15 @@ fn local_version(series: Series, planned: Day, from: Zone, to: Zone) -> Version?
   }
 }
 
+// Returns what a series says about each date that it plans in a window. It loads its zone just once.
+pub fn versions_at_home(series: Series, window: Period, home: Str) -> List<(Day, Version)> {
+  dates = series.planned_days(window)
+  name = series.zone else return dates.map(day => (day, Version.of(series, day)))
+  if dates.is_empty() { return [] }
+  (from, to) = (load(name), load(home))
+  dates.filter_map(day => (day, try local_version(series, day, from, to)))
+}
+
 // Whether a series cancels a meeting on this day at home.
 pub fn cancels_on(series: Series, day: Day, home: Str) -> Bool {
   series.planned_days(Period { first: day, last: day }.widened(max_days_apart))
