@@ -1,15 +1,18 @@
 // Makes the choices in each of the two calendars, and leaves the rest of them as they are.
+import ./changes { Change, Rewrite }
 import ./choices { Choices }
 import ./compare { Calendars }
 import ./days { Period }
 import ./dispute { Dispute }
 import ./goal { Goal }
-import ./outline
+import ./outline { Outline }
+import ./rewriting
 import ./series { Series }
 import ./sides { Both, Side }
 import ./spelling
 
-pub data Correction { calendar: List<Series> }
+// It lists changes for just those titles that have some.
+pub data Correction { calendar: List<Series>, changes: Map<Text, List<Change>> }
 
 // Takes the calendars as they were entered, and the disputes of their comparison.
 pub fn correct(
@@ -21,7 +24,7 @@ pub fn correct(
 ) -> Both<Correction> {
   spelled = spelling.unified(calendars)
   by_title = spelled.map(calendar => calendar.group_by(series => series.title))
-  var rewritten = Map<Text, Both<Correction>>()
+  var rewritten = Map<Text, Both<Rewrite>>()
   for title, own in disputes.group_by(dispute => dispute.title) {
     if choices.count_open(own) == own.size { continue }
     events: Calendars = by_title.map(groups => groups.get(title) else [])
@@ -30,19 +33,26 @@ pub fn correct(
 
   both_sides.map(side => {
     untouched = spelled.of(side).filter(series => not rewritten.has(series.title))
-    calendar = untouched + rewritten.values().flat_map(it => it.of(side).calendar)
-    Correction { calendar: spelling.restored(calendar, calendars.of(side), spelled.of(side)) }
+    calendar = untouched + rewritten.values().flat_map(it => it.of(side).events)
+    changed = rewritten.keys().filter(title => not rewritten[title].of(side).changes.is_empty())
+    Correction {
+      calendar: spelling.restored(calendar, calendars.of(side), spelled.of(side)),
+      changes: Map.of(changed, title => (title, rewritten[title].of(side).changes)),
+    }
   })
 }
 
 const both_sides = Both { director: Side.director, team: Side.team }
 
-fn reach(goal: Goal) -> Correction {
+// The rewriting isn't trusted. If it should miss a meeting or add one, at whatever date, the
+// meetings in and around the period are written one by one.
+fn reach(goal: Goal) -> Rewrite {
   window = goal.window()
   wanted = goal.outline(window)
-  if outline.Outline.of(goal.own(), window, goal.home).matches(wanted, goal.home) {
-    return Correction { calendar: goal.own() }
+  proposal = rewriting.propose(goal, window, wanted)
+  if Outline.of(proposal.events, window, goal.home).matches(wanted, goal.home) { return proposal }
+  Rewrite {
+    events: wanted.calendar(),
+    changes: changes.between(Outline.of(goal.own(), window, goal.home), wanted),
   }
-
-  Correction { calendar: wanted.calendar() }
 }

@@ -1,0 +1,46 @@
+// A series with its dates laid out, so that they can be changed one by one.
+import ./days { Day, Period }
+import ./dispute { Version }
+import ./series { Exception, Meeting, Series }
+import ./zones
+
+// `planned` is by the series' own clock. `usual` is the meeting if it were neither moved nor canceled.
+pub data Date { planned: Day, version: Version, usual: Meeting }
+
+pub fn Date.meeting(self) -> Meeting? { @version.meeting() }
+
+pub data Track { series: Series, dates: List<Date>, is_removed: Bool = false }
+
+pub fn Track.of(series: Series, window: Period, home: Str) -> Track {
+  written = zones.versions_at_home(series, window, home)
+  plain = Series { ..series, exceptions: Map(), is_canceled: false }
+  usual = if plain == series { written } else { zones.versions_at_home(plain, window, home) }
+  dates = List.filled_by(written.size, index => Date {
+    planned: written[index].0,
+    version: written[index].1,
+    usual: usual[index].1.meeting() else panic("a plain series holds each of its dates"),
+  })
+  Track { series, dates }
+}
+
+// Gives a date this meeting. That fails if the series' zone has no way to name its time, as in the
+// hour that's repeated when the clocks go back.
+pub fn hold(edit series: Series, date: Date, meeting: Meeting, home: Str) -> Bool {
+  if meeting == date.usual {
+    series.exceptions.swap_remove(date.planned)
+    return true
+  }
+
+  series.exceptions[date.planned] = move_to(series, meeting, home) else return false
+  true
+}
+
+pub fn move_to(series: Series, meeting: Meeting, home: Str) -> Exception? {
+  zone = series.zone else home
+  there = zones.meeting_in(meeting, home, zone)
+  if zones.meeting_in(there, zone, home) == meeting { :move(there.day, there.slot) } else { none }
+}
+
+pub fn Track.events(self) -> List<Series> {
+  if @is_removed { [] } else { [@series] }
+}
