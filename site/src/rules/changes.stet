@@ -1,5 +1,5 @@
 // What has to be done to a calendar to correct it. Days and meetings are by the clock at home.
-import ./days { Day }
+import ./days { Day, Period }
 import ./outline { Outline }
 import ./series { Meeting, Series }
 
@@ -8,11 +8,25 @@ pub type Change =
   | move(Meeting, to: Meeting)
   | add(Meeting)
   | bring_back(canceled: Day, Meeting)
+  | lasting(Lasting)
+  // These two say what to leave as it is, though a lasting change runs through it.
+  | keep(Meeting)
+  | keep_canceled(canceled: Day, held_back: Day)
+
+// What goes is part of a repeat, or some single events. Both keep their own zones' clocks.
+pub data Lasting { before: List<Series>, after: Series?, exceptions: List<Change> }
+
+pub fn Lasting.span(self) -> Period {
+  all = @before + [@after].filter_map(it => it)
+  Period { first: all[0].first, last: all[0].first }
+    .with_days(all.flat_map(series => [series.first, series.final_day()]))
+}
 
 pub fn Change.day(self) -> Day {
   match self {
-    :cancel(meeting) | :move(meeting, _) | :add(meeting) => meeting.day
-    :bring_back(day, _) => day
+    :cancel(meeting) | :move(meeting, _) | :add(meeting) | :keep(meeting) => meeting.day
+    :bring_back(day, _) | :keep_canceled(day, _) => day
+    :lasting(change) => change.span().first
   }
 }
 

@@ -1,4 +1,5 @@
 import ../helpers { Sketch, day, hour, moving, period, skipping, weekly }
+import ./changes { Lasting }
 import ./choices { Choice, Scope, Selection }
 import ./compare { Comparison }
 import ./home_time
@@ -164,4 +165,102 @@ test "a corrected calendar keeps its own spelling and its order" {
   var case = Case([lunch, skipping(quiet, "04-12")], [loud, Series { ..lunch, title: "lunch" }])
   case.settle("04-12", :director)
   expect case.calendar(:team) == [skipping(loud, "04-12"), case.calendars.team[1]]
+}
+
+const winter = weekly("2026-09-07", until: "02-22")
+
+test "a lasting change ends the repeat and starts another, and the old one resumes afterwards" {
+  var case = Case([mondays], [winter, weekly("03-01", at: 10)])
+  case.settle("03-01", :team, scope: :following)
+  later = weekly("03-01", at: 10, until: "06-28")
+  expect case.calendar(:director) == [winter, later, weekly("07-05")]
+  expect case.changes(:director) == [
+    :lasting(Lasting { before: [weekly("03-01", until: "06-28")], after: later, exceptions: [] }),
+  ]
+  expect case.calendar(:team) == case.calendars.team and case.changes(:team).is_empty()
+}
+
+test "a shift is one change, however the other calendar writes it" {
+  dates = weekly("03-01", until: "06-28").planned_days(half_year)
+  var moved = mondays
+  for date in dates { moved.exceptions[date] = :move(date, hour(10)) }
+  singles = dates.map(date => single_event(Meeting { ..sync("03-01", at: 10), day: date }))
+  var case = Case([mondays], each<List<Series>>([moved], [winter] + singles))
+  case.settle("03-01", :team, scope: :series)
+  expect case.calendar(:director)
+    == [winter, weekly("03-01", at: 10, until: "06-28"), weekly("07-05")]
+  expect case.changes(:director).size == 1
+
+  case.settle("03-01", :director, scope: :series)
+  expect held(case.calendar(:team), half_year) == held([mondays], half_year)
+  expect case.changes(:team).size == 1
+}
+
+test "a shift runs through open dates, cancellations and dates that keep both" {
+  var case = Case([skipping(mondays, "04-12")], [winter, skipping(weekly("03-03"), "05-05")])
+  case.settle("03-01", :team, scope: :series)
+  case.choices.settle(
+    case.comparison,
+    Selection { dispute: case.comparison.disputes[1], scope: :date },
+    none,
+  )
+  case.settle("06-07", :both)
+  wednesdays =
+    moving(skipping(skipping(weekly("03-03", until: "06-30"), "04-14"), "05-05"), "03-10", "03-08")
+  expect case.calendar(:director)
+    == [winter, wednesdays, single_event(sync("06-07")), weekly("07-05")]
+  [:lasting(shift)] = case.changes(:director) else panic("it isn't one change")
+  expect shift.exceptions == [
+    :move(sync("03-10"), sync("03-08")),
+    :keep_canceled(day("04-12"), day("04-14")),
+    :cancel(sync("05-05")),
+    :keep(sync("06-07")),
+  ]
+}
+
+test "dates of a shift that are settled here and there are moves" {
+  var case = Case([mondays], [winter, weekly("03-01", at: 10)])
+  for date in ["03-01", "03-15", "06-28"] { case.settle(date, :team) }
+  expect case.calendar(:director).size == 1
+  expect case.changes(:director).all(change => change is :move(_, _))
+}
+
+test "a repeat that's thinned out, ended or canceled for a while is one change" {
+  fortnightly = Series { ..weekly("03-01"), repeat: :weekly(2, [:monday], :monday) }
+  canceled = Series { ..weekly("03-01"), is_canceled: true }
+  (other, expected) = each<(List<Series>, List<Series>)>(
+    (
+      [fortnightly],
+      [
+        weekly("2026-09-07", until: "03-01"),
+        Series { ..fortnightly, first: day("03-15"), last: day("06-21") },
+      ],
+    ),
+    ([], [winter]),
+    ([canceled], [winter, Series { ..canceled, last: day("06-28") }]),
+  )
+  var case = Case([mondays], [winter] + other)
+  case.settle("06-28", :team, scope: :series)
+  expect case.calendar(:director) == expected + [weekly("07-05")]
+  expect case.changes(:director).size == 1
+}
+
+test "an added weekday is a repeat of its own, and leaves the old one as written" {
+  twice = Series { ..mondays, repeat: :weekly(1, [:monday, :thursday], :monday) }
+  var case = Case([mondays], [twice])
+  case.settle("01-07", :team, scope: :series)
+  expect case.calendar(:director) == [mondays, weekly("01-07", until: "06-24")]
+}
+
+test "two meetings a day that both shift are each paired with their own" {
+  var case =
+    Case([mondays, weekly("01-04", at: 15)], [weekly("01-04", at: 16), weekly("01-04", at: 10)])
+  case.settle("01-04", :team, scope: :series)
+  hours = case.changes(:director).filter_map(it => if it is :lasting(shift) {
+    some((shift.before[0].slot, try shift.after?.slot))
+  } else {
+    none
+  })
+
+  expect hours.sorted() == [(hour(9), hour(10)), (hour(15), hour(16))]
 }

@@ -3,6 +3,7 @@ import ./changes { Change, Rewrite }
 import ./days { Day, Period }
 import ./dispute { Version }
 import ./goal { Goal }
+import ./lasting
 import ./outline { Outline }
 import ./revivals { Revival }
 import ./series { Meeting, Series, single_event }
@@ -10,6 +11,7 @@ import ./tracks { Date, Track, hold }
 
 pub fn propose(goal: Goal, window: Period, wanted: Outline) -> Rewrite {
   var work = Work(goal, window, wanted)
+  lasting.write(edit work, goal, window)
   work.change_dates()
   for meeting in work.missing.keys().sorted() {
     work.added.push(single_event(meeting))
@@ -29,6 +31,8 @@ pub data Work {
   wanted: Set<Meeting>,
   // Those of the wanted meetings that have yet to be written.
   missing: Set<Meeting>,
+  // Those of them that a repeat's date can be moved to, once no lasting change has taken it.
+  to_move: Set<Meeting> = Set(),
   // What the other calendar has in place of this one's disputed versions.
   partners: Map<Version, List<Version>> = Map(),
   // This calendar's meetings that the other has canceled.
@@ -65,10 +69,20 @@ pub fn Work.kept(self, date: Date) -> Meeting? {
   if @wanted.has(meeting) { meeting } else { none }
 }
 
+pub fn Work.loses(self, date: Date) -> Bool { date.meeting() is not none and @kept(date) is none }
+
+// Returns the meeting of one of the other calendar's dates, if it has yet to be written.
+pub fn Work.lacking(self, date: Date) -> Meeting? {
+  meeting = try date.meeting()
+  if @missing.has(meeting) { meeting } else { none }
+}
+
+pub fn Work.counterparts(self, date: Date) -> List<Version> { @partners.get(date.version) else [] }
+
 // Returns the missing meeting that was chosen in place of a date's own.
 pub fn Work.replacement(self, date: Date) -> Meeting? {
   if @kept(date) is not none { return none }
-  meetings = (try @partners.get(date.version)).filter_map(version => version.meeting())
+  meetings = @counterparts(date).filter_map(version => version.meeting())
   meetings.first_where(meeting => @missing.has(meeting))
 }
 
@@ -80,7 +94,7 @@ pub fn Work.addition(self, meeting: Meeting) -> Change {
 fn Work.change_dates(edit self) {
   for is_usual in [true, false] {
     for index in 0..@own.size {
-      for date in copy @own[index].dates {
+      for date in @own[index].remaining() {
         if @kept(date) is not none { continue }
         meeting = if is_usual { some(date.usual) } else { @replacement(date) }
         if meeting is some(wanted) and @missing.has(wanted) and @replace(index, date, wanted) { continue }
@@ -114,7 +128,7 @@ fn Work.drop(edit self, index: Int, date: Date, meeting: Meeting) {
   } else if @canceled_there.has(meeting) {
     track.series.is_canceled = true
   } else {
-    track.is_removed = true
+    track.cut.add(date.planned)
   }
 
   @changes.push(:cancel(meeting))

@@ -1,4 +1,5 @@
 // A series with its dates laid out, so that they can be changed one by one.
+import ./clipping { clipped }
 import ./days { Day, Period }
 import ./dispute { Version }
 import ./series { Exception, Meeting, Series }
@@ -9,7 +10,8 @@ pub data Date { planned: Day, version: Version, usual: Meeting }
 
 pub fn Date.meeting(self) -> Meeting? { @version.meeting() }
 
-pub data Track { series: Series, dates: List<Date>, is_removed: Bool = false }
+// `cut` has the planned dates that are taken out of it altogether, and not just skipped.
+pub data Track { series: Series, dates: List<Date>, cut: Set<Day> = Set() }
 
 pub fn Track.of(series: Series, window: Period, home: Str) -> Track {
   written = zones.versions_at_home(series, window, home)
@@ -41,6 +43,26 @@ pub fn move_to(series: Series, meeting: Meeting, home: Str) -> Exception? {
   if zones.meeting_in(there, zone, home) == meeting { :move(there.day, there.slot) } else { none }
 }
 
+pub fn Track.is_live_repeat(self) -> Bool { @series.repeat is not :once and not @series.is_canceled }
+
+pub fn Track.remaining(self) -> List<Date> { @dates.filter(date => not @cut.has(date.planned)) }
+
+// Returns the parts that are left between the cuts.
 pub fn Track.events(self) -> List<Series> {
-  if @is_removed { [] } else { [@series] }
+  if @cut.is_empty() { return [@series] }
+  bounds = [days.earliest - 1] + @cut.keys().sorted().map(day => Int(day)) + [days.latest + 1]
+  List.filled_by(bounds.size - 1, index => index).filter_map(index => {
+    gap = Period { first: try Day.of(bounds[index] + 1), last: try Day.of(bounds[index + 1] - 1) }
+    plainly(try clipped(@series, gap))
+  })
+}
+
+// A repeat of one date is a single event.
+fn plainly(part: Series) -> Series {
+  if clipping.after(part, part.first) is not none { return part }
+  if part.cancels(part.first) {
+    return Series { ..part, repeat: :once, last: none, exceptions: Map(), is_canceled: true }
+  }
+
+  Series { ..part, repeat: :once, last: none }
 }
