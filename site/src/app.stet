@@ -6,6 +6,7 @@ import widgets/tooltips
 import ./desk
 import ./rules/choices { Choices }
 import ./views/calendars { Calendars }
+import ./views/corrections { Changes }
 import ./views/masthead { Masthead }
 import ./views/merged { Merged }
 import ./views/overview { Overview }
@@ -45,6 +46,7 @@ view Page() {
           :calendars => <Calendars/>
           :differences => <Overview/>
           :merged => <Merged/>
+          :changes => <Changes/>
         }
       </tabs.Panel>
     </main>

@@ -40,6 +40,7 @@ pub table Step | label: Str {
   calendars    | "Calendars"
   differences  | "Differences"
   merged       | "Merged"
+  changes      | "Changes"
 }
 
 pub var step = Step.differences

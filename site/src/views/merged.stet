@@ -4,7 +4,6 @@ import fields
 import icons { Icon }
 import extra/data_table { DataTable }
 import widgets/dialog
-import widgets/toasts
 import ../desk
 import ../formats/ics_writer
 import ../formats/plain_text
@@ -12,6 +11,7 @@ import ../formats/words
 import ../rules/days
 import ../rules/merge { merge }
 import ../rules/series { Meeting, expand }
+import ./copying { copy_to_clipboard }
 import ./event_card { EventCard }
 
 live calendar = merge(desk.comparison, desk.choices)
@@ -118,10 +118,5 @@ action download() {
 action copy_text() {
   skip if running
 
-  if not await may_export() { return }
-  if await Clipboard.write(plain_text.write(@calendar)) {
-    toasts.show("Copied.", kind: :success)
-  } else {
-    toasts.show("This browser wouldn't copy it.", kind: :error)
-  }
+  if await may_export() { await copy_to_clipboard(plain_text.write(@calendar)) }
 }
