@@ -37,5 +37,9 @@ pub data Rewrite { events: List<Series>, changes: List<Change> }
 pub fn between(before: Outline, after: Outline) -> List<Change> {
   gone = before.meetings.keys().filter(it => not after.meetings.has(it)).map(it => Change.cancel(it))
   fresh = after.meetings.keys().filter(it => not before.meetings.has(it)).map(it => Change.add(it))
-  (gone + fresh).sorted_by(change => change.day())
+  ended = before.after.filter(it => not after.after.has(it) and not it.is_canceled)
+    .map(it => Change.lasting(Lasting { before: [it], after: none, exceptions: [] }))
+  started = after.after.filter(it => not before.after.has(it) and not it.is_canceled)
+    .map(it => Change.lasting(Lasting { before: [], after: it, exceptions: [] }))
+  (gone + fresh + ended + started).sorted_by(change => change.day())
 }

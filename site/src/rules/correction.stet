@@ -4,6 +4,7 @@ import ./choices { Choices }
 import ./compare { Calendars }
 import ./days { Period }
 import ./dispute { Dispute }
+import ./following { Followers }
 import ./goal { Goal }
 import ./outline { Outline }
 import ./rewriting
@@ -21,14 +22,18 @@ pub fn correct(
   home: Str,
   disputes: [Dispute],
   choices: Choices,
+  followers: Followers,
 ) -> Both<Correction> {
   spelled = spelling.unified(calendars)
   by_title = spelled.map(calendar => calendar.group_by(series => series.title))
   var rewritten = Map<Text, Both<Rewrite>>()
   for title, own in disputes.group_by(dispute => dispute.title) {
-    if choices.count_open(own) == own.size { continue }
+    follower = followers.get(spelling.key(title))
+    if choices.count_open(own) == own.size and follower is none { continue }
     events: Calendars = by_title.map(groups => groups.get(title) else [])
-    rewritten[title] = both_sides.map(side => reach(Goal(side, events, period, home, own, choices)))
+    rewritten[title] = both_sides.map(
+      side => reach(Goal(side, events, period, home, own, choices, follower == side))
+    )
   }
 
   both_sides.map(side => {

@@ -3,6 +3,7 @@ import ./changes { Lasting }
 import ./choices { Choice, Scope, Selection }
 import ./compare { Comparison }
 import ./home_time
+import ./repeat { Repeat }
 import ./series { Meeting, Slot, expand, single_event }
 import ./workspace { comparison_of }
 
@@ -10,7 +11,12 @@ const home = "Europe/London"
 const half_year = period("01-01", "06-30")
 
 // A workspace in the making, over the first half of 2027.
-data Case { calendars: Calendars, comparison: Comparison, choices: Choices = Choices() }
+data Case {
+  calendars: Calendars,
+  comparison: Comparison,
+  choices: Choices = Choices(),
+  followers: Followers = Map(),
+}
 
 fn Case.new(director: List<Series>, team: List<Series>) -> Case {
   calendars = Both { director, team }
@@ -18,7 +24,7 @@ fn Case.new(director: List<Series>, team: List<Series>) -> Case {
 }
 
 fn Case.corrected(self) -> Both<Correction> {
-  correct(@calendars, half_year, home, @comparison.disputes, @choices)
+  correct(@calendars, half_year, home, @comparison.disputes, @choices, @followers)
 }
 
 // Settles the dispute that's dated by a day, and says yes if it's just that one.
@@ -26,6 +32,16 @@ fn Case.settle(edit self, date: Str, choice: Choice, scope: Scope = :date) {
   dispute = @comparison.disputes.first_where(it => it.day() == day(date)) else panic("no dispute")
   @choices.settle(@comparison, Selection { dispute, scope }, choice)
   if scope == :date { @choices.revive(dispute, choice) }
+}
+
+// A calendar with a canceled endless repeat isn't allowed to follow.
+fn Case.follow(edit self, side: Side) {
+  if @calendars.of(side)
+      .any(it => it.title == "Sync" and it.is_canceled and it.final_day() == days.latest) {
+    return
+  }
+
+  if @comparison.disputes.any(it => it.title == "Sync") { @followers[spelling.key("Sync")] = side }
 }
 
 fn Case.calendar(self, side: Side) -> List<Series> { @corrected().of(side).calendar }
@@ -47,23 +63,77 @@ fn held(calendar: [Series], within: Period) -> Set<Meeting> {
 }
 
 type Where = at_home | new_york | auckland
-type Drawn { sketch: Sketch, place: Where, fate: u8 }
+type Week = Int where 0 <= it < 45
+type Nudge = Int where -3 <= it <= 3
+type Mishap = skip | move(Nudge) | skip_and_add(Nudge)
+type Pace = weekly | fortnightly | monthly | twice_weekly
+
+// What a calendar makes of a series that both began with. It may change it from some week on.
+type Story {
+  turn: (Week, Nudge, Pace, Bool)?,
+  mishaps: [(Week, Mishap); 4],
+  end: Week?,
+  fate: u8,
+  extra: Sketch?,
+}
+
+type World { pace: Pace, place: Where, stories: Both<Story>, steps: [Step; 4] }
 type Step { date: u8, scope: Scope, choice: Choice, says_yes: Bool }
 
-fn Drawn.series(self) -> Series {
-  zone: Text? = match @place {
+fn paced(pace: Pace, first: days.Day, at: Int, place: Where) -> Series {
+  weekday = days.weekday(first)
+  repeat: Repeat = match pace {
+    :weekly => :weekly(1, [weekday], :monday)
+    :fortnightly => :weekly(2, [weekday], :monday)
+    :twice_weekly => :weekly(1, [weekday, days.weekday(first + 2)], :monday)
+    :monthly => :monthly(1, [:nth(min((days.date(first).day + 6) / 7, 4), weekday)])
+  }
+
+  zone: Text? = match place {
     :at_home => none
     :new_york => "America/New_York"
     :auckland => "Pacific/Auckland"
   }
 
-  Series { ..@sketch.series(), zone, is_canceled: @fate % 8 == 7 }
+  Series { title: "Sync", slot: hour(at), first, repeat, zone }
 }
 
-fn Case.generated(shared: [Drawn], own: Both<[Drawn; 2]>, steps: [Step]) -> Case {
-  calendars = own.map(events => (shared + events).map(it => it.series()))
+fn Story.calendar(self, pace: Pace, place: Where) -> List<Series> {
+  start = day("2026-12-09")
+  var events: List<Series> = [paced(pace, start, 9, place)]
+  if @turn is some((week, nudge, new_pace, is_later)) {
+    events[0].last = start + 7 * week + 3
+    first = start + 7 * week + 7 + nudge
+    events.push(
+      paced(if @fate % 2 == 0 { pace } else { new_pace }, first, 9 + Int(is_later), place)
+    )
+  }
+
+  edit latest = events[events.size - 1]
+  if @end is some(week) and @fate % 3 == 0 { latest.last = latest.first + 7 * week }
+  latest.is_canceled = @fate % 16 == 15
+  for (week, mishap) in @mishaps {
+    within = Period { first: start + 7 * week, last: start + 7 * week + 6 }
+    index = events.find_where(it => not it.planned_days(within).is_empty()) else continue
+    planned = events[index].planned_days(within)[0]
+    events[index].exceptions[planned] = if mishap is :move(nudge) {
+      :move(planned + nudge, hour(14))
+    } else {
+      :skip
+    }
+
+    if mishap is :skip_and_add(nudge) {
+      events.push(single_event(Meeting { ..sync("01-01", at: 14), day: planned + nudge }))
+    }
+  }
+
+  events + [@extra].filter_map(sketch => sketch?.series())
+}
+
+fn World.case(self) -> Case {
+  calendars = @stories.map(story => story.calendar(@pace, @place))
   var case = Case(calendars.director, calendars.team)
-  for step in steps {
+  for step in @steps {
     if case.comparison.disputes.is_empty() { break }
     dispute = case.comparison.disputes[step.date % case.comparison.disputes.size]
     case.choices.settle(case.comparison, Selection { dispute, scope: step.scope }, step.choice)
@@ -76,12 +146,10 @@ fn Case.generated(shared: [Drawn], own: Both<[Drawn; 2]>, steps: [Step]) -> Case
 const years = period("2026-10-01", "2029-06-30")
 
 test "a settled date has just what was chosen, and every other meeting is as before" (
-  shared: [Drawn; 1],
-  own: Both<[Drawn; 2]>,
-  steps: [Step; 3],
+  world: World,
 ) {
   set_time_limit(120s)
-  case = Case.generated(shared, own, steps)
+  case = world.case()
   corrected = case.corrected()
   for side in Side.all {
     var expected = held(case.calendars.of(side), years)
@@ -94,8 +162,8 @@ test "a settled date has just what was chosen, and every other meeting is as bef
   }
 }
 
-test "with nothing settled, each calendar is as entered" (own: Both<[Drawn; 2]>) {
-  case = Case.generated([], own, [])
+test "with nothing settled, each calendar is as entered" (world: World) {
+  case = Case { ..world.case(), choices: Choices() }
   expect case.corrected().map(it => it.calendar) == case.calendars
 }
 
@@ -105,18 +173,26 @@ fn Case.goals(self) -> List<Goal> {
     .group_by(it => it.title)
     .map((title, own) => {
       events: Calendars = spelled.map(calendar => calendar.filter(it => it.title == title))
-      Side.all.map(side => Goal(side, events, half_year, home, own, @choices))
+      Side.all.map(
+        side => Goal(
+          side,
+          events,
+          half_year,
+          home,
+          own,
+          @choices,
+          @followers.get(spelling.key(title)) == side,
+        )
+      )
     })
     .flatten()
 }
 
-test "the rewriting is exact, so the fallback isn't needed" (
-  shared: [Drawn; 1],
-  own: Both<[Drawn; 2]>,
-  steps: [Step; 3],
-) {
+test "the rewriting is exact, so the fallback isn't needed" (world: World, follower: Side?) {
   set_time_limit(120s)
-  for goal in Case.generated(shared, own, steps).goals() {
+  var case = world.case()
+  if follower is some(side) { case.follow(side) }
+  for goal in case.goals() {
     expect reach(goal) == rewriting.propose(goal, goal.window(), goal.outline(goal.window()))
   }
 }
@@ -263,4 +339,117 @@ test "two meetings a day that both shift are each paired with their own" {
   })
 
   expect hours.sorted() == [(hour(9), hour(10)), (hour(15), hour(16))]
+}
+
+test "a follower has the other's later meetings, but none on or from a date that it canceled" (
+  world: World,
+  side: Side,
+) {
+  set_time_limit(120s)
+  var case = world.case()
+  before = case.corrected()
+  case.follow(side)
+  if case.followers.is_empty() { return }
+  after = case.corrected()
+  expect held(after.of(side.other()).calendar, years)
+    == held(before.of(side.other()).calendar, years)
+
+  disputed = Set.of(case.comparison.disputes.flat_map(it => it.meetings()))
+  local = home_time.converted(case.calendars, years, home)
+  (was, is_now) = (held(before.of(side).calendar, years), held(after.of(side).calendar, years))
+  leaders = held(case.calendars.of(side.other()), years)
+  canceled = Set.of(
+    local.of(side)
+      .filter(it => it.title == "Sync")
+      .flat_map(it => it.planned_days(years).filter(day => it.cancels(day)))
+  )
+  for meeting in was.keys() + is_now.keys() + leaders.keys() {
+    if meeting.title != "Sync" or meeting.day <= half_year.last or disputed.has(meeting) {
+      expect is_now.has(meeting) == was.has(meeting)
+    } else if is_now.has(meeting) {
+      expect leaders.has(meeting)
+    } else if leaders.has(meeting) {
+      // A date is moved by up to 40 days, and may stand for any in its month.
+      expect not was.has(meeting) and canceled.any(day => (day - meeting.day).abs() <= 72)
+    }
+  }
+
+  for found in local.of(side.other()).flat_map(it => it.occurrences(half_year.widened(500))) {
+    is_new = is_now.has(found.meeting) and not was.has(found.meeting)
+    if is_new and not compare.cancels(local.of(side.other()), "Sync", found.meeting.day) {
+      expect not canceled.has(found.planned) and not canceled.has(found.meeting.day)
+    }
+  }
+}
+
+test "a shift that's followed is one endless change" {
+  var case = Case([mondays], [winter, weekly("03-01", at: 10)])
+  case.follow(:director)
+  expect case.calendar(:director) == [weekly("2026-09-07", until: "06-28"), weekly("07-05", at: 10)]
+  case.settle("03-01", :team, scope: :following)
+  expect case.calendar(:director) == case.calendars.team and case.changes(:director).size == 1
+}
+
+test "a later cancellation is carried through a change of day, however far off" {
+  (canceled, held_back) =
+    each(("08-30", "09-01"), ("2036-01-07", "2036-01-09"), ("2150-01-05", "2150-01-07"))
+  var case = Case([skipping(mondays, canceled)], [winter, weekly("03-03")])
+  case.settle("03-01", :team, scope: :series)
+  case.follow(:director)
+  expect case.calendar(:director) == [winter, skipping(weekly("03-03"), held_back)]
+  [:lasting(shift)] = case.changes(:director) else panic("it isn't one change")
+  expect shift.exceptions == [:keep_canceled(day(canceled), day(held_back))]
+}
+
+test "a change of day across a weekend is read after the period as it is within it" {
+  var case = Case(
+    [skipping(weekly("01-01"), "2028-08-25")],
+    [weekly("01-01", until: "02-26"), weekly("03-08")],
+  )
+  case.settle("03-05", :team, scope: :series)
+  case.follow(:director)
+  expect case.calendar(:director)[1] == skipping(weekly("03-08"), "2028-08-28")
+}
+
+test "a cancellation at the period's end holds back a meeting after it" {
+  var case = Case([skipping(weekly("01-05"), "06-29")], [weekly("01-07")])
+  case.settle("01-05", :team, scope: :series)
+  case.follow(:director)
+  expect held(case.calendar(:director), period("06-25", "07-10")).keys() == [sync("07-08")]
+}
+
+test "a difference that reaches past the period goes by its own choice" {
+  var case = Case([weekly("01-05")], [weekly("01-07")])
+  case.follow(:director)
+  expect held(case.calendar(:director), period("06-25", "07-10")).keys().sorted()
+    == [sync("06-29"), sync("07-08")]
+}
+
+test "following a repeat that's the same but for some dates only changes those" {
+  every_seven_days = Series { ..mondays, repeat: :daily(7) }
+  team = moving(skipping(skipping(every_seven_days, "04-12"), "08-02"), "08-09", "08-10")
+  var case = Case([skipping(mondays, "08-30")], [team])
+  case.follow(:director)
+  expect case.calendar(:director)
+    == [moving(skipping(skipping(mondays, "08-30"), "08-02"), "08-09", "08-10")]
+  expect case.changes(:director) == [
+    :cancel(sync("08-02")),
+    :move(sync("08-09"), sync("08-10")),
+    :keep_canceled(day("08-30"), day("08-30")),
+  ]
+}
+
+test "a follower takes the other's zone, and its end" {
+  abroad = Series { ..weekly("03-01", until: "2031-03-03"), zone: "America/New_York" }
+  var case = Case([mondays], [winter, abroad])
+  case.settle("03-01", :team, scope: :series)
+  case.follow(:director)
+  expect case.calendar(:director) == [winter, abroad] and case.changes(:director).size == 1
+}
+
+test "a follower that only writes its later meetings twice keeps them as written" {
+  twice = Series { ..mondays, repeat: :weekly(1, [:monday, :friday], :monday) }
+  var case = Case([twice, weekly("01-08")], [skipping(twice, "04-12")])
+  case.follow(:director)
+  expect case.calendar(:director) == case.calendars.director
 }

@@ -1,6 +1,5 @@
 // Writes a lasting change by ending a repeat, starting another, or both.
 import ./changes { Change, Lasting }
-import ./clipping { clipped }
 import ./days { Period }
 import ./fitting
 import ./goal { Goal }
@@ -34,7 +33,7 @@ pub fn write(edit work: Work, goal: Goal, window: Period) {
 
 // A repeat that was shifted date by date only has to lose those moves.
 fn undo_moves(edit work: Work, index: Int) {
-  Track { series, dates, cut: _ } = copy work.own[index]
+  Track { series, dates, .. } = copy work.own[index]
   undone = dates.filter(date => work.loses(date) and work.missing.has(date.usual))
   for _, group in undone.group_by(date => date.meeting().map(it => (it.day - date.usual.day, it.slot))) {
     if group.size < fewest_listed { continue }
@@ -63,7 +62,7 @@ fn left_as_it_is(work: Work, date: Date) -> Change? {
 }
 
 fn loses_some(work: Work, track: Track) -> Bool {
-  track.is_live_repeat() and track.dates.any(date => work.loses(date))
+  track.is_live_repeat() and (work.loses_tail(track) or track.dates.any(date => work.loses(date)))
 }
 
 // The other calendar's repeats come first. It may also have written one date by date.
@@ -101,11 +100,12 @@ fn runs(work: Work, attempt: Attempt) -> List<List<Round>> {
 
 fn is_lasting(work: Work, attempt: Attempt, run: [Round]) -> Bool {
   pattern = attempt.pattern else return gain(run) >= 2
-  ends_own = run.any(round => round.own is some(date) and work.loses(date))
+  ends_own = run.any(round => round.ends_own or (round.own is some(date) and work.loses(date)))
+  is_endless = run[run.size - 1].starts_other
   gain(run) >= pattern.least_gain
-    and run.count(round => round.other is not none) >= 2
+    and (is_endless or run.count(round => round.other is not none) >= 2)
     and (ends_own or attempt.own is none)
-    and (links(run) > 0 or not pattern.track.series.is_canceled)
+    and (is_endless or links(run) > 0 or not pattern.track.series.is_canceled)
 }
 
 fn apply(edit work: Work, attempt: Attempt, run: [Round]) {
@@ -115,8 +115,9 @@ fn apply(edit work: Work, attempt: Attempt, run: [Round]) {
     none => remove_single_events(edit work, run)
   }
 
-  after = attempt.pattern.map(pattern => started(pattern.track.series, run, work.home))
+  after = attempt.pattern.map(pattern => started(pattern.track, run, work.home))
   if after is some(series) { work.added.push(series) }
+  if run[run.size - 1].starts_other { work.missing_tails.retain(tail => attempt.pattern?.track.tail != tail) }
   for round in run {
     if round.meeting is some(meeting) { work.missing.swap_remove(meeting) }
   }
@@ -129,16 +130,19 @@ fn apply(edit work: Work, attempt: Attempt, run: [Round]) {
   }))
 }
 
-fn part_of(series: Series, dates: [Date]) -> Series {
-  span = Period { first: dates[0].planned, last: dates[dates.size - 1].planned }
-  part = clipped(series, span) else panic("a track's dates are planned")
-  Series { ..part, last: span.last, exceptions: Map() }
+// Returns a series from the first of these dates to the last, or on through a tail.
+fn part_of(series: Series, dates: [Date], tail: Series? = none) -> Series {
+  first = dates.first()?.planned else tail?.first else panic("a run has a date or a tail")
+  last = if tail is some(rest) { rest.last } else { dates.last()?.planned }
+  Series { ..series, first, last, exceptions: Map() }
 }
 
 // Returns the part that's gone.
 fn cut_out(edit track: Track, run: [Round]) -> Series {
   track.cut.extend(run.filter(round => not round.stays).filter_map(round => round.own?.planned))
-  part_of(track.series, run.filter_map(round => round.own))
+  is_endless = run[run.size - 1].ends_own
+  if is_endless { track.is_tail_cut = true }
+  part_of(track.series, run.filter_map(round => round.own), if is_endless { track.tail } else { none })
 }
 
 // A new repeat takes the place of the single events that its meetings were chosen over.
@@ -157,8 +161,9 @@ fn remove_single_events(edit work: Work, run: [Round]) -> List<Series> {
   removed
 }
 
-fn started(pattern: Series, run: [Round], home: Str) -> Series {
-  var series = part_of(pattern, run.filter_map(round => round.other))
+fn started(pattern: Track, run: [Round], home: Str) -> Series {
+  tail = if run[run.size - 1].starts_other { pattern.tail } else { none }
+  var series = part_of(pattern.series, run.filter_map(round => round.other), tail)
   if series.is_canceled { return series }
   for round in run {
     date = round.other else continue

@@ -19,13 +19,20 @@ pub fn meetings_planned(calendar: [Series], window: Period, home: Str) -> List<M
   calendar.flat_map(series => zones.versions_at_home(series, window, home).filter_map(it => it.1.meeting()))
 }
 
-// If this is true, they have the same meetings. A series that both have needn't be expanded.
+// Whether they have the same meetings. It's nearly always enough to leave out the series that both
+// have, and those take a while to expand.
 pub fn Outline.matches(self, other: Outline, home: Str) -> Bool {
-  (own, others) = (@before + @after, other.before + other.after)
-  (mine, theirs) = (SeriesSet.of(own), SeriesSet.of(others))
-  left = @meetings.keys() + meetings_planned(own.filter(it => not theirs.has(it)), all_time, home)
-  right = other.meetings.keys() + meetings_planned(others.filter(it => not mine.has(it)), all_time, home)
-  Set.of(left) == Set.of(right)
+  (mine, theirs) = (SeriesSet.of(@repeats()), SeriesSet.of(other.repeats()))
+  nothing = SeriesSet.of([])
+  @apart_from(theirs, home) == other.apart_from(mine, home)
+    or @apart_from(nothing, home) == other.apart_from(nothing, home)
+}
+
+fn Outline.repeats(self) -> List<Series> { @before + @after }
+
+fn Outline.apart_from(self, shared: SeriesSet, home: Str) -> Set<Meeting> {
+  rest = @repeats().filter(series => not shared.has(series))
+  Set.of(@meetings.keys() + meetings_planned(rest, all_time, home))
 }
 
 // Writes the window's meetings one by one.

@@ -1,13 +1,14 @@
 // Looks for the changes that a person would make to reach a goal. `correction` checks the outcome.
 import ./changes { Change, Rewrite }
-import ./days { Day, Period }
+import ./days { Day, Period, all_time }
 import ./dispute { Version }
 import ./goal { Goal }
 import ./lasting
-import ./outline { Outline }
+import ./outline { Outline, meetings_planned }
 import ./revivals { Revival }
 import ./series { Meeting, Series, single_event }
 import ./tracks { Date, Track, hold }
+import ./zones
 
 pub fn propose(goal: Goal, window: Period, wanted: Outline) -> Rewrite {
   var work = Work(goal, window, wanted)
@@ -18,6 +19,7 @@ pub fn propose(goal: Goal, window: Period, wanted: Outline) -> Rewrite {
     work.changes.push(work.addition(meeting))
   }
 
+  work.name_held_back(goal)
   fresh = work.own.flat_map(track => track.events()) + work.added
   Rewrite {
     events: fresh.sorted_by(series => series.first),
@@ -33,6 +35,9 @@ pub data Work {
   missing: Set<Meeting>,
   // Those of them that a repeat's date can be moved to, once no lasting change has taken it.
   to_move: Set<Meeting> = Set(),
+  // The same two, for the parts of series that come after the window.
+  wanted_tails: List<Series> = [],
+  missing_tails: List<Series> = [],
   // What the other calendar has in place of this one's disputed versions.
   partners: Map<Version, List<Version>> = Map(),
   // This calendar's meetings that the other has canceled.
@@ -49,7 +54,7 @@ fn Work.new(goal: Goal, window: Period, wanted: Outline) -> Work {
   missing = Set.of(wanted.meetings.keys().filter(meeting => not held.has(meeting)))
   var work = Work { home: goal.home, own, wanted: wanted.meetings, missing }
   (side, other) = (goal.side, goal.side.other())
-  for dispute in goal.disputes {
+  for dispute in goal.disputes + goal.held_back {
     work.partners.get_or_insert(dispute.versions.of(side), []).push(dispute.versions.of(other))
     if dispute.is_revival.of(side) and dispute.meeting(side) is some(meeting) {
       work.canceled_there.add(meeting)
@@ -60,7 +65,51 @@ fn Work.new(goal: Goal, window: Period, wanted: Outline) -> Work {
     }
   }
 
+  tails = work.own.filter_map(track => track.tail)
+  work.wanted_tails = if are_alike(tails, wanted.after, window, goal.home) { tails } else { wanted.after }
+  work.missing_tails = work.wanted_tails.filter(tail => not tails.has(tail))
+  if goal.is_following { work.pair_later_dates(goal, window) }
   work
+}
+
+// Listing every meeting takes a while, and a year is nearly always enough to tell two apart.
+fn are_alike(own: [Series], other: [Series], window: Period, home: Str) -> Bool {
+  own == other or [window.widened(366), all_time].all(
+    span => Set.of(meetings_planned(own, span, home)) == Set.of(meetings_planned(other, span, home))
+  )
+}
+
+// After the period, a meeting that has to go stands for whatever the other planned for that day.
+fn Work.pair_later_dates(edit self, goal: Goal, window: Period) {
+  versions = goal.other().flat_map(series => zones.versions_at_home(series, window, @home))
+  by_day = versions.map(it => it.1).group_by(version => version.planned())
+  for date in @own.flat_map(track => track.dates) {
+    :held(meeting, planned) = date.version else continue
+    if @wanted.has(meeting) or not goal.follows(meeting) { continue }
+    others = by_day.get(planned) else continue
+    @partners.get_or_insert(date.version, []).extend(
+      others.filter(it => it.meeting().map(held => goal.follows(held)) else true)
+    )
+    if others.any(it => it is :canceled(_, _)) { @canceled_there.add(meeting) }
+  }
+}
+
+// Each of them gets a line, unless it's one of a lasting change's exceptions.
+fn Work.name_held_back(edit self, goal: Goal) {
+  exceptions = @changes.flat_map(change => if change is :lasting(it) { it.exceptions } else { [] })
+  named = Set.of(exceptions.filter(it => it is :keep_canceled(_, _)).map(it => it.day()))
+  for meeting in goal.held_back.filter_map(dispute => dispute.meeting(goal.side.other())) {
+    day = @canceled_here[meeting]
+    if not named.has(day) { @changes.push(:keep_canceled(day, meeting.day)) }
+  }
+}
+
+pub fn Work.loses_tail(self, track: Track) -> Bool {
+  track.tail is some(tail) and not track.is_tail_cut and not @wanted_tails.has(tail)
+}
+
+pub fn Work.lacks_tail(self, track: Track) -> Bool {
+  track.tail is some(tail) and @missing_tails.has(tail)
 }
 
 // Returns a date's meeting, unless that has to go.

@@ -14,11 +14,14 @@ pub data Round {
   meeting: Meeting? = none,
   // Whether the calendar's own date would be left behind, as an event by itself.
   stays: Bool = false,
+  // The last round may stand for all the dates after the window, of either repeat or of both.
+  ends_own: Bool = false,
+  starts_other: Bool = false,
 }
 
 // A round is none if the other repeat can't run through it. Without one, nothing replaces the dates.
 pub fn between(work: Work, own: Track?, other: Track?) -> List<Round?> {
-  aligned(work, own?.dates else [], other?.dates else []).map(pair => {
+  found = aligned(work, own?.dates else [], other?.dates else []).map(pair => {
     if pair.0 is some(date) and own is some(track) and track.cut.has(date.planned) { return none }
     match (pair, other) {
       ((some(date), some(partner)), some(track)) => shared(work, date, partner, track)
@@ -27,6 +30,23 @@ pub fn between(work: Work, own: Track?, other: Track?) -> List<Round?> {
       ((none, date), _) => other_alone(work, date else panic("a round has a date"))
     }
   })
+  found + [endless(work, own, other)]
+}
+
+// No number of exceptions could write an endless change.
+const endless_gain = 100
+
+fn endless(work: Work, own: Track?, other: Track?) -> Round? {
+  ends_own = own is some(track) and work.loses_tail(track)
+  starts_other = other is some(track) and work.lacks_tail(track)
+  is_due = if starts_other {
+    ends_own or own?.tail is none
+  } else {
+    // If a tail is missing, it's better for that one's repeat to end the calendar's own.
+    ends_own and (other is none or work.missing_tails.is_empty())
+  }
+
+  if is_due { Round { gain: endless_gain, ends_own, starts_other } } else { none }
 }
 
 // Merges the dates, and keeps each repeat's in order even if their partners aren't.
@@ -86,7 +106,8 @@ fn shared(work: Work, own: Date, other: Date, track: Track) -> Round? {
 fn own_alone(work: Work, own: Date) -> Round {
   if work.kept(own) is not none { return Round { own, gain: -1, stays: true } }
   meeting = own.meeting() else return Round { own, stays: work.partners.has(own.version) }
-  if work.canceled_there.has(meeting) { Round { own, stays: true } } else { Round { own, gain: 1 } }
+  if work.canceled_there.has(meeting) { return Round { own, stays: true } }
+  Round { own, gain: Int(work.replacement(own) is none) }
 }
 
 fn dropped(work: Work, own: Date) -> Round? {

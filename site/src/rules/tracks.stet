@@ -11,7 +11,14 @@ pub data Date { planned: Day, version: Version, usual: Meeting }
 pub fn Date.meeting(self) -> Meeting? { @version.meeting() }
 
 // `cut` has the planned dates that are taken out of it altogether, and not just skipped.
-pub data Track { series: Series, dates: List<Date>, cut: Set<Day> = Set() }
+pub data Track {
+  series: Series,
+  dates: List<Date>,
+  // The part of the series that comes after its dates.
+  tail: Series?,
+  cut: Set<Day> = Set(),
+  is_tail_cut: Bool = false,
+}
 
 pub fn Track.of(series: Series, window: Period, home: Str) -> Track {
   written = zones.versions_at_home(series, window, home)
@@ -22,7 +29,7 @@ pub fn Track.of(series: Series, window: Period, home: Str) -> Track {
     version: written[index].1,
     usual: usual[index].1.meeting() else panic("a plain series holds each of its dates"),
   })
-  Track { series, dates }
+  Track { series, dates, tail: clipping.after(series, window.last) }
 }
 
 // Gives a date this meeting. That fails if the series' zone has no way to name its time, as in the
@@ -49,8 +56,9 @@ pub fn Track.remaining(self) -> List<Date> { @dates.filter(date => not @cut.has(
 
 // Returns the parts that are left between the cuts.
 pub fn Track.events(self) -> List<Series> {
-  if @cut.is_empty() { return [@series] }
-  bounds = [days.earliest - 1] + @cut.keys().sorted().map(day => Int(day)) + [days.latest + 1]
+  if @cut.is_empty() and not @is_tail_cut { return [@series] }
+  end = if @is_tail_cut and @tail is some(tail) { tail.first } else { days.latest + 1 }
+  bounds = [days.earliest - 1] + @cut.keys().sorted().map(day => Int(day)) + [end]
   List.filled_by(bounds.size - 1, index => index).filter_map(index => {
     gap = Period { first: try Day.of(bounds[index] + 1), last: try Day.of(bounds[index + 1] - 1) }
     plainly(try clipped(@series, gap))

@@ -10,7 +10,7 @@ import ./copying { copy_to_clipboard }
 import ./event_card { EventCard }
 
 live corrections =
-  correct(desk.calendars, desk.period, desk.home_zone, desk.comparison.disputes, desk.choices)
+  correct(desk.calendars, desk.period, desk.home_zone, desk.comparison.disputes, desk.choices, Map())
 
 pub view Changes() {
   <header class="headline">
