@@ -27,6 +27,7 @@ live saved = storage.slot("workspace", example.workspace(), on.outside_change: @
 pub live calendars = @saved.value.calendars
 pub live period = @saved.value.period
 pub live choices = @saved.value.choices
+pub live followers = @saved.value.followers
 pub live home_zone = @saved.value.home_zone else @device_zone
 pub live comparison = comparison_of(@calendars, @period, @home_zone)
 pub live subjects = differences.subjects(@comparison)
@@ -73,7 +74,14 @@ pub fn revive(selected: Selection, choice: Choice) {
   change(it => it.choices.revive(selected.dispute, choice))
 }
 
-pub fn set_period(chosen: ComparedPeriod) { change(it => it.period = chosen) }
+pub fn set_period(chosen: ComparedPeriod) { change(it => it.set_period(chosen)) }
+
+// Returns false if that's refused.
+pub fn follow(title: Str, follower: Side?) -> Bool {
+  var is_allowed = true
+  change(it => is_allowed = it.follow(title, follower))
+  is_allowed
+}
 
 fn change_calendar(side: Side, make_change: fn(edit List<Series>)) {
   @saved.read_again()

@@ -37,7 +37,7 @@ fn Case.settle(edit self, date: Str, choice: Choice, scope: Scope = :date) {
 // A calendar with a canceled endless repeat isn't allowed to follow.
 fn Case.follow(edit self, side: Side) {
   if @calendars.of(side)
-      .any(it => it.title == "Sync" and it.is_canceled and it.final_day() == days.latest) {
+      .any(it => it.title == "Sync" and it.is_canceled and it.is_endless()) {
     return
   }
 

@@ -5,9 +5,20 @@ import ./dispute { Dispute }
 import ./home_time
 import ./series { Series }
 import ./sides { Side }
+import ./spelling
 
 // Which calendar follows the other, by the key of a title.
 pub type Followers = Map<Text, Side>
+
+pub fn events_named(calendar: [Series], name: Str) -> List<Series> {
+  calendar.filter(series => spelling.key(series.title) == name)
+}
+
+// Forgets the choice for each title whose events an edit has changed.
+pub fn after_edit(take followers: Followers, before: [Series], after: [Series]) -> Followers {
+  followers.retain((name, _) => events_named(before, name) == events_named(after, name))
+  followers
+}
 
 // A canceled date may stand for one in the same month, which may be a move from further off.
 const margin = 62

@@ -51,6 +51,8 @@ pub fn Series.final_day(self) -> Day {
   if @repeat is :once { @first } else { @last else days.latest }
 }
 
+pub fn Series.is_endless(self) -> Bool { @repeat is not :once and @last is none }
+
 pub fn Series.planned_days(self, period: Period) -> List<Day> {
   claim every day: Day { result.has(day) == (period.has(day) and @is_planned(day)) }
 

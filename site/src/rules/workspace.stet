@@ -4,6 +4,7 @@ import ./choices { Choices }
 import ./compare { Calendars, Comparison, compare, is_canceled_in, stands }
 import ./days { Day, Period }
 import ./dispute { Dispute, says }
+import ./following { Followers, events_named }
 import ./home_time { cancels_at_home, holds_at_home, says_at_home }
 import ./series { Meeting, Series }
 import ./sides { Both, Side }
@@ -15,8 +16,9 @@ pub type ComparedPeriod = Period where 0 <= it.last - it.first < 731
 pub type Workspace {
   // Other files have to go through `set_calendar`, so that no edit leaves a yes behind.
   pub readonly calendars: Calendars,
-  pub period: ComparedPeriod,
+  pub readonly period: ComparedPeriod,
   pub choices: Choices = Choices(),
+  pub readonly followers: Followers = Map(),
   // The device's zone is kept once there are events, so that traveling doesn't move any.
   pub readonly home_zone: Text? = none,
 }
@@ -35,6 +37,28 @@ pub fn Workspace.blank(today: Day) -> Workspace {
     calendars: Both { director: [], team: [] },
     period: Period { first: start.day_number(), last: min(end.day_number() - 1, days.latest) },
   }
+}
+
+pub fn Workspace.set_period(edit self, period: ComparedPeriod) {
+  if period != @period { @followers.clear() }
+  @period = period
+}
+
+// Has one calendar follow the other after the period, or neither. Returns false if it may not.
+pub fn Workspace.follow(edit self, title: Str, follower: Side?) -> Bool {
+  name = spelling.key(title)
+  side = follower else {
+    @followers.swap_remove(name)
+    return true
+  }
+
+  // Each of its dates would stay canceled, without end.
+  if events_named(@calendars.of(side), name).any(it => it.is_canceled and it.is_endless()) {
+    return false
+  }
+
+  @followers[name] = side
+  true
 }
 
 // The choices for disputes that the change ends are forgotten, in the period or out of it.
@@ -80,6 +104,7 @@ pub fn Workspace.set_calendar(edit self, side: Side, take calendar: List<Series>
   @home_zone = home
   before = copy @calendars
   @calendars.of(side) = calendar
+  @followers = following.after_edit(@followers, before.of(side), @calendars.of(side))
   respelling = Respelling.between(before, @calendars)
   @choices.forget(ended_by_edit(@choices.settled(), before, @calendars, respelling, @period, home))
   prove every dispute: Dispute {
@@ -194,6 +219,24 @@ fn ended(disputes: [Dispute], calendars: Calendars, home: Str) -> Set<Dispute> {
   }
 
   Set.of(disputes.filter(dispute => not stands(dispute, local)))
+}
+
+// Returns those of the titles that the calendars differ about in the year after the period.
+pub fn differing_later(
+  titles: [Text],
+  calendars: Calendars,
+  period: Period,
+  home: Str,
+) -> List<Text> {
+  first = Day.of(period.last + 1) else return []
+  end = days.date(first).plus_months(12) else panic("a Day is far from the year 9999")
+  names = Set.of(titles.map(title => spelling.key(title)))
+  events: Calendars =
+    calendars.map(own => own.filter(series => names.has(spelling.key(series.title))))
+  later =
+    comparison_of(events, Period { first, last: min(end.day_number() - 1, days.latest) }, home)
+  differing = Set.of(later.disputes.map(dispute => spelling.key(dispute.title)))
+  titles.filter(title => differing.has(spelling.key(title)))
 }
 
 // This is what the page shows. Its claims are those of `compare`, about the calendars as entered.

@@ -165,8 +165,8 @@ fn expect_yes_to_last_as_long(steps: [Step], is_abroad: Both<Bool>) {
         plans.of(side) = plan
         has_yes = has_yes and is_canceled(plans)
       }
-      :narrow => workspace.period = period("01-01", "01-31")
-      :widen => workspace.period = half_year
+      :narrow => workspace.set_period(period("01-01", "01-31"))
+      :widen => workspace.set_period(half_year)
       :say_yes => for dispute in comparison_of(
         workspace.calendars,
         workspace.period,
@@ -250,4 +250,40 @@ test "an edit of spelling alone changes no choice, in the period or out of it" (
   before = choices_in(workspace)
   workspace.set_calendar(side, spelled_as(drawn(sketches.of(side)), not was_loud.of(side)), "UTC")
   expect choices_in(workspace) == before
+}
+
+test "following is forgotten if the period or an event of its title changes, and not otherwise" {
+  sync = weekly("01-04")
+  lunch = Series { ..sync, title: "Lunch" }
+  var workspace = Workspace(Both { director: [sync], team: [weekly("01-04", at: 10)] }, half_year)
+  expect workspace.follow("SYNC", :director)
+  workspace.set_period(half_year)
+  workspace.set_calendar(:director, [lunch, sync], "UTC")
+  expect workspace.followers.get(spelling.key("Sync")) == :director
+
+  match each(0..3) {
+    0 => workspace.set_period(period("01-01", "07-31"))
+    1 => workspace.set_calendar(:director, [lunch, skipping(sync, "2030-01-07")], "UTC")
+    else => workspace.set_calendar(:team, [], "UTC")
+  }
+
+  expect workspace.followers.is_empty()
+}
+
+test "only a canceled repeat that's endless keeps a calendar from following" {
+  (last, is_allowed) = each<(Str?, Bool)>((none, false), ("2030-01-07", true))
+  canceled = Series { ..weekly("01-04", until: last), is_canceled: true }
+  var workspace = Workspace(Both { director: [canceled], team: [weekly("01-04")] }, half_year)
+  expect workspace.follow("Sync", :director) == is_allowed
+  expect workspace.followers.is_empty() != is_allowed and workspace.follow("Sync", :team)
+}
+
+test "a title differs later just if it does so within a year of the period's end" {
+  (date, expected) = each(("06-28", 0), ("07-05", 1), ("2028-06-26", 1), ("2028-07-03", 0))
+  calendars: Calendars = Both {
+    director: [weekly("01-04")],
+    team: [skipping(weekly("01-04"), date)],
+  }
+
+  expect differing_later(["Sync"], calendars, half_year, "UTC").size == expected
 }

@@ -6,11 +6,14 @@ import ../formats/ics_writer
 import ../formats/instructions
 import ../rules/correction { correct }
 import ../rules/sides { Side }
+import ./afterwards { Afterwards }
 import ./copying { copy_to_clipboard }
 import ./event_card { EventCard }
 
-live corrections =
-  correct(desk.calendars, desk.period, desk.home_zone, desk.comparison.disputes, desk.choices, Map())
+live corrections = correct(
+  desk.calendars, desk.period, desk.home_zone, desk.comparison.disputes, desk.choices,
+  desk.followers,
+)
 
 pub view Changes() {
   <header class="headline">
@@ -19,6 +22,7 @@ pub view Changes() {
       <p>"What to do to each real calendar, and the whole of it with that done."</p>
     </hgroup>
   </header>
+  <Afterwards/>
   <div class="halves">
     for side in Side.all {
       <section class="side-{side.name}" aria-label={side.label}>

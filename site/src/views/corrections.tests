@@ -89,6 +89,7 @@ test "calendars that agree have nothing to change, and a download is the whole c
   tab = comparing(shared + sync("on 15 Sep 2027", title: "Offsite"), shared)
   show(tab, "Changes")
   expect list(tab, "director") == nothing and list(tab, "team") == nothing
+  expect not tab.is_visible("After the period")
   expect tab.is_visible("2 events. The download has no guests or notes.")
   expect not download(tab, "team").contains("Offsite")
   paste(tab, "team", download(tab, "director"))
@@ -177,4 +178,45 @@ test "a repeat from another zone keeps that zone in its download" {
   expect ["03-08", "03-15", "04-12", "11-01", "2028-03-13"].map(
     date => held(ics, period(date, date)).map(it => it.1)
   ) == [[14], [13], [], [13], [13]]
+}
+
+fn afterwards(tab: BrowserTab) -> List<Text> { tab.texts(css(".following [aria-pressed=true]")) }
+
+test "following makes a shift endless, and is saved until the period changes" {
+  set_time_limit(120s)
+  tab = comparing(mondays, an_hour_later)
+  settle(tab, "This and following", "team")
+  expect tab.is_visible("After the period") and afterwards(tab) == ["Each keeps its own"]
+  tab.click("Director follows the team")
+  tab.click("Undo")
+  expect afterwards(tab) == ["Each keeps its own"] and events(tab, "director").size == 3
+  tab.click("Redo")
+  tab.reload()
+  show(tab, "Changes")
+  expect afterwards(tab) == ["Director follows the team"] and list(tab, "team") == nothing
+  expect events(tab, "director") == [
+    "Sync | Every Monday from 7 Sep 2026 until 22 Feb 2027 | 09:00–10:00",
+    "Sync | Every Monday from 1 Mar 2027 | 10:00–11:00",
+  ]
+  expect list(tab, "director") == [
+    "Change from 1 Mar 2027 on: every Monday, 10:00–11:00, instead of every Monday, 09:00–10:00.",
+    none_open,
+  ]
+  set_period(tab, "2027-01-01", "2027-07-31")
+  expect afterwards(tab) == ["Each keeps its own"]
+}
+
+test "a calendar whose endless repeat is canceled can't follow, but can be followed" {
+  set_time_limit(120s)
+  tab = comparing(mondays + "  canceled", mondays)
+  show(tab, "Changes")
+  tab.click("Director follows the team")
+  expect tab.has_text(css(".following .alert"), "has a canceled repeat of “Sync” with no end")
+  expect afterwards(tab) == ["Each keeps its own"]
+  settle(tab, "Whole series", "director")
+  tab.click("Team follows the director")
+  expect list(tab, "team") == ["Cancel from 4 Jan 2027 on: every Monday, 09:00–10:00.", none_open]
+  ics = download(tab, "team")
+  expect held(ics, days.all_time) == weeks("2026-09-07", "2026-12-28")
+    and ics.contains("STATUS:CANCELLED")
 }
