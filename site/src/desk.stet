@@ -83,6 +83,12 @@ pub fn follow(title: Str, follower: Side?) -> Bool {
   is_allowed
 }
 
+pub fn apply_corrections() {
+  @saved.read_again()
+  home = copy @home_zone
+  change(it => it.apply_corrections(home))
+}
+
 fn change_calendar(side: Side, make_change: fn(edit List<Series>)) {
   @saved.read_again()
   home = copy @home_zone

@@ -7,6 +7,7 @@ import ./dispute { Dispute }
 import ./following { Followers }
 import ./goal { Goal }
 import ./outline { Outline }
+import ./reminders
 import ./rewriting
 import ./series { Series }
 import ./sides { Both, Side }
@@ -31,9 +32,12 @@ pub fn correct(
     follower = followers.get(spelling.key(title))
     if choices.count_open(own) == own.size and follower is none { continue }
     events: Calendars = by_title.map(groups => groups.get(title) else [])
-    rewritten[title] = both_sides.map(
+    reached = both_sides.map(
       side => reach(Goal(side, events, period, home, own, choices, follower == side))
     )
+    open = own.filter(dispute => choices.get(dispute) is none)
+    lost = reminders.needed(reached.map(it => it.events), open, period, home)
+    rewritten[title] = both_sides.map(side => reminders.added_to(reached.of(side), lost.of(side)))
   }
 
   both_sides.map(side => {

@@ -3,9 +3,10 @@ import ./changes { Lasting }
 import ./choices { Choice, Scope, Selection }
 import ./compare { Comparison }
 import ./home_time
+import ./merge
 import ./repeat { Repeat }
 import ./series { Meeting, Slot, expand, single_event }
-import ./workspace { comparison_of }
+import ./workspace { Workspace, comparison_of }
 
 const home = "Europe/London"
 const half_year = period("01-01", "06-30")
@@ -36,8 +37,7 @@ fn Case.settle(edit self, date: Str, choice: Choice, scope: Scope = :date) {
 
 // A calendar with a canceled endless repeat isn't allowed to follow.
 fn Case.follow(edit self, side: Side) {
-  if @calendars.of(side)
-      .any(it => it.title == "Sync" and it.is_canceled and it.is_endless()) {
+  if @calendars.of(side).any(it => it.title == "Sync" and it.is_canceled and it.is_endless()) {
     return
   }
 
@@ -452,4 +452,67 @@ test "a follower that only writes its later meetings twice keeps them as written
   var case = Case([twice, weekly("01-08")], [skipping(twice, "04-12")])
   case.follow(:director)
   expect case.calendar(:director) == case.calendars.director
+}
+
+fn Case.applied(self) -> Workspace {
+  var workspace = Workspace(@calendars, half_year)
+  workspace.choices = @choices
+  if @followers.values().first() is some(side) { expect workspace.follow("Sync", side) }
+  workspace.apply_corrections(home)
+  workspace
+}
+
+// Returns each meeting in the period that's disputed, with its side, and whether it needs a yes.
+fn offered(disputes: [Dispute]) -> Map<(Side, Meeting), Bool> {
+  var found = Map<(Side, Meeting), Bool>()
+  for dispute in disputes {
+    for side in Side.all {
+      meeting = dispute.meeting(side) else continue
+      if half_year.has(meeting.day) { found[(side, meeting)] = dispute.is_revival.of(side) }
+    }
+  }
+
+  found
+}
+
+test "after applying, just the open dates differ, and those that needed a yes still do" (
+  world: World,
+  follower: Side?,
+) {
+  set_time_limit(120s)
+  var case = world.case()
+  if follower is some(side) { case.follow(side) }
+  workspace = case.applied()
+  disputes = comparison_of(workspace.calendars, half_year, home).disputes
+  before = offered(case.comparison.disputes.filter(it => case.choices.get(it) is none))
+  after = offered(disputes)
+  expect Set.of(after.keys()) == Set.of(before.keys())
+  expect before.all((meeting, needs_yes) => after[meeting] or not needs_yes)
+  expect workspace.choices.count_open(disputes) == disputes.size and workspace.followers.is_empty()
+}
+
+test "once all is settled, both calendars have just the merged meetings in the period" (
+  world: World,
+  rest: Choice,
+  follower: Side?,
+) {
+  set_time_limit(120s)
+  var case = world.case()
+  if follower is some(side) { case.follow(side) }
+  for dispute in case.comparison.disputes {
+    if case.choices.get(dispute) is none { case.choices.revive(dispute, rest) }
+  }
+
+  merged = held(merge.merge(case.comparison, case.choices), half_year)
+  for side in Side.all { expect held(case.calendar(side), half_year) == merged }
+}
+
+test "a date that needed a yes still does when all around it is gone" {
+  var case =
+    Case([skipping(weekly("01-01"), "05-07")], [weekly("01-01", until: "02-26"), weekly("03-08")])
+  case.settle("03-05", each(Choice.director, :team, :both, :neither), scope: :series)
+  canceled = case.comparison.disputes.filter(it => it.is_revival.team)
+  case.choices.forget(Set.of(canceled))
+  disputes = comparison_of(case.applied().calendars, half_year, home).disputes
+  expect offered(disputes) == Map.of_pairs([((Side.team, sync("05-10")), true)])
 }

@@ -2,6 +2,7 @@
 import json { Json }
 import ./choices { Choices }
 import ./compare { Calendars, Comparison, compare, is_canceled_in, stands }
+import ./correction { correct }
 import ./days { Day, Period }
 import ./dispute { Dispute, says }
 import ./following { Followers, events_named }
@@ -136,6 +137,16 @@ pub fn Workspace.set_calendar(edit self, side: Side, take calendar: List<Series>
   }
 
   @choices.respell(respelling)
+}
+
+// Replaces both calendars with the corrected ones. Whatever still differs is open.
+pub fn Workspace.apply_corrections(edit self, home: Str) {
+  disputes = comparison_of(@calendars, @period, home).disputes
+  corrected = correct(@calendars, @period, home, disputes, @choices, @followers)
+  @set_calendar(:director, corrected.director.calendar, home)
+  @set_calendar(:team, corrected.team.calendar, home)
+  @choices.forget(Set.of(comparison_of(@calendars, @period, home).disputes))
+  @followers.clear()
 }
 
 proof fn is_spelled_in(dispute: Dispute, calendars: Calendars, home: Str) {

@@ -1,6 +1,7 @@
 // The Changes tab, which says what to do to each calendar, and shows it with that done.
 import browser
 import icons { Icon }
+import widgets/toasts
 import ../desk
 import ../formats/ics_writer
 import ../formats/instructions
@@ -15,12 +16,20 @@ live corrections = correct(
   desk.followers,
 )
 
+fn apply() {
+  desk.apply_corrections()
+  toasts.show("The page now has the corrected calendars. Undo takes that back.", kind: :success)
+}
+
 pub view Changes() {
+  live is_idle = Side.all.all(side => @corrections.of(side).calendar == desk.calendars.of(side))
+
   <header class="headline">
     <hgroup>
       <h2>"Changes to each calendar"</h2>
       <p>"What to do to each real calendar, and the whole of it with that done."</p>
     </hgroup>
+    <button class="primary" disabled={@is_idle} on.click={apply()}>"Apply to both"</button>
   </header>
   <Afterwards/>
   <div class="halves">

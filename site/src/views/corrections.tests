@@ -220,3 +220,52 @@ test "a calendar whose endless repeat is canceled can't follow, but can be follo
   expect held(ics, days.all_time) == weeks("2026-09-07", "2026-12-28")
     and ics.contains("STATUS:CANCELLED")
 }
+
+test "a cancellation is carried through a change of day, and applying is one step" {
+  set_time_limit(120s)
+  tab = comparing(
+    mondays + "  skip 12 Apr 2027 and 30 Aug 2027",
+    winter + sync("every Wednesday from 3 Mar 2027"),
+  )
+  show(tab, "Calendars")
+  entered = (events(tab, "director"), events(tab, "team"))
+  show(tab, "Changes")
+  expect tab.is_disabled("Apply to both")
+  settle(tab, "Whole series", "team")
+  tab.click("Director follows the team")
+  changes = list(tab, "director")
+  expect changes == [
+    "Change from 1 Mar 2027 on: every Wednesday from 3 Mar 2027, 09:00–10:00, instead of every Monday, 09:00–10:00. Exceptions: leave Wed 14 Apr 2027 canceled, in place of Mon 12 Apr 2027; leave Wed 1 Sep 2027 canceled, in place of Mon 30 Aug 2027.",
+    "1 date is still open.",
+  ]
+  expect held(download(tab, "director"), period("2026-01-01", "2030-01-02"))
+    == weeks("2026-09-07", "02-22") + weeks("03-03", "2030-01-02", without: ["04-14", "09-01"])
+  expect events(tab, "team") == entered.1
+
+  tab.click("Apply to both")
+  show(tab, "Differences")
+  expect tab.is_visible("25 meetings match, and 1 date differs.")
+  expect tab.texts(css(".option span"))
+    == ["Canceled on Wed 14 Apr 2027", "Wed 14 Apr 2027, 09:00–10:00"]
+  tab.click(css(".option.side-team"))
+  tab.click("Leave it")
+
+  tab.click("Undo")
+  expect tab.is_visible("17 of 18 settled")
+  show(tab, "Calendars")
+  expect (events(tab, "director"), events(tab, "team")) == entered
+  show(tab, "Changes")
+  expect afterwards(tab) == ["Director follows the team"] and list(tab, "director") == changes
+}
+
+test "applying takes in what another tab has settled" {
+  set_time_limit(120s)
+  tab = comparing(mondays, an_hour_later)
+  show(tab, "Changes")
+  other = test_tabs.open_tab("/")
+  settle(other, "Whole series", "team")
+  other.click("Director follows the team")
+  tab.click("Apply to both")
+  expect list(other, "director") == nothing and events(other, "director") == events(other, "team")
+  expect not other.is_visible("After the period") and other.is_disabled("Undo")
+}
