@@ -323,9 +323,9 @@ test "a repeat that's thinned out, ended or canceled for a while is one change" 
 
 test "an added weekday is a repeat of its own, and leaves the old one as written" {
   twice = Series { ..mondays, repeat: :weekly(1, [:monday, :thursday], :monday) }
-  var case = Case([mondays], [twice])
+  var case = Case([mondays], [skipping(twice, "04-08")])
   case.settle("01-07", :team, scope: :series)
-  expect case.calendar(:director) == [mondays, weekly("01-07", until: "06-24")]
+  expect case.calendar(:director) == [mondays, skipping(weekly("01-07", until: "06-24"), "04-08")]
 }
 
 test "two meetings a day that both shift are each paired with their own" {

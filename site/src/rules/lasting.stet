@@ -71,9 +71,15 @@ fn patterns_for(work: Work, goal: Goal, window: Period) -> List<Pattern> {
   meetings = goal.kept.keys().filter(meeting => work.missing.has(meeting))
   fitted = fitting.propose(meetings.map(it => zones.meeting_in(it, goal.home, zone else goal.home)).sorted())
   written = goal.other().map(series => (series, 2))
-    + fitted.map(series => (Series { ..series, zone, exceptions: Map() }, fewest_listed))
+    + fitted.map(series => (with_real_skips(Series { ..series, zone }, goal), fewest_listed))
   written.filter(it => it.0.repeat is not :once)
     .map(((series, least_gain)) => Pattern { track: Track.of(series, window, goal.home), least_gain })
+}
+
+// Fitting skips any date that has no meeting, but only one that was canceled may be written so.
+fn with_real_skips(take fitted: Series, goal: Goal) -> Series {
+  fitted.exceptions.retain((day, exception) => exception is :skip and goal.other().any(it => it.cancels(day)))
+  fitted
 }
 
 // The attempt with the best stretch goes first, and the others get what it leaves.
