@@ -18,8 +18,10 @@ pub data Lasting { before: List<Series>, after: Series?, exceptions: List<Change
 
 pub fn Lasting.span(self) -> Period {
   all = @before + [@after].filter_map(it => it)
-  Period { first: all[0].first, last: all[0].first }
-    .with_days(all.flat_map(series => [series.first, series.final_day()]))
+  Period { first: all[0].first, last: all[0].first }.with_days(all.flat_map(series => [
+    series.first,
+    series.final_day(),
+  ]))
 }
 
 pub fn Change.day(self) -> Day {
@@ -35,11 +37,14 @@ pub data Rewrite { events: List<Series>, changes: List<Change> }
 
 // Lists the changes from one outline to another, with no attempt at being brief.
 pub fn between(before: Outline, after: Outline) -> List<Change> {
-  gone = before.meetings.keys().filter(it => not after.meetings.has(it)).map(it => Change.cancel(it))
+  gone =
+    before.meetings.keys().filter(it => not after.meetings.has(it)).map(it => Change.cancel(it))
   fresh = after.meetings.keys().filter(it => not before.meetings.has(it)).map(it => Change.add(it))
-  ended = before.after.filter(it => not after.after.has(it) and not it.is_canceled)
+  ended = before.after
+    .filter(it => not after.after.has(it) and not it.is_canceled)
     .map(it => Change.lasting(Lasting { before: [it], after: none, exceptions: [] }))
-  started = after.after.filter(it => not before.after.has(it) and not it.is_canceled)
+  started = after.after
+    .filter(it => not before.after.has(it) and not it.is_canceled)
     .map(it => Change.lasting(Lasting { before: [], after: it, exceptions: [] }))
   (gone + fresh + ended + started).sorted_by(change => change.day())
 }

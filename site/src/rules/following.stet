@@ -26,15 +26,17 @@ const margin = 62
 // Comparing takes more than twice as long for twice the dates, so it's done ten years at a time.
 const days_at_once = 3653
 
-// Takes one title's events. Returns the disputes, as a longer period would show them, over the other
-// calendar's later meetings that would need a yes from the follower.
+// Takes one title's events. Returns the disputes, as a longer period would show them, over the
+// other calendar's later meetings that would need a yes from the follower.
 pub fn held_back(calendars: Calendars, follower: Side, period: Period, home: Str) -> List<Dispute> {
   leader = follower.other()
   spans(calendars, follower, period).flat_map(span => {
     disputes = compare(home_time.converted(calendars, span, home), span).disputes
-    disputes.filter(dispute => dispute.is_revival.of(leader)
-      and dispute.meeting(leader) is some(meeting)
-      and meeting.day > period.last)
+    disputes.filter(
+      dispute => dispute.is_revival.of(leader)
+        and dispute.meeting(leader) is some(meeting)
+        and meeting.day > period.last
+    )
   })
 }
 

@@ -48,7 +48,9 @@ pub fn Goal.new(
     kept: Set.of(disputes.flat_map(dispute => choices.kept(dispute))),
     disputed,
     is_following,
-    held_back: later.filter(it => it.meeting(side.other()) is some(meeting) and not disputed.has(meeting)),
+    held_back: later.filter(
+      it => it.meeting(side.other()) is some(meeting) and not disputed.has(meeting)
+    ),
   }
 }
 
@@ -60,24 +62,32 @@ pub fn Goal.follows(self, meeting: Meeting) -> Bool {
   @is_following and meeting.day > @period.last and not @disputed.has(meeting)
 }
 
-// Outside these dates, nothing is disputed, held back or moved. If the calendar follows, neither has
-// anything after them but endless repeats with no exceptions.
+// Outside these dates, nothing is disputed, held back or moved. If the calendar follows, neither
+// has anything after them but endless repeats with no exceptions.
 pub fn Goal.window(self) -> Period {
   disputed = (@disputes + @held_back).flat_map(dispute => dispute.dates())
   events = @calendars.director + @calendars.team
   moved = events.flat_map(series => series.moved_days())
-  later = events.flat_map(it => [it.first, it.last else it.first] + it.exceptions.keys())
+  later = events
+    .flat_map(it => [it.first, it.last else it.first] + it.exceptions.keys())
     .filter(day => @is_following and day > @period.last)
   @period.with_days(disputed + moved + later).widened(max_days_apart)
 }
 
 pub fn Goal.outline(self, window: Period) -> Outline {
   own = Outline.of(@own(), window, @home)
-  staying = own.meetings.keys().filter(meeting => not @settled.has(meeting) and not @follows(meeting))
-  if not @is_following { return Outline { ..own, meetings: Set.of(staying + @kept.keys()) } }
+  staying =
+    own.meetings.keys().filter(meeting => not @settled.has(meeting) and not @follows(meeting))
+  if not @is_following {
+    return Outline { ..own, meetings: Set.of(staying + @kept.keys()) }
+  }
 
   other = Outline.of(@other(), window, @home)
   canceled = Set.of(@held_back.filter_map(dispute => dispute.meeting(@side.other())))
   taken = other.meetings.keys().filter(meeting => @follows(meeting) and not canceled.has(meeting))
-  Outline { before: own.before, meetings: Set.of(staying + @kept.keys() + taken), after: other.after }
+  Outline {
+    before: own.before,
+    meetings: Set.of(staying + @kept.keys() + taken),
+    after: other.after,
+  }
 }

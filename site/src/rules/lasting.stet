@@ -21,13 +21,18 @@ data Attempt { own: Int?, pattern: Pattern? }
 pub fn write(edit work: Work, goal: Goal, window: Period) {
   for index in 0..work.own.size { undo_moves(edit work, index) }
   patterns = patterns_for(work, goal, window)
-  losing = List.filled_by(work.own.size, index => index).filter(index => loses_some(work, work.own[index]))
+  losing =
+    List.filled_by(work.own.size, index => index).filter(index => loses_some(work, work.own[index]))
   make(edit work, losing.flat_map(own => patterns.map(pattern => Attempt { own, pattern })))
 
-  work.to_move = Set.of(work.own.filter(track => track.is_live_repeat()).flat_map(
-    track => track.remaining().filter_map(date => work.replacement(date))
-  ))
-  make(edit work, patterns.filter(it => not it.track.series.is_canceled).map(pattern => Attempt { own: none, pattern }))
+  work.to_move = Set.of(
+    work.own
+      .filter(track => track.is_live_repeat())
+      .flat_map(track => track.remaining().filter_map(date => work.replacement(date)))
+  )
+  make(edit work, patterns
+    .filter(it => not it.track.series.is_canceled)
+    .map(pattern => Attempt { own: none, pattern }))
   make(edit work, losing.map(own => Attempt { own, pattern: none }))
 }
 
@@ -35,7 +40,9 @@ pub fn write(edit work: Work, goal: Goal, window: Period) {
 fn undo_moves(edit work: Work, index: Int) {
   Track { series, dates, .. } = copy work.own[index]
   undone = dates.filter(date => work.loses(date) and work.missing.has(date.usual))
-  for _, group in undone.group_by(date => date.meeting().map(it => (it.day - date.usual.day, it.slot))) {
+  for _, group in undone.group_by(
+    date => date.meeting().map(it => (it.day - date.usual.day, it.slot))
+  ) {
     if group.size < fewest_listed { continue }
     planned = Set.of(group.map(date => date.planned))
     for date in group {
@@ -51,13 +58,18 @@ fn undo_moves(edit work: Work, index: Int) {
     work.changes.push(:lasting(Lasting {
       before: group.filter_map(date => date.meeting()).map(meeting => single_event(meeting)),
       after: part_of(series, group),
-      exceptions: passed.filter(date => date.meeting() != date.usual).filter_map(date => left_as_it_is(work, date)),
+      exceptions: passed
+        .filter(date => date.meeting() != date.usual)
+        .filter_map(date => left_as_it_is(work, date)),
     }))
   }
 }
 
 fn left_as_it_is(work: Work, date: Date) -> Change? {
-  if date.version is :canceled(_, day) and work.replacement(date) is none { return :keep_canceled(day, day) }
+  if date.version is :canceled(_, day) and work.replacement(date) is none {
+    return :keep_canceled(day, day)
+  }
+
   :keep(try work.kept(date))
 }
 
@@ -69,22 +81,29 @@ fn loses_some(work: Work, track: Track) -> Bool {
 fn patterns_for(work: Work, goal: Goal, window: Period) -> List<Pattern> {
   zone = goal.own().first_where(series => series.repeat is not :once)?.zone else none
   meetings = goal.kept.keys().filter(meeting => work.missing.has(meeting))
-  fitted = fitting.propose(meetings.map(it => zones.meeting_in(it, goal.home, zone else goal.home)).sorted())
+  fitted = fitting.propose(
+    meetings.map(it => zones.meeting_in(it, goal.home, zone else goal.home)).sorted()
+  )
   written = goal.other().map(series => (series, 2))
     + fitted.map(series => (with_real_skips(Series { ..series, zone }, goal), fewest_listed))
-  written.filter(it => it.0.repeat is not :once)
-    .map(((series, least_gain)) => Pattern { track: Track.of(series, window, goal.home), least_gain })
+  written.filter(it => it.0.repeat is not :once).map(((series, least_gain)) => Pattern {
+    track: Track.of(series, window, goal.home),
+    least_gain,
+  })
 }
 
 // Fitting skips any date that has no meeting, but only one that was canceled may be written so.
 fn with_real_skips(take fitted: Series, goal: Goal) -> Series {
-  fitted.exceptions.retain((day, exception) => exception is :skip and goal.other().any(it => it.cancels(day)))
+  fitted.exceptions.retain(
+    (day, exception) => exception is :skip and goal.other().any(it => it.cancels(day))
+  )
   fitted
 }
 
 // The attempt with the best stretch goes first, and the others get what it leaves.
 fn make(edit work: Work, attempts: [Attempt]) {
-  ranked = attempts.filter_map(attempt => (try runs(work, attempt).map(run => merit(run)).max(), attempt))
+  ranked =
+    attempts.filter_map(attempt => (try runs(work, attempt).map(run => merit(run)).max(), attempt))
   for (_, attempt) in ranked.sorted_by(it => -it.0) {
     for run in runs(work, attempt) { apply(edit work, attempt, run) }
   }
@@ -123,7 +142,10 @@ fn apply(edit work: Work, attempt: Attempt, run: [Round]) {
 
   after = attempt.pattern.map(pattern => started(pattern.track, run, work.home))
   if after is some(series) { work.added.push(series) }
-  if run[run.size - 1].starts_other { work.missing_tails.retain(tail => attempt.pattern?.track.tail != tail) }
+  if run[run.size - 1].starts_other and attempt.pattern is some(pattern) {
+    work.missing_tails.retain(tail => pattern.track.tail != tail)
+  }
+
   for round in run {
     if round.meeting is some(meeting) { work.missing.swap_remove(meeting) }
   }
@@ -148,7 +170,11 @@ fn cut_out(edit track: Track, run: [Round]) -> Series {
   track.cut.extend(run.filter(round => not round.stays).filter_map(round => round.own?.planned))
   is_endless = run[run.size - 1].ends_own
   if is_endless { track.is_tail_cut = true }
-  part_of(track.series, run.filter_map(round => round.own), if is_endless { track.tail } else { none })
+  part_of(
+    track.series,
+    run.filter_map(round => round.own),
+    if is_endless { track.tail } else { none },
+  )
 }
 
 // A new repeat takes the place of the single events that its meetings were chosen over.

@@ -16,7 +16,9 @@ pub fn Outline.of(calendar: [Series], window: Period, home: Str) -> Outline {
 }
 
 pub fn meetings_planned(calendar: [Series], window: Period, home: Str) -> List<Meeting> {
-  calendar.flat_map(series => zones.versions_at_home(series, window, home).filter_map(it => it.1.meeting()))
+  calendar.flat_map(
+    series => zones.versions_at_home(series, window, home).filter_map(it => it.1.meeting())
+  )
 }
 
 // Whether they have the same meetings. It's nearly always enough to leave out the series that both

@@ -1,5 +1,5 @@
-// A yes may be needed only because of how two dates were paired, and correcting can change that. The
-// calendar that canceled is then given a canceled event on the meeting's own day.
+// A yes may be needed only because of how two dates were paired, and correcting can change that.
+// The calendar that canceled is then given a canceled event on the meeting's own day.
 import ./changes { Change, Rewrite }
 import ./compare { Calendars, compare }
 import ./days { Period }
@@ -8,20 +8,26 @@ import ./home_time
 import ./series { Meeting, Series, single_event }
 import ./sides { Both, Side }
 
-// Takes one title's corrected events and open disputes. Returns the meetings for each side to cancel.
-pub fn needed(events: Calendars, open: [Dispute], period: Period, home: Str) -> Both<List<Meeting>> {
+// Takes one title's corrected events and open disputes. Returns the meetings for each side to
+// cancel.
+pub fn needed(
+  take events: Calendars,
+  open: [Dispute],
+  period: Period,
+  home: Str,
+) -> Both<List<Meeting>> {
   var waiting = marked(open, true)
   var found: Both<List<Meeting>> = Both { director: [], team: [] }
   while not waiting.is_empty() {
-    calendars: Calendars = Both {
-      director: events.director + found.director.map(it => canceled_event(it)),
-      team: events.team + found.team.map(it => canceled_event(it)),
-    }
-
-    unmarked = Set.of(marked(compare(home_time.converted(calendars, period, home), period).disputes, false))
+    unmarked =
+      Set.of(marked(compare(home_time.converted(events, period, home), period).disputes, false))
     lost = waiting.filter(it => unmarked.has(it))
     if lost.is_empty() { break }
-    for (side, meeting) in lost { found.of(side.other()).push(meeting) }
+    for (side, meeting) in lost {
+      found.of(side.other()).push(meeting)
+      events.of(side.other()).push(canceled_event(meeting))
+    }
+
     waiting.retain(it => not unmarked.has(it))
   }
 
@@ -29,11 +35,16 @@ pub fn needed(events: Calendars, open: [Dispute], period: Period, home: Str) -> 
 }
 
 fn marked(disputes: [Dispute], is_marked: Bool) -> List<(Side, Meeting)> {
-  disputes.flat_map(dispute => Side.all.filter(side => dispute.is_revival.of(side) == is_marked)
-    .filter_map(side => (side, try dispute.meeting(side))))
+  disputes.flat_map(
+    dispute => Side.all
+      .filter(side => dispute.is_revival.of(side) == is_marked)
+      .filter_map(side => (side, try dispute.meeting(side)))
+  )
 }
 
-fn canceled_event(meeting: Meeting) -> Series { Series { ..single_event(meeting), is_canceled: true } }
+fn canceled_event(meeting: Meeting) -> Series {
+  Series { ..single_event(meeting), is_canceled: true }
+}
 
 pub fn added_to(rewrite: Rewrite, meetings: [Meeting]) -> Rewrite {
   notes = meetings.map(meeting => Change.keep_canceled(meeting.day, meeting.day))

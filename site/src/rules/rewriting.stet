@@ -66,7 +66,12 @@ fn Work.new(goal: Goal, window: Period, wanted: Outline) -> Work {
   }
 
   tails = work.own.filter_map(track => track.tail)
-  work.wanted_tails = if are_alike(tails, wanted.after, window, goal.home) { tails } else { wanted.after }
+  work.wanted_tails = if are_alike(tails, wanted.after, window, goal.home) {
+    tails
+  } else {
+    wanted.after
+  }
+
   work.missing_tails = work.wanted_tails.filter(tail => not tails.has(tail))
   if goal.is_following { work.pair_later_dates(goal, window) }
   work
@@ -74,9 +79,11 @@ fn Work.new(goal: Goal, window: Period, wanted: Outline) -> Work {
 
 // Listing every meeting takes a while, and a year is nearly always enough to tell two apart.
 fn are_alike(own: [Series], other: [Series], window: Period, home: Str) -> Bool {
-  own == other or [window.widened(366), all_time].all(
-    span => Set.of(meetings_planned(own, span, home)) == Set.of(meetings_planned(other, span, home))
-  )
+  own == other
+    or [window.widened(366), all_time].all(
+      span => Set.of(meetings_planned(own, span, home))
+        == Set.of(meetings_planned(other, span, home))
+    )
 }
 
 // After the period, a meeting that has to go stands for whatever the other planned for that day.
@@ -87,9 +94,8 @@ fn Work.pair_later_dates(edit self, goal: Goal, window: Period) {
     :held(meeting, planned) = date.version else continue
     if @wanted.has(meeting) or not goal.follows(meeting) { continue }
     others = by_day.get(planned) else continue
-    @partners.get_or_insert(date.version, []).extend(
-      others.filter(it => it.meeting().map(held => goal.follows(held)) else true)
-    )
+    @partners.get_or_insert(date.version, [])
+      .extend(others.filter(it => it.meeting().map(held => goal.follows(held)) else true))
     if others.any(it => it is :canceled(_, _)) { @canceled_there.add(meeting) }
   }
 }
@@ -146,7 +152,10 @@ fn Work.change_dates(edit self) {
       for date in @own[index].remaining() {
         if @kept(date) is not none { continue }
         meeting = if is_usual { some(date.usual) } else { @replacement(date) }
-        if meeting is some(wanted) and @missing.has(wanted) and @replace(index, date, wanted) { continue }
+        if meeting is some(wanted) and @missing.has(wanted) and @replace(index, date, wanted) {
+          continue
+        }
+
         if not is_usual and date.meeting() is some(unwanted) { @drop(index, date, unwanted) }
       }
     }
@@ -167,6 +176,7 @@ fn Work.replace(edit self, index: Int, date: Date, meeting: Meeting) -> Bool {
     :held(before, _) => :move(before, meeting)
     else => :bring_back(date.usual.day, meeting)
   })
+
   true
 }
 

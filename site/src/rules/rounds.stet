@@ -19,7 +19,8 @@ pub data Round {
   starts_other: Bool = false,
 }
 
-// A round is none if the other repeat can't run through it. Without one, nothing replaces the dates.
+// A round is none if the other repeat can't run through it. Without one, nothing replaces the
+// dates.
 pub fn between(work: Work, own: Track?, other: Track?) -> List<Round?> {
   found = aligned(work, own?.dates else [], other?.dates else []).map(pair => {
     if pair.0 is some(date) and own is some(track) and track.cut.has(date.planned) { return none }
@@ -30,6 +31,7 @@ pub fn between(work: Work, own: Track?, other: Track?) -> List<Round?> {
       ((none, date), _) => other_alone(work, date else panic("a round has a date"))
     }
   })
+
   found + [endless(work, own, other)]
 }
 
@@ -57,9 +59,16 @@ fn aligned(work: Work, own: [Date], other: [Date]) -> List<(Date?, Date?)> {
     by_day[date.usual.day] = index
   }
 
-  partners = own.map(date => by_meeting.get(date.meeting()) else work.counterparts(date)
-    .filter_map(it => if it is :canceled(_, day) { by_day.get(day) } else { by_meeting.get(it.meeting()) })
-    .first())
+  partners = own.map(
+    date => by_meeting.get(date.meeting())
+      else work.counterparts(date)
+        .filter_map(it => if it is :canceled(_, day) {
+          by_day.get(day)
+        } else {
+          by_meeting.get(it.meeting())
+        })
+        .first()
+  )
   var claimed = Map<Int?, Int>()
   for index, partner in partners { claimed[partner] = index }
 
@@ -94,7 +103,9 @@ fn shared(work: Work, own: Date, other: Date, track: Track) -> Round? {
   }
 
   meeting = taken else kept
-  if meeting is some(held) and held != other.usual and move_to(track.series, held, work.home) is none {
+  if meeting is some(held)
+      and held != other.usual
+      and move_to(track.series, held, work.home) is none {
     return none
   }
 

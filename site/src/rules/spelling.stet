@@ -71,12 +71,14 @@ pub fn unified(calendars: Calendars) -> Calendars {
   }
 }
 
-// Undoes `unified` for a calendar that has been corrected since. An event that's still there is as it
-// was written and in its place. The others follow their title's events, and are spelled like them.
+// Undoes `unified` for a calendar that has been corrected since. An event that's still there is as
+// it was written and in its place. The others follow their title's events, and are spelled like
+// them.
 pub fn restored(corrected: [Series], written: [Series], spelled: [Series]) -> List<Series> {
   (was, is_now) = (SeriesSet.of(spelled), SeriesSet.of(corrected))
   indexes = List.filled_by(written.size, index => index)
-  staying = indexes.filter(index => is_now.has(spelled[index])).map(index => (index, written[index]))
+  staying =
+    indexes.filter(index => is_now.has(spelled[index])).map(index => (index, written[index]))
 
   namesakes = indexes.group_by(index => spelled[index].title)
   fresh = corrected.filter(series => not was.has(series)).map(series => {

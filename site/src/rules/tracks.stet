@@ -5,7 +5,8 @@ import ./dispute { Version }
 import ./series { Exception, Meeting, Series }
 import ./zones
 
-// `planned` is by the series' own clock. `usual` is the meeting if it were neither moved nor canceled.
+// `planned` is by the series' own clock. `usual` is the meeting if it were neither moved nor
+// canceled.
 pub data Date { planned: Day, version: Version, usual: Meeting }
 
 pub fn Date.meeting(self) -> Meeting? { @version.meeting() }
@@ -23,12 +24,13 @@ pub data Track {
 pub fn Track.of(series: Series, window: Period, home: Str) -> Track {
   written = zones.versions_at_home(series, window, home)
   plain = Series { ..series, exceptions: Map(), is_canceled: false }
-  usual = if plain == series { written } else { zones.versions_at_home(plain, window, home) }
+  usual = if plain == series { copy written } else { zones.versions_at_home(plain, window, home) }
   dates = List.filled_by(written.size, index => Date {
     planned: written[index].0,
     version: written[index].1,
     usual: usual[index].1.meeting() else panic("a plain series holds each of its dates"),
   })
+
   Track { series, dates, tail: clipping.after(series, window.last) }
 }
 
@@ -50,7 +52,9 @@ pub fn move_to(series: Series, meeting: Meeting, home: Str) -> Exception? {
   if zones.meeting_in(there, zone, home) == meeting { :move(there.day, there.slot) } else { none }
 }
 
-pub fn Track.is_live_repeat(self) -> Bool { @series.repeat is not :once and not @series.is_canceled }
+pub fn Track.is_live_repeat(self) -> Bool {
+  @series.repeat is not :once and not @series.is_canceled
+}
 
 pub fn Track.remaining(self) -> List<Date> { @dates.filter(date => not @cut.has(date.planned)) }
 

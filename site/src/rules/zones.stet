@@ -63,7 +63,8 @@ fn local_version(series: Series, planned: Day, from: Zone, to: Zone) -> Version?
   }
 }
 
-// Returns what a series says about each date that it plans in a window. It loads its zone just once.
+// Returns what a series says about each date that it plans in a window. It loads its zone just
+// once.
 pub fn versions_at_home(series: Series, window: Period, home: Str) -> List<(Day, Version)> {
   dates = series.planned_days(window)
   name = series.zone else return dates.map(day => (day, Version.of(series, day)))

@@ -47,7 +47,9 @@ view Following(title: Text) {
     <strong>{title}</strong>
     <div class="segmented">
       for index, follower in followers key index {
-        <button aria-pressed={follower == @current} on.click={choose(follower)}>{label(follower)}</button>
+        <button aria-pressed={follower == @current} on.click={choose(follower)}>
+          {label(follower)}
+        </button>
       }
     </div>
     if @refused is some(side) {

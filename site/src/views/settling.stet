@@ -45,7 +45,12 @@ action choose(choice: Choice) {
   revived = revivals_by(choice)
   dates = words.list(revived.map(it => words.full_date(it.held)))
   canceled = words.list(revived.map(it => words.date_in(desk.period, it.canceled)))
-  origin = if revived.all(it => it.held == it.canceled) { "" } else { " stands for {canceled}, which" }
+  origin = if revived.all(it => it.held == it.canceled) {
+    ""
+  } else {
+    " stands for {canceled}, which"
+  }
+
   detail = "“{selection.dispute.title}” on {dates}{origin} is canceled in one of the calendars. It would be held in the merged one."
   if await dialog.confirm(
     "Bring back a canceled meeting?",
