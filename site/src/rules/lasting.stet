@@ -12,28 +12,24 @@ import ./zones
 // It takes this many dates to tell a repeat that's written date by date.
 const fewest_listed = 3
 
-// A repeat that could be started, and what a stretch of it has to gain to be worth it.
-data Pattern { track: Track, least_gain: Int }
-
-// One of the calendar's repeats to end, by its index, and a pattern to start.
-data Attempt { own: Int?, pattern: Pattern? }
+// One of the calendar's repeats to end, by its index, and a repeat to start. A stretch has to gain
+// so much to be worth it.
+data Attempt { own: Int? = none, pattern: Track? = none, least_gain: Int = 2 }
 
 pub fn write(edit work: Work, goal: Goal, window: Period) {
   for index in 0..work.own.size { undo_moves(edit work, index) }
-  patterns = patterns_for(work, goal, window)
+  starts = starts_for(work, goal, window)
   losing =
     List.filled_by(work.own.size, index => index).filter(index => loses_some(work, work.own[index]))
-  make(edit work, losing.flat_map(own => patterns.map(pattern => Attempt { own, pattern })))
+  make(edit work, losing.flat_map(own => starts.map(start => Attempt { ..start, own })))
 
   work.to_move = Set.of(
     work.own
       .filter(track => track.is_live_repeat())
       .flat_map(track => track.remaining().filter_map(date => work.replacement(date)))
   )
-  make(edit work, patterns
-    .filter(it => not it.track.series.is_canceled)
-    .map(pattern => Attempt { own: none, pattern }))
-  make(edit work, losing.map(own => Attempt { own, pattern: none }))
+  make(edit work, starts.filter(it => it.pattern is some(track) and track.is_live_repeat()))
+  make(edit work, losing.map(own => Attempt { own }))
 }
 
 // A repeat that was shifted date by date only has to lose those moves.
@@ -78,7 +74,7 @@ fn loses_some(work: Work, track: Track) -> Bool {
 }
 
 // The other calendar's repeats come first. It may also have written one date by date.
-fn patterns_for(work: Work, goal: Goal, window: Period) -> List<Pattern> {
+fn starts_for(work: Work, goal: Goal, window: Period) -> List<Attempt> {
   zone = goal.own().first_where(series => series.repeat is not :once)?.zone else none
   meetings = goal.kept.keys().filter(meeting => work.missing.has(meeting))
   fitted = fitting.propose(
@@ -86,8 +82,8 @@ fn patterns_for(work: Work, goal: Goal, window: Period) -> List<Pattern> {
   )
   written = goal.other().map(series => (series, 2))
     + fitted.map(series => (with_real_skips(Series { ..series, zone }, goal), fewest_listed))
-  written.filter(it => it.0.repeat is not :once).map(((series, least_gain)) => Pattern {
-    track: Track.of(series, window, goal.home),
+  written.filter(it => it.0.repeat is not :once).map(((series, least_gain)) => Attempt {
+    pattern: Track.of(series, window, goal.home),
     least_gain,
   })
 }
@@ -119,18 +115,18 @@ fn links(run: [Round]) -> Int {
 }
 
 fn runs(work: Work, attempt: Attempt) -> List<List<Round>> {
-  all = rounds.between(work, attempt.own.map(index => work.own[index]), attempt.pattern?.track)
+  all = rounds.between(work, attempt.own.map(index => work.own[index]), attempt.pattern)
   rounds.stretches(all).filter(run => is_lasting(work, attempt, run))
 }
 
 fn is_lasting(work: Work, attempt: Attempt, run: [Round]) -> Bool {
-  pattern = attempt.pattern else return gain(run) >= 2
+  pattern = attempt.pattern else return gain(run) >= attempt.least_gain
   ends_own = run.any(round => round.ends_own or (round.own is some(date) and work.loses(date)))
   is_endless = run[run.size - 1].starts_other
-  gain(run) >= pattern.least_gain
+  gain(run) >= attempt.least_gain
     and (is_endless or run.count(round => round.other is not none) >= 2)
     and (ends_own or attempt.own is none)
-    and (is_endless or links(run) > 0 or not pattern.track.series.is_canceled)
+    and (is_endless or links(run) > 0 or not pattern.series.is_canceled)
 }
 
 fn apply(edit work: Work, attempt: Attempt, run: [Round]) {
@@ -140,10 +136,10 @@ fn apply(edit work: Work, attempt: Attempt, run: [Round]) {
     none => remove_single_events(edit work, run)
   }
 
-  after = attempt.pattern.map(pattern => started(pattern.track, run, work.home))
+  after = attempt.pattern.map(pattern => started(pattern, run, work.home))
   if after is some(series) { work.added.push(series) }
   if run[run.size - 1].starts_other and attempt.pattern is some(pattern) {
-    work.missing_tails.retain(tail => pattern.track.tail != tail)
+    work.missing_tails.retain(tail => pattern.tail != tail)
   }
 
   for round in run {
