@@ -2,6 +2,7 @@ import ../helpers { Sketch, day, hour, moving, period, skipping, weekly }
 import ./changes { Lasting }
 import ./choices { Choice, Scope, Selection }
 import ./compare { Comparison }
+import ./days { Period }
 import ./home_time
 import ./merge
 import ./repeat { Repeat }
@@ -25,7 +26,12 @@ fn Case.new(director: List<Series>, team: List<Series>) -> Case {
 }
 
 fn Case.corrected(self) -> Both<Correction> {
-  correct(@calendars, half_year, home, @comparison.disputes, @choices, @followers)
+  correct(@calendars, Decisions {
+    period: half_year,
+    home,
+    choices: @choices,
+    followers: @followers,
+  })
 }
 
 // Settles the dispute that's dated by a day, and says yes if it's just that one.

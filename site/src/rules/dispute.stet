@@ -62,7 +62,20 @@ pub data Dispute is Json {
 
 pub fn Dispute.meeting(self, side: Side) -> Meeting? { @versions.of(side).meeting() }
 
-pub fn Dispute.meetings(self) -> List<Meeting> { Side.all.filter_map(side => @meeting(side)) }
+pub fn Dispute.meetings(self) -> List<Meeting> {
+  claim every meeting: Meeting { result.has(meeting) == @has(meeting) }
+
+  Side.all.filter_map(side => @meeting(side))
+}
+
+pub spec fn Dispute.has(self, meeting: Meeting) -> Bool {
+  @meeting(:director) == meeting or @meeting(:team) == meeting
+}
+
+pub fn Dispute.has_one_title(self) -> Bool {
+  (@meeting(:director)?.title else @title) == @title
+    and (@meeting(:team)?.title else @title) == @title
+}
 
 // Whether it has the title of its first version.
 pub fn Dispute.has_own_title(self) -> Bool {
@@ -71,6 +84,10 @@ pub fn Dispute.has_own_title(self) -> Bool {
 
 // Returns the days that its meetings are held on, planned for or canceled on.
 pub fn Dispute.dates(self) -> List<Day> {
+  claim every side: Side {
+    if @meeting(side) is some(meeting) { result.has(meeting.day) }
+  }
+
   Both { director, team } = @versions
   [director.planned(), director.meeting()?.day, team.planned(), team.meeting()?.day].filter_map(
     it => it

@@ -1,11 +1,13 @@
 // After the period, one calendar may take the other's meetings of a title in place of its own.
-import ./compare { Calendars, compare }
+import ./compare { Calendars, cancels, compare }
 import ./days { Day, Period }
-import ./dispute { Dispute }
-import ./home_time
-import ./series { Series }
+import ./dispute { Dispute, Version, says }
+import ./home_time { holds_at_home, says_at_home }
+import ./series { Meeting, Series, produces }
 import ./sides { Side }
 import ./spelling
+import ./workspace { ComparedPeriod }
+import ./zones { max_days_apart }
 
 // Which calendar follows the other, by the key of a title.
 pub type Followers = Map<Text, Side>
@@ -28,31 +30,144 @@ const days_at_once = 3653
 
 // Takes one title's events. Returns the disputes, as a longer period would show them, over the
 // other calendar's later meetings that would need a yes from the follower.
-pub fn held_back(calendars: Calendars, follower: Side, period: Period, home: Str) -> List<Dispute> {
+pub fn held_back(
+  calendars: Calendars,
+  follower: Side,
+  period: ComparedPeriod,
+  home: Str,
+) -> List<Dispute> {
+  claim every meeting: Meeting {
+    if meeting.day > period.last and would_revive(calendars, follower, meeting, home) {
+      any dispute in result { dispute.meeting(follower.other()) == meeting }
+    }
+  }
+
+  claim if cancels_nothing(calendars.of(follower)) { result.is_empty() }
+
+  compared = spans(calendars, follower, period)
+  prove every meeting: Meeting {
+    if meeting.day > period.last and would_revive(calendars, follower, meeting, home) {
+      any span in compared { span.has(meeting.day) }
+    }
+  } by {
+    prove any series in calendars.of(follower) {
+      any day: Day {
+        series.cancels(day) and (day - meeting.day).abs() <= max_days_apart
+      }
+    }
+  }
+
+  marked = compared.flat_map(span => marked_in(calendars, follower, span, home))
+  marked.filter(it => it.meeting(follower.other()) is some(meeting) and meeting.day > period.last)
+}
+
+pub spec fn cancels_nothing(calendar: [Series]) -> Bool {
+  every series in calendar {
+    every day: Day { not series.cancels(day) }
+  }
+}
+
+// Whether only the other calendar holds a meeting, on a day that only the follower cancels.
+pub spec fn would_revive(
+  calendars: Calendars,
+  follower: Side,
+  meeting: Meeting,
+  home: Str,
+) -> Bool {
+  (own, other) = (calendars.of(follower), calendars.of(follower.other()))
+  canceled = Version.canceled(meeting.title, meeting.day)
+  holds_at_home(other, meeting, home)
+    and not holds_at_home(own, meeting, home)
+    and says_at_home(own, canceled, home)
+    and not says_at_home(other, canceled, home)
+}
+
+fn marked_in(calendars: Calendars, follower: Side, span: Period, home: Str) -> List<Dispute> {
+  claim every meeting: Meeting {
+    if span.has(meeting.day) and would_revive(calendars, follower, meeting, home) {
+      any dispute in result { dispute.meeting(follower.other()) == meeting }
+    }
+  }
+
+  local = home_time.converted(calendars, span, home)
+  proof home_time.means_the_same(local.director, calendars.director, span, home)
+  proof home_time.means_the_same(local.team, calendars.team, span, home)
   leader = follower.other()
-  spans(calendars, follower, period).flat_map(span => {
-    disputes = compare(home_time.converted(calendars, span, home), span).disputes
-    disputes.filter(
-      dispute => dispute.is_revival.of(leader)
-        and dispute.meeting(leader) is some(meeting)
-        and meeting.day > period.last
-    )
-  })
+  disputes = compare(local, span).disputes
+  prove every meeting: Meeting {
+    if span.has(meeting.day) and would_revive(calendars, follower, meeting, home) {
+      any dispute in disputes {
+        dispute.meeting(leader) == meeting and dispute.is_revival.of(leader)
+      }
+    }
+  } by {
+    prove produces(local.of(leader), meeting) and not produces(local.of(follower), meeting)
+    prove says(local.of(follower), :canceled(meeting.title, meeting.day))
+    prove not says(local.of(leader), :canceled(meeting.title, meeting.day))
+    prove cancels(local.of(follower), meeting.title, meeting.day)
+    prove not cancels(local.of(leader), meeting.title, meeting.day)
+    prove any dispute in disputes { dispute.meeting(leader) == meeting }
+  }
+
+  disputes.filter(dispute => dispute.is_revival.of(leader))
 }
 
 // The first span takes in the period, so that a change of day is read as it is there.
-fn spans(calendars: Calendars, follower: Side, period: Period) -> List<Period> {
-  canceled = calendars.of(follower).flat_map(series => canceled_days(series))
-  if canceled.is_empty() { return [] }
+fn spans(calendars: Calendars, follower: Side, period: ComparedPeriod) -> List<Period> {
+  claim every series in calendars.of(follower) {
+    every canceled: Day {
+      every day: Day {
+        if series.cancels(canceled)
+            and day > period.last
+            and (canceled - day).abs() <= max_days_apart {
+          any span in result { span.has(day) }
+        }
+      }
+    }
+  }
+
+  claim if cancels_nothing(calendars.of(follower)) { result.is_empty() }
+
+  dropped = calendars.of(follower).flat_map(series => canceled_days(series))
+  if dropped.is_empty() { return [] }
+  prove calendars.of(follower).any(series => series.cancels(dropped[0]))
   moved = calendars.of(follower.other()).flat_map(series => series.moved_days())
-  near = (canceled + moved).filter(day => day >= period.last - margin)
-  near.group_by(day => max(day - period.last, 0) / days_at_once).map((decade, dates) => {
-    span = Period { first: dates[0], last: dates[0] }.with_days(dates).widened(margin)
-    if decade == 0 { Period { ..span, first: period.first } } else { span }
-  })
+  near = (dropped + moved).filter(day => day >= period.last - margin)
+  prove every series in calendars.of(follower) {
+    every day: Day {
+      if series.cancels(day) and day >= period.last - margin { near.has(day) }
+    }
+  }
+
+  spans_over(near, period)
+}
+
+fn spans_over(dates: [Day], period: ComparedPeriod) -> List<Period> {
+  claim every day in dates {
+    any span in result { reaches(span, day, period) }
+  }
+
+  decades = dates.group_by(day => max(day - period.last, 0) / days_at_once)
+  prove every day in dates { decades[max(day - period.last, 0) / days_at_once].has(day) }
+  decades.keys().map(decade => span_of(decades[decade], period, decade == 0))
+}
+
+fn span_of(dates: [Day], period: ComparedPeriod, is_first: Bool) -> Period {
+  claim every day in dates { reaches(result, day, period) }
+
+  span = Period { first: dates[0], last: dates[0] }.with_days(dates).widened(margin)
+  if is_first { Period { ..span, first: period.first } } else { span }
+}
+
+// Whether a span has each day after the period that could be this one in another zone.
+spec fn reaches(span: Period, day: Day, period: Period) -> Bool {
+  span.first <= max(day - max_days_apart, period.last + 1)
+    and min(day + max_days_apart, days.latest) <= span.last
 }
 
 fn canceled_days(series: Series) -> List<Day> {
+  claim every day: Day { result.has(day) == series.cancels(day) }
+
   if series.is_canceled { return series.planned_days(days.all_time) }
   series.exceptions.keys().filter(day => series.cancels(day))
 }

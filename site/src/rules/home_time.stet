@@ -94,7 +94,7 @@ pub proof fn means_the_same(local: [Series], calendar: [Series], period: Period,
 }
 
 // Whether a window has every date that could be this day in another zone.
-spec fn surrounds(window: Period, day: Day) -> Bool {
+pub spec fn surrounds(window: Period, day: Day) -> Bool {
   window.first <= max(day - max_days_apart, days.earliest)
     and min(day + max_days_apart, days.latest) <= window.last
 }

@@ -5,6 +5,7 @@ import ./compare { Calendars, compare }
 import ./days { Period }
 import ./dispute { Dispute }
 import ./home_time
+import ./outline { meets }
 import ./series { Meeting, Series, single_event }
 import ./sides { Both, Side }
 
@@ -47,6 +48,12 @@ fn canceled_event(meeting: Meeting) -> Series {
 }
 
 pub fn added_to(rewrite: Rewrite, meetings: [Meeting]) -> Rewrite {
+  claim every meeting: Meeting {
+    every home: Text {
+      meets(result.events, meeting, home) == meets(rewrite.events, meeting, home)
+    }
+  }
+
   notes = meetings.map(meeting => Change.keep_canceled(meeting.day, meeting.day))
   Rewrite {
     events: rewrite.events + meetings.map(meeting => canceled_event(meeting)),

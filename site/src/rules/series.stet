@@ -80,6 +80,8 @@ pub fn Series.cancels(self, day: Day) -> Bool {
 
 // Returns the days that its dates are moved from, and those that they're moved to.
 pub fn Series.moved_days(self) -> List<Day> {
+  claim every planned, exception in @exceptions { exception == :skip or result.has(planned) }
+
   @exceptions.keys().flat_map(planned => match @exceptions[planned] {
     :move(day, _) => [planned, day]
     :skip => []
@@ -145,6 +147,8 @@ pub fn single_event(meeting: Meeting) -> Series {
 pub type SeriesSet { by_start: Map<(Text, Day), List<Series>> }
 
 pub fn SeriesSet.of(calendar: [Series]) -> SeriesSet {
+  claim every series: Series { result.has(series) == calendar.has(series) }
+
   SeriesSet { by_start: calendar.group_by(series => (copy series.title, series.first)) }
 }
 

@@ -71,24 +71,100 @@ pub fn unified(calendars: Calendars) -> Calendars {
   }
 }
 
+// Whether two calendars differ at most in spelling, in order, and in how often an event is written.
+pub spec fn is_respelled(before: [Series], after: [Series]) -> Bool {
+  (every a in before {
+    any b in after { says_the_same(a, b) }
+  })
+    and every b in after {
+      any a in before { says_the_same(a, b) }
+    }
+}
+
 // Undoes `unified` for a calendar that has been corrected since. An event that's still there is as
 // it was written and in its place. The others follow their title's events, and are spelled like
 // them.
 pub fn restored(corrected: [Series], written: [Series], spelled: [Series]) -> List<Series> {
-  (was, is_now) = (SeriesSet.of(spelled), SeriesSet.of(corrected))
-  indexes = List.filled_by(written.size, index => index)
-  staying =
-    indexes.filter(index => is_now.has(spelled[index])).map(index => (index, written[index]))
+  proved require written.size == spelled.size
+    and every index in 0..written.size { says_the_same(written[index], spelled[index]) }
+  claim is_respelled(corrected, result)
 
-  namesakes = indexes.group_by(index => spelled[index].title)
+  (was, is_now) = (SeriesSet.of(spelled), SeriesSet.of(corrected))
+  staying = as_written(corrected, written, spelled)
+  namesakes = List.filled_by(written.size, index => index).group_by(index => spelled[index].title)
   fresh = corrected.filter(series => not was.has(series)).map(series => {
     own = namesakes.get(series.title) else []
     models = own.sorted_by(index => is_now.has(spelled[index])).map(index => written[index])
-    Respelling { titles, places } = Respelling.among(models + [series])
-    (own.last() else written.size, respelled(series, titles, places))
+    (own.last() else written.size, spelled_like(series, models))
   })
 
-  (staying + fresh).sorted_by(pair => pair.0).map(pair => pair.1)
+  prove every series in corrected {
+    if not was.has(series) {
+      any pair in fresh { says_the_same(series, pair.1) }
+    }
+  }
+
+  prove every pair in fresh {
+    any series in corrected { says_the_same(series, pair.1) }
+  }
+
+  in_order(staying + fresh)
+}
+
+// Returns the events that are still there, with their positions.
+fn as_written(corrected: [Series], written: [Series], spelled: [Series]) -> List<(Int, Series)> {
+  proved require written.size == spelled.size
+    and every index in 0..written.size { says_the_same(written[index], spelled[index]) }
+  claim every series in corrected {
+    if spelled.has(series) {
+      any pair in result { says_the_same(series, pair.1) }
+    }
+  }
+
+  claim every pair in result {
+    any series in corrected { says_the_same(series, pair.1) }
+  }
+
+  is_now = SeriesSet.of(corrected)
+  var found = List<(Int, Series)>()
+  for index, event in written {
+    invariant every series in corrected {
+      if spelled[..index].has(series) {
+        any pair in found { says_the_same(series, pair.1) }
+      }
+    }
+
+    invariant every pair in found {
+      any series in corrected { says_the_same(series, pair.1) }
+    }
+
+    prove every series in corrected {
+      if spelled[index] == series { says_the_same(series, event) and is_now.has(spelled[index]) }
+    }
+
+    if is_now.has(spelled[index]) { found.push((index, event)) }
+  }
+
+  found
+}
+
+fn in_order(placed: [(Int, Series)]) -> List<Series> {
+  claim every pair in placed {
+    any series in result { identical(series, pair.1) }
+  }
+
+  claim every series in result {
+    any pair in placed { identical(series, pair.1) }
+  }
+
+  placed.sorted_by(pair => pair.0).map(pair => pair.1)
+}
+
+fn spelled_like(series: Series, models: [Series]) -> Series {
+  claim says_the_same(series, result)
+
+  Respelling { titles, places } = Respelling.among(models + [series])
+  respelled(series, titles, places)
 }
 
 spec fn is_spelled_first(series: Series, all: [Series]) -> Bool {

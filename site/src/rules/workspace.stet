@@ -2,7 +2,7 @@
 import json { Json }
 import ./choices { Choices }
 import ./compare { Calendars, Comparison, compare, is_canceled_in, stands }
-import ./correction { correct }
+import ./correction { Decisions, correct }
 import ./days { Day, Period }
 import ./dispute { Dispute, says }
 import ./following { Followers, events_named }
@@ -41,6 +41,9 @@ pub fn Workspace.blank(today: Day) -> Workspace {
 }
 
 pub fn Workspace.set_period(edit self, period: ComparedPeriod) {
+  claim @period == period and identical(@calendars, old @calendars)
+  claim if period == old @period { @followers == old @followers } else { @followers.is_empty() }
+
   if period != @period { @followers.clear() }
   @period = period
 }
@@ -68,6 +71,12 @@ pub fn Workspace.set_calendar(edit self, side: Side, take calendar: List<Series>
   spec was = spelling.unified(old @calendars)
   claim identical(@calendars.of(side), old calendar) and @period == old @period
   claim identical(@calendars.of(side.other()), old @calendars.of(side.other()))
+
+  // A calendar goes on following for just those titles whose events are as they were.
+  claim every name: Text {
+    is_same = events_named(old @calendars.of(side), name) == events_named(old calendar, name)
+    @followers.get(name) == if is_same { (old @followers).get(name) } else { none }
+  }
 
   // No yes outlives its cancellation.
   claim every dispute: Dispute {
@@ -141,8 +150,18 @@ pub fn Workspace.set_calendar(edit self, side: Side, take calendar: List<Series>
 
 // Replaces both calendars with the corrected ones. Whatever still differs is open.
 pub fn Workspace.apply_corrections(edit self, home: Str) {
-  disputes = comparison_of(@calendars, @period, home).disputes
-  corrected = correct(@calendars, @period, home, disputes, @choices, @followers)
+  claim @period == old @period and @followers.is_empty()
+  claim every dispute in comparison_of(@calendars, @period, home).disputes {
+    @choices.get(dispute) is none
+  }
+
+  corrected = correct(@calendars, Decisions {
+    period: @period,
+    home,
+    choices: @choices,
+    followers: @followers,
+  })
+
   @set_calendar(:director, corrected.director.calendar, home)
   @set_calendar(:team, corrected.team.calendar, home)
   @choices.forget(Set.of(comparison_of(@calendars, @period, home).disputes))

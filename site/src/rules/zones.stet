@@ -66,6 +66,16 @@ fn local_version(series: Series, planned: Day, from: Zone, to: Zone) -> Version?
 // Returns what a series says about each date that it plans in a window. It loads its zone just
 // once.
 pub fn versions_at_home(series: Series, window: Period, home: Str) -> List<(Day, Version)> {
+  claim every found in result {
+    window.has(found.0) and version_at_home(series, found.0, home) == found.1
+  }
+
+  claim every day: Day {
+    if window.has(day) and version_at_home(series, day, home) is some(version) {
+      result.has((day, version))
+    }
+  }
+
   dates = series.planned_days(window)
   name = series.zone else return dates.map(day => (day, Version.of(series, day)))
   if dates.is_empty() { return [] }

@@ -5,16 +5,18 @@ import widgets/toasts
 import ../desk
 import ../formats/ics_writer
 import ../formats/instructions
-import ../rules/correction { correct }
+import ../rules/correction { Decisions, correct }
 import ../rules/sides { Side }
 import ./afterwards { Afterwards }
 import ./copying { copy_to_clipboard }
 import ./event_card { EventCard }
 
-live corrections = correct(
-  desk.calendars, desk.period, desk.home_zone, desk.comparison.disputes, desk.choices,
-  desk.followers,
-)
+live corrections = correct(desk.calendars, Decisions {
+  period: desk.period,
+  home: desk.home_zone,
+  choices: desk.choices,
+  followers: desk.followers,
+})
 
 fn apply() {
   desk.apply_corrections()
