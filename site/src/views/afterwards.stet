@@ -7,7 +7,11 @@ import ../rules/workspace { differing_later }
 
 pub view Afterwards() {
   live differing = desk.subjects.filter(it => not it.disputes.is_empty()).map(it => it.title)
-  live titles = differing_later(@differing, desk.calendars, desk.period, desk.home_zone)
+  live later = Set.of(differing_later(@differing, desk.calendars, desk.period, desk.home_zone))
+
+  // A choice may have come just after another tab changed the period, and mustn't go unseen.
+  live titles =
+    @differing.filter(title => @later.has(title) or desk.followers.has(spelling.key(title)))
 
   if not @titles.is_empty() {
     <section class="card afterwards">
