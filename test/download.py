@@ -1,7 +1,7 @@
 #!/usr/bin/env python3
-"""A pasted calendar's download holds just its meetings, as python-dateutil expands them.
+"""A pasted calendar's downloads hold just its meetings, as python-dateutil expands them.
 
-The page's code reads, converts, merges and writes each generated calendar. It has no part in
+The page's code reads, converts, merges, corrects and writes each generated calendar. It has no part in
 working out what's expected, or in reading the download. Pass a number to try another seed.
 """
 import json
@@ -10,7 +10,7 @@ import random
 import re
 import subprocess
 import sys
-from collections import namedtuple
+from collections import Counter, namedtuple
 from datetime import datetime, timedelta
 from zoneinfo import ZoneInfo
 
@@ -28,6 +28,9 @@ from support import strict_reader
 HOME = ZoneInfo("Europe/London")
 FIRST, END = datetime(2027, 1, 1), datetime(2029, 1, 1)
 
+# A corrected calendar is checked up to here.
+HORIZON = datetime(2030, 6, 1)
+
 WEEKDAYS = ["MO", "TU", "WE", "TH", "FR", "SA", "SU"]
 ZONES = [None, None, None, "America/New_York", "Pacific/Auckland", "Pacific/Honolulu"]
 
@@ -36,6 +39,9 @@ FORMS = [
     "FREQ=DAILY", r"WEEKLY;INTERVAL=2;BYDAY=\w\w,", "BYMONTHDAY=31", "BYMONTHDAY=-1", "BYDAY=5",
     "BYDAY=-1", "BYSETPOS=1", "BYSETPOS=-1", "EXDATE:", "EXDATE;VALUE=DATE", "RECURRENCE-ID:",
     "RECURRENCE-ID;VALUE=DATE", "\r\n ",
+]
+CORRECTED_FORMS = [
+    "BYMONTHDAY=15,-1", "EXDATE;TZID=", "RECURRENCE-ID;TZID=", r"UNTIL=\w+Z", r"INTERVAL=1;[^\r]*WKST=..\r",
 ]
 
 Meeting = namedtuple("Meeting", "start minutes title place")
@@ -108,7 +114,7 @@ def any_series(uid):
     rule += rng.choice(["", f";COUNT={rng.randint(1, 30)}", f";UNTIL={last}"])
 
     held, skips, moves = [], [], []
-    starts = rrulestr(rule, dtstart=usual.start).between(usual.start, END + timedelta(30), inc=True)
+    starts = rrulestr(rule, dtstart=usual.start).between(usual.start, HORIZON + timedelta(30), inc=True)
     for start in starts:
         planned, chance = usual._replace(start=start), rng.random()
         if chance < 0.05:
@@ -126,7 +132,7 @@ def any_series(uid):
 def any_calendar():
     series = [any_series(uid) for uid in range(3)]
     text = "".join(f"{line}\r\n" for lines, _ in series for line in lines)
-    return text, {meeting for _, held in series for meeting in held if FIRST <= meeting.start < END}
+    return text, [meeting for _, held in series for meeting in held if meeting.start < HORIZON]
 
 
 calendars = [any_calendar() for _ in range(500)]
@@ -134,11 +140,28 @@ downloads = json.loads(subprocess.check_output(
     ["stet", "run", "harness/download.stet"],
     input=json.dumps([pasted for pasted, _ in calendars]).encode(),
 ))
-for (pasted, expected), download in zip(calendars, downloads, strict=True):
-    found = strict_reader.meetings(download)
+
+
+def check(pasted, found, expected):
     assert found == sorted(expected), (
-        f"{pasted}\nlost {expected - set(found)}\nadded {set(found) - expected}"
+        f"{pasted}\nlost {Counter(expected) - Counter(found)}\n"
+        f"added {Counter(found) - Counter(expected)}"
     )
+
+
+for (pasted, whole), (merged, director, team) in zip(calendars, downloads, strict=True):
+    compared = {meeting for meeting in whole if FIRST <= meeting.start < END}
+    check(pasted, strict_reader.meetings(merged), compared)
+    check(pasted, strict_reader.meetings_before(HORIZON, director, HOME), whole)
+    titles = {meeting.title for meeting in compared}
+    followed = {meeting for meeting in whole if meeting.start >= FIRST and meeting.title in titles}
+
+    # A meeting that two dates were moved to may be copied once or twice.
+    copied = Counter(strict_reader.meetings_before(HORIZON, team, HOME))
+    check(pasted, sorted(copied), followed)
+    assert copied <= Counter(whole), f"{pasted}\ndoubled {copied - Counter(whole)}"
 for form in FORMS:
-    assert any(re.search(form, download) for download in downloads), f"no download has {form!r}"
-print(f"{sum(len(expected) for _, expected in calendars)} meetings are in their downloads.")
+    assert any(re.search(form, merged) for merged, _, _ in downloads), f"no download has {form!r}"
+for form in CORRECTED_FORMS:
+    assert any(re.search(form, team) for _, _, team in downloads), f"no corrected one has {form!r}"
+print(f"{sum(len(whole) for _, whole in calendars)} meetings are in their downloads.")
