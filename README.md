@@ -55,30 +55,44 @@ They take these as definitions, which are only tested:
 - A repeat (`Repeat.falls_on`, `Series.meeting_for`) and a time in another zone (`zones.version_at_home`), against dates worked out by hand and against Python's dateutil and zoneinfo.
 - The same name (`spelling.key`), a cancellation, a scope and a choice, against cases worked out by hand.
 
-They say nothing of a call that panics. All that comes before and after is only tested too: reading and writing text and .ics, the form, saving, and what's drawn. test/download.py takes 500 generated .ics calendars from reading to writing, reads each download with a strict reader of its own, and has dateutil expand both ends. No calendar app has been tried.
+They say nothing of a call that panics. All that comes before and after is only tested too: reading and writing text and .ics, the form, saving, and what's drawn. test/download.py takes 500 generated .ics calendars from reading to writing, merged and corrected, reads each download with a strict reader of its own, and has dateutil expand both ends. No calendar app has been tried.
 
 ## Correcting each calendar
 
-A corrected calendar is the whole calendar with the choices made in it. Three rules must hold:
+A corrected calendar is the whole calendar with the choices made in it. A settled date has just the chosen meetings, even where its difference reaches outside the period, and an open date keeps the calendar's own meeting or cancellation. Only the choices for the period's differences count.
 
-- Once all is settled, both corrected calendars have exactly the merged meetings within the period.
-- Correcting changes no meeting, however early or late, unless its date was settled or its calendar follows the other.
-- Correcting never brings back a canceled meeting without a yes.
+**Once all is settled, both corrected calendars have exactly the merged meetings within the period.** That's proved.
 
-How it's written:
+**Correcting changes no meeting, however early or late, unless its date was settled or its calendar follows.** That's proved too, and so is that a settled date has just what was chosen.
 
-- A settled date has just the chosen meetings, even where its difference reaches outside the period. An open date keeps the calendar's own meeting or cancellation.
-- Endless repeats stay endless, a repeat from another zone keeps that zone, and an event that no choice affects stays as written.
-- A change to one date is a skip or a move. A lasting change ends the repeat and starts another, and is one line of the list, which names its exceptions.
-- A meeting that's dropped because the other calendar canceled it is written as canceled.
+**Correcting never brings back a canceled meeting without a yes.** It's proved that each new meeting was either chosen, which takes a yes if it's marked, or comes from following. It's proved that following adds none on a day that only the follower cancels. That it adds none that was moved from such a day, or that stands for one through a change of day, is only tested.
 
-**After the period,** each calendar keeps its own meetings. For a series that differs both in the period and in the year after it, one calendar may follow the other instead.
+These proofs are about meetings, apart from their spelling. The search for a short way to write them isn't proved: its answer is checked on every call, over all dates, and a wrong one would be replaced by single events in and around the period. That a difference has just one title is checked on every call too. The rest of this section is only tested, except where it says otherwise.
 
-- The follower gets the other's meetings of that title after the period, however far they run. A meeting that's part of a difference in the period goes by that difference's choice.
-- A date that the follower canceled stays canceled, also through a change of day, and its list names it. So a calendar that has a canceled endless repeat of that title can't follow.
-- The choice is saved and can be undone. It's forgotten if the period or an event of that title changes.
+### How it's written
 
-**Apply to both** replaces the page's calendars with the corrected ones, as one step for Undo. Settled dates then agree. Open ones stay open, and one that needed a yes still does.
+- Endless repeats stay endless, and an event that no choice affects stays as written.
+- A change to one date is a skip or a move in its repeat. A dropped single event is deleted, and a meeting that's dropped because the other calendar canceled it is written as canceled.
+- A lasting change ends the repeat and starts another, and the old one resumes after it. It takes two dates, or three if the other calendar lists them one by one.
+- A lasting change is one line of the list, which names its exceptions. An odd date at either end has a line of its own, and more than three open or rejected dates in a row split it in two.
+- A cancellation inside a change of day is written on the new day.
+- A repeat from another zone keeps that zone, in the download too, and so does one that's taken from the other calendar. The list gives single dates by the clock at home.
+- The download has no guests or notes, and its UIDs are new, so an app will add its events beside the old ones. A monthly repeat that one RRULE can't express, such as the 15th and the last weekday, is several events there.
+
+### After the period
+
+Each calendar keeps its own meetings. For a series that differs both in the period and in the year after it, one calendar may follow the other instead.
+
+- The follower gets the other's meetings of that title after the period, in place of its own, however far they run. It's proved that it gets no others, and that it gets them all if it cancels no date of that title. A meeting that's part of a difference in the period goes by that difference's choice.
+- A date that the follower canceled stays canceled. The meeting that it holds back is the one that would need a yes if the period ran on that far, and the list names both dates. If the other calendar has no such meeting, there's nothing to name.
+- So a calendar that has a canceled endless repeat of that title can't follow. Nothing else is refused.
+- More than ten years after the period, a change of day across a weekend is no longer told from one within the week, so a canceled Friday holds back that week's Monday.
+- There's no yes for a date after the period. To bring one back, compare a period that has it.
+- The choice is saved and can be undone. It's proved to be forgotten if the period or an event of that title changes, and kept through other edits.
+
+### Apply to both
+
+This replaces the page's calendars with the corrected ones, as one step for Undo, and ends all following. Settled dates then agree, and it's proved that whatever still differs in the period is open. A date that needed a yes still does. If the new pairing wouldn't ask for it, the corrected calendar gets a canceled event on that meeting's own day.
 
 ## Notices that are added later
 
@@ -129,13 +143,13 @@ These rules are only tested. Generated changes of day and moves in both forms, w
 - In an .ics, a cancellation is marked by STATUS:CANCELLED, by METHOD:CANCEL, or by "Canceled:" or "Cancelled:" at the start of a title, which isn't part of the title.
 - A meeting that's written twice counts once, and as moved from a date that the other calendar cancels, or else from the furthest of its dates.
 - If an edit changes what either calendar says about a date, that date has to be settled again, even if it's outside the period at the time.
-- Times are compared in the device's zone, as it was when the calendars were entered. The download's times name no zone, and a control character in a title or a place becomes a space there.
+- Times are compared in the device's zone, as it was when the calendars were entered. The merged download's times name no zone, nor do a corrected one's times at home, and a control character in a title or a place becomes a space there.
 - A pasted event that can't be read exactly, such as one that repeats hourly, is reported and left out. Of an event's revisions in one paste, only the latest counts.
 - A meeting's length is by the clock that it was written in, or by the home clock for a single event in UTC. So one that spans a change of the clocks can end an hour out, here or in the download.
 - Midnight to midnight in the zone that it's written in is all day, single or repeated.
 
 ## The code
 
-In site/src, rules/ has the rules and their claims, formats/ reads and writes calendars and sentences, desk.stet holds the state, and views/ draws it. harness/ lets test/download.py run the page's code.
+In site/src, rules/ has the rules and their claims, formats/ reads and writes calendars and sentences, desk.stet holds the state, and views/ draws it. In rules/, correction.stet checks what rewriting.stet proposes against goal.stet. harness/ lets test/download.py run the page's code.
 
 The page uses Stet's look, tabs, dialogs, toasts, tooltips, shortcuts, icons, uploads, undo, data_table and code_view. It leaves diff_view, which compares how two texts are written, and that's just what mustn't count here. It leaves panes, since the settling panel has to follow its card on a phone.

@@ -53,7 +53,7 @@ test "every tab fits a phone" {
 test "random use never breaks the page" {
   set_time_limit(120s)
   tab = open_tab("/")
-  tab.click(test_tabs.role(:tab, each("Calendars", "Differences")))
+  tab.click(test_tabs.role(:tab, each("Calendars", "Differences", "Changes")))
   tab.run_random_steps(80)
 }
 
