@@ -1,6 +1,5 @@
 // Cuts a series down to some of its dates.
 import ./days { Day, Period }
-import ./repeat
 import ./series { Series }
 
 // Returns the part of a series that's planned for a period, which starts on one of its own dates. A
@@ -11,12 +10,12 @@ pub fn clipped(series: Series, period: Period) -> Series? {
   first = try first_planned(series, period)
   var part = Series { ..series, first }
   if period.last < series.final_day() { part.last = last_planned(series, first, period.last) }
+
+  // Starting a repeat afresh from one of its own dates changes none of the later ones.
   prove every day: Day {
     if day >= first {
       series.repeat.falls_on(first, day) == series.repeat.falls_on(series.first, day)
     }
-  } by {
-    repeat.restarts(series.repeat, series.first, first, day)
   }
 
   part.exceptions.retain((day, _) => period.has(day) and series.is_planned(day))

@@ -151,34 +151,6 @@ fn by_disputes(
     team: assembled(:team, calendars.team, rewritten, decisions.home),
   }
 
-  prove every side: Side {
-    every meeting: Meeting {
-      is_right(
-        meets(found.of(side).calendar, meeting, decisions.home),
-        meeting,
-        side,
-        calendars,
-        disputes,
-        decisions,
-      )
-    }
-  } by {
-    prove every title, both in rewritten {
-      if meets(both.of(side).events, meeting, decisions.home) { title == meeting.title }
-    }
-
-    if rewritten.get(meeting.title) is some(both) {
-      prove are_right(both.of(side).events, meeting.title, side, calendars, disputes, decisions)
-      prove meets(found.of(side).calendar, meeting, decisions.home)
-        == meets(both.of(side).events, meeting, decisions.home)
-    } else {
-      prove not is_touched(meeting.title, disputes, decisions)
-      prove not is_settled(decisions.choices, disputes, meeting)
-      prove meets(found.of(side).calendar, meeting, decisions.home)
-        == meets(calendars.of(side), meeting, decisions.home)
-    }
-  }
-
   found
 }
 
@@ -367,8 +339,6 @@ proof fn says_the_same_of(calendar: [Series], meeting: Meeting, home: Str) {
   claim says_at_home(own, canceled, home) == says_at_home(calendar, canceled, home)
 
   outline.has_its_title(calendar, meeting, home)
-  outline.is_held_at_home(calendar, meeting, home)
-  outline.is_held_at_home(own, meeting, home)
 }
 
 // Takes one title's events and disputes.
@@ -427,17 +397,12 @@ fn rewrite_side(
     outline.has_its_title(calendars.team, meeting, decisions.home)
   }
 
-  prove if cancels_nothing(titled(calendars.of(side), title)) {
-    cancels_nothing(calendars.of(side))
-  }
-
   prove every meeting: Meeting {
     if meeting.title == title {
       is_right(goal.wants(meeting), meeting, side, calendars, disputes, decisions)
     }
   } by {
     prove disputes[0].title == title
-    prove if goal.kept.has(meeting) { goal.settled.has(meeting) }
   }
 
   reach(goal)

@@ -102,7 +102,6 @@ fn marked_in(calendars: Calendars, follower: Side, span: Period, home: Str) -> L
     }
   } by {
     prove produces(local.of(leader), meeting) and not produces(local.of(follower), meeting)
-    prove says(local.of(follower), :canceled(meeting.title, meeting.day))
     prove not says(local.of(leader), :canceled(meeting.title, meeting.day))
     prove cancels(local.of(follower), meeting.title, meeting.day)
     prove not cancels(local.of(leader), meeting.title, meeting.day)
@@ -148,7 +147,6 @@ fn spans_over(dates: [Day], period: ComparedPeriod) -> List<Period> {
   }
 
   decades = dates.group_by(day => max(day - period.last, 0) / days_at_once)
-  prove every day in dates { decades[max(day - period.last, 0) / days_at_once].has(day) }
   decades.keys().map(decade => span_of(decades[decade], period, decade == 0))
 }
 

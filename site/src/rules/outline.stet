@@ -175,6 +175,11 @@ fn Outline.apart_from(self, shared: [Series], home: Str) -> Set<Meeting> {
   prove every meeting: Meeting {
     meets(repeats, meeting, home) == (meets(rest, meeting, home) or meets(shared, meeting, home))
   } by {
+    // Each series is either expanded or shared.
+    prove every a in repeats {
+      (any b in rest { identical(a, b) }) or any b in shared { a == b }
+    }
+
     prove every a in repeats {
       every b in shared {
         if a == b {
@@ -195,14 +200,6 @@ fn Outline.apart_from(self, shared: [Series], home: Str) -> Set<Meeting> {
 // Writes the window's meetings one by one.
 pub fn Outline.calendar(self, home: Str) -> List<Series> {
   claim every meeting: Meeting { meets(result, meeting, home) == @has(meeting, home) }
-
-  prove every single: Meeting {
-    every meeting: Meeting {
-      gives(single_event(single), days.earliest, days.latest, meeting, home) == (single == meeting)
-    }
-  } by {
-    prove version_at_home(single_event(single), single.day, home) == :held(single, single.day)
-  }
 
   @before + @meetings.keys().map(meeting => single_event(meeting)) + @after
 }

@@ -67,12 +67,6 @@ pub fn Repeat.falls_on(self, first: Day, day: Day) -> Bool {
   }
 }
 
-// Starting a repeat afresh from one of its own dates changes none of the later ones.
-pub proof fn restarts(repeat: Repeat, first: Day, again: Day, day: Day) {
-  require repeat.falls_on(first, again) and again <= day
-  claim repeat.falls_on(again, day) == repeat.falls_on(first, day)
-}
-
 // Returns the day on which a repeat of "so many times" ends, or none if it never gets that far.
 pub fn Repeat.nth_day(self, first: Day, times: Int) -> Day? {
   var seen = 0

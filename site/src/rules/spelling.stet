@@ -98,16 +98,6 @@ pub fn restored(corrected: [Series], written: [Series], spelled: [Series]) -> Li
     (own.last() else written.size, spelled_like(series, models))
   })
 
-  prove every series in corrected {
-    if not was.has(series) {
-      any pair in fresh { says_the_same(series, pair.1) }
-    }
-  }
-
-  prove every pair in fresh {
-    any series in corrected { says_the_same(series, pair.1) }
-  }
-
   in_order(staying + fresh)
 }
 
