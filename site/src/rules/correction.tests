@@ -407,14 +407,14 @@ test "a later cancellation is carried through a change of day, however far off" 
   expect shift.exceptions == [:keep_canceled(day(canceled), day(held_back))]
 }
 
-test "a change of day across a weekend is read after the period as it is within it" {
-  var case = Case(
-    [skipping(weekly("01-01"), "2028-08-25")],
-    [weekly("01-01", until: "02-26"), weekly("03-08")],
-  )
+test "for ten years, a change of day across a weekend is read as it is within the period" {
+  (canceled, held_back) =
+    each(("2028-08-25", "2028-08-28"), ("2036-08-22", "2036-08-25"), ("2040-08-24", "2040-08-20"))
+  var case =
+    Case([skipping(weekly("01-01"), canceled)], [weekly("01-01", until: "02-26"), weekly("03-08")])
   case.settle("03-05", :team, scope: :series)
   case.follow(:director)
-  expect case.calendar(:director)[1] == skipping(weekly("03-08"), "2028-08-28")
+  expect case.calendar(:director)[1] == skipping(weekly("03-08"), held_back)
 }
 
 test "a cancellation at the period's end holds back a meeting after it" {
