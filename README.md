@@ -24,7 +24,7 @@ The page opens on an example. Set the period at the top, of up to two years.
    The second line may also be `on 4 Jan 2027`, `every other Tue and Thu from …`, or `every month on the last Friday from … for 6 times`.
 
    Escape asks before it drops what you typed or pasted, and so does opening or dropping a file over it. Cancel and Discard close at once.
-2. **Differences.** Pick a sentence, or a date on a timeline. Choose this date, this and following, or the whole series, and then whose meeting to keep. Undo takes back any change.
+2. **Differences.** Pick a sentence, or a date on a timeline. Choose this date, this and following, or the whole series, and then whose meeting to keep. "Settle the rest" gives the open dates to one calendar, from a day that you choose. Undo takes back any change.
 3. **Merged.** Read the repeats beside what they expand to, and download them as .ics or copy them as text.
 4. **Changes.** See what to do to each real calendar, and copy that as text. Read each corrected calendar as repeats, download it as .ics, or apply both to the page.
 
@@ -56,6 +56,21 @@ They take these as definitions, which are only tested:
 - The same name (`spelling.key`), a cancellation, a scope and a choice, against cases worked out by hand.
 
 They say nothing of a call that panics. All that comes before and after is only tested too: reading and writing text and .ics, the form, saving, and what's drawn. test/download.py takes 500 generated .ics calendars from reading to writing, merged and corrected, reads each download with a strict reader of its own, and has dateutil expand both ends. No calendar app has been tried.
+
+## Settling the rest
+
+This settles the open dates of every series and single event for one calendar, from a day in the period on. They become ordinary choices, and which calendar follows after the period stays as it was.
+
+**It never replaces a choice that's already made.**
+
+**It settles just as many dates as it said that it would.** If another tab has changed which dates those are, and this one hadn't heard, it settles none and asks again with the new number.
+
+**One Undo takes back all that it settled, and nothing else.**
+
+The rules above outrank it, so two kinds of date stay open. They aren't in its number, and the dialog says how many there are of each.
+
+- **A date on which it would bring back a canceled meeting.** That still takes a yes for that date by itself.
+- **A date that also has a meeting before the chosen day.** A difference is dated by its earlier meeting, as for "This and following", so Tuesday 4 May against Thursday 6 May isn't settled from 5 May. That holds on the period's first day too, so one that reaches back before the period has to be settled from its card.
 
 ## Correcting each calendar
 
