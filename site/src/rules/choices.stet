@@ -1,6 +1,7 @@
 // How disputes are settled, and which meetings that leaves.
 import json { Json }
 import ./compare { Comparison }
+import ./days { Day }
 import ./dispute { Dispute }
 import ./series { Meeting }
 import ./sides { Side }
@@ -9,6 +10,10 @@ import ./spelling { Respelling }
 // Whose meeting to keep. Choosing a calendar that has no meeting keeps none.
 pub type Choice = director | team | both | neither
 pub Choice is Json
+
+pub fn Choice.of(side: Side) -> Choice {
+  if side == :director { :director } else { :team }
+}
 
 pub table keeps(choice: Choice?, side: Side) -> Bool {
   some(:both)     | _         => true
@@ -111,6 +116,77 @@ pub fn Choices.settle(edit self, comparison: Comparison, selection: Selection, c
 
     if choice is some(made) { @made[dispute] = made } else { @made.swap_remove(dispute) }
   }
+}
+
+// The open dates that have a meeting on some day or later, by what settling the rest does to them.
+pub data Rest {
+  due: List<Dispute>,
+  // These stay open, since they'd bring back a canceled meeting.
+  held_back: List<Dispute>,
+  // So do these, since they also have a meeting before that day.
+  reaching_back: List<Dispute>,
+}
+
+pub fn Choices.rest(self, comparison: Comparison, side: Side, from: Day) -> Rest {
+  open = comparison.disputes.filter(it => @get(it) is none)
+  later = open.filter(it => it.day() >= from)
+  Rest {
+    due: later.filter(it => not @would_revive(it, Choice.of(side))),
+    held_back: later.filter(it => @would_revive(it, Choice.of(side))),
+    reaching_back: open.filter(
+      it => it.day() < from and it.meetings().any(meeting => meeting.day >= from)
+    ),
+  }
+}
+
+// Settles the open dates from a day on for one calendar. Returns false, and settles none, if those
+// aren't the dates that were announced.
+pub fn Choices.settle_rest(
+  edit self,
+  comparison: Comparison,
+  side: Side,
+  from: Day,
+  announced: [Dispute],
+) -> Bool {
+  claim result == (announced == (old self).rest(comparison, side, from).due)
+  claim every dispute: Dispute {
+    is_settled = result
+      and comparison.disputes.has(dispute)
+      and (old self).get(dispute) is none
+      and dispute.day() >= from
+      and not dispute.is_revival.of(side)
+    if is_settled {
+      keeps(@get(dispute), side) and not keeps(@get(dispute), side.other())
+    } else {
+      @get(dispute) == (old self).get(dispute)
+    }
+  }
+
+  // No choice is replaced.
+  claim every dispute in (old self).settled() { @get(dispute) == (old self).get(dispute) }
+
+  // Just as many dates are settled as were announced.
+  claim (old self).count_open(comparison.disputes) - @count_open(comparison.disputes)
+    == if result { announced.size } else { 0 }
+
+  // No meeting before that day comes or goes.
+  claim every meeting: Meeting {
+    if meeting.day < from {
+      is_chosen(self, comparison, meeting) == is_chosen(old self, comparison, meeting)
+    }
+  }
+
+  if announced != @rest(comparison, side, from).due { return false }
+  for done, dispute in announced {
+    invariant every other: Dispute {
+      @get(other)
+        == if announced[..done].has(other) { some(Choice.of(side)) } else { (old self).get(other) }
+    }
+
+    @made[dispute] = Choice.of(side)
+  }
+
+  true
 }
 
 // Makes a choice for one date, even if that brings back a canceled meeting.

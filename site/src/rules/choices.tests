@@ -1,4 +1,4 @@
-import ../helpers { compared, day, moving, skipping, weekly }
+import ../helpers { Sketch, compared, day, drawn, moving, skipping, weekly }
 import ./days
 
 // Lists the chosen meetings by day of the month and hour, as in "4@9".
@@ -63,4 +63,82 @@ test "a date that's canceled after it was settled is open again" {
   var choices = Choices()
   choices.settle(before, select(before, "01-04", :series), :team)
   expect outcome(choices, compared([skipping(at_nine, "01-18")], [at_ten])) == "4@10 11@10 25@10"
+}
+
+// Settles the rest, and returns how many dates were due, held back and reaching back.
+fn rest_for(edit choices: Choices, comparison: Comparison, side: Side, from: Str) -> List<Int> {
+  Rest { due, held_back, reaching_back } = choices.rest(comparison, side, day(from))
+  expect choices.settle_rest(comparison, side, day(from), due)
+  [due.size, held_back.size, reaching_back.size]
+}
+
+test "the rest is the open dates from a day on, which counts itself" {
+  comparison = compared([at_nine], [at_ten])
+  var choices = Choices()
+  choices.settle(comparison, select(comparison, "01-18", :date), :neither)
+  expect rest_for(edit choices, comparison, :team, "01-11") == [2, 0, 0]
+  expect outcome(choices, comparison) == "11@10 25@10"
+  expect rest_for(edit choices, comparison, :director, "01-05") == [0, 0, 0]
+  expect rest_for(edit choices, comparison, :director, "01-04") == [1, 0, 0]
+  expect outcome(choices, comparison) == "4@9 11@10 25@10"
+}
+
+test "settling the rest keeps a cancellation, but brings no canceled meeting back" {
+  comparison = compared([skipping(at_nine, "01-18")], [at_ten])
+  var choices = Choices()
+  expect rest_for(edit choices, comparison, :team, "01-01") == [3, 1, 0]
+  expect rest_for(edit choices, comparison, :director, "01-01") == [1, 0, 0]
+  expect outcome(choices, comparison) == "4@10 11@10 25@10"
+}
+
+test "settling the rest leaves a date that also has a meeting before the day" {
+  comparison = compared([at_nine], [moving(at_ten, "01-25", "01-05")])
+  var choices = Choices()
+  expect rest_for(edit choices, comparison, :director, "01-18") == [1, 0, 1]
+  expect rest_for(edit choices, comparison, :team, "01-25") == [0, 0, 1]
+  expect outcome(choices, comparison) == "18@9"
+}
+
+test "other dates than were announced aren't settled, even if there are as many" {
+  comparison = compared([at_nine], [at_ten])
+  var choices = Choices()
+  choices.settle(comparison, select(comparison, "01-04", :date), :director)
+  announced = choices.rest(comparison, :team, day("01-01")).due
+  choices.settle(comparison, select(comparison, "01-04", :date), none)
+  choices.settle(comparison, select(comparison, "01-11", :date), :director)
+  expect not choices.settle_rest(comparison, :team, day("01-01"), announced)
+  expect outcome(choices, comparison) == "11@9"
+}
+
+test "settling the rest is the same as going through the open dates one by one" (
+  director: [Sketch; 2],
+  team: [Sketch; 2],
+  earlier: [(u8, Choice); 3],
+  side: Side,
+  offset: u8,
+) {
+  comparison = compared(drawn(director), drawn(team))
+  if comparison.disputes.is_empty() { return }
+  var choices = Choices()
+  for (index, choice) in earlier {
+    choices.revive(comparison.disputes[index % comparison.disputes.size], choice)
+  }
+
+  from = day("01-01") + offset % 181
+  var by_hand = copy choices
+  for dispute in comparison.disputes {
+    if by_hand.get(dispute) is none and dispute.meetings().all(it => it.day >= from) {
+      by_hand.settle(comparison, Selection { dispute, scope: :date }, Choice.from_name(side.name))
+    }
+  }
+
+  rest = choices.rest(comparison, side, from)
+  expect rest.due.size == by_hand.settled().size - choices.settled().size
+  expect choices.settle_rest(comparison, side, from, rest.due) and choices == by_hand
+
+  // Each later date that stays open is accounted for.
+  left = comparison.disputes.count(
+    it => choices.get(it) is none and it.meetings().any(meeting => meeting.day >= from)
+  )
+  expect left == rest.held_back.size + rest.reaching_back.size
 }

@@ -164,7 +164,7 @@ fn guard(revival: Revival) -> Text {
 }
 
 view SideButton(side: Side, version: Version) {
-  live choice: Choice = if side == :director { :director } else { :team }
+  live choice = Choice.of(side)
 
   <button
     class="plain option side-{side.name}"
