@@ -30,7 +30,7 @@ body { min-height: 100dvh; background: var(--paper); }
 }
 
 .headline { margin-block: 1.5rem 1rem; }
-.headline h2 { font-family: var(--font-heading); font-size: 1.9rem; }
+.headline hgroup h2 { font-family: var(--font-heading); font-size: 1.9rem; }
 
 .steps {
   display: flex;

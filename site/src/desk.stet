@@ -4,8 +4,9 @@ import storage
 import extra/undo { History }
 import ./example
 import ./rules/choices { Choice, Choices, Selection }
-import ./rules/days
+import ./rules/days { Day }
 import ./rules/differences
+import ./rules/dispute { Dispute }
 import ./rules/notices { Entry }
 import ./rules/series { Series }
 import ./rules/sides { Side }
@@ -72,6 +73,15 @@ pub fn settle(selected: Selection, choice: Choice?) {
 pub fn revive(selected: Selection, choice: Choice) {
   select(selected)
   change(it => it.choices.revive(selected.dispute, choice))
+}
+
+// Returns false, and settles nothing, if another tab has changed which dates are due.
+pub fn settle_rest(side: Side, from: Day, announced: [Dispute]) -> Bool {
+  @saved.read_again()
+  compared = copy @comparison
+  var is_done = false
+  change(it => is_done = it.choices.settle_rest(compared, side, from, announced))
+  is_done
 }
 
 pub fn set_period(chosen: ComparedPeriod) { change(it => it.set_period(chosen)) }

@@ -6,7 +6,7 @@ import ../rules/outline { meetings_planned }
 
 with test_tabs
 
-fn sync(schedule: Str, hours: Str = "9:00-10:00", title: Str = "Sync") -> Text {
+pub fn sync(schedule: Str, hours: Str = "9:00-10:00", title: Str = "Sync") -> Text {
   "{title}\n  {schedule}\n  {hours}\n"
 }
 
@@ -14,7 +14,7 @@ const mondays = sync("every Monday from 7 Sep 2026")
 const winter = sync("every Monday from 7 Sep 2026 until 22 Feb 2027")
 
 // Pastes two calendars over the example, whose period is the first half of 2027.
-fn comparing(director: Str, team: Str) -> BrowserTab {
+pub fn comparing(director: Str, team: Str) -> BrowserTab {
   tab = test_tabs.open_blank_tab()
   tab.set_time_zone("Europe/London")
   tab.visit("/")
@@ -30,7 +30,7 @@ fn paste(tab: BrowserTab, side: Str, text: Str) {
   tab.click("Replace calendar")
 }
 
-fn show(tab: BrowserTab, step: Str) { tab.click(role(:tab, step)) }
+pub fn show(tab: BrowserTab, step: Str) { tab.click(role(:tab, step)) }
 
 fn set_period(tab: BrowserTab, first: Str, last: Str) {
   tab.type("From", first)
@@ -49,7 +49,7 @@ fn settle(tab: BrowserTab, scope: Str, side: Str, sentence: Str? = none) {
 }
 
 // Returns a side's changes, and then what the list says below them.
-fn list(tab: BrowserTab, side: Str) -> List<Text> {
+pub fn list(tab: BrowserTab, side: Str) -> List<Text> {
   tab.texts(css(".side-{side} .todo li")) + tab.texts(css(".side-{side} .outcome"))
 }
 
@@ -61,7 +61,7 @@ fn events(tab: BrowserTab, side: Str) -> List<Text> {
   text.trim().lines().map(line => "{line}")
 }
 
-fn download(tab: BrowserTab, side: Str) -> Text {
+pub fn download(tab: BrowserTab, side: Str) -> Text {
   tab.click("Download .ics for the {side}")
   file = tab.downloads().last() else panic("nothing was downloaded")
   expect file.name == "{side}.ics"
@@ -69,13 +69,13 @@ fn download(tab: BrowserTab, side: Str) -> Text {
 }
 
 // Returns the date and the hour in London of each meeting in a download.
-fn held(ics: Str, within: Period) -> List<(Int, Int)> {
+pub fn held(ics: Str, within: Period) -> List<(Int, Int)> {
   calendar = ics_reader.read(ics, "Europe/London").calendar()
   meetings = meetings_planned(calendar, within, "Europe/London")
   meetings.map(it => (Int(it.day), it.slot.start / 60)).sorted()
 }
 
-fn weeks(first: Str, last: Str, at: Int = 9, without: [Str] = []) -> List<(Int, Int)> {
+pub fn weeks(first: Str, last: Str, at: Int = 9, without: [Str] = []) -> List<(Int, Int)> {
   all = List.filled_by((day(last) - day(first)) / 7 + 1, week => (day(first) + 7 * week, at))
   all.filter(it => not without.any(date => day(date) == it.0))
 }
@@ -152,7 +152,7 @@ test "a change to one date is a skip or a move in an endless repeat" {
   }
 }
 
-fn review(schedule: Str) -> Text { sync(schedule, hours: "14:00-15:00", title: "Review") }
+pub fn review(schedule: Str) -> Text { sync(schedule, hours: "14:00-15:00", title: "Review") }
 
 test "a settled date is corrected where it reaches outside the period" {
   set_time_limit(120s)
@@ -180,7 +180,9 @@ test "a repeat from another zone keeps that zone in its download" {
   ) == [[14], [13], [], [13], [13]]
 }
 
-fn afterwards(tab: BrowserTab) -> List<Text> { tab.texts(css(".following [aria-pressed=true]")) }
+pub fn afterwards(tab: BrowserTab) -> List<Text> {
+  tab.texts(css(".following [aria-pressed=true]"))
+}
 
 test "following makes a shift endless, and is saved until the period changes" {
   set_time_limit(120s)

@@ -1,3 +1,5 @@
+.tools { --gap: 0.75rem 1.5rem; }
+
 .overview { display: grid; grid-template-columns: minmax(0, 1fr); column-gap: 1.25rem; }
 .overview > section { grid-column: 1; margin-block-end: 0.75rem; padding: 1rem 1.25rem; }
 ul { list-style: none; margin: 0.4rem 0 0; padding: 0; }

@@ -5,6 +5,7 @@ import ../formats/summary
 import ../rules/choices { Selection }
 import ../rules/differences { Difference, Subject }
 import ../rules/stepping
+import ./rest { SettleRest }
 import ./settling { SettlePanel, go_to }
 import ./timeline { Legend, Timeline }
 
@@ -48,7 +49,7 @@ view Headline() {
         <p>"{@agreed}, and {@disputed}."</p>
       }
     </hgroup>
-    if @count > 0 { <Legend/> }
+    if @count > 0 { <div class="row tools"><Legend/><SettleRest/></div> }
   </header>
 }
 
