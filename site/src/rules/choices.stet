@@ -186,7 +186,26 @@ pub fn Choices.settle_rest(
     @made[dispute] = Choice.of(side)
   }
 
+  proof count_same(
+    comparison.disputes,
+    it => (old self).get(it) is none and @get(it) is not none,
+    it => (old self).get(it) is none
+      and it.day() >= from
+      and not (old self).would_revive(it, Choice.of(side)),
+  )
+  proof fewer_are_open(old self, self, comparison.disputes)
   true
+}
+
+proof fn fewer_are_open(before: Choices, after: Choices, disputes: [Dispute]) {
+  require every dispute in disputes {
+    if after.get(dispute) is none { before.get(dispute) is none }
+  }
+
+  claim before.count_open(disputes) - after.count_open(disputes)
+    == disputes.count(it => before.get(it) is none and after.get(it) is not none)
+
+  if disputes.size > 0 { fewer_are_open(before, after, disputes[..disputes.size - 1]) }
 }
 
 // Makes a choice for one date, even if that brings back a canceled meeting.
