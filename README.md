@@ -61,16 +61,18 @@ They say nothing of a call that panics. All that comes before and after is only 
 
 This settles the open dates of every series and single event for one calendar, from a day in the period on. They become ordinary choices, and which calendar follows after the period stays as it was.
 
-**It never replaces a choice that's already made.**
+**It never replaces a choice that's already made.** That's proved, and so is that it settles just the open dates from that day on, apart from the two kinds below, and keeps only that calendar's meeting for each.
 
-**It settles just as many dates as it said that it would.** If another tab has changed which dates those are, and this one hadn't heard, it settles none and asks again with the new number.
+**It settles just as many dates as it said that it would.** It's proved that it settles as many as it counted beforehand, or none if those are no longer the dates that are due. That happens if another tab has changed them and this one hadn't heard, and the dialog then asks again with the new number. That the page shows those numbers is only tested.
 
-**One Undo takes back all that it settled, and nothing else.**
+**One Undo takes back all that it settled, and nothing else.** That's only tested, and so are refusing a day and leaving the following as it was.
 
-The rules above outrank it, so two kinds of date stay open. They aren't in its number, and the dialog says how many there are of each.
+It's proved that it brings back no marked meeting, and adds and removes no meeting before that day. So two kinds of date stay open. They aren't in its number, and the dialog says how many there are of each.
 
 - **A date on which it would bring back a canceled meeting.** That still takes a yes for that date by itself.
 - **A date that also has a meeting before the chosen day.** A difference is dated by its earlier meeting, as for "This and following", so Tuesday 4 May against Thursday 6 May isn't settled from 5 May. That holds on the period's first day too, so one that reaches back before the period has to be settled from its card.
+
+A settled date takes about 300 bytes of the 5 MB or so that a browser keeps. Forty weekly series that differ throughout two years fit, but forty on every weekday don't, and the page then says that it couldn't save.
 
 ## Correcting each calendar
 
