@@ -36,19 +36,25 @@ The page opens on an example. Set the period at the top, of up to two years.
 
 **Settling future dates never alters earlier ones.** It's proved that settling a date, or a date and those that follow, adds and removes no meeting before it, even if a later one was moved back.
 
-**Settling never silently revives a canceled meeting.** It's proved that a differing meeting that's held in or planned for the period is marked if the other calendar cancels that title on its date or on the date that it counts as moved from (with the exception below), that settling never brings a marked meeting back, and that the page revives one only after a yes in a dialog. That the dialog asked about that meeting is only tested. So is picking the canceled date if several were moved to one meeting, and following a cancellation through a change of day, or through a move that's written as a single event, since that depends on the pairing below.
+**Settling never silently revives a canceled meeting.** The page *marks* a meeting that the other calendar has canceled, and brings it back only after a *yes* in a dialog.
 
-The proof lets a meeting go unmarked if both calendars cancel its date and it's paired with another meeting. That this happens only where both have moved that date is only tested.
+- It's proved that settling brings back no marked meeting without a yes. That the dialog asked about that very meeting is only tested.
+- It's proved that a differing meeting is marked if the other calendar cancels that title on its day, or on the day that it was moved from. That covers the meetings that are held in the period or planned for it.
+- The proof has one exception: both calendars cancel the day, and the meeting is paired with another. That this happens only where both have moved that date is only tested.
+- Following a cancellation through a change of weekday, or through a move that's written as a single event, is only tested. So is picking the canceled date if several were moved to one meeting.
+- Nothing marks a meeting that has another title, or one that both calendars hold. So if a series is entered twice, a skip in just one copy doesn't cancel its meeting.
 
-**A yes lasts only as long as its cancellation.** It's proved that a choice survives an edit, in the period or out of it, only if its meetings and cancellations are there both before and after, apart from their spelling. It's also proved that an edit makes no choice. Undo and a second tab are only tested.
+**A yes lasts only as long as its cancellation.** It's proved that an edit makes no choice, and keeps one only if its meetings and cancellations are still there, however they're spelled. That holds outside the period too. Undo and a second tab are only tested.
 
-**An edit keeps the choice for each difference that it leaves as it was.** That's proved for a difference that's exactly the same afterwards. If the edit changes how it's spelled, it's proved that the same choice is carried over wherever the respelled difference is found, but that it's found is only tested.
+**An edit keeps the choice for each difference that it leaves as it was.** That's proved if the difference is exactly the same afterwards. If the edit changes its capitals or spacing, recognizing it again is only tested.
 
-**A notice changes only what it names, and brings nothing back.** It's proved that after adding, each series that was there cancels just the dates that it canceled before and those that a cancellation names, that its other dates keep their meetings unless a notice names them, and that the other events are added as they are. Which meeting a notice names, where a move puts it, when a notice is listed by itself, and what the dialog says are only tested. So is that a date gives the same meetings whether its notice comes with its series or later, once or twice.
+**A notice changes only what it names, and brings nothing back.** A notice is a canceled event or a changed date that's added later. It's proved that a cancellation cancels each date that it names, that canceled dates stay so, that no date changes unless a notice names it, and that other events are added as they are.
+
+Which meeting a notice names is only tested. So are where a move puts it, when a notice is listed as an event of its own, what the dialog says, and that a notice has the same effect with its series or later, once or twice.
 
 ### Where the proofs stop
 
-They're about the calendars as they were entered. It's proved that matching capitals changes only spelling, and that converting zones adds nothing and loses no meeting or cancellation in the period. That a date moves by at most two days between zones is checked on every call.
+They start from the events that the Calendars tab shows, so they can't tell if a paste was misread. They say which meetings a calendar has, and not that each is written only once. It's proved that matching capitals changes only spelling, and that converting zones adds nothing and loses no meeting or cancellation in the period. That a date moves by at most two days between zones is checked on every call.
 
 They take these as definitions, which are only tested:
 
@@ -61,9 +67,9 @@ They say nothing of a call that panics. All that comes before and after is only 
 
 This settles the open dates of every series and single event for one calendar, from a day in the period on. They become ordinary choices, and which calendar follows after the period stays as it was.
 
-**It never replaces a choice that's already made.** That's proved, and so is that it settles just the open dates from that day on, apart from the two kinds below, and keeps only that calendar's meeting for each.
+**It never replaces a choice that's already made.** That's proved. It's also proved that it gives that calendar all the open dates from that day on, apart from the two kinds below, and settles no others.
 
-**It settles just as many dates as it said that it would.** It's proved that it settles as many as it counted beforehand, or none if those are no longer the dates that are due. That happens if another tab has changed them and this one hadn't heard, and the dialog then asks again with the new number. That the page shows those numbers is only tested.
+**It settles just as many dates as it said that it would.** It's proved that it settles as many as it counted, or none if the dates to settle have changed since. Another tab can change them, and the dialog then asks again with the new number. The numbers that the page shows are only tested.
 
 **One Undo takes back all that it settled, and nothing else.** That's only tested, and so are refusing a day and leaving the following as it was.
 
@@ -82,9 +88,11 @@ A corrected calendar is the whole calendar with the choices made in it. A settle
 
 **Correcting changes no meeting, however early or late, unless its date was settled or its calendar follows.** That's proved too, and so is that a settled date has just what was chosen.
 
-**Correcting never brings back a canceled meeting without a yes.** It's proved that each new meeting was either chosen, which takes a yes if it's marked, or comes from following. It's proved that following adds none on a day that only the follower cancels. That it adds none that was moved from such a day, or that stands for one through a change of day, is only tested.
+**Correcting never brings back a canceled meeting without a yes.** It's proved that each new meeting was chosen, which takes a yes if it's marked, or comes from following the other calendar after the period. For following, it's proved only that no meeting is added on a day that the follower cancels and the other calendar doesn't. A meeting that was moved from that day, or whose series has changed its weekday, is only tested.
 
-These proofs are about meetings, apart from their spelling. The search for a short way to write them isn't proved: its answer is checked on every call, over all dates, and a wrong one would be replaced by single events in and around the period. That a difference has just one title is checked on every call too. The rest of this section is only tested, except where it says otherwise.
+These proofs are about the corrected calendars' meetings. The list of changes is only tested, and so is which dates a corrected calendar shows as canceled.
+
+The search for a short way to write the meetings isn't proved. Its answer is checked on every call, over all dates, and a wrong one would be replaced by single events in and around the period. That a difference has just one title is checked on every call too. The rest of this section is only tested, except where it says otherwise.
 
 ### How it's written
 
@@ -100,16 +108,17 @@ These proofs are about meetings, apart from their spelling. The search for a sho
 
 Each calendar keeps its own meetings. For a series that differs both in the period and in the year after it, one calendar may follow the other instead.
 
-- The follower gets the other's meetings of that title after the period, in place of its own, however far they run. It's proved that it gets no others, and that it gets them all if it cancels no date of that title. A meeting that's part of a difference in the period goes by that difference's choice.
+- The follower gets the other's meetings of that title after the period, in place of its own, however far they run. A meeting that's part of a difference in the period goes by that difference's choice.
+- It's proved that the follower gets no other meetings. That it gets them all is proved only if it has never canceled a date of that title. Otherwise that's only tested.
 - A date that the follower canceled stays canceled. The meeting that it holds back is the one that would need a yes if the period ran on that far, and the list names both dates. If the other calendar has no such meeting, there's nothing to name.
 - So a calendar that has a canceled endless repeat of that title can't follow. Nothing else is refused.
 - More than ten years after the period, a change of day across a weekend is no longer told from one within the week, so a canceled Friday holds back that week's Monday.
 - There's no yes for a date after the period. To bring one back, compare a period that has it.
-- The choice is saved and can be undone. It's proved to be forgotten if the period or an event of that title changes, and kept through other edits.
+- The choice is saved and can be undone. It's proved that it's forgotten if the period or an event of that title changes, and kept through other edits.
 
 ### Apply to both
 
-This replaces the page's calendars with the corrected ones, as one step for Undo, and ends all following. Settled dates then agree, and it's proved that whatever still differs in the period is open. A date that needed a yes still does. If the new pairing wouldn't ask for it, the corrected calendar gets a canceled event on that meeting's own day.
+This replaces the page's calendars with the corrected ones, as one step for Undo, and ends all following. It's proved that whatever still differs in the period is then open. That settled dates agree is only tested, and so is that a date that needed a yes still does. If the new pairing wouldn't ask for it, the corrected calendar gets a canceled event on that meeting's own day.
 
 ## Notices that are added later
 
