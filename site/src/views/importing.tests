@@ -1,4 +1,7 @@
 import test_tabs { BrowserTab, css, role }
+import ../helpers { period }
+import ./corrections { download, held, show, weeks }
+import ./rest { nothing_due, settle_rest }
 
 with test_tabs
 
@@ -144,6 +147,50 @@ test "a notice for a day with no meeting gets a warning, and cancels nothing" {
   }
 
   expect verdict(tab) == ["26 meetings match."]
+}
+
+const london = "TZID=Europe/London"
+const first_date = "DTSTART;{london}:20270104T090000 DTEND;{london}:20270104T100000"
+const the_series = "UID:a SUMMARY:Sync {first_date} RRULE:FREQ=WEEKLY"
+const all_match: List<Text> = ["26 meetings match."]
+
+// The series' 12 April, as it's held on a date of that month.
+fn changed_to(date: Int, more: Str) -> Text {
+  hours = "DTSTART;{london}:202704{date}T090000 DTEND;{london}:202704{date}T100000"
+  ics("UID:a RECURRENCE-ID;{london}:20270412T090000 {hours} {more}")
+}
+
+test "a date with a title of its own is its series' meeting, and the dialog says so" {
+  set_time_limit(120s)
+  tab = in_london(sync, sync)
+  paste(tab, ics(the_series) + changed_to(12, "SUMMARY:Sync~(budget)"))
+  expect preview_in(tab).warnings.is_empty()
+  expect tab.texts(css(".retitled li")) == ["“Sync (budget)” will be called “Sync”."]
+  tab.click("Replace calendar")
+  expect verdict(tab) == all_match
+}
+
+test "it needs a yes if the other calendar canceled it" {
+  set_time_limit(120s)
+  director = ics(the_series) + changed_to(12, "SUMMARY:Sync~(budget)")
+  tab = in_london(director, "{sync}\nskip 12 Apr 2027")
+  expect verdict(tab) == [one_differs, "The team canceled it on 12 Apr"]
+  expect settle_rest(tab, "director")[0] == nothing_due and tab.is_visible("0 of 1 settled")
+}
+
+test "on another day it's a move, which is settled as any other" {
+  set_time_limit(120s)
+  tab = in_london(ics(the_series) + changed_to(13, "SUMMARY:Sync~(budget)"), sync)
+  expect verdict(tab) == [one_differs, "The director has it on Tue 13 Apr instead of Mon 12 Apr"]
+  expect settle_rest(tab, "team") == ["This will settle 1 date."]
+  show(tab, "Changes")
+  expect held(download(tab, "director"), period("01-01", "06-30")) == weeks("01-04", "06-28")
+}
+
+test "“Canceled:” before its title still cancels it" {
+  set_time_limit(120s)
+  tab = in_london(ics(the_series) + changed_to(13, "SUMMARY:Canceled:~Sync~(budget)"), sync)
+  expect verdict(tab) == canceled_date
 }
 
 fn pasting() -> BrowserTab {

@@ -22,12 +22,21 @@ fn start() -> BrowserTab {
 }
 
 const day_field = "From this day on"
-const nothing_due = "There's nothing to settle from that day on."
+pub const nothing_due = "There's nothing to settle from that day on."
 
 fn ask(tab: BrowserTab, side: Str, from: Str? = none) {
   tab.click(role(:button, "Settle the rest"))
   tab.click("The {side}'s")
   if from is some(day) { tab.type(day_field, day) }
+}
+
+// Settles the rest for a side if it can, and returns what the dialog said first.
+pub fn settle_rest(tab: BrowserTab, side: Str) -> List<Text> {
+  show(tab, "Differences")
+  ask(tab, side)
+  forecast = said(tab)
+  tab.click(if forecast.has(nothing_due) { "Cancel" } else { "Settle" })
+  forecast
 }
 
 fn is_asking(tab: BrowserTab) -> Bool { tab.count(css("dialog form")) == 1 }
