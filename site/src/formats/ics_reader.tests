@@ -1,5 +1,6 @@
-import ../helpers { Sketch, compared, drawn }
+import ../helpers { Sketch, compared, drawn, hour }
 import ../rules/choices { Choices }
+import ../rules/days { Period }
 import ../rules/merge { merge }
 import ./ics_writer
 import ./plain_text
@@ -367,4 +368,73 @@ test "canceled events and changed dates are notices" {
     ([mondays, "{changed_date} SUMMARY:Kickoff"], [:event, :repeated_notice, :notice]),
   )
   expect reading_of(events.map(it => it[..])).entries.map(it => it.role) == roles
+}
+
+type DaysAway = Int where -6 <= it <= 6
+
+table Summary | line: Str {
+  missing     | ""
+  same        | "SUMMARY:Sync"
+  respelled   | "SUMMARY:SYNC"
+  longer      | "SUMMARY:Sync~(budget)"
+  other       | "SUMMARY:Offsite"
+}
+
+// What a changed date says. It may also be canceled, by its status or by its title.
+data Changed { summary: Summary, by: DaysAway, at: Hour, is_canceled: Bool, says_so_in_title: Bool }
+
+fn monday(week: Int) -> Day { 20_822 + 7 * week }  // That's from 4 January.
+
+fn Changed.lines(self, planned: Day) -> Text {
+  start = stamp(planned + @by, @at, :london)
+  lines = "RECURRENCE-ID{stamp(planned, 9, :london)} DTSTART{start} DURATION:PT30M LOCATION:Hall"
+  if not @is_canceled { return "{lines} {@summary.line}" }
+  if @says_so_in_title {
+    "{lines} SUMMARY:Canceled:~{@summary.line.trim_prefix("SUMMARY:")}"
+  } else {
+    "{lines} {@summary.line} STATUS:CANCELLED"
+  }
+}
+
+fn Changed.meeting(self, planned: Day) -> Meeting {
+  slot = Slot { start: 60 * @at, minutes: 30, place: "Hall" }
+  Meeting { title: "Sync", day: planned + @by, slot }
+}
+
+fn canceled_by(events: [Str]) -> Set<(Text, Day)> {
+  Set.of(
+    reading_of(events)
+      .calendar()
+      .flat_map(
+        series => series.planned_days(Period { first: monday(-4), last: monday(12) })
+          .filter(day => series.cancels(day))
+          .map(day => (series.title, day))
+      )
+  )
+}
+
+test "a series holds each changed date and cancels just those that say so, whatever their titles" (
+  changes: [Changed?; 4],
+  stray: Changed?,
+) {
+  var events: List<Text> = ["{mondays};COUNT=4"]
+  var held = Set<Meeting>(), canceled = Set<(Text, Day)>()
+
+  // The last of these is for a week that the series doesn't plan.
+  for week, change in changes.list() + [stray] {
+    planned = monday(week)
+    if change is some(made) {
+      events.push(made.lines(planned))
+      if made.is_canceled {
+        canceled.add(("Sync", planned))
+      } else {
+        held.add(made.meeting(planned))
+      }
+    } else if week < 4 {
+      held.add(Meeting { title: "Sync", day: planned, slot: hour(9) })
+    }
+  }
+
+  pasted = events.map(it => it[..])
+  expect held_by(pasted) == held and canceled_by(pasted) == canceled
 }
