@@ -126,14 +126,14 @@ A notice is a canceled event or a changed date, whether it's pasted, typed or en
 
 - **A canceled event or a changed date applies to the meeting that the calendar already has with that title, planned date and start,** even if it has since been moved.
 - **A canceled repeat cancels a repeat of that title that plans the same dates and start.** That's judged over all its dates, in the period or not, and before skips and moves.
-- Events in the same paste, or added afterwards, aren't canceled by this, so a series that's set up again is held. Within a paste, a changed date goes with the series that has its UID.
+- Events in the same paste, or added afterwards, aren't canceled by this, so a series that's set up again is held. Within a paste, a changed date goes with the series that has its UID, whatever its title. It takes the series' title, and its own day, hours and place, and the dialog names each title that's dropped.
 - An added move never brings back a date that its calendar has canceled. It can take another date's meeting onto that day.
 - Before you add, the dialog says what would be canceled or moved. It warns of each notice that would change no existing meeting, apart from a changed date that comes with its series.
 - A notice that names no meeting is listed as an event of its own. A move isn't, if the calendar cancels that title on either of its days.
 
 The limits of this matching:
 
-- No UID is kept. So a notice finds nothing if it has no title or a new one, and it changes every series that has that title, date and start.
+- No UID is kept. So a notice that comes without its series finds nothing if it has no title or a new one, and it changes every series that has that title, date and start.
 - The start has to be exact, so a notice that's an hour out, or gives only the date of a meeting with hours, finds nothing. If it's pasted with its series, the day will do. A time that names no zone is by the home clock, and a midnight in any zone also names that day's all-day meeting.
 - A moved meeting isn't found by its new time. If its move was written as a skip and a single event, that event has to be canceled by its own date.
 - A canceled repeat that starts or ends elsewhere, such as one "from March on", cancels nothing. Nor does it cancel a list of single events.

@@ -5,7 +5,7 @@ import ../rules/series { Meeting, Minutes, Series, Slot, minutes_a_day, single_e
 import ../rules/spelling
 import ./ics_events { Event, Property }
 import ./ics_times { Stamp }
-import ./reading { Problem, Reading }
+import ./reading { Problem, Reading, Retitling }
 import ./rrule
 
 pub fn is_ics(text: Str) -> Bool { text.upper_ascii().contains("BEGIN:V") }
@@ -19,7 +19,8 @@ pub fn read(text: Str, home: Str) -> Reading {
       continue
     }
 
-    reading.entries.append(found)
+    reading.entries.append(found.entries)
+    reading.retitled.extend(found.retitled.keys())
   }
 
   reading
@@ -41,21 +42,30 @@ fn latest(revisions: [Event]) -> List<Event> {
 fn sequence(event: Event) -> Int { event.text("SEQUENCE").to_int() else 0 }
 
 // A family is the events that share a UID: a series, and one more for each date that was changed.
-fn read_family(family: [Event], home: Str) -> List<Entry> {
+fn read_family(family: [Event], home: Str) -> Reading {
   var parts = List<Series>()
   for event in family {
     check_supported(event)
     if event.get("RECURRENCE-ID") is none { parts.append(read_series(event, home)) }
   }
 
-  var changes = List<Entry>()
+  var changes = List<Entry>(), retitled = Set<Retitling>()
   for event in family {
     id = event.get("RECURRENCE-ID") else continue
-    changes.append(apply_change(edit parts, event, id, home))
+    notices = apply_change(edit parts, event, id, home)
+    if given_title(event) is some(from) {
+      for notice in notices {
+        to = notice.series.title
+        if spelling.key(from) != spelling.key(to) { retitled.add(Retitling { from, to }) }
+      }
+    }
+
+    changes.append(notices)
   }
 
-  parts.map(series => Entry { series, role: if series.is_canceled { :notice } else { :event } })
-    + changes
+  listed =
+    parts.map(series => Entry { series, role: if series.is_canceled { :notice } else { :event } })
+  Reading { entries: listed + changes, retitled }
 }
 
 const given_once: List<Text> = ["DTSTART", "DTEND", "DURATION", "RRULE", "RECURRENCE-ID", "STATUS"]
@@ -119,33 +129,31 @@ fn last_day(rule: rrule.Rule, start: Stamp, property: Property) -> Day? {
   max(if is_too_early { until.day - 1 } else { until.day }, start.day)
 }
 
-// Changes a date of its series, and returns the notices that say so. A changed date that has a
-// title of its own, or no series, stands by itself.
+// Changes a date of its series, and returns the notices that say so, under the series' title. A
+// changed date that names none of its dates, or has no series, stands by itself.
 fn apply_change(edit parts: List<Series>, event: Event, id: Property, home: Str) -> List<Entry> {
   start = start_of(event, home)
   changed = named(parts, id, home)
-  var found = List<Entry>(), is_alone = changed.is_empty()
+  if changed.is_empty() {
+    alone = changed_date_alone(event, id, home)
+    series = Series { ..alone, title: parts.first()?.title else alone.title }
+    return [Entry { series, role: :notice }]
+  }
+
+  var found = List<Entry>()
   for (index, planned) in changed {
     edit part = parts[index]
     if part.is_canceled { continue }
     if not part.cancels(planned) {
       moved = meeting_at(event, start, part.zone else home)
-      is_renamed =
-        event.get("SUMMARY") is not none and spelling.key(moved.title) != spelling.key(part.title)
-      part.exceptions[planned] = if is_canceled(event) or is_renamed {
+      part.exceptions[planned] = if is_canceled(event) {
         :skip
       } else {
         :move(moved.day, moved.slot)
       }
-
-      is_alone = is_alone or is_renamed
     }
 
     found.push(Entry { series: one_date(part, planned), role: :repeated_notice })
-  }
-
-  if is_alone {
-    found.push(Entry { series: changed_date_alone(event, id, home), role: :notice })
   }
 
   found
@@ -250,10 +258,12 @@ fn start_of(event: Event, zone: Str) -> Stamp {
   ics_times.read(start, zone)
 }
 
-fn title(event: Event) -> Text {
+fn title(event: Event) -> Text { given_title(event) else "Untitled" }
+
+fn given_title(event: Event) -> Text? {
   var summary = event.text("SUMMARY")
   while after_canceled(summary) is some(rest) { summary = rest }
-  if summary.is_empty() { "Untitled" } else { summary }
+  if summary.is_empty() { none } else { summary }
 }
 
 // Returns the rest of a title that begins with "Canceled:".

@@ -41,10 +41,10 @@ test "a series ends by its count, or at the instant of its UNTIL" {
     == "Sync; every Monday from 4 Jan 2027 until {last} 2027; 09:00–10:00"
 }
 
-test "extra dates, renamed dates and a start that's off the rule become single events" {
+test "extra dates and a start that's off the rule become single events, and renamed dates don't" {
   renamed = "RECURRENCE-ID:20270111T090000 DTSTART:20270111T090000 DURATION:PT90M SUMMARY:Kickoff"
   expect told(["{mondays} RDATE:20270106T120000", renamed])
-    == "{in_words}; skip 11 Jan 2027 | Sync; on 6 Jan 2027; 12:00–13:00 | Kickoff; on 11 Jan 2027; 09:00–10:30"
+    == "{in_words}; move 11 Jan 2027 to 11 Jan 2027 at 09:00–10:30 | Sync; on 6 Jan 2027; 12:00–13:00"
   expect told(["{mondays};BYDAY=FR;COUNT=3"])
     == "Sync; every Friday from 4 Jan 2027 until 15 Jan 2027; 09:00–10:00 | Sync; on 4 Jan 2027; 09:00–10:00"
 }
@@ -291,7 +291,8 @@ test "each changed date holds its own meeting, whatever the others were changed 
     start = digits(planned + 7) + if is_all_day[week] { "" } else { "T090000Z" }
     summary = if is_renamed[week] { "Offsite" } else { "Sync" }
     change = "RECURRENCE-ID:{digits(planned)}T090000Z DTSTART:{start} SUMMARY:{summary}"
-    expected.extend(held_by([change]).keys())
+    title = if has_series { "Sync" } else { summary }
+    expected.extend(held_by([change]).map(meeting => Meeting { ..meeting, title }))
     events.push(change)
   }
 
@@ -365,7 +366,7 @@ test "canceled events and changed dates are notices" {
     (["{mondays} STATUS:CANCELLED", changed_date], [:notice]),
     ([changed_date], [:notice]),
     ([mondays, changed_date], [:event, :repeated_notice]),
-    ([mondays, "{changed_date} SUMMARY:Kickoff"], [:event, :repeated_notice, :notice]),
+    ([mondays, "{changed_date} SUMMARY:Kickoff"], [:event, :repeated_notice]),
   )
   expect reading_of(events.map(it => it[..])).entries.map(it => it.role) == roles
 }
@@ -437,4 +438,11 @@ test "a series holds each changed date and cancels just those that say so, whate
 
   pasted = events.map(it => it[..])
   expect held_by(pasted) == held and canceled_by(pasted) == canceled
+
+  // Each title that's dropped is named.
+  summaries = (changes.list() + [stray]).map(it => it?.summary)
+  dropped =
+    [(Summary.longer, "Sync (budget)"), (:other, "Offsite")].filter(it => summaries.has(it.0))
+  expect reading_of(pasted).retitled
+    == Set.of(dropped.map(it => Retitling { from: it.1, to: "Sync" }))
 }

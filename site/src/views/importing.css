@@ -1,6 +1,7 @@
 .stack { --code-min-height: 11rem; --code-max-height: 16rem; }
-.problems { display: block; min-height: 4rem; max-height: 9rem; overflow-y: auto; }
-.problems ul { margin: 0.25rem 0 0; }
+.problems, .retitled { display: block; min-height: 4rem; max-height: 9rem; overflow-y: auto; }
+.retitled { overflow-wrap: anywhere; }
+.problems ul, .retitled ul { margin: 0.25rem 0 0; }
 .hint { flex: 1; }
 .found { margin-inline-end: auto; }
 

@@ -98,6 +98,16 @@ pub view ImportDialog(side: Side, on.close) {
           </ul>
         </div>
       }
+      if not @reading.retitled.is_empty() {
+        <div class="alert retitled">
+          <strong>"A changed date takes the title of its series."</strong>
+          <ul>
+            for index, titles in @reading.retitled.keys() key index {
+              <li>"“{titles.from}” will be called “{titles.to}”."</li>
+            }
+          </ul>
+        </div>
+      }
       <NoticePreview side={side} entries={@reading.entries}/>
       <footer class="row">
         <span class="muted found" role="status">
