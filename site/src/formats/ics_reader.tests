@@ -202,6 +202,13 @@ test "only the latest revision of an event or a date counts, in any order" (
   expect reading_of(pasted) == reading_of(latest.map(it => it[..]))
 }
 
+test "a date's revisions replace each other, though they write that date in different zones" {
+  canceled = "{changed_date} STATUS:CANCELLED SEQUENCE:1"
+  moved = "RECURRENCE-ID;TZID=Europe/Berlin:20270111T100000 DTSTART:20270112T090000Z DURATION:PT1H"
+  expect told([mondays, canceled, "{moved} SEQUENCE:2"])
+    == "{in_words}; move 11 Jan 2027 to 12 Jan 2027"
+}
+
 test "a second repeat, or a duration that makes no sense, is reported" {
   reading = reading_of([
     each(

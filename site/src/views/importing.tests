@@ -193,6 +193,36 @@ test "“Canceled:” before its title still cancels it" {
   expect verdict(tab) == canceled_date
 }
 
+const canceled_series: List<Text> = [
+  "0 meetings match, and 26 dates differ.",
+  "The director canceled it throughout",
+]
+
+const older = "DTSTAMP:20261201T090000Z"
+const newer = "DTSTAMP:20270107T090000Z SEQUENCE:0"
+const skips_15_february = "EXDATE;{london}:20270215T090000"
+
+test "of two revisions with one SEQUENCE, the later DTSTAMP counts, in either order" {
+  set_time_limit(120s)
+  (change, expected): (Str, List<Text>) = each(
+    (skips_15_february, [one_differs, "The director canceled it on 15 Feb"]),
+    ("STATUS:CANCELLED", canceled_series),
+    (
+      "LOCATION:Hall",
+      ["0 meetings match, and 26 dates differ.", "The team has it with no place throughout"],
+    ),
+  )
+  (first, second) = (ics("{the_series} {older} SEQUENCE:0"), ics("{the_series} {newer} {change}"))
+  expect verdict(in_london(each(first + second, second + first), sync)) == expected
+}
+
+test "a higher SEQUENCE counts, though its DTSTAMP is older" {
+  set_time_limit(120s)
+  director =
+    ics("{the_series} {older} SEQUENCE:1") + ics("{the_series} {newer} {skips_15_february}")
+  expect verdict(in_london(director, sync)) == all_match
+}
+
 fn pasting() -> BrowserTab {
   tab = test_tabs.open_tab("/")
   tab.add_file("one.txt", "text/plain", "One".bytes)
