@@ -202,6 +202,38 @@ test "only the latest revision of an event or a date counts, in any order" (
   expect reading_of(pasted) == reading_of(latest.map(it => it[..]))
 }
 
+type Few = Int where 0 <= it <= 2
+
+// These are in order, and two are only a second apart.
+const stamps = ["20261231T235959Z", "20270101T000000Z", "20270101T000001Z"]
+
+data Sent { revision: Revision, sequence: Few, stamp: Few?, is_in_berlin: Bool }
+
+fn Sent.is_date(self) -> Bool { @revision is :date_moved | :date_canceled }
+
+fn Sent.lines(self) -> Text {
+  id = if @is_in_berlin { "RECURRENCE-ID;TZID=Europe/Berlin:20270111T100000" } else { changed_date }
+  stamped = @stamp.map(index => "DTSTAMP:{stamps[index]}") else ""
+  "{@revision.lines.replace(changed_date, id)} SEQUENCE:{@sequence} {stamped}"
+}
+
+fn Sent.is_before(self, other: Sent) -> Bool {
+  if @sequence != other.sequence { return @sequence < other.sequence }
+  @stamp is some(own) and other.stamp is some(later) and own < later
+}
+
+test "a paste holds and cancels just what the revisions do that no other comes after" (
+  history: [Sent; 5],
+) {
+  pasted = history.map(it => it.lines())
+  latest = history
+    .filter(own => not history.any(it => it.is_date() == own.is_date() and own.is_before(it)))
+    .map(it => it.revision.lines)
+  for events in [pasted.map(it => it[..]), pasted.reversed().map(it => it[..])] {
+    expect held_by(events) == held_by(latest) and canceled_by(events) == canceled_by(latest)
+  }
+}
+
 test "a date's revisions replace each other, though they write that date in different zones" {
   canceled = "{changed_date} STATUS:CANCELLED SEQUENCE:1"
   moved = "RECURRENCE-ID;TZID=Europe/Berlin:20270111T100000 DTSTART:20270112T090000Z DURATION:PT1H"
