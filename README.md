@@ -170,7 +170,8 @@ These rules are only tested. Generated changes of day and moves in both forms, w
 - A meeting that's written twice counts once, and as moved from a date that the other calendar cancels, or else from the furthest of its dates.
 - If an edit changes what either calendar says about a date, that date has to be settled again, even if it's outside the period at the time.
 - Times are compared in the device's zone, as it was when the calendars were entered. The merged download's times name no zone, nor do a corrected one's times at home, and a control character in a title or a place becomes a space there.
-- A pasted event that can't be read exactly, such as one that repeats hourly, is reported and left out. Of an event's revisions in one paste, only the latest counts.
+- A pasted event that can't be read exactly, such as one that repeats hourly, is reported and left out.
+- Of the revisions of an event or a date in one paste, the highest SEQUENCE counts, and then the later DTSTAMP. If that ties too, or is missing, both are kept.
 - A meeting's length is by the clock that it was written in, or by the home clock for a single event in UTC. So one that spans a change of the clocks can end an hour out, here or in the download.
 - Midnight to midnight in the zone that it's written in is all day, single or repeated.
 

@@ -5,6 +5,7 @@ import ../rules/series { Meeting, Minutes, Series, Slot, minutes_a_day, single_e
 import ../rules/spelling
 import ./ics_events { Event, Property }
 import ./ics_times { Stamp }
+import ./ics_revisions { latest }
 import ./reading { Problem, Reading, Retitling }
 import ./rrule
 
@@ -12,8 +13,7 @@ pub fn is_ics(text: Str) -> Bool { text.upper_ascii().contains("BEGIN:V") }
 
 pub fn read(text: Str, home: Str) -> Reading {
   var reading = Reading {}
-  for _, revisions in ics_events.events(text).group_by(event => family_name(event)) {
-    family = latest(revisions)
+  for _, family in ics_events.events(text).group_by(event => family_name(event)) {
     found = read_family(family, home) catch problem {
       reading.problems.push(Problem { ..problem, message: "{title(family[0])}. {problem.message}" })
       continue
@@ -31,27 +31,18 @@ fn family_name(event: Event) -> Text {
   if uid.is_empty() { "line {event.line}" } else { uid }
 }
 
-// An event, or one of its dates, is replaced by a revision with a higher SEQUENCE.
-fn latest(revisions: [Event]) -> List<Event> {
-  revisions.group_by(event => event.text("RECURRENCE-ID")).values().flat_map(group => {
-    highest = group.map(event => sequence(event)).max()
-    group.filter(event => highest == sequence(event))
-  })
-}
-
-fn sequence(event: Event) -> Int { event.text("SEQUENCE").to_int() else 0 }
-
-// A family is the events that share a UID: a series, and one more for each date that was changed.
+// A family is the events that share a UID: the revisions of a series, and of each changed date.
 fn read_family(family: [Event], home: Str) -> Reading {
   var parts = List<Series>()
-  for event in family {
+  for event in latest(family.filter(it => it.get("RECURRENCE-ID") is none)) {
     check_supported(event)
-    if event.get("RECURRENCE-ID") is none { parts.append(read_series(event, home)) }
+    parts.append(read_series(event, home))
   }
 
   var changes = List<Entry>(), retitled = Set<Retitling>()
-  for event in family {
-    id = event.get("RECURRENCE-ID") else continue
+  for event in latest_changes(family, parts, home) {
+    check_supported(event)
+    id = event.get("RECURRENCE-ID") else panic("a changed date has one")
     notices = apply_change(edit parts, event, id, home)
     if given_title(event) is some(from) {
       for notice in notices {
@@ -66,6 +57,19 @@ fn read_family(family: [Event], home: Str) -> Reading {
   listed =
     parts.map(series => Entry { series, role: if series.is_canceled { :notice } else { :event } })
   Reading { entries: listed + changes, retitled }
+}
+
+// A date can be written in many ways, so its revisions are found by what they name.
+fn latest_changes(family: [Event], parts: [Series], home: Str) -> List<Event> {
+  var by_date = Map<(List<(Int, Day)>, Stamp?), List<Event>>()
+  for event in family {
+    id = event.get("RECURRENCE-ID") else continue
+    dates = named(parts, id, home)
+    instant = if dates.is_empty() { some(ics_times.read(id, home).in_zone(home)) } else { none }
+    by_date.get_or_insert((dates, instant), []).push(event)
+  }
+
+  by_date.values().flat_map(revisions => latest(revisions))
 }
 
 const given_once: List<Text> = ["DTSTART", "DTEND", "DURATION", "RRULE", "RECURRENCE-ID", "STATUS"]
