@@ -223,6 +223,34 @@ test "a higher SEQUENCE counts, though its DTSTAMP is older" {
   expect verdict(in_london(director, sync)) == all_match
 }
 
+fn canceling(lines: Str) -> Text {
+  event = ics("UID:a STATUS:CANCELLED SEQUENCE:2 {lines}")
+  "BEGIN:VCALENDAR\nMETHOD:CANCEL\n{event}END:VCALENDAR\n"
+}
+
+test "a series' cancellation cancels all of it, whatever it leaves out and wherever it comes" {
+  set_time_limit(120s)
+  (series, moved) = (ics("{the_series} SEQUENCE:0"), changed_to(13, "SUMMARY:Sync SEQUENCE:1"))
+  (no_rule, bare) = (canceling("SUMMARY:Sync {first_date}"), canceling(""))
+  director = each(
+    series + moved + no_rule,
+    no_rule + moved + series,
+    series + no_rule,
+    moved + bare + series,
+  )
+  tab = in_london(director, sync)
+  expect verdict(tab) == canceled_series
+  expect settle_rest(tab, "team")[0] == nothing_due
+}
+
+test "a series that's sent again after its cancellation is held" {
+  set_time_limit(120s)
+  director = ics("{the_series} SEQUENCE:0")
+    + canceling("SUMMARY:Sync {first_date}")
+    + ics("{the_series} SEQUENCE:3")
+  expect verdict(in_london(director, sync)) == all_match
+}
+
 fn pasting() -> BrowserTab {
   tab = test_tabs.open_tab("/")
   tab.add_file("one.txt", "text/plain", "One".bytes)
