@@ -413,7 +413,7 @@ test "canceled events and changed dates are notices" {
 type DaysAway = Int where -6 <= it <= 6
 
 table Summary | line: Str {
-  missing     | ""
+  missing     | "SUMMARY:"
   same        | "SUMMARY:Sync"
   respelled   | "SUMMARY:SYNC"
   longer      | "SUMMARY:Sync~(budget)"
@@ -484,4 +484,51 @@ test "a series holds each changed date and cancels just those that say so, whate
     [(Summary.longer, "Sync (budget)"), (:other, "Offsite")].filter(it => summaries.has(it.0))
   expect reading_of(pasted).retitled
     == Set.of(dropped.map(it => Retitling { from: it.1, to: "Sync" }))
+}
+
+// A cancellation may start in any of three weeks, and repeat for fewer of them than its series.
+data Cancellation { week: Few?, more_weeks: Few?, summary: Summary, is_by_method: Bool }
+
+fn Cancellation.lines(self) -> Text {
+  start = @week.map(week => "DTSTART{stamp(monday(week), 9, :london)}") else ""
+  rule = @more_weeks.map(more => "RRULE:FREQ=WEEKLY;COUNT={1 + more}") else ""
+  "{start} {rule} {@summary.line} {if @is_by_method { "METHOD:CANCEL" } else { "STATUS:CANCELLED" }}"
+}
+
+test "a series' latest cancellation leaves no meeting, and cancels its dates and no others" (
+  cancellations: [Cancellation; 2],
+  changes: [Changed?; 6],
+  has_extra_date: Bool,
+  was_canceled_already: Bool,
+  positions: [u8; 10],
+) {
+  var expected = Set.of([0, 1, 2, 3, 4].map(week => monday(week)))
+  var series = "{mondays};COUNT=5 SEQUENCE:1"
+  if was_canceled_already { series += " STATUS:CANCELLED" }
+  if has_extra_date {
+    series += " RDATE{stamp(monday(1) + 2, 9, :london)}"
+    expected.add(monday(1) + 2)
+  }
+
+  // The series was on Tuesdays at first. It doesn't plan the last of the changed dates.
+  var events: List<Text> = [series]
+  if not was_canceled_already { events.push("{mondays.replace("0104", "0105")} SEQUENCE:0") }
+  for index, it in cancellations { events.push("{it.lines()} SEQUENCE:{2 + index}") }
+  for week, change in changes {
+    if change is some(made) {
+      events.push("{made.lines(monday(week))} SEQUENCE:{week}")
+      expected.add(monday(week))
+    }
+  }
+
+  order = List.filled_by(events.size, index => index).sorted_by(index => positions[index])
+  pasted = order.map(index => events[index][..])
+  canceled = canceled_by(pasted)
+  expect held_by(pasted).is_empty()
+  expect Set.of(canceled.map(it => it.1)) == expected
+
+  // If the series was never held, a stray date goes by its latest title.
+  expect expected.all(
+    day => canceled.has(("Sync", day)) or (was_canceled_already and day == monday(5))
+  )
 }
