@@ -126,7 +126,7 @@ A notice is a canceled event or a changed date, whether it's pasted, typed or en
 
 - **A canceled event or a changed date applies to the meeting that the calendar already has with that title, planned date and start,** even if it has since been moved.
 - **A canceled repeat cancels a repeat of that title that plans the same dates and start.** That's judged over all its dates, in the period or not, and before skips and moves.
-- Events in the same paste, or added afterwards, aren't canceled by this, so a series that's set up again is held. Within a paste, a changed date goes with the series that has its UID, whatever its title. It takes the series' title, and its own day, hours and place, and the dialog names each title that's dropped.
+- Events in the same paste, or added afterwards, aren't canceled by this matching, so a series that's set up again is held. Within a paste, a changed date goes with the series that has its UID, whatever its title. It takes the series' title, and its own day, hours and place, and the dialog names each title that's dropped.
 - An added move never brings back a date that its calendar has canceled. It can take another date's meeting onto that day.
 - Before you add, the dialog says what would be canceled or moved. It warns of each notice that would change no existing meeting, apart from a changed date that comes with its series.
 - A notice that names no meeting is listed as an event of its own. A move isn't, if the calendar cancels that title on either of its days.
@@ -172,6 +172,7 @@ These rules are only tested. Generated changes of day and moves in both forms, w
 - Times are compared in the device's zone, as it was when the calendars were entered. The merged download's times name no zone, nor do a corrected one's times at home, and a control character in a title or a place becomes a space there.
 - A pasted event that can't be read exactly, such as one that repeats hourly, is reported and left out.
 - Of the revisions of an event or a date in one paste, the highest SEQUENCE counts, and then the later DTSTAMP. If that ties too, or is missing, both are kept.
+- If a series' latest revision in a paste is a cancellation with no RECURRENCE-ID, it cancels all of the series as it was last held, moved dates too. It needn't repeat the RRULE, the start or the title. If it gives a repeat with other dates, those are canceled as well.
 - A meeting's length is by the clock that it was written in, or by the home clock for a single event in UTC. So one that spans a change of the clocks can end an hour out, here or in the download.
 - Midnight to midnight in the zone that it's written in is all day, single or repeated.
 

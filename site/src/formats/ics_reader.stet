@@ -15,7 +15,8 @@ pub fn read(text: Str, home: Str) -> Reading {
   var reading = Reading {}
   for _, family in ics_events.events(text).group_by(event => family_name(event)) {
     found = read_family(family, home) catch problem {
-      reading.problems.push(Problem { ..problem, message: "{title(family[0])}. {problem.message}" })
+      name = series_title(family) else title(family[0])
+      reading.problems.push(Problem { ..problem, message: "{name}. {problem.message}" })
       continue
     }
 
@@ -33,17 +34,22 @@ fn family_name(event: Event) -> Text {
 
 // A family is the events that share a UID: the revisions of a series, and of each changed date.
 fn read_family(family: [Event], home: Str) -> Reading {
+  revisions = series_revisions(family)
+  current = latest(revisions)
   var parts = List<Series>()
-  for event in latest(family.filter(it => it.get("RECURRENCE-ID") is none)) {
+  for event in current {
     check_supported(event)
-    parts.append(read_series(event, home))
+    if not is_canceled(event) { parts.append(read_series(event, home)) }
   }
+
+  if current.any(event => is_canceled(event)) { parts.append(read_canceled(revisions, home)) }
+  name = series_title(family)
 
   var changes = List<Entry>(), retitled = Set<Retitling>()
   for event in latest_changes(family, parts, home) {
     check_supported(event)
     id = event.get("RECURRENCE-ID") else panic("a changed date has one")
-    notices = apply_change(edit parts, event, id, home)
+    notices = apply_change(edit parts, name, event, id, home)
     if given_title(event) is some(from) {
       for notice in notices {
         to = notice.series.title
@@ -57,6 +63,54 @@ fn read_family(family: [Event], home: Str) -> Reading {
   listed =
     parts.map(series => Entry { series, role: if series.is_canceled { :notice } else { :event } })
   Reading { entries: listed + changes, retitled }
+}
+
+fn series_revisions(family: [Event]) -> List<Event> {
+  family.filter(event => event.get("RECURRENCE-ID") is none)
+}
+
+fn last_held(revisions: [Event]) -> List<Event> {
+  latest(revisions.filter(event => not is_canceled(event)))
+}
+
+fn series_title(family: [Event]) -> Text? {
+  titled = series_revisions(family).filter(event => given_title(event) is not none)
+  title(try (last_held(titled) + latest(titled)).first())
+}
+
+// A cancellation needn't say what its series is, so that's taken as it was last held. Any dates
+// that the cancellations since then add to it are canceled too.
+fn read_canceled(revisions: [Event], home: Str) -> List<Series> {
+  held = last_held(revisions)
+  since = revisions.filter(it => is_canceled(it) and latest(copy held + [it]).has(it))
+  is_repeat = (since + held).any(event => repeats(event))
+  dated = since.filter(it => it.get("DTSTART") is not none and (repeats(it) or not is_repeat))
+
+  // The latest come first, so that an older one is listed only if it has more dates.
+  described = latest(dated) + dated + held
+  var parts = List<Series>()
+  for event in if described.is_empty() { since } else { described } {
+    check_supported(event)
+    name = given_title(event) else series_title(revisions) else title(event)
+    own = read_series(event, home).map(part => Series { ..part, title: name, is_canceled: true })
+    parts.append(own.filter(part => not is_covered(part, parts)))
+  }
+
+  parts
+}
+
+fn repeats(event: Event) -> Bool {
+  event.get("RRULE") is not none or event.get("RDATE") is not none
+}
+
+// Whether other series of its title plan each of its dates.
+fn is_covered(part: Series, others: [Series]) -> Bool {
+  namesakes = others.filter(other => spelling.key(other.title) == spelling.key(part.title))
+  if namesakes.is_empty() { return false }
+
+  // An endless repeat's dates take a while to list, and it seldom comes to that.
+  namesakes.any(it => (it.first, it.repeat, it.last) == (part.first, part.repeat, part.last))
+    or part.planned_days(days.all_time).all(day => namesakes.any(it => it.is_planned(day)))
 }
 
 // A date can be written in many ways, so its revisions are found by what they name.
@@ -135,12 +189,19 @@ fn last_day(rule: rrule.Rule, start: Stamp, property: Property) -> Day? {
 
 // Changes a date of its series, and returns the notices that say so, under the series' title. A
 // changed date that names none of its dates, or has no series, stands by itself.
-fn apply_change(edit parts: List<Series>, event: Event, id: Property, home: Str) -> List<Entry> {
+fn apply_change(
+  edit parts: List<Series>,
+  name: Text?,
+  event: Event,
+  id: Property,
+  home: Str,
+) -> List<Entry> {
   start = start_of(event, home)
   changed = named(parts, id, home)
   if changed.is_empty() {
-    alone = changed_date_alone(event, id, home)
-    series = Series { ..alone, title: parts.first()?.title else alone.title }
+    var series = changed_date_alone(event, id, home)
+    series.title = name else series.title
+    if not parts.is_empty() and parts.all(part => part.is_canceled) { series.is_canceled = true }
     return [Entry { series, role: :notice }]
   }
 
