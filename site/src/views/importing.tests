@@ -251,6 +251,37 @@ test "a series that's sent again after its cancellation is held" {
   expect verdict(in_london(director, sync)) == all_match
 }
 
+fn series_in(zone: Str) -> Text { ics(the_series).replace("Europe/London", zone) }
+
+test "Outlook's names for London's clock and Reykjavik's are known" {
+  set_time_limit(120s)
+  (zone, expected): (Str, List<Text>) = each(
+    (`"(UTC+00:00) Dublin, Edinburgh, Lisbon, London"`, all_match),
+    (
+      "Greenwich Standard Time",
+      [
+        "12 meetings match, and 14 dates differ.",
+        "The team has it an hour earlier from 29 Mar onward",
+      ],
+    ),
+  )
+  tab = in_london(sync, sync)
+  paste(tab, series_in(zone))
+  expect tab.texts(css(".problems li")).is_empty()
+  tab.click("Replace calendar")
+  expect verdict(tab) == expected
+}
+
+test "a zone that isn't known is reported, and its event is left out" {
+  set_time_limit(120s)
+  tab = in_london(sync, sync)
+  paste(tab, series_in("Mars"))
+  expect tab.texts(css(".problems li")) == [
+    "Line 4: Sync. The time zone “Mars” isn't known. Put a name such as Europe/London in its place.",
+  ]
+  expect tab.is_visible("0 events found") and tab.is_disabled("Replace calendar")
+}
+
 fn pasting() -> BrowserTab {
   tab = test_tabs.open_tab("/")
   tab.add_file("one.txt", "text/plain", "One".bytes)
