@@ -171,6 +171,7 @@ These rules are only tested. Generated changes of day and moves in both forms, w
 - If an edit changes what either calendar says about a date, that date has to be settled again, even if it's outside the period at the time.
 - Times are compared in the device's zone, as it was when the calendars were entered. The merged download's times name no zone, nor do a corrected one's times at home, and a control character in a title or a place becomes a space there.
 - A pasted event that can't be read exactly, such as one that repeats hourly, is reported and left out.
+- Only some of Outlook's names for zones are known. An event in a zone that isn't known is reported and left out too.
 - Of the revisions of an event or a date in one paste, the highest SEQUENCE counts, and then the later DTSTAMP. If that ties too, or is missing, both are kept.
 - If a series' latest revision in a paste is a cancellation with no RECURRENCE-ID, it cancels all of the series as it was last held, moved dates too. It needn't repeat the RRULE, the start or the title. If it gives a repeat with other dates, those are canceled as well.
 - A meeting's length is by the clock that it was written in, or by the home clock for a single event in UTC. So one that spans a change of the clocks can end an hour out, here or in the download.

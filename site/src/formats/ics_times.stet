@@ -33,7 +33,7 @@ fn read_digits(text: Str) -> (Day, MinuteOfDay?)? {
 fn zone_of(property: Property) -> Text? {
   if property.value.ends_with("Z") { return "UTC" }
   given = try property.parameters.get("TZID")
-  name = windows_zone(given.strip_suffix(" Standard Time") else "") else given
+  name = outlook_zone(given) else given
   if not zones.is_known(name) {
     fail property.problem(
       "The time zone “{given}” isn't known. Put a name such as Europe/London in its place."
@@ -43,7 +43,13 @@ fn zone_of(property: Property) -> Text? {
   name
 }
 
-// Outlook calls zones by Windows' names. These are the commonest.
+// Outlook calls a zone by Windows' name for it, or by the label that Windows shows.
+fn outlook_zone(given: Str) -> Str? {
+  if given == "(UTC+00:00) Dublin, Edinburgh, Lisbon, London" { return "Europe/London" }
+  windows_zone(try given.strip_suffix(" Standard Time"))
+}
+
+// These are the commonest.
 table windows_zone(name: Str) -> Str? {
   "Pacific"          => "America/Los_Angeles"
   "Mountain"         => "America/Denver"
@@ -51,6 +57,7 @@ table windows_zone(name: Str) -> Str? {
   "Eastern"          => "America/New_York"
   "E. South America" => "America/Sao_Paulo"
   "GMT"              => "Europe/London"
+  "Greenwich"        => "Atlantic/Reykjavik"
   "W. Europe"        => "Europe/Berlin"
   "Romance"          => "Europe/Paris"
   "Central Europe"   => "Europe/Budapest"
