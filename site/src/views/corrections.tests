@@ -32,7 +32,7 @@ fn paste(tab: BrowserTab, side: Str, text: Str) {
 
 pub fn show(tab: BrowserTab, step: Str) { tab.click(role(:tab, step)) }
 
-fn set_period(tab: BrowserTab, first: Str, last: Str) {
+pub fn set_period(tab: BrowserTab, first: Str, last: Str) {
   tab.type("From", first)
   tab.type("through", last)
   tab.click("Compare")

@@ -4,6 +4,8 @@ import ../formats/words
 import ../helpers { day }
 import ../rules/days { Day }
 import ../rules/series
+import ./corrections { set_period }
+import ./rest { settle_rest }
 
 with test_tabs
 
@@ -275,4 +277,75 @@ test "a date that both move, by a skip and a single event, is one difference and
   use(tab, "team")
   expect badges(tab) == ["Settled"]
   expect merged_days(tab) == weeks("01-04", "04-05") + [day("04-15")] + weeks("04-19", "06-28")
+}
+
+const old_mondays = "every Monday from 7 Sep 2026"
+const other_tuesdays = event("Sync", "every other Tuesday from 8 Sep 2026")
+
+fn weekly_and_fortnightly(skip: Str) -> BrowserTab {
+  tab = comparing(event("Sync", old_mondays, skips: [skip]), other_tuesdays)
+  set_period(tab, "2027-01-01", "2027-03-31")
+  tab
+}
+
+test "a weekly series keeps to its weeks against a fortnightly one" {
+  set_time_limit(120s)
+  tab = weekly_and_fortnightly("8 Feb")
+  expect tab.is_visible("0 meetings match, and 13 dates differ.")
+  expect sentences(tab).has("The director canceled it on 8 Feb")
+  expect settle_rest(tab, "team")[0] == "This will settle 12 dates."
+  expect merged_days(tab) == dates(["01-12", "01-26", "02-23", "03-09", "03-23"])
+}
+
+test "the same meeting needs a yes, wherever the period starts or ends" {
+  set_time_limit(120s)
+  tab = weekly_and_fortnightly("8 Feb")
+  for (first, last, tuesdays) in [
+    ("01-01", "04-30", weeks("01-12", "04-20")),
+    ("01-01", "06-30", weeks("01-12", "06-29")),
+    ("01-01", "08-31", weeks("01-12", "08-24")),
+    ("01-01", "09-30", weeks("01-12", "09-21")),
+    ("01-18", "03-31", weeks("01-26", "03-23")),
+  ] {
+    set_period(tab, "2027-{first}", "2027-{last}")
+    _ = settle_rest(tab, "team")
+    expect merged_days(tab)
+      == tuesdays.filter(it => (it - tuesdays[0]) % 14 == 0 and it != day("02-09"))
+    expect badges(tab).filter(it => it != "Settled") == ["1 to settle"]
+  }
+}
+
+test "a week that's canceled when the other calendar doesn't meet holds nothing back" {
+  set_time_limit(120s)
+  tab = weekly_and_fortnightly("15 Feb")
+  expect tab.is_visible("0 meetings match, and 12 dates differ.")
+  expect settle_rest(tab, "team") == ["This will settle 12 dates."]
+}
+
+test "a day later stays a day later, and stays settled, when the period changes" {
+  set_time_limit(120s)
+  tab = comparing(
+    event("Sync", "every Mon, Wed and Fri from 7 Sep 2026"),
+    event("Sync", "every Tue and Thu from 7 Sep 2026"),
+  )
+  expect settle_rest(tab, "team") == ["This will settle 78 dates."]
+  set_period(tab, "2027-01-01", "2027-07-31")
+  expect tab.is_visible("78 of 91 settled") and merged_days(tab).size == 52
+  expect sentences(tab).any(it => it.starts_with("The team has it a day later"))
+  set_period(tab, "2027-01-01", "2027-04-30")
+  expect tab.is_visible("52 of 52 settled")
+  set_period(tab, "2027-01-01", "2027-12-31")
+  expect tab.is_visible("78 of 157 settled")
+}
+
+test "what's chosen in a longer period holds in the shorter one" {
+  set_time_limit(120s)
+  tab = weekly_and_fortnightly("8 Feb")
+  _ = settle_rest(tab, "team")
+  set_period(tab, "2027-01-01", "2027-06-30")
+  expect tab.is_visible("12 of 26 settled")
+  use(tab, "director")
+  set_period(tab, "2027-01-01", "2027-03-31")
+  expect tab.is_visible("13 of 13 settled")
+  expect merged_days(tab) == weeks("01-04", "03-29", without: ["02-08"])
 }
