@@ -2,6 +2,7 @@ import ../helpers { compared, day, hour, moving, period, skipping, weekly }
 import ./compare { Comparison }
 import ./days { Day }
 import ./differences
+import ./dispute { Dispute }
 import ./repeat { MonthDay }
 import ./series { Series }
 import ./sides { Side }
@@ -491,4 +492,126 @@ test "two lists are paired by month just if each has three months in a row" (
   pairs = pairs_in(compare.compare(calendars, period("07-01", "12-31")))
   expect pairs.count(pair => pair.0 is not none and pair.1 is not none)
     == if is_monthly { shared } else { 0 }
+}
+
+type Few = Int where 1 <= it <= 6
+type DayOfYear = Int where 0 <= it < 365
+type Distance = Int where -45 <= it <= 45
+
+table Clock | zone: Str?         | start: Int {
+  home      | none               | 9
+  home_late | none               | 15
+  // Its day in London changes in the weeks when only America has changed its clocks.
+  new_york  | "America/New_York" | 19
+  auckland  | "Pacific/Auckland" | 9
+}
+
+// A weekly repeat that has run since 2025. It may end three months after 2027.
+data Weekly {
+  weekdays: [days.Weekday; 3],
+  interval: Few,
+  is_rare: Bool,
+  week_start: days.Weekday,
+  first: DayOfYear,
+  ends: Bool,
+  clock: Clock,
+}
+
+fn Weekly.series(self) -> Series {
+  interval = if @is_rare { 7 + 3 * @interval } else { @interval }
+  Series {
+    title: "Sync",
+    slot: hour(@clock.start),
+    first: day("2025-10-01") + @first,
+    repeat: :weekly(interval, Set.of(@weekdays).keys(), @week_start),
+    last: if @ends { day("2028-03-31") } else { none },
+    zone: @clock.zone.map(it => "{it}"),
+  }
+}
+
+// Each change skips one of the dates in and around 2027, or moves it by some days.
+fn changed(take series: Series, changes: [(u8, Distance?)]) -> Series {
+  planned = series.planned_days(period("2026-11-01", "2028-02-29"))
+  for (index, by) in changes {
+    from = planned[index % planned.size]
+    series.exceptions[from] = if by is some(days) { :move(from + days, series.slot) } else { :skip }
+  }
+
+  series
+}
+
+fn part_of_2027(ends: [DayOfYear; 2]) -> Period {
+  Period { first: day("01-01") + min(ends[0], ends[1]), last: day("01-01") + max(ends[0], ends[1]) }
+}
+
+fn disputes_of(repeats: Both<Series>, within: Period) -> List<Dispute> {
+  calendars: Both<List<Series>> = repeats.map(it => [it])
+  workspace.comparison_of(calendars, within, "Europe/London").disputes
+}
+
+test "two long-running weekly repeats have the same pairs, and need the same yeses, in any period" (
+  repeats: Both<Weekly>,
+  changes: Both<List<(u8, Distance?)>>,
+  periods: [[DayOfYear; 2]; 3],
+) {
+  calendars = Both {
+    director: changed(repeats.director.series(), changes.director),
+    team: changed(repeats.team.series(), changes.team),
+  }
+
+  whole = disputes_of(calendars, period("01-01", "12-31"))
+  for within in periods.map(ends => part_of_2027(ends)) {
+    expect Set.of(disputes_of(calendars, within))
+      == Set.of(whole.filter(it => it.meetings().any(meeting => within.has(meeting.day))))
+  }
+}
+
+fn share_a_week(a: Day, b: Day) -> Bool { days.weeks_of(a).any(it => days.weeks_of(b).has(it)) }
+
+test "none of their meetings leaves its week, or goes alone, while one there has no partner in it" (
+  repeats: Both<Weekly>,
+  ends: [DayOfYear; 2],
+) {
+  disputes =
+    disputes_of(repeats.map(it => Weekly { ..it, clock: :home }.series()), part_of_2027(ends))
+  planned = disputes.map(dispute => dispute.versions.map(it => it.planned()))
+  others = planned.filter(it => match (it.director, it.team) {
+    (some(director), some(team)) => not share_a_week(director, team)
+    else => true
+  })
+
+  for director in others.filter_map(it => it.director) {
+    expect not others.any(it => it.team is some(team) and share_a_week(director, team))
+  }
+}
+
+test "if a day earlier and a day later fit equally well, the team's is the later" {
+  middle = day("2026-09-07") + each(0..7)
+  (one, two) = (every_week(middle), [middle - 1, middle + 1].map(it => days.weekday(it)))
+  around = Series { ..one, repeat: :weekly(1, two.list(), :monday) }
+  repeats = each(Both { director: one, team: around }, Both { director: around, team: one })
+  for length in 7..21 {
+    disputes = disputes_of(repeats, Period { first: day("03-01"), last: day("03-01") + length })
+    shifts =
+      disputes.filter_map(it => (try it.meeting(:team)).day - (try it.meeting(:director)).day)
+    expect Set.of(shifts).keys() == [1]
+  }
+}
+
+test "a less frequent series keeps to its weeks even if it starts in the period" (
+  workdays: Both<Workday>,
+  rarer: Side,
+  is_every_third: Bool,
+  start: Few,
+  length: u8,
+) {
+  var repeats = workdays.map(workday => every_week(in_week(-20, workday)))
+  repeats.of(rarer).first = in_week(start, 0)
+  repeats.of(rarer).repeat =
+    :weekly(if is_every_third { 3 } else { 2 }, [days.workdays[workdays.of(rarer)]], :monday)
+  for dispute in disputes_of(repeats, Period { first: day("01-01"), last: day("03-31") + length }) {
+    own = dispute.versions.of(rarer).planned() else continue
+    expect dispute.versions.of(rarer.other()).planned()
+      == own + workdays.of(rarer.other()) - workdays.of(rarer)
+  }
 }
