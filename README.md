@@ -147,7 +147,13 @@ The limits of this matching:
 - The one exception is a series that's always the same number of days away, fewer than seven, such as the last day and the 1st. That's a shift, even across a month's end. "Always" covers each planned date that the calendars don't share, while both are running, up to a year either side of the period. Two series that start in the same month of the period go by month.
 - The limit is a month in which either calendar plans that title more than once. That may stay a guess.
 
-Other meetings of one title are paired by the shift, of up to 14 days, that explains the most dates. That's a guess. A repeat's meetings keep to their weeks, unless a shift into another week explains more and leaves dates over at fewer of the two series' ends. Three or more like events, a week or two apart, count as a repeat. If two days have several meetings, as many on each, they're paired in order of their hours.
+**Two long-running weekly repeats are paired alike in every period,** so the period never changes which of their meetings needs a yes. That's for a title with one weekly repeat in each calendar, on any days, at any interval and in any zone, if both run at least four weeks past both ends of the period.
+
+- Dates on the same day stand for each other. The others keep to their weeks, by the shift that pairs the most, and then by the shorter. If a day earlier and a day later fit equally well, the team's is the later. Only the dates that are then left are paired across weeks, within 14 days.
+- Skips and moves change nobody's partner, with one exception. If a move lands on a meeting that the other calendar holds, the two dates that this leaves over stand for each other.
+- A single event of that title stands for the nearest date that's left. That stays a guess, as below.
+
+**Other pairings are a guess, which can change with the period.** That includes a repeat that starts or ends in the period or near it, and a title with several repeats in one calendar. Their meetings are paired by the shift, of up to 14 days, that explains the most dates. A repeat's meetings keep to their weeks, unless a shift into another week explains more and leaves dates over at fewer of the two series' ends. Three or more like events, a week or two apart, count as a repeat. If two days have several meetings, as many on each, they're paired in order of their hours.
 
 - A change of day across a weekend goes by the shift. If the team's Fridays end on 26 Feb and its Mondays begin on 8 Mar, that's one difference, and the director's canceled 7 May holds back 10 May. So 3 May needs no yes.
 - One or two single events go by the nearest date. Against Fridays without 9 Apr, single events on 5 and 12 Apr stand for the nearest dates, so it's the 12th that needs a yes, and not the 5th.
@@ -158,7 +164,7 @@ Other meetings of one title are paired by the shift, of up to 14 days, that expl
 
 **If each calendar's single event counts as a move from the same date, both have moved it.** That's one difference and needs no yes, as when they're written as moves. If just one is written as a move, the other's skip is still a cancellation. If they skip different dates, such as a Monday and a Wednesday, it's a guess whether a yes is asked for.
 
-These rules are only tested. Generated changes of day and moves in both forms, with cancellations in either calendar or both, are compared with a plain list of weeks or months.
+These rules are only tested. Generated changes of day and moves in both forms, with cancellations in either calendar or both, are compared with a plain list of weeks or months. Generated pairs of weekly repeats are compared over different periods.
 
 ## Where the brief was silent
 

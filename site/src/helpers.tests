@@ -1,5 +1,5 @@
 import time
-import ./rules/compare { Comparison, compare }
+import ./rules/compare { Calendars, Comparison, compare }
 import ./rules/days { Day, Period }
 import ./rules/repeat
 import ./rules/series { Series, Slot }
@@ -26,9 +26,14 @@ pub fn weekly(first: Str, at: Int = 9, until: Str? = none) -> Series {
   }
 }
 
+// Compares two calendars that have no event from another zone.
+pub fn compared_in(calendars: Calendars, within: Period) -> Comparison {
+  compare(calendars, within, calendars, "UTC")
+}
+
 // Compares two calendars over the first half of 2027.
 pub fn compared(director: List<Series>, team: List<Series>) -> Comparison {
-  compare(Both { director, team }, period("01-01", "06-30"))
+  compared_in(Both { director, team }, period("01-01", "06-30"))
 }
 
 pub fn skipping(take series: Series, date: Str) -> Series {

@@ -9,6 +9,10 @@ pub data Retitling { from: Text, to: Text }
 
 // An event that can't be read in full is left out and reported, since a part of it, such as its
 // repeat without its skips, would produce the wrong meetings.
-pub data Reading { entries: List<Entry> = [], problems: List<Problem> = [], retitled: Set<Retitling> = Set() }
+pub data Reading {
+  entries: List<Entry> = [],
+  problems: List<Problem> = [],
+  retitled: Set<Retitling> = Set(),
+}
 
 pub fn Reading.calendar(self) -> List<Series> { notices.listed(@entries) }

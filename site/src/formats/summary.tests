@@ -1,11 +1,10 @@
-import ../helpers { Sketch, compared, drawn, hour, moving, period, skipping, weekly }
-import ../rules/compare { compare }
+import ../helpers { Sketch, compared, compared_in, drawn, hour, moving, period, skipping, weekly }
 import ../rules/repeat { Repeat }
 import ../rules/series { Series }
 
 fn told(director: List<Series>, team: List<Series>, last: Str = "06-30") -> List<Text> {
   within = period("01-01", last)
-  subjects = differences.subjects(compare(sides.Both { director, team }, within))
+  subjects = differences.subjects(compared_in(sides.Both { director, team }, within))
   subjects.flat_map(subject => subject.differences.map(it => describe(it, subject, within)))
 }
 

@@ -22,7 +22,9 @@ pub fn cancels(calendar: [Series], title: Str, day: Day) -> Bool {
   calendar.any(series => series.title == title and series.cancels(day))
 }
 
-pub fn compare(calendars: Calendars, period: Period) -> Comparison {
+// A repeat from another zone has lost its pattern once it's converted, so pairing needs the
+// calendars as they were `written` too.
+pub fn compare(calendars: Calendars, period: Period, written: Calendars, home: Str) -> Comparison {
   // The agreed meetings are those that both calendars produce.
   claim every meeting: Meeting {
     result.agreed.has(meeting)
@@ -68,14 +70,20 @@ pub fn compare(calendars: Calendars, period: Period) -> Comparison {
     team: unmatched_versions(calendars.team, calendars.director, director, window),
   }
 
-  Proposal { partners, moved_from, excused } = pairing.propose(calendars, unmatched, window, period)
+  Proposal { partners, moved_from, excused } =
+    pairing.propose(calendars, unmatched, window, period, written, home)
   disputes = disputes_among(pair_up(unmatched, partners), excused, calendars, period)
   Comparison { agreed: agreed.sorted(), disputes, moved_from }
 }
 
 // However two calendars are written, they have no disputes exactly if they hold the same meetings.
-pub proof fn equal_however_written(calendars: Calendars, period: Period) {
-  claim if compare(calendars, period) returns comparison {
+pub proof fn equal_however_written(
+  calendars: Calendars,
+  period: Period,
+  written: Calendars,
+  home: Str,
+) {
+  claim if compare(calendars, period, written, home) returns comparison {
     comparison.disputes.is_empty() == every meeting: Meeting {
       if period.has(meeting.day) {
         produces(calendars.director, meeting) == produces(calendars.team, meeting)
@@ -84,7 +92,8 @@ pub proof fn equal_however_written(calendars: Calendars, period: Period) {
   }
 
   // Any dispute holds a meeting that tells the two apart.
-  if compare(calendars, period) returns comparison and comparison.disputes.first() is some(found) {
+  if compare(calendars, period, written, home) returns comparison
+      and comparison.disputes.first() is some(found) {
     side: Side = if found.versions.director.is_held_in(period) { :director } else { :team }
     if found.meeting(side) is some(meeting) { prove is_only_in(calendars, side, meeting) }
   }

@@ -74,6 +74,10 @@ pub fn weeks_of(day: Day) -> List<Int> {
   [Weekday.monday, :sunday].map(start => day - (day + 3 - Int(start)).floor_mod(7))
 }
 
+pub fn share_a_week(day: Day, other: Day) -> Bool {
+  weeks_of(day).any(week => weeks_of(other).has(week))
+}
+
 // Months are numbered consecutively too.
 pub fn month_number(day: Day) -> Int {
   found = date(day)

@@ -93,7 +93,7 @@ fn marked_in(calendars: Calendars, follower: Side, span: Period, home: Str) -> L
   proof home_time.means_the_same(local.director, calendars.director, span, home)
   proof home_time.means_the_same(local.team, calendars.team, span, home)
   leader = follower.other()
-  disputes = compare(local, span).disputes
+  disputes = compare(local, span, calendars, home).disputes
   prove every meeting: Meeting {
     if span.has(meeting.day) and would_revive(calendars, follower, meeting, home) {
       any dispute in disputes {

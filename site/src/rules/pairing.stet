@@ -1,12 +1,13 @@
 // Works out which of one calendar's unmatched meetings stands for which of the other's. Monthly
-// repeats have a rule, and the rest is a guess. `compare` offers every meeting whatever the answer,
-// but a wrong one asks for a yes on the wrong date.
+// repeats and long-running weekly ones have rules, and the rest is a guess. `compare` offers every
+// meeting whatever the answer, but a wrong one asks for a yes on the wrong date.
 import ./days { Day, Period }
 import ./dispute { Version }
 import ./months
 import ./moves
 import ./series { Meeting, Series }
 import ./sides { Both, Side }
+import ./weeks
 
 // A guess pairs no meetings that were planned more than this many days apart.
 pub const reach = 14
@@ -49,8 +50,11 @@ pub fn propose(
   unmatched: Both<List<Version>>,
   within: Period,
   period: Period,
+  written: Both<List<Series>>,
+  home: Str,
 ) -> Proposal {
   var proposal = Proposal {}
+  long_running = weeks.long_running(written, period)
   by_title = calendars.map(calendar => calendar.group_by(series => some(series.title)))
   team_by_title = unmatched.team.group_by(version => version.title())
   for title, director in unmatched.director.group_by(version => version.title()) {
@@ -60,7 +64,13 @@ pub fn propose(
     listed = events.map(it => months.listed(it))
     counterparts = months.counterparts(monthly, listed, within, period)
     singles = meetings_of(events.map(it => moves.single_events(it)))
-    var pairing = Pairing { director, team, events, singles, listed: meetings_of(listed) }
+    weekly = if long_running.get(title) is some(repeats) {
+      some(weeks.counterparts(repeats, within, home))
+    } else {
+      none
+    }
+
+    var pairing = Pairing { director, team, events, singles, weekly, listed: meetings_of(listed) }
     var origins = Both {
       director: moves.origins(director, singles, monthly.director),
       team: moves.origins(team, singles, monthly.team),
@@ -85,6 +95,8 @@ type Pairing {
   director: List<Version>,
   team: List<Version>,
   events: read Both<List<Series>>,
+  // This is set if each calendar has one long-running weekly repeat.
+  weekly: read weeks.Counterparts?,
   // The meetings that are written as single events.
   singles: read Set<Meeting>,
   // Those of them that have a month to themselves.
@@ -143,6 +155,7 @@ fn Pairing.pair_as_if_moved(
     director: moves.rewritten(@director, origins.director),
     team: moves.rewritten(@team, origins.team),
     events: @events,
+    weekly: @weekly,
     singles: @singles,
     listed: @listed,
     moved: Set.of(origins.director.keys() + origins.team.keys()),
@@ -174,8 +187,13 @@ fn Pairing.withdraw(edit self, side: Side, tried: Version, origins: Map<Meeting,
 fn Pairing.pair_all(edit self, counterparts: Map<Day, Day>, period: Period) {
   held = (@director + @team).filter(version => version.is_held_in(period))
   near = period.with_days(held.filter_map(version => version.planned())).widened(reach)
-  @director.retain(version => is_in_play(version, near, counterparts.keys()))
-  @team.retain(version => is_in_play(version, near, counterparts.values()))
+  if @weekly is some(weekly) {
+    @director.retain(version => not weekly.spare.has(version))
+    @team.retain(version => not weekly.spare.has(version))
+  } else {
+    @director.retain(version => is_in_play(version, near, counterparts.keys()))
+    @team.retain(version => is_in_play(version, near, counterparts.values()))
+  }
 
   @pair_alike(version => (try version.planned(), (try version.meeting()).slot.start))
   @pair_busy_days(0)
@@ -184,7 +202,12 @@ fn Pairing.pair_all(edit self, counterparts: Map<Day, Day>, period: Period) {
   @pair_singles_by_day()
   @pair_shifted(0)
   @find_weeks_off()
-  while @best_shift(period, near) is some(shift) { @pair_shifted(shift) }
+  if @weekly is some(weekly) {
+    @pair_weekly(weekly.team_day)
+    @pair_extra_events()
+  } else {
+    while @best_shift(period, near) is some(shift) { @pair_shifted(shift) }
+  }
 
   // This comes last, since a meeting may have been moved onto the day of another week's.
   @pair_alike(version => version.meeting()?.day)
@@ -194,6 +217,39 @@ fn Pairing.pair_all(edit self, counterparts: Map<Day, Day>, period: Period) {
 fn Pairing.pair_singles_by_day(edit self) {
   dates = Set.of((@director + @team).filter(it => @is_single(it)).map(it => it.meeting()?.day))
   @pair_alike(it => if dates.has(it.meeting()?.day) { it.meeting()?.day } else { none })
+}
+
+fn Pairing.pair_weekly(edit self, team_day: Map<Day, Day>) {
+  singles = Set.of((@director + @team).filter(it => @is_single(it)))
+  @pair_by(
+    it => if singles.has(it) { none } else { team_day.get(try it.planned()) },
+    it => if singles.has(it) { none } else { it.planned() },
+  )
+}
+
+// An event that's written beside a long-running repeat goes by the nearest date that's left, since
+// a shift's votes would depend on the period.
+fn Pairing.pair_extra_events(edit self) {
+  events = (@events.director + @events.team).filter(it => it.repeat is :once)
+  extras = Set.of(events.map(it => Version.of(it, it.first)))
+  if extras.is_empty() { return }
+  team_by_day = @team.group_by(version => planned_plus(version, 0))
+  var candidates = List<(Version, Version, Int)>()
+  for left in @director {
+    for shift in -reach..=reach {
+      for right in team_by_day.get(planned_plus(left, shift)) else continue {
+        if (extras.has(left) or extras.has(right)) and @may_pair(left, right) {
+          candidates.push((left, right, shift))
+        }
+      }
+    }
+  }
+
+  candidates.sort_by(((left, right, shift)) => (not @keeps_week(left, right), shift.abs(), -shift))
+  for (left, right, _) in candidates {
+    (some(from), some(to)) = (@director.find(left), @team.find(right)) else continue
+    @pairs.push((@director.remove(from), @team.remove(to)))
+  }
 }
 
 // Only the monthly rule looks further than a guess reaches.
@@ -381,12 +437,16 @@ fn loose_ends_of(own: Set<Int>, others: Set<Int>, shift: Int, near: Period) -> I
   (some(first), some(last)) = (paired.min(), paired.max()) else panic("the shift makes a pair")
   weekdays = Set.of(paired.map(day => day.floor_mod(7)))
   due = own.keys().filter(day => weekdays.has(day.floor_mod(7)) and near.has(day + shift))
+
+  // Against a less frequent series, dates are left over all along, wherever the period is cut.
+  between = due.count(day => first < day < last and not others.has(day + shift))
+  if 2 * between >= paired.size { return 0 }
   Int(due.any(day => day < first)) + Int(due.any(day => day > last))
 }
 
 fn Pairing.keeps_week(self, director: Version, team: Version) -> Bool {
-  shares_week = weeks_of(director).any(week => weeks_of(team).has(week))
-  shares_week and not @is_single(director) and not @is_single(team)
+  (some(from), some(to)) = (director.planned(), team.planned()) else return false
+  days.share_a_week(from, to) and not @is_single(director) and not @is_single(team)
 }
 
 // A date that one calendar cancels has no vote for a shift past that calendar's next week, which

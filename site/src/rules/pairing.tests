@@ -1,4 +1,4 @@
-import ../helpers { compared, day, hour, moving, period, skipping, weekly }
+import ../helpers { compared, compared_in, day, hour, moving, period, skipping, weekly }
 import ./compare { Comparison }
 import ./days { Day }
 import ./differences
@@ -130,7 +130,7 @@ fn expect_paired_by_week(change: WeeklyChange) {
     team: with_skips(team.list(), :team, rounds),
   }
 
-  found = compare.compare(written(calendars, is_listed), half_year)
+  found = compared_in(written(calendars, is_listed), half_year)
   expect pairs_in(found) == pairs_of(rounds, half_year)
   expect change_count(found) <= 1
 }
@@ -176,7 +176,7 @@ test "a series that runs for only some of the other's weeks is paired week by we
   }
 
   calendars = written(Both { director: [series.director], team: [series.team] }, is_listed)
-  for dispute in compare.compare(calendars, half_year).disputes {
+  for dispute in compared_in(calendars, half_year).disputes {
     own = dispute.versions.of(shorter).planned() else continue
     expect dispute.versions.of(shorter.other()).planned()
       == own + workdays.of(shorter.other()) - workdays.of(shorter)
@@ -208,7 +208,7 @@ test "of several meetings a day, just those that were canceled are held back on 
     }
   }
 
-  marked = compare.compare(calendars, half_year).disputes.flat_map(
+  marked = compared_in(calendars, half_year).disputes.flat_map(
     it => Side.all.filter(side => it.is_revival.of(side)).filter_map(side => it.meeting(side))
   )
   expect Set.of(marked) == expected
@@ -351,7 +351,7 @@ fn expect_paired_by_month(change: MonthlyChange) {
     team: with_skips(team, :team, rounds),
   }
 
-  found = compare.compare(written(calendars, is_listed), within)
+  found = compared_in(written(calendars, is_listed), within)
   expect pairs_in(found) == pairs_of(rounds, within)
   expect change_count(found) <= 1
 }
@@ -442,7 +442,7 @@ test "a monthly repeat from another zone is paired as one at home is" {
   )
   within = period("01-20", "05-04")
   expect compared_from_iceland([director], [team], within)
-    == compare.compare(Both { director: [director], team: [team] }, within)
+    == compared_in(Both { director: [director], team: [team] }, within)
 }
 
 test "a series that only begins in March keeps to its weeks" {
@@ -489,7 +489,7 @@ test "two lists are paired by month just if each has three months in a row" (
   is_monthly =
     Side.all.all(side => [0, 1, 2, 3].any(at => not has_month.of(side)[at..at + 3].has(false)))
   shared = [0, 1, 2, 3, 4, 5].count(index => has_month.director[index] and has_month.team[index])
-  pairs = pairs_in(compare.compare(calendars, period("07-01", "12-31")))
+  pairs = pairs_in(compared_in(calendars, period("07-01", "12-31")))
   expect pairs.count(pair => pair.0 is not none and pair.1 is not none)
     == if is_monthly { shared } else { 0 }
 }
@@ -613,5 +613,41 @@ test "a less frequent series keeps to its weeks even if it starts in the period"
     own = dispute.versions.of(rarer).planned() else continue
     expect dispute.versions.of(rarer.other()).planned()
       == own + workdays.of(rarer.other()) - workdays.of(rarer)
+  }
+}
+
+const old_mondays = weekly("2026-09-07")
+
+test "a meeting that's moved far onto one that both calendars hold has no partner in any period" {
+  repeats = Both { director: moving(old_mondays, "03-22", "06-07"), team: old_mondays }
+  disputes = disputes_of(repeats, period("01-01", each("03-31", "06-30")))
+  expect disputes.map(it => (it.versions.director, it.day())) == [(:absent, day("03-22"))]
+}
+
+test "a meeting that takes a canceled date's place leaves its own week's held back" {
+  director = skipping(moving(old_mondays, "04-12", "04-19"), "04-19")
+  expect held_back([director], [old_mondays]) == [day("04-12")]
+}
+
+test "beside two long-running repeats, a single event stands for the nearest date that's left" {
+  director = skipping(skipping(old_mondays, "03-29"), "04-12")
+  tuesdays = Series { ..weekly("2026-09-15"), repeat: :weekly(2, [:tuesday], :monday) }
+  team: List<Series> = [skipping(tuesdays, "04-13"), Series { ..weekly("04-14"), repeat: :once }]
+  expect held_back([director], team) == [day("03-30"), day("04-14")]
+  expect held_back(
+    [skipping(old_mondays, "04-05")],
+    [tuesdays, Series { ..weekly("04-07"), repeat: :once }],
+  ) == [day("04-07")]
+}
+
+test "two fortnightly repeats in opposite weeks are one shift, however they're written" {
+  every_other = each(repeat.Repeat.weekly(2, [:monday], :sunday), :daily(14))
+  repeats = Both { director: old_mondays, team: weekly("2026-09-14") }.map(it => Series {
+    ..it,
+    repeat: every_other,
+  })
+
+  for dispute in disputes_of(repeats, period("01-01", each("03-31", "04-07", "04-14"))) {
+    expect dispute.meeting(:team)?.day == dispute.meeting(:director).map(it => Day(it.day + 7))
   }
 }

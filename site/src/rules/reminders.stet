@@ -20,8 +20,8 @@ pub fn needed(
   var waiting = marked(open, true)
   var found: Both<List<Meeting>> = Both { director: [], team: [] }
   while not waiting.is_empty() {
-    unmarked =
-      Set.of(marked(compare(home_time.converted(events, period, home), period).disputes, false))
+    local = home_time.converted(events, period, home)
+    unmarked = Set.of(marked(compare(local, period, events, home).disputes, false))
     lost = waiting.filter(it => unmarked.has(it))
     if lost.is_empty() { break }
     for (side, meeting) in lost {

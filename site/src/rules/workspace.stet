@@ -305,10 +305,11 @@ pub fn comparison_of(calendars: Calendars, period: Period, home: Str) -> Compari
 
   claim every found in result.disputes { is_true(found, spelled, home) }
 
-  local = home_time.converted(spelling.unified(calendars), period, home)
+  written = spelling.unified(calendars)
+  local = home_time.converted(written, period, home)
   proof home_time.means_the_same(local.director, spelled.director, period, home)
   proof home_time.means_the_same(local.team, spelled.team, period, home)
-  compare(local, period)
+  compare(local, period, written, home)
 }
 
 // Whether the calendars say what a dispute shows, and have a cancellation for each of its marks.

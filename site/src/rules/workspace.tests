@@ -1,4 +1,4 @@
-import ../helpers { Sketch, day, drawn, hour, moving, period, skipping, weekly }
+import ../helpers { Sketch, compared_in, day, drawn, hour, moving, period, skipping, weekly }
 import ./series { Meeting, Series, Slot }
 import ./sides { Both }
 
@@ -58,7 +58,7 @@ test "a zone whose clocks match those at home changes nothing" (
     team: in_iceland(home.team, is_abroad.team),
   }
 
-  (found, expected) = (comparison_of(abroad, within, "UTC"), compare(home, within))
+  (found, expected) = (comparison_of(abroad, within, "UTC"), compared_in(home, within))
   expect found.agreed == expected.agreed
   expect Set.of(found.disputes) == Set.of(expected.disputes)
 }
