@@ -349,3 +349,38 @@ test "what's chosen in a longer period holds in the shorter one" {
   expect tab.is_visible("13 of 13 settled")
   expect merged_days(tab) == weeks("01-04", "03-29", without: ["02-08"])
 }
+
+// These begin too near the period for the weekly rule. Through June the team is taken to have it a
+// day later, and through July a day earlier.
+fn guessed() -> BrowserTab {
+  tab = comparing(
+    event("Sync", "every Mon, Wed and Fri from 21 Dec 2026"),
+    event("Sync", "every Tue and Thu from 21 Dec 2026"),
+  )
+  expect settle_rest(tab, "team") == ["This will settle 78 dates."]
+  tab
+}
+
+fn warnings(tab: BrowserTab) -> List<Text> { tab.texts(css("[data-kind=warning]")) }
+
+test "if another period reopens settled dates, the page says how many" {
+  set_time_limit(120s)
+  tab = guessed()
+  set_period(tab, "2027-01-01", "2027-03-31")
+  expect tab.is_visible("39 of 39 settled") and warnings(tab).is_empty()
+  set_period(tab, "2027-01-01", "2027-07-31")
+  expect tab.is_visible("0 of 91 settled")
+  expect warnings(tab)
+    == ["39 settled dates are open again, since this period pairs their meetings another way."]
+}
+
+test "settling a reopened date replaces the older choices for good, short of Undo" {
+  set_time_limit(120s)
+  tab = guessed()
+  set_period(tab, "2027-01-01", "2027-07-31")
+  if each(true, false) { use(tab, "director") } else { _ = settle_rest(tab, "director") }
+  set_period(tab, "2027-01-01", "2027-06-30")
+  expect tab.is_visible("0 of 78 settled")
+  for _ in 0..3 { tab.click("Undo") }
+  expect tab.is_visible("78 of 78 settled") and merged_days(tab).size == 52
+}
