@@ -46,6 +46,15 @@ pub type Choices { made: Map<Dispute, Choice> }
   claim every method except [revive, respell] {
     every dispute: Dispute { not (old self).would_revive(dispute, @get(dispute)) }
   }
+  // A new choice is the only one about its meetings, so no period can bring back an older one.
+  claim every method except [respell] {
+    every dispute: Dispute {
+      every other: Dispute {
+        is_new = @get(dispute) is not none and @get(dispute) != (old self).get(dispute)
+        if is_new and dispute.overlaps(other) { @get(other) is none }
+      }
+    }
+  }
 
 pub Choices is Json
 

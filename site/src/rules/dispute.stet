@@ -72,6 +72,13 @@ pub spec fn Dispute.has(self, meeting: Meeting) -> Bool {
   @meeting(:director) == meeting or @meeting(:team) == meeting
 }
 
+// Another period may pair a meeting with another partner, which makes it part of another dispute.
+pub spec fn Dispute.overlaps(self, other: Dispute) -> Bool {
+  self != other and any side: Side {
+    @meeting(side) is not none and @meeting(side) == other.meeting(side)
+  }
+}
+
 pub fn Dispute.has_one_title(self) -> Bool {
   (@meeting(:director)?.title else @title) == @title
     and (@meeting(:team)?.title else @title) == @title

@@ -1,4 +1,5 @@
 import ../helpers { Sketch, compared_in, day, drawn, hour, moving, period, skipping, weekly }
+import ./choices { Choice, Selection }
 import ./series { Meeting, Series, Slot }
 import ./sides { Both }
 
@@ -242,9 +243,7 @@ test "an edit of spelling alone changes no choice, in the period or out of it" (
   first = day("01-01")
   var workspace = Workspace { calendars, period: Period { first, last: first + length } }
   for index, dispute in comparison_of(calendars, half_year, "UTC").disputes {
-    if choices.Choice.all.get(index % 5) is some(choice) {
-      workspace.choices.revive(dispute, choice)
-    }
+    if Choice.all.get(index % 5) is some(choice) { workspace.choices.revive(dispute, choice) }
   }
 
   before = choices_in(workspace)
@@ -286,4 +285,47 @@ test "a title differs later just if it does so within a year of the period's end
   }
 
   expect differing_later(["Sync"], calendars, half_year, "UTC").size == expected
+}
+
+type Way = one_date | following | the_rest | with_a_yes | reopening
+
+// She chooses a period, and then settles some of its dates.
+data Visit { start: u8, length: u8, way: Way, index: u8, side: Side }
+
+test "each choice that's in force is the latest about its meetings, whatever the period" (
+  sketches: Both<Sketch>,
+  visits: [Visit; 6],
+) {
+  calendars: Calendars = sketches.map(it => [Series { ..it.series(), title: "Sync" }])
+  var choices = Choices(), latest = Map<(Side, Meeting?), (Dispute, Choice?)>()
+  for Visit { start, length, way, index, side } in visits {
+    first = day("01-01") + start % 60
+    shown = comparison_of(calendars, Period { first, last: first + length % 60 }, "UTC")
+    for dispute in shown.disputes.filter(it => choices.get(it) is not none) {
+      for own in Side.all.filter(it => dispute.meeting(it) is not none) {
+        expect latest[(own, dispute.meeting(own))] == (dispute, choices.get(dispute))
+      }
+    }
+
+    if shown.disputes.is_empty() { continue }
+    dispute = shown.disputes[index % shown.disputes.size]
+    selection = Selection { dispute, scope: if way == :one_date { :date } else { :following } }
+    choice = if way == :reopening { none } else { some(Choice.of(side)) }
+    reached: List<Dispute> = match way {
+      :with_a_yes => [dispute]
+      :the_rest => choices.rest(shown, side, first).due
+      else =>
+        shown.disputes.filter(it => selection.covers(it) and not choices.would_revive(it, choice))
+    }
+
+    match way {
+      :with_a_yes => choices.revive(dispute, Choice.of(side))
+      :the_rest => expect choices.settle_rest(shown, side, first, reached)
+      else => choices.settle(shown, selection, choice)
+    }
+
+    for it in reached {
+      for own in Side.all { latest[(own, it.meeting(own))] = (it, choice) }
+    }
+  }
 }
