@@ -48,6 +48,8 @@ The page opens on an example. Set the period at the top, of up to two years.
 
 **An edit keeps the choice for each difference that it leaves as it was.** That's proved if the difference is exactly the same afterwards. If the edit changes its capitals or spacing, recognizing it again is only tested.
 
+**The latest choice about a meeting is never overruled by an older one, whatever the period.** Another period may pair a meeting with another partner, and its date is then open. It's proved that settling or reopening it, by any means, drops the older choices about its meetings and no others, and that no meeting is offered twice in one period. That Undo brings them back is only tested. Work that was saved before this rule may hold two choices about one meeting, until that date is settled again.
+
 **A notice changes only what it names, and brings nothing back.** A notice is a canceled event or a changed date that's added later. It's proved that a cancellation cancels each date that it names, that canceled dates stay so, that no date changes unless a notice names it, and that other events are added as they are.
 
 Which meeting a notice names is only tested. So are where a move puts it, when a notice is listed as an event of its own, what the dialog says, and that a notice has the same effect with its series or later, once or twice.
@@ -67,7 +69,7 @@ They say nothing of a call that panics. All that comes before and after is only 
 
 This settles the open dates of every series and single event for one calendar, from a day in the period on. They become ordinary choices, and which calendar follows after the period stays as it was.
 
-**It never replaces a choice that's already made.** That's proved. It's also proved that it gives that calendar all the open dates from that day on, apart from the two kinds below, and settles no others.
+**It never replaces the choice for a date that's settled.** That's proved. A date that a change of period has reopened is open like any other, so the older choices about its meetings are replaced. It's also proved that it gives that calendar all the open dates from that day on, apart from the two kinds below, and settles no others.
 
 **It settles just as many dates as it said that it would.** It's proved that it settles as many as it counted, or none if the dates to settle have changed since. Another tab can change them, and the dialog then asks again with the new number. The numbers that the page shows are only tested.
 

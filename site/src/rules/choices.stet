@@ -96,7 +96,12 @@ pub fn Choices.settle(edit self, comparison: Comparison, selection: Selection, c
     is_settled = comparison.disputes.has(dispute)
       and selection.covers(dispute)
       and not (old self).would_revive(dispute, choice)
-    @get(dispute) == if is_settled { choice } else { (old self).get(dispute) }
+    is_replaced = any it in comparison.disputes {
+      selection.covers(it) and not (old self).would_revive(it, choice) and it.overlaps(dispute)
+    }
+
+    @get(dispute)
+      == if is_settled { choice } else if is_replaced { none } else { (old self).get(dispute) }
   }
 
   // Unless the whole series is settled, no meeting before the selected date comes or goes.
@@ -118,13 +123,58 @@ pub fn Choices.settle(edit self, comparison: Comparison, selection: Selection, c
   settled = comparison.disputes.filter(
     dispute => selection.covers(dispute) and not @would_revive(dispute, choice)
   )
-  for done, dispute in settled {
+  put(edit @made, settled, choice)
+}
+
+// Files a choice for some disputes, in place of all the older ones about their meetings.
+fn put(edit made: Map<Dispute, Choice>, disputes: [Dispute], choice: Choice?) {
+  claim every other: Dispute {
+    made.get(other)
+      == if disputes.has(other) {
+        choice
+      } else if any it in disputes { it.overlaps(other) } {
+        none
+      } else {
+        (old made).get(other)
+      }
+  }
+
+  (own, held) = (Set.of(disputes), Held.among(disputes))
+  prove every other: Dispute {
+    if not own.has(other) {
+      held.has_one_of(other) == any it in disputes { it.overlaps(other) }
+    }
+  }
+
+  made.retain((other, _) => own.has(other) or not held.has_one_of(other))
+  spec kept = made
+  for done, dispute in disputes {
     invariant every other: Dispute {
-      @get(other) == if settled[..done].has(other) { choice } else { (old self).get(other) }
+      made.get(other) == if disputes[..done].has(other) { choice } else { kept.get(other) }
     }
 
-    if choice is some(made) { @made[dispute] = made } else { @made.swap_remove(dispute) }
+    if choice is some(it) { made[dispute] = it } else { made.swap_remove(dispute) }
   }
+}
+
+// Each calendar's meetings in some disputes.
+type Held { director: Set<Meeting>, team: Set<Meeting> }
+
+fn Held.among(disputes: [Dispute]) -> Held {
+  claim every meeting: Meeting {
+    result.director.has(meeting) == (any it in disputes { it.meeting(:director) == meeting })
+      and result.team.has(meeting) == any it in disputes { it.meeting(:team) == meeting }
+  }
+
+  Held {
+    director: Set.of(disputes.filter_map(it => it.meeting(:director))),
+    team: Set.of(disputes.filter_map(it => it.meeting(:team))),
+  }
+}
+
+fn Held.has_one_of(self, dispute: Dispute) -> Bool {
+  (dispute.versions.director is :held(own, _) and @director.has(own))
+    or (dispute.versions.team is :held(other, _) and @team.has(other))
 }
 
 // The open dates that have a meeting on some day or later, by what settling the rest does to them.
@@ -166,13 +216,17 @@ pub fn Choices.settle_rest(
       and not dispute.is_revival.of(side)
     if is_settled {
       keeps(@get(dispute), side) and not keeps(@get(dispute), side.other())
+    } else if result and any it in announced { it.overlaps(dispute) } {
+      @get(dispute) is none
     } else {
       @get(dispute) == (old self).get(dispute)
     }
   }
 
-  // No choice is replaced.
-  claim every dispute in (old self).settled() { @get(dispute) == (old self).get(dispute) }
+  // No choice that's in force is replaced.
+  claim every dispute in comparison.disputes {
+    if (old self).get(dispute) is not none { @get(dispute) == (old self).get(dispute) }
+  }
 
   // Just as many dates are settled as were announced.
   claim (old self).count_open(comparison.disputes) - @count_open(comparison.disputes)
@@ -186,15 +240,7 @@ pub fn Choices.settle_rest(
   }
 
   if announced != @rest(comparison, side, from).due { return false }
-  for done, dispute in announced {
-    invariant every other: Dispute {
-      @get(other)
-        == if announced[..done].has(other) { some(Choice.of(side)) } else { (old self).get(other) }
-    }
-
-    @made[dispute] = Choice.of(side)
-  }
-
+  put(edit @made, announced, Choice.of(side))
   proof count_same(
     comparison.disputes,
     it => (old self).get(it) is none and @get(it) is not none,
@@ -220,10 +266,17 @@ proof fn fewer_are_open(before: Choices, after: Choices, disputes: [Dispute]) {
 // Makes a choice for one date, even if that brings back a canceled meeting.
 pub fn Choices.revive(edit self, dispute: Dispute, choice: Choice) {
   claim every other: Dispute {
-    @get(other) == if other == dispute { some(choice) } else { (old self).get(other) }
+    @get(other)
+      == if other == dispute {
+        some(choice)
+      } else if dispute.overlaps(other) {
+        none
+      } else {
+        (old self).get(other)
+      }
   }
 
-  @made[dispute] = choice
+  put(edit @made, [dispute], choice)
 }
 
 pub fn Choices.forget(edit self, disputes: Set<Dispute>) {

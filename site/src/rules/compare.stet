@@ -1,18 +1,22 @@
 // Compares two calendars by the meetings that they produce.
 import ./days { Day, Period }
-import ./dispute { Dispute, Version, says }
+import ./dispute { Dispute, Version, hold_the_same, says }
 import ./pairing { Proposal }
 import ./series { Meeting, Series, Slot, expand, holds, produces }
 import ./sides { Both, Side }
 
 pub type Calendars = Both<List<Series>>
 
-pub data Comparison {
-  agreed: List<Meeting>,
-  disputes: List<Dispute>,
+pub type Comparison {
+  pub readonly agreed: List<Meeting>,
+  pub readonly disputes: List<Dispute>,
   // If both calendars move a date by a skip and a single event, this is that date for each event.
-  moved_from: Map<Meeting, Day>,
+  pub readonly moved_from: Map<Meeting, Day>,
 }
+  // No meeting is offered twice, so settling one dispute never reopens another.
+  claim every a in @disputes {
+    every b in @disputes { not a.overlaps(b) }
+  }
 
 spec fn is_only_in(calendars: Calendars, side: Side, meeting: Meeting) -> Bool {
   produces(calendars.of(side), meeting) and not produces(calendars.of(side.other()), meeting)
@@ -115,17 +119,26 @@ fn unmatched_versions(
   }
 
   claim every version in result { says(calendar, version) }
+  claim holds_each_once(result)
 
   held_versions(planned_days(calendar, other, window), others) + cancellations(calendar, window)
 }
 
+spec fn holds_each_once(versions: [Version]) -> Bool {
+  every later in 0..versions.size {
+    every earlier in 0..later { not hold_the_same(versions[earlier], versions[later]) }
+  }
+}
+
 fn held_versions(planned: Map<Meeting, Day>, others: Set<Meeting>) -> List<Version> {
+  claim holds_each_once(result)
   claim every meeting, day in planned { others.has(meeting) or result.has(:held(meeting, day)) }
   claim every version in result {
     version is :held(meeting, day) and planned.get(meeting) == day and not others.has(meeting)
   }
 
   meetings = planned.keys().filter(meeting => not others.has(meeting)).sorted()
+  prove meetings.all_distinct(it => it)
   meetings.map(meeting => Version.held(meeting, planned[meeting]))
 }
 
@@ -172,6 +185,7 @@ fn pair_up(
   unmatched: Both<List<Version>>,
   take partners: Map<Version, List<Version>>,
 ) -> List<Both<Version>> {
+  proved require holds_each_once(unmatched.director) and holds_each_once(unmatched.team)
   claim every side: Side {
     every version in unmatched.of(side) {
       any pair in result { pair.of(side) == version }
@@ -184,6 +198,8 @@ fn pair_up(
     }
   }
 
+  claim are_apart(result)
+
   var free = Set.of(unmatched.team), pairs = List<Both<Version>>()
   for done, director in unmatched.director {
     invariant every version in unmatched.director[..done] {
@@ -195,6 +211,13 @@ fn pair_up(
     }
 
     invariant every version in free { unmatched.team.has(version) }
+    invariant every pair in pairs {
+      unmatched.director[..done].has(pair.director)
+        and (pair.team == :absent or unmatched.team.has(pair.team))
+        and not (pair.team is :held(_, _) and free.has(pair.team))
+    }
+
+    invariant are_apart(pairs)
 
     partner = partners.get_or_insert(director, []).pop() else Version.absent
     is_free =
@@ -203,6 +226,14 @@ fn pair_up(
   }
 
   pairs + free.keys().map(team => Both { director: Version.absent, team })
+}
+
+spec fn are_apart(pairs: [Both<Version>]) -> Bool {
+  every a in pairs {
+    every b in pairs {
+      a == b or not (hold_the_same(a.director, b.director) or hold_the_same(a.team, b.team))
+    }
+  }
 }
 
 // Returns the disputes in order of date, leaving out the pairs that hold no meeting in the period.

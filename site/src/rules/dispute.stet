@@ -24,6 +24,10 @@ pub fn Version.meeting(self) -> Meeting? {
   if self is :held(meeting, _) { meeting } else { none }
 }
 
+pub spec fn hold_the_same(a: Version, b: Version) -> Bool {
+  a is :held(own, _) and b is :held(other, _) and own == other
+}
+
 pub fn Version.title(self) -> Text? {
   match self {
     :held(meeting, _) => meeting.title
@@ -74,9 +78,7 @@ pub spec fn Dispute.has(self, meeting: Meeting) -> Bool {
 
 // Another period may pair a meeting with another partner, which makes it part of another dispute.
 pub spec fn Dispute.overlaps(self, other: Dispute) -> Bool {
-  self != other and any side: Side {
-    @meeting(side) is not none and @meeting(side) == other.meeting(side)
-  }
+  self != other and any side: Side { hold_the_same(@versions.of(side), other.versions.of(side)) }
 }
 
 pub fn Dispute.has_one_title(self) -> Bool {
