@@ -155,7 +155,9 @@ The limits of this matching:
 - Skips and moves change nobody's partner, with one exception. If a move lands on a meeting that the other calendar holds, the two dates that this leaves over stand for each other.
 - A single event of that title stands for the nearest date that's left. That stays a guess, as below.
 
-**Other pairings are a guess, which can change with the period.** That includes a repeat that starts or ends in the period or near it, and a title with several repeats in one calendar. Their meetings are paired by the shift, of up to 14 days, that explains the most dates. A repeat's meetings keep to their weeks, unless a shift into another week explains more and leaves dates over at fewer of the two series' ends. Three or more like events, a week or two apart, count as a repeat. If two days have several meetings, as many on each, they're paired in order of their hours.
+**Other pairings are a guess, which can change with the period.** That includes a repeat that starts or ends in the period or near it, and a title with several repeats in one calendar. If changing the period reopens settled dates that are in both periods, the page says how many.
+
+The guess pairs a title's meetings by the shift, of up to 14 days, that explains the most dates. A repeat's meetings keep to their weeks, unless a shift into another week explains more and leaves dates over at fewer of the two series' ends. Three or more like events, a week or two apart, count as a repeat. If two days have several meetings, as many on each, they're paired in order of their hours.
 
 - A change of day across a weekend goes by the shift. If the team's Fridays end on 26 Feb and its Mondays begin on 8 Mar, that's one difference, and the director's canceled 7 May holds back 10 May. So 3 May needs no yes.
 - One or two single events go by the nearest date. Against Fridays without 9 Apr, single events on 5 and 12 Apr stand for the nearest dates, so it's the 12th that needs a yes, and not the 5th.

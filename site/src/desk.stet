@@ -84,7 +84,13 @@ pub fn settle_rest(side: Side, from: Day, announced: [Dispute]) -> Bool {
   is_done
 }
 
-pub fn set_period(chosen: ComparedPeriod) { change(it => it.set_period(chosen)) }
+// Returns how many settled dates that reopens.
+pub fn set_period(chosen: ComparedPeriod) -> Int {
+  @saved.read_again()
+  before = copy @comparison
+  change(it => it.set_period(chosen))
+  @choices.count_reopened(before, @comparison, chosen)
+}
 
 // Returns false if that's refused.
 pub fn follow(title: Str, follower: Side?) -> Bool {

@@ -1,7 +1,7 @@
 // How disputes are settled, and which meetings that leaves.
 import json { Json }
 import ./compare { Comparison }
-import ./days { Day }
+import ./days { Day, Period }
 import ./dispute { Dispute }
 import ./series { Meeting }
 import ./sides { Side }
@@ -70,6 +70,13 @@ pub fn Choices.settled(self) -> List<Dispute> {
 
 pub fn Choices.count_open(self, disputes: [Dispute]) -> Int {
   disputes.count(dispute => @get(dispute) is none)
+}
+
+// Counts the settled dates that are in a new period too, and that it shows as open.
+pub fn Choices.count_reopened(self, before: Comparison, after: Comparison, period: Period) -> Int {
+  open = Held.among(after.disputes.filter(it => @get(it) is none))
+  settled = before.disputes.filter(it => @get(it) is not none)
+  settled.count(it => open.has_one_of(it) and it.meetings().any(meeting => period.has(meeting.day)))
 }
 
 // Whether this choice would bring back a canceled meeting that isn't kept already.

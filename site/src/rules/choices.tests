@@ -1,5 +1,6 @@
-import ../helpers { Sketch, compared, day, drawn, moving, skipping, weekly }
+import ../helpers { Sketch, compared, compared_in, day, drawn, moving, period, skipping, weekly }
 import ./days
+import ./sides { Both }
 
 // Lists the chosen meetings by day of the month and hour, as in "4@9".
 fn outcome(choices: Choices, comparison: Comparison) -> Text {
@@ -141,4 +142,19 @@ test "settling the rest is the same as going through the open dates one by one" 
     it => choices.get(it) is none and it.meetings().any(meeting => meeting.day >= from)
   )
   expect left == rest.held_back.size + rest.reaching_back.size
+}
+
+test "a reopened date is one that was settled, is in both periods and is paired another way" {
+  mondays = weekly("01-04", until: "01-25")
+  before = compared([mondays], [weekly("01-05", until: "01-26")])
+  var choices = Choices()
+  choices.settle(before, select(before, "01-11", :following), :team)
+
+  // These stand in for another period's pairing, in which each Monday is alone.
+  for (last, expected) in [("01-10", 0), ("01-17", 1), ("06-30", 3)] {
+    within = period("01-01", last)
+    after = compared_in(Both { director: [mondays], team: [] }, within)
+    expect choices.count_reopened(before, after, within) == expected
+    expect choices.count_reopened(before, before, within) == 0
+  }
 }

@@ -1,6 +1,7 @@
 // The top of the page: its name, the period, and Undo.
 import icons { Icon }
 import time
+import widgets/toasts
 import ../desk
 import ../rules/days { Period }
 import ../rules/workspace { ComparedPeriod }
@@ -47,7 +48,14 @@ view PeriodFields() {
   }
 
   fn apply() {
-    if @entered is some(period) { desk.set_period(period) }
+    reopened = desk.set_period(@entered else return)
+    if reopened == 0 { return }
+    dates = reopened.with_noun("settled date is", "settled dates are")
+    toasts.show(
+      "{dates} open again, since this period pairs the meetings another way.",
+      kind: :warning,
+      duration: 20s,
+    )
   }
 
   <form class="period" on.submit={apply()}>

@@ -361,7 +361,9 @@ fn guessed() -> BrowserTab {
   tab
 }
 
-fn warnings(tab: BrowserTab) -> List<Text> { tab.texts(css("[data-kind=warning]")) }
+fn warnings(tab: BrowserTab) -> List<Text> {
+  tab.texts(css("[data-kind=warning]")).map(it => it.trim_suffix(" ×"))
+}
 
 test "if another period reopens settled dates, the page says how many" {
   set_time_limit(120s)
@@ -371,16 +373,19 @@ test "if another period reopens settled dates, the page says how many" {
   set_period(tab, "2027-01-01", "2027-07-31")
   expect tab.is_visible("0 of 91 settled")
   expect warnings(tab)
-    == ["39 settled dates are open again, since this period pairs their meetings another way."]
+    == ["39 settled dates are open again, since this period pairs the meetings another way."]
 }
 
 test "settling a reopened date replaces the older choices for good, short of Undo" {
   set_time_limit(120s)
   tab = guessed()
   set_period(tab, "2027-01-01", "2027-07-31")
-  if each(true, false) { use(tab, "director") } else { _ = settle_rest(tab, "director") }
+  is_by_card = each(true, false)
+  if is_by_card { use(tab, "director") } else { _ = settle_rest(tab, "director") }
   set_period(tab, "2027-01-01", "2027-06-30")
-  expect tab.is_visible("0 of 78 settled")
+
+  // Settling the rest left 1 January open, since it was paired with 31 December.
+  expect tab.is_visible(if is_by_card { "0 of 78 settled" } else { "1 of 78 settled" })
   for _ in 0..3 { tab.click("Undo") }
   expect tab.is_visible("78 of 78 settled") and merged_days(tab).size == 52
 }
