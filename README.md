@@ -48,7 +48,7 @@ The page opens on an example. Set the period at the top, of up to two years.
 
 **An edit keeps the choice for each difference that it leaves as it was.** That's proved if the difference is exactly the same afterwards. If the edit changes its capitals or spacing, recognizing it again is only tested.
 
-**The latest choice about a meeting is never overruled by an older one, whatever the period.** Another period may pair a meeting with another partner, and its date is then open. It's proved that settling or reopening it, by any means, drops the older choices about its meetings and no others, and that no meeting is offered twice in one period. That Undo brings them back is only tested. Work that was saved before this rule may hold two choices about one meeting, until that date is settled again.
+**The latest choice about a meeting is never overruled by an older one, whatever the period.** Another period may pair a meeting with another partner, and its date is then open. It's proved that settling or reopening it, by any means, drops the older choices about its meetings and no others, and that this reopens no other date of the period. That Undo brings them back is only tested. Work that was saved before this rule may hold two choices about one meeting, until that date is settled again.
 
 **A notice changes only what it names, and brings nothing back.** A notice is a canceled event or a changed date that's added later. It's proved that a cancellation cancels each date that it names, that canceled dates stay so, that no date changes unless a notice names it, and that other events are added as they are.
 
@@ -69,7 +69,7 @@ They say nothing of a call that panics. All that comes before and after is only 
 
 This settles the open dates of every series and single event for one calendar, from a day in the period on. They become ordinary choices, and which calendar follows after the period stays as it was.
 
-**It never replaces the choice for a date that's settled.** That's proved. A date that a change of period has reopened is open like any other, so the older choices about its meetings are replaced. It's also proved that it gives that calendar all the open dates from that day on, apart from the two kinds below, and settles no others.
+**It never replaces the choice for a date that the period shows as settled.** That's proved. A date that a change of period has reopened is open like any other, so the older choices about its meetings are replaced. It's also proved that it gives that calendar all the open dates from that day on, apart from the two kinds below, and settles no others.
 
 **It settles just as many dates as it said that it would.** It's proved that it settles as many as it counted, or none if the dates to settle have changed since. Another tab can change them, and the dialog then asks again with the new number. The numbers that the page shows are only tested.
 
@@ -152,8 +152,8 @@ The limits of this matching:
 **Two long-running weekly repeats are paired alike in every period,** so the period never changes which of their meetings needs a yes. That's for a title with one weekly repeat in each calendar, on any days, at any interval and in any zone, if both run at least four weeks past both ends of the period.
 
 - Dates on the same day stand for each other. The others keep to their weeks, by the shift that pairs the most, and then by the shorter. If a day earlier and a day later fit equally well, the team's is the later. Only the dates that are then left are paired across weeks, within 14 days.
-- Skips and moves change nobody's partner, with one exception. If a move lands on a meeting that the other calendar holds, the two dates that this leaves over stand for each other.
-- A single event of that title stands for the nearest date that's left. That stays a guess, as below.
+- A skipped or moved date keeps its partner. But if a move lands on a meeting that the other calendar holds, the two dates that this leaves over stand for each other, within 14 days. So do two meetings that have no partner and are held on one day.
+- A single event of that title stands for the nearest date that's left. That stays a guess, and so does what it leaves for the repeats' dates.
 
 **Other pairings are a guess, which can change with the period.** That includes a repeat that starts or ends in the period or near it, and a title with several repeats in one calendar. If changing the period reopens settled dates that are in both periods, the page says how many.
 

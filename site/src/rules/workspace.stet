@@ -142,6 +142,7 @@ pub fn Workspace.set_calendar(edit self, side: Side, take calendar: List<Series>
       if respelling.of(a) == respelling.of(b) { a == b }
     }
   } by {
+    prove is_true(a, was, home) and is_true(b, was, home)
     spelling.are_same_through(a, b, respelling.of(a))
   }
 
