@@ -137,12 +137,21 @@ pub fn Workspace.set_calendar(edit self, side: Side, take calendar: List<Series>
     spelling.has_one_spelling(a, b, before)
   }
 
-  prove every a in @choices.settled() {
-    every b in @choices.settled() {
-      if respelling.of(a) == respelling.of(b) { a == b }
+  prove every a: Dispute {
+    if @choices.get(a) is not none {
+      lasts(a, before, respelling.of(a), @calendars, @period, home)
+    }
+  }
+
+  prove every a: Dispute {
+    if @choices.get(a) is not none { is_true(a, was, home) }
+  }
+
+  prove every a: Dispute {
+    every b: Dispute {
+      if respelling.of(a) == respelling.of(b) { is_same_dispute(a, b) }
     }
   } by {
-    prove is_true(a, was, home) and is_true(b, was, home)
     spelling.are_same_through(a, b, respelling.of(a))
   }
 
