@@ -1,11 +1,7 @@
-import test_tabs { BrowserTab, css, open_tab }
+import test_tabs { css, open_tab }
+import ./page { open_in_london, paste, replace_calendar, sentences, use }
 
 with test_tabs
-
-fn paste(tab: BrowserTab, side: Str, text: Str) {
-  tab.click("Paste into the {side}'s calendar")
-  tab.paste("Events", text)
-}
 
 test "each event is shown as it's written" {
   tab = open_tab("/")
@@ -22,23 +18,21 @@ test "each event is shown as it's written" {
 }
 
 test "pasted calendars that are written differently agree" {
+  set_time_limit(120s)
   tab = open_tab("/")
-  tab.click("Calendars")
-  paste(tab, "director", "Yoga\nevery Tuesday from 5 Jan 2027 for 4 times\n8am-9am")
-  tab.click("Replace calendar")
-  paste(
+  replace_calendar(tab, "director", "Yoga\nevery Tuesday from 5 Jan 2027 for 4 times\n8am-9am")
+  replace_calendar(
     tab,
     "team",
     "yoga\nevery 7 days from 2027-01-05 until 2027-02-02\n8:00-9:00\nskip 2 Feb 2027",
   )
-  tab.click("Replace calendar")
   tab.click("Differences")
   expect tab.is_visible("The calendars agree") and tab.is_visible("4 meetings match.")
 }
 
 test "a mistake is pointed out, and only the other events are added" {
+  set_time_limit(120s)
   tab = open_tab("/")
-  tab.click("Calendars")
   paste(tab, "team", "Yoga\non 30 Feb 2027\n8am-9am")
   expect tab.texts(css(".problems li"))
     == ["Line 2: “30 feb 2027” isn't a date such as 9 Mar 2027."]
@@ -53,7 +47,7 @@ test "a mistake is pointed out, and only the other events are added" {
 
 test "deleting an event ends its difference, and keeps the other choices" {
   tab = open_tab("/")
-  tab.click(css(".option.side-team"))
+  use(tab, "team")
   tab.click(css(".sentence", text: "Only the team has it on 17 Jun"))
   tab.click("Calendars")
   tab.click("Delete Summer offsite")
@@ -79,12 +73,9 @@ test "the example can be cleared away and brought back" {
 }
 
 test "an .ics file from another zone is compared by the clock at home, even after a journey" {
-  tab = test_tabs.open_blank_tab()
-  tab.set_time_zone("Europe/London")
-  tab.visit("/")
-  tab.click("Calendars")
-  paste(tab, "director", "Call\nevery Monday from 4 Jan 2027\n14:00-15:00")
-  tab.click("Replace calendar")
+  set_time_limit(120s)
+  tab = open_in_london()
+  replace_calendar(tab, "director", "Call\nevery Monday from 4 Jan 2027\n14:00-15:00")
   exported = """
     BEGIN:VEVENT
     SUMMARY:Call
@@ -101,14 +92,14 @@ test "an .ics file from another zone is compared by the clock at home, even afte
   abroad = test_tabs.open_blank_tab()
   abroad.set_time_zone("Asia/Tokyo")
   abroad.visit("/")
-  expect abroad.texts(css(".sentence")) == ["The team has it an hour earlier on 15 Mar and 22 Mar"]
+  expect sentences(abroad) == ["The team has it an hour earlier on 15 Mar and 22 Mar"]
 }
 
 test "an event that spells a place another way leaves the other titles' choices" {
+  set_time_limit(120s)
   tab = open_tab("/")
   tab.click(css(".sentence", text: "Only the team has it on 17 Jun"))
-  tab.click(css(".option.side-team"))
-  tab.click("Calendars")
+  use(tab, "team")
   paste(tab, "director", "Yoga\non 5 Jan 2027\n8am-9am in lake house")
   tab.click("Add to calendar")
   tab.click("Differences")

@@ -1,83 +1,24 @@
-import test_tabs { BrowserTab, css, role }
-import ../formats/ics_reader
-import ../helpers { day, period }
-import ../rules/days { Period }
-import ../rules/outline { meetings_planned }
+import test_tabs { BrowserTab, css }
+import ../helpers { period }
+import ../rules/days
+import ./page {
+  afterwards, at, change_list, comparing, download, event, events, held, replace_calendar,
+  set_period, show, use, weeks,
+}
 
 with test_tabs
 
-pub fn sync(schedule: Str, hours: Str = "9:00-10:00", title: Str = "Sync") -> Text {
-  "{title}\n  {schedule}\n  {hours}\n"
-}
-
-const mondays = sync("every Monday from 7 Sep 2026")
-const winter = sync("every Monday from 7 Sep 2026 until 22 Feb 2027")
-
-// Pastes two calendars over the example, whose period is the first half of 2027.
-pub fn comparing(director: Str, team: Str) -> BrowserTab {
-  tab = test_tabs.open_blank_tab()
-  tab.set_time_zone("Europe/London")
-  tab.visit("/")
-  paste(tab, "director", director)
-  paste(tab, "team", team)
-  tab
-}
-
-fn paste(tab: BrowserTab, side: Str, text: Str) {
-  show(tab, "Calendars")
-  tab.click("Paste into the {side}'s calendar")
-  tab.paste("Events", text)
-  tab.click("Replace calendar")
-}
-
-pub fn show(tab: BrowserTab, step: Str) { tab.click(role(:tab, step)) }
-
-pub fn set_period(tab: BrowserTab, first: Str, last: Str) {
-  tab.type("From", first)
-  tab.type("through", last)
-  tab.click("Compare")
-}
+const mondays = event("Sync", "every Monday from 7 Sep 2026")
+const winter = event("Sync", "every Monday from 7 Sep 2026 until 22 Feb 2027")
 
 // Settles the difference that's selected, or the one with this sentence.
 fn settle(tab: BrowserTab, scope: Str, side: Str, sentence: Str? = none) {
   show(tab, "Differences")
   if sentence is some(text) { tab.click(css(".sentence", text: text)) }
   tab.click(scope)
-  if side == "both" { tab.click("Keep both") } else { tab.click(css(".option.side-{side}")) }
+  if side == "both" { tab.click("Keep both") } else { use(tab, side) }
   if tab.is_visible("Bring it back") { tab.click("Bring it back") }
   show(tab, "Changes")
-}
-
-// Returns a side's changes, and then what the list says below them.
-pub fn list(tab: BrowserTab, side: Str) -> List<Text> {
-  tab.texts(css(".side-{side} .todo li")) + tab.texts(css(".side-{side} .outcome"))
-}
-
-// Returns each event that's shown for a side, on one line.
-fn events(tab: BrowserTab, side: Str) -> List<Text> {
-  lines = tab.texts(css(".side-{side} .event h3, .side-{side} .event p"))
-  titles = tab.texts(css(".side-{side} .event h3"))
-  text = lines.map(line => if titles.has(line) { "\n{line}" } else { " | {line}" }).join("")
-  text.trim().lines().map(line => "{line}")
-}
-
-pub fn download(tab: BrowserTab, side: Str) -> Text {
-  tab.click("Download .ics for the {side}")
-  file = tab.downloads().last() else panic("nothing was downloaded")
-  expect file.name == "{side}.ics"
-  file.body.utf8_lossy()
-}
-
-// Returns the date and the hour in London of each meeting in a download.
-pub fn held(ics: Str, within: Period) -> List<(Int, Int)> {
-  calendar = ics_reader.read(ics, "Europe/London").calendar()
-  meetings = meetings_planned(calendar, within, "Europe/London")
-  meetings.map(it => (Int(it.day), it.slot.start / 60)).sorted()
-}
-
-pub fn weeks(first: Str, last: Str, at: Int = 9, without: [Str] = []) -> List<(Int, Int)> {
-  all = List.filled_by((day(last) - day(first)) / 7 + 1, week => (day(first) + 7 * week, at))
-  all.filter(it => not without.any(date => day(date) == it.0))
 }
 
 const none_open = "No dates are still open."
@@ -86,13 +27,13 @@ const nothing: List<Text> = ["There's nothing to change. {none_open}"]
 test "calendars that agree have nothing to change, and a download is the whole calendar" {
   set_time_limit(120s)
   shared = mondays + "  skip 28 Dec 2026\n"
-  tab = comparing(shared + sync("on 15 Sep 2027", title: "Offsite"), shared)
+  tab = comparing(shared + event("Offsite", "on 15 Sep 2027"), shared)
   show(tab, "Changes")
-  expect list(tab, "director") == nothing and list(tab, "team") == nothing
+  expect change_list(tab, "director") == nothing and change_list(tab, "team") == nothing
   expect not tab.is_visible("After the period")
   expect tab.is_visible("2 events. The download has no guests or notes.")
   expect not download(tab, "team").contains("Offsite")
-  paste(tab, "team", download(tab, "director"))
+  replace_calendar(tab, "team", download(tab, "director"))
   show(tab, "Differences")
   set_period(tab, "2026-01-01", "2027-12-31")
   expect tab.is_visible("The calendars agree") and tab.is_visible("69 meetings match.")
@@ -100,16 +41,18 @@ test "calendars that agree have nothing to change, and a download is the whole c
   expect tab.is_visible("The calendars agree") and tab.is_visible("104 meetings match.")
 }
 
-const an_hour_later = winter + sync("every Monday from 1 Mar 2027", hours: "10:00-11:00")
+const an_hour_later = winter + event("Sync", "every Monday from 1 Mar 2027", hours: "10:00-11:00")
 
 test "a shift is one line, and the old hour resumes after the period" {
   set_time_limit(120s)
   tab = comparing(mondays, an_hour_later)
   settle(tab, "This and following", "team")
   line = "Change from 1 Mar 2027 through 28 Jun 2027: every Monday, 10:00–11:00, instead of every Monday, 09:00–10:00."
-  expect list(tab, "team") == nothing and list(tab, "director") == [line, none_open]
+  expect change_list(tab, "team") == nothing and change_list(tab, "director") == [line, none_open]
   expect held(download(tab, "director"), period("2026-01-01", "12-31"))
-    == weeks("2026-09-07", "02-22") + weeks("03-01", "06-28", at: 10) + weeks("07-05", "12-27")
+    == at(9, weeks("2026-09-07", "02-22"))
+      + at(10, weeks("03-01", "06-28"))
+      + at(9, weeks("07-05", "12-27"))
   tab.click("Copy as text for the director")
   expect tab.copied() == "Changes to the director's calendar\n\nSync\n- {line}\n\n{none_open}\n"
 }
@@ -128,15 +71,15 @@ test "a change to one date is a skip or a move in an endless repeat" {
   expect events(tab, "director") == ["{endless} | {skips}"]
     and events(tab, "team") == ["{endless} | {moves}"]
   for side in ["director", "team"] {
-    expect list(tab, side) == ["There's nothing to change. 2 dates are still open."]
+    expect change_list(tab, side) == ["There's nothing to change. 2 dates are still open."]
   }
 
   canceled = "The director canceled it on 12 Apr"
   moved = "The team has it on Tue 20 Apr instead of Mon 19 Apr, 5 hours later"
   settle(tab, "This date", "director", sentence: canceled)
   settle(tab, "This date", "team", sentence: moved)
-  expect list(tab, "team") == ["Cancel Mon 12 Apr 2027, 09:00–10:00.", none_open]
-  expect list(tab, "director")
+  expect change_list(tab, "team") == ["Cancel Mon 12 Apr 2027, 09:00–10:00.", none_open]
+  expect change_list(tab, "director")
     == ["Move Mon 19 Apr 2027, 09:00–10:00 to Tue 20 Apr 2027, 14:00–15:00.", none_open]
   for side in ["director", "team"] {
     expect events(tab, side) == ["{endless} | {skips} | {moves}"]
@@ -144,26 +87,25 @@ test "a change to one date is a skip or a move in an endless repeat" {
 
   settle(tab, "This date", "team", sentence: canceled)
   settle(tab, "This date", "both", sentence: moved)
-  expect list(tab, "director")
+  expect change_list(tab, "director")
     == ["Bring back Mon 12 Apr 2027, 09:00–10:00.", "Add Tue 20 Apr 2027, 14:00–15:00.", none_open]
   for side in ["director", "team"] {
     expect held(download(tab, side), period("04-06", "04-25"))
-      == weeks("04-12", "04-19") + weeks("04-20", "04-20", at: 14)
+      == at(9, weeks("04-12", "04-19")) + at(14, weeks("04-20", "04-20"))
   }
 }
-
-pub fn review(schedule: Str) -> Text { sync(schedule, hours: "14:00-15:00", title: "Review") }
 
 test "a settled date is corrected where it reaches outside the period" {
   set_time_limit(120s)
   tuesdays = "every Tuesday from 5 Jan 2027"
   tab = comparing(
-    review(tuesdays),
-    review("{tuesdays} until 27 Apr 2027") + review("every Thursday from 6 May 2027"),
+    event("Review", tuesdays, hours: "14:00-15:00"),
+    event("Review", "{tuesdays} until 27 Apr 2027", hours: "14:00-15:00")
+      + event("Review", "every Thursday from 6 May 2027", hours: "14:00-15:00"),
   )
   settle(tab, "Whole series", "director")
   expect held(download(tab, "team"), period("01-01", "2028-12-31"))
-    == weeks("01-05", "06-29", at: 14) + weeks("07-08", "2028-12-28", at: 14)
+    == at(14, weeks("01-05", "06-29")) + at(14, weeks("07-08", "2028-12-28"))
 }
 
 test "a repeat from another zone keeps that zone in its download" {
@@ -180,10 +122,6 @@ test "a repeat from another zone keeps that zone in its download" {
   ) == [[14], [13], [], [13], [13]]
 }
 
-pub fn afterwards(tab: BrowserTab) -> List<Text> {
-  tab.texts(css(".following [aria-pressed=true]"))
-}
-
 test "following makes a shift endless, and is saved until the period changes" {
   set_time_limit(120s)
   tab = comparing(mondays, an_hour_later)
@@ -195,12 +133,12 @@ test "following makes a shift endless, and is saved until the period changes" {
   tab.click("Redo")
   tab.reload()
   show(tab, "Changes")
-  expect afterwards(tab) == ["Director follows the team"] and list(tab, "team") == nothing
+  expect afterwards(tab) == ["Director follows the team"] and change_list(tab, "team") == nothing
   expect events(tab, "director") == [
     "Sync | Every Monday from 7 Sep 2026 until 22 Feb 2027 | 09:00–10:00",
     "Sync | Every Monday from 1 Mar 2027 | 10:00–11:00",
   ]
-  expect list(tab, "director") == [
+  expect change_list(tab, "director") == [
     "Change from 1 Mar 2027 on: every Monday, 10:00–11:00, instead of every Monday, 09:00–10:00.",
     none_open,
   ]
@@ -217,9 +155,10 @@ test "a calendar whose endless repeat is canceled can't follow, but can be follo
   expect afterwards(tab) == ["Each keeps its own"]
   settle(tab, "Whole series", "director")
   tab.click("Team follows the director")
-  expect list(tab, "team") == ["Cancel from 4 Jan 2027 on: every Monday, 09:00–10:00.", none_open]
+  expect change_list(tab, "team")
+    == ["Cancel from 4 Jan 2027 on: every Monday, 09:00–10:00.", none_open]
   ics = download(tab, "team")
-  expect held(ics, days.all_time) == weeks("2026-09-07", "2026-12-28")
+  expect held(ics, days.all_time) == at(9, weeks("2026-09-07", "2026-12-28"))
     and ics.contains("STATUS:CANCELLED")
 }
 
@@ -227,7 +166,7 @@ test "a cancellation is carried through a change of day, and applying is one ste
   set_time_limit(120s)
   tab = comparing(
     mondays + "  skip 12 Apr 2027 and 30 Aug 2027",
-    winter + sync("every Wednesday from 3 Mar 2027"),
+    winter + event("Sync", "every Wednesday from 3 Mar 2027"),
   )
   show(tab, "Calendars")
   entered = (events(tab, "director"), events(tab, "team"))
@@ -235,13 +174,14 @@ test "a cancellation is carried through a change of day, and applying is one ste
   expect tab.is_disabled("Apply to both")
   settle(tab, "Whole series", "team")
   tab.click("Director follows the team")
-  changes = list(tab, "director")
+  changes = change_list(tab, "director")
   expect changes == [
     "Change from 1 Mar 2027 on: every Wednesday from 3 Mar 2027, 09:00–10:00, instead of every Monday, 09:00–10:00. Exceptions: leave Wed 14 Apr 2027 canceled, in place of Mon 12 Apr 2027; leave Wed 1 Sep 2027 canceled, in place of Mon 30 Aug 2027.",
     "1 date is still open.",
   ]
   expect held(download(tab, "director"), period("2026-01-01", "2030-01-02"))
-    == weeks("2026-09-07", "02-22") + weeks("03-03", "2030-01-02", without: ["04-14", "09-01"])
+    == at(9, weeks("2026-09-07", "02-22"))
+      + at(9, weeks("03-03", "2030-01-02", without: ["04-14", "09-01"]))
   expect events(tab, "team") == entered.1
 
   tab.click("Apply to both")
@@ -249,7 +189,7 @@ test "a cancellation is carried through a change of day, and applying is one ste
   expect tab.is_visible("25 meetings match, and 1 date differs.")
   expect tab.texts(css(".option span"))
     == ["Canceled on Wed 14 Apr 2027", "Wed 14 Apr 2027, 09:00–10:00"]
-  tab.click(css(".option.side-team"))
+  use(tab, "team")
   tab.click("Leave it")
 
   tab.click("Undo")
@@ -257,7 +197,8 @@ test "a cancellation is carried through a change of day, and applying is one ste
   show(tab, "Calendars")
   expect (events(tab, "director"), events(tab, "team")) == entered
   show(tab, "Changes")
-  expect afterwards(tab) == ["Director follows the team"] and list(tab, "director") == changes
+  expect afterwards(tab) == ["Director follows the team"]
+    and change_list(tab, "director") == changes
 }
 
 test "applying takes in what another tab has settled" {
@@ -268,6 +209,7 @@ test "applying takes in what another tab has settled" {
   settle(other, "Whole series", "team")
   other.click("Director follows the team")
   tab.click("Apply to both")
-  expect list(other, "director") == nothing and events(other, "director") == events(other, "team")
+  expect change_list(other, "director") == nothing
+    and events(other, "director") == events(other, "team")
   expect not other.is_visible("After the period") and other.is_disabled("Undo")
 }

@@ -1,4 +1,5 @@
-import test_tabs { BrowserTab, css, open_tab, role }
+import test_tabs { BrowserTab, css, open_tab }
+import ./page { show, use }
 
 with test_tabs
 
@@ -81,9 +82,9 @@ test "an event that's canceled as a whole can't be brought back in one click" {
   tab.click(css(`.side-director [aria-label="Edit All hands"]`))
   tab.click("The whole event is canceled")
   tab.click("Save")
-  tab.click(role(:tab, "Differences"))
+  show(tab, "Differences")
   tab.click(css(".sentence", text: "The director canceled it throughout"))
-  tab.click(css(".option.side-team"))
+  use(tab, "team")
   expect tab.is_visible("All of these were canceled. To bring one back, choose “This date”.")
   expect tab.is_visible("0 of 35 settled")
 }

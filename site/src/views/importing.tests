@@ -1,28 +1,10 @@
-import test_tabs { BrowserTab, css, role }
+import test_tabs { BrowserTab, css }
 import ../helpers { period }
-import ./corrections { download, held, show, weeks }
-import ./rest { nothing_due, settle_rest }
+import ./page {
+  at, comparing, download, held, nothing_due, paste, sentences, settle_rest, show, use, weeks,
+}
 
 with test_tabs
-
-// Pastes two calendars over the example, whose period is the first half of 2027.
-fn in_london(director: Str, team: Str) -> BrowserTab {
-  tab = test_tabs.open_blank_tab()
-  tab.set_time_zone("Europe/London")
-  tab.visit("/")
-  for (side, text) in [("director", director), ("team", team)] {
-    paste(tab, text, side: side)
-    tab.click("Replace calendar")
-  }
-
-  tab
-}
-
-fn paste(tab: BrowserTab, text: Str, side: Str = "director") {
-  tab.click(role(:tab, "Calendars"))
-  tab.click("Paste into the {side}'s calendar")
-  tab.paste("Events", text)
-}
 
 // Takes an event's lines with spaces between, and a ~ for each space within one.
 fn ics(lines: Str) -> Text {
@@ -31,8 +13,8 @@ fn ics(lines: Str) -> Text {
 
 // Returns the count of meetings, and then the differences.
 fn verdict(tab: BrowserTab) -> List<Text> {
-  tab.click(role(:tab, "Differences"))
-  tab.texts(css(".headline hgroup p")) + tab.texts(css(".sentence"))
+  show(tab, "Differences")
+  tab.texts(css(".headline hgroup p")) + sentences(tab)
 }
 
 fn duty(date: Int, more: Str = "") -> Text {
@@ -43,7 +25,8 @@ fn duty(date: Int, more: Str = "") -> Text {
 
 test "midnight to midnight in New York is all day, as a repeat or as single events" {
   set_time_limit(120s)
-  tab = in_london(duty(4, more: "RRULE:FREQ=WEEKLY;COUNT=2"), duty(4) + duty(11))
+  tab = comparing(duty(4, more: "RRULE:FREQ=WEEKLY;COUNT=2"), duty(4) + duty(11))
+  show(tab, "Calendars")
   expect tab.texts(css(".event p")).count(it => it == "All day") == 3
   expect verdict(tab) == ["2 meetings match."] and tab.is_visible("The calendars agree")
 }
@@ -62,7 +45,7 @@ fn preview_in(tab: BrowserTab) -> Preview {
 }
 
 fn add(tab: BrowserTab, text: Str) -> Preview {
-  paste(tab, text)
+  paste(tab, "director", text)
   shown = preview_in(tab)
   tab.click("Add to calendar")
   shown
@@ -72,7 +55,7 @@ const cancels_12_april = Preview { changes: ["Cancels “Sync” on Mon 12 Apr 2
 
 test "a canceled date that's added after its series cancels it, until Undo" {
   set_time_limit(120s)
-  tab = in_london(sync, sync)
+  tab = comparing(sync, sync)
   notice = each(
     ics("SUMMARY:Sync {on_12_april} STATUS:CANCELLED"),
     "BEGIN:VCALENDAR\nMETHOD:CANCEL\n{ics("SUMMARY:Sync {on_12_april}")}END:VCALENDAR",
@@ -81,7 +64,7 @@ test "a canceled date that's added after its series cancels it, until Undo" {
   )
   expect add(tab, notice) == cancels_12_april
   expect verdict(tab) == canceled_date
-  tab.click(css(".option.side-team"))
+  use(tab, "team")
   tab.click("Leave it")
   tab.click("Undo")
   expect verdict(tab) == ["26 meetings match."]
@@ -89,7 +72,7 @@ test "a canceled date that's added after its series cancels it, until Undo" {
 
 test "a move that's added moves its date once, and never after it's canceled" {
   set_time_limit(120s)
-  tab = in_london(sync, sync)
+  tab = comparing(sync, sync)
   move = ics("SUMMARY:Sync {to_13_april}")
   moved: List<Text> = [
     one_differs,
@@ -112,7 +95,7 @@ test "a move that's added moves its date once, and never after it's canceled" {
 
 test "a canceled series that's added cancels it, and one that's set up again is held" {
   set_time_limit(120s)
-  tab = in_london(sync, sync)
+  tab = comparing(sync, sync)
   notice =
     ics("SUMMARY:Sync DTSTART:20270104T090000 DURATION:PT1H RRULE:FREQ=WEEKLY STATUS:CANCELLED")
   expect add(tab, notice)
@@ -126,7 +109,8 @@ test "a canceled series that's added cancels it, and one that's set up again is 
 
 test "a canceled event that's entered in the form cancels its date too" {
   set_time_limit(120s)
-  tab = in_london(sync, sync)
+  tab = comparing(sync, sync)
+  show(tab, "Calendars")
   tab.click("Add event for the director")
   tab.type("Title", "Sync")
   tab.type("First date", "2027-04-12")
@@ -138,7 +122,7 @@ test "a canceled event that's entered in the form cancels its date too" {
 
 test "a notice for a day with no meeting gets a warning, and cancels nothing" {
   set_time_limit(120s)
-  tab = in_london(sync, sync)
+  tab = comparing(sync, sync)
   notice = ics("SUMMARY:Sync {on_12_april.replace("0412", "0413")} STATUS:CANCELLED")
   expect add(tab, notice) == Preview {
     warnings: [
@@ -162,8 +146,8 @@ fn changed_to(date: Int, more: Str) -> Text {
 
 test "a date with a title of its own is its series' meeting, and the dialog says so" {
   set_time_limit(120s)
-  tab = in_london(sync, sync)
-  paste(tab, ics(the_series) + changed_to(12, "SUMMARY:Sync~(budget)"))
+  tab = comparing(sync, sync)
+  paste(tab, "director", ics(the_series) + changed_to(12, "SUMMARY:Sync~(budget)"))
   expect preview_in(tab).warnings.is_empty()
   expect tab.texts(css(".retitled li")) == ["“Sync (budget)” will be called “Sync”."]
   tab.click("Replace calendar")
@@ -173,23 +157,23 @@ test "a date with a title of its own is its series' meeting, and the dialog says
 test "it needs a yes if the other calendar canceled it" {
   set_time_limit(120s)
   director = ics(the_series) + changed_to(12, "SUMMARY:Sync~(budget)")
-  tab = in_london(director, "{sync}\nskip 12 Apr 2027")
+  tab = comparing(director, "{sync}\nskip 12 Apr 2027")
   expect verdict(tab) == [one_differs, "The team canceled it on 12 Apr"]
   expect settle_rest(tab, "director")[0] == nothing_due and tab.is_visible("0 of 1 settled")
 }
 
 test "on another day it's a move, which is settled as any other" {
   set_time_limit(120s)
-  tab = in_london(ics(the_series) + changed_to(13, "SUMMARY:Sync~(budget)"), sync)
+  tab = comparing(ics(the_series) + changed_to(13, "SUMMARY:Sync~(budget)"), sync)
   expect verdict(tab) == [one_differs, "The director has it on Tue 13 Apr instead of Mon 12 Apr"]
   expect settle_rest(tab, "team") == ["This will settle 1 date."]
   show(tab, "Changes")
-  expect held(download(tab, "director"), period("01-01", "06-30")) == weeks("01-04", "06-28")
+  expect held(download(tab, "director"), period("01-01", "06-30")) == at(9, weeks("01-04", "06-28"))
 }
 
 test "“Canceled:” before its title still cancels it" {
   set_time_limit(120s)
-  tab = in_london(ics(the_series) + changed_to(13, "SUMMARY:Canceled:~Sync~(budget)"), sync)
+  tab = comparing(ics(the_series) + changed_to(13, "SUMMARY:Canceled:~Sync~(budget)"), sync)
   expect verdict(tab) == canceled_date
 }
 
@@ -213,14 +197,14 @@ test "of two revisions with one SEQUENCE, the later DTSTAMP counts, in either or
     ),
   )
   (first, second) = (ics("{the_series} {older} SEQUENCE:0"), ics("{the_series} {newer} {change}"))
-  expect verdict(in_london(each(first + second, second + first), sync)) == expected
+  expect verdict(comparing(each(first + second, second + first), sync)) == expected
 }
 
 test "a higher SEQUENCE counts, though its DTSTAMP is older" {
   set_time_limit(120s)
   director =
     ics("{the_series} {older} SEQUENCE:1") + ics("{the_series} {newer} {skips_15_february}")
-  expect verdict(in_london(director, sync)) == all_match
+  expect verdict(comparing(director, sync)) == all_match
 }
 
 fn canceling(lines: Str) -> Text {
@@ -238,7 +222,7 @@ test "a series' cancellation cancels all of it, whatever it leaves out and where
     series + no_rule,
     moved + bare + series,
   )
-  tab = in_london(director, sync)
+  tab = comparing(director, sync)
   expect verdict(tab) == canceled_series
   expect settle_rest(tab, "team")[0] == nothing_due
 }
@@ -248,7 +232,7 @@ test "a series that's sent again after its cancellation is held" {
   director = ics("{the_series} SEQUENCE:0")
     + canceling("SUMMARY:Sync {first_date}")
     + ics("{the_series} SEQUENCE:3")
-  expect verdict(in_london(director, sync)) == all_match
+  expect verdict(comparing(director, sync)) == all_match
 }
 
 fn series_in(zone: Str) -> Text { ics(the_series).replace("Europe/London", zone) }
@@ -265,8 +249,8 @@ test "Outlook's names for London's clock and Reykjavik's are known" {
       ],
     ),
   )
-  tab = in_london(sync, sync)
-  paste(tab, series_in(zone))
+  tab = comparing(sync, sync)
+  paste(tab, "director", series_in(zone))
   expect tab.texts(css(".problems li")).is_empty()
   tab.click("Replace calendar")
   expect verdict(tab) == expected
@@ -274,8 +258,8 @@ test "Outlook's names for London's clock and Reykjavik's are known" {
 
 test "a zone that isn't known is reported, and its event is left out" {
   set_time_limit(120s)
-  tab = in_london(sync, sync)
-  paste(tab, series_in("Mars"))
+  tab = comparing(sync, sync)
+  paste(tab, "director", series_in("Mars"))
   expect tab.texts(css(".problems li")) == [
     "Line 4: Sync. The time zone “Mars” isn't known. Put a name such as Europe/London in its place.",
   ]
@@ -314,7 +298,7 @@ test "Cancel closes the dialog at once, and so does Escape if nothing was typed"
   tab = pasting()
   tab.press("escape")
   expect open_dialogs(tab) == 0
-  paste(tab, sync)
+  paste(tab, "director", sync)
   tab.click("Cancel")
   expect open_dialogs(tab) == 0
 }
@@ -341,24 +325,22 @@ test "a file that's opened or dropped asks before it replaces typing, but not an
 
 test "an added event keeps the choices for a title that the team spells another way" {
   set_time_limit(120s)
-  tab = in_london(sync, "SYNC\nevery Monday from 4 Jan 2027\n10:00-11:00")
-  tab.click(role(:tab, "Differences"))
-  tab.click("Whole series")
-  tab.click(css(".option.side-team"))
+  tab = comparing(sync, "SYNC\nevery Monday from 4 Jan 2027\n10:00-11:00")
+  use(tab, "team", scope: "Whole series")
   _ = add(tab, "Lunch\non 5 Jan 2027\n12:00-13:00")
-  tab.click(role(:tab, "Differences"))
+  show(tab, "Differences")
   expect tab.is_visible("26 of 27 settled")
   expect tab.count(css(`[aria-label="Sync"] .lane-merged .from-team`)) == 26
 }
 
 test "a paste's warnings and buttons stay in view in a 1280 by 800 window" {
   set_time_limit(120s)
-  tab = in_london(sync, sync)
+  tab = comparing(sync, sync)
   tab.resize(1280, 800)
   notices = ["Sync", "Lunch"].flat_map(
     title => [4, 11, 18, 25].map(date => "{title}\non {date} Jan 2027\n9:00-10:00\ncanceled\n\n")
   )
-  paste(tab, notices.join("") + "Unreadable\n\n".repeat(6))
+  paste(tab, "director", notices.join("") + "Unreadable\n\n".repeat(6))
   frame = tab.bounding_box(css("dialog"))
   expect frame.y >= 0.0 and frame.y + frame.height <= 800.0
   for part in [css(".problems"), css(".changes"), css(".idle"), css("dialog footer")] {

@@ -1,10 +1,11 @@
 import test_tabs { css, open_tab, role }
+import ./page { use }
 
 with test_tabs
 
 test "only the chosen period is compared, and choices outside it are kept" {
   tab = open_tab("/")
-  tab.click(css(".option.side-team"))
+  use(tab, "team")
   tab.type("through", "2027-02-28")
   tab.press("enter")
   expect tab.is_visible("The calendars agree")
@@ -36,8 +37,8 @@ test "a choice can be undone and redone, and outlasts a reload" {
 
 test "two tabs add to each other's choices, and neither can undo the other's" {
   (one, two) = (open_tab("/"), open_tab("/"))
-  one.click(css(".option.side-team"))
-  two.click(css(".option.side-director"))
+  use(one, "team")
+  use(two, "director")
   expect one.is_visible("18 of 29 settled") and one.is_disabled("Undo")
 }
 
@@ -51,12 +52,12 @@ test "dates get their years when the period has more than one" {
 
 test "a tab that hasn't heard of another's choices doesn't erase them" {
   tab = open_tab("/")
-  tab.click(css(".option.side-team"))
+  use(tab, "team")
   theirs = tab.stored(:local, "workspace")
   tab.click("Undo")
   tab.store(:local, "workspace", theirs, is_heard: false)
   tab.click(css(".sentence", text: "Only the team has it on 17 Jun"))
-  tab.click(css(".option.side-team"))
+  use(tab, "team")
   tab.reload()
   expect tab.is_visible("18 of 29 settled")
 }
@@ -96,7 +97,7 @@ test "nor does any other change of its own erase an event that it hasn't heard o
 
 test "a tab that still shows the example doesn't clear away calendars that were entered since" {
   tab = open_tab("/")
-  tab.click(css(".option.side-team"))
+  use(tab, "team")
   theirs = tab.stored(:local, "workspace").map(text => text.replace("Budget check", "Audit"))
   button = each("Start with your own calendars", "Load the example")
   if button == "Load the example" { tab.click("Start with your own calendars") }

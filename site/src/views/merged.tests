@@ -1,15 +1,16 @@
 import test_tabs { css, open_tab }
+import ./page { set_period, show, use }
 
 with test_tabs
 
 test "settling every difference gives the chosen meetings, as repeats" {
   tab = open_tab("/")
   for side in ["team", "director", "director", "team"] {
-    tab.click(css(".option.side-{side}"))
+    use(tab, side)
     tab.click("Next difference")
   }
 
-  tab.click(css(".option.side-team"))
+  use(tab, "team")
   tab.click("See the merged calendar")
 
   // 67 were agreed, and each of the 29 others is held except the canceled one.
@@ -58,11 +59,9 @@ test "settling every difference gives the chosen meetings, as repeats" {
 
 test "the table lists each meeting, its place, and whose it was" {
   tab = open_tab("/")
-  tab.type("From", "2027-03-08")
-  tab.type("through", "2027-03-12")
-  tab.click("Compare")
+  set_period(tab, "2027-03-08", "2027-03-12")
   tab.click("Keep both")
-  tab.click(test_tabs.role(:tab, "Merged"))
+  show(tab, "Merged")
   expect tab.texts(css("tbody td")).chunks(5).list().map(cells => cells.join(" | ")) == [
     "Mon 8 Mar 2027 | 09:00–10:00 | Leadership sync | Boardroom | Director",
     "Mon 8 Mar 2027 | 10:00–11:00 | Leadership sync | Boardroom | Team",
@@ -75,7 +74,7 @@ test "the table lists each meeting, its place, and whose it was" {
 
 test "a download with dates unsettled asks first" {
   tab = open_tab("/")
-  tab.click(test_tabs.role(:tab, "Merged"))
+  show(tab, "Merged")
   tab.click("Download .ics")
   expect tab.is_visible("29 dates aren't settled")
   tab.click("Cancel")
@@ -89,7 +88,7 @@ test "a download with dates unsettled asks first" {
 
 test "so does a copy" {
   tab = open_tab("/")
-  tab.click(test_tabs.role(:tab, "Merged"))
+  show(tab, "Merged")
   tab.click("Copy as text")
   tab.click("Cancel")
   expect tab.copied() is none

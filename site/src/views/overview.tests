@@ -1,43 +1,15 @@
-import test_tabs { BrowserTab, css, open_tab, role }
+import test_tabs { BrowserTab, css, open_tab }
 import ../formats/plain_text
 import ../formats/words
 import ../helpers { day }
 import ../rules/days { Day }
 import ../rules/series
-import ./corrections { set_period }
-import ./rest { settle_rest }
+import ./page {
+  comparing, event, replace_calendar, sentences, set_period, settle_rest, show, to_settle, use,
+  weeks,
+}
 
 with test_tabs
-
-fn event(title: Str, schedule: Str, skips: [Str] = []) -> Text {
-  "{title}\n  {schedule}\n  9:00-10:00\n" + skips.map(date => "  skip {date} 2027\n").join("")
-}
-
-// Pastes two calendars over the example, whose period is the first half of 2027.
-fn comparing(director: Str, team: Str) -> BrowserTab {
-  tab = open_tab("/")
-  paste_over(tab, [("director", director), ("team", team)])
-  tab
-}
-
-fn paste_over(tab: BrowserTab, calendars: [(Str, Str)]) {
-  tab.click(role(:tab, "Calendars"))
-  for (side, text) in calendars {
-    tab.click("Paste into the {side}'s calendar")
-    tab.paste("Events", text)
-    tab.click("Replace calendar")
-  }
-
-  tab.click(role(:tab, "Differences"))
-}
-
-fn sentences(tab: BrowserTab) -> List<Text> { tab.texts(css(".sentence")) }
-fn badges(tab: BrowserTab) -> List<Text> { tab.texts(css(".difference .badge")) }
-
-fn use(tab: BrowserTab, side: Str, scope: Str = "Whole series") {
-  tab.click(scope)
-  tab.click(css(".option.side-{side}"))
-}
 
 fn bring_back(tab: BrowserTab, date: Str) {
   tab.click(css(".sentence", text: "The director canceled it on {date}"))
@@ -47,17 +19,12 @@ fn bring_back(tab: BrowserTab, date: Str) {
 
 // Copies the merged calendar, and returns the days of its meetings.
 fn merged_days(tab: BrowserTab) -> List<Day> {
-  tab.click(role(:tab, "Merged"))
+  show(tab, "Merged")
   tab.click("Copy as text")
   if tab.is_visible("Continue anyway") { tab.click("Continue anyway") }
   merged = plain_text.read(tab.copied() else panic("nothing was copied")).calendar()
-  tab.click(role(:tab, "Differences"))
+  show(tab, "Differences")
   series.expand(merged, days.all_time).map(meeting => meeting.day).sorted()
-}
-
-fn weeks(first: Str, last: Str, without: [Str] = []) -> List<Day> {
-  all = List.filled_by((day(last) - day(first)) / 7 + 1, week => Day(day(first) + 7 * week))
-  all.filter(it => not without.any(date => day(date) == it))
 }
 
 const mondays = "every Monday from 4 Jan 2027"
@@ -71,11 +38,11 @@ const winter = weeks("01-04", "02-22")
 test "a change of weekday is one difference, though both calendars take a week off" {
   set_time_limit(120s)
   tab = comparing(event("Sync", mondays, skips: ["12 Apr"]), team_sync)
-  expect sentences(tab) == [to_wednesdays] and badges(tab) == ["17 to settle"]
-  use(tab, "team")
-  expect badges(tab) == ["Settled"]
+  expect sentences(tab) == [to_wednesdays] and to_settle(tab) == [17]
+  use(tab, "team", scope: "Whole series")
+  expect to_settle(tab) == [0]
   expect merged_days(tab) == winter + weeks("03-03", "06-30", without: ["04-14"])
-  use(tab, "director")
+  use(tab, "director", scope: "Whole series")
   expect merged_days(tab) == weeks("01-04", "06-28", without: ["04-12"])
 }
 
@@ -83,9 +50,9 @@ test "beside a shared week off, just the week that the director canceled needs a
   set_time_limit(120s)
   tab = comparing(event("Sync", mondays, skips: ["12 Apr", "10 May"]), team_sync)
   expect sentences(tab) == [to_wednesdays, "The director canceled it on 10 May"]
-  expect badges(tab) == ["16 to settle", "1 to settle"]
-  use(tab, "team")
-  expect badges(tab) == ["Settled", "1 to settle"]
+  expect to_settle(tab) == [16, 1]
+  use(tab, "team", scope: "Whole series")
+  expect to_settle(tab) == [0, 1]
   expect merged_days(tab) == winter + weeks("03-03", "06-30", without: ["04-14", "05-12"])
   bring_back(tab, "10 May")
   expect merged_days(tab) == winter + weeks("03-03", "06-30", without: ["04-14"])
@@ -95,9 +62,9 @@ test "a single event in a week that both calendars skip needs a yes" {
   set_time_limit(120s)
   sync = event("Sync", mondays, skips: ["12 Apr"])
   tab = comparing(sync, sync + event("Sync", "on 14 Apr 2027"))
-  use(tab, "team")
+  use(tab, "team", scope: "Whole series")
   tab.click("Leave it")
-  expect badges(tab) == ["1 to settle"] and not merged_days(tab).has(day("04-14"))
+  expect to_settle(tab) == [1] and not merged_days(tab).has(day("04-14"))
   bring_back(tab, "12 Apr")
   expect merged_days(tab).has(day("04-14"))
 }
@@ -117,8 +84,8 @@ test "a monthly series that moves to another part of the month is one difference
   tab = comparing(event("Board", first_mondays), third_thursdays)
   expect sentences(tab)
     == ["The team has it on the third Thursday instead of the first Monday from March onward"]
-  expect badges(tab) == ["4 to settle"]
-  use(tab, "director")
+  expect to_settle(tab) == [4]
+  use(tab, "director", scope: "Whole series")
   tab.click("Later date")
   tab.click("Later date")
   expect tab.texts(css(".stepper h3")) == ["Mon 3 May 2027"]
@@ -138,8 +105,8 @@ test "just the month that the director canceled needs a yes, however far the tea
   )
   tab = comparing(event("Board", first_mondays, skips: ["3 May"]), team)
   expect sentences(tab)[1..] == ["The director canceled it on 3 May"]
-  expect badges(tab) == ["3 to settle", "1 to settle"]
-  use(tab, "team")
+  expect to_settle(tab) == [3, 1]
+  use(tab, "team", scope: "Whole series")
   expect merged_days(tab) == dates(held)
   bring_back(tab, "3 May")
   expect merged_days(tab) == (dates(held) + [day(may)]).sorted()
@@ -170,8 +137,8 @@ test "the 5th and the 20th of a month stand for each other" {
   )
   expect sentences(tab)
     == ["The team has it 15 days later throughout", "The director canceled it on 5 Apr"]
-  expect badges(tab) == ["5 to settle", "1 to settle"]
-  use(tab, "team")
+  expect to_settle(tab) == [5, 1]
+  use(tab, "team", scope: "Whole series")
   expect merged_days(tab) == dates(["01-20", "02-20", "03-20", "05-20", "06-20"])
 }
 
@@ -182,7 +149,7 @@ test "a month's last day and the next one's first are a shift of a day" {
     event("Pay", "every month on the 1st from 1 Feb 2027"),
   )
   expect sentences(tab) == ["The team has it a day later throughout"]
-  expect badges(tab) == ["6 to settle"]
+  expect to_settle(tab) == [6]
 }
 
 test "a canceled month's meeting needs a yes, whichever way its move is written" {
@@ -197,7 +164,7 @@ test "a canceled month's meeting needs a yes, whichever way its move is written"
     "The team has it on the last Friday instead of the first Monday throughout",
     "The director canceled it on 5 Apr",
   ]
-  use(tab, "team")
+  use(tab, "team", scope: "Whole series")
   expect merged_days(tab) == dates(["01-29", "02-26", "03-26", "05-28", "06-25"])
   bring_back(tab, "5 Apr")
   expect merged_days(tab) == dates(["01-29", "02-26", "03-26", "04-29", "05-28", "06-25"])
@@ -210,13 +177,15 @@ test "a date that's canceled again while it's outside the period needs another y
   set_time_limit(120s)
   tab = comparing(canceled_sync, held_sync)
   bring_back(tab, "12 Apr")
-  expect badges(tab) == ["Settled"]
+  expect to_settle(tab) == [0]
   tab.type("through", "2027-01-31")
   tab.click("Compare")
-  paste_over(tab, [("director", held_sync), ("director", canceled_sync)])
+  replace_calendar(tab, "director", held_sync)
+  replace_calendar(tab, "director", canceled_sync)
+  show(tab, "Differences")
   tab.type("through", "2027-06-30")
   tab.click("Compare")
-  expect badges(tab) == ["1 to settle"]
+  expect to_settle(tab) == [1]
   expect merged_days(tab) == weeks("01-04", "06-28", without: ["04-12"])
 }
 
@@ -224,11 +193,12 @@ test "a yes that comes after another tab has removed the skip doesn't count for 
   set_time_limit(120s)
   one = comparing(canceled_sync, held_sync)
   two = open_tab("/")
-  use(one, "team")
-  paste_over(two, [("director", held_sync)])
+  use(one, "team", scope: "Whole series")
+  replace_calendar(two, "director", held_sync)
   one.click("Bring it back")
-  paste_over(two, [("director", canceled_sync)])
-  expect badges(one) == ["1 to settle"] and badges(two) == ["1 to settle"]
+  replace_calendar(two, "director", canceled_sync)
+  show(two, "Differences")
+  expect to_settle(one) == [1] and to_settle(two) == [1]
 }
 
 test "a canceled month needs a yes, though the team lists each month as a single event" {
@@ -236,14 +206,14 @@ test "a canceled month needs a yes, though the team lists each month as a single
   listed = ["29 Jan", "25 Feb", "26 Mar", "30 Apr", "28 May", "25 Jun"]
   team = listed.map(date => event("Board", "on {date} 2027")).join("")
   tab = comparing(event("Board", first_mondays, skips: ["5 Apr"]), team)
-  use(tab, "team")
+  use(tab, "team", scope: "Whole series")
   expect merged_days(tab) == dates(["01-29", "02-25", "03-26", "05-28", "06-25"])
 }
 
 test "the question names the meeting that would come back" {
   set_time_limit(120s)
   tab = comparing(canceled_sync, canceled_sync + "  move 5 Apr 2027 to 12 Apr 2027")
-  use(tab, "team")
+  use(tab, "team", scope: "Whole series")
   expect tab.has_text(css("dialog"), "Mon 12 Apr 2027")
 }
 
@@ -274,8 +244,8 @@ test "a date that both move, by a skip and a single event, is one difference and
     canceled_sync + event("Sync", "on 15 Apr 2027"),
   )
   expect sentences(tab) == ["The director has it on Tue 13 Apr instead of Thu 15 Apr"]
-  use(tab, "team")
-  expect badges(tab) == ["Settled"]
+  use(tab, "team", scope: "Whole series")
+  expect to_settle(tab) == [0]
   expect merged_days(tab) == weeks("01-04", "04-05") + [day("04-15")] + weeks("04-19", "06-28")
 }
 
@@ -311,7 +281,7 @@ test "the same meeting needs a yes, wherever the period starts or ends" {
     _ = settle_rest(tab, "team")
     expect merged_days(tab)
       == tuesdays.filter(it => (it - tuesdays[0]) % 14 == 0 and it != day("02-09"))
-    expect badges(tab).filter(it => it != "Settled") == ["1 to settle"]
+    expect to_settle(tab).filter(it => it > 0) == [1]
   }
 }
 
@@ -344,7 +314,7 @@ test "what's chosen in a longer period holds in the shorter one" {
   _ = settle_rest(tab, "team")
   set_period(tab, "2027-01-01", "2027-06-30")
   expect tab.is_visible("12 of 26 settled")
-  use(tab, "director")
+  use(tab, "director", scope: "Whole series")
   set_period(tab, "2027-01-01", "2027-03-31")
   expect tab.is_visible("13 of 13 settled")
   expect merged_days(tab) == weeks("01-04", "03-29", without: ["02-08"])
@@ -381,7 +351,12 @@ test "settling a reopened date replaces the older choices for good, short of Und
   tab = guessed()
   set_period(tab, "2027-01-01", "2027-07-31")
   is_by_card = each(true, false)
-  if is_by_card { use(tab, "director") } else { _ = settle_rest(tab, "director") }
+  if is_by_card {
+    use(tab, "director", scope: "Whole series")
+  } else {
+    _ = settle_rest(tab, "director")
+  }
+
   set_period(tab, "2027-01-01", "2027-06-30")
 
   // Settling the rest left 1 January open, since it was paired with 31 December.

@@ -1,14 +1,9 @@
 import test_tabs { BrowserTab, css, open_tab }
+import ./page { to_settle, use }
 
 with test_tabs
 
-fn badges(tab: BrowserTab) -> Text {
-  tab.texts(css(".difference .badge")).join(", ").replace(" to settle", "")
-}
-
 fn date_shown(tab: BrowserTab) -> Text { tab.texts(css(".stepper h3")).join("") }
-fn use_director(tab: BrowserTab) { tab.click(css(".option.side-director")) }
-fn use_team(tab: BrowserTab) { tab.click(css(".option.side-team")) }
 
 test "a shift is settled in one click, which leaves the canceled date open" {
   tab = open_tab("/")
@@ -17,7 +12,7 @@ test "a shift is settled in one click, which leaves the canceled date open" {
   expect tab.is_visible("18 dates differ, from 1 Mar to 28 Jun. Earlier ones stay as they are.")
   expect tab.is_visible("12 Apr was canceled, and comes back only if you choose it by itself.")
   tab.double_click(css(".option.side-team"))
-  expect badges(tab) == "Settled, 1, 1, 9, 1" and tab.is_visible("17 of 29 settled")
+  expect to_settle(tab) == [0, 1, 1, 9, 1] and tab.is_visible("17 of 29 settled")
   expect tab.texts(css(".option[aria-pressed=true] strong")) == ["Use the team's"]
   expect tab.count(css(".lane-merged .from-team")) == 17
 }
@@ -26,22 +21,22 @@ test "a canceled meeting comes back only after a yes" {
   tab = open_tab("/")
   tab.click("Next difference")
   expect tab.is_visible("Canceled on Mon 12 Apr 2027")
-  use_team(tab)
+  use(tab, "team")
   tab.click("Leave it")
   tab.click("Keep both")
   tab.press("escape")
-  expect badges(tab) == "17, 1, 1, 9, 1"
-  use_team(tab)
+  expect to_settle(tab) == [17, 1, 1, 9, 1]
+  use(tab, "team")
   tab.click("Bring it back")
-  expect badges(tab) == "17, Settled, 1, 9, 1"
+  expect to_settle(tab) == [17, 0, 1, 9, 1]
 }
 
 test "a cancellation that was kept survives settling the whole series" {
   tab = open_tab("/")
-  use_director(tab)
+  use(tab, "director")
   tab.click("Whole series")
-  use_team(tab)
-  expect badges(tab) == "Settled, Settled, 1, 9, 1"
+  use(tab, "team")
+  expect to_settle(tab) == [0, 0, 1, 9, 1]
   expect tab.count(css(".lane-merged .canceled")) == 1
 }
 
@@ -51,11 +46,11 @@ test "the scope decides how many dates are settled or reopened" {
   tab.click("Later date")
   tab.click("Later date")
   expect date_shown(tab) == "Mon 15 Mar 2027"
-  use_director(tab)
-  expect badges(tab) == "2, Settled, 1, 9, 1"
+  use(tab, "director")
+  expect to_settle(tab) == [2, 0, 1, 9, 1]
   tab.click("This date")
   tab.click("Reopen")
-  expect badges(tab) == "3, Settled, 1, 9, 1"
+  expect to_settle(tab) == [3, 0, 1, 9, 1]
   tab.click("Whole series")
   expect tab.is_visible("Choosing again replaces what you chose for 15 of these dates.")
   tab.click("Keep neither")
@@ -64,7 +59,7 @@ test "the scope decides how many dates are settled or reopened" {
 
 test "Next passes over what's settled, and goes round" {
   tab = open_tab("/")
-  use_team(tab)
+  use(tab, "team")
   tab.click(css(".sentence", text: "Only the team has it on 17 Jun"))
   expect tab.is_visible("No meeting") and tab.is_visible("Only this date changes.")
   tab.click("Next difference")
