@@ -1,10 +1,11 @@
 import test_tabs { css, open_tab }
+import ./views/page { afterwards, sentences, show, to_settle }
 
 with test_tabs
 
 test "the example opens with its differences in words" {
   tab = open_tab("/")
-  expect tab.texts(css(".sentence")) == [
+  expect sentences(tab) == [
     "The team has it an hour later from March onward",
     "The director canceled it on 12 Apr",
     "The director has it on Fri 12 Mar instead of Thu 11 Mar, 4 hours earlier",
@@ -34,6 +35,31 @@ test "a timeline draws each calendar's meetings in its own lane" {
   expect offsite.starts_with("92.54")
 }
 
+// The director has Sync at 9:00 and skips 12 April, and the team has it at 10:00. She has brought
+// that date back, and follows the team. People's browsers hold text like this, so don't update it.
+const saved_work = [
+  `{"calendars":{"director":[{"title":"Sync","slot":{"start":540,"minutes":60,"place":""},`,
+  `"first":20822,"repeat":{"weekly":[1,["monday"],"monday"]},"exceptions":[[20920,"skip"]],`,
+  `"is_canceled":false}],"team":[{"title":"Sync","slot":{"start":600,"minutes":60,"place":""},`,
+  `"first":20822,"repeat":{"weekly":[1,["monday"],"monday"]},"exceptions":[],`,
+  `"is_canceled":false}]},"period":{"first":20819,"last":20999},"choices":{"made":[[{"title":`,
+  `"Sync","versions":{"director":{"canceled":["Sync",20920]},"team":{"held":[{"day":20920,`,
+  `"slot":{"start":600,"minutes":60,"place":""},"title":"Sync"},20920]}},"is_revival":`,
+  `{"director":false,"team":true}},"team"]]},"followers":{"sync":"director"},`,
+  `"home_zone":"Europe/London"}`,
+].join("")
+
+test "work that an earlier version saved opens with its yes and its following" {
+  tab = open_tab("/")
+  tab.store(:local, "workspace", saved_work)
+  tab.reload()
+  expect sentences(tab)
+    == ["The team has it an hour later throughout", "The director canceled it on 12 Apr"]
+  expect to_settle(tab) == [25, 0]
+  show(tab, "Changes")
+  expect afterwards(tab) == ["Director follows the team"]
+}
+
 test "damaged storage is reported, and the page still opens" {
   tab = open_tab("/")
   tab.store(:local, "workspace", `{"calendars": 7}`)
@@ -45,7 +71,7 @@ test "every tab fits a phone" {
   tab = open_tab("/")
   tab.resize(360, 740)
   for step in desk.Step.all {
-    tab.click(test_tabs.role(:tab, step.label))
+    show(tab, step.label)
     expect not tab.overflows_horizontally(css("html"))
   }
 }
@@ -53,7 +79,7 @@ test "every tab fits a phone" {
 test "random use never breaks the page" {
   set_time_limit(120s)
   tab = open_tab("/")
-  tab.click(test_tabs.role(:tab, each("Calendars", "Differences", "Changes")))
+  show(tab, each("Calendars", "Differences", "Changes"))
   tab.run_random_steps(80)
 }
 
@@ -62,7 +88,7 @@ test "the background fills a window that's taller than the page" {
   tab.resize(1100, 900)
   tab.click("Start with your own calendars")
   for step in desk.Step.all {
-    tab.click(test_tabs.role(:tab, step.label))
+    show(tab, step.label)
     expect tab.bounding_box(css("body"))
       == test_tabs.BoundingBox { x: 0.0, y: 0.0, width: 1100.0, height: 900.0 }
   }

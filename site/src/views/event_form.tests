@@ -1,5 +1,5 @@
 import test_tabs { BrowserTab, css, open_tab }
-import ./page { show, use }
+import ./page { comparing, event, events, sentences, show, use }
 
 with test_tabs
 
@@ -51,6 +51,26 @@ test "a monthly event offers each name that its date has" {
   tab.type("Title", "Payroll")
   tab.click("Save")
   expect last_event(tab) == ["Every month on the last Monday from 25 Jan 2027", "09:00–10:00"]
+}
+
+test "a repeat from another zone is shown and edited by that zone's clock, and keeps it" {
+  set_time_limit(120s)
+  call = "SUMMARY:Call\nDTSTART;TZID=America/New_York:20270104T090000\nDURATION:PT1H"
+  tab = comparing(
+    "BEGIN:VEVENT\n{call}\nRRULE:FREQ=WEEKLY\nEND:VEVENT",
+    event("Call", "every Monday from 4 Jan 2027", hours: "15:00-16:00"),
+  )
+  show(tab, "Calendars")
+  (schedule, clock) = ("Call | Every Monday from 4 Jan 2027", "By the clock in America/New_York")
+  expect events(tab, "director") == ["{schedule} | 09:00–10:00 | {clock}"]
+  tab.click(css(`.side-director [aria-label="Edit Call"]`))
+  expect tab.is_visible("Its dates and hours are by the clock in America/New_York.")
+  tab.type("Hours", "10:00-11:00")
+  tab.click("Save")
+  expect events(tab, "director") == ["{schedule} | 10:00–11:00 | {clock}"]
+  show(tab, "Differences")
+  expect tab.is_visible("24 meetings match, and 2 dates differ.")
+  expect sentences(tab) == ["The team has it an hour later on 15 Mar and 22 Mar"]
 }
 
 test "a form that's abandoned changes nothing, and the next starts afresh" {

@@ -1,7 +1,8 @@
 import test_tabs { BrowserTab, css }
 import ../helpers { period }
 import ./page {
-  at, comparing, download, held, nothing_due, paste, sentences, settle_rest, show, use, weeks,
+  at, comparing, download, event, events, held, nothing_due, open_in_london, paste,
+  replace_calendar, sentences, settle_rest, show, use, weeks,
 }
 
 with test_tabs
@@ -171,6 +172,19 @@ test "on another day it's a move, which is settled as any other" {
   expect held(download(tab, "director"), period("01-01", "06-30")) == at(9, weeks("01-04", "06-28"))
 }
 
+test "a retitled date that's added with its series moves the meeting that's there already" {
+  set_time_limit(120s)
+  tab = comparing(sync, sync)
+  paste(tab, "director", ics(the_series) + changed_to(13, "SUMMARY:Sync~(budget)"))
+  expect tab.texts(css(".retitled li")) == ["“Sync (budget)” will be called “Sync”."]
+  expect preview_in(tab) == Preview {
+    changes: ["Moves “Sync” on Mon 12 Apr 2027, 09:00–10:00 to Tue 13 Apr 2027, 09:00–10:00."],
+  }
+
+  tab.click("Add to calendar")
+  expect verdict(tab) == [one_differs, "The director has it on Tue 13 Apr instead of Mon 12 Apr"]
+}
+
 test "“Canceled:” before its title still cancels it" {
   set_time_limit(120s)
   tab = comparing(ics(the_series) + changed_to(13, "SUMMARY:Canceled:~Sync~(budget)"), sync)
@@ -227,6 +241,24 @@ test "a series' cancellation cancels all of it, whatever it leaves out and where
   expect settle_rest(tab, "team")[0] == nothing_due
 }
 
+test "a cancellation with a repeat of its own cancels those dates and its series" {
+  set_time_limit(120s)
+  tuesdays = "{first_date.replace("0104", "0105")} RRULE:FREQ=WEEKLY;COUNT=4"
+  cancellation = ics("UID:a SUMMARY:Sync SEQUENCE:1 {tuesdays}")
+  tab = comparing(
+    ics("{the_series} SEQUENCE:0") + "BEGIN:VCALENDAR\nMETHOD:CANCEL\n{cancellation}END:VCALENDAR",
+    event("Sync", "every Monday from 4 Jan 2027") + event("Sync", "on 12 Jan 2027"),
+  )
+  show(tab, "Calendars")
+  expect events(tab, "director") == [
+    "Sync Canceled | Every Tuesday from 5 Jan 2027 until 26 Jan 2027 | 09:00–10:00",
+    "Sync Canceled | Every Monday from 4 Jan 2027 | 09:00–10:00",
+  ]
+  expect verdict(tab)
+    == ["0 meetings match, and 27 dates differ.", "The director canceled it throughout"]
+  expect settle_rest(tab, "team")[0] == nothing_due
+}
+
 test "a series that's sent again after its cancellation is held" {
   set_time_limit(120s)
   director = ics("{the_series} SEQUENCE:0")
@@ -254,6 +286,15 @@ test "Outlook's names for London's clock and Reykjavik's are known" {
   expect tab.texts(css(".problems li")).is_empty()
   tab.click("Replace calendar")
   expect verdict(tab) == expected
+}
+
+test "an event with no title is listed as Untitled, at its time at home" {
+  set_time_limit(120s)
+  tab = open_in_london()
+  india = "TZID=India~Standard~Time"
+  untitled = ics("DTSTART;{india}:20270210T143000 DTEND;{india}:20270210T153000")
+  replace_calendar(tab, "director", untitled)
+  expect events(tab, "director") == ["Untitled | On 10 Feb 2027 | 09:00–10:00"]
 }
 
 test "a zone that isn't known is reported, and its event is left out" {
@@ -321,6 +362,16 @@ test "a file that's opened or dropped asks before it replaces typing, but not an
 
   tab.drop_files("Events", ["two.txt"])
   expect tab.value("Events") == "Two" and open_dialogs(tab) == 1
+}
+
+test "a file that isn't UTF-8 is refused without asking, and what was typed stays" {
+  set_time_limit(120s)
+  tab = pasting()
+  tab.add_file("wide.txt", "text/plain", [0xFF, 0xFE, 0x42, 0x00])
+  tab.type("Events", "Sync")
+  tab.drop_files("Events", ["wide.txt"])
+  expect tab.is_visible("That file isn't UTF-8 text.")
+  expect not tab.is_visible("Drop what you typed?") and tab.value("Events") == "Sync"
 }
 
 test "an added event keeps the choices for a title that the team spells another way" {

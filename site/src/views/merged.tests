@@ -1,5 +1,5 @@
 import test_tabs { css, open_tab }
-import ./page { set_period, show, use }
+import ./page { comparing, event, set_period, show, use }
 
 with test_tabs
 
@@ -70,6 +70,16 @@ test "the table lists each meeting, its place, and whose it was" {
   ]
   expect tab.texts(css(".unsettled span"))
     == ["1 date isn't settled. Until a date is, it's left out."]
+}
+
+test "with no meeting agreed or chosen, there's nothing to copy or download" {
+  set_time_limit(120s)
+  mondays = "every Monday from 4 Jan 2027"
+  tab = comparing(event("Sync", mondays), event("Sync", mondays, hours: "10:00-11:00"))
+  show(tab, "Merged")
+  expect tab.is_visible("26 dates aren't settled. Until a date is, it's left out.")
+  expect tab.is_visible("No meeting has been agreed or chosen in this period.")
+  expect tab.is_disabled("Copy as text") and tab.is_disabled("Download .ics")
 }
 
 test "a download with dates unsettled asks first" {

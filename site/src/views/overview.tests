@@ -364,3 +364,14 @@ test "settling a reopened date replaces the older choices for good, short of Und
   for _ in 0..3 { tab.click("Undo") }
   expect tab.is_visible("78 of 78 settled") and merged_days(tab).size == 52
 }
+
+test "repeats that began just four weeks before the period stay settled when it's extended" {
+  set_time_limit(120s)
+  tab = comparing(
+    event("Sync", "every Mon, Wed and Fri from 4 Dec 2026"),
+    event("Sync", "every Tue and Thu from 4 Dec 2026"),
+  )
+  expect settle_rest(tab, "team") == ["This will settle 78 dates."]
+  set_period(tab, "2027-01-01", "2027-07-31")
+  expect tab.is_visible("78 of 91 settled") and warnings(tab).is_empty()
+}

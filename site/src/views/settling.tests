@@ -1,5 +1,5 @@
 import test_tabs { BrowserTab, css, open_tab }
-import ./page { to_settle, use }
+import ./page { comparing, event, to_settle, use }
 
 with test_tabs
 
@@ -38,6 +38,24 @@ test "a cancellation that was kept survives settling the whole series" {
   use(tab, "team")
   expect to_settle(tab) == [0, 0, 1, 9, 1]
   expect tab.count(css(".lane-merged .canceled")) == 1
+}
+
+test "two canceled dates are counted and left open, and the keys undo and redo the others" {
+  set_time_limit(120s)
+  mondays = "every Monday from 4 Jan 2027"
+  tab = comparing(
+    event("Sync", mondays, skips: ["12 Apr", "10 May"]),
+    event("Sync", mondays, hours: "10:00-11:00"),
+  )
+  tab.click("Whole series")
+  expect tab.texts(css(".guard"))
+    == ["2 dates were canceled, and come back only if you choose them one by one."]
+  use(tab, "team")
+  expect tab.is_visible("24 of 26 settled")
+  tab.press("ctrl+z")
+  expect tab.is_visible("0 of 26 settled")
+  tab.press("ctrl+shift+z")
+  expect tab.is_visible("24 of 26 settled")
 }
 
 test "the scope decides how many dates are settled or reopened" {
