@@ -2,7 +2,7 @@ import time
 import ./rules/compare { Calendars, Comparison, compare }
 import ./rules/days { Day, Period }
 import ./rules/repeat
-import ./rules/series { Series, Slot }
+import ./rules/series { Meeting, Series, Slot }
 import ./rules/sides { Both }
 
 // Reads "03-09" as 9 March 2027, and also takes a date with its year.
@@ -12,6 +12,8 @@ pub fn day(text: Str) -> Day {
 }
 
 pub fn period(first: Str, last: Str) -> Period { Period { first: day(first), last: day(last) } }
+
+pub const half_year = period("01-01", "06-30")
 
 pub fn hour(start: Int) -> Slot { Slot { start: start * 60, minutes: 60 } }
 
@@ -26,6 +28,16 @@ pub fn weekly(first: Str, at: Int = 9, until: Str? = none) -> Series {
   }
 }
 
+// One meeting of that series.
+pub fn sync(date: Str, at: Int = 9, place: Str = "") -> Meeting {
+  Meeting { title: "Sync", day: day(date), slot: Slot { ..hour(at), place } }
+}
+
+// Lists meetings in order, by day of the month and hour, as in "5@9 13@14".
+pub fn listing(meetings: [Meeting]) -> Text {
+  meetings.sorted().map(it => "{days.date(it.day).day}@{it.slot.start / 60}").join(" ")
+}
+
 // Compares two calendars that have no event from another zone.
 pub fn compared_in(calendars: Calendars, within: Period) -> Comparison {
   compare(calendars, within, calendars, "UTC")
@@ -33,7 +45,7 @@ pub fn compared_in(calendars: Calendars, within: Period) -> Comparison {
 
 // Compares two calendars over the first half of 2027.
 pub fn compared(director: List<Series>, team: List<Series>) -> Comparison {
-  compared_in(Both { director, team }, period("01-01", "06-30"))
+  compared_in(Both { director, team }, half_year)
 }
 
 pub fn skipping(take series: Series, date: Str) -> Series {
@@ -45,6 +57,9 @@ pub fn moving(take series: Series, from: Str, to: Str, at: Int = 9) -> Series {
   series.exceptions[day(from)] = :move(day(to), hour(at))
   series
 }
+
+pub type Workday = Int where 0 <= it <= 4
+pub type DayOfEveryMonth = repeat.MonthDay where it is not :date(29..=31) | :nth(5, _)
 
 type Offset = Int where 0 <= it < 60
 type Few = Int where 1 <= it <= 3

@@ -2,15 +2,15 @@ import ../helpers { Sketch, compared, drawn, hour }
 import ../rules/choices { Choices }
 import ../rules/days { Period }
 import ../rules/merge { merge }
+import ./ics_samples { Hour, Place, digits, ics, stamp }
 import ./ics_writer
 import ./plain_text
-import ./words
 import ../rules/zones
 
-// Each event is given as its lines with spaces between, and is read in London.
+// Reads some revisions and changed dates of one Sync, in London.
 fn reading_of(events: [Str]) -> Reading {
-  blocks = events.map(lines => "BEGIN:VEVENT {lines} UID:1 SUMMARY:Sync END:VEVENT ")
-  read(blocks.join("").replace(" ", "\r\n").replace("~", " "), "Europe/London")
+  blocks = events.map(lines => ics("{lines} UID:1 SUMMARY:Sync", line_end: "\r\n"))
+  read(blocks.join(""), "Europe/London")
 }
 
 fn told(events: [Str]) -> Text {
@@ -106,25 +106,7 @@ test "a skip leaves an extra meeting at another hour of its day" {
     == "{in_words}; skip 11 Jan 2027 | Sync; on 11 Jan 2027; 14:00–15:00"
 }
 
-table Place | zone: Str {
-  london    | "Europe/London"
-  berlin    | "Europe/Berlin"
-  new_york  | "America/New_York"
-  tokyo     | "Asia/Tokyo"
-}
-
 type DayOf2027 = Day where 20_819 <= it <= 21_183
-type Hour = Int where 4 <= it <= 23  // No clocks change in these hours.
-
-fn digits(day: Day) -> Text { "{days.date(day)}".replace("-", "") }
-
-// Writes a time in a place, for a property's name to go before.
-fn stamp(day: Day, hour: Int, place: Place, in_utc: Bool = false) -> Text {
-  given = Stamp { day, minute: 60 * hour, zone: place.zone }
-  shown = if in_utc { given.in_zone("UTC") } else { given }
-  text = "{digits(shown.day)}T{words.clock(shown.minute else 0).replace(":", "")}00"
-  if in_utc { ":{text}Z" } else { ";TZID={shown.zone}:{text}" }
-}
 
 // Returns what's left of an event when a time is excluded, or canceled by a second event.
 fn without(event: Str, time: Str, is_excluded: Bool) -> Set<Meeting> {

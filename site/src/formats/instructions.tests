@@ -1,8 +1,4 @@
-import ../helpers { day, hour, weekly }
-
-fn sync(date: Str, at: Int = 9, place: Str = "") -> Meeting {
-  Meeting { title: "Sync", day: day(date), slot: Slot { ..hour(at), place } }
-}
+import ../helpers { day, sync, weekly }
 
 fn line(change: Change) -> Text { lines([change], "Europe/London").join("") }
 

@@ -1,14 +1,9 @@
-import ../helpers { Sketch, compared, compared_in, day, drawn, moving, period, skipping, weekly }
-import ./days
+import ../helpers {
+  Sketch, compared, compared_in, day, drawn, listing, moving, period, skipping, weekly,
+}
 import ./sides { Both }
 
-// Lists the chosen meetings by day of the month and hour, as in "4@9".
-fn outcome(choices: Choices, comparison: Comparison) -> Text {
-  choices.chosen(comparison)
-    .sorted()
-    .map(it => "{days.date(it.day).day}@{it.slot.start / 60}")
-    .join(" ")
-}
+fn outcome(choices: Choices, comparison: Comparison) -> Text { listing(choices.chosen(comparison)) }
 
 fn select(comparison: Comparison, date: Str, scope: Scope) -> Selection {
   dispute = comparison.disputes.first_where(it => it.day() == day(date)) else panic("no dispute")

@@ -1,4 +1,4 @@
-import ../helpers { Sketch, day, hour, moving, period, skipping, weekly }
+import ../helpers { Sketch, day, half_year, hour, moving, period, skipping, sync, weekly }
 import ./changes { Lasting }
 import ./choices { Choice, Scope, Selection }
 import ./compare { Comparison }
@@ -10,7 +10,6 @@ import ./series { Meeting, Slot, expand, single_event }
 import ./workspace { Workspace, comparison_of }
 
 const home = "Europe/London"
-const half_year = period("01-01", "06-30")
 
 // A workspace in the making, over the first half of 2027.
 data Case {
@@ -54,10 +53,6 @@ fn Case.calendar(self, side: Side) -> List<Series> { @corrected().of(side).calen
 
 fn Case.changes(self, side: Side) -> List<Change> {
   @corrected().of(side).changes.values().flatten()
-}
-
-fn sync(date: Str, at: Int = 9) -> Meeting {
-  Meeting { title: "Sync", day: day(date), slot: hour(at) }
 }
 
 const mondays = weekly("2026-09-07")

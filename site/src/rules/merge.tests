@@ -1,9 +1,11 @@
-import ../helpers { Sketch, compared, day, drawn, hour, moving, period, skipping, weekly }
+import ../helpers {
+  Sketch, compared, day, drawn, half_year, hour, moving, period, skipping, weekly,
+}
 import ./choices { Choice, Scope, Selection }
 import ./repeat { Repeat }
 
 fn meetings_of(calendar: [Series]) -> List<Meeting> {
-  Set.of(expand(calendar, period("01-01", "06-30"))).keys().sorted()
+  Set.of(expand(calendar, half_year)).keys().sorted()
 }
 
 fn rewritten(calendar: [Series]) -> List<Series> { as_repeats(meetings_of(calendar)) }

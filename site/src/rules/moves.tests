@@ -1,5 +1,5 @@
 import ../formats/summary
-import ../helpers { compared, day, hour, period, skipping, weekly }
+import ../helpers { DayOfEveryMonth, Workday, compared, day, half_year, hour, skipping, weekly }
 import ./differences
 import ./repeat { MonthDay, Repeat }
 import ./series { single_event }
@@ -38,8 +38,6 @@ fn held_back(side: Side, own: List<Series>, other: List<Series>) -> Map<Meeting,
   found
 }
 
-type Workday = Int where 0 <= it <= 4
-type DayOfEveryMonth = MonthDay where it is not :date(29..=31) | :nth(5, _)
 type Rhythm = weeks(Workday, Workday) | months(DayOfEveryMonth, DayOfEveryMonth)
 
 // Returns two series that start in the same week or month.
@@ -75,7 +73,7 @@ fn expect_held_back_alike(case: Case) {
   var expected = Map<Meeting, Day?>()
   if case.is_canceled {
     other.exceptions[canceled] = :skip
-    if period("01-01", "06-30").has(moved.to.day) { expected[moved.to] = canceled }
+    if half_year.has(moved.to.day) { expected[moved.to] = canceled }
   }
 
   expect held_back(case.side, as_moves(own, [moved]), [other]) == expected
@@ -230,11 +228,8 @@ test "a meeting that several dates were moved to needs a yes if any of them was 
 // Returns the sentences, and each dispute's meetings with whether they need a yes.
 fn shown(calendars: Both<List<Series>>) -> (List<Text>, List<(Both<Meeting?>, Both<Bool>)>) {
   comparison = compared(calendars.director, calendars.team)
-  sentences = differences.subjects(comparison).flat_map(
-    subject => subject.differences.map(
-      it => summary.describe(it, subject, period("01-01", "06-30"))
-    )
-  )
+  sentences = differences.subjects(comparison)
+    .flat_map(subject => subject.differences.map(it => summary.describe(it, subject, half_year)))
   (sentences, comparison.disputes.map(it => (it.versions.map(own => own.meeting()), it.is_revival)))
 }
 

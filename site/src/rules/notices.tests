@@ -1,18 +1,15 @@
 import ../formats/ics_reader
-import ../formats/ics_times { Stamp }
+import ../formats/ics_samples { Hour, Place, digits, ics, stamp }
 import ../formats/plain_text
 import ../formats/preview
-import ../formats/words
-import ../helpers { Sketch, day, drawn, period }
+import ../helpers { Sketch, day, drawn, listing, period }
 import ./series { expand }
 
 const london = "Europe/London"
 const year = period("01-01", "12-31")
 
-// Each event is given as its lines with spaces between.
 fn pasted(events: [Text]) -> List<Entry> {
-  text = events.map(lines => "BEGIN:VEVENT {lines} END:VEVENT ").join("").replace(" ", "\n")
-  reading = ics_reader.read(text, london)
+  reading = ics_reader.read(events.map(lines => ics(lines)).join(""), london)
   expect reading.problems.is_empty()
   reading.entries
 }
@@ -25,28 +22,14 @@ fn held(calendar: [Series]) -> Set<Meeting> {
   Set.of(expand(calendar.flat_map(it => zones.localized(it, london, year)), year))
 }
 
-table Place | zone: Str {
-  london    | "Europe/London"
-  berlin    | "Europe/Berlin"
-  new_york  | "America/New_York"
-  auckland  | "Pacific/Auckland"
-}
-
-type Hour = Int where 4 <= it <= 23  // No clocks change in these hours.
 type Hours = at(Hour) | midnights | date
 
 // When a meeting is, and how that's written.
 data Timing { place: Place, hours: Hours }
 
-fn digits(date: Day) -> Text { "{days.date(date)}".replace("-", "") }
-
 fn Timing.start(self, date: Day, in_utc: Bool = false) -> Text {
   if @hours == :date { return ";VALUE=DATE:{digits(date)}" }
-  minute = if @hours is :at(hour) { 60 * hour } else { 0 }
-  given = Stamp { day: date, minute, zone: @place.zone }
-  shown = if in_utc { given.in_zone("UTC") } else { given }
-  text = "{digits(shown.day)}T{words.clock(shown.minute else 0).replace(":", "")}00"
-  if in_utc { ":{text}Z" } else { ";TZID={shown.zone}:{text}" }
+  stamp(date, if @hours is :at(hour) { hour } else { 0 }, @place, in_utc: in_utc)
 }
 
 fn Timing.on(self, date: Day) -> Text {
@@ -175,10 +158,7 @@ const of_12_april = "SUMMARY:Sync RECURRENCE-ID:20270412T090000"
 const cancel: Text = "{of_12_april} STATUS:CANCELLED"
 const move: Text = "{of_12_april} DTSTART:20270413T140000"
 
-// Returns the dates and hours of a calendar's meetings, as in "5@9 13@14".
-fn told(calendar: [Series]) -> Text {
-  held(calendar).keys().sorted().map(it => "{days.date(it.day).day}@{it.slot.start / 60}").join(" ")
-}
+fn told(calendar: [Series]) -> Text { listing(held(calendar).keys()) }
 
 // Adds these to an empty calendar, one paste each.
 fn in_turn(events: [Text]) -> List<Series> {

@@ -1,4 +1,7 @@
-import ../helpers { compared, compared_in, day, hour, moving, period, skipping, weekly }
+import ../helpers {
+  DayOfEveryMonth, Workday, compared, compared_in, day, half_year, hour, moving, period, skipping,
+  weekly,
+}
 import ./compare { Comparison }
 import ./days { Day }
 import ./differences
@@ -7,8 +10,6 @@ import ./repeat { MonthDay }
 import ./series { Series }
 import ./sides { Side }
 import ./workspace
-
-const half_year = period("01-01", "06-30")
 
 // A week or a month, with the date that each calendar plans in it, and whether it cancels that.
 data Round { planned: Both<Day>, is_canceled: Both<Bool> }
@@ -86,7 +87,6 @@ fn canceling<T: Equal>(skips: Skips<T>, round: T) -> Both<Bool> {
 }
 
 type Week = Int where -5 <= it <= 25  // Week 0 begins on 4 January, and week 25 on 28 June.
-type Workday = Int where 0 <= it <= 4
 
 // The team goes to another workday in the week `since`. Both stop after June if `ends` is set.
 data WeeklyChange {
@@ -298,7 +298,6 @@ fn monthly(first: Day, name: MonthDay, last: Day? = none) -> Series {
 
 type Month = Int where 1 <= it <= 8
 type Margin = Int where 0 <= it <= 85
-type DayOfEveryMonth = MonthDay where it is not :date(29..=31) | :nth(5, _)
 
 // The team goes to another day in the month `since`. Both stop after June if `ends` is set, and the
 // margins are cut from the period.

@@ -1,4 +1,6 @@
-import ../helpers { Sketch, compared_in, day, drawn, hour, moving, period, skipping, weekly }
+import ../helpers {
+  Sketch, compared_in, day, drawn, half_year, hour, moving, period, skipping, weekly,
+}
 import ./choices { Choice, Selection }
 import ./series { Meeting, Series, Slot }
 import ./sides { Both }
@@ -63,8 +65,6 @@ test "a zone whose clocks match those at home changes nothing" (
   expect found.agreed == expected.agreed
   expect Set.of(found.disputes) == Set.of(expected.disputes)
 }
-
-const half_year = period("01-01", "06-30")
 
 fn marks(calendars: Calendars, home: Str) -> List<(Day, Bool)> {
   comparison_of(calendars, half_year, home).disputes.map(it => (it.day(), it.is_revival.team))

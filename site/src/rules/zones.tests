@@ -1,13 +1,8 @@
-import ../helpers { day, moving, period, skipping, weekly }
+import ../helpers { day, listing, moving, period, skipping, weekly }
 
 const march = period("03-01", "03-31")
 
-fn held(calendar: [Series]) -> Text {
-  series.expand(calendar, march)
-    .sorted()
-    .map(it => "{days.date(it.day).day}@{it.slot.start / 60}")
-    .join(" ")
-}
+fn held(calendar: [Series]) -> Text { listing(series.expand(calendar, march)) }
 
 test "a New York meeting is an hour earlier in London until its clocks change too" {
   abroad = Series { ..weekly("01-04"), zone: "America/New_York" }

@@ -1,4 +1,5 @@
 import test_tabs { BrowserTab, css, open_tab }
+import ../formats/ics_samples { ics }
 import ./page { comparing, event, events, sentences, show, use }
 
 with test_tabs
@@ -55,9 +56,9 @@ test "a monthly event offers each name that its date has" {
 
 test "a repeat from another zone is shown and edited by that zone's clock, and keeps it" {
   set_time_limit(120s)
-  call = "SUMMARY:Call\nDTSTART;TZID=America/New_York:20270104T090000\nDURATION:PT1H"
+  call = "SUMMARY:Call DTSTART;TZID=America/New_York:20270104T090000 DURATION:PT1H"
   tab = comparing(
-    "BEGIN:VEVENT\n{call}\nRRULE:FREQ=WEEKLY\nEND:VEVENT",
+    ics("{call} RRULE:FREQ=WEEKLY"),
     event("Call", "every Monday from 4 Jan 2027", hours: "15:00-16:00"),
   )
   show(tab, "Calendars")

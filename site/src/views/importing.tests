@@ -1,16 +1,12 @@
 import test_tabs { BrowserTab, css }
-import ../helpers { period }
+import ../formats/ics_samples { ics }
+import ../helpers { half_year }
 import ./page {
   at, comparing, download, event, events, held, nothing_due, open_in_london, paste,
   replace_calendar, sentences, settle_rest, show, use, weeks,
 }
 
 with test_tabs
-
-// Takes an event's lines with spaces between, and a ~ for each space within one.
-fn ics(lines: Str) -> Text {
-  "BEGIN:VEVENT {lines} END:VEVENT ".replace(" ", "\n").replace("~", " ")
-}
 
 // Returns the count of meetings, and then the differences.
 fn verdict(tab: BrowserTab) -> List<Text> {
@@ -169,7 +165,7 @@ test "on another day it's a move, which is settled as any other" {
   expect verdict(tab) == [one_differs, "The director has it on Tue 13 Apr instead of Mon 12 Apr"]
   expect settle_rest(tab, "team") == ["This will settle 1 date."]
   show(tab, "Changes")
-  expect held(download(tab, "director"), period("01-01", "06-30")) == at(9, weeks("01-04", "06-28"))
+  expect held(download(tab, "director"), half_year) == at(9, weeks("01-04", "06-28"))
 }
 
 test "a retitled date that's added with its series moves the meeting that's there already" {
