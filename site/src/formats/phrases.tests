@@ -40,7 +40,7 @@ test "a repeat that could be misread is refused" {
   ) is none
 }
 
-test "what's written reads back" (
+test "a date, hours and a repeat read back as they're written" (
   any_day: Day,
   start: MinuteOfDay,
   minutes: Minutes,

@@ -87,14 +87,14 @@ fn expect_held_back_alike(case: Case) {
 
 test "a move is held back alike, however it's written" (case: Case) { expect_held_back_alike(case) }
 
-test "so is every move of up to 14 days, between any two workdays" {
+test "each move of up to 14 days between any two workdays is held back alike in both forms" {
   (side, rhythm) = (each(Side.director, :team), Rhythm.weeks(each(0..=4), each(0..=4)))
   for by in -14..=14 {
     expect_held_back_alike(Case { side, rhythm, round: 4, by, is_canceled: true })
   }
 }
 
-test "so is every move of a monthly meeting, within its month or out of it" {
+test "each move of a monthly meeting, in its month or out, is held back alike in both forms" {
   (early, late) = (MonthDay.nth(1, :monday), MonthDay.last(:friday))
   rhythm = each(Rhythm.months(late, early), :months(early, late), :months(early, early))
   (side, is_canceled) = (each(Side.director, :team), each(true, false))
@@ -132,7 +132,7 @@ test "a move into the period is held back just if its round was canceled, howeve
 
 type AnyRound = Int where 1 <= it <= 6
 
-test "among other cancellations too, no meeting of a canceled week or month goes unmarked" (
+test "beside a move, each meeting of a canceled week or month needs a yes" (
   case: Case,
   own_skips: List<AnyRound>,
   other_skips: List<AnyRound>,
@@ -265,7 +265,7 @@ type Near = Int where -3 <= it <= 3
 // What the calendars do with one week's or month's meeting.
 type Fate = held | canceled(Side) | canceled_by_both | moved(Both<Near>)
 
-test "so do several, among cancellations that still need a yes" (
+test "several dates that both move read the same as single events, among cancellations" (
   fates: [Fate; 5],
   is_monthly: Bool,
 ) {

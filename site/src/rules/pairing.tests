@@ -373,7 +373,7 @@ test "a monthly change is paired month by month, whoever cancels which" (change:
 const usual_days: List<MonthDay> =
   days.workdays.flat_map(it => [MonthDay.nth(1, it), :nth(2, it), :nth(3, it), :last(it)])
 
-test "so is every change between the first, second, third and last of each workday" {
+test "each change between a month's first, second, third and last workdays is paired by month" {
   (from, ends) = (each(0..usual_days.size), each(false, true))
   skips = Skips<Month> { both: [4], director: [5] }
   for to in usual_days {
@@ -402,7 +402,7 @@ test "two series that start in the same month of the period are paired by month"
   })
 }
 
-test "the exception reaches six days, and not seven" {
+test "a monthly series counts as a shift if it's always six days away, but not seven" {
   (date, expected) = each((2, "04-02"), (6, "04-06"), (7, "03-07"))
   director = skipping(monthly(day("2026-01-01"), :last_day), "03-31")
   expect held_back([director], [monthly(day("2026-01-01"), :date(date))]) == [day(expected)]
@@ -567,7 +567,7 @@ test "two long-running weekly repeats have the same pairs, and need the same yes
 
 fn share_a_week(a: Day, b: Day) -> Bool { days.weeks_of(a).any(it => days.weeks_of(b).has(it)) }
 
-test "none of their meetings leaves its week, or goes alone, while one there has no partner in it" (
+test "a long-running repeat's meeting stays in its week while one there has no partner" (
   repeats: Both<Weekly>,
   ends: [DayOfYear; 2],
 ) {

@@ -76,7 +76,7 @@ test "a series that's canceled in another zone holds back a move from far away" 
   expect marks(Both { director: [canceled], team: [team] }, "UTC") == [(day("03-03"), true)]
 }
 
-test "it holds back a move to one of its far dates too" {
+test "a series that's canceled in another zone holds back a move to one of its far dates" {
   canceled = Series { ..weekly("09-06"), is_canceled: true, zone: "America/New_York" }
   march = weekly("03-01", until: "03-01")
   calendars: Calendars = Both {
@@ -192,7 +192,7 @@ test "a yes lasts just as long as its cancellation, whatever the period" (
   expect_yes_to_last_as_long(steps, is_abroad)
 }
 
-test "so it does through each edit that's made and taken back outside the period" {
+test "a yes lasts as long as its cancellation through each edit outside the period" {
   (side, usual) = each((Side.director, Plan.skipped), (:team, :held))
   steps: List<Step> = [:narrow, :plan(side, Plan.all[each(0..4)]), :plan(side, usual), :widen]
   expect_yes_to_last_as_long(steps, Both { director: each(false, true), team: each(false, true) })

@@ -151,7 +151,7 @@ test "a date with a title of its own is its series' meeting, and the dialog says
   expect verdict(tab) == all_match
 }
 
-test "it needs a yes if the other calendar canceled it" {
+test "a retitled date needs a yes if the other calendar canceled it" {
   set_time_limit(120s)
   director = ics(the_series) + changed_to(12, "SUMMARY:Sync~(budget)")
   tab = comparing(director, "{sync}\nskip 12 Apr 2027")
@@ -159,7 +159,7 @@ test "it needs a yes if the other calendar canceled it" {
   expect settle_rest(tab, "director")[0] == nothing_due and tab.is_visible("0 of 1 settled")
 }
 
-test "on another day it's a move, which is settled as any other" {
+test "a retitled date on another day is a move, which is settled as any other" {
   set_time_limit(120s)
   tab = comparing(ics(the_series) + changed_to(13, "SUMMARY:Sync~(budget)"), sync)
   expect verdict(tab) == [one_differs, "The director has it on Tue 13 Apr instead of Mon 12 Apr"]
@@ -181,7 +181,7 @@ test "a retitled date that's added with its series moves the meeting that's ther
   expect verdict(tab) == [one_differs, "The director has it on Tue 13 Apr instead of Mon 12 Apr"]
 }
 
-test "“Canceled:” before its title still cancels it" {
+test "“Canceled:” before a retitled date's title cancels that date" {
   set_time_limit(120s)
   tab = comparing(ics(the_series) + changed_to(13, "SUMMARY:Canceled:~Sync~(budget)"), sync)
   expect verdict(tab) == canceled_date

@@ -62,7 +62,7 @@ test "a tab that hasn't heard of another's choices doesn't erase them" {
   expect tab.is_visible("18 of 29 settled")
 }
 
-test "nor does any other change of its own erase an event that it hasn't heard of" {
+test "no change in a tab erases another tab's event that it hasn't heard of" {
   set_time_limit(120s)
   tab = open_tab("/")
   tab.click("Calendars")

@@ -96,7 +96,7 @@ test "a download with dates unsettled asks first" {
     .contains("RRULE:FREQ=MONTHLY;INTERVAL=1;BYDAY=-1WE;UNTIL=20270630T160000")
 }
 
-test "so does a copy" {
+test "a copy with dates unsettled asks first" {
   tab = open_tab("/")
   show(tab, "Merged")
   tab.click("Copy as text")

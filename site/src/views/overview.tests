@@ -267,7 +267,7 @@ test "a weekly series keeps to its weeks against a fortnightly one" {
   expect merged_days(tab) == dates(["01-12", "01-26", "02-23", "03-09", "03-23"])
 }
 
-test "the same meeting needs a yes, wherever the period starts or ends" {
+test "against a fortnightly series, the same meeting needs a yes in every period" {
   set_time_limit(120s)
   tab = weekly_and_fortnightly("8 Feb")
   for (first, last, tuesdays) in [

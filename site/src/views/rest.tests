@@ -87,7 +87,7 @@ test "the rest from a day on goes to one calendar, and what's left to the other"
     == (syncs + team_reviews() + at(12, [day("02-10")]) + at(9, [day("06-17")])).sorted()
 }
 
-test "choices that were made stay, and the new ones are ordinary" {
+test "settling the rest keeps the choices that were made, and its own are ordinary" {
   set_time_limit(120s)
   tab = start()
   pick(tab, "Sync")
@@ -136,7 +136,7 @@ test "a day that's empty or outside the period is refused, and leaving changes n
   expect not is_asking(tab) and tab.is_visible("0 of 29 settled") and tab.is_disabled("Undo")
 }
 
-test "which calendar follows after the period stays as it was" {
+test "settling the rest leaves which calendar follows after the period" {
   set_time_limit(120s)
   tab = start()
   show(tab, "Changes")
@@ -185,7 +185,7 @@ test "a date that reaches back before the period stays open" {
   expect tab.texts(css(".stepper h3")) == ["Thu 31 Dec 2026"]
 }
 
-test "there's no button if the calendars agree" {
+test "“Settle the rest” isn't offered if the calendars agree" {
   tab = open_tab("/")
   expect tab.is_visible("Settle the rest")
   tab.type("through", "2027-02-28")
@@ -193,7 +193,7 @@ test "there's no button if the calendars agree" {
   expect tab.is_visible("The calendars agree") and not tab.is_visible("Settle the rest")
 }
 
-test "the number follows another tab's choices, and Undo leaves those" {
+test "the rest's number follows another tab's choices, and Undo leaves those" {
   (one, two) = (open_tab("/"), open_tab("/"))
   ask_about_rest(one, "director")
   use(two, "team")
@@ -204,7 +204,7 @@ test "the number follows another tab's choices, and Undo leaves those" {
   expect two.is_visible("17 of 29 settled") and one.is_disabled("Undo")
 }
 
-test "a tab that hasn't heard of another's change asks again" {
+test "settling the rest asks again in a tab that hasn't heard of another's change" {
   tab = open_tab("/")
   (change, count) = each(("choice", 12), ("period", 6))
   if change == "choice" {
