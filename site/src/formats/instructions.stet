@@ -30,9 +30,9 @@ fn phrase(change: Change, home: Str) -> Text {
     :bring_back(day, meeting) if day == meeting.day => "bring back {when(meeting)}"
     :bring_back(day, meeting) => "bring back {words.full_date(day)} on {when(meeting)}"
     :keep(meeting) => "keep {when(meeting)}"
-    :keep_canceled(day, held_back) if day == held_back => "leave {words.full_date(day)} canceled"
-    :keep_canceled(day, held_back) =>
-      "leave {words.full_date(held_back)} canceled, in place of {words.full_date(day)}"
+    :keep_canceled(day, new_day) if day == new_day => "leave {words.full_date(day)} canceled"
+    :keep_canceled(day, new_day) =>
+      "leave {words.full_date(new_day)} canceled, in place of {words.full_date(day)}"
     :lasting(lasting) => lasting_phrase(lasting) + exceptions(lasting, home)
   }
 }

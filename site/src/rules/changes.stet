@@ -11,7 +11,7 @@ pub type Change =
   | lasting(Lasting)
   // These two say what to leave as it is, though a lasting change runs through it.
   | keep(Meeting)
-  | keep_canceled(canceled: Day, held_back: Day)
+  | keep_canceled(canceled: Day, new_day: Day)
 
 // What goes is part of a repeat, or some single events. Both keep their own zones' clocks.
 pub data Lasting { before: List<Series>, after: Series?, exceptions: List<Change> }

@@ -93,7 +93,7 @@ pub fn Choices.revived_by(self, dispute: Dispute, choice: Choice) -> List<Side> 
 }
 
 fn revives(dispute: Dispute, side: Side, before: Choice?, after: Choice?) -> Bool {
-  dispute.is_revival.of(side) and keeps(after, side) and not keeps(before, side)
+  dispute.needs_yes.of(side) and keeps(after, side) and not keeps(before, side)
 }
 
 // Makes a choice for the selected dates, or reopens them if it's none. A date on which that would
@@ -121,7 +121,7 @@ pub fn Choices.settle(edit self, comparison: Comparison, selection: Selection, c
   // No canceled meeting comes back.
   claim every dispute: Dispute {
     every side: Side {
-      if dispute.is_revival.of(side) and keeps(@get(dispute), side) {
+      if dispute.needs_yes.of(side) and keeps(@get(dispute), side) {
         keeps((old self).get(dispute), side)
       }
     }
@@ -188,7 +188,7 @@ fn Held.has_one_of(self, dispute: Dispute) -> Bool {
 pub data Rest {
   due: List<Dispute>,
   // These stay open, since they'd bring back a canceled meeting.
-  held_back: List<Dispute>,
+  needing_yes: List<Dispute>,
   // So do these, since they also have a meeting before that day.
   reaching_back: List<Dispute>,
 }
@@ -198,7 +198,7 @@ pub fn Choices.rest(self, comparison: Comparison, side: Side, from: Day) -> Rest
   later = open.filter(it => it.day() >= from)
   Rest {
     due: later.filter(it => not @would_revive(it, Choice.of(side))),
-    held_back: later.filter(it => @would_revive(it, Choice.of(side))),
+    needing_yes: later.filter(it => @would_revive(it, Choice.of(side))),
     reaching_back: open.filter(
       it => it.day() < from and it.meetings().any(meeting => meeting.day >= from)
     ),
@@ -220,7 +220,7 @@ pub fn Choices.settle_rest(
       and comparison.disputes.has(dispute)
       and (old self).get(dispute) is none
       and dispute.day() >= from
-      and not dispute.is_revival.of(side)
+      and not dispute.needs_yes.of(side)
     if is_settled {
       keeps(@get(dispute), side) and not keeps(@get(dispute), side.other())
     } else if result and any it in announced { it.overlaps(dispute) } {

@@ -61,11 +61,11 @@ test "a date that's canceled after it was settled is open again" {
   expect outcome(choices, compared([skipping(at_nine, "01-18")], [at_ten])) == "4@10 11@10 25@10"
 }
 
-// Settles the rest, and returns how many dates were due, held back and reaching back.
+// Settles the rest, and returns how many dates were due, needed a yes and reached back.
 fn rest_for(edit choices: Choices, comparison: Comparison, side: Side, from: Str) -> List<Int> {
-  Rest { due, held_back, reaching_back } = choices.rest(comparison, side, day(from))
+  Rest { due, needing_yes, reaching_back } = choices.rest(comparison, side, day(from))
   expect choices.settle_rest(comparison, side, day(from), due)
-  [due.size, held_back.size, reaching_back.size]
+  [due.size, needing_yes.size, reaching_back.size]
 }
 
 test "the rest is the open dates from a day on, which counts itself" {
@@ -136,7 +136,7 @@ test "settling the rest is the same as going through the open dates one by one" 
   left = comparison.disputes.count(
     it => choices.get(it) is none and it.meetings().any(meeting => meeting.day >= from)
   )
-  expect left == rest.held_back.size + rest.reaching_back.size
+  expect left == rest.needing_yes.size + rest.reaching_back.size
 }
 
 test "a reopened date is one that was settled, is in both periods and is paired another way" {

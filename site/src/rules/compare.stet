@@ -49,17 +49,17 @@ pub fn compare(calendars: Calendars, period: Period, written: Calendars, home: S
 
   claim every found in result.disputes { is_held_in(found.versions, period) }
 
-  // A meeting is marked if the other calendar cancels its date, or the date that it was moved from,
-  // unless both may have moved that date.
+  // A meeting needs a yes if the other calendar cancels its date, or the date that it was moved
+  // from, unless both may have moved that date.
   claim every found in result.disputes {
     every side: Side {
       if is_canceled_in(calendars.of(side.other()), found.versions.of(side)) {
-        found.is_revival.of(side) or may_both_have_moved(side, found.versions, calendars)
+        found.needs_yes.of(side) or may_both_have_moved(side, found.versions, calendars)
       }
     }
   }
 
-  // What a dispute shows is what the calendars say, and a mark always has a cancellation behind it.
+  // What a dispute shows is what the calendars say, and a yes is needed only for a cancellation.
   claim every found in result.disputes {
     found.has_own_title() and every side: Side { is_true_of(side, found, calendars) }
   }
@@ -267,14 +267,14 @@ fn dispute_over(versions: Both<Version>, excused: Set<Meeting>, calendars: Calen
   Dispute {
     title: versions.director.title() else versions.team.title() else "",
     versions,
-    is_revival: Both {
-      director: is_marked(:director, versions, excused, calendars),
-      team: is_marked(:team, versions, excused, calendars),
+    needs_yes: Both {
+      director: needs_yes(:director, versions, excused, calendars),
+      team: needs_yes(:team, versions, excused, calendars),
     },
   }
 }
 
-fn is_marked(
+fn needs_yes(
   side: Side,
   versions: Both<Version>,
   excused: Set<Meeting>,
@@ -283,7 +283,7 @@ fn is_marked(
   is_excused = versions.of(side).meeting() is some(meeting)
     and excused.has(meeting)
     and may_both_have_moved(side, versions, calendars)
-  not is_excused and is_revival(side, versions, calendars)
+  not is_excused and is_canceled_by_other(side, versions, calendars)
 }
 
 // Whether a meeting is on a date that its own calendar cancels, and has a meeting for its partner.
@@ -293,7 +293,7 @@ fn may_both_have_moved(side: Side, versions: Both<Version>, calendars: Calendars
   meeting.day == planned and cancels(calendars.of(side), meeting.title, planned)
 }
 
-fn is_revival(side: Side, versions: Both<Version>, calendars: Calendars) -> Bool {
+fn is_canceled_by_other(side: Side, versions: Both<Version>, calendars: Calendars) -> Bool {
   versions.of(side.other()) is :canceled(_, _)
     or is_canceled_in(calendars.of(side.other()), versions.of(side))
 }
@@ -303,11 +303,11 @@ pub fn is_canceled_in(calendar: [Series], version: Version) -> Bool {
   cancels(calendar, meeting.title, planned) or cancels(calendar, meeting.title, meeting.day)
 }
 
-// Whether a calendar says what a dispute shows for it, and its meeting is rightly marked.
+// Whether a calendar says what a dispute shows for it, and it's right about needing a yes.
 pub fn is_true_of(side: Side, dispute: Dispute, calendars: Calendars) -> Bool {
-  is_due = is_revival(side, dispute.versions, calendars)
+  is_due = is_canceled_by_other(side, dispute.versions, calendars)
   says(calendars.of(side), dispute.versions.of(side))
-    and if dispute.is_revival.of(side) {
+    and if dispute.needs_yes.of(side) {
       is_due
     } else {
       not is_due or may_both_have_moved(side, dispute.versions, calendars)

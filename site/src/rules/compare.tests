@@ -57,20 +57,20 @@ test "different titles, and dates that are far apart, aren't paired" {
 
 test "a cancellation follows a series that has shifted to another weekday" {
   found = compared([skipping(weekly("01-05"), "03-09")], [weekly("01-06")]).disputes
-  expect found.filter(it => it.is_revival.team).map(it => it.day()) == [day("03-10")]
-  expect not found.any(it => it.is_revival.director)
+  expect found.filter(it => it.needs_yes.team).map(it => it.day()) == [day("03-10")]
+  expect not found.any(it => it.needs_yes.director)
 }
 
-test "a meeting that was moved into the period from a canceled date is a revival" {
+test "a meeting that was moved into the period from a canceled date needs a yes" {
   found =
     compared([skipping(weekly("01-04"), "10-04")], [moving(weekly("01-04"), "10-04", "03-03")])
-  expect found.disputes.map(it => (it.day(), it.is_revival.team)) == [(day("03-03"), true)]
+  expect found.disputes.map(it => (it.day(), it.needs_yes.team)) == [(day("03-03"), true)]
 }
 
-test "a canceled meeting is marked even if its move is written as a skip and a single event" {
+test "a canceled meeting needs a yes even if its move is written as a skip and a single event" {
   canceled = skipping(weekly("01-05"), "03-09")
   found = compared([canceled], [canceled, once("03-10")]).disputes
-  expect found.map(it => (it.day(), it.is_revival.team)) == [(day("03-10"), true)]
+  expect found.map(it => (it.day(), it.needs_yes.team)) == [(day("03-10"), true)]
 }
 
 test "a cancellation follows any shift of up to six days, wherever in the shift it falls" {
@@ -80,5 +80,5 @@ test "a cancellation follows any shift of up to six days, wherever in the shift 
   var director = weekly("01-04")
   director.exceptions[day("03-01") + 7 * weeks] = :skip
   found = compared([director], [weekly("01-04", until: "02-22"), shifted]).disputes
-  expect found.filter(it => it.is_revival.team).map(it => it.day()) == [first + 7 * weeks]
+  expect found.filter(it => it.needs_yes.team).map(it => it.day()) == [first + 7 * weeks]
 }

@@ -69,7 +69,7 @@ fn corrected(calendars: Calendars, decisions: Decisions) -> Both<Correction> {
     }
   }
 
-  // A new meeting was chosen, which takes a yes if it's marked, or else it revives nothing.
+  // A new meeting was chosen, with a yes if it needs one, or else it revives nothing.
   claim every side: Side {
     every meeting: Meeting {
       if meets(result.of(side).calendar, meeting, decisions.home)

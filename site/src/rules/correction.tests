@@ -392,27 +392,27 @@ test "a shift that's followed is one endless change" {
 }
 
 test "a later cancellation is carried through a change of day, however far off" {
-  (canceled, held_back) =
+  (canceled, new_day) =
     each(("08-30", "09-01"), ("2036-01-07", "2036-01-09"), ("2150-01-05", "2150-01-07"))
   var case = Case([skipping(mondays, canceled)], [winter, weekly("03-03")])
   case.settle("03-01", :team, scope: :series)
   case.follow(:director)
-  expect case.calendar(:director) == [winter, skipping(weekly("03-03"), held_back)]
+  expect case.calendar(:director) == [winter, skipping(weekly("03-03"), new_day)]
   [:lasting(shift)] = case.changes(:director) else panic("it isn't one change")
-  expect shift.exceptions == [:keep_canceled(day(canceled), day(held_back))]
+  expect shift.exceptions == [:keep_canceled(day(canceled), day(new_day))]
 }
 
 test "for ten years, a change of day across a weekend is read as it is within the period" {
-  (canceled, held_back) =
+  (canceled, new_day) =
     each(("2028-08-25", "2028-08-28"), ("2036-08-22", "2036-08-25"), ("2040-08-24", "2040-08-20"))
   var case =
     Case([skipping(weekly("01-01"), canceled)], [weekly("01-01", until: "02-26"), weekly("03-08")])
   case.settle("03-05", :team, scope: :series)
   case.follow(:director)
-  expect case.calendar(:director)[1] == skipping(weekly("03-08"), held_back)
+  expect case.calendar(:director)[1] == skipping(weekly("03-08"), new_day)
 }
 
-test "a cancellation at the period's end holds back a meeting after it" {
+test "a cancellation at the period's end keeps a meeting after it from being followed" {
   var case = Case([skipping(weekly("01-05"), "06-29")], [weekly("01-07")])
   case.settle("01-05", :team, scope: :series)
   case.follow(:director)
@@ -469,7 +469,7 @@ fn offered(disputes: [Dispute]) -> Map<(Side, Meeting), Bool> {
   for dispute in disputes {
     for side in Side.all {
       meeting = dispute.meeting(side) else continue
-      if half_year.has(meeting.day) { found[(side, meeting)] = dispute.is_revival.of(side) }
+      if half_year.has(meeting.day) { found[(side, meeting)] = dispute.needs_yes.of(side) }
     }
   }
 
@@ -512,7 +512,7 @@ test "a date that needed a yes still does when all around it is gone" {
   var case =
     Case([skipping(weekly("01-01"), "05-07")], [weekly("01-01", until: "02-26"), weekly("03-08")])
   case.settle("03-05", each(Choice.director, :team, :both, :neither), scope: :series)
-  canceled = case.comparison.disputes.filter(it => it.is_revival.team)
+  canceled = case.comparison.disputes.filter(it => it.needs_yes.team)
   case.choices.forget(Set.of(canceled))
   disputes = comparison_of(case.applied().calendars, half_year, home).disputes
   expect offered(disputes) == Map.of_pairs([((Side.team, sync("05-10")), true)])

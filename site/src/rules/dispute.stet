@@ -57,12 +57,16 @@ pub spec fn Version.touches(self, period: Period) -> Bool {
   @is_held_in(period) or (@planned() is some(day) and period.has(day))
 }
 
-pub data Dispute is Json {
+pub data Dispute {
   title: Text,
   versions: Both<Version>,
-  // Whether each side's meeting is one that the other calendar has canceled.
-  is_revival: Both<Bool>,
+  // Whether each side's meeting is one that the other calendar has canceled, so that it comes back
+  // only after a yes.
+  needs_yes: Both<Bool>,
 }
+
+// Saved work has the field's older name.
+pub Dispute is Json { needs_yes as "is_revival" }
 
 pub fn Dispute.meeting(self, side: Side) -> Meeting? { @versions.of(side).meeting() }
 

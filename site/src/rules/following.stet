@@ -30,7 +30,7 @@ const days_at_once = 3653
 
 // Takes one title's events. Returns the disputes, as a longer period would show them, over the
 // other calendar's later meetings that would need a yes from the follower.
-pub fn held_back(
+pub fn needing_yes(
   calendars: Calendars,
   follower: Side,
   period: ComparedPeriod,
@@ -57,8 +57,8 @@ pub fn held_back(
     }
   }
 
-  marked = compared.flat_map(span => marked_in(calendars, follower, span, home))
-  marked.filter(it => it.meeting(follower.other()) is some(meeting) and meeting.day > period.last)
+  found = compared.flat_map(span => needing_yes_in(calendars, follower, span, home))
+  found.filter(it => it.meeting(follower.other()) is some(meeting) and meeting.day > period.last)
 }
 
 pub spec fn cancels_nothing(calendar: [Series]) -> Bool {
@@ -82,7 +82,7 @@ pub spec fn would_revive(
     and not says_at_home(other, canceled, home)
 }
 
-fn marked_in(calendars: Calendars, follower: Side, span: Period, home: Str) -> List<Dispute> {
+fn needing_yes_in(calendars: Calendars, follower: Side, span: Period, home: Str) -> List<Dispute> {
   claim every meeting: Meeting {
     if span.has(meeting.day) and would_revive(calendars, follower, meeting, home) {
       any dispute in result { dispute.meeting(follower.other()) == meeting }
@@ -97,7 +97,7 @@ fn marked_in(calendars: Calendars, follower: Side, span: Period, home: Str) -> L
   prove every meeting: Meeting {
     if span.has(meeting.day) and would_revive(calendars, follower, meeting, home) {
       any dispute in disputes {
-        dispute.meeting(leader) == meeting and dispute.is_revival.of(leader)
+        dispute.meeting(leader) == meeting and dispute.needs_yes.of(leader)
       }
     }
   } by {
@@ -108,7 +108,7 @@ fn marked_in(calendars: Calendars, follower: Side, span: Period, home: Str) -> L
     prove any dispute in disputes { dispute.meeting(leader) == meeting }
   }
 
-  disputes.filter(dispute => dispute.is_revival.of(leader))
+  disputes.filter(dispute => dispute.needs_yes.of(leader))
 }
 
 // The first span takes in the period, so that a change of day is read as it is there.

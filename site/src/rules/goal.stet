@@ -24,8 +24,8 @@ pub type Goal {
   // Those of all the disputes, which following leaves alone.
   pub readonly disputed: Set<Meeting>,
   pub readonly is_following: Bool,
-  // The later disputes over meetings that following mustn't bring back.
-  pub readonly held_back: List<Dispute>,
+  // The disputes after the period that would need a yes. Following leaves their meetings out.
+  pub readonly later_needing_yes: List<Dispute>,
 }
   claim every meeting in @settled { @disputed.has(meeting) }
   claim every meeting in @disputed { is_in(@disputes, meeting) }
@@ -49,14 +49,14 @@ pub spec fn is_kept(choices: Choices, disputes: [Dispute], meeting: Meeting) -> 
 pub spec fn Goal.wants(self, meeting: Meeting) -> Bool {
   @kept.has(meeting)
     or if @follows(meeting) {
-      meets(@calendars.of(@side.other()), meeting, @home) and not @holds_back(meeting)
+      meets(@calendars.of(@side.other()), meeting, @home) and not @needs_later_yes(meeting)
     } else {
       meets(@calendars.of(@side), meeting, @home) and not @settled.has(meeting)
     }
 }
 
-pub spec fn Goal.holds_back(self, meeting: Meeting) -> Bool {
-  any dispute in @held_back { dispute.meeting(@side.other()) == meeting }
+pub spec fn Goal.needs_later_yes(self, meeting: Meeting) -> Bool {
+  any dispute in @later_needing_yes { dispute.meeting(@side.other()) == meeting }
 }
 
 pub fn Goal.new(
@@ -78,14 +78,14 @@ pub fn Goal.new(
 
   claim every meeting: Meeting {
     if result.follows(meeting) and would_revive(calendars, side, meeting, home) {
-      result.holds_back(meeting)
+      result.needs_later_yes(meeting)
     }
   }
 
-  claim if cancels_nothing(calendars.of(side)) { result.held_back.is_empty() }
+  claim if cancels_nothing(calendars.of(side)) { result.later_needing_yes.is_empty() }
 
   disputed = Set.of(disputes.flat_map(dispute => dispute.meetings()))
-  later = if is_following { following.held_back(calendars, side, period, home) } else { [] }
+  later = if is_following { following.needing_yes(calendars, side, period, home) } else { [] }
   settled = disputes.filter(dispute => choices.get(dispute) is not none)
   Goal {
     side,
@@ -97,7 +97,7 @@ pub fn Goal.new(
     kept: Set.of(disputes.flat_map(dispute => choices.kept(dispute))),
     disputed,
     is_following,
-    held_back: later.filter(
+    later_needing_yes: later.filter(
       it => it.meeting(side.other()) is some(meeting) and not disputed.has(meeting)
     ),
   }
@@ -111,15 +111,15 @@ pub fn Goal.follows(self, meeting: Meeting) -> Bool {
   @is_following and meeting.day > @period.last and not @disputed.has(meeting)
 }
 
-// Outside these dates, nothing is disputed, held back or moved. If the calendar follows, neither
-// has anything after them but endless repeats with no exceptions.
+// Outside these dates, nothing is disputed, needs a yes or is moved. If the calendar follows,
+// neither has anything after them but endless repeats with no exceptions.
 pub fn Goal.window(self) -> Period {
   claim @fits_in(result)
 
   later = (@calendars.director + @calendars.team)
     .flat_map(it => [it.first, it.last else it.first] + it.exceptions.keys())
     .filter(day => @is_following and day > @period.last)
-  disputed = stretched_over(stretched_over(@period.with_days(later), @disputes), @held_back)
+  disputed = stretched_over(stretched_over(@period.with_days(later), @disputes), @later_needing_yes)
   moved = with_moves(with_moves(disputed, @calendars.director), @calendars.team)
   moved.widened(max_days_apart)
 }
@@ -145,7 +145,7 @@ fn with_moves(period: Period, calendar: [Series]) -> Period {
 pub spec fn Goal.fits_in(self, window: Period) -> Bool {
   surrounds(window, @period.last)
     and (every meeting in @disputed { surrounds(window, meeting.day) })
-    and (every dispute in @held_back {
+    and (every dispute in @later_needing_yes {
       if dispute.meeting(@side.other()) is some(meeting) { surrounds(window, meeting.day) }
     })
     and every side: Side { has_moves_in(@calendars.of(side), window) }
@@ -179,7 +179,7 @@ pub fn Goal.outline(self, window: Period) -> Outline {
       is_late = plans(@calendars.of(side), window.last + 1, days.latest, meeting, @home)
       if is_early or is_late {
         not @disputed.has(meeting)
-          and not @holds_back(meeting)
+          and not @needs_later_yes(meeting)
           and (not is_early or meeting.day < @period.last)
           and (not is_late or meeting.day > @period.last)
       }
@@ -196,12 +196,12 @@ pub fn Goal.outline(self, window: Period) -> Outline {
   }
 
   other = Outline.of(@other(), window, @home)
-  canceled = Set.of(@held_back.filter_map(dispute => dispute.meeting(@side.other())))
-  prove every meeting: Meeting { canceled.has(meeting) == @holds_back(meeting) }
+  canceled = Set.of(@later_needing_yes.filter_map(dispute => dispute.meeting(@side.other())))
+  prove every meeting: Meeting { canceled.has(meeting) == @needs_later_yes(meeting) }
   taken = other.meetings.keys().filter(meeting => @follows(meeting) and not canceled.has(meeting))
   prove every meeting: Meeting {
     taken.has(meeting)
-        == (other.meetings.has(meeting) and @follows(meeting) and not @holds_back(meeting))
+        == (other.meetings.has(meeting) and @follows(meeting) and not @needs_later_yes(meeting))
       and staying.has(meeting)
         == (own.meetings.has(meeting) and not @settled.has(meeting) and not @follows(meeting))
   }
@@ -216,7 +216,7 @@ pub fn Goal.outline(self, window: Period) -> Outline {
       not @follows(meeting) and not @settled.has(meeting)
     })
       and if meets(own.after, meeting, @home) or meets(other.after, meeting, @home) {
-        @follows(meeting) and not @holds_back(meeting)
+        @follows(meeting) and not @needs_later_yes(meeting)
       }
   }
 

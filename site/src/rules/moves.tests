@@ -23,11 +23,11 @@ fn as_singles(take series: Series, moves: [Move]) -> List<Series> {
 }
 
 // Returns each of `own`'s meetings that needs a yes, with the cancellation that's shown beside it.
-fn held_back(side: Side, own: List<Series>, other: List<Series>) -> Map<Meeting, Day?> {
+fn needing_yes(side: Side, own: List<Series>, other: List<Series>) -> Map<Meeting, Day?> {
   comparison = if side == :director { compared(own, other) } else { compared(other, own) }
   var found = Map<Meeting, Day?>()
-  for dispute in comparison.disputes.filter(it => it.is_revival.of(side)) {
-    meeting = dispute.meeting(side) else panic("only a meeting is marked")
+  for dispute in comparison.disputes.filter(it => it.needs_yes.of(side)) {
+    meeting = dispute.meeting(side) else panic("only a meeting needs a yes")
     found[meeting] = if dispute.versions.of(side.other()) is :canceled(_, date) {
       date
     } else {
@@ -66,7 +66,7 @@ type Distance = Int where -30 <= it <= 30
 // One calendar moves its meeting in a week or a month, which the other may have canceled.
 data Case { side: Side, rhythm: Rhythm, round: Round, by: Distance, is_canceled: Bool }
 
-fn expect_held_back_alike(case: Case) {
+fn expect_same_yes(case: Case) {
   var (own, other) = case.rhythm.series()
   (from, canceled) = (nth_date(own, case.round), nth_date(other, case.round))
   moved = move(from, from + case.by, at: 14)
@@ -76,36 +76,36 @@ fn expect_held_back_alike(case: Case) {
     if half_year.has(moved.to.day) { expected[moved.to] = canceled }
   }
 
-  expect held_back(case.side, as_moves(own, [moved]), [other]) == expected
+  expect needing_yes(case.side, as_moves(own, [moved]), [other]) == expected
 
   // Beyond this, README.md doesn't count a single event as a move.
   keeps_month = case.rhythm is :months(_, _) and month_number(moved.to.day) == month_number(from)
   if case.by.abs() <= 14 or keeps_month {
-    expect held_back(case.side, as_singles(own, [moved]), [other]) == expected
+    expect needing_yes(case.side, as_singles(own, [moved]), [other]) == expected
   }
 }
 
-test "a move is held back alike, however it's written" (case: Case) { expect_held_back_alike(case) }
+test "a move needs the same yes, however it's written" (case: Case) { expect_same_yes(case) }
 
-test "each move of up to 14 days between any two workdays is held back alike in both forms" {
+test "each move of up to 14 days between any two workdays needs the same yes in both forms" {
   (side, rhythm) = (each(Side.director, :team), Rhythm.weeks(each(0..=4), each(0..=4)))
   for by in -14..=14 {
-    expect_held_back_alike(Case { side, rhythm, round: 4, by, is_canceled: true })
+    expect_same_yes(Case { side, rhythm, round: 4, by, is_canceled: true })
   }
 }
 
-test "each move of a monthly meeting, in its month or out, is held back alike in both forms" {
+test "each move of a monthly meeting, in its month or out, needs the same yes in both forms" {
   (early, late) = (MonthDay.nth(1, :monday), MonthDay.last(:friday))
   rhythm = each(Rhythm.months(late, early), :months(early, late), :months(early, early))
   (side, is_canceled) = (each(Side.director, :team), each(true, false))
   for by in -30..=30 {
-    expect_held_back_alike(Case { side, rhythm, round: 4, by, is_canceled })
+    expect_same_yes(Case { side, rhythm, round: 4, by, is_canceled })
   }
 }
 
 type DayOfPeriod = Int where 0 <= it <= 180
 
-test "a move into the period is held back just if its round was canceled, however far off" (
+test "a move into the period needs a yes just if its round was canceled, however far off" (
   side: Side,
   rhythm: Rhythm,
   seed: u8,
@@ -126,7 +126,7 @@ test "a move into the period is held back just if its round was canceled, howeve
   // The monthly rule's exception has its own tests.
   is_shift = [-1, 1].any(step => (nth_date(other, round + step) - moved.from).abs() < 7)
   if rhythm is :months(_, _) and is_shift { return }
-  expect held_back(side, as_moves(own, [moved]), [other]).has(moved.to)
+  expect needing_yes(side, as_moves(own, [moved]), [other]).has(moved.to)
     == (is_canceled[1] or other.cancels(moved.to.day))
 }
 
@@ -157,59 +157,60 @@ test "beside a move, each meeting of a canceled week or month needs a yes" (
   }
 
   for written in [as_moves(own, [moved]), as_singles(own, [moved])] {
-    expect Set.of(held_back(case.side, written, [other]).keys()) == expected
+    expect Set.of(needing_yes(case.side, written, [other]).keys()) == expected
   }
 }
 
-test "of two moves in a row, just the canceled week's is held back" {
+test "of two moves in a row, just the canceled week's needs a yes" {
   // 16 April is nearer to the second skip than to its own.
   moves = [move(day("04-12"), day("04-16")), move(day("04-19"), day("04-23"))]
   team = each(as_moves(weekly("01-04"), moves), as_singles(weekly("01-04"), moves))
   (canceled, index) = each(("04-13", 0), ("04-20", 1))
-  expect held_back(:team, team, [skipping(weekly("01-05"), canceled)]).keys() == [moves[index].to]
+  expect needing_yes(:team, team, [skipping(weekly("01-05"), canceled)]).keys() == [moves[index].to]
 }
 
-test "a move onto a canceled date leaves that week's own meeting held back too" {
+test "a move onto a canceled date leaves that week's own meeting needing a yes too" {
   moves = [move(day("04-07"), day("04-12"))]
   team = each(as_moves(weekly("01-06"), moves), as_singles(weekly("01-06"), moves))
-  found = held_back(:team, team, [skipping(weekly("01-04"), "04-12")])
+  found = needing_yes(:team, team, [skipping(weekly("01-04"), "04-12")])
   expect found.keys().map(it => it.day).sorted() == [day("04-12"), day("04-14")]
 }
 
-test "a canceled month's single event is held back even if no skip goes with it" {
+test "a canceled month's single event needs a yes even if no skip goes with it" {
   (fridays, mondays) = Rhythm.months(:last(:friday), :nth(1, :monday)).series()
   april = move(day("04-30"), day("04-29")).to
   around: List<Series> = [
     Series { ..fridays, last: day("03-31") },
     Series { ..fridays, first: day("05-01") },
   ]
-  found =
-    held_back(each(:director, :team), around + [single_event(april)], [skipping(mondays, "04-05")])
+  found = needing_yes(each(:director, :team), around + [single_event(april)], [
+    skipping(mondays, "04-05"),
+  ])
   expect found == Map.of_pairs([(april, some(day("04-05")))])
 }
 
 test "a single event in another month, over 14 days from a month off, is no move" {
   (team, director) = Rhythm.months(:last(:friday), :nth(1, :monday)).series()
   singles = as_singles(team, [move(day("04-30"), day("05-15"))])
-  expect held_back(:team, singles, [skipping(director, "04-05")]).is_empty()
+  expect needing_yes(:team, singles, [skipping(director, "04-05")]).is_empty()
 }
 
 test "a date that both move to one day, by a skip and a single event, needs no yes" {
   director = as_singles(weekly("01-04"), [move(day("04-12"), day("04-13"))])
   team = as_singles(weekly("01-04", at: 10), [move(day("04-12"), day("04-13"), at: 10)])
-  expect held_back(:team, team, director).is_empty()
-  expect held_back(:director, director, team).is_empty()
+  expect needing_yes(:team, team, director).is_empty()
+  expect needing_yes(:director, director, team).is_empty()
 }
 
 test "a meeting that's moved in from a canceled week needs a yes, though the weekdays differ" {
   team = as_moves(weekly("01-06"), [move(day("07-21"), day("06-25"))])
-  expect held_back(:team, team, [skipping(weekly("01-04"), "07-19")]).values()
+  expect needing_yes(:team, team, [skipping(weekly("01-04"), "07-19")]).values()
     == [some(day("07-19"))]
 }
 
 test "two dates that are moved to one meeting need a yes if the nearer was canceled" {
   team = as_moves(weekly("01-04"), ["04-12", "04-19"].map(from => move(day(from), day("04-14"))))
-  expect held_back(:team, team, [skipping(weekly("01-04"), "04-12")]).size == 1
+  expect needing_yes(:team, team, [skipping(weekly("01-04"), "04-12")]).size == 1
 }
 
 test "a meeting that several dates were moved to needs a yes if any of them was canceled" (
@@ -221,7 +222,7 @@ test "a meeting that several dates were moved to needs a yes if any of them was 
   var (own, other) = Rhythm.weeks(0, 0).series()
   other.exceptions[nth_date(other, canceled)] = :skip
   moves = rounds.map(round => move(nth_date(own, round), day("01-01") + to, at: 14))
-  expect held_back(side, as_moves(own, moves), [other]).has(moves[0].to)
+  expect needing_yes(side, as_moves(own, moves), [other]).has(moves[0].to)
     == (rounds.has(canceled) or other.cancels(moves[0].to.day))
 }
 
@@ -230,7 +231,7 @@ fn shown(calendars: Both<List<Series>>) -> (List<Text>, List<(Both<Meeting?>, Bo
   comparison = compared(calendars.director, calendars.team)
   sentences = differences.subjects(comparison)
     .flat_map(subject => subject.differences.map(it => summary.describe(it, subject, half_year)))
-  (sentences, comparison.disputes.map(it => (it.versions.map(own => own.meeting()), it.is_revival)))
+  (sentences, comparison.disputes.map(it => (it.versions.map(own => own.meeting()), it.needs_yes)))
 }
 
 fn expect_both_moved_alike(series: Both<Series>, moves: Both<List<Move>>) {
@@ -294,11 +295,12 @@ test "a date that both move still needs a yes on a day that the other calendar r
   )
   moved = move(from, to, at: 14)
   other = as_singles(weekly("01-04"), [move(from, day("04-11"))]) + [canceled]
-  expect held_back(side, as_singles(weekly("01-04"), [moved]), other).keys() == [moved.to]
+  expect needing_yes(side, as_singles(weekly("01-04"), [moved]), other).keys() == [moved.to]
 }
 
 test "repeats that are set up again on dates that both canceled are no moves" {
   canceled = Series { ..weekly("01-04"), is_canceled: true }
-  found = held_back(:team, [canceled, weekly("01-04", at: 11)], [canceled, weekly("01-04", at: 10)])
+  found =
+    needing_yes(:team, [canceled, weekly("01-04", at: 11)], [canceled, weekly("01-04", at: 10)])
   expect found.size == 26
 }

@@ -450,7 +450,7 @@ fn Pairing.keeps_week(self, director: Version, team: Version) -> Bool {
 }
 
 // A date that one calendar cancels has no vote for a shift past that calendar's next week, which
-// would hold back the wrong one.
+// would ask for a yes on the wrong one.
 fn Pairing.has_vote(
   self,
   version: Version,

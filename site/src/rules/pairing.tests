@@ -20,7 +20,7 @@ type Pair = (Day?, Day?, Both<Bool>)
 fn pairs_in(comparison: Comparison) -> Set<Pair> {
   Set.of(
     comparison.disputes.map(
-      it => (it.versions.director.planned(), it.versions.team.planned(), it.is_revival)
+      it => (it.versions.director.planned(), it.versions.team.planned(), it.needs_yes)
     )
   )
 }
@@ -183,13 +183,13 @@ test "a series that runs for only some of the other's weeks is paired week by we
   }
 }
 
-test "of several meetings a day, just those that were canceled are held back on another" (
+test "of several meetings a day, just those that were canceled need a yes on another" (
   workdays: Both<Workday>,
   is_later: Bool,
   week: WeekInPeriod,
   skips: Both<[Bool; 3]>,
 ) {
-  // On one day, the claims have a cancellation mark all of that title's meetings.
+  // On one day, the claims have a cancellation ask for a yes on all of that title's meetings.
   if workdays.director == workdays.team { return }
   var calendars: Both<List<Series>> = Both { director: [], team: [] }
   var expected = Set<series.Meeting>()
@@ -208,10 +208,10 @@ test "of several meetings a day, just those that were canceled are held back on 
     }
   }
 
-  marked = compared_in(calendars, half_year).disputes.flat_map(
-    it => Side.all.filter(side => it.is_revival.of(side)).filter_map(side => it.meeting(side))
+  found = compared_in(calendars, half_year).disputes.flat_map(
+    it => Side.all.filter(side => it.needs_yes.of(side)).filter_map(side => it.meeting(side))
   )
-  expect Set.of(marked) == expected
+  expect Set.of(found) == expected
 }
 
 test "a shift into another week is one difference, if both calendars cancel the same meeting" {
@@ -245,34 +245,34 @@ test "a week off in both leaves the other pairs as they were, even if they span 
 }
 
 // Returns the days of the team's meetings that need a yes.
-fn held_back(director: List<Series>, team: List<Series>) -> List<Day> {
-  marked = compared(director, team).disputes.filter(it => it.is_revival.team)
-  marked.filter_map(it => it.meeting(:team)?.day)
+fn needing_yes(director: List<Series>, team: List<Series>) -> List<Day> {
+  found = compared(director, team).disputes.filter(it => it.needs_yes.team)
+  found.filter_map(it => it.meeting(:team)?.day)
 }
 
 test "a cancellation keeps to its week if both series stop midweek" {
   director = skipping(weekly("01-04", until: "06-30"), "05-10")
   team: List<Series> = [weekly("01-04", until: "02-22"), weekly("03-05", until: "06-30")]
-  expect held_back([director], team) == [day("05-14")]
+  expect needing_yes([director], team) == [day("05-14")]
 }
 
 test "a cancellation keeps to its week if the new day starts after a gap" {
   team: List<Series> = [weekly("01-04", until: "02-22"), weekly("03-10")]
-  expect held_back([skipping(weekly("01-04"), "03-01")], team) == []
-  expect held_back([skipping(weekly("01-04"), "05-10")], team) == [day("05-12")]
+  expect needing_yes([skipping(weekly("01-04"), "03-01")], team) == []
+  expect needing_yes([skipping(weekly("01-04"), "05-10")], team) == [day("05-12")]
 }
 
-test "a week off in both holds back no other week of a repeat" {
+test "no other week of a repeat needs a yes for a week off in both" {
   mondays = skipping(weekly("01-04"), "04-12")
-  expect held_back([Series { ..mondays, last: day("04-12") }], [mondays]) == []
-  expect held_back([mondays], [mondays, skipping(weekly("01-08"), "04-16")]) == []
+  expect needing_yes([Series { ..mondays, last: day("04-12") }], [mondays]) == []
+  expect needing_yes([mondays], [mondays, skipping(weekly("01-08"), "04-16")]) == []
 }
 
 test "what takes the place of a meeting that both canceled needs a yes, even as a repeat" {
   mondays = skipping(weekly("01-04"), "04-12")
-  expect held_back([mondays], [mondays, Series { ..weekly("04-20"), repeat: :once }])
+  expect needing_yes([mondays], [mondays, Series { ..weekly("04-20"), repeat: :once }])
     == [day("04-20")]
-  expect held_back([mondays], [Series { ..mondays, last: day("04-12") }, weekly("04-14")])
+  expect needing_yes([mondays], [Series { ..mondays, last: day("04-12") }, weekly("04-14")])
     == [day("04-14")]
 }
 
@@ -386,8 +386,8 @@ test "a series that's always a day away is that shift, wherever either starts or
   ends: List<Day?> = [none, day("04-30"), day("06-30")]
   director = monthly(day(each("2026-01-31", "01-31")), :last_day, last: ends[each(0..3)])
   team = monthly(day(first), :date(1), last: ends[each(0..3)])
-  expect held_back([skipping(director, "03-31")], [team]) == [day("04-01")]
-  expect held_back([skipping(team, "04-01")], [director]) == [day("03-31")]
+  expect needing_yes([skipping(director, "03-31")], [team]) == [day("04-01")]
+  expect needing_yes([skipping(team, "04-01")], [director]) == [day("03-31")]
 }
 
 test "two series that start in the same month of the period are paired by month" {
@@ -405,13 +405,13 @@ test "two series that start in the same month of the period are paired by month"
 test "a monthly series counts as a shift if it's always six days away, but not seven" {
   (date, expected) = each((2, "04-02"), (6, "04-06"), (7, "03-07"))
   director = skipping(monthly(day("2026-01-01"), :last_day), "03-31")
-  expect held_back([director], [monthly(day("2026-01-01"), :date(date))]) == [day(expected)]
+  expect needing_yes([director], [monthly(day("2026-01-01"), :date(date))]) == [day(expected)]
 }
 
 test "a series that's six days away only for now is paired by month" {
   // The first Tuesday is six days after the last Wednesday until September.
   director = skipping(monthly(day("2026-01-01"), :last(:wednesday)), "04-28")
-  expect held_back([director], [monthly(day("2026-01-01"), :nth(1, :tuesday))]) == [day("04-06")]
+  expect needing_yes([director], [monthly(day("2026-01-01"), :nth(1, :tuesday))]) == [day("04-06")]
 }
 
 const first_mondays = monthly(day("01-04"), :nth(1, :monday))
@@ -422,14 +422,14 @@ test "a moved meeting stands for the month that it was planned in" {
 
   // The director holds another month's meeting on 7 June.
   team = moving(third_thursdays, planned, "06-07", at: 14)
-  expect held_back([skipping(first_mondays, canceled)], [team]) == [day("06-07")]
+  expect needing_yes([skipping(first_mondays, canceled)], [team]) == [day("06-07")]
 }
 
-test "a month that both cancel holds back a single event, but no other month" {
+test "a single event needs a yes for a month that both cancel, but no other month does" {
   director = skipping(monthly(day("01-29"), :last(:friday), last: day("04-30")), "04-30")
   team = skipping(first_mondays, "04-05")
-  expect held_back([director], [team]) == []
-  expect held_back([director], [team, Series { ..weekly("04-28"), repeat: :once }])
+  expect needing_yes([director], [team]) == []
+  expect needing_yes([director], [team, Series { ..weekly("04-28"), repeat: :once }])
     == [day("04-28")]
 }
 
@@ -445,13 +445,13 @@ test "a monthly repeat from another zone is paired as one at home is" {
 }
 
 test "a series that only begins in March keeps to its weeks" {
-  expect held_back([skipping(weekly("01-08"), "05-07")], [weekly("03-01")]) == [day("05-03")]
-  expect held_back([skipping(weekly("03-03"), "03-03")], [weekly("01-04")]) == [day("03-01")]
+  expect needing_yes([skipping(weekly("01-08"), "05-07")], [weekly("03-01")]) == [day("05-03")]
+  expect needing_yes([skipping(weekly("03-03"), "03-03")], [weekly("01-04")]) == [day("03-01")]
 }
 
-test "a canceled week is held back in a calendar that lists each week" {
+test "a canceled week needs a yes in a calendar that lists each week" {
   mondays = listed([weekly("03-01", until: "04-19")])
-  expect held_back([skipping(weekly("01-08"), "04-09")], mondays) == [day("04-05")]
+  expect needing_yes([skipping(weekly("01-08"), "04-09")], mondays) == [day("04-05")]
 }
 
 test "a date after the period doesn't take another week's meeting" {
@@ -459,17 +459,17 @@ test "a date after the period doesn't take another week's meeting" {
   expect compared([director], [team]).disputes.all(it => it.versions.director is :absent)
 }
 
-test "of two meetings a day, each that was canceled is held back on its new day" {
+test "of two meetings a day, each that was canceled needs a yes on its new day" {
   team: List<Series> = [weekly("01-05"), weekly("01-05", at: 16)]
   director = [weekly("01-04"), weekly("01-04", at: 16)].map(it => skipping(it, "04-12"))
-  expect held_back(director, team) == [day("04-13"), day("04-13")]
+  expect needing_yes(director, team) == [day("04-13"), day("04-13")]
 }
 
 test "occasional single events aren't taken for a monthly meeting" {
   director =
     listed([skipping(weekly("03-30", until: "03-30"), "03-30"), weekly("04-20", until: "04-20")])
   team = listed([weekly("04-01", until: "04-01"), weekly("06-01", until: "06-01")])
-  expect held_back(director, team) == [day("04-01")]
+  expect needing_yes(director, team) == [day("04-01")]
 }
 
 test "two lists are paired by month just if each has three months in a row" (
@@ -623,17 +623,17 @@ test "a meeting that's moved far onto one that both calendars hold has no partne
   expect disputes.map(it => (it.versions.director, it.day())) == [(:absent, day("03-22"))]
 }
 
-test "a meeting that takes a canceled date's place leaves its own week's held back" {
+test "a meeting that takes a canceled date's place leaves its own week's needing a yes" {
   director = skipping(moving(old_mondays, "04-12", "04-19"), "04-19")
-  expect held_back([director], [old_mondays]) == [day("04-12")]
+  expect needing_yes([director], [old_mondays]) == [day("04-12")]
 }
 
 test "beside two long-running repeats, a single event stands for the nearest date that's left" {
   director = skipping(skipping(old_mondays, "03-29"), "04-12")
   tuesdays = Series { ..weekly("2026-09-15"), repeat: :weekly(2, [:tuesday], :monday) }
   team: List<Series> = [skipping(tuesdays, "04-13"), Series { ..weekly("04-14"), repeat: :once }]
-  expect held_back([director], team) == [day("03-30"), day("04-14")]
-  expect held_back(
+  expect needing_yes([director], team) == [day("03-30"), day("04-14")]
+  expect needing_yes(
     [skipping(old_mondays, "04-05")],
     [tuesdays, Series { ..weekly("04-07"), repeat: :once }],
   ) == [day("04-07")]

@@ -17,28 +17,29 @@ pub fn needed(
   period: Period,
   home: Str,
 ) -> Both<List<Meeting>> {
-  var waiting = marked(open, true)
+  var waiting = meetings_where(open, needs_yes: true)
   var found: Both<List<Meeting>> = Both { director: [], team: [] }
   while not waiting.is_empty() {
     local = home_time.converted(events, period, home)
-    unmarked = Set.of(marked(compare(local, period, events, home).disputes, false))
-    lost = waiting.filter(it => unmarked.has(it))
+    needing_none =
+      Set.of(meetings_where(compare(local, period, events, home).disputes, needs_yes: false))
+    lost = waiting.filter(it => needing_none.has(it))
     if lost.is_empty() { break }
     for (side, meeting) in lost {
       found.of(side.other()).push(meeting)
       events.of(side.other()).push(canceled_event(meeting))
     }
 
-    waiting.retain(it => not unmarked.has(it))
+    waiting.retain(it => not needing_none.has(it))
   }
 
   found
 }
 
-fn marked(disputes: [Dispute], is_marked: Bool) -> List<(Side, Meeting)> {
+fn meetings_where(disputes: [Dispute], needs_yes: Bool) -> List<(Side, Meeting)> {
   disputes.flat_map(
     dispute => Side.all
-      .filter(side => dispute.is_revival.of(side) == is_marked)
+      .filter(side => dispute.needs_yes.of(side) == needs_yes)
       .filter_map(side => (side, try dispute.meeting(side)))
   )
 }

@@ -1,4 +1,4 @@
-// Which canceled date a marked meeting would bring back.
+// Which canceled date a meeting that needs a yes would bring back.
 import ./days { Day }
 import ./dispute { Dispute }
 import ./series { Series }
@@ -10,9 +10,9 @@ import ./zones
 pub data Revival { canceled: Day, held: Day }
 pub Revival is Ordered
 
-// Takes the side whose meeting is marked, and the other side's calendar.
+// Takes the side whose meeting needs the yes, and the other side's calendar.
 pub fn Revival.of(dispute: Dispute, side: Side, canceling: [Series], home: Str) -> Revival {
-  :held(meeting, planned) = dispute.versions.of(side) else panic("only a meeting is marked")
+  :held(meeting, planned) = dispute.versions.of(side) else panic("only a meeting needs a yes")
   held = meeting.day
   if dispute.versions.of(side.other()) is :canceled(_, canceled) {
     return Revival { canceled, held }

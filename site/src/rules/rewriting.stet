@@ -19,7 +19,7 @@ pub fn propose(goal: Goal, window: Period, wanted: Outline) -> Rewrite {
     work.changes.push(work.addition(meeting))
   }
 
-  work.name_held_back(goal)
+  work.name_later_cancellations(goal)
   fresh = work.own.flat_map(track => track.events()) + work.added
   Rewrite {
     events: fresh.sorted_by(series => series.first),
@@ -54,13 +54,13 @@ fn Work.new(goal: Goal, window: Period, wanted: Outline) -> Work {
   missing = Set.of(wanted.meetings.keys().filter(meeting => not held.has(meeting)))
   var work = Work { home: goal.home, own, wanted: wanted.meetings, missing }
   (side, other) = (goal.side, goal.side.other())
-  for dispute in goal.disputes + goal.held_back {
+  for dispute in goal.disputes + goal.later_needing_yes {
     work.partners.get_or_insert(dispute.versions.of(side), []).push(dispute.versions.of(other))
-    if dispute.is_revival.of(side) and dispute.meeting(side) is some(meeting) {
+    if dispute.needs_yes.of(side) and dispute.meeting(side) is some(meeting) {
       work.canceled_there.add(meeting)
     }
 
-    if dispute.is_revival.of(other) and dispute.meeting(other) is some(meeting) {
+    if dispute.needs_yes.of(other) and dispute.meeting(other) is some(meeting) {
       work.canceled_here[meeting] = Revival.of(dispute, other, goal.own(), goal.home).canceled
     }
   }
@@ -101,10 +101,10 @@ fn Work.pair_later_dates(edit self, goal: Goal, window: Period) {
 }
 
 // Each of them gets a line, unless it's one of a lasting change's exceptions.
-fn Work.name_held_back(edit self, goal: Goal) {
+fn Work.name_later_cancellations(edit self, goal: Goal) {
   exceptions = @changes.flat_map(change => if change is :lasting(it) { it.exceptions } else { [] })
   named = Set.of(exceptions.filter(it => it is :keep_canceled(_, _)).map(it => it.day()))
-  for meeting in goal.held_back.filter_map(dispute => dispute.meeting(goal.side.other())) {
+  for meeting in goal.later_needing_yes.filter_map(dispute => dispute.meeting(goal.side.other())) {
     day = @canceled_here[meeting]
     if not named.has(day) { @changes.push(:keep_canceled(day, meeting.day)) }
   }

@@ -113,7 +113,8 @@ fn shared(work: Work, own: Date, other: Date, track: Track) -> Round? {
   Round { own, other, gain: if meeting == own.meeting() { min(gain, 0) } else { gain }, meeting }
 }
 
-// A cancellation stays if it holds a meeting back, and so does a meeting that's to be canceled.
+// A cancellation stays if a meeting needs a yes for it, and so does a meeting that's to be
+// canceled.
 fn own_alone(work: Work, own: Date) -> Round {
   if work.kept(own) is not none { return Round { own, gain: -1, stays: true } }
   meeting = own.meeting() else return Round { own, stays: work.partners.has(own.version) }

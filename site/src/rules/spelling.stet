@@ -301,7 +301,7 @@ pub fn Respelling.of(self, dispute: Dispute) -> Dispute {
       director: @in_version(dispute.versions.director),
       team: @in_version(dispute.versions.team),
     },
-    is_revival: dispute.is_revival,
+    needs_yes: dispute.needs_yes,
   }
 }
 
@@ -318,7 +318,7 @@ fn Respelling.in_version(self, version: Version) -> Version {
 pub spec fn is_same_dispute(a: Dispute, b: Dispute) -> Bool {
   opaque
 
-  key(a.title) == key(b.title) and a.is_revival == b.is_revival and every side: Side {
+  key(a.title) == key(b.title) and a.needs_yes == b.needs_yes and every side: Side {
     match (a.versions.of(side), b.versions.of(side)) {
       (:held(left, first), :held(right, second)) => is_same(left, right) and first == second
       (:canceled(left, first), :canceled(right, second)) =>

@@ -302,13 +302,13 @@ pub fn comparison_of(calendars: Calendars, period: Period, home: Str) -> Compari
     }
   }
 
-  // One of the period's meetings is marked if the other calendar cancels it, in whatever zone,
+  // One of the period's meetings needs a yes if the other calendar cancels it, in whatever zone,
   // unless both may have moved that date.
   claim every found in result.disputes {
     every side: Side {
       version = found.versions.of(side)
       if version.touches(period) and cancels_at_home(spelled.of(side.other()), version, home) {
-        found.is_revival.of(side) or may_be_moved(side, found, spelled, home)
+        found.needs_yes.of(side) or may_be_moved(side, found, spelled, home)
       }
     }
   }
@@ -322,16 +322,21 @@ pub fn comparison_of(calendars: Calendars, period: Period, home: Str) -> Compari
   compare(local, period, written, home)
 }
 
-// Whether the calendars say what a dispute shows, and have a cancellation for each of its marks.
+// Whether the calendars say what a dispute shows, and have a cancellation for each yes it needs.
 spec fn is_true(dispute: Dispute, calendars: Calendars, home: Str) -> Bool {
   dispute.has_own_title() and every side: Side {
     version = dispute.versions.of(side)
     (version == :absent or says_at_home(calendars.of(side), version, home))
-      and if dispute.is_revival.of(side) { needs_yes(side, dispute, calendars, home) }
+      and if dispute.needs_yes.of(side) { is_canceled_by_other(side, dispute, calendars, home) }
   }
 }
 
-spec fn needs_yes(side: Side, dispute: Dispute, calendars: Calendars, home: Str) -> Bool {
+spec fn is_canceled_by_other(
+  side: Side,
+  dispute: Dispute,
+  calendars: Calendars,
+  home: Str,
+) -> Bool {
   dispute.versions.of(side.other()) is :canceled(_, _)
     or cancels_at_home(calendars.of(side.other()), dispute.versions.of(side), home)
 }
@@ -351,8 +356,8 @@ spec fn has_grounds(dispute: Dispute, calendars: Calendars, home: Str) -> Bool {
     is_agreed = dispute.meeting(side) is some(meeting)
       and holds_at_home(calendars.of(side.other()), meeting, home)
     not is_agreed
-      and if needs_yes(side, dispute, calendars, home) {
-        dispute.is_revival.of(side) or may_be_moved(side, dispute, calendars, home)
+      and if is_canceled_by_other(side, dispute, calendars, home) {
+        dispute.needs_yes.of(side) or may_be_moved(side, dispute, calendars, home)
       }
   }
 }

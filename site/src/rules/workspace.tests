@@ -66,17 +66,17 @@ test "a zone whose clocks match those at home changes nothing" (
   expect Set.of(found.disputes) == Set.of(expected.disputes)
 }
 
-fn marks(calendars: Calendars, home: Str) -> List<(Day, Bool)> {
-  comparison_of(calendars, half_year, home).disputes.map(it => (it.day(), it.is_revival.team))
+fn yeses_needed(calendars: Calendars, home: Str) -> List<(Day, Bool)> {
+  comparison_of(calendars, half_year, home).disputes.map(it => (it.day(), it.needs_yes.team))
 }
 
-test "a series that's canceled in another zone holds back a move from far away" {
+test "a move from far away needs a yes if its series is canceled in another zone" {
   canceled = Series { ..weekly("09-06"), is_canceled: true, zone: "America/New_York" }
   team = moving(weekly("10-04"), "10-04", "03-03")
-  expect marks(Both { director: [canceled], team: [team] }, "UTC") == [(day("03-03"), true)]
+  expect yeses_needed(Both { director: [canceled], team: [team] }, "UTC") == [(day("03-03"), true)]
 }
 
-test "a series that's canceled in another zone holds back a move to one of its far dates" {
+test "a move to a far date of a series that's canceled in another zone needs a yes" {
   canceled = Series { ..weekly("09-06"), is_canceled: true, zone: "America/New_York" }
   march = weekly("03-01", until: "03-01")
   calendars: Calendars = Both {
@@ -84,14 +84,14 @@ test "a series that's canceled in another zone holds back a move to one of its f
     team: [moving(march, "03-01", "10-04")],
   }
 
-  expect marks(calendars, "UTC") == [(day("03-01"), true)]
+  expect yeses_needed(calendars, "UTC") == [(day("03-01"), true)]
 }
 
-test "a moved meeting that's also written as a single event is held back, in either order" {
+test "a moved meeting that's also written as a single event needs a yes, in either order" {
   moved = moving(weekly("10-04"), "10-04", "03-03")
   single = Series { ..weekly("03-03"), repeat: :once }
   team = each([moved, single], [single, moved]).list()
-  expect marks(Both { director: [skipping(weekly("10-04"), "10-04")], team }, "UTC")
+  expect yeses_needed(Both { director: [skipping(weekly("10-04"), "10-04")], team }, "UTC")
     == [(day("03-03"), true)]
 }
 

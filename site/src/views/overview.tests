@@ -112,7 +112,7 @@ test "just the month that the director canceled needs a yes, however far the tea
   expect merged_days(tab) == (dates(held) + [day(may)]).sorted()
 }
 
-test "a canceled date is named with the date that it holds back, and joined to it" {
+test "a canceled date is named with the date that needs a yes for it, and joined to it" {
   set_time_limit(120s)
   tab = comparing(event("Board", first_mondays, skips: ["3 May"]), third_thursdays)
   expect sentences(tab)[0]
@@ -285,7 +285,7 @@ test "against a fortnightly series, the same meeting needs a yes in every period
   }
 }
 
-test "a week that's canceled when the other calendar doesn't meet holds nothing back" {
+test "a week that's canceled when the other calendar doesn't meet takes no yes" {
   set_time_limit(120s)
   tab = weekly_and_fortnightly("15 Feb")
   expect tab.is_visible("0 meetings match, and 12 dates differ.")

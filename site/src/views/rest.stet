@@ -88,9 +88,9 @@ view Forecast(rest: Rest) {
         "Where that calendar has no meeting, there will be none. Your own choices stay."
       </p>
     }
-    if not rest.held_back.is_empty() {
+    if not rest.needing_yes.is_empty() {
       <p class="alert warning">
-        "{dates(rest.held_back.size)} will stay open, since a canceled meeting comes back only if you choose it by itself."
+        "{dates(rest.needing_yes.size)} will stay open, since a canceled meeting comes back only if you choose it by itself."
       </p>
     }
     if not rest.reaching_back.is_empty() {

@@ -15,7 +15,7 @@ live covered: List<Dispute> = match desk.selection {
   none => []
 }
 
-fn held_back(choice: Choice) -> List<Dispute> {
+fn needing_yes(choice: Choice) -> List<Dispute> {
   @covered.filter(dispute => desk.choices.would_revive(dispute, choice))
 }
 
@@ -30,14 +30,14 @@ fn revivals_by(choice: Choice) -> List<Revival> {
 
 fn is_made(choice: Choice) -> Bool {
   made = @covered.count(dispute => desk.choices.get(dispute) == choice)
-  made > 0 and made + held_back(choice).size == @covered.size
+  made > 0 and made + needing_yes(choice).size == @covered.size
 }
 
 action choose(choice: Choice) {
   skip if running
 
   selection = desk.selection else return
-  if held_back(choice).size < @covered.size { return desk.settle(selection, choice) }
+  if needing_yes(choice).size < @covered.size { return desk.settle(selection, choice) }
   if @covered.size > 1 {
     return toasts.show("All of these were canceled. To bring one back, choose “This date”.")
   }
