@@ -1,10 +1,10 @@
 // Says what adding some notices would do to a calendar.
-import ../rules/notices { Change, Reason }
+import ../rules/notices { Effect, Reason }
 import ../rules/series { Meeting, Occurrence, Series, Slot }
 import ../rules/zones
 import ./words
 
-pub fn change(made: Change) -> Text {
+pub fn effect(made: Effect) -> Text {
   match made {
     :cancel(held) => "Cancels {named(held)}."
     :move(held, to) => "Moves {named(held)} to {when(to)}."
@@ -29,7 +29,7 @@ pub fn warning(notice: Series, reason: Reason, home: Str) -> Text {
   match (reason, moved) {
     (:names_none, none) => "No meeting matches {subject}. It would only be listed as canceled."
     (:names_none, some(to)) => "No meeting matches {subject}. A new one would be added on {to}."
-    (:would_revive, _) => "{subject} isn't moved, since that would bring back a canceled date."
+    (:day_is_canceled, _) => "{subject} isn't moved, since that would bring back a canceled date."
     (:done_already, none) => "{subject} is canceled already."
     (:done_already, some(to)) => "{subject} is already held on {to}."
   }

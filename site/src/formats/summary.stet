@@ -16,10 +16,10 @@ pub fn describe(difference: Difference, subject: Subject, period: Period) -> Tex
     others: other_days(difference, subject),
     period,
     // A change of weekday has named the weekdays already.
-    names_weekday: difference.change is not :altered(:later_by(-6..=-1 | 1..=6), _),
+    names_weekday: difference.kind is not :altered(:later_by(-6..=-1 | 1..=6), _),
   }
 
-  match difference.change {
+  match difference.kind {
     :only_in(side) => "Only the {side.name} has it {dates.phrase()}"
     :canceled_by(side) => "The {side.name} canceled it {dates.phrase()}"
     :altered(:later_by(shift), _) if shift != 0 and dates.own.size == 1 =>
@@ -109,13 +109,13 @@ fn length(minutes: Int) -> Text {
 }
 
 fn own_days(difference: Difference) -> List<Day> {
-  :canceled_by(side) = difference.change else return difference.disputes.map(it => it.day())
+  :canceled_by(side) = difference.kind else return difference.disputes.map(it => it.day())
   difference.disputes.filter_map(dispute => dispute.versions.of(side).planned()).sorted()
 }
 
 // A sentence that begins "The team has it" has to name the team's dates.
 fn named_days(difference: Difference) -> List<Day> {
-  if difference.change is not :altered(_, _) { return own_days(difference) }
+  if difference.kind is not :altered(_, _) { return own_days(difference) }
   difference.disputes.map(dispute => held(dispute, :team).day).sorted()
 }
 
@@ -123,14 +123,14 @@ fn named_days(difference: Difference) -> List<Day> {
 // cancellation or an odd date, since those get sentences of their own.
 fn other_days(difference: Difference, subject: Subject) -> List<Day> {
   others = subject.differences.filter(
-    other => other.change != difference.change and (is_long(other) or not is_long(difference))
+    other => other.kind != difference.kind and (is_long(other) or not is_long(difference))
   )
   subject.agreed.map(meeting => meeting.day)
     + others.flat_map(other => other.disputes.map(dispute => dispute.day()))
 }
 
 fn is_long(difference: Difference) -> Bool {
-  match difference.change {
+  match difference.kind {
     :canceled_by(_) => false
     // A monthly series has few dates in a period, even if it has changed its day for good.
     :altered(day_change, _) if day_change != :later_by(0) => difference.disputes.size >= few

@@ -61,7 +61,7 @@ pub fn compare(calendars: Calendars, period: Period, written: Calendars, home: S
 
   // What a dispute shows is what the calendars say, and a yes is needed only for a cancellation.
   claim every found in result.disputes {
-    found.has_own_title() and every side: Side { is_true_of(side, found, calendars) }
+    found.is_titled_by_first_version() and every side: Side { is_true_of(side, found, calendars) }
   }
 
   window = pairing.window(calendars, period)
@@ -316,7 +316,7 @@ pub fn is_true_of(side: Side, dispute: Dispute, calendars: Calendars) -> Bool {
 
 // Whether the calendars give grounds for a dispute, which doesn't depend on any period.
 pub fn stands(dispute: Dispute, calendars: Calendars) -> Bool {
-  dispute.has_own_title()
+  dispute.is_titled_by_first_version()
     and stands_for(:director, dispute, calendars)
     and stands_for(:team, dispute, calendars)
 }

@@ -3,7 +3,7 @@ import ./changes { Change, Rewrite }
 import ./choices { Choices, is_chosen }
 import ./compare { Calendars }
 import ./dispute { Dispute, Version }
-import ./following { Followers, cancels_nothing, would_revive }
+import ./following { Followers, cancels_nothing, only_follower_cancels }
 import ./goal { Goal, is_in, is_kept, is_settled }
 import ./home_time { holds_at_home, says_at_home }
 import ./outline { Outline, meets }
@@ -76,7 +76,7 @@ fn corrected(calendars: Calendars, decisions: Decisions) -> Both<Correction> {
           and not meets(before.of(side), meeting, decisions.home) {
         is_kept(choices, shown.disputes, meeting)
           or (may_follow(side, meeting, decisions)
-            and not would_revive(before, side, meeting, decisions.home))
+            and not only_follower_cancels(before, side, meeting, decisions.home))
       }
     }
   }
@@ -130,7 +130,7 @@ fn by_disputes(
   disputes: [Dispute],
   decisions: Decisions,
 ) -> Both<Correction> {
-  require disputes.all(dispute => dispute.has_one_title())
+  require disputes.all(dispute => dispute.meetings_have_its_title())
 
   claim every side: Side {
     every meeting: Meeting {
@@ -171,7 +171,7 @@ spec fn is_right(
     and any dispute in disputes { dispute.title == meeting.title }
   if is_followed {
     is_there = meets(calendars.of(side.other()), meeting, home)
-    (not is_held or (is_there and not would_revive(calendars, side, meeting, home)))
+    (not is_held or (is_there and not only_follower_cancels(calendars, side, meeting, home)))
       and if cancels_nothing(titled(calendars.of(side), meeting.title)) { is_held == is_there }
   } else if is_settled(choices, disputes, meeting) {
     is_held == is_kept(choices, disputes, meeting)
@@ -219,7 +219,7 @@ fn rewrites(
   disputes: [Dispute],
   decisions: Decisions,
 ) -> Map<Text, Both<Rewrite>> {
-  proved require every dispute in disputes { dispute.has_one_title() }
+  proved require every dispute in disputes { dispute.meetings_have_its_title() }
   claim every title: Text {
     if is_touched(title, disputes, decisions) { result.has(title) }
   }
@@ -288,7 +288,7 @@ proof fn holds_for_all(
   decisions: Decisions,
 ) {
   require are_right(events, title, side, own_calendars, own_disputes, decisions)
-  require every dispute in disputes { dispute.has_one_title() }
+  require every dispute in disputes { dispute.meetings_have_its_title() }
   require identical(own_disputes, disputes.filter(dispute => dispute.title == title))
   require every each_side: Side {
     identical(own_calendars.of(each_side)[..], titled(calendars.of(each_side), title))
@@ -315,8 +315,8 @@ proof fn holds_for_all(
       == is_settled(decisions.choices, disputes, meeting)
     prove is_kept(decisions.choices, own_disputes, meeting)
       == is_kept(decisions.choices, disputes, meeting)
-    prove would_revive(own_calendars, side, meeting, decisions.home)
-      == would_revive(calendars, side, meeting, decisions.home)
+    prove only_follower_cancels(own_calendars, side, meeting, decisions.home)
+      == only_follower_cancels(calendars, side, meeting, decisions.home)
     prove cancels_nothing(titled(own_calendars.of(side), title))
       == cancels_nothing(titled(calendars.of(side), title))
     prove is_right(
@@ -370,7 +370,7 @@ fn rewrite(
 
 spec fn are_all_of(title: Str, calendars: Calendars, disputes: [Dispute]) -> Bool {
   not disputes.is_empty()
-    and (every dispute in disputes { dispute.title == title and dispute.has_one_title() })
+    and (every dispute in disputes { dispute.title == title and dispute.meetings_have_its_title() })
     and every side: Side {
       every series in calendars.of(side) { series.title == title }
     }

@@ -12,9 +12,10 @@ pub type DayChange = later_by(Int) | monthly(Both<MonthDay>)
 // Each number is the team's less the director's, in minutes.
 pub data SlotChange { later_by: Int, longer_by: Int, places: Both<Text>? }
 
-pub type Change = only_in(Side) | canceled_by(Side) | altered(DayChange, SlotChange)
+// What the disputes of one difference have in common.
+pub type Kind = only_in(Side) | canceled_by(Side) | altered(DayChange, SlotChange)
 
-pub data Difference { change: Change, disputes: List<Dispute> }
+pub data Difference { kind: Kind, disputes: List<Dispute> }
 
 // All that the two calendars hold under one title.
 pub data Subject {
@@ -46,11 +47,11 @@ pub fn subjects(comparison: Comparison) -> List<Subject> {
 
 fn gather(disputes: [Dispute]) -> List<Difference> {
   moved_monthly = monthly_change(disputes)
-  groups = disputes.group_by(dispute => change_in(dispute, moved_monthly))
-  groups.map((change, group) => Difference { change, disputes: group })
+  groups = disputes.group_by(dispute => kind_of(dispute, moved_monthly))
+  groups.map((kind, group) => Difference { kind, disputes: group })
 }
 
-fn change_in(dispute: Dispute, moved_monthly: Both<MonthDay>?) -> Change {
+fn kind_of(dispute: Dispute, moved_monthly: Both<MonthDay>?) -> Kind {
   match (dispute.versions.director, dispute.versions.team) {
     (:held(director, _), :held(team, _)) =>
       :altered(day_change(director, team, moved_monthly), slot_change(director, team))

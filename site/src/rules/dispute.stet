@@ -85,13 +85,12 @@ pub spec fn Dispute.overlaps(self, other: Dispute) -> Bool {
   self != other and any side: Side { hold_the_same(@versions.of(side), other.versions.of(side)) }
 }
 
-pub fn Dispute.has_one_title(self) -> Bool {
+pub fn Dispute.meetings_have_its_title(self) -> Bool {
   (@meeting(:director)?.title else @title) == @title
     and (@meeting(:team)?.title else @title) == @title
 }
 
-// Whether it has the title of its first version.
-pub fn Dispute.has_own_title(self) -> Bool {
+pub fn Dispute.is_titled_by_first_version(self) -> Bool {
   (@versions.director.title() else @versions.team.title()) == @title
 }
 

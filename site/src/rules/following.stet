@@ -37,7 +37,7 @@ pub fn needing_yes(
   home: Str,
 ) -> List<Dispute> {
   claim every meeting: Meeting {
-    if meeting.day > period.last and would_revive(calendars, follower, meeting, home) {
+    if meeting.day > period.last and only_follower_cancels(calendars, follower, meeting, home) {
       any dispute in result { dispute.meeting(follower.other()) == meeting }
     }
   }
@@ -46,7 +46,7 @@ pub fn needing_yes(
 
   compared = spans(calendars, follower, period)
   prove every meeting: Meeting {
-    if meeting.day > period.last and would_revive(calendars, follower, meeting, home) {
+    if meeting.day > period.last and only_follower_cancels(calendars, follower, meeting, home) {
       any span in compared { span.has(meeting.day) }
     }
   } by {
@@ -68,7 +68,7 @@ pub spec fn cancels_nothing(calendar: [Series]) -> Bool {
 }
 
 // Whether only the other calendar holds a meeting, on a day that only the follower cancels.
-pub spec fn would_revive(
+pub spec fn only_follower_cancels(
   calendars: Calendars,
   follower: Side,
   meeting: Meeting,
@@ -84,7 +84,7 @@ pub spec fn would_revive(
 
 fn needing_yes_in(calendars: Calendars, follower: Side, span: Period, home: Str) -> List<Dispute> {
   claim every meeting: Meeting {
-    if span.has(meeting.day) and would_revive(calendars, follower, meeting, home) {
+    if span.has(meeting.day) and only_follower_cancels(calendars, follower, meeting, home) {
       any dispute in result { dispute.meeting(follower.other()) == meeting }
     }
   }
@@ -95,7 +95,7 @@ fn needing_yes_in(calendars: Calendars, follower: Side, span: Period, home: Str)
   leader = follower.other()
   disputes = compare(local, span, calendars, home).disputes
   prove every meeting: Meeting {
-    if span.has(meeting.day) and would_revive(calendars, follower, meeting, home) {
+    if span.has(meeting.day) and only_follower_cancels(calendars, follower, meeting, home) {
       any dispute in disputes {
         dispute.meeting(leader) == meeting and dispute.needs_yes.of(leader)
       }

@@ -3,7 +3,7 @@ import ./choices { Choices, keeps }
 import ./compare { Calendars }
 import ./days { Day, Period }
 import ./dispute { Dispute }
-import ./following { cancels_nothing, would_revive }
+import ./following { cancels_nothing, only_follower_cancels }
 import ./home_time { surrounds }
 import ./outline { Outline, gives, meets, plans }
 import ./series { Meeting, Series }
@@ -77,7 +77,7 @@ pub fn Goal.new(
   }
 
   claim every meeting: Meeting {
-    if result.follows(meeting) and would_revive(calendars, side, meeting, home) {
+    if result.follows(meeting) and only_follower_cancels(calendars, side, meeting, home) {
       result.needs_later_yes(meeting)
     }
   }

@@ -27,14 +27,14 @@ pub fn listed(entries: [Entry]) -> List<Series> {
 }
 
 // What a notice does to a meeting or a repeat. Meetings are by the clock at home.
-pub type Change = cancel(Occurrence) | move(Occurrence, to: Meeting) | cancel_repeat(Series)
+pub type Effect = cancel(Occurrence) | move(Occurrence, to: Meeting) | cancel_repeat(Series)
 
 // Why a notice changes no meeting that's there.
-pub type Reason = names_none | would_revive | done_already
+pub type Reason = names_none | day_is_canceled | done_already
 
 pub data Addition {
   calendar: List<Series>,
-  changes: List<Change>,
+  effects: List<Effect>,
   warnings: List<(Series, Reason)>,
 }
 
@@ -57,7 +57,7 @@ pub fn add(calendar: [Series], entries: [Entry], home: Str) -> Addition {
 
   by_title = indexes_by_title(calendar)
   var changed = calendar.list(), added = List<Series>()
-  var changes = List<Change>(), warnings = List<(Series, Reason)>()
+  var effects = List<Effect>(), warnings = List<(Series, Reason)>()
   for done, entry in entries {
     invariant every index in 0..calendar.size {
       obeys(calendar[index], changed[index], entries[..done], home)
@@ -78,10 +78,10 @@ pub fn add(calendar: [Series], entries: [Entry], home: Str) -> Addition {
       if reason == :names_none { added.push(notice) }
     }
 
-    changes.append(made)
+    effects.append(made)
   }
 
-  Addition { calendar: changed + added, changes, warnings }
+  Addition { calendar: changed + added, effects, warnings }
 }
 
 spec fn obeys(before: Series, after: Series, entries: [Entry], home: Str) -> Bool {
@@ -134,7 +134,7 @@ fn apply_all(
   edit calendar: List<Series>,
   targets: [(Int, Target)],
   home: Str,
-) -> List<Change> {
+) -> List<Effect> {
   proved require every pair in targets {
     0 <= pair.0 < calendar.size and (pair.1 != :whole or is_cancellation(notice))
   }
@@ -144,16 +144,16 @@ fn apply_all(
     is_applied(notice, (old calendar)[index], calendar[index], index, targets)
   }
 
-  var changes = List<Change>()
+  var effects = List<Effect>()
   for done, (index, found) in targets {
     invariant every at in 0..calendar.size {
       is_applied(notice, (old calendar)[at], calendar[at], at, targets[..done])
     }
 
-    if apply(notice, edit calendar[index], found, home) is some(change) { changes.push(change) }
+    if apply(notice, edit calendar[index], found, home) is some(effect) { effects.push(effect) }
   }
 
-  changes
+  effects
 }
 
 spec fn is_applied(
@@ -179,13 +179,13 @@ fn why_idle(
   home: Str,
 ) -> Reason {
   if targets.is_empty() {
-    is_canceled = namesakes.any(index => would_revive(notice, calendar[index], home))
-    return if is_canceled { :would_revive } else { :names_none }
+    is_canceled = namesakes.any(index => uses_canceled_day(notice, calendar[index], home))
+    return if is_canceled { :day_is_canceled } else { :names_none }
   }
 
   is_held =
     targets.any(((index, found)) => found is :date(day) and not calendar[index].cancels(day))
-  if is_held or is_cancellation(notice) { :done_already } else { :would_revive }
+  if is_held or is_cancellation(notice) { :done_already } else { :day_is_canceled }
 }
 
 // What a notice names in a series of its title.
@@ -242,7 +242,7 @@ fn plan_alike(notice: Series, series: Series, home: Str) -> Bool {
     )
 }
 
-fn apply(notice: Series, edit series: Series, found: Target, home: Str) -> Change? {
+fn apply(notice: Series, edit series: Series, found: Target, home: Str) -> Effect? {
   proved require found != :whole or is_cancellation(notice)
   claim has_same_plan(old series, series)
   claim every day: Day {
@@ -281,7 +281,7 @@ fn apply(notice: Series, edit series: Series, found: Target, home: Str) -> Chang
 }
 
 // Whether a notice holds a meeting that's from a day which the series cancels, or on one.
-fn would_revive(notice: Series, series: Series, home: Str) -> Bool {
+fn uses_canceled_day(notice: Series, series: Series, home: Str) -> Bool {
   some(:held(meeting, planned)) = version_at_home(notice, notice.first, home) else return false
   [planned, meeting.day].any(day => zones.cancels_on(series, day, home))
 }

@@ -55,7 +55,7 @@ fn Sent.lines(self, usual: Timing, planned: Day) -> Text {
 fn expect_previewed(before: [Series], addition: Addition) {
   (was, is_now) = (held(before), held(addition.calendar))
   (gone, come) = (was.difference(is_now), is_now.difference(was))
-  match addition.changes {
+  match addition.effects {
     [] => expect addition.warnings.size == 1 and addition.calendar == before
     [:cancel(canceled)] => expect gone.all(it => it == canceled.meeting) and come.is_empty()
     [:move(moved, to)] =>
@@ -63,7 +63,7 @@ fn expect_previewed(before: [Series], addition: Addition) {
     else => panic("a notice names one meeting here")
   }
 
-  expect addition.changes.size + addition.warnings.size == 1
+  expect addition.effects.size + addition.warnings.size == 1
 }
 
 type Start = Int where 10 <= it <= 300

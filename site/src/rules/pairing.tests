@@ -73,7 +73,7 @@ const as_repeats = Both { director: false, team: false }
 // Counts the differences other than cancellations.
 fn change_count(comparison: Comparison) -> Int {
   differences.subjects(comparison)
-    .sum(subject => subject.differences.count(it => it.change is not :canceled_by(_)))
+    .sum(subject => subject.differences.count(it => it.kind is not :canceled_by(_)))
 }
 
 // The rounds that both calendars cancel, and those that one does.

@@ -330,7 +330,7 @@ pub spec fn is_same_dispute(a: Dispute, b: Dispute) -> Bool {
 
 // Whether each of a dispute's names is spelled as a series of that side spells it.
 pub spec fn is_spelled_as_in(dispute: Dispute, calendars: Calendars) -> Bool {
-  dispute.has_own_title() and every side: Side {
+  dispute.is_titled_by_first_version() and every side: Side {
     version = dispute.versions.of(side)
     version == :absent or any series in calendars.of(side) {
       version.title() == series.title and any planned: Day {

@@ -324,7 +324,7 @@ pub fn comparison_of(calendars: Calendars, period: Period, home: Str) -> Compari
 
 // Whether the calendars say what a dispute shows, and have a cancellation for each yes it needs.
 spec fn is_true(dispute: Dispute, calendars: Calendars, home: Str) -> Bool {
-  dispute.has_own_title() and every side: Side {
+  dispute.is_titled_by_first_version() and every side: Side {
     version = dispute.versions.of(side)
     (version == :absent or says_at_home(calendars.of(side), version, home))
       and if dispute.needs_yes.of(side) { is_canceled_by_other(side, dispute, calendars, home) }

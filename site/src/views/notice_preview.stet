@@ -6,14 +6,14 @@ import ../rules/sides { Side }
 // Shows what these would cancel or move if they were added, and which notices would do neither.
 pub view NoticePreview(side: Side, entries: List<Entry>) {
   live addition = notices.add(desk.calendars.of(side), entries, desk.home_zone)
-  live changes = Set.of(@addition.changes.map(it => preview.change(it))).keys()
+  live effects = Set.of(@addition.effects.map(it => preview.effect(it))).keys()
 
   <div class="previews" aria-live="polite">
-    if not @changes.is_empty() {
+    if not @effects.is_empty() {
       <div class="alert changes">
         <strong>"Adding this changes what's in the calendar."</strong>
         <ul>
-          for change in @changes { <li>{change}</li> }
+          for effect in @effects { <li>{effect}</li> }
         </ul>
       </div>
     }

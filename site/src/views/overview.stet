@@ -63,7 +63,7 @@ view SubjectCard(subject: Subject) {
   >
     <h3>{subject.title}</h3>
     <ul class="differences">
-      for difference in subject.differences key difference.change {
+      for difference in subject.differences key difference.kind {
         <li><DifferenceLine difference={difference} subject={subject}/></li>
       }
     </ul>
