@@ -5,11 +5,11 @@ import widgets/toasts
 import widgets/tooltips
 import ./desk
 import ./rules/choices { Choices }
-import ./views/calendars { Calendars }
-import ./views/corrections { Changes }
+import ./views/calendars_tab { CalendarsTab }
+import ./views/changes_tab { ChangesTab }
+import ./views/differences_tab { DifferencesTab }
 import ./views/masthead { Masthead }
-import ./views/merged { Merged }
-import ./views/overview { Overview }
+import ./views/merged_tab { MergedTab }
 
 // A canceled meeting never comes back without a yes.
 claim before Choices.revive(_, _, _) { dialog.confirm returned true }
@@ -43,10 +43,10 @@ view Page() {
       }
       <tabs.Panel id="steps">
         match desk.step {
-          :calendars => <Calendars/>
-          :differences => <Overview/>
-          :merged => <Merged/>
-          :changes => <Changes/>
+          :calendars => <CalendarsTab/>
+          :differences => <DifferencesTab/>
+          :merged => <MergedTab/>
+          :changes => <ChangesTab/>
         }
       </tabs.Panel>
     </main>

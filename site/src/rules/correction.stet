@@ -1,4 +1,5 @@
 // Makes the choices in each of the two calendars, and leaves the rest of them as they are.
+import ./added_cancellations
 import ./changes { Change, Rewrite }
 import ./choices { Choices, is_chosen }
 import ./compare { Calendars }
@@ -7,7 +8,6 @@ import ./following { Followers, cancels_nothing, only_follower_cancels }
 import ./goal { Goal, is_in, is_kept, is_settled }
 import ./home_time { holds_at_home, says_at_home }
 import ./outline { Outline, meets }
-import ./reminders
 import ./rewriting
 import ./series { Meeting, Series }
 import ./sides { Both, Side }
@@ -356,15 +356,15 @@ fn rewrite(
   director = rewrite_side(:director, title, calendars, disputes, decisions)
   team = rewrite_side(:team, title, calendars, disputes, decisions)
   open = disputes.filter(dispute => decisions.choices.get(dispute) is none)
-  lost = reminders.needed(
+  lost = added_cancellations.needed(
     Both { director: director.events, team: team.events },
     open,
     decisions.period,
     decisions.home,
   )
   Both {
-    director: reminders.added_to(director, lost.director),
-    team: reminders.added_to(team, lost.team),
+    director: added_cancellations.added_to(director, lost.director),
+    team: added_cancellations.added_to(team, lost.team),
   }
 }
 

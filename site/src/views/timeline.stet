@@ -5,7 +5,7 @@ import ../formats/words
 import ../rules/choices { Selection }
 import ../rules/days { Day }
 import ../rules/differences { Subject }
-import ../rules/marks { Mark }
+import ../rules/lanes { Mark }
 import ../rules/sides { Both }
 
 // These are the heights of the lanes' middles, in pixels. timeline.css spaces the labels to match.
@@ -15,7 +15,7 @@ table Lane | label: Str | y: Int {
   merged   | "Merged"   | 82
 }
 
-fn position(day: Day) -> F64 { marks.position(day, desk.period) }
+fn position(day: Day) -> F64 { lanes.position(day, desk.period) }
 
 fn tick_label(day: Day) -> Text {
   date = days.date(day)
@@ -26,7 +26,7 @@ pub view Timeline(subject: Subject, selection: Selection?) {
   live is_dense = subject.agreed.size + subject.disputes.size > 55
 
   fn pick(percent: F64) {
-    dispute = marks.nearest(subject, percent, desk.period) else return
+    dispute = lanes.nearest(subject, percent, desk.period) else return
     desk.select(Selection { dispute, scope: selection?.scope else :date })
   }
 
@@ -41,7 +41,7 @@ pub view Timeline(subject: Subject, selection: Selection?) {
       on.click={pick(100.0 * event.x / event.width)}
     >
       if selection is some(selected) { <Highlight subject={subject} selection={selected}/> }
-      for day in marks.month_starts(desk.period) {
+      for day in lanes.month_starts(desk.period) {
         <line class="month" x1="{position(day)}%" x2="{position(day)}%" y1="2" y2="96"/>
         <text x="{position(day)}%" dx="5" y="11">{tick_label(day)}</text>
       }
@@ -56,9 +56,9 @@ pub view Timeline(subject: Subject, selection: Selection?) {
           />
         }
       }
-      <Marks lane={:director} shown={marks.calendar_lane(subject, :director)}/>
-      <Marks lane={:team} shown={marks.calendar_lane(subject, :team)}/>
-      <Marks lane={:merged} shown={marks.merged_lane(subject, desk.choices)}/>
+      <Marks lane={:director} shown={lanes.calendar_lane(subject, :director)}/>
+      <Marks lane={:team} shown={lanes.calendar_lane(subject, :team)}/>
+      <Marks lane={:merged} shown={lanes.merged_lane(subject, desk.choices)}/>
     </svg>
   </div>
 }
@@ -80,7 +80,7 @@ view Marks(lane: Lane, shown: List<Mark>) {
   </g>
 }
 
-view Shape(look: marks.Look) {
+view Shape(look: lanes.Look) {
   match look {
     :canceled => <path class="mark canceled" d="M-4 -4 4 4M-4 4 4 -4"/>
     :open => <circle class="mark open" r="3"/>
@@ -90,7 +90,7 @@ view Shape(look: marks.Look) {
 
 pub view Legend() {
   <ul class="legend" aria-hidden="true">
-    for look in marks.Look.all {
+    for look in lanes.Look.all {
       <li>
         <svg viewBox="-8 -8 16 16" width="16" height="16"><Shape look={look}/></svg>{meaning(look)}
       </li>
@@ -98,7 +98,7 @@ pub view Legend() {
   </ul>
 }
 
-table meaning(look: marks.Look) -> Str {
+table meaning(look: lanes.Look) -> Str {
   :agreed   => "Same in both"
   :director => "Director's"
   :team     => "Team's"

@@ -1,3 +1,5 @@
+// Adds canceled events to the corrected calendars, so that a date that needed a yes still does.
+//
 // A yes may be needed only because of how two dates were paired, and correcting can change that.
 // The calendar that canceled is then given a canceled event on the meeting's own day.
 import ./changes { Change, Rewrite }

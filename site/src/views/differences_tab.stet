@@ -9,7 +9,7 @@ import ./rest { SettleRest }
 import ./settling { SettlePanel, go_to }
 import ./timeline { Legend, Timeline }
 
-pub view Overview() {
+pub view DifferencesTab() {
   live differing = desk.subjects.filter(subject => not subject.disputes.is_empty())
   live matching = desk.subjects.filter(subject => subject.disputes.is_empty())
 

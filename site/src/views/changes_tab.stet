@@ -23,7 +23,7 @@ fn apply() {
   toasts.show("The page now has the corrected calendars. Undo takes that back.", kind: :success)
 }
 
-pub view Changes() {
+pub view ChangesTab() {
   live is_idle = Side.all.all(side => @corrections.of(side).calendar == desk.calendars.of(side))
 
   <header class="headline">

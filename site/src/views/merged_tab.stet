@@ -18,7 +18,7 @@ live calendar = merge(desk.comparison, desk.choices)
 live meetings = expand(@calendar, days.all_time).sorted()
 live unsettled = desk.open_count.with_noun("date isn't", "dates aren't")
 
-pub view Merged() {
+pub view MergedTab() {
   <header class="headline">
     <hgroup>
       <h2>"Merged calendar"</h2>

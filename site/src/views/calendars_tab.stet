@@ -8,7 +8,7 @@ import ./event_card { EventCard }
 import ./event_form { EventForm }
 import ./importing { ImportDialog }
 
-pub view Calendars() {
+pub view CalendarsTab() {
   <div class="halves">
     for side in Side.all { <Calendar side={side}/> }
   </div>
