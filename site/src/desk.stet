@@ -4,14 +4,14 @@ import storage
 import extra/undo { History }
 import ./example
 import ./rules/choices { Choice, Choices, Selection }
-import ./rules/days { Day }
+import ./rules/days { ComparedPeriod, Day }
 import ./rules/differences
 import ./rules/dispute { Dispute }
 import ./rules/notices { Entry }
 import ./rules/series { Series }
 import ./rules/sides { Side }
 import ./rules/stepping
-import ./rules/workspace { ComparedPeriod, Workspace, comparison_of }
+import ./rules/workspace { Workspace, comparison_of }
 import ./rules/zones
 
 var device_zone: Text = if locale.zone_name() is some(name) and zones.is_known(name) {

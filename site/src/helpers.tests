@@ -1,8 +1,8 @@
 import time
-import ./rules/compare { Calendars, Comparison, compare }
+import ./rules/compare { Comparison, compare }
 import ./rules/days { Day, Period }
 import ./rules/repeat
-import ./rules/series { Meeting, Series, Slot }
+import ./rules/series { Calendars, Meeting, Series, Slot }
 import ./rules/sides { Both }
 
 // Reads "03-09" as 9 March 2027, and also takes a date with its year.

@@ -3,12 +3,12 @@
 // A yes may be needed only because of how two dates were paired, and correcting can change that.
 // The calendar that canceled is then given a canceled event on the meeting's own day.
 import ./changes { Change, Rewrite }
-import ./compare { Calendars, compare }
+import ./compare { compare }
 import ./days { Period }
 import ./dispute { Dispute }
 import ./home_time
 import ./outline { meets }
-import ./series { Meeting, Series, single_event }
+import ./series { Calendars, Meeting, Series, single_event }
 import ./sides { Both, Side }
 
 // Takes one title's corrected events and open disputes. Returns the meetings for each side to

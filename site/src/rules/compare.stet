@@ -1,11 +1,9 @@
 // Compares two calendars by the meetings that they produce.
 import ./days { Day, Period }
-import ./dispute { Dispute, Version, hold_the_same, says }
+import ./dispute { Dispute, Version, cancels, hold_the_same, is_canceled_in, says }
 import ./pairing { Proposal }
-import ./series { Meeting, Series, Slot, expand, holds, produces }
+import ./series { Calendars, Meeting, Series, Slot, expand, holds, produces }
 import ./sides { Both, Side }
-
-pub type Calendars = Both<List<Series>>
 
 pub type Comparison {
   pub readonly agreed: List<Meeting>,
@@ -20,10 +18,6 @@ pub type Comparison {
 
 spec fn is_only_in(calendars: Calendars, side: Side, meeting: Meeting) -> Bool {
   produces(calendars.of(side), meeting) and not produces(calendars.of(side.other()), meeting)
-}
-
-pub fn cancels(calendar: [Series], title: Str, day: Day) -> Bool {
-  calendar.any(series => series.title == title and series.cancels(day))
 }
 
 // A repeat from another zone has lost its pattern once it's converted, so pairing needs the
@@ -296,11 +290,6 @@ fn may_both_have_moved(side: Side, versions: Both<Version>, calendars: Calendars
 fn is_canceled_by_other(side: Side, versions: Both<Version>, calendars: Calendars) -> Bool {
   versions.of(side.other()) is :canceled(_, _)
     or is_canceled_in(calendars.of(side.other()), versions.of(side))
-}
-
-pub fn is_canceled_in(calendar: [Series], version: Version) -> Bool {
-  :held(meeting, planned) = version else return false
-  cancels(calendar, meeting.title, planned) or cancels(calendar, meeting.title, meeting.day)
 }
 
 // Whether a calendar says what a dispute shows for it, and it's right about needing a yes.

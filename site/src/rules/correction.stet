@@ -2,17 +2,17 @@
 import ./added_cancellations
 import ./changes { Change, Rewrite }
 import ./choices { Choices, is_chosen }
-import ./compare { Calendars }
+import ./days { ComparedPeriod }
 import ./dispute { Dispute, Version }
 import ./following { Followers, cancels_nothing, only_follower_cancels }
 import ./goal { Goal, is_in, is_kept, is_settled }
 import ./home_time { holds_at_home, says_at_home }
 import ./outline { Outline, meets }
 import ./rewriting
-import ./series { Meeting, Series }
+import ./series { Calendars, Meeting, Series }
 import ./sides { Both, Side }
 import ./spelling
-import ./workspace { ComparedPeriod, comparison_of }
+import ./workspace { comparison_of }
 
 // It lists changes for just those titles that have some.
 pub data Correction { calendar: List<Series>, changes: Map<Text, List<Change>> }

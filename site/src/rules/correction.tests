@@ -3,6 +3,7 @@ import ./changes { Lasting }
 import ./choices { Choice, Scope, Selection }
 import ./compare { Comparison }
 import ./days { Period }
+import ./dispute { cancels }
 import ./home_time
 import ./merge
 import ./repeat { Repeat }
@@ -377,7 +378,7 @@ test "a follower has the other's later meetings, but none on or from a date that
 
   for found in local.of(side.other()).flat_map(it => it.occurrences(half_year.widened(500))) {
     is_new = is_now.has(found.meeting) and not was.has(found.meeting)
-    if is_new and not compare.cancels(local.of(side.other()), "Sync", found.meeting.day) {
+    if is_new and not cancels(local.of(side.other()), "Sync", found.meeting.day) {
       expect not canceled.has(found.planned) and not canceled.has(found.meeting.day)
     }
   }

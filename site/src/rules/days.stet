@@ -24,6 +24,9 @@ pub const workdays: List<Weekday> = [:monday, :tuesday, :wednesday, :thursday, :
 // Both ends are included.
 pub data Period is Json { first: Day, last: Day }
 
+// Two years is as much as a timeline can show.
+pub type ComparedPeriod = Period where 0 <= it.last - it.first < 731
+
 pub const all_time = Period { first: earliest, last: latest }
 
 pub fn Period.has(self, day: Int) -> Bool { @first <= day <= @last }

@@ -20,6 +20,16 @@ pub fn says(calendar: [Series], version: Version) -> Bool {
   calendar.any(series => series.title == title and Version.of(series, planned) == version)
 }
 
+pub fn cancels(calendar: [Series], title: Str, day: Day) -> Bool {
+  calendar.any(series => series.title == title and series.cancels(day))
+}
+
+// Whether a calendar cancels a meeting's date, or the date that it was moved from.
+pub fn is_canceled_in(calendar: [Series], version: Version) -> Bool {
+  :held(meeting, planned) = version else return false
+  cancels(calendar, meeting.title, planned) or cancels(calendar, meeting.title, meeting.day)
+}
+
 pub fn Version.meeting(self) -> Meeting? {
   if self is :held(meeting, _) { meeting } else { none }
 }

@@ -1,12 +1,11 @@
 // After the period, one calendar may take the other's meetings of a title in place of its own.
-import ./compare { Calendars, cancels, compare }
-import ./days { Day, Period }
-import ./dispute { Dispute, Version, says }
+import ./compare { compare }
+import ./days { ComparedPeriod, Day, Period }
+import ./dispute { Dispute, Version, cancels, says }
 import ./home_time { holds_at_home, says_at_home }
-import ./series { Meeting, Series, produces }
+import ./series { Calendars, Meeting, Series, produces }
 import ./sides { Side }
 import ./spelling
-import ./workspace { ComparedPeriod }
 import ./zones { max_days_apart }
 
 // Which calendar follows the other, by the key of a title.

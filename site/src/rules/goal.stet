@@ -1,14 +1,12 @@
 // Which meetings of one title a corrected calendar has to have.
 import ./choices { Choices, keeps }
-import ./compare { Calendars }
-import ./days { Day, Period }
+import ./days { ComparedPeriod, Day, Period }
 import ./dispute { Dispute }
 import ./following { cancels_nothing, only_follower_cancels }
 import ./home_time { surrounds }
 import ./outline { Outline, gives, meets, plans }
-import ./series { Meeting, Series }
+import ./series { Calendars, Meeting, Series }
 import ./sides { Side }
-import ./workspace { ComparedPeriod }
 import ./zones { max_days_apart }
 
 // The calendars and the disputes are just that title's.

@@ -1,11 +1,10 @@
 // Two calendars by the clock at home. A series from another zone may never end, so only as much of
 // it is converted as comparing a period could look at.
-import ./compare { Calendars, is_canceled_in }
 import ./days { Day, Period }
-import ./dispute { Version, says }
+import ./dispute { Version, is_canceled_in, says }
 import ./months
 import ./pairing
-import ./series { Meeting, Series, produces }
+import ./series { Calendars, Meeting, Series, produces }
 import ./sides { Both, Side }
 import ./zones { max_days_apart, version_at_home }
 

@@ -2,6 +2,7 @@ import ../helpers {
   Sketch, compared, day, drawn, half_year, hour, moving, period, skipping, weekly,
 }
 import ./choices { Choice, Scope, Selection }
+import ./dispute { cancels }
 import ./repeat { Repeat }
 
 fn meetings_of(calendar: [Series]) -> List<Meeting> {
@@ -75,6 +76,6 @@ test "settling leaves the merged calendar's earlier dates and cancellations alon
 
   for calendar in [left, right] {
     own = expand(calendar, period("2026-11-01", "12-31"))
-    expect before.all(it => own.has(it) or not compare.cancels(calendar, it.title, it.day))
+    expect before.all(it => own.has(it) or not cancels(calendar, it.title, it.day))
   }
 }

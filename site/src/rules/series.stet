@@ -2,6 +2,7 @@
 import json { Json }
 import ./days { Day, Period }
 import ./repeat { Repeat }
+import ./sides { Both }
 
 pub const minutes_a_day = 1440
 
@@ -41,6 +42,8 @@ pub data Series is Json {
   // used.
   zone: Text? = none,
 }
+
+pub type Calendars = Both<List<Series>>
 
 // Whether the repeat names this day, before skips and moves.
 pub fn Series.is_planned(self, day: Day) -> Bool {

@@ -1,9 +1,8 @@
 // "Team Lunch" and "team lunch" are the same meeting, and likewise for places.
 import unicode
-import ./compare { Calendars }
 import ./days { Day }
 import ./dispute { Dispute, Version }
-import ./series { Exception, Meeting, Series, SeriesSet, Slot }
+import ./series { Calendars, Exception, Meeting, Series, SeriesSet, Slot }
 import ./sides { Both, Side }
 
 // Two names are the same if their keys are.

@@ -1,18 +1,15 @@
 // All that the page keeps. The rest is worked out from this.
 import json { Json }
 import ./choices { Choices }
-import ./compare { Calendars, Comparison, compare, is_canceled_in, stands }
+import ./compare { Comparison, compare, stands }
 import ./correction { Decisions, correct }
-import ./days { Day, Period }
-import ./dispute { Dispute, says }
+import ./days { ComparedPeriod, Day, Period }
+import ./dispute { Dispute, is_canceled_in, says }
 import ./following { Followers, events_named }
 import ./home_time { cancels_at_home, holds_at_home, says_at_home }
-import ./series { Meeting, Series }
+import ./series { Calendars, Meeting, Series }
 import ./sides { Both, Side }
 import ./spelling { Respelling, is_same_dispute }
-
-// Two years is as much as a timeline can show.
-pub type ComparedPeriod = Period where 0 <= it.last - it.first < 731
 
 pub type Workspace {
   // Other files have to go through `set_calendar`, so that no edit leaves a yes behind.

@@ -3,8 +3,7 @@ import icons { Icon }
 import time
 import widgets/toasts
 import ../desk
-import ../rules/days { Period }
-import ../rules/workspace { ComparedPeriod }
+import ../rules/days { ComparedPeriod, Period }
 
 pub view Masthead() {
   <header class="masthead">
