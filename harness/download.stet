@@ -6,13 +6,13 @@ import json
 import /site/src/formats/ics_reader
 import /site/src/formats/ics_writer
 import /site/src/rules/choices { Choices }
+import /site/src/rules/compare { comparison_of }
 import /site/src/rules/correction { Decisions, correct }
 import /site/src/rules/days { Period }
 import /site/src/rules/merge { merge }
 import /site/src/rules/series { Series }
 import /site/src/rules/sides { Both }
 import /site/src/rules/spelling
-import /site/src/rules/workspace { comparison_of }
 
 const home = "Europe/London"
 const period = Period { first: 20_819, last: 21_549 }  // 2027 and 2028

@@ -4,6 +4,7 @@ import storage
 import extra/undo { History }
 import ./example
 import ./rules/choices { Choice, Choices, Selection }
+import ./rules/compare { comparison_of }
 import ./rules/days { ComparedPeriod, Day }
 import ./rules/differences
 import ./rules/dispute { Dispute }
@@ -11,7 +12,7 @@ import ./rules/notices { Entry }
 import ./rules/series { Series }
 import ./rules/sides { Side }
 import ./rules/stepping
-import ./rules/workspace { Workspace, comparison_of }
+import ./rules/workspace { Workspace }
 import ./rules/zones
 
 var device_zone: Text = if locale.zone_name() is some(name) and zones.is_known(name) {

@@ -1,5 +1,6 @@
 import time
-import ./rules/compare { Comparison, compare }
+import ./rules/compare { compare }
+import ./rules/comparison { Comparison }
 import ./rules/days { Day, Period }
 import ./rules/repeat
 import ./rules/series { Calendars, Meeting, Series, Slot }
@@ -40,7 +41,7 @@ pub fn listing(meetings: [Meeting]) -> Text {
 
 // Compares two calendars that have no event from another zone.
 pub fn compared_in(calendars: Calendars, within: Period) -> Comparison {
-  compare(calendars, within, calendars, "UTC")
+  compare(calendars, within, "UTC")
 }
 
 // Compares two calendars over the first half of 2027.

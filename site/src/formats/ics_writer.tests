@@ -1,6 +1,6 @@
 import ../helpers { Sketch, day, moving, period, skipping, weekly }
+import ../rules/compare { comparison_of }
 import ../rules/sides { Both }
-import ../rules/workspace { comparison_of }
 import ./ics_reader
 
 test "a skip is an EXDATE, and a move is an event with the series' UID" {

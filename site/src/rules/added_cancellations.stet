@@ -6,7 +6,6 @@ import ./changes { Change, Rewrite }
 import ./compare { compare }
 import ./days { Period }
 import ./dispute { Dispute }
-import ./home_time
 import ./outline { meets }
 import ./series { Calendars, Meeting, Series, single_event }
 import ./sides { Both, Side }
@@ -22,9 +21,8 @@ pub fn needed(
   var waiting = meetings_where(open, needs_yes: true)
   var found: Both<List<Meeting>> = Both { director: [], team: [] }
   while not waiting.is_empty() {
-    local = home_time.converted(events, period, home)
-    needing_none =
-      Set.of(meetings_where(compare(local, period, events, home).disputes, needs_yes: false))
+    disputes = compare(events, period, home).disputes
+    needing_none = Set.of(meetings_where(disputes, needs_yes: false))
     lost = waiting.filter(it => needing_none.has(it))
     if lost.is_empty() { break }
     for (side, meeting) in lost {

@@ -1,6 +1,6 @@
 // How disputes are settled, and which meetings that leaves.
 import json { Json }
-import ./compare { Comparison }
+import ./comparison { Comparison }
 import ./days { Day, Period }
 import ./dispute { Dispute }
 import ./series { Meeting }

@@ -2,6 +2,7 @@
 import ./added_cancellations
 import ./changes { Change, Rewrite }
 import ./choices { Choices, is_chosen }
+import ./compare { comparison_of }
 import ./days { ComparedPeriod }
 import ./dispute { Dispute, Version }
 import ./following { Followers, cancels_nothing, only_follower_cancels }
@@ -12,7 +13,6 @@ import ./rewriting
 import ./series { Calendars, Meeting, Series }
 import ./sides { Both, Side }
 import ./spelling
-import ./workspace { comparison_of }
 
 // It lists changes for just those titles that have some.
 pub data Correction { calendar: List<Series>, changes: Map<Text, List<Change>> }

@@ -1,14 +1,15 @@
 import ../helpers { Sketch, day, half_year, hour, moving, period, skipping, sync, weekly }
 import ./changes { Lasting }
 import ./choices { Choice, Scope, Selection }
-import ./compare { Comparison }
+import ./compare { comparison_of }
+import ./comparison { Comparison }
 import ./days { Period }
 import ./dispute { cancels }
 import ./home_time
 import ./merge
 import ./repeat { Repeat }
 import ./series { Meeting, Slot, expand, single_event }
-import ./workspace { Workspace, comparison_of }
+import ./workspace { Workspace }
 
 const home = "Europe/London"
 

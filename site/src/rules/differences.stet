@@ -1,5 +1,5 @@
 // Gathers disputes into differences, so that a shifted series is one change and not one a date.
-import ./compare { Comparison }
+import ./comparison { Comparison }
 import ./days { Day }
 import ./dispute { Dispute }
 import ./repeat { MonthDay, month_days_of }

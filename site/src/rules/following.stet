@@ -1,9 +1,9 @@
 // After the period, one calendar may take the other's meetings of a title in place of its own.
-import ./compare { compare }
+import ./compare { compare, comparison_of }
 import ./days { ComparedPeriod, Day, Period }
-import ./dispute { Dispute, Version, cancels, says }
+import ./dispute { Dispute, Version }
 import ./home_time { holds_at_home, says_at_home }
-import ./series { Calendars, Meeting, Series, produces }
+import ./series { Calendars, Meeting, Series }
 import ./sides { Side }
 import ./spelling
 import ./zones { max_days_apart }
@@ -19,6 +19,24 @@ pub fn events_named(calendar: [Series], name: Str) -> List<Series> {
 pub fn after_edit(take followers: Followers, before: [Series], after: [Series]) -> Followers {
   followers.retain((name, _) => events_named(before, name) == events_named(after, name))
   followers
+}
+
+// Returns those of the titles that the calendars differ about in the year after the period.
+pub fn differing_later(
+  titles: [Text],
+  calendars: Calendars,
+  period: Period,
+  home: Str,
+) -> List<Text> {
+  first = Day.of(period.last + 1) else return []
+  end = days.date(first).plus_months(12) else panic("a Day is far from the year 9999")
+  names = Set.of(titles.map(title => spelling.key(title)))
+  events: Calendars =
+    calendars.map(own => own.filter(series => names.has(spelling.key(series.title))))
+  later =
+    comparison_of(events, Period { first, last: min(end.day_number() - 1, days.latest) }, home)
+  differing = Set.of(later.disputes.map(dispute => spelling.key(dispute.title)))
+  titles.filter(title => differing.has(spelling.key(title)))
 }
 
 // A canceled date may stand for one in the same month, which may be a move from further off.
@@ -88,26 +106,7 @@ fn needing_yes_in(calendars: Calendars, follower: Side, span: Period, home: Str)
     }
   }
 
-  local = home_time.converted(calendars, span, home)
-  proof home_time.means_the_same(local.director, calendars.director, span, home)
-  proof home_time.means_the_same(local.team, calendars.team, span, home)
-  leader = follower.other()
-  disputes = compare(local, span, calendars, home).disputes
-  prove every meeting: Meeting {
-    if span.has(meeting.day) and only_follower_cancels(calendars, follower, meeting, home) {
-      any dispute in disputes {
-        dispute.meeting(leader) == meeting and dispute.needs_yes.of(leader)
-      }
-    }
-  } by {
-    prove produces(local.of(leader), meeting) and not produces(local.of(follower), meeting)
-    prove not says(local.of(leader), :canceled(meeting.title, meeting.day))
-    prove cancels(local.of(follower), meeting.title, meeting.day)
-    prove not cancels(local.of(leader), meeting.title, meeting.day)
-    prove any dispute in disputes { dispute.meeting(leader) == meeting }
-  }
-
-  disputes.filter(dispute => dispute.needs_yes.of(leader))
+  compare(calendars, span, home).disputes.filter(it => it.needs_yes.of(follower.other()))
 }
 
 // The first span takes in the period, so that a change of day is read as it is there.

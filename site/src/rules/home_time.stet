@@ -78,7 +78,7 @@ pub fn converted(calendars: Calendars, period: Period, home: Str) -> Calendars {
   }
 }
 
-// This puts those claims in the terms that `compare` uses.
+// This puts those claims in the terms that `Comparison.of` uses.
 pub proof fn means_the_same(local: [Series], calendar: [Series], period: Period, home: Str) {
   require adds_nothing(local, calendar, home) and loses_nothing(local, calendar, period, home)
   claim every meeting: Meeting {

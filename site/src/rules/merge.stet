@@ -1,6 +1,6 @@
 // Writes the chosen meetings as repeats again.
 import ./choices { Choices, is_chosen }
-import ./compare { Comparison }
+import ./comparison { Comparison }
 import ./days { all_time }
 import ./fitting
 import ./series { Meeting, Series, expand, produces, single_event }

@@ -1,13 +1,13 @@
 // Works out which of one calendar's unmatched meetings stands for which of the other's. Monthly
-// repeats and long-running weekly ones have rules, and the rest is a guess. `compare` offers every
-// meeting whatever the answer, but a wrong one asks for a yes on the wrong date.
+// repeats and long-running weekly ones have rules, and the rest is a guess. A Comparison offers
+// every meeting whatever the answer, but a wrong one asks for a yes on the wrong date.
 import ./days { Day, Period }
 import ./dispute { Version }
 import ./months
 import ./moves
 import ./series { Meeting, Series }
 import ./sides { Both, Side }
-import ./weeks
+import ./weeks { LongRunning }
 
 // A guess pairs no meetings that were planned more than this many days apart.
 pub const reach = 14
@@ -50,11 +50,9 @@ pub fn propose(
   unmatched: Both<List<Version>>,
   within: Period,
   period: Period,
-  written: Both<List<Series>>,
-  home: Str,
+  long_running: LongRunning,
 ) -> Proposal {
   var proposal = Proposal {}
-  long_running = weeks.long_running(written, period)
   by_title = calendars.map(calendar => calendar.group_by(series => some(series.title)))
   team_by_title = unmatched.team.group_by(version => version.title())
   for title, director in unmatched.director.group_by(version => version.title()) {
@@ -64,8 +62,8 @@ pub fn propose(
     listed = events.map(it => months.listed(it))
     counterparts = months.counterparts(monthly, listed, within, period)
     singles = meetings_of(events.map(it => moves.single_events(it)))
-    weekly = if long_running.get(title) is some(repeats) {
-      some(weeks.counterparts(repeats, within, home))
+    weekly = if long_running.by_title.get(title) is some(repeats) {
+      some(weeks.counterparts(repeats, within, long_running.home))
     } else {
       none
     }

@@ -2,14 +2,14 @@ import ../helpers {
   DayOfEveryMonth, Workday, compared, compared_in, day, half_year, hour, moving, period, skipping,
   weekly,
 }
-import ./compare { Comparison }
+import ./compare { comparison_of }
+import ./comparison { Comparison }
 import ./days { Day }
 import ./differences
 import ./dispute { Dispute }
 import ./repeat { MonthDay }
 import ./series { Series }
 import ./sides { Side }
-import ./workspace
 
 // A week or a month, with the date that each calendar plans in it, and whether it cancels that.
 data Round { planned: Both<Day>, is_canceled: Both<Bool> }
@@ -289,7 +289,7 @@ fn compared_from_iceland(director: [Series], team: [Series], within: Period) -> 
     team: team.map(it => Series { ..it, zone: "Atlantic/Reykjavik" }),
   }
 
-  workspace.comparison_of(calendars, within, "UTC")
+  comparison_of(calendars, within, "UTC")
 }
 
 fn monthly(first: Day, name: MonthDay, last: Day? = none) -> Series {
@@ -545,7 +545,7 @@ fn part_of_2027(ends: [DayOfYear; 2]) -> Period {
 
 fn disputes_of(repeats: Both<Series>, within: Period) -> List<Dispute> {
   calendars: Both<List<Series>> = repeats.map(it => [it])
-  workspace.comparison_of(calendars, within, "Europe/London").disputes
+  comparison_of(calendars, within, "Europe/London").disputes
 }
 
 test "two long-running weekly repeats have the same pairs, and need the same yeses, in any period" (

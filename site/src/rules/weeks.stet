@@ -3,25 +3,28 @@
 import ./days { Day, Period }
 import ./dispute { Version }
 import ./pairing { reach }
-import ./series { Meeting, Series }
+import ./series { Calendars, Meeting, Series }
 import ./sides { Both, Side }
 import ./zones
 
-// Returns the two repeats of each title that has just one in each calendar, if they're weekly and
-// have no end near the period.
-pub fn long_running(calendars: Both<List<Series>>, period: Period) -> Map<Text?, Both<Series>> {
+// The two repeats of each title that has just one in each calendar, if they're weekly and have no
+// end near the period. They're as written, since converting one from another zone loses its
+// pattern.
+pub data LongRunning { by_title: Map<Text?, Both<Series>>, home: Text }
+
+pub fn LongRunning.of(calendars: Calendars, period: Period, home: Str) -> LongRunning {
   around = period.widened(2 * reach)
-  by_title = calendars.map(own => own.filter(it => it.repeat is not :once).group_by(it => it.title))
-  var found = Map<Text?, Both<Series>>()
-  for title, own in by_title.director {
+  repeats = calendars.map(own => own.filter(it => it.repeat is not :once).group_by(it => it.title))
+  var by_title = Map<Text?, Both<Series>>()
+  for title, own in repeats.director {
     [director] = own else continue
-    some([team]) = by_title.team.get(title) else continue
+    some([team]) = repeats.team.get(title) else continue
     if runs_weekly(director, around) and runs_weekly(team, around) {
-      found[title] = Both { director, team }
+      by_title[title] = Both { director, team }
     }
   }
 
-  found
+  LongRunning { by_title, home }
 }
 
 fn runs_weekly(series: Series, within: Period) -> Bool {

@@ -1,13 +1,13 @@
 // All that the page keeps. The rest is worked out from this.
 import json { Json }
 import ./choices { Choices }
-import ./compare { Comparison, compare, stands }
+import ./compare { comparison_of }
 import ./correction { Decisions, correct }
 import ./days { ComparedPeriod, Day, Period }
-import ./dispute { Dispute, is_canceled_in, says }
+import ./dispute { Dispute, is_canceled_in }
 import ./following { Followers, events_named }
-import ./home_time { cancels_at_home, holds_at_home, says_at_home }
-import ./series { Calendars, Meeting, Series }
+import ./grounds { ended, has_grounds, is_true }
+import ./series { Calendars, Series }
 import ./sides { Both, Side }
 import ./spelling { Respelling, is_same_dispute }
 
@@ -234,159 +234,5 @@ spec fn lasts(
   } else {
     has_grounds(earlier, spelling.unified(before), home)
       and has_grounds(later, spelling.unified(after), home)
-  }
-}
-
-// Returns those of the disputes that the calendars give no grounds for.
-fn ended(disputes: [Dispute], calendars: Calendars, home: Str) -> Set<Dispute> {
-  spec spelled = spelling.unified(calendars)
-  claim every dispute: Dispute {
-    result.has(dispute) == (disputes.has(dispute) and not has_grounds(dispute, spelled, home))
-  }
-
-  if disputes.is_empty() { return Set() }
-  first = disputes[0].day()
-  span = Period { first, last: first }.with_days(disputes.flat_map(dispute => dispute.dates()))
-  local = home_time.converted(spelling.unified(calendars), span, home)
-  prove every dispute in disputes {
-    stands(dispute, local) == has_grounds(dispute, spelled, home)
-  } by {
-    prove every day in dispute.dates() { span.has(day) }
-    stands_at_home(dispute, local, spelled, span, home)
-  }
-
-  Set.of(disputes.filter(dispute => not stands(dispute, local)))
-}
-
-// Returns those of the titles that the calendars differ about in the year after the period.
-pub fn differing_later(
-  titles: [Text],
-  calendars: Calendars,
-  period: Period,
-  home: Str,
-) -> List<Text> {
-  first = Day.of(period.last + 1) else return []
-  end = days.date(first).plus_months(12) else panic("a Day is far from the year 9999")
-  names = Set.of(titles.map(title => spelling.key(title)))
-  events: Calendars =
-    calendars.map(own => own.filter(series => names.has(spelling.key(series.title))))
-  later =
-    comparison_of(events, Period { first, last: min(end.day_number() - 1, days.latest) }, home)
-  differing = Set.of(later.disputes.map(dispute => spelling.key(dispute.title)))
-  titles.filter(title => differing.has(spelling.key(title)))
-}
-
-// This is what the page shows. Its claims are those of `compare`, about the calendars as entered.
-pub fn comparison_of(calendars: Calendars, period: Period, home: Str) -> Comparison {
-  spec spelled = spelling.unified(calendars)
-
-  // The agreed meetings are those that both calendars hold.
-  claim every meeting: Meeting {
-    result.agreed.has(meeting)
-      == (period.has(meeting.day)
-        and holds_at_home(spelled.director, meeting, home)
-        and holds_at_home(spelled.team, meeting, home))
-  }
-
-  // Each of the others is in a dispute, on the side that holds it, and nothing else is.
-  claim every side: Side {
-    every meeting: Meeting {
-      is_only_here = holds_at_home(spelled.of(side), meeting, home)
-        and not holds_at_home(spelled.of(side.other()), meeting, home)
-      if period.has(meeting.day) {
-        is_only_here == any found in result.disputes { found.meeting(side) == meeting }
-      }
-    }
-  }
-
-  // One of the period's meetings needs a yes if the other calendar cancels it, in whatever zone,
-  // unless both may have moved that date.
-  claim every found in result.disputes {
-    every side: Side {
-      version = found.versions.of(side)
-      if version.touches(period) and cancels_at_home(spelled.of(side.other()), version, home) {
-        found.needs_yes.of(side) or may_be_moved(side, found, spelled, home)
-      }
-    }
-  }
-
-  claim every found in result.disputes { is_true(found, spelled, home) }
-
-  written = spelling.unified(calendars)
-  local = home_time.converted(written, period, home)
-  proof home_time.means_the_same(local.director, spelled.director, period, home)
-  proof home_time.means_the_same(local.team, spelled.team, period, home)
-  compare(local, period, written, home)
-}
-
-// Whether the calendars say what a dispute shows, and have a cancellation for each yes it needs.
-spec fn is_true(dispute: Dispute, calendars: Calendars, home: Str) -> Bool {
-  dispute.is_titled_by_first_version() and every side: Side {
-    version = dispute.versions.of(side)
-    (version == :absent or says_at_home(calendars.of(side), version, home))
-      and if dispute.needs_yes.of(side) { is_canceled_by_other(side, dispute, calendars, home) }
-  }
-}
-
-spec fn is_canceled_by_other(
-  side: Side,
-  dispute: Dispute,
-  calendars: Calendars,
-  home: Str,
-) -> Bool {
-  dispute.versions.of(side.other()) is :canceled(_, _)
-    or cancels_at_home(calendars.of(side.other()), dispute.versions.of(side), home)
-}
-
-// Whether a meeting is on a date that its own calendar cancels, and has a meeting for its partner.
-spec fn may_be_moved(side: Side, dispute: Dispute, calendars: Calendars, home: Str) -> Bool {
-  version = dispute.versions.of(side)
-  version is :held(meeting, planned)
-    and meeting.day == planned
-    and dispute.versions.of(side.other()) is :held(_, _)
-    and cancels_at_home(calendars.of(side), version, home)
-}
-
-// This is what `stands` says, by the clock at home.
-spec fn has_grounds(dispute: Dispute, calendars: Calendars, home: Str) -> Bool {
-  is_true(dispute, calendars, home) and every side: Side {
-    is_agreed = dispute.meeting(side) is some(meeting)
-      and holds_at_home(calendars.of(side.other()), meeting, home)
-    not is_agreed
-      and if is_canceled_by_other(side, dispute, calendars, home) {
-        dispute.needs_yes.of(side) or may_be_moved(side, dispute, calendars, home)
-      }
-  }
-}
-
-proof fn stands_at_home(
-  dispute: Dispute,
-  local: Calendars,
-  calendars: Calendars,
-  span: Period,
-  home: Str,
-) {
-  require every day in dispute.dates() { span.has(day) }
-  require every side: Side {
-    home_time.adds_nothing(local.of(side), calendars.of(side), home)
-      and home_time.loses_nothing(local.of(side), calendars.of(side), span, home)
-  }
-
-  claim stands(dispute, local) == has_grounds(dispute, calendars, home)
-
-  home_time.means_the_same(local.director, calendars.director, span, home)
-  home_time.means_the_same(local.team, calendars.team, span, home)
-  prove every side: Side {
-    if dispute.versions.of(side) is :held(meeting, planned) {
-      span.has(meeting.day) and span.has(planned)
-    }
-  }
-
-  prove every side: Side {
-    version = dispute.versions.of(side)
-    is_canceled_in(local.of(side.other()), version)
-        == cancels_at_home(calendars.of(side.other()), version, home)
-      and is_canceled_in(local.of(side), version)
-        == cancels_at_home(calendars.of(side), version, home)
   }
 }

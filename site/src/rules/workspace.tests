@@ -1,20 +1,7 @@
-import ../helpers {
-  Sketch, compared_in, day, drawn, half_year, hour, moving, period, skipping, weekly,
-}
+import ../helpers { Sketch, day, drawn, half_year, hour, moving, period, skipping, weekly }
 import ./choices { Choice, Selection }
 import ./series { Meeting, Series, Slot }
 import ./sides { Both }
-
-fn named(title: Str, place: Str) -> List<Series> {
-  [Series { ..weekly("01-04"), title, slot: Slot { ..hour(9), place } }]
-}
-
-test "capitals and spacing make no difference, and the director's spelling is kept" {
-  calendars = Both { director: named("Café chat", "Room 2"), team: named("CAFÉ  Chat", "room 2") }
-  comparison = comparison_of(calendars, period("01-01", "01-05"), "UTC")
-  expect comparison.disputes.is_empty()
-  expect comparison.agreed.map(it => "{it.title}, {it.slot.place}") == ["Café chat, Room 2"]
-}
 
 expect Workspace.blank(day("09-17")).period == period("09-01", "2028-02-29")
 
@@ -31,104 +18,6 @@ test "a meeting that's canceled a second time has to be brought back a second ti
   workspace.set_calendar(:director, [weekly("01-04")], "UTC")
   workspace.set_calendar(:director, canceled.list(), "UTC")
   expect workspace.choices.get(dispute) is none
-}
-
-test "the place of a moved meeting is respelled too" {
-  var team = named("Chat", "Annex")
-  team[0].exceptions[day("01-04")] = :move(day("01-04"), Slot { ..hour(9), place: "ROOM 2" })
-  calendars = Both { director: named("Chat", "Room 2"), team }
-  expect comparison_of(calendars, period("01-01", "01-05"), "UTC").agreed.size == 1
-}
-
-// Iceland's clocks show UTC all year.
-fn in_iceland(calendar: [Series], is_abroad: [Bool]) -> List<Series> {
-  List.filled_by(calendar.size, index => Series {
-    ..calendar[index],
-    zone: if is_abroad[index] { "Atlantic/Reykjavik" } else { none },
-  })
-}
-
-test "a zone whose clocks match those at home changes nothing" (
-  sketches: Both<[Sketch; 2]>,
-  is_abroad: Both<[Bool; 2]>,
-  start: u8,
-  length: u8,
-) {
-  within = Period { first: day("01-01") + start, last: day("01-01") + start + length }
-  home = Both { director: drawn(sketches.director), team: drawn(sketches.team) }
-  abroad = Both {
-    director: in_iceland(home.director, is_abroad.director),
-    team: in_iceland(home.team, is_abroad.team),
-  }
-
-  (found, expected) = (comparison_of(abroad, within, "UTC"), compared_in(home, within))
-  expect found.agreed == expected.agreed
-  expect Set.of(found.disputes) == Set.of(expected.disputes)
-}
-
-fn yeses_needed(calendars: Calendars, home: Str) -> List<(Day, Bool)> {
-  comparison_of(calendars, half_year, home).disputes.map(it => (it.day(), it.needs_yes.team))
-}
-
-test "a move from far away needs a yes if its series is canceled in another zone" {
-  canceled = Series { ..weekly("09-06"), is_canceled: true, zone: "America/New_York" }
-  team = moving(weekly("10-04"), "10-04", "03-03")
-  expect yeses_needed(Both { director: [canceled], team: [team] }, "UTC") == [(day("03-03"), true)]
-}
-
-test "a move to a far date of a series that's canceled in another zone needs a yes" {
-  canceled = Series { ..weekly("09-06"), is_canceled: true, zone: "America/New_York" }
-  march = weekly("03-01", until: "03-01")
-  calendars: Calendars = Both {
-    director: [march, canceled],
-    team: [moving(march, "03-01", "10-04")],
-  }
-
-  expect yeses_needed(calendars, "UTC") == [(day("03-01"), true)]
-}
-
-test "a moved meeting that's also written as a single event needs a yes, in either order" {
-  moved = moving(weekly("10-04"), "10-04", "03-03")
-  single = Series { ..weekly("03-03"), repeat: :once }
-  team = each([moved, single], [single, moved]).list()
-  expect yeses_needed(Both { director: [skipping(weekly("10-04"), "10-04")], team }, "UTC")
-    == [(day("03-03"), true)]
-}
-
-// These zones never change their clocks.
-table Steady   | zone: Str            | minutes_ahead: Int {
-  baker_island | "Etc/GMT+12"         | -720
-  honolulu     | "Pacific/Honolulu"   | -600
-  kathmandu    | "Asia/Kathmandu"     | 345
-  kiritimati   | "Pacific/Kiritimati" | 840
-}
-
-test "each meeting from another zone is compared once, at its time at home" (
-  sketch: Sketch,
-  start: series.MinuteOfDay,
-  is_all_day: Bool,
-  from: Steady,
-  home: Steady,
-) {
-  slot = if is_all_day { Slot { start: 0, minutes: 1440 } } else { Slot { start, minutes: 30 } }
-  written = Series { ..sketch.series(), slot }
-  converted = written.meetings(half_year).map(meeting => {
-    if meeting.slot.minutes == 1440 { return meeting }
-    minute = meeting.day * 1440 + meeting.slot.start - from.minutes_ahead + home.minutes_ahead
-    Meeting { ..meeting, day: minute / 1440, slot: Slot { ..meeting.slot, start: minute % 1440 } }
-  })
-
-  february = period("02-01", "02-28")
-  calendars: Calendars = Both { director: [], team: [Series { ..written, zone: from.zone }] }
-  found = comparison_of(calendars, february, home.zone).disputes.filter_map(it => it.meeting(:team))
-  expect found.sorted() == Set.of(converted.filter(it => february.has(it.day))).keys().sorted()
-}
-
-test "a title's spelling doesn't depend on the period" {
-  autumn = Series { ..weekly("10-04"), title: "SYNC", zone: "Asia/Tokyo" }
-  calendars: Calendars = Both { director: [autumn], team: [weekly("01-04")] }
-  within = period("01-01", each("01-31", "12-31"))
-  expect comparison_of(calendars, within, "UTC").disputes[0].title == "SYNC"
 }
 
 // What a calendar does with its Sync of 12 April.
@@ -211,7 +100,8 @@ test "an edit to one title keeps every choice for another, in the period or out 
   }
 
   before = copy workspace.choices
-  workspace.set_calendar(:director, calendars.director + named("Chat", "Annex"), "UTC")
+  chat = Series { ..weekly("01-04"), title: "Chat", slot: Slot { ..hour(9), place: "Annex" } }
+  workspace.set_calendar(:director, calendars.director + [chat], "UTC")
   expect workspace.choices == before
 }
 
@@ -275,16 +165,6 @@ test "only a canceled repeat that's endless keeps a calendar from following" {
   var workspace = Workspace(Both { director: [canceled], team: [weekly("01-04")] }, half_year)
   expect workspace.follow("Sync", :director) == is_allowed
   expect workspace.followers.is_empty() != is_allowed and workspace.follow("Sync", :team)
-}
-
-test "a title differs later just if it does so within a year of the period's end" {
-  (date, expected) = each(("06-28", 0), ("07-05", 1), ("2028-06-26", 1), ("2028-07-03", 0))
-  calendars: Calendars = Both {
-    director: [weekly("01-04")],
-    team: [skipping(weekly("01-04"), date)],
-  }
-
-  expect differing_later(["Sync"], calendars, half_year, "UTC").size == expected
 }
 
 type Way = one_date | following | the_rest | with_a_yes | reopening

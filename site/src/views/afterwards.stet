@@ -1,9 +1,9 @@
 // The choice of what happens after the period, for each series that goes on differing.
 import ../desk
 import ../formats/words
+import ../rules/following { differing_later }
 import ../rules/sides { Side }
 import ../rules/spelling
-import ../rules/workspace { differing_later }
 
 pub view Afterwards() {
   live differing = desk.subjects.filter(it => not it.disputes.is_empty()).map(it => it.title)
