@@ -9,7 +9,7 @@ import ./rules/days { ComparedPeriod, Day }
 import ./rules/differences
 import ./rules/dispute { Dispute }
 import ./rules/notices { Entry }
-import ./rules/series { Series }
+import ./rules/series { Calendars, Series }
 import ./rules/sides { Side }
 import ./rules/stepping
 import ./rules/workspace { Workspace }
@@ -36,8 +36,11 @@ pub live subjects = differences.subjects(@comparison)
 pub live open_count = @choices.count_open(@comparison.disputes)
 
 pub live is_unreadable = @saved.is_unreadable
-pub live is_blank = @calendars.director.is_empty() and @calendars.team.is_empty()
-pub live is_example = @calendars == example.workspace().calendars
+pub live is_blank = are_blank(@calendars)
+pub live is_example = are_the_example(@calendars)
+
+fn are_blank(both: Calendars) -> Bool { both.director.is_empty() and both.team.is_empty() }
+fn are_the_example(both: Calendars) -> Bool { both == example.workspace().calendars }
 
 pub table Step | label: Str {
   calendars    | "Calendars"
@@ -67,8 +70,10 @@ pub fn select(selected: Selection) { @picked = selected }
 // Selecting keeps the panel where it is, so that a second click can't settle something else.
 pub fn settle(selected: Selection, choice: Choice?) {
   select(selected)
-  compared = copy @comparison
-  change(it => it.choices.settle(compared, selected, choice))
+
+  // She chose among the dates that this tab showed, whatever another has saved since.
+  shown = copy @comparison
+  change(it => it.choices.settle(shown, selected, choice))
 }
 
 pub fn revive(selected: Selection, choice: Choice) {
@@ -78,40 +83,31 @@ pub fn revive(selected: Selection, choice: Choice) {
 
 // Returns false, and settles nothing, if another tab has changed which dates are due.
 pub fn settle_rest(side: Side, from: Day, announced: [Dispute]) -> Bool {
-  @saved.read_again()
-  compared = copy @comparison
-  var is_done = false
-  change(it => is_done = it.choices.settle_rest(compared, side, from, announced))
-  is_done
+  change(it => it.choices.settle_rest(@comparison, side, from, announced))
 }
 
 // Returns how many settled dates that reopens.
 pub fn set_period(chosen: ComparedPeriod) -> Int {
-  @saved.read_again()
-  before = copy @comparison
-  change(it => it.set_period(chosen))
+  before = change(it => {
+    compared = copy @comparison
+    it.set_period(chosen)
+    compared
+  })
+
   @choices.count_reopened(before, @comparison, chosen)
 }
 
 // Returns false if that's refused.
-pub fn follow(title: Str, follower: Side?) -> Bool {
-  var is_allowed = true
-  change(it => is_allowed = it.follow(title, follower))
-  is_allowed
-}
+pub fn follow(title: Str, follower: Side?) -> Bool { change(it => it.follow(title, follower)) }
 
-pub fn apply_corrections() {
-  @saved.read_again()
-  home = copy @home_zone
-  change(it => it.apply_corrections(home))
-}
+pub fn apply_corrections() { change(it => it.apply_corrections(@home_zone)) }
 
 fn change_calendar(side: Side, make_change: fn(edit List<Series>)) {
-  @saved.read_again()
-  home = copy @home_zone
-  var calendar = copy @calendars.of(side)
-  make_change(edit calendar)
-  change(it => it.set_calendar(side, calendar, home))
+  change(it => {
+    var calendar = copy it.calendars.of(side)
+    make_change(edit calendar)
+    it.set_calendar(side, calendar, @home_zone)
+  })
 }
 
 pub fn set_calendar(side: Side, calendar: List<Series>) {
@@ -137,31 +133,35 @@ pub fn remove_event(side: Side, series: Series) {
 }
 
 pub fn load_example() {
-  @saved.read_again()
-  if @is_blank { change(it => it = example.workspace()) }
+  if are_blank(newest().calendars) { change(it => it = example.workspace()) }
 }
 
 pub fn start_afresh() {
   today = locale.local_date(Clock.now()).map(date => days.from_date(date)) else none
   blank = Workspace.blank(today else @period.first)
-  @saved.read_again()
-  if @is_example { change(it => it = blank) }
+  if are_the_example(newest().calendars) { change(it => it = blank) }
   show(:calendars)
 }
 
 pub live can_undo = @history.can_undo()
 pub live can_redo = @history.can_redo()
 
-// A tab that was frozen may not have heard what another has saved.
+// A tab that was frozen may not have heard what another has saved, and a change that started from
+// what it shows would erase that. This brings the live values up to date too.
 fn newest() -> Workspace {
   @saved.read_again()
   @saved.value
 }
 
-fn change(make_change: fn(edit Workspace)) {
-  var current = newest()
-  @history.change(edit current, it => make_change(edit it))
-  @saved.set(current)
+// Makes one step for Undo, saves it, and returns what `make_change` does. While that runs, the live
+// values are those of the workspace as it was given.
+fn change<T>(make_change: fn(edit Workspace) -> T) -> T {
+  before = newest()
+  var after = copy before
+  outcome = make_change(edit after)
+  if after != before { @history.record(before) }
+  @saved.set(after)
+  outcome
 }
 
 pub fn undo() {
