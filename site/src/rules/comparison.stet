@@ -2,6 +2,7 @@
 // by one clock already, which `compare` sees to.
 import ./days { Day, Period }
 import ./dispute { Dispute, Version, cancels, hold_the_same, is_canceled_in, says }
+import ./duplicates
 import ./pairing { Proposal }
 import ./series { Calendars, Meeting, Series, Slot, expand, produces }
 import ./sides { Both, Side }
@@ -118,7 +119,8 @@ fn unmatched_versions(
   claim every version in result { says(calendar, version) }
   claim holds_each_once(result)
 
-  held_versions(planned_days(calendar, other, window), others) + cancellations(calendar, window)
+  held_versions(meetings_with_dates(calendar, other, window), others)
+    + cancellations(calendar, window)
 }
 
 spec fn holds_each_once(versions: [Version]) -> Bool {
@@ -139,9 +141,8 @@ fn held_versions(planned: Map<Meeting, Day>, others: Set<Meeting>) -> List<Versi
   meetings.map(meeting => Version.held(meeting, planned[meeting]))
 }
 
-// A meeting that's written twice has just one entry, with the furthest date that it was moved from.
-// One that the other calendar cancels comes first.
-fn planned_days(calendar: [Series], other: [Series], window: Period) -> Map<Meeting, Day> {
+// A meeting that's written twice has just one entry.
+fn meetings_with_dates(calendar: [Series], other: [Series], window: Period) -> Map<Meeting, Day> {
   claim every meeting: Meeting {
     if window.has(meeting.day) { result.has(meeting) == produces(calendar, meeting) }
   }
@@ -155,11 +156,7 @@ fn planned_days(calendar: [Series], other: [Series], window: Period) -> Map<Meet
     }
   }
 
-  canceled = Set.of(
-    occurrences.filter(it => it.days_moved() != 0 and cancels(other, it.meeting.title, it.planned))
-  )
-  ranked = occurrences.sorted_by(it => (canceled.has(it), it.days_moved().abs(), it.days_moved()))
-  Map.of(ranked, found => (found.meeting, found.planned))
+  duplicates.planned_days(occurrences, it => cancels(other, it.meeting.title, it.planned))
 }
 
 // A day is listed once for each meeting that's canceled on it.

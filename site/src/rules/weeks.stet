@@ -2,8 +2,9 @@
 // round together every so many weeks. So the period has no say in which dates stand for each other.
 import ./days { Day, Period }
 import ./dispute { Version }
+import ./duplicates
 import ./pairing { reach }
-import ./series { Calendars, Meeting, Series }
+import ./series { Calendars, Meeting, Occurrence, Series }
 import ./sides { Both, Side }
 import ./zones
 
@@ -94,15 +95,11 @@ pub fn counterparts(repeats: Both<Series>, window: Period, home: Str) -> Counter
 
 fn planned_day(version: Version) -> Day { version.planned() else panic("it's of a planned date") }
 
-// Returns the date that each meeting counts as planned for. If several were moved to one meeting,
-// that's the one that `compare` shows.
+// Returns the date that each meeting counts as planned for.
 fn held_for(own: [Version], others: [Version]) -> Map<Meeting, Day> {
   canceled = Set.of(others.filter(it => it is :canceled(_, _)).map(it => planned_day(it)))
-  held = own.filter_map(it => (try it.meeting(), planned_day(it)))
-  Map.of_pairs(held.sorted_by(((meeting, planned)) => {
-    moved = meeting.day - planned
-    (moved != 0 and canceled.has(planned), moved.abs(), moved)
-  }))
+  held = own.filter_map(it => Occurrence { meeting: try it.meeting(), planned: planned_day(it) })
+  duplicates.planned_days(held, it => canceled.has(it.planned))
 }
 
 // Which dates stand for each other, from each side.
