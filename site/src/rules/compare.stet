@@ -3,10 +3,10 @@ import ./comparison { Comparison }
 import ./days { Period }
 import ./grounds { is_true, may_be_moved }
 import ./home_time { cancels_at_home, holds_at_home }
+import ./pairing/weeks { LongRunning }
 import ./series { Calendars, Meeting }
 import ./sides { Side }
 import ./spelling
-import ./weeks { LongRunning }
 
 // This is what the page shows for the calendars as they were entered.
 pub fn comparison_of(calendars: Calendars, period: Period, home: Str) -> Comparison {

@@ -4,9 +4,10 @@ import ./days { Day, Period }
 import ./dispute { Dispute, Version, cancels, hold_the_same, is_canceled_in, says }
 import ./duplicates
 import ./pairing { Proposal }
+import ./pairing/weeks { LongRunning }
+import ./pairing/window { window_for }
 import ./series { Calendars, Meeting, Series, Slot, expand, produces }
 import ./sides { Both, Side }
-import ./weeks { LongRunning }
 
 pub type Comparison {
   pub readonly agreed: List<Meeting>,
@@ -63,7 +64,7 @@ pub fn Comparison.of(
     found.is_titled_by_first_version() and every side: Side { is_true_of(side, found, calendars) }
   }
 
-  window = pairing.window(calendars, period)
+  window = window_for(calendars, period)
   director = Set.of(expand(calendars.director, window))
   team = Set.of(expand(calendars.team, window))
   agreed = director.keys().filter(meeting => period.has(meeting.day) and team.has(meeting))

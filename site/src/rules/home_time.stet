@@ -2,8 +2,8 @@
 // it is converted as comparing a period could look at.
 import ./days { Day, Period }
 import ./dispute { Version, is_canceled_in, says }
-import ./months
-import ./pairing
+import ./pairing/months
+import ./pairing/window { window_for }
 import ./series { Calendars, Meeting, Series, produces }
 import ./sides { Both, Side }
 import ./zones { max_days_apart, version_at_home }
@@ -57,7 +57,7 @@ pub fn converted(calendars: Calendars, period: Period, home: Str) -> Calendars {
     }
   }
 
-  paired = pairing.window(calendars, period.widened(max_days_apart)).widened(max_days_apart)
+  paired = window_for(calendars, period.widened(max_days_apart)).widened(max_days_apart)
   moves = ends_of_moves(calendars.director, paired) + ends_of_moves(calendars.team, paired)
 
   // A move's date may shift one way, and the date that cancels it the other.

@@ -3,33 +3,12 @@
 // every meeting whatever the answer, but a wrong one asks for a yes on the wrong date.
 import ./days { Day, Period }
 import ./dispute { Version }
-import ./months
-import ./moves
-import ./series { Meeting, Series }
+import ./pairing/months
+import ./pairing/moves
+import ./pairing/weeks { LongRunning }
+import ./pairing/window { reach }
+import ./series { Calendars, Meeting, Series }
 import ./sides { Both, Side }
-import ./weeks { LongRunning }
-
-// A guess pairs no meetings that were planned more than this many days apart.
-pub const reach = 14
-
-// Returns the whole months in which a partner may be found. A meeting may have been shifted out of
-// the period, or moved into it from any date. A single event's skip, and that skip's partner, may
-// each be a guess's reach further out.
-pub fn window(calendars: Both<List<Series>>, period: Period) -> Period {
-  claim result.first <= period.first and period.last <= result.last
-
-  var moved_from = List<Day>()
-  for side in Side.all {
-    for series in calendars.of(side) {
-      for planned, exception in series.exceptions {
-        if exception is :move(day, _) and period.has(day) { moved_from.push(planned) }
-      }
-    }
-  }
-
-  near = period.with_days(moved_from).widened(2 * reach)
-  near.with_month_of(near.first).with_month_of(near.last)
-}
 
 fn monthly_repeats(calendar: [Series]) -> List<Series> {
   calendar.filter(it => it.repeat is :monthly(_, _))
@@ -46,7 +25,7 @@ pub data Proposal {
 }
 
 pub fn propose(
-  calendars: Both<List<Series>>,
+  calendars: Calendars,
   unmatched: Both<List<Version>>,
   within: Period,
   period: Period,

@@ -1,8 +1,8 @@
 // A move can be written as a skip and a single event. This finds which of those belong together.
-import ./days { Day, Period, month_number }
-import ./dispute { Version }
-import ./pairing { reach }
-import ./series { Meeting, Series }
+import ../days { Day, Period, month_number }
+import ../dispute { Version }
+import ../series { Meeting, Series }
+import ./window { reach }
 
 // Takes one title's events, and returns the single ones. Three or more that are alike, and a week
 // or two apart, are left out as a repeat that's listed date by date, unless they may be another's

@@ -1,9 +1,9 @@
-import ../formats/summary
-import ../helpers { DayOfEveryMonth, Workday, compared, day, half_year, hour, skipping, weekly }
-import ./differences
-import ./repeat { MonthDay, Repeat }
-import ./series { single_event }
-import ./sides { Both, Side }
+import ../../formats/summary
+import ../../helpers { DayOfEveryMonth, Workday, compared, day, half_year, hour, skipping, weekly }
+import ../differences
+import ../repeat { MonthDay, Repeat }
+import ../series { single_event }
+import ../sides { Both, Side }
 
 // One of a series' dates, and the meeting that it's moved to.
 data Move { from: Day, to: Meeting }

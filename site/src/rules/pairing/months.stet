@@ -1,8 +1,8 @@
 // Between monthly repeats of one title, the dates that are planned for the same month stand for
 // each other, unless one calendar's are always a few days from the other's.
-import ./days { Day, Period, month_number }
-import ./series { Series }
-import ./sides { Both, Side }
+import ../days { Day, Period, month_number }
+import ../series { Series }
+import ../sides { Both, Side }
 
 const max_shift = 6
 

@@ -1,12 +1,12 @@
 // Two weekly repeats that both run well past the period are paired by their patterns, which come
 // round together every so many weeks. So the period has no say in which dates stand for each other.
-import ./days { Day, Period }
-import ./dispute { Version }
-import ./duplicates
-import ./pairing { reach }
-import ./series { Calendars, Meeting, Occurrence, Series }
-import ./sides { Both, Side }
-import ./zones
+import ../days { Day, Period }
+import ../dispute { Version }
+import ../duplicates
+import ../series { Calendars, Meeting, Occurrence, Series }
+import ../sides { Both, Side }
+import ../zones
+import ./window { reach }
 
 // The two repeats of each title that has just one in each calendar, if they're weekly and have no
 // end near the period. They're as written, since converting one from another zone loses its
