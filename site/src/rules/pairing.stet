@@ -5,6 +5,7 @@ import ./days { Day, Period }
 import ./dispute { Version }
 import ./pairing/months
 import ./pairing/moves
+import ./pairing/pool { Pool, by_planned_day, shifted_day }
 import ./pairing/weeks { LongRunning }
 import ./pairing/window { reach }
 import ./series { Calendars, Meeting, Series }
@@ -47,17 +48,18 @@ pub fn propose(
       none
     }
 
-    var pairing = Pairing { director, team, events, singles, weekly, listed: meetings_of(listed) }
+    var pool = Pool { free: Both { director, team }, events, singles }
+    by_month = meetings_of(listed)
     var origins = Both {
       director: moves.origins(director, singles, monthly.director),
       team: moves.origins(team, singles, monthly.team),
     }
 
-    pairing.pair_both_moved(edit origins, edit proposal)
-    pairing.pair_as_if_moved(origins, counterparts, period)
-    pairing.pair_all(counterparts, period)
-    pairing.pair_canceled_months(monthly)
-    for (left, right) in pairing.pairs { proposal.partners.get_or_insert(left, []).push(right) }
+    pair_both_moved(edit pool, edit origins, edit proposal)
+    pair_as_if_moved(edit pool, origins, counterparts, by_month, weekly, period)
+    pair_all(edit pool, counterparts, by_month, weekly, period)
+    pair_canceled_months(edit pool, monthly)
+    for (left, right) in pool.pairs { proposal.partners.get_or_insert(left, []).push(right) }
   }
 
   proposal
@@ -67,28 +69,10 @@ fn meetings_of(singles: Both<List<Series>>) -> Set<Meeting> {
   Set.of((singles.director + singles.team).filter_map(it => it.meeting_for(it.first)))
 }
 
-// `director` and `team` hold the versions of one title that have no partner yet.
-type Pairing {
-  director: List<Version>,
-  team: List<Version>,
-  events: read Both<List<Series>>,
-  // This is set if each calendar has one long-running weekly repeat.
-  weekly: read weeks.Counterparts?,
-  // The meetings that are written as single events.
-  singles: read Set<Meeting>,
-  // Those of them that have a month to themselves.
-  listed: Set<Meeting>,
-  // Those of them that are being tried as a repeat's moved meetings.
-  moved: Set<Meeting> = Set(),
-  // The cancellations in weeks and months that both calendars take off.
-  time_off: Set<Version> = Set(),
-  pairs: List<(Version, Version)> = [],
-}
-
 // Pairs the single events that are moves from the same date, and takes them out of `origins`. Their
 // skips are then no cancellations.
-fn Pairing.pair_both_moved(
-  edit self,
+fn pair_both_moved(
+  edit pool: Pool,
   edit origins: Both<Map<Meeting, Day>>,
   edit proposal: Proposal,
 ) {
@@ -96,11 +80,16 @@ fn Pairing.pair_both_moved(
   shared = by_day.director.keys().filter(day => by_day.team.has(day))
   for day in shared {
     events = by_day.map(own => own[day])
-    @pairs.push((@take_move(:director, events.director, day), @take_move(:team, events.team, day)))
+    pool.pairs.push(
+      (
+        take_move(edit pool, :director, events.director, day),
+        take_move(edit pool, :team, events.team, day),
+      )
+    )
   }
 
   for side in Side.all {
-    others = if side == :director { @team } else { @director }
+    others = pool.free.of(side.other())
     for day in shared {
       event = by_day.of(side)[day]
       origins.of(side).swap_remove(event)
@@ -113,92 +102,100 @@ fn Pairing.pair_both_moved(
 }
 
 // Takes out a single event and its skip, and returns the event's version.
-fn Pairing.take_move(edit self, side: Side, event: Meeting, from: Day) -> Version {
-  edit own = if side == :director { @director } else { @team }
+fn take_move(edit pool: Pool, side: Side, event: Meeting, from: Day) -> Version {
+  edit own = pool.free.of(side)
   own.remove(own.find(:canceled(event.title, from)) else panic("an origin is canceled"))
   own.remove(own.find_where(it => it.meeting() == event) else panic("a moved event is held"))
 }
 
 // A move may be written as a skip and a single event. So this tries the pairing with those written
 // as moves, and keeps the partners that the other cancellations get there.
-fn Pairing.pair_as_if_moved(
-  edit self,
+fn pair_as_if_moved(
+  edit pool: Pool,
   origins: Both<Map<Meeting, Day>>,
   counterparts: Map<Day, Day>,
+  listed: Set<Meeting>,
+  weekly: weeks.Counterparts?,
   period: Period,
 ) {
   if origins.director.is_empty() and origins.team.is_empty() { return }
-  var trial = Pairing {
-    director: moves.rewritten(@director, origins.director),
-    team: moves.rewritten(@team, origins.team),
-    events: @events,
-    weekly: @weekly,
-    singles: @singles,
-    listed: @listed,
+  var trial = Pool {
+    free: Both {
+      director: moves.rewritten(pool.free.director, origins.director),
+      team: moves.rewritten(pool.free.team, origins.team),
+    },
+    events: pool.events,
+    singles: pool.singles,
     moved: Set.of(origins.director.keys() + origins.team.keys()),
   }
 
-  trial.pair_all(counterparts, period)
+  pair_all(edit trial, counterparts, listed, weekly, period)
   for (left, right) in trial.pairs {
     if left is :held(_, _) and right is :held(_, _) { continue }
-    director = @withdraw(:director, left, origins.director)
-    team = @withdraw(:team, right, origins.team)
-    @pairs.push((director, team))
+    director = withdraw(edit pool, :director, left, origins.director)
+    team = withdraw(edit pool, :team, right, origins.team)
+    pool.pairs.push((director, team))
   }
 }
 
 // Takes out a version of the trial's, and returns it as it's really written. If that's as a single
 // event, its skip is left in a week or a month that both calendars cancel.
-fn Pairing.withdraw(edit self, side: Side, tried: Version, origins: Map<Meeting, Day>) -> Version {
+fn withdraw(edit pool: Pool, side: Side, tried: Version, origins: Map<Meeting, Day>) -> Version {
   meeting = tried.meeting()
   if meeting is some(held) and origins.get(held) is some(day) {
-    @time_off.add(:canceled(held.title, day))
+    pool.time_off.add(:canceled(held.title, day))
   }
 
-  edit own = if side == :director { @director } else { @team }
+  edit own = pool.free.of(side)
   index = own.find_where(it => it == tried or (it is :held(written, _) and meeting == written))
   own.remove(index else panic("the trial has the same meetings"))
 }
 
 // The surest clues come first.
-fn Pairing.pair_all(edit self, counterparts: Map<Day, Day>, period: Period) {
-  held = (@director + @team).filter(version => version.is_held_in(period))
+fn pair_all(
+  edit pool: Pool,
+  counterparts: Map<Day, Day>,
+  listed: Set<Meeting>,
+  weekly: weeks.Counterparts?,
+  period: Period,
+) {
+  held = pool.all_free().filter(version => version.is_held_in(period))
   near = period.with_days(held.filter_map(version => version.planned())).widened(reach)
-  if @weekly is some(weekly) {
-    @director.retain(version => not weekly.spare.has(version))
-    @team.retain(version => not weekly.spare.has(version))
+  if weekly is some(rule) {
+    pool.free.director.retain(version => not rule.spare.has(version))
+    pool.free.team.retain(version => not rule.spare.has(version))
   } else {
-    @director.retain(version => is_in_play(version, near, counterparts.keys()))
-    @team.retain(version => is_in_play(version, near, counterparts.values()))
+    pool.free.director.retain(version => is_in_play(version, near, counterparts.keys()))
+    pool.free.team.retain(version => is_in_play(version, near, counterparts.values()))
   }
 
-  @pair_alike(version => (try version.planned(), (try version.meeting()).slot.start))
-  @pair_busy_days(0)
-  @pair_alike(version => if version is :held(_, planned) { some(planned) } else { none })
-  @pair_months(counterparts)
-  @pair_singles_by_day()
-  @pair_shifted(0)
-  @find_weeks_off()
-  if @weekly is some(weekly) {
-    @pair_weekly(weekly.team_day)
-    @pair_extra_events()
+  pool.pair_alike(version => (try version.planned(), (try version.meeting()).slot.start))
+  pair_busy_days(edit pool, 0)
+  pool.pair_alike(version => if version is :held(_, planned) { some(planned) } else { none })
+  pair_months(edit pool, counterparts, listed)
+  pair_singles_by_day(edit pool)
+  pair_shifted(edit pool, 0)
+  find_weeks_off(edit pool)
+  if weekly is some(rule) {
+    pair_weekly(edit pool, rule.team_day)
+    pair_extra_events(edit pool)
   } else {
-    while @best_shift(period, near) is some(shift) { @pair_shifted(shift) }
+    while best_shift(pool, period, near) is some(shift) { pair_shifted(edit pool, shift) }
   }
 
   // This comes last, since a meeting may have been moved onto the day of another week's.
-  @pair_alike(version => version.meeting()?.day)
+  pool.pair_alike(version => version.meeting()?.day)
 }
 
 // A single event doesn't say what date it was planned for, so its day is the best clue to it.
-fn Pairing.pair_singles_by_day(edit self) {
-  dates = Set.of((@director + @team).filter(it => @is_single(it)).map(it => it.meeting()?.day))
-  @pair_alike(it => if dates.has(it.meeting()?.day) { it.meeting()?.day } else { none })
+fn pair_singles_by_day(edit pool: Pool) {
+  dates = Set.of(pool.all_free().filter(it => pool.is_single(it)).map(it => it.meeting()?.day))
+  pool.pair_alike(it => if dates.has(it.meeting()?.day) { it.meeting()?.day } else { none })
 }
 
-fn Pairing.pair_weekly(edit self, team_day: Map<Day, Day>) {
-  singles = Set.of((@director + @team).filter(it => @is_single(it)))
-  @pair_by(
+fn pair_weekly(edit pool: Pool, team_day: Map<Day, Day>) {
+  singles = pool.free_singles()
+  pool.pair_by(
     it => if singles.has(it) { none } else { team_day.get(try it.planned()) },
     it => if singles.has(it) { none } else { it.planned() },
   )
@@ -206,27 +203,26 @@ fn Pairing.pair_weekly(edit self, team_day: Map<Day, Day>) {
 
 // An event that's written beside a long-running repeat goes by the nearest date that's left, since
 // a shift's votes would depend on the period.
-fn Pairing.pair_extra_events(edit self) {
-  events = (@events.director + @events.team).filter(it => it.repeat is :once)
+fn pair_extra_events(edit pool: Pool) {
+  events = (pool.events.director + pool.events.team).filter(it => it.repeat is :once)
   extras = Set.of(events.map(it => Version.of(it, it.first)))
   if extras.is_empty() { return }
-  team_by_day = @team.group_by(version => planned_plus(version, 0))
+  team_by_day = by_planned_day(pool.free.team)
   var candidates = List<(Version, Version, Int)>()
-  for left in @director {
+  for left in pool.free.director {
     for shift in -reach..=reach {
-      for right in team_by_day.get(planned_plus(left, shift)) else continue {
-        if (extras.has(left) or extras.has(right)) and @may_pair(left, right) {
+      for right in team_by_day.get(shifted_day(left, shift)) else continue {
+        if (extras.has(left) or extras.has(right)) and pool.may_pair(left, right) {
           candidates.push((left, right, shift))
         }
       }
     }
   }
 
-  candidates.sort_by(((left, right, shift)) => (not @keeps_week(left, right), shift.abs(), -shift))
-  for (left, right, _) in candidates {
-    (some(from), some(to)) = (@director.find(left), @team.find(right)) else continue
-    @pairs.push((@director.remove(from), @team.remove(to)))
-  }
+  candidates.sort_by(
+    ((left, right, shift)) => (not pool.keeps_week(left, right), shift.abs(), -shift)
+  )
+  for (left, right, _) in candidates { pool.pair(left, right) }
 }
 
 // Only the monthly rule looks further than a guess reaches.
@@ -235,29 +231,31 @@ fn is_in_play(version: Version, near: Period, monthly_days: [Day]) -> Bool {
   near.has(planned) or version.is_held_in(near) or monthly_days.has(planned)
 }
 
-fn Pairing.pair_months(edit self, counterparts: Map<Day, Day>) {
+fn pair_months(edit pool: Pool, counterparts: Map<Day, Day>, listed: Set<Meeting>) {
   for director_day, team_day in counterparts {
-    left = @director.find_where(it => @is_monthly_on(it, director_day)) else continue
-    right = @team.find_where(it => @is_monthly_on(it, team_day)) else continue
-    if @may_pair(@director[left], @team[right]) {
-      @pairs.push((@director.remove(left), @team.remove(right)))
+    left = pool.free.director.first_where(it => is_monthly_on(pool, listed, it, director_day))
+      else continue
+    right =
+      pool.free.team.first_where(it => is_monthly_on(pool, listed, it, team_day)) else continue
+    if pool.may_pair(left, right) {
+      pool.pair(left, right)
     } else {
-      @time_off.extend([@director[left], @team[right]])
+      pool.time_off.extend([left, right])
     }
   }
 }
 
-fn Pairing.is_monthly_on(self, version: Version, day: Day) -> Bool {
+fn is_monthly_on(pool: Pool, listed: Set<Meeting>, version: Version, day: Day) -> Bool {
   if version.planned() != day { return false }
-  not @is_single(version) or (version is :held(meeting, _) and @listed.has(meeting))
+  not pool.is_single(version) or (version is :held(meeting, _) and listed.has(meeting))
 }
 
 // A single event that's still alone may be the meeting of a month that the other calendar canceled,
 // even if its own calendar has no skip to say so.
-fn Pairing.pair_canceled_months(edit self, monthly: Both<List<Series>>) {
-  alone = Set.of((@director + @team).filter(it => @is_single(it)))
-  @pair_by(it => month_canceled(it, monthly.director), it => month_held(it, alone))
-  @pair_by(it => month_held(it, alone), it => month_canceled(it, monthly.team))
+fn pair_canceled_months(edit pool: Pool, monthly: Both<List<Series>>) {
+  alone = pool.free_singles()
+  pool.pair_by(it => month_canceled(it, monthly.director), it => month_held(it, alone))
+  pool.pair_by(it => month_held(it, alone), it => month_canceled(it, monthly.team))
 }
 
 fn month_canceled(version: Version, monthly: [Series]) -> Int? {
@@ -270,16 +268,14 @@ fn month_held(version: Version, among: Set<Version>) -> Int? {
 }
 
 // A week is off if each calendar cancels a date in it, and no repeat has a meeting left there.
-fn Pairing.find_weeks_off(edit self) {
-  versions = @director + @team
-  canceled = Both { director: @director, team: @team }.map(
-    own => weeks_with(own, it => it is :canceled(_, _))
-  )
-  busy = weeks_with(versions, it => it is :held(_, _) and not @is_single(it))
+fn find_weeks_off(edit pool: Pool) {
+  versions = pool.all_free()
+  canceled = pool.free.map(own => weeks_with(own, it => it is :canceled(_, _)))
+  busy = weeks_with(versions, it => it is :held(_, _) and not pool.is_single(it))
   for version in versions.filter(it => it is :canceled(_, _)) {
     own = weeks_of(version)
     is_shared = Side.all.all(side => own.any(week => canceled.of(side).has(week)))
-    if is_shared and not own.any(week => busy.has(week)) { @time_off.add(version) }
+    if is_shared and not own.any(week => busy.has(week)) { pool.time_off.add(version) }
   }
 }
 
@@ -289,32 +285,22 @@ fn weeks_with(versions: [Version], is_wanted: fn(Version) -> Bool) -> Set<Int> {
 
 fn weeks_of(version: Version) -> List<Int> { days.weeks_of(version.planned() else return []) }
 
-fn Pairing.is_single(self, version: Version) -> Bool {
-  version is :held(meeting, _) and @singles.has(meeting) and not @moved.has(meeting)
-}
-
-fn Pairing.pair_alike<K: Key + Copy + Owned>(edit self, clue: readonly fn(Version) -> K?) {
-  @pair_by(version => clue(version), version => clue(version))
-}
-
-fn Pairing.pair_shifted(edit self, shift: Int) {
-  @pair_busy_days(shift)
-  @pair_by(version => planned_plus(version, shift), version => planned_plus(version, 0))
+fn pair_shifted(edit pool: Pool, shift: Int) {
+  pair_busy_days(edit pool, shift)
+  pool.pair_by(version => shifted_day(version, shift), version => version.planned())
 }
 
 // If repeats plan several meetings on two days, as many on each, they're paired in order.
-fn Pairing.pair_busy_days(edit self, shift: Int) {
-  repeating =
-    Both { director: @director, team: @team }.map(own => own.filter(it => not @is_single(it)))
-  team_by_day = repeating.team.group_by(version => planned_plus(version, 0))
-  for day, director in repeating.director.group_by(version => planned_plus(version, shift)) {
+fn pair_busy_days(edit pool: Pool, shift: Int) {
+  repeating = pool.free.map(own => own.filter(it => not pool.is_single(it)))
+  team_by_day = by_planned_day(repeating.team)
+  for day, director in repeating.director.group_by(version => shifted_day(version, shift)) {
     team = team_by_day.get(day) else continue
     if director.size == 1 or director.size != team.size { continue }
-    partners = by_hour(team, @events.team)
-    for index, left in by_hour(director, @events.director) {
+    partners = by_hour(team, pool.events.team)
+    for index, left in by_hour(director, pool.events.director) {
       right = partners.get(index) else break
-      (some(from), some(to)) = (@director.find(left), @team.find(right)) else continue
-      if @may_pair(left, right) { @pairs.push((@director.remove(from), @team.remove(to))) }
+      if pool.may_pair(left, right) { pool.pair(left, right) }
     }
   }
 }
@@ -326,39 +312,6 @@ fn by_hour(versions: [Version], events: [Series]) -> List<Version> {
   plans.keys().sorted_by(plan => plan.0).map(plan => plan.1).filter(it => versions.has(it))
 }
 
-fn planned_plus(version: Version, shift: Int) -> Int? { (try version.planned()) + shift }
-
-fn Pairing.pair_by<K: Key + Copy + Owned>(
-  edit self,
-  director_clue: fn(Version) -> K?,
-  team_clue: fn(Version) -> K?,
-) {
-  var waiting = @team.group_by(version => team_clue(version))
-  for version in @director.take() {
-    clue = director_clue(version)
-    edit candidates = waiting.get_or_insert(clue, [])
-    if clue is not none and candidates.find_where(it => @may_pair(version, it)) is some(index) {
-      @pairs.push((version, candidates.remove(index)))
-    } else {
-      @director.push(version)
-    }
-  }
-
-  @team = waiting.values().flatten()
-}
-
-// Two cancellations stay free, since one may be half of a move that's written as a skip and a
-// single event. That event would then bring back what the other calendar really canceled. Time off
-// can stand for such an event, but not for a repeat's meeting, which belongs to another week.
-fn Pairing.may_pair(self, director: Version, team: Version) -> Bool {
-  match (director, team) {
-    (:canceled(_, _), :canceled(_, _)) => false
-    (:canceled(_, _), _) => not @time_off.has(director) or @is_single(team)
-    (_, :canceled(_, _)) => not @time_off.has(team) or @is_single(director)
-    else => true
-  }
-}
-
 // `dates` is how many dates a shift explains, and `keeps_week` is whether it leaves a repeat's
 // meetings in their weeks. A shift that only lines up cancellations makes no pair.
 data Support { dates: Int = 0, keeps_week: Bool = false, makes_pair: Bool = false }
@@ -366,26 +319,26 @@ data Support { dates: Int = 0, keeps_week: Bool = false, makes_pair: Bool = fals
 // Returns the shift, in days, that explains the most dates in the period, so that a series that
 // went from Mondays to Fridays is paired as a whole, and not by nearest dates. Dates that mayn't be
 // paired count as if they were held, or a week off would favor any shift but the true one.
-fn Pairing.best_shift(self, period: Period, near: Period) -> Int? {
-  director_by_day = @director.group_by(version => planned_plus(version, 0))
-  team_by_day = @team.group_by(version => planned_plus(version, 0))
+fn best_shift(pool: Pool, period: Period, near: Period) -> Int? {
+  director_by_day = by_planned_day(pool.free.director)
+  team_by_day = by_planned_day(pool.free.team)
 
   // These are canceled on the same day in both. If they were held, they'd speak for no shift.
-  unshifted = Set.of(@director).intersection(Set.of(@team))
+  unshifted = Set.of(pool.free.director).intersection(Set.of(pool.free.team))
   var found = Map<Int, Support>()
-  for version in @director {
+  for version in pool.free.director {
     for shift in -reach..=reach {
-      candidates = team_by_day.get(planned_plus(version, shift)) else continue
-      partner = candidates.first_where(it => @may_pair(version, it)) else candidates[0]
-      makes_pair = @may_pair(version, partner)
+      candidates = team_by_day.get(shifted_day(version, shift)) else continue
+      partner = candidates.first_where(it => pool.may_pair(version, it)) else candidates[0]
+      makes_pair = pool.may_pair(version, partner)
       if not makes_pair and (unshifted.has(version) or unshifted.has(partner)) { continue }
-      votes = Int(@has_vote(version, shift, director_by_day, period))
-        + Int(@has_vote(partner, -shift, team_by_day, period))
+      votes = Int(has_vote(pool, version, shift, director_by_day, period))
+        + Int(has_vote(pool, partner, -shift, team_by_day, period))
 
       edit support = found.get_or_insert(shift, Support {})
       support.dates += votes
       support.makes_pair = support.makes_pair or makes_pair
-      support.keeps_week = support.keeps_week or @keeps_week(version, partner)
+      support.keeps_week = support.keeps_week or pool.keeps_week(version, partner)
     }
   }
 
@@ -397,13 +350,11 @@ fn Pairing.best_shift(self, period: Period, near: Period) -> Int? {
   // If one series runs longer, a shift can explain more dates just by reaching further into it.
   in_week =
     ranked.last_where(shift => (shift - best) % 7 == 0 and found[shift].keeps_week) else return best
-  if @loose_ends(best, near) < @loose_ends(in_week, near) { best } else { in_week }
+  if loose_ends(pool, best, near) < loose_ends(pool, in_week, near) { best } else { in_week }
 }
 
-fn Pairing.loose_ends(self, shift: Int, near: Period) -> Int {
-  planned = Both { director: @director, team: @team }.map(
-    own => Set.of(own.filter_map(it => planned_plus(it, 0)))
-  )
+fn loose_ends(pool: Pool, shift: Int, near: Period) -> Int {
+  planned = pool.free.map(own => Set.of(own.filter_map(it => Int(try it.planned()))))
   loose_ends_of(planned.director, planned.team, shift, near)
     + loose_ends_of(planned.team, planned.director, -shift, near)
 }
@@ -421,21 +372,16 @@ fn loose_ends_of(own: Set<Int>, others: Set<Int>, shift: Int, near: Period) -> I
   Int(due.any(day => day < first)) + Int(due.any(day => day > last))
 }
 
-fn Pairing.keeps_week(self, director: Version, team: Version) -> Bool {
-  (some(from), some(to)) = (director.planned(), team.planned()) else return false
-  days.share_a_week(from, to) and not @is_single(director) and not @is_single(team)
-}
-
 // A date that one calendar cancels has no vote for a shift past that calendar's next week, which
 // would ask for a yes on the wrong one.
-fn Pairing.has_vote(
-  self,
+fn has_vote(
+  pool: Pool,
   version: Version,
   shift: Int,
-  own_by_day: Map<Int?, List<Version>>,
+  own_by_day: Map<Day?, List<Version>>,
   period: Period,
 ) -> Bool {
   :canceled(_, day) = version else return version.is_held_in(period)
-  passes_a_week = shift.abs() > 7 and own_by_day.has(day + 7 * shift.sign())
-  period.has(day) and (not passes_a_week or @time_off.has(version))
+  passes_a_week = shift.abs() > 7 and own_by_day.has(shifted_day(version, 7 * shift.sign()))
+  period.has(day) and (not passes_a_week or pool.time_off.has(version))
 }
