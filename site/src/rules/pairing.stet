@@ -3,10 +3,13 @@
 // every meeting whatever the answer, but a wrong one asks for a yes on the wrong date.
 import ./days { Day, Period }
 import ./dispute { Version }
+import ./pairing/guess
 import ./pairing/months
 import ./pairing/moves
 import ./pairing/pool { Pool, by_planned_day, shifted_day }
+import ./pairing/shifts
 import ./pairing/weeks { LongRunning }
+import ./pairing/weeks_off
 import ./pairing/window { reach }
 import ./series { Calendars, Meeting, Series }
 import ./sides { Both, Side }
@@ -159,28 +162,26 @@ fn pair_all(
   weekly: weeks.Counterparts?,
   period: Period,
 ) {
-  held = pool.all_free().filter(version => version.is_held_in(period))
-  near = period.with_days(held.filter_map(version => version.planned())).widened(reach)
+  near = guess.near_period(pool, period)
   if weekly is some(rule) {
     pool.free.director.retain(version => not rule.spare.has(version))
     pool.free.team.retain(version => not rule.spare.has(version))
   } else {
-    pool.free.director.retain(version => is_in_play(version, near, counterparts.keys()))
-    pool.free.team.retain(version => is_in_play(version, near, counterparts.values()))
+    guess.drop_far_dates(edit pool, near, counterparts)
   }
 
   pool.pair_alike(version => (try version.planned(), (try version.meeting()).slot.start))
-  pair_busy_days(edit pool, 0)
+  shifts.pair_busy_days(edit pool, 0)
   pool.pair_alike(version => if version is :held(_, planned) { some(planned) } else { none })
   pair_months(edit pool, counterparts, listed)
   pair_singles_by_day(edit pool)
-  pair_shifted(edit pool, 0)
-  find_weeks_off(edit pool)
+  shifts.pair(edit pool, 0)
+  weeks_off.find(edit pool)
   if weekly is some(rule) {
     pair_weekly(edit pool, rule.team_day)
     pair_extra_events(edit pool)
   } else {
-    while best_shift(pool, period, near) is some(shift) { pair_shifted(edit pool, shift) }
+    guess.pair(edit pool, period, near)
   }
 
   // This comes last, since a meeting may have been moved onto the day of another week's.
@@ -225,12 +226,6 @@ fn pair_extra_events(edit pool: Pool) {
   for (left, right, _) in candidates { pool.pair(left, right) }
 }
 
-// Only the monthly rule looks further than a guess reaches.
-fn is_in_play(version: Version, near: Period, monthly_days: [Day]) -> Bool {
-  planned = version.planned() else return false
-  near.has(planned) or version.is_held_in(near) or monthly_days.has(planned)
-}
-
 fn pair_months(edit pool: Pool, counterparts: Map<Day, Day>, listed: Set<Meeting>) {
   for director_day, team_day in counterparts {
     left = pool.free.director.first_where(it => is_monthly_on(pool, listed, it, director_day))
@@ -265,123 +260,4 @@ fn month_canceled(version: Version, monthly: [Series]) -> Int? {
 
 fn month_held(version: Version, among: Set<Version>) -> Int? {
   if among.has(version) { days.month_number((try version.meeting()).day) } else { none }
-}
-
-// A week is off if each calendar cancels a date in it, and no repeat has a meeting left there.
-fn find_weeks_off(edit pool: Pool) {
-  versions = pool.all_free()
-  canceled = pool.free.map(own => weeks_with(own, it => it is :canceled(_, _)))
-  busy = weeks_with(versions, it => it is :held(_, _) and not pool.is_single(it))
-  for version in versions.filter(it => it is :canceled(_, _)) {
-    own = weeks_of(version)
-    is_shared = Side.all.all(side => own.any(week => canceled.of(side).has(week)))
-    if is_shared and not own.any(week => busy.has(week)) { pool.time_off.add(version) }
-  }
-}
-
-fn weeks_with(versions: [Version], is_wanted: fn(Version) -> Bool) -> Set<Int> {
-  Set.of(versions.filter(it => is_wanted(it)).flat_map(it => weeks_of(it)))
-}
-
-fn weeks_of(version: Version) -> List<Int> { days.weeks_of(version.planned() else return []) }
-
-fn pair_shifted(edit pool: Pool, shift: Int) {
-  pair_busy_days(edit pool, shift)
-  pool.pair_by(version => shifted_day(version, shift), version => version.planned())
-}
-
-// If repeats plan several meetings on two days, as many on each, they're paired in order.
-fn pair_busy_days(edit pool: Pool, shift: Int) {
-  repeating = pool.free.map(own => own.filter(it => not pool.is_single(it)))
-  team_by_day = by_planned_day(repeating.team)
-  for day, director in repeating.director.group_by(version => shifted_day(version, shift)) {
-    team = team_by_day.get(day) else continue
-    if director.size == 1 or director.size != team.size { continue }
-    partners = by_hour(team, pool.events.team)
-    for index, left in by_hour(director, pool.events.director) {
-      right = partners.get(index) else break
-      if pool.may_pair(left, right) { pool.pair(left, right) }
-    }
-  }
-}
-
-// Sorts one day's versions. A cancellation doesn't say its hour, so that comes from the events.
-fn by_hour(versions: [Version], events: [Series]) -> List<Version> {
-  day = versions[0].planned() else panic("an absent meeting is never paired")
-  plans = Set.of(events.map(series => (series.slot, Version.of(series, day))))
-  plans.keys().sorted_by(plan => plan.0).map(plan => plan.1).filter(it => versions.has(it))
-}
-
-// `dates` is how many dates a shift explains, and `keeps_week` is whether it leaves a repeat's
-// meetings in their weeks. A shift that only lines up cancellations makes no pair.
-data Support { dates: Int = 0, keeps_week: Bool = false, makes_pair: Bool = false }
-
-// Returns the shift, in days, that explains the most dates in the period, so that a series that
-// went from Mondays to Fridays is paired as a whole, and not by nearest dates. Dates that mayn't be
-// paired count as if they were held, or a week off would favor any shift but the true one.
-fn best_shift(pool: Pool, period: Period, near: Period) -> Int? {
-  director_by_day = by_planned_day(pool.free.director)
-  team_by_day = by_planned_day(pool.free.team)
-
-  // These are canceled on the same day in both. If they were held, they'd speak for no shift.
-  unshifted = Set.of(pool.free.director).intersection(Set.of(pool.free.team))
-  var found = Map<Int, Support>()
-  for version in pool.free.director {
-    for shift in -reach..=reach {
-      candidates = team_by_day.get(shifted_day(version, shift)) else continue
-      partner = candidates.first_where(it => pool.may_pair(version, it)) else candidates[0]
-      makes_pair = pool.may_pair(version, partner)
-      if not makes_pair and (unshifted.has(version) or unshifted.has(partner)) { continue }
-      votes = Int(has_vote(pool, version, shift, director_by_day, period))
-        + Int(has_vote(pool, partner, -shift, team_by_day, period))
-
-      edit support = found.get_or_insert(shift, Support {})
-      support.dates += votes
-      support.makes_pair = support.makes_pair or makes_pair
-      support.keeps_week = support.keeps_week or pool.keeps_week(version, partner)
-    }
-  }
-
-  found.retain((_, support) => support.makes_pair)
-  ranked = found.keys()
-    .sorted_by(shift => (found[shift].dates, found[shift].keeps_week, -shift.abs(), shift))
-  best = try ranked.last()
-
-  // If one series runs longer, a shift can explain more dates just by reaching further into it.
-  in_week =
-    ranked.last_where(shift => (shift - best) % 7 == 0 and found[shift].keeps_week) else return best
-  if loose_ends(pool, best, near) < loose_ends(pool, in_week, near) { best } else { in_week }
-}
-
-fn loose_ends(pool: Pool, shift: Int, near: Period) -> Int {
-  planned = pool.free.map(own => Set.of(own.filter_map(it => Int(try it.planned()))))
-  loose_ends_of(planned.director, planned.team, shift, near)
-    + loose_ends_of(planned.team, planned.director, -shift, near)
-}
-
-// Counts the ends of a run of paired dates at which more are left over, on the same weekdays.
-fn loose_ends_of(own: Set<Int>, others: Set<Int>, shift: Int, near: Period) -> Int {
-  paired = own.keys().filter(day => others.has(day + shift))
-  (some(first), some(last)) = (paired.min(), paired.max()) else panic("the shift makes a pair")
-  weekdays = Set.of(paired.map(day => day.floor_mod(7)))
-  due = own.keys().filter(day => weekdays.has(day.floor_mod(7)) and near.has(day + shift))
-
-  // Against a less frequent series, dates are left over all along, wherever the period is cut.
-  between = due.count(day => first < day < last and not others.has(day + shift))
-  if 2 * between >= paired.size { return 0 }
-  Int(due.any(day => day < first)) + Int(due.any(day => day > last))
-}
-
-// A date that one calendar cancels has no vote for a shift past that calendar's next week, which
-// would ask for a yes on the wrong one.
-fn has_vote(
-  pool: Pool,
-  version: Version,
-  shift: Int,
-  own_by_day: Map<Day?, List<Version>>,
-  period: Period,
-) -> Bool {
-  :canceled(_, day) = version else return version.is_held_in(period)
-  passes_a_week = shift.abs() > 7 and own_by_day.has(shifted_day(version, 7 * shift.sign()))
-  period.has(day) and (not passes_a_week or pool.time_off.has(version))
 }
