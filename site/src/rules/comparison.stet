@@ -74,10 +74,10 @@ pub fn Comparison.of(
     team: unmatched_versions(calendars.team, calendars.director, director, window),
   }
 
-  Proposal { partners, moved_from, excused } =
+  Proposal { partners, both_moved } =
     pairing.propose(calendars, unmatched, window, period, long_running)
-  disputes = disputes_among(pair_up(unmatched, partners), excused, calendars, period)
-  Comparison { agreed: agreed.sorted(), disputes, moved_from }
+  disputes = disputes_among(pair_up(unmatched, partners), both_moved.excused, calendars, period)
+  Comparison { agreed: agreed.sorted(), disputes, moved_from: both_moved.from }
 }
 
 // However two calendars are written, they have no disputes exactly if they hold the same meetings.

@@ -1,8 +1,10 @@
 // Between monthly repeats of one title, the dates that are planned for the same month stand for
 // each other, unless one calendar's are always a few days from the other's.
 import ../days { Day, Period, month_number }
-import ../series { Series }
+import ../dispute { Version }
+import ../series { Calendars, Meeting, Series }
 import ../sides { Both, Side }
+import ./pool { Pool }
 
 const max_shift = 6
 
@@ -10,9 +12,65 @@ const max_shift = 6
 // the first Tuesday can be six days after the last Wednesday for over a year.
 pub const horizon = 366
 
+pub type MonthlyRule {
+  // One title's monthly repeats.
+  pub readonly repeats: Calendars,
+  // The meetings of its single events that have a month to themselves.
+  listed: Set<Meeting>,
+  // The team's date for some of the director's.
+  pub readonly team_day: Map<Day, Day>,
+}
+
+// Takes one title's events. The window has to be of whole months.
+pub fn MonthlyRule.of(events: Calendars, window: Period, period: Period) -> MonthlyRule {
+  repeats: Calendars = events.map(own => own.filter(it => it.repeat is :monthly(_, _)))
+  listed = events.map(own => listed_events(own))
+  MonthlyRule {
+    team_day: team_days(repeats, listed, window, period),
+    repeats,
+    listed: Set.of((listed.director + listed.team).filter_map(it => it.meeting_for(it.first))),
+  }
+}
+
+// If both calendars cancel a month, that's time off.
+pub fn MonthlyRule.pair(self, edit pool: Pool) {
+  for director_day, team_day in @team_day {
+    director = pool.free.director.first_where(it => @is_on(director_day, it, pool)) else continue
+    team = pool.free.team.first_where(it => @is_on(team_day, it, pool)) else continue
+    if pool.may_pair(director, team) {
+      pool.pair(director, team)
+    } else {
+      pool.time_off.extend([director, team])
+    }
+  }
+}
+
+// Whether a version is the monthly date on this day, and not some other single event.
+fn MonthlyRule.is_on(self, day: Day, version: Version, pool: Pool) -> Bool {
+  if version.planned() != day { return false }
+  not pool.is_single(version) or (version is :held(meeting, _) and @listed.has(meeting))
+}
+
+// A single event that's still alone may be the meeting of a month that the other calendar canceled,
+// even if its own calendar has no skip to say so.
+pub fn MonthlyRule.pair_canceled(self, edit pool: Pool) {
+  alone = pool.free_singles()
+  pool.pair_by(it => month_canceled(it, @repeats.director), it => month_held(it, alone))
+  pool.pair_by(it => month_held(it, alone), it => month_canceled(it, @repeats.team))
+}
+
+fn month_canceled(version: Version, monthly: [Series]) -> Int? {
+  :canceled(_, day) = version else return none
+  if monthly.any(series => series.cancels(day)) { month_number(day) } else { none }
+}
+
+fn month_held(version: Version, among: Set<Version>) -> Int? {
+  if among.has(version) { month_number((try version.meeting()).day) } else { none }
+}
+
 // A calendar may list a monthly meeting date by date. This takes one title's events, and returns
 // the single ones that have a month to themselves.
-pub fn listed(calendar: [Series]) -> List<Series> {
+fn listed_events(calendar: [Series]) -> List<Series> {
   singles = calendar.filter(it => it.repeat is :once).group_by(it => month_number(it.first))
   repeats = calendar.filter(it => it.repeat is not :once)
   singles.values().filter_map(events => {
@@ -23,10 +81,10 @@ pub fn listed(calendar: [Series]) -> List<Series> {
 }
 
 // Takes one title's monthly repeats and listed events, and returns the team's date for some of the
-// director's. The window has to be of whole months.
-pub fn counterparts(
-  repeats: Both<List<Series>>,
-  events: Both<List<Series>>,
+// director's.
+fn team_days(
+  repeats: Calendars,
+  events: Calendars,
   window: Period,
   period: Period,
 ) -> Map<Day, Day> {
@@ -50,7 +108,7 @@ fn has_three_in_a_row(events: [Series]) -> Bool {
   months.any(month => months.has(month + 1) and months.has(month + 2))
 }
 
-fn matched(repeats: Both<List<Series>>, window: Period, period: Period) -> Map<Day, Day> {
+fn matched(repeats: Calendars, window: Period, period: Period) -> Map<Day, Day> {
   planned = planned_days(repeats, window)
   shift = steady_shift(repeats, period) else return by_month(planned)
   shifted = planned.director.filter(day => planned.team.any(it => it == day + shift))
@@ -69,7 +127,7 @@ fn by_month(planned: Both<List<Day>>) -> Map<Day, Day> {
 }
 
 // A meeting that's written twice counts once.
-fn planned_days(repeats: Both<List<Series>>, within: Period) -> Both<List<Day>> {
+fn planned_days(repeats: Calendars, within: Period) -> Both<List<Day>> {
   repeats.map(calendar => {
     plans = calendar.flat_map(series => series.planned_days(within).map(day => (day, series.slot)))
     Set.of(plans).map(plan => plan.0)
@@ -77,7 +135,7 @@ fn planned_days(repeats: Both<List<Series>>, within: Period) -> Both<List<Day>> 
 }
 
 // Returns how many days later the team's dates always are, if that takes one across a month's end.
-fn steady_shift(repeats: Both<List<Series>>, period: Period) -> Int? {
+fn steady_shift(repeats: Calendars, period: Period) -> Int? {
   planned = planned_days(repeats, period.widened(max_shift))
   var shifts = Set<Int>()
   for director in planned.director {

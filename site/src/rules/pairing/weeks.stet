@@ -6,12 +6,13 @@ import ../duplicates
 import ../series { Calendars, Meeting, Occurrence, Series }
 import ../sides { Both, Side }
 import ../zones
+import ./pool { Pool, by_planned_day, shifted_day }
 import ./window { reach }
 
 // The two repeats of each title that has just one in each calendar, if they're weekly and have no
 // end near the period. They're as written, since converting one from another zone loses its
 // pattern.
-pub data LongRunning { by_title: Map<Text?, Both<Series>>, home: Text }
+pub type LongRunning { by_title: Map<Text?, Both<Series>>, home: Text }
 
 pub fn LongRunning.of(calendars: Calendars, period: Period, home: Str) -> LongRunning {
   around = period.widened(2 * reach)
@@ -26,6 +27,10 @@ pub fn LongRunning.of(calendars: Calendars, period: Period, home: Str) -> LongRu
   }
 
   LongRunning { by_title, home }
+}
+
+pub fn LongRunning.rule_for(self, title: Text?, window: Period) -> WeeklyRule? {
+  WeeklyRule.of(try @by_title.get(title), window, @home)
 }
 
 fn runs_weekly(series: Series, within: Period) -> Bool {
@@ -43,8 +48,8 @@ fn cycle_of(series: Series) -> Int? {
   }
 }
 
-// These are by the clock at home.
-pub data Counterparts {
+// Which of two such repeats' dates stand for each other, by the clock at home.
+pub type WeeklyRule {
   // The team's date for some of the director's.
   team_day: Map<Day, Day>,
   // The meetings that both calendars hold, or one has twice, which the window may be too short to
@@ -52,7 +57,47 @@ pub data Counterparts {
   spare: Set<Version>,
 }
 
-pub fn counterparts(repeats: Both<Series>, window: Period, home: Str) -> Counterparts {
+pub fn WeeklyRule.drop_spare_meetings(self, edit pool: Pool) {
+  for side in Side.all {
+    pool.free.of(side).retain(version => not @spare.has(version))
+  }
+}
+
+// The repeats' own dates go first, and the title's single events get what they leave.
+pub fn WeeklyRule.pair(self, edit pool: Pool) {
+  singles = pool.free_singles()
+  pool.pair_by(
+    it => if singles.has(it) { none } else { @team_day.get(try it.planned()) },
+    it => if singles.has(it) { none } else { it.planned() },
+  )
+  pair_extra_events(edit pool)
+}
+
+// An event that's written beside a long-running repeat goes by the nearest date that's left, since
+// a shift's votes would depend on the period.
+fn pair_extra_events(edit pool: Pool) {
+  events = (pool.events.director + pool.events.team).filter(it => it.repeat is :once)
+  extras = Set.of(events.map(it => Version.of(it, it.first)))
+  if extras.is_empty() { return }
+  team_by_day = by_planned_day(pool.free.team)
+  var candidates = List<(Version, Version, Int)>()
+  for left in pool.free.director {
+    for shift in -reach..=reach {
+      for right in team_by_day.get(shifted_day(left, shift)) else continue {
+        if (extras.has(left) or extras.has(right)) and pool.may_pair(left, right) {
+          candidates.push((left, right, shift))
+        }
+      }
+    }
+  }
+
+  candidates.sort_by(
+    ((left, right, shift)) => (not pool.keeps_week(left, right), shift.abs(), -shift)
+  )
+  for (left, right, _) in candidates { pool.pair(left, right) }
+}
+
+fn WeeklyRule.of(repeats: Both<Series>, window: Period, home: Str) -> WeeklyRule {
   // A move can change two dates' partners, however far from the window it was made.
   span = window.with_days(repeats.director.moved_days() + repeats.team.moved_days()).widened(reach)
   versions = repeats.map(it => zones.versions_at_home(it, span, home))
@@ -90,7 +135,7 @@ pub fn counterparts(repeats: Both<Series>, window: Period, home: Str) -> Counter
         and (held.of(side)[meeting] != planned or held.of(side.other()).has(meeting))
     )
   )
-  Counterparts { team_day: links.team_day, spare: Set.of(spare) }
+  WeeklyRule { team_day: links.team_day, spare: Set.of(spare) }
 }
 
 fn planned_day(version: Version) -> Day { version.planned() else panic("it's of a planned date") }
