@@ -2,10 +2,11 @@ import ../helpers { Sketch, compared, drawn, hour }
 import ../rules/choices { Choices }
 import ../rules/days { Period }
 import ../rules/merge { merge }
+import ../rules/series { Meeting, Slot, minutes_a_day }
+import ../rules/zones
 import ./ics_samples { Hour, Place, digits, ics, stamp }
 import ./ics_writer
 import ./plain_text
-import ../rules/zones
 
 // Reads some revisions and changed dates of one Sync, in London.
 fn reading_of(events: [Str]) -> Reading {
