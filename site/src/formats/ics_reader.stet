@@ -1,13 +1,15 @@
-// Reads the iCalendar (.ics) text that calendar apps export.
+// Reads the iCalendar (.ics) text that calendar apps export. ics_events.stet splits it into events,
+// ics_revisions.stet picks those that count, and ics_series.stet reads each. This file puts a
+// series together with its changed dates.
 import ../rules/days { Day }
 import ../rules/notices { Entry }
 import ../rules/series { Series }
 import ../rules/spelling
 import ./ics_events { Event, Property }
-import ./ics_revisions { latest }
+import ./ics_revisions { Family }
 import ./ics_series {
   changed_date_alone, check_supported, given_title, is_canceled, meeting_at, named, read_series,
-  repeats, start_of, title,
+  start_of, title,
 }
 import ./ics_times { Stamp }
 import ./reading { Problem, Reading, Retitling }
@@ -16,10 +18,9 @@ pub fn is_ics(text: Str) -> Bool { text.upper_ascii().contains("BEGIN:V") }
 
 pub fn read(text: Str, home: Str) -> Reading {
   var reading = Reading {}
-  for _, family in ics_events.events(text).group_by(event => family_name(event)) {
+  for family in ics_revisions.families(ics_events.events(text)) {
     found = read_family(family, home) catch problem {
-      name = series_title(family) else title(family[0])
-      reading.problems.push(Problem { ..problem, message: "{name}. {problem.message}" })
+      reading.problems.push(Problem { ..problem, message: "{family.name()}. {problem.message}" })
       continue
     }
 
@@ -30,71 +31,38 @@ pub fn read(text: Str, home: Str) -> Reading {
   reading
 }
 
-fn family_name(event: Event) -> Text {
-  uid = event.text("UID")
-  if uid.is_empty() { "line {event.line}" } else { uid }
+fn read_family(family: Family, home: Str) -> Reading {
+  var parts = read_parts(family, home)
+  series_title = family.series_title()
+  var changes = List<Entry>(), retitled = Set<Retitling>()
+  for event in family.changed_dates(id => NamedDate.of(id, parts, home)) {
+    notices = apply_change(edit parts, series_title, event, home)
+    retitled.extend(dropped_titles(event, notices))
+    changes.append(notices)
+  }
+
+  Reading { entries: parts.map(series => entry_for(series)) + changes, retitled }
 }
 
-// A family is the events that share a UID: the revisions of a series, and of each changed date.
-fn read_family(family: [Event], home: Str) -> Reading {
-  revisions = series_revisions(family)
-  current = latest(revisions)
+// A series' parts are its repeat and its extra dates, from each revision that counts.
+fn read_parts(family: Family, home: Str) -> List<Series> {
+  current = family.current()
   var parts = List<Series>()
   for event in current {
     check_supported(event)
     if not is_canceled(event) { parts.append(read_series(event, home)) }
   }
 
-  if current.any(event => is_canceled(event)) { parts.append(read_canceled(revisions, home)) }
-  name = series_title(family)
-
-  var changes = List<Entry>(), retitled = Set<Retitling>()
-  for event in latest_changes(family, parts, home) {
-    check_supported(event)
-    id = event.get("RECURRENCE-ID") else panic("a changed date has one")
-    notices = apply_change(edit parts, name, event, id, home)
-    if given_title(event) is some(from) {
-      for notice in notices {
-        to = notice.series.title
-        if spelling.key(from) != spelling.key(to) { retitled.add(Retitling { from, to }) }
-      }
-    }
-
-    changes.append(notices)
-  }
-
-  listed =
-    parts.map(series => Entry { series, role: if series.is_canceled { :notice } else { :event } })
-  Reading { entries: listed + changes, retitled }
+  if current.any(event => is_canceled(event)) { parts.append(read_canceled(family, home)) }
+  parts
 }
 
-fn series_revisions(family: [Event]) -> List<Event> {
-  family.filter(event => event.get("RECURRENCE-ID") is none)
-}
-
-fn last_held(revisions: [Event]) -> List<Event> {
-  latest(revisions.filter(event => not is_canceled(event)))
-}
-
-fn series_title(family: [Event]) -> Text? {
-  titled = series_revisions(family).filter(event => given_title(event) is not none)
-  title(try (last_held(titled) + latest(titled)).first())
-}
-
-// A cancellation needn't say what its series is, so that's taken as it was last held. Any dates
-// that the cancellations since then add to it are canceled too.
-fn read_canceled(revisions: [Event], home: Str) -> List<Series> {
-  held = last_held(revisions)
-  since = revisions.filter(it => is_canceled(it) and latest(copy held + [it]).has(it))
-  is_repeat = (since + held).any(event => repeats(event))
-  dated = since.filter(it => it.get("DTSTART") is not none and (repeats(it) or not is_repeat))
-
-  // The latest come first, so that an older one is listed only if it has more dates.
-  described = latest(dated) + dated + held
+// Leaves out a part that adds no date to those before it.
+fn read_canceled(family: Family, home: Str) -> List<Series> {
   var parts = List<Series>()
-  for event in if described.is_empty() { since } else { described } {
+  for event in family.canceled_revisions() {
     check_supported(event)
-    name = given_title(event) else series_title(revisions) else title(event)
+    name = given_title(event) else family.series_title() else title(event)
     own = read_series(event, home).map(part => Series { ..part, title: name, is_canceled: true })
     parts.append(own.filter(part => not is_covered(part, parts)))
   }
@@ -112,33 +80,34 @@ fn is_covered(part: Series, others: [Series]) -> Bool {
     or part.planned_days(days.all_time).all(day => namesakes.any(it => it.is_planned(day)))
 }
 
-// A date can be written in many ways, so its revisions are found by what they name.
-fn latest_changes(family: [Event], parts: [Series], home: Str) -> List<Event> {
-  var by_date = Map<(List<(Int, Day)>, Stamp?), List<Event>>()
-  for event in family {
-    id = event.get("RECURRENCE-ID") else continue
-    dates = named(parts, id, home)
-    instant = if dates.is_empty() { some(ics_times.read(id, home).in_zone(home)) } else { none }
-    by_date.get_or_insert((dates, instant), []).push(event)
-  }
+// A canceled series is a notice, since it may cancel one that the calendar has already.
+fn entry_for(take series: Series) -> Entry {
+  Entry { role: if series.is_canceled { :notice } else { :event }, series }
+}
 
-  by_date.values().flat_map(revisions => latest(revisions))
+// What a RECURRENCE-ID names: some parts' dates, by their indexes, or else just a time at home.
+type NamedDate = of_parts(List<(Int, Day)>) | alone(Stamp)
+
+fn NamedDate.of(id: Property, parts: [Series], home: Str) -> NamedDate {
+  dates = named(parts, id, home)
+  if dates.is_empty() { :alone(ics_times.read(id, home).in_zone(home)) } else { :of_parts(dates) }
 }
 
 // Changes a date of its series, and returns the notices that say so, under the series' title. A
 // changed date that names none of its dates, or has no series, stands by itself.
 fn apply_change(
   edit parts: List<Series>,
-  name: Text?,
+  series_title: Text?,
   event: Event,
-  id: Property,
   home: Str,
 ) -> List<Entry> {
+  check_supported(event)
+  id = event.get("RECURRENCE-ID") else panic("a changed date has one")
   start = start_of(event, home)
   changed = named(parts, id, home)
   if changed.is_empty() {
     var series = changed_date_alone(event, id, home)
-    series.title = name else series.title
+    series.title = series_title else series.title
     if not parts.is_empty() and parts.all(part => part.is_canceled) { series.is_canceled = true }
     return [Entry { series, role: :notice }]
   }
@@ -165,4 +134,11 @@ fn apply_change(
 fn one_date(part: Series, planned: Day) -> Series {
   exceptions = Map.of_pairs([(planned, part.exceptions[planned])])
   Series { title: part.title, slot: part.slot, first: planned, exceptions, zone: part.zone }
+}
+
+// A changed date's notices have its series' title, which may not be the one that it gave.
+fn dropped_titles(event: Event, notices: [Entry]) -> List<Retitling> {
+  from = given_title(event) else return []
+  titles = notices.map(notice => notice.series.title)
+  titles.filter(to => spelling.key(to) != spelling.key(from)).map(to => Retitling { from, to })
 }
