@@ -1,8 +1,8 @@
 // Lays one of a calendar's repeats beside one that could take its place, and finds the stretches of
 // dates over which that one is the shorter way to write what's wanted.
-import ./rewriting { Work }
-import ./series { Meeting }
+import ../series { Meeting }
 import ./tracks { Date, Track, move_to }
+import ./work { Work }
 
 // A date of either repeat, or one of each that stand for each other.
 pub data Round {
@@ -61,7 +61,7 @@ fn aligned(work: Work, own: [Date], other: [Date]) -> List<(Date?, Date?)> {
 
   partners = own.map(
     date => by_meeting.get(date.meeting())
-      else work.counterparts(date)
+      else work.partners_of(date)
         .filter_map(it => if it is :canceled(_, day) {
           by_day.get(day)
         } else {

@@ -1,13 +1,13 @@
 // Writes a lasting change by ending a repeat, starting another, or both.
-import ./changes { Change, Lasting }
-import ./days { Period }
-import ./fitting
-import ./goal { Goal }
-import ./rewriting { Work }
+import ../changes { Change, Lasting }
+import ../days { Period }
+import ../fitting
+import ../goal { Goal }
+import ../series { Series, single_event }
+import ../zones
 import ./rounds { Round }
-import ./series { Series, single_event }
 import ./tracks { Date, Track, hold }
-import ./zones
+import ./work { Work }
 
 // It takes this many dates to tell a repeat that's written date by date.
 const fewest_listed = 3

@@ -1,9 +1,9 @@
 // A series with its dates laid out, so that they can be changed one by one.
-import ./clipping { clipped }
-import ./days { Day, Period }
-import ./dispute { Version }
-import ./series { Exception, Meeting, Series }
-import ./zones
+import ../clipping { clipped }
+import ../days { Day, Period }
+import ../dispute { Version }
+import ../series { Exception, Meeting, Series }
+import ../zones
 
 // `planned` is by the series' own clock. `usual` is the meeting if it were neither moved nor
 // canceled.
