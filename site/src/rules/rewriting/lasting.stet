@@ -1,35 +1,46 @@
-// Writes a lasting change by ending a repeat, starting another, or both.
+// Writes a lasting change by ending a repeat, starting another, or both. rounds.stet finds the
+// stretches of dates over which an attempt at that would pay, and this file picks and writes them.
 import ../changes { Change, Lasting }
 import ../days { Period }
 import ../fitting
 import ../goal { Goal }
-import ../series { Series, single_event }
+import ../series { Meeting, Series, single_event }
 import ../zones
 import ./rounds { Round }
 import ./tracks { Date, Track, hold }
 import ./work { Work }
 
-// It takes this many dates to tell a repeat that's written date by date.
+// A change to one date is just a skip or a move, so a lasting one has to save this many of those.
+const fewest_saved = 2
+
+// It takes more dates to tell a repeat that's written date by date.
 const fewest_listed = 3
 
 // One of the calendar's repeats to end, by its index, and a repeat to start. A stretch has to gain
 // so much to be worth it.
-data Attempt { own: Int? = none, pattern: Track? = none, least_gain: Int = 2 }
+data Attempt { own: Int? = none, pattern: Track? = none, least_gain: Int = fewest_saved }
 
 pub fn write(edit work: Work, goal: Goal, window: Period) {
   for index in 0..work.own.size { undo_moves(edit work, index) }
   starts = starts_for(work, goal, window)
   losing =
     List.filled_by(work.own.size, index => index).filter(index => loses_some(work, work.own[index]))
+
+  // Ending one repeat and starting another goes first, or it would be told as two changes.
   make(edit work, losing.flat_map(own => starts.map(start => Attempt { ..start, own })))
 
-  work.to_move = Set.of(
-    work.own
-      .filter(track => track.is_live_repeat())
-      .flat_map(track => track.remaining().filter_map(date => work.replacement(date)))
-  )
+  // A repeat may then start by itself, but not with meetings that are only moves of another's
+  // dates.
+  work.to_move = meetings_to_move_to(work)
   make(edit work, starts.filter(it => it.pattern is some(track) and track.is_live_repeat()))
+
+  // Ending a repeat with nothing in its place is for the dates that are still unwanted after that.
   make(edit work, losing.map(own => Attempt { own }))
+}
+
+fn meetings_to_move_to(work: Work) -> Set<Meeting> {
+  repeats = work.own.filter(track => track.is_live_repeat())
+  Set.of(repeats.flat_map(track => track.remaining().filter_map(date => work.replacement(date))))
 }
 
 // A repeat that was shifted date by date only has to lose those moves.
@@ -73,14 +84,15 @@ fn loses_some(work: Work, track: Track) -> Bool {
   track.is_live_repeat() and (work.loses_tail(track) or track.dates.any(date => work.loses(date)))
 }
 
-// The other calendar's repeats come first. It may also have written one date by date.
+// Returns the repeats that could be started. The other calendar's own come first, and then any that
+// it has written date by date.
 fn starts_for(work: Work, goal: Goal, window: Period) -> List<Attempt> {
   zone = goal.own().first_where(series => series.repeat is not :once)?.zone else none
   meetings = goal.kept.keys().filter(meeting => work.missing.has(meeting))
   fitted = fitting.propose(
     meetings.map(it => zones.meeting_in(it, goal.home, zone else goal.home)).sorted()
   )
-  written = goal.other().map(series => (series, 2))
+  written = goal.other().map(series => (series, fewest_saved))
     + fitted.map(series => (with_real_skips(Series { ..series, zone }, goal), fewest_listed))
   written.filter(it => it.0.repeat is not :once).map(((series, least_gain)) => Attempt {
     pattern: Track.of(series, window, goal.home),
