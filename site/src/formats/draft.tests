@@ -1,4 +1,4 @@
-import ../helpers { Sketch, skipping, weekly }
+import ../helpers { Sketch, weekly }
 
 test "an event that's opened and saved is unchanged" (sketch: Sketch) {
   expect Draft.of(sketch.series()).series() == sketch.series()

@@ -1,10 +1,10 @@
 // Which meetings of one title a corrected calendar has to have.
 import ./choices { Choices, keeps }
-import ./days { ComparedPeriod, Day, Period }
+import ./days { ComparedPeriod, Period }
 import ./dispute { Dispute }
 import ./following { cancels_nothing, only_follower_cancels }
 import ./home_time { surrounds }
-import ./outline { Outline, gives, meets, plans }
+import ./outline { Outline, meets, plans }
 import ./series { Calendars, Meeting, Series }
 import ./sides { Side }
 import ./zones { max_days_apart }

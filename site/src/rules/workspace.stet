@@ -4,7 +4,7 @@ import ./choices { Choices }
 import ./compare { comparison_of }
 import ./correction { Decisions, correct }
 import ./days { ComparedPeriod, Day, Period }
-import ./dispute { Dispute, is_canceled_in }
+import ./dispute { Dispute }
 import ./following { Followers, events_named }
 import ./grounds { ended, has_grounds, is_true }
 import ./series { Calendars, Series }

@@ -1,7 +1,7 @@
 import ../../formats/summary
 import ../../helpers { DayOfEveryMonth, Workday, compared, day, half_year, hour, skipping, weekly }
 import ../differences
-import ../repeat { MonthDay, Repeat }
+import ../repeat { MonthDay }
 import ../series { single_event }
 import ../sides { Both, Side }
 

@@ -10,8 +10,7 @@ import ./pool { Pool, by_planned_day, shifted_day }
 import ./window { reach }
 
 // The two repeats of each title that has just one in each calendar, if they're weekly and have no
-// end near the period. They're as written, since converting one from another zone loses its
-// pattern.
+// end near the period. They're as written, since converting a repeat loses its pattern.
 pub type LongRunning { by_title: Map<Text?, Both<Series>>, home: Text }
 
 pub fn LongRunning.of(calendars: Calendars, period: Period, home: Str) -> LongRunning {
