@@ -1,5 +1,5 @@
 import test_tabs { css, open_tab }
-import ./views/page { afterwards, sentences, show, to_settle }
+import ./views/page { afterwards, replace_calendar, sentences, show, to_settle, use }
 
 with test_tabs
 
@@ -19,6 +19,28 @@ test "the example opens with its differences in words" {
   // Those 31 match, and so do 8 syncs, 11 one-to-ones and 17 reviews.
   expect tab.is_visible("5 differences")
     and tab.is_visible("67 meetings match, and 29 dates differ.")
+}
+
+const readme: [u8] = embed "../../README.md"
+
+test "the example in README.md runs as it's shown" {
+  set_time_limit(120s)
+  [_, director, _, team, _, told, _, merged, _] =
+    readme.utf8_lossy().split_text("```\n") else panic("the example has four blocks")
+  tab = open_tab("/")
+  replace_calendar(tab, "director", director)
+  replace_calendar(tab, "team", team)
+  show(tab, "Differences")
+  expect sentences(tab).join("\n") + "\n" == told
+  expect tab.texts(css(".matches li")) == ["Review 25 meetings"]
+  expect tab.texts(css(".scopes [aria-pressed=true]")) == ["This and following"]
+  use(tab, "team")
+  expect tab.is_visible("17 of 18 settled")
+  tab.click("Next difference")
+  use(tab, "director")
+  tab.click("See the merged calendar")
+  tab.click("Copy as text")
+  expect tab.copied() == merged
 }
 
 test "a timeline draws each calendar's meetings in its own lane" {
